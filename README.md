@@ -1,0 +1,2 @@
+# frameseq
+A file system for film frames, on a simulated disk. SPEC.md describes it.
