@@ -1,0 +1,90 @@
+// Finds the prefix, counter and suffix in a file's name, and puts them together again.
+
+// Any counter of this many digits fits in an Int. A name with a longer one is an ordinary file's.
+const max_digits = 18
+
+const digit_set = ascii_set("0123456789")
+
+pub type Digits = Int where 1 <= it <= max_digits
+
+// What the names of a sequence share. `digits` counts leading zeros too, so names with different
+// padding have different patterns.
+pub data Pattern { prefix: Text, digits: Digits, suffix: Text }
+
+pub data FrameName { pattern: Pattern, frame: Int }
+
+// Writes a # for each digit, as in "beauty.####.exr".
+pub Pattern is Shown {
+  fn text(self) -> Text { "{@prefix}{"#".repeat(@digits)}{@suffix}" }
+}
+
+pub fn Pattern.name_of(self, frame: Int) -> Text { "{@prefix}{frame.zero_pad(@digits)}{@suffix}" }
+
+// The first frame number that has too many digits for this pattern.
+pub fn Pattern.frame_limit(self) -> Int { 10.pow(@digits) }
+
+// Returns none if the name has no counter.
+pub fn split(name: Str) -> FrameName? {
+  (start, end) = try find_counter(name.bytes)
+  digits = try Digits.of(end - start)
+  frame = try name.bytes[start..end].parse_digits(10)
+  FrameName { pattern: Pattern { prefix: name[..start], digits, suffix: name[end..] }, frame }
+}
+
+// Returns where the likeliest run of digits starts and ends. Among equals, the last one wins.
+//
+// The choice must depend only on what surrounds each run. If it looked at the digits themselves,
+// two frames of one shot could be split at different places.
+fn find_counter(name: [u8]) -> (Size, Size)? {
+  stem = name[..stem_size(name)]
+  var best: (Size, Size)? = none, best_role = Role.label
+  var at: Size = 0
+  while at < stem.size {
+    end = stem.skip(at, digit_set)
+    if end == at {
+      at += 1
+      continue
+    }
+
+    role = role_between(stem[..at], stem[end..])
+    if Int(role) >= Int(best_role) {
+      best = (at, end)
+      best_role = role
+    }
+
+    at = end
+  }
+
+  best
+}
+
+// Leaves out an extension, since the digit in ".jp2" isn't a counter. In "scan.0001", the part
+// after the dot is all digits, and so isn't an extension.
+fn stem_size(name: [u8]) -> Size {
+  claim result <= name.size
+
+  dot = name.find_last('.') else return name.size
+  if dot == 0 or name.skip(dot + 1, digit_set) == name.size { name.size } else { dot }
+}
+
+// What a run of digits looks like, from the least likely counter to the likeliest.
+type Role =
+  | label     // "v003" or "4k"
+  | embedded  // "frame0001" or "_0001_"
+  | field     // ".0001." or "_0001."
+
+fn role_between(before: [u8], after: [u8]) -> Role {
+  if ends_with_version_mark(before) or (after.first() is some(next) and next.is_letter()) {
+    :label
+  } else if not ends_with_letter(before) and (after.is_empty() or after[0] == '.') {
+    :field
+  } else {
+    :embedded
+  }
+}
+
+fn ends_with_version_mark(text: [u8]) -> Bool {
+  text.last() is some('v' | 'V') and not ends_with_letter(text[..text.size - 1])
+}
+
+fn ends_with_letter(text: [u8]) -> Bool { text.last() is some(last) and last.is_letter() }
