@@ -1,0 +1,96 @@
+// Sets of numbers that are kept as runs: the frames of a sequence, or the free bytes of a disk.
+
+// The numbers from `start` up to, but not including, `end`.
+pub data Span { start: Int, end: Int } where 0 <= start <= end
+
+pub fn Span.size(self) -> Int { @end - @start }
+
+pub fn Span.has(self, n: Int) -> Bool { @start <= n < @end }
+
+pub fn Span.is_empty(self) -> Bool { @start == @end }
+
+// The smallest span that holds both.
+pub fn Span.hull(self, other: Span) -> Span {
+  Span { start: min(@start, other.start), end: max(@end, other.end) }
+}
+
+pub fn single(n: Int) -> Span { Span { start: n, end: n + 1 } }
+
+// The runs are in order, and none is empty or touches the next.
+pub type SpanSet { pub readonly runs: List<Span> = [] }
+
+pub fn SpanSet.new() -> SpanSet { SpanSet {} }
+
+pub fn SpanSet.is_empty(self) -> Bool { @runs.is_empty() }
+
+// How many numbers the set holds.
+pub fn SpanSet.count(self) -> Int { @runs.sum(run => run.size()) }
+
+pub fn SpanSet.hull(self) -> Span? { (try @runs.first()).hull(try @runs.last()) }
+
+pub fn SpanSet.run_around(self, n: Int) -> Span? {
+  run = try @runs.get(@runs.partition_point(run => run.end <= n))
+  if run.start <= n { run } else { none }
+}
+
+pub fn SpanSet.has(self, n: Int) -> Bool { @run_around(n) is not none }
+
+pub fn SpanSet.has_all(self, span: Span) -> Bool {
+  span.is_empty() or (@run_around(span.start) is some(run) and span.end <= run.end)
+}
+
+pub fn SpanSet.add(edit self, span: Span) {
+  if span.is_empty() { return }
+
+  // These are the runs that the span overlaps or touches.
+  from = @runs.partition_point(run => run.end < span.start)
+  to = @runs.partition_point(run => run.start <= span.end)
+  if from == to {
+    @runs.insert(from, span)
+  } else {
+    @runs[from] = span.hull(@runs[from]).hull(@runs[to - 1])
+    @runs.remove_range(from + 1, to)
+  }
+}
+
+pub fn SpanSet.remove(edit self, span: Span) {
+  if span.is_empty() { return }
+  (from, to) = @overlapping(span)
+  if from == to { return }
+
+  first = @runs[from]
+  last = @runs[to - 1]
+  var left_over = List<Span>()
+  if first.start < span.start { left_over.push(Span { start: first.start, end: span.start }) }
+  if span.end < last.end { left_over.push(Span { start: span.end, end: last.end }) }
+  @runs.replace_range(from, to, left_over)
+}
+
+// The runs of numbers in the span that the set holds.
+pub fn SpanSet.runs_in(self, span: Span) -> List<Span> {
+  if span.is_empty() { return [] }
+  (from, to) = @overlapping(span)
+  @runs[from..to].map(run => Span {
+    start: max(run.start, span.start),
+    end: min(run.end, span.end),
+  })
+}
+
+// The runs of numbers in the span that the set lacks.
+pub fn SpanSet.gaps_in(self, span: Span) -> List<Span> {
+  var gaps = List<Span>(), start = span.start
+  for run in @runs_in(span) {
+    if start < run.start { gaps.push(Span { start, end: run.start }) }
+    start = run.end
+  }
+
+  if start < span.end { gaps.push(Span { start, end: span.end }) }
+  gaps
+}
+
+// Returns the positions of the runs that share a number with a span that isn't empty.
+fn SpanSet.overlapping(self, span: Span) -> (Int, Int) {
+  from = @runs.partition_point(run => run.end <= span.start)
+  to = @runs.partition_point(run => run.start < span.end)
+  (from, to)
+}
