@@ -1,0 +1,49 @@
+fn SimulatedDisk.bytes_at(edit self, at: Int, count: Int) -> List<u8> {
+  var out = List<u8>()
+  @read(at, count, edit out)
+  out
+}
+
+test "only an access that starts away from the head is a seek" {
+  var disk = SimulatedDisk(1000)
+  disk.write(0, "abcd")
+  disk.write(4, "ef")
+  expect disk.activity.seeks == 0
+
+  expect disk.bytes_at(1, 2) == "bc".bytes
+  disk.pass_to(5)
+  expect disk.bytes_at(5, 2) == ['f', 0]
+  expect disk.activity == Activity { seeks: 1, bytes_read: 4, bytes_written: 6, bytes_passed: 2 }
+}
+
+test "a huge disk uses memory only for what it holds" {
+  var disk = SimulatedDisk(1 << 50)
+  disk.write(0, List.filled(3 * page_size, u8(7)))
+  disk.write(disk.size - 1, "z")
+  expect disk.pages.size == 4
+
+  disk.discard(Span { start: 1, end: 3 * page_size - 1 })
+  expect disk.pages.size == 3
+  disk.discard(Span { start: 1, end: disk.size })
+  expect disk.pages.size == 1 and disk.bytes_at(0, 2) == [7, 7]
+}
+
+// An address on a page's edge, or just beside it.
+data Near { page: Int, step: Int } where 1 <= page <= 4, -1 <= step <= 1
+
+fn Near.address(self) -> Int { @page * page_size + @step }
+
+type Writes = List<(Near, Near, u8)> where it.size <= 6
+
+test "a disk agrees with a list of bytes" (writes: Writes) {
+  var disk = SimulatedDisk(5 * page_size), model = List.filled(5 * page_size, u8(0))
+  for (a, b, seed) in writes {
+    at = min(a.address(), b.address())
+    bytes = List.filled_by((a.address() - b.address()).abs(), i => u8((i + seed) % 251))
+    disk.write(at, bytes)
+    model[at..at + bytes.size].copy_from(bytes)
+    expect disk.bytes_at(at, bytes.size) == bytes
+  }
+
+  expect disk.bytes_at(0, disk.size) == model
+}
