@@ -3,7 +3,7 @@
 import ./spans { Span }
 
 // Memory is only used for the pages that have been written, so a disk can be far larger than it.
-const page_size = 16 << 10
+pub const page_size = 16 << 10
 
 // What a disk has done since it was made, or since its counts were reset.
 pub data Activity {

@@ -1,0 +1,56 @@
+// A disk, and the record of which parts of it are free.
+
+import ./disk { SimulatedDisk, page_size }
+import ./spans { Span, SpanSet }
+
+// Space is handed out in whole sectors. The first sector never is, so address 0 can mean "nowhere".
+pub const sector_size = 512
+
+pub data NoSpace {}
+
+pub type Store { pub disk: SimulatedDisk, pub readonly free: SpanSet, pub readonly free_bytes: Int }
+
+pub fn Store.new(take disk: SimulatedDisk) -> Store {
+  require disk.size >= sector_size
+
+  usable = Span { start: sector_size, end: disk.size - disk.size % sector_size }
+  var free = SpanSet()
+  free.add(usable)
+  Store { disk, free, free_bytes: usable.size() }
+}
+
+// Takes exactly this span. Returns false, and takes nothing, if any of it isn't free.
+pub fn Store.try_take(edit self, span: Span) -> Bool {
+  if not @free.has_all(span) { return false }
+  @free.remove(span)
+  @free_bytes -= span.size()
+  true
+}
+
+// Takes the lowest free span of this size. Sequences fill the disk from this end.
+pub fn Store.take_low(edit self, size: Int) -> Span? {
+  start = (try @free.runs.first_where(run => run.size() >= size)).start
+  span = Span { start, end: start + size }
+  if @try_take(span) { span } else { none }
+}
+
+// Takes the highest free span of this size. All else fills the disk from this end, where it
+// doesn't stand in the way of a sequence that's growing.
+pub fn Store.take_high(edit self, size: Int) -> Span? {
+  end = (try @free.runs.last_where(run => run.size() >= size)).end
+  span = Span { start: end - size, end }
+  if @try_take(span) { span } else { none }
+}
+
+pub fn Store.release(edit self, span: Span) {
+  if span.is_empty() { return }
+  @free.add(span)
+  @free_bytes += span.size()
+
+  // A page at either edge may only now have become wholly free.
+  gap = @free.run_around(span.start) else panic("the span was just freed")
+  @disk.discard(Span {
+    start: max(gap.start, span.start - page_size),
+    end: min(gap.end, span.end + page_size),
+  })
+}
