@@ -1,0 +1,93 @@
+// One directory. A file whose name has a counter is kept only as a frame of its sequence.
+
+import ./chains { Chain }
+import ./names { FrameName, Pattern }
+import ./sequence { Sequence }
+import ./spans { Span }
+import ./store { NoSpace, Store, sector_size }
+
+pub type Directory {
+  // A subdirectory is never folded into a sequence, even if its name is "sh010".
+  pub subdirectories: Set<Text> = Set(),
+  pub readonly files: Map<Text, Chain> = Map(),
+  pub readonly sequences: Map<Pattern, Sequence> = Map(),
+}
+
+pub fn Directory.new() -> Directory { Directory {} }
+
+pub type File = ordinary(Chain) | frame(FrameName)
+
+pub fn Directory.find_file(self, name: Str) -> File? {
+  found = names.split(name) else return :ordinary(try @files.get(name))
+  if (try @sequences.get(found.pattern)).frames.has(found.frame) { :frame(found) } else { none }
+}
+
+pub fn Directory.is_empty(self) -> Bool {
+  @subdirectories.is_empty() and @files.is_empty() and @sequences.is_empty()
+}
+
+// Every name in the directory, in the order of their bytes.
+pub fn Directory.names(self) -> List<Text> {
+  var all = @subdirectories.keys() + @files.keys()
+  for pattern, sequence in @sequences {
+    for run in sequence.frames.runs {
+      for frame in run.start..run.end { all.push(pattern.name_of(frame)) }
+    }
+  }
+
+  all.sort()
+  all
+}
+
+// Appends a part of a file that `find_file` found to `out`.
+pub fn Directory.read(self, edit store: Store, file: File, wanted: Span, edit out: List<u8>) {
+  match file {
+    :ordinary(chain) => chain.read(edit store, wanted, edit out)
+    :frame(found) => @sequences[found.pattern].read(edit store, found.frame, wanted, edit out)
+  }
+}
+
+// Adds or replaces a file. If it fails, nothing has changed.
+pub fn Directory.write(edit self, edit store: Store, name: Str, bytes: [u8]) fails NoSpace {
+  found = names.split(name) else {
+    chain = chains.write(edit store, bytes)
+    if @files.put(name, chain) is some(replaced) { replaced.release(edit store) }
+    return
+  }
+
+  if edit @sequences.get(found.pattern) is some(existing) {
+    existing.write(edit store, found.frame, bytes)
+  } else {
+    @sequences[found.pattern] = start_sequence(edit store, found, bytes)
+  }
+}
+
+// Returns false if there's no such file.
+pub fn Directory.remove_file(edit self, edit store: Store, name: Str) -> Bool {
+  match @find_file(name) else return false {
+    :ordinary(chain) => {
+      chain.release(edit store)
+      @files.swap_remove(name)
+    }
+    :frame(found) => {
+      edit owner = @sequences[found.pattern]
+      owner.remove(edit store, found.frame)
+      if owner.frames.is_empty() {
+        owner.release(edit store)
+        @sequences.swap_remove(found.pattern)
+      }
+    }
+  }
+
+  true
+}
+
+// The first frame sets the size of the slots. If no gap can hold such a slot, the frame can still
+// be stored in pieces, as an ordinary file would be.
+fn start_sequence(edit store: Store, first: FrameName, bytes: [u8]) -> Sequence fails NoSpace {
+  roomy = sequence.roomy_slot(bytes.size)
+  slot_size = if store.free.runs.any(gap => gap.size() >= roomy) { roomy } else { sector_size }
+  var started = Sequence(first.pattern.frame_limit(), slot_size)
+  started.write(edit store, first.frame, bytes)
+  started
+}
