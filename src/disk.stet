@@ -70,7 +70,7 @@ pub fn SimulatedDisk.write(edit self, at: Int, bytes: [u8]) {
 }
 
 // Lets the head run on to a later address without seeking.
-pub fn SimulatedDisk.pass_to(edit self, at: Int) {
+internal fn SimulatedDisk.pass_to(edit self, at: Int) {
   require @head <= at <= @size
 
   @activity.bytes_passed += at - @head
@@ -79,7 +79,7 @@ pub fn SimulatedDisk.pass_to(edit self, at: Int) {
 
 // Says that these bytes are no longer needed, as TRIM does. The whole pages among them give their
 // memory back, and read as zeros.
-pub fn SimulatedDisk.discard(edit self, span: Span) {
+internal fn SimulatedDisk.discard(edit self, span: Span) {
   from = span.start.ceil_div(page_size)
   to = span.end / page_size
   if to - from > @pages.size {

@@ -1,0 +1,16 @@
+// Why a call on a volume failed.
+
+pub table Reason | message: Str {
+  bad_path       | "isn't a valid path"
+  not_found      | "doesn't exist"
+  already_exists | "already exists"
+  is_a_directory | "is a directory"
+  not_empty      | "isn't empty"
+  no_space       | "doesn't fit on the disk"
+}
+
+pub data Error { reason: Reason, path: Text }
+
+pub Error is Shown {
+  fn text(self) -> Text { "\"{@path}\" {@reason.message}" }
+}
