@@ -8,13 +8,20 @@ pub module
 import ./src/directory { Directory, File }
 import ./src/disk
 import ./src/errors
+import ./src/names
 import ./src/path_rules { Location }
 import ./src/spans { Span }
 import ./src/store { Store, sector_size }
+import ./src/summary
+
+pub type Digits = names.Digits
 
 pub type Activity = disk.Activity
 pub type Error = errors.Error
+pub type FrameRange = summary.FrameRange
+pub type Pattern = names.Pattern
 pub type Reason = errors.Reason
+pub type SequenceSummary = summary.SequenceSummary
 pub type SimulatedDisk = disk.SimulatedDisk
 
 // The first sector of a disk is the volume's own.
@@ -116,6 +123,57 @@ pub fn Volume.remove_directory(edit self, path: Str) fails Error {
   @directories[at.directory].subdirectories.swap_remove(at.name)
 }
 
+// The sequences in a directory, in the order of their patterns. It doesn't touch the disk.
+pub fn Volume.sequences(self, path: Str) -> List<SequenceSummary> fails Error {
+  var all = @directories[@find_directory(path)].sequences.map(summary.summarize)
+  all.sort_by(each => (each.pattern.prefix[..], each.pattern.digits, each.pattern.suffix[..]))
+  all
+}
+
+// The calls below name a sequence by the path of any one of its frames, which needn't be present.
+
+// Describes a sequence without touching the disk.
+pub fn Volume.sequence(self, path: Str) -> SequenceSummary fails Error {
+  (at, pattern) = @find_sequence(path)
+  summary.summarize(pattern, @directories[at.directory].sequences[pattern])
+}
+
+// The gaps between a sequence's first and last frames. It doesn't touch the disk.
+pub fn Volume.missing(self, path: Str) -> List<FrameRange> fails Error {
+  (at, pattern) = @find_sequence(path)
+  summary.ranges_of(@directories[at.directory].sequences[pattern].missing())
+}
+
+// The frames from `first` to `last` that aren't there, which is all of them if none has arrived.
+// It doesn't touch the disk.
+pub fn Volume.missing_between(self, path: Str, first: Int, last: Int) -> List<FrameRange>
+    fails Error {
+  (at, pattern) = @locate_sequence(path)
+  wanted = frames_between(path, pattern, first, last)
+  found = @directories[at.directory].sequences.get(pattern) else return [FrameRange { first, last }]
+  summary.ranges_of(found.frames.gaps_in(wanted))
+}
+
+// Calls `show` with the number and the contents of each frame that's present, in playing order.
+// It stops if `show` fails.
+pub fn Volume.play<E>(edit self, path: Str, show: fn(Int, [u8]) fails E) fails Error | E {
+  (at, pattern) = @find_sequence(path)
+  playing = @directories[at.directory].sequences[pattern]
+  var buffer = List<u8>()
+  for run in playing.frames.runs {
+    for frame in run.start..run.end {
+      buffer.clear()
+      playing.read(edit @store, frame, spans.everything, edit buffer)
+      show(frame, buffer)
+    }
+  }
+}
+
+fn frames_between(path: Str, pattern: Pattern, first: Int, last: Int) -> Span fails Error {
+  if not 0 <= first <= last < pattern.frame_limit() { fail Error { reason: :bad_range, path } }
+  Span { start: first, end: last + 1 }
+}
+
 // Returns the key of a directory that exists.
 fn Volume.find_directory(self, path: Str) -> Str fails Error {
   from path
@@ -141,4 +199,25 @@ fn Volume.find_file(self, path: Str) -> (Location, File) fails Error {
   at = @locate_file(path)
   file = @directories[at.directory].find_file(at.name) else fail Error { reason: :not_found, path }
   (at, file)
+}
+
+// Returns a place where there may be a sequence.
+fn Volume.locate_sequence(self, path: Str) -> (Location, Pattern) fails Error {
+  from path
+
+  at = path_rules.locate(path) else fail Error { reason: :bad_path, path }
+  if not @directories.has(at.directory) { fail Error { reason: :not_found, path } }
+  found = names.split(at.name) else fail Error { reason: :not_a_frame, path }
+  (at, found.pattern)
+}
+
+fn Volume.find_sequence(self, path: Str) -> (Location, Pattern) fails Error {
+  from path
+
+  (at, pattern) = @locate_sequence(path)
+  if not @directories[at.directory].sequences.has(pattern) {
+    fail Error { reason: :not_found, path }
+  }
+
+  (at, pattern)
 }

@@ -6,6 +6,8 @@ pub table Reason | message: Str {
   already_exists | "already exists"
   is_a_directory | "is a directory"
   not_empty      | "isn't empty"
+  not_a_frame    | "has no frame number"
+  bad_range      | "can't have that range of frames"
   no_space       | "doesn't fit on the disk"
 }
 

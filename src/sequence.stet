@@ -65,6 +65,9 @@ pub fn Sequence.slot(self, frame: Int) -> Slot {
   @layout.slot(frame) else panic("a frame that's present has a slot")
 }
 
+// The gaps between the first frame and the last.
+pub fn Sequence.missing(self) -> List<Span> { @frames.gaps_in(@frames.hull() else return []) }
+
 // Removes every frame, and frees all of the sequence's space.
 pub fn Sequence.release(edit self, edit store: Store) {
   for run in @frames.runs {

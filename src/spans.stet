@@ -14,6 +14,8 @@ pub fn Span.hull(self, other: Span) -> Span {
   Span { start: min(@start, other.start), end: max(@end, other.end) }
 }
 
+pub const everything = Span { start: 0, end: Int.max_value() }
+
 pub fn single(n: Int) -> Span { Span { start: n, end: n + 1 } }
 
 // The runs are in order, and none is empty or touches the next.

@@ -1,0 +1,48 @@
+// What a caller is told about a sequence. Making it doesn't touch the disk.
+
+import ./names { Pattern }
+import ./sequence { Sequence }
+import ./spans { Span }
+
+// The frames from `first` to `last`, including both.
+pub data FrameRange { first: Int, last: Int }
+
+// Writes "1001-1040", or "1001" for a single frame.
+pub FrameRange is Shown {
+  fn text(self) -> Text {
+    if @first == @last { "{@first}" } else { "{@first}-{@last}" }
+  }
+}
+
+pub data SequenceSummary {
+  pattern: Pattern,
+  present: List<FrameRange>,
+  frame_count: Int,
+  slot_size: Int,
+
+  // How many frames are too large for their slots.
+  frames_elsewhere: Int,
+
+  // How many separate stretches of the disk the slots are in.
+  bands: Int,
+}
+
+// Writes "beauty.####.exr 1001-1040,1042".
+pub SequenceSummary is Shown {
+  fn text(self) -> Text { "{@pattern} {@present.map(range => "{range}").join(",")}" }
+}
+
+pub fn ranges_of(runs: [Span]) -> List<FrameRange> {
+  runs.map(run => FrameRange { first: run.start, last: run.end - 1 })
+}
+
+pub fn summarize(pattern: Pattern, sequence: Sequence) -> SequenceSummary {
+  SequenceSummary {
+    pattern,
+    present: ranges_of(sequence.frames.runs),
+    frame_count: sequence.totals.frames,
+    slot_size: sequence.layout.slot_size,
+    frames_elsewhere: sequence.totals.elsewhere,
+    bands: sequence.layout.bands.size,
+  }
+}

@@ -1,0 +1,51 @@
+// Helpers for the tests that render whole shots.
+
+import random
+
+import frameseq { Volume }
+
+pub fn frame_path(shot: Str, frame: Int) -> Text { "{shot}.{frame.zero_pad(4)}.exr" }
+
+// Contents that say which frame they belong to.
+pub fn picture(frame: Int, size: Int) -> List<u8> {
+  var bytes = List.filled(size, u8(frame % 251))
+  if size >= 8 { bytes.store_le64(size - 8, u64(frame)) }
+  bytes
+}
+
+pub type Arrival = forward | backward | shuffled | farm | tens_first | outward
+
+// The frames from 1001 on, in the order that they finish.
+pub fn arrivals(order: Arrival, count: Int, seed: Int = 1) -> List<Int> {
+  var offsets = List.filled_by(count, i => i), rng = random.new(seed)
+  match order {
+    :forward => {}
+    :backward => offsets.reverse()
+    :shuffled => rng.shuffle(edit offsets)
+    // Each of several machines renders 400 frames in a row.
+    :farm => offsets.sort_by(i => i % 400)
+    :tens_first => offsets.sort_by(i => (i % 500 != 0, i % 10 != 0))
+    :outward => offsets.sort_by(i => (i - count / 2).abs())
+  }
+
+  offsets.map(i => 1001 + i)
+}
+
+pub fn render(edit volume: Volume, shot: Str, frames: [Int], size_of: fn(Int) -> Int) {
+  for frame in frames {
+    volume.write(frame_path(shot, frame), picture(frame, size_of(frame)))
+  }
+}
+
+// Plays a shot, checks each frame, and returns how often the head had to seek.
+pub fn seeks_to_play(edit volume: Volume, shot: Str, size_of: fn(Int) -> Int) -> Int {
+  volume.reset_activity()
+  var played = List<Int>()
+  volume.play(frame_path(shot, 0), (frame, bytes) => {
+    expect bytes == picture(frame, size_of(frame))
+    played.push(frame)
+  })
+
+  expect played.is_sorted() and played.size == volume.sequence(frame_path(shot, 0)).frame_count
+  volume.activity().seeks
+}
