@@ -8,10 +8,11 @@ pub module
 import ./src/directory { Directory, File }
 import ./src/disk
 import ./src/errors
+import ./src/layout { Trim }
 import ./src/names
 import ./src/path_rules { Location }
 import ./src/spans { Span }
-import ./src/store { Store, sector_size }
+import ./src/store { NoSpace, Store, sector_size }
 import ./src/summary
 
 pub type Digits = names.Digits
@@ -46,6 +47,13 @@ pub fn Volume.new(disk_size: DiskSize) -> Volume {
 // The bytes that no file or slot takes up.
 pub fn Volume.free_bytes(self) -> Int { @store.free_bytes }
 
+// The bytes in empty slots, which are given up when something else wouldn't fit.
+pub fn Volume.spare_bytes(self) -> Int {
+  var total = 0
+  for _, each in @directories { total += each.spare_bytes() }
+  total
+}
+
 // The disk's seeks and transfers since `reset_activity`.
 pub fn Volume.activity(self) -> Activity { @store.disk.activity }
 
@@ -54,9 +62,9 @@ pub fn Volume.reset_activity(edit self) { @store.disk.reset_activity() }
 // Creates a file, or replaces what it holds. Its directory has to exist.
 pub fn Volume.write(edit self, path: Str, bytes: [u8]) fails Error {
   at = @locate_file(path)
-  @directories[at.directory].write(edit @store, at.name, bytes) catch _ {
-    fail Error { reason: :no_space, path }
-  }
+  @with_room(path, bytes.size, (edit volume) => {
+    volume.directories[at.directory].write(edit volume.store, at.name, bytes)
+  })
 }
 
 pub fn Volume.read(edit self, path: Str) -> List<u8> fails Error {
@@ -166,6 +174,26 @@ pub fn Volume.play<E>(edit self, path: Str, show: fn(Int, [u8]) fails E) fails E
       playing.read(edit @store, frame, spans.everything, edit buffer)
       show(frame, buffer)
     }
+  }
+}
+
+// Makes a change that needs at least `size` bytes, and gives up empty slots if it doesn't fit.
+fn Volume.with_room(edit self, path: Str, size: Int, change: fn(edit Volume) fails NoSpace)
+    fails Error {
+  var trims_done = 0
+  loop {
+    change(edit self) catch _ {
+      // A change that can't fit in any case mustn't cost the unfinished shots their slots.
+      if trims_done == Trim.all.size or size > @free_bytes() + @spare_bytes() {
+        fail Error { reason: :no_space, path }
+      }
+
+      for _, edit each in @directories { each.trim(edit @store, Trim.all[trims_done]) }
+      trims_done += 1
+      continue
+    }
+
+    return
   }
 }
 

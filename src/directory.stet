@@ -1,6 +1,7 @@
 // One directory. A file whose name has a counter is kept only as a frame of its sequence.
 
 import ./chains { Chain }
+import ./layout { Trim }
 import ./names { FrameName, Pattern }
 import ./sequence { Sequence }
 import ./spans { Span }
@@ -80,6 +81,16 @@ pub fn Directory.remove_file(edit self, edit store: Store, name: Str) -> Bool {
   }
 
   true
+}
+
+pub fn Directory.spare_bytes(self) -> Int {
+  var total = 0
+  for _, each in @sequences { total += each.spare_bytes() }
+  total
+}
+
+pub fn Directory.trim(edit self, edit store: Store, trim: Trim) {
+  for _, edit each in @sequences { each.trim(edit store, trim) }
 }
 
 // The first frame sets the size of the slots. If no gap can hold such a slot, the frame can still

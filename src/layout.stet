@@ -64,6 +64,24 @@ pub fn Layout.release(edit self, edit store: Store) {
   @bands.clear()
 }
 
+pub fn Layout.slot_count(self) -> Int { @bands.sum(band => band.frames.size()) }
+
+// Which empty slots to give up. Those between frames are the likelier to be needed.
+pub type Trim = ends | everywhere
+
+// Frees empty slots. No frame moves.
+pub fn Layout.trim(edit self, edit store: Store, present: SpanSet, trim: Trim) {
+  for band in @bands.take() {
+    var kept = SpanSet()
+    for run in present.runs_in(band.frames) { kept.add(run) }
+    if trim is :ends and kept.hull() is some(hull) { kept.add(hull) }
+    for gap in kept.gaps_in(band.frames) { store.release(band.space_of(gap, @slot_size)) }
+    for frames in kept.runs {
+      @bands.push(Band { frames, start: band.space_of(frames, @slot_size).start })
+    }
+  }
+}
+
 // Returns the positions of the bands that are within reach of these frames.
 fn Layout.bands_near(self, frames: Span) -> (Int, Int) {
   from = @bands.partition_point(band => band.frames.end + reach < frames.start)

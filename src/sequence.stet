@@ -1,6 +1,6 @@
 // The frames that share a pattern: which of them are present, and where they are.
 
-import ./layout { Layout, SlotSize }
+import ./layout { Layout, SlotSize, Trim }
 import ./slots { Contents, Slot }
 import ./spans { Span, SpanSet, single }
 import ./store { NoSpace, Store }
@@ -67,6 +67,15 @@ pub fn Sequence.slot(self, frame: Int) -> Slot {
 
 // The gaps between the first frame and the last.
 pub fn Sequence.missing(self) -> List<Span> { @frames.gaps_in(@frames.hull() else return []) }
+
+// The bytes that trimming all of the empty slots would free.
+pub fn Sequence.spare_bytes(self) -> Int {
+  (@layout.slot_count() - @totals.frames) * @layout.slot_size
+}
+
+pub fn Sequence.trim(edit self, edit store: Store, trim: Trim) {
+  @layout.trim(edit store, @frames, trim)
+}
 
 // Removes every frame, and frees all of the sequence's space.
 pub fn Sequence.release(edit self, edit store: Store) {
