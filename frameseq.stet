@@ -177,6 +177,16 @@ pub fn Volume.play<E>(edit self, path: Str, show: fn(Int, [u8]) fails E) fails E
   }
 }
 
+// Lays a sequence out afresh, in slots that suit its frames and with none to spare at the ends.
+// It's for a shot that was rendered on a crowded disk, and needs room for a second copy.
+pub fn Volume.repack(edit self, path: Str) fails Error {
+  (at, pattern) = @find_sequence(path)
+  size = @directories[at.directory].sequences[pattern].totals.bytes
+  @with_room(path, size, (edit volume) => {
+    volume.directories[at.directory].repack(edit volume.store, pattern)
+  })
+}
+
 // Makes a change that needs at least `size` bytes, and gives up empty slots if it doesn't fit.
 fn Volume.with_room(edit self, path: Str, size: Int, change: fn(edit Volume) fails NoSpace)
     fails Error {

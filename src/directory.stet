@@ -4,6 +4,7 @@ import ./chains { Chain }
 import ./layout { Trim }
 import ./names { FrameName, Pattern }
 import ./sequence { Sequence }
+import ./sizing
 import ./spans { Span }
 import ./store { NoSpace, Store, sector_size }
 
@@ -83,6 +84,11 @@ pub fn Directory.remove_file(edit self, edit store: Store, name: Str) -> Bool {
   true
 }
 
+// The sequence has to exist.
+pub fn Directory.repack(edit self, edit store: Store, pattern: Pattern) fails NoSpace {
+  @sequences[pattern].repack(edit store)
+}
+
 pub fn Directory.spare_bytes(self) -> Int {
   var total = 0
   for _, each in @sequences { total += each.spare_bytes() }
@@ -96,7 +102,7 @@ pub fn Directory.trim(edit self, edit store: Store, trim: Trim) {
 // The first frame sets the size of the slots. If no gap can hold such a slot, the frame can still
 // be stored in pieces, as an ordinary file would be.
 fn start_sequence(edit store: Store, first: FrameName, bytes: [u8]) -> Sequence fails NoSpace {
-  roomy = sequence.roomy_slot(bytes.size)
+  roomy = sizing.roomy_slot(bytes.size)
   slot_size = if store.free.runs.any(gap => gap.size() >= roomy) { roomy } else { sector_size }
   var started = Sequence(first.pattern.frame_limit(), slot_size)
   started.write(edit store, first.frame, bytes)

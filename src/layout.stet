@@ -22,6 +22,30 @@ pub type Layout { pub readonly slot_size: SlotSize, pub readonly bands: List<Ban
 
 pub fn Layout.new(slot_size: SlotSize) -> Layout { Layout { slot_size } }
 
+// Lays out slots for all of these frames at once, with a band for each group that's within reach.
+// If it fails, it has taken no space.
+pub fn Layout.plan(edit store: Store, slot_size: SlotSize, frames: SpanSet) -> Layout
+    fails NoSpace {
+  var groups = List<Span>()
+  for run in frames.runs {
+    if edit groups.last() is some(group) and run.start <= group.end + reach {
+      group = group.hull(run)
+    } else {
+      groups.push(run)
+    }
+  }
+
+  var planned = Layout(slot_size)
+  for group in groups {
+    if not planned.add_band(edit store, group) {
+      planned.release(edit store)
+      fail NoSpace {}
+    }
+  }
+
+  planned
+}
+
 pub fn Layout.slot(self, frame: Int) -> Slot? {
   band = try @bands.get(@bands.partition_point(band => band.frames.end <= frame))
   if band.frames.has(frame) { band.space_of(single(frame), @slot_size) } else { none }

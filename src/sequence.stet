@@ -1,6 +1,7 @@
 // The frames that share a pattern: which of them are present, and where they are.
 
 import ./layout { Layout, SlotSize, Trim }
+import ./sizing { Totals }
 import ./slots { Contents, Slot }
 import ./spans { Span, SpanSet, single }
 import ./store { NoSpace, Store }
@@ -11,27 +12,26 @@ pub type Sequence {
   pub readonly frames: SpanSet = SpanSet(),
   pub readonly layout: Layout,
   pub readonly totals: Totals = Totals {},
-}
 
-// What would otherwise have to be added up from the header of every slot.
-pub data Totals { frames: Int = 0, bytes: Int = 0, elsewhere: Int = 0 }
-
-// `sign` is 1 for a frame that comes, and -1 for one that goes.
-fn Totals.count(edit self, contents: Contents, sign: Int) {
-  @frames += sign
-  @bytes += sign * contents.size()
-  if contents is :elsewhere(_) { @elsewhere += sign }
+  // Reviewing the slot size reads every frame's header, so reviews are spaced out.
+  writes_until_review: Int = 0,
 }
 
 pub fn Sequence.new(limit: Int, slot_size: SlotSize) -> Sequence {
   Sequence { limit, layout: Layout(slot_size) }
 }
 
-// Compressed frames vary in size, so a slot has room for one that's a quarter larger.
-pub fn roomy_slot(frame_size: Int) -> SlotSize { slots.size_for(frame_size + frame_size / 4) }
-
 // Adds or replaces a frame. If it fails, nothing has changed.
 pub fn Sequence.write(edit self, edit store: Store, frame: Int, bytes: [u8]) fails NoSpace {
+  @put(edit store, frame, bytes)
+  if @writes_until_review > 0 {
+    @writes_until_review -= 1
+  } else if sizing.fits_badly(@totals, @layout.slot_size) {
+    @review_slot_size(edit store)
+  }
+}
+
+fn Sequence.put(edit self, edit store: Store, frame: Int, bytes: [u8]) fails NoSpace {
   contents = slots.prepare(edit store, @layout.slot_size, bytes)
   slot = @layout.make_slot(edit store, frame, @frames, @limit) catch error {
     contents.release(edit store)
@@ -75,6 +75,49 @@ pub fn Sequence.spare_bytes(self) -> Int {
 
 pub fn Sequence.trim(edit self, edit store: Store, trim: Trim) {
   @layout.trim(edit store, @frames, trim)
+}
+
+// Lays the frames out afresh, in slots that suit them. If it fails, nothing has changed.
+pub fn Sequence.repack(edit self, edit store: Store) fails NoSpace {
+  @rebuild(edit store, @best_slot_size(edit store))
+}
+
+fn Sequence.best_slot_size(self, edit store: Store) -> SlotSize {
+  var sizes = List<Size>()
+  for run in @frames.runs {
+    for frame in run.start..run.end { sizes.push(@contents(edit store, frame).size()) }
+  }
+
+  sizing.best_slot(sizes)
+}
+
+fn Sequence.review_slot_size(edit self, edit store: Store) {
+  better = @best_slot_size(edit store)
+  if sizing.is_worth_changing(@layout.slot_size, better) {
+    // With no room for a second copy, the frames stay as they are until the next review.
+    @rebuild(edit store, better) catch _ {}
+  }
+
+  @writes_until_review = @totals.frames / 8
+}
+
+// The old slots are only freed once every frame has been copied, so a failure loses nothing.
+fn Sequence.rebuild(edit self, edit store: Store, slot_size: SlotSize) fails NoSpace {
+  var rebuilt = Sequence { limit: @limit, layout: Layout.plan(edit store, slot_size, @frames) }
+  var buffer = List<u8>()
+  for run in @frames.runs {
+    for frame in run.start..run.end {
+      buffer.clear()
+      @read(edit store, frame, spans.everything, edit buffer)
+      rebuilt.put(edit store, frame, buffer) catch error {
+        rebuilt.release(edit store)
+        fail error
+      }
+    }
+  }
+
+  @release(edit store)
+  self = rebuilt
 }
 
 // Removes every frame, and frees all of the sequence's space.

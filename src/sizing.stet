@@ -1,0 +1,45 @@
+// Chooses the size of a sequence's slots.
+//
+// Slots that are too small send frames elsewhere, at two seeks each. Slots that are too large waste
+// space, and the head has to pass over it. The first frame is the only guide at the start, and it
+// may be a black one, so the choice is reviewed as more arrive.
+
+import ./layout { SlotSize }
+import ./slots { Contents }
+
+// What would otherwise have to be added up from the header of every slot.
+pub data Totals { frames: Int = 0, bytes: Int = 0, elsewhere: Int = 0 }
+
+// `sign` is 1 for a frame that comes, and -1 for one that goes.
+pub fn Totals.count(edit self, contents: Contents, sign: Int) {
+  @frames += sign
+  @bytes += sign * contents.size()
+  if contents is :elsewhere(_) { @elsewhere += sign }
+}
+
+// Compressed frames vary in size, so a slot has room for one that's a quarter larger.
+pub fn roomy_slot(frame_size: Int) -> SlotSize { slots.size_for(frame_size + frame_size / 4) }
+
+// Whether it's worth reading every frame's size to look for a better slot.
+pub fn fits_badly(totals: Totals, slot_size: SlotSize) -> Bool {
+  require totals.frames > 0
+
+  is_too_small = totals.elsewhere >= 4 and totals.elsewhere > totals.frames / 32
+  is_too_small or slot_size > 2 * roomy_slot(totals.bytes / totals.frames)
+}
+
+// A slot for the usual frames. It leaves out the largest one in 64, and any that are over four
+// times the mean, so that a few giants don't swell every slot.
+pub fn best_slot(take sizes: List<Size>) -> SlotSize {
+  require not sizes.is_empty()
+
+  sizes.sort_by_int(size => size)
+  mean = sizes.sum() / sizes.size
+  usual = min(sizes.size - sizes.size / 64, sizes.partition_point(size => size <= 4 * mean))
+  roomy_slot(sizes[usual - 1])
+}
+
+// Whether a new size differs enough to pay for copying every frame.
+pub fn is_worth_changing(current: SlotSize, better: SlotSize) -> Bool {
+  better > current + current / 8 or better < current - current / 3
+}

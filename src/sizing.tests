@@ -1,0 +1,19 @@
+fn sizes(usual: Int, giants: Int) -> List<Size> {
+  List.filled_by(usual + giants, i => Size(if i < giants { 100_000 } else { 4000 }))
+}
+
+test "a few giants are left out, and many are not" {
+  expect best_slot(sizes(95, 5)) == roomy_slot(4000)
+  expect best_slot(sizes(70, 30)) == roomy_slot(100_000)
+  expect best_slot(sizes(0, 1)) == roomy_slot(100_000)
+}
+
+test "the best slot holds at least half of the frames, and at most five times the mean" (
+  first: u32,
+  rest: List<u32>,
+) {
+  all = ([first] + rest).map(size => Size(size))
+  slot = best_slot(all)
+  expect 2 * all.count(size => slots.size_for(size) <= slot) >= all.size
+  expect slot <= slots.size_for(5 * (all.sum() / all.size))
+}
