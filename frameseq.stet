@@ -11,6 +11,7 @@ import ./src/errors
 import ./src/layout { Trim }
 import ./src/names
 import ./src/path_rules { Location }
+import ./src/slots
 import ./src/spans { Span }
 import ./src/store { NoSpace, Store, sector_size }
 import ./src/summary
@@ -122,7 +123,7 @@ pub fn Volume.make_directories(edit self, path: Str) fails Error {
   }
 }
 
-// Removes an empty directory, other than the root.
+// Removes a directory that has no names and no reservations, other than the root.
 pub fn Volume.remove_directory(edit self, path: Str) fails Error {
   key = @find_directory(path)
   at = path_rules.locate(key) else fail Error { reason: :bad_path, path }
@@ -146,7 +147,8 @@ pub fn Volume.sequence(self, path: Str) -> SequenceSummary fails Error {
   summary.summarize(pattern, @directories[at.directory].sequences[pattern])
 }
 
-// The gaps between a sequence's first and last frames. It doesn't touch the disk.
+// The gaps between a sequence's first and last frames, whether those are present or reserved. It
+// doesn't touch the disk.
 pub fn Volume.missing(self, path: Str) -> List<FrameRange> fails Error {
   (at, pattern) = @find_sequence(path)
   summary.ranges_of(@directories[at.directory].sequences[pattern].missing())
@@ -175,6 +177,27 @@ pub fn Volume.play<E>(edit self, path: Str, show: fn(Int, [u8]) fails E) fails E
       show(frame, buffer)
     }
   }
+}
+
+// Sets aside one row of slots for the frames from `first` to `last`, each with room for
+// `frame_size` bytes. They're never given up or resized, so a full disk can't refuse such a frame.
+//
+// It replaces any earlier reservation. If the sequence exists, it's copied into the new slots, and
+// the disk needs room for both.
+pub fn Volume.reserve(edit self, path: Str, first: Int, last: Int, frame_size: Size) fails Error {
+  (at, pattern) = @locate_sequence(path)
+  frames = frames_between(path, pattern, first, last)
+  slot_size = slots.size_for(frame_size)
+  size = frames.size().checked_mul(slot_size) else fail Error { reason: :no_space, path }
+  @with_room(path, size, (edit volume) => {
+    volume.directories[at.directory].reserve(edit volume.store, pattern, frames, slot_size)
+  })
+}
+
+// Ends a sequence's reservation, if it has one. Its frames stay.
+pub fn Volume.unreserve(edit self, path: Str) fails Error {
+  (at, pattern) = @find_sequence(path)
+  @directories[at.directory].unreserve(edit @store, pattern)
 }
 
 // Lays a sequence out afresh, in slots that suit its frames and with none to spare at the ends.

@@ -1,7 +1,7 @@
 // One directory. A file whose name has a counter is kept only as a frame of its sequence.
 
 import ./chains { Chain }
-import ./layout { Trim }
+import ./layout { SlotSize, Trim }
 import ./names { FrameName, Pattern }
 import ./sequence { Sequence }
 import ./sizing
@@ -72,12 +72,8 @@ pub fn Directory.remove_file(edit self, edit store: Store, name: Str) -> Bool {
       @files.swap_remove(name)
     }
     :frame(found) => {
-      edit owner = @sequences[found.pattern]
-      owner.remove(edit store, found.frame)
-      if owner.frames.is_empty() {
-        owner.release(edit store)
-        @sequences.swap_remove(found.pattern)
-      }
+      @sequences[found.pattern].remove(edit store, found.frame)
+      @drop_if_unused(edit store, found.pattern)
     }
   }
 
@@ -87,6 +83,34 @@ pub fn Directory.remove_file(edit self, edit store: Store, name: Str) -> Bool {
 // The sequence has to exist.
 pub fn Directory.repack(edit self, edit store: Store, pattern: Pattern) fails NoSpace {
   @sequences[pattern].repack(edit store)
+}
+
+// Starts the sequence if it doesn't exist. If it fails, nothing has changed.
+pub fn Directory.reserve(
+  edit self,
+  edit store: Store,
+  pattern: Pattern,
+  frames: Span,
+  slot_size: SlotSize,
+) fails NoSpace {
+  edit reserving = @sequences.get_or_insert(pattern, Sequence(pattern.frame_limit(), slot_size))
+  reserving.reserve(edit store, frames, slot_size) catch error {
+    @drop_if_unused(edit store, pattern)
+    fail error
+  }
+}
+
+// The sequence has to exist.
+pub fn Directory.unreserve(edit self, edit store: Store, pattern: Pattern) {
+  @sequences[pattern].unreserve()
+  @drop_if_unused(edit store, pattern)
+}
+
+fn Directory.drop_if_unused(edit self, edit store: Store, pattern: Pattern) {
+  if @sequences[pattern].is_unused() {
+    @sequences[pattern].release(edit store)
+    @sequences.swap_remove(pattern)
+  }
 }
 
 pub fn Directory.spare_bytes(self) -> Int {

@@ -18,16 +18,26 @@ pub type SlotSize = Int where sector_size <= it
 pub data Band { frames: Span, start: Int }
 
 // The bands are in order of their frames, which never overlap.
-pub type Layout { pub readonly slot_size: SlotSize, pub readonly bands: List<Band> = [] }
+pub type Layout {
+  pub readonly slot_size: SlotSize,
+  pub readonly bands: List<Band> = [],
+
+  // These frames keep their slots, whether or not they're present.
+  pub readonly reserved: Span? = none,
+}
 
 pub fn Layout.new(slot_size: SlotSize) -> Layout { Layout { slot_size } }
 
-// Lays out slots for all of these frames at once, with a band for each group that's within reach.
-// If it fails, it has taken no space.
-pub fn Layout.plan(edit store: Store, slot_size: SlotSize, frames: SpanSet) -> Layout
-    fails NoSpace {
-  var groups = List<Span>()
-  for run in frames.runs {
+// Lays out slots for all the present and reserved frames at once, with a band for each group that's
+// within reach. If it fails, it has taken no space.
+pub fn Layout.plan(
+  edit store: Store,
+  slot_size: SlotSize,
+  present: SpanSet,
+  reserved: Span?,
+) -> Layout fails NoSpace {
+  var planned = Layout { slot_size, reserved }, groups = List<Span>()
+  for run in planned.needed_in(spans.everything, present).runs {
     if edit groups.last() is some(group) and run.start <= group.end + reach {
       group = group.hull(run)
     } else {
@@ -35,7 +45,6 @@ pub fn Layout.plan(edit store: Store, slot_size: SlotSize, frames: SpanSet) -> L
     }
   }
 
-  var planned = Layout(slot_size)
   for group in groups {
     if not planned.add_band(edit store, group) {
       planned.release(edit store)
@@ -88,7 +97,20 @@ pub fn Layout.release(edit self, edit store: Store) {
   @bands.clear()
 }
 
-pub fn Layout.slot_count(self) -> Int { @bands.sum(band => band.frames.size()) }
+pub fn Layout.unreserve(edit self) { @reserved = none }
+
+// How many slots are neither filled nor reserved.
+pub fn Layout.spare_slots(self, present: SpanSet) -> Int {
+  @bands.sum(band => band.frames.size()) - @needed_in(spans.everything, present).count()
+}
+
+// The frames in a span whose slots mustn't be given up.
+fn Layout.needed_in(self, frames: Span, present: SpanSet) -> SpanSet {
+  var needed = SpanSet()
+  for run in present.runs_in(frames) { needed.add(run) }
+  if @reserved is some(reserved) and reserved.overlap(frames) is some(part) { needed.add(part) }
+  needed
+}
 
 // Which empty slots to give up. Those between frames are the likelier to be needed.
 pub type Trim = ends | everywhere
@@ -96,8 +118,7 @@ pub type Trim = ends | everywhere
 // Frees empty slots. No frame moves.
 pub fn Layout.trim(edit self, edit store: Store, present: SpanSet, trim: Trim) {
   for band in @bands.take() {
-    var kept = SpanSet()
-    for run in present.runs_in(band.frames) { kept.add(run) }
+    var kept = @needed_in(band.frames, present)
     if trim is :ends and kept.hull() is some(hull) { kept.add(hull) }
     for gap in kept.gaps_in(band.frames) { store.release(band.space_of(gap, @slot_size)) }
     for frames in kept.runs {
@@ -180,18 +201,18 @@ fn Layout.gather(edit self, edit store: Store, frame: Int, present: SpanSet, lim
   false
 }
 
-// Widens a span to take in the present frames of every band that's within its reach.
+// Widens a span to take in the needed frames of every band that's within its reach.
 fn Layout.cover(self, frames: Span, present: SpanSet) -> Span {
   (from, to) = @bands_near(frames)
   var covered = frames
   for band in @bands[from..to] {
-    for run in present.runs_in(band.frames) { covered = covered.hull(run) }
+    if @needed_in(band.frames, present).hull() is some(needed) { covered = covered.hull(needed) }
   }
 
   covered
 }
 
-// Replaces the bands near a span with a new one, which has slots for all of their present frames.
+// Replaces the bands near a span with a new one, which has slots for all of their needed frames.
 fn Layout.move_into(edit self, edit store: Store, target: Band, near: Span, present: SpanSet) {
   (from, to) = @bands_near(near)
   var buffer = List<u8>()

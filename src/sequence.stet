@@ -26,7 +26,7 @@ pub fn Sequence.write(edit self, edit store: Store, frame: Int, bytes: [u8]) fai
   @put(edit store, frame, bytes)
   if @writes_until_review > 0 {
     @writes_until_review -= 1
-  } else if sizing.fits_badly(@totals, @layout.slot_size) {
+  } else if @layout.reserved is none and sizing.fits_badly(@totals, @layout.slot_size) {
     @review_slot_size(edit store)
   }
 }
@@ -65,13 +65,18 @@ pub fn Sequence.slot(self, frame: Int) -> Slot {
   @layout.slot(frame) else panic("a frame that's present has a slot")
 }
 
-// The gaps between the first frame and the last.
-pub fn Sequence.missing(self) -> List<Span> { @frames.gaps_in(@frames.hull() else return []) }
+// Whether it has no frames and awaits none, so that its record can go.
+pub fn Sequence.is_unused(self) -> Bool { @frames.is_empty() and @layout.reserved is none }
+
+// The gaps between the first frame and the last, where a reserved frame counts as either.
+pub fn Sequence.missing(self) -> List<Span> {
+  var extent = @frames.hull() else @layout.reserved else return []
+  if @layout.reserved is some(reserved) { extent = extent.hull(reserved) }
+  @frames.gaps_in(extent)
+}
 
 // The bytes that trimming all of the empty slots would free.
-pub fn Sequence.spare_bytes(self) -> Int {
-  (@layout.slot_count() - @totals.frames) * @layout.slot_size
-}
+pub fn Sequence.spare_bytes(self) -> Int { @layout.spare_slots(@frames) * @layout.slot_size }
 
 pub fn Sequence.trim(edit self, edit store: Store, trim: Trim) {
   @layout.trim(edit store, @frames, trim)
@@ -79,8 +84,17 @@ pub fn Sequence.trim(edit self, edit store: Store, trim: Trim) {
 
 // Lays the frames out afresh, in slots that suit them. If it fails, nothing has changed.
 pub fn Sequence.repack(edit self, edit store: Store) fails NoSpace {
-  @rebuild(edit store, @best_slot_size(edit store))
+  slot_size = if @layout.reserved is none { @best_slot_size(edit store) } else { @layout.slot_size }
+  @rebuild(edit store, slot_size, @layout.reserved)
 }
+
+// Lays the frames out afresh, with these slots set aside. If it fails, nothing has changed.
+pub fn Sequence.reserve(edit self, edit store: Store, frames: Span, slot_size: SlotSize)
+    fails NoSpace {
+  @rebuild(edit store, slot_size, frames)
+}
+
+pub fn Sequence.unreserve(edit self) { @layout.unreserve() }
 
 fn Sequence.best_slot_size(self, edit store: Store) -> SlotSize {
   var sizes = List<Size>()
@@ -95,16 +109,17 @@ fn Sequence.review_slot_size(edit self, edit store: Store) {
   better = @best_slot_size(edit store)
   if sizing.is_worth_changing(@layout.slot_size, better) {
     // With no room for a second copy, the frames stay as they are until the next review.
-    @rebuild(edit store, better) catch _ {}
+    @rebuild(edit store, better, none) catch _ {}
   }
 
   @writes_until_review = @totals.frames / 8
 }
 
 // The old slots are only freed once every frame has been copied, so a failure loses nothing.
-fn Sequence.rebuild(edit self, edit store: Store, slot_size: SlotSize) fails NoSpace {
-  var rebuilt = Sequence { limit: @limit, layout: Layout.plan(edit store, slot_size, @frames) }
-  var buffer = List<u8>()
+fn Sequence.rebuild(edit self, edit store: Store, slot_size: SlotSize, reserved: Span?)
+    fails NoSpace {
+  planned = Layout.plan(edit store, slot_size, @frames, reserved)
+  var rebuilt = Sequence { limit: @limit, layout: planned }, buffer = List<u8>()
   for run in @frames.runs {
     for frame in run.start..run.end {
       buffer.clear()

@@ -14,6 +14,12 @@ pub fn Span.hull(self, other: Span) -> Span {
   Span { start: min(@start, other.start), end: max(@end, other.end) }
 }
 
+// Returns none if the two have no number in common.
+pub fn Span.overlap(self, other: Span) -> Span? {
+  (start, end) = (max(@start, other.start), min(@end, other.end))
+  if start < end { Span { start, end } } else { none }
+}
+
 pub const everything = Span { start: 0, end: Int.max_value() }
 
 pub fn single(n: Int) -> Span { Span { start: n, end: n + 1 } }

@@ -18,6 +18,7 @@ pub data SequenceSummary {
   pattern: Pattern,
   present: List<FrameRange>,
   frame_count: Int,
+  reserved: FrameRange?,
   slot_size: Int,
 
   // How many frames are too large for their slots.
@@ -32,15 +33,16 @@ pub SequenceSummary is Shown {
   fn text(self) -> Text { "{@pattern} {@present.map(range => "{range}").join(",")}" }
 }
 
-pub fn ranges_of(runs: [Span]) -> List<FrameRange> {
-  runs.map(run => FrameRange { first: run.start, last: run.end - 1 })
-}
+fn range_of(run: Span) -> FrameRange { FrameRange { first: run.start, last: run.end - 1 } }
+
+pub fn ranges_of(runs: [Span]) -> List<FrameRange> { runs.map(range_of) }
 
 pub fn summarize(pattern: Pattern, sequence: Sequence) -> SequenceSummary {
   SequenceSummary {
     pattern,
     present: ranges_of(sequence.frames.runs),
     frame_count: sequence.totals.frames,
+    reserved: sequence.layout.reserved.map(range_of),
     slot_size: sequence.layout.slot_size,
     frames_elsewhere: sequence.totals.elsewhere,
     bands: sequence.layout.bands.size,
