@@ -10,6 +10,7 @@ import ./src/disk
 import ./src/errors
 import ./src/layout { Trim }
 import ./src/names
+import ./src/open_file
 import ./src/path_rules { Location }
 import ./src/slots
 import ./src/spans { Span }
@@ -21,6 +22,7 @@ pub type Digits = names.Digits
 pub type Activity = disk.Activity
 pub type Error = errors.Error
 pub type FrameRange = summary.FrameRange
+pub type OpenFile = open_file.OpenFile
 pub type Pattern = names.Pattern
 pub type Reason = errors.Reason
 pub type SequenceSummary = summary.SequenceSummary
@@ -80,6 +82,25 @@ pub fn Volume.read_at(edit self, path: Str, offset: Size, count: Size) -> List<u
   @directories[at.directory].read(edit @store, file, wanted, edit out)
   out
 }
+
+pub fn Volume.size_of(edit self, path: Str) -> Size fails Error {
+  (at, file) = @find_file(path)
+  @directories[at.directory].size_of(edit @store, file)
+}
+
+// Opens a file that exists. Changes to it only reach the volume when it's given to `save`.
+pub fn Volume.open(edit self, path: Str) -> OpenFile fails Error {
+  open_file.holding(path, @read(path), @store.disk.size)
+}
+
+// Opens an empty file, which only appears in its directory when it's given to `save`.
+pub fn Volume.create(self, path: Str) -> OpenFile fails Error {
+  _ = @locate_file(path)
+  open_file.holding(path, [], @store.disk.size)
+}
+
+// Writes an open file to its path. It stays open, so a save that fails can be tried again.
+pub fn Volume.save(edit self, file: OpenFile) fails Error { @write(file.path, file.contents) }
 
 // Removes a file.
 pub fn Volume.remove(edit self, path: Str) fails Error {

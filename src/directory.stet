@@ -49,6 +49,13 @@ pub fn Directory.read(self, edit store: Store, file: File, wanted: Span, edit ou
   }
 }
 
+pub fn Directory.size_of(self, edit store: Store, file: File) -> Size {
+  match file {
+    :ordinary(chain) => chain.size
+    :frame(found) => @sequences[found.pattern].contents(edit store, found.frame).size()
+  }
+}
+
 // Adds or replaces a file. If it fails, nothing has changed.
 pub fn Directory.write(edit self, edit store: Store, name: Str, bytes: [u8]) fails NoSpace {
   found = names.split(name) else {
