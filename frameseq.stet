@@ -110,6 +110,43 @@ pub fn Volume.remove(edit self, path: Str) fails Error {
   }
 }
 
+// Gives a file or a directory a new path. A file replaces any file that's there, and a directory
+// replaces nothing.
+//
+// A frame's place depends on its name, so a file is copied if either name has a counter.
+pub fn Volume.rename(edit self, from: Str, to: Str) fails Error {
+  if path_rules.directory_path(from) is some(key) and @directories.has(key) {
+    return @rename_directory(key, to)
+  }
+
+  (source, file) = @find_file(from)
+  target = @locate_file(to)
+  if source == target { return }
+  if file is :ordinary(chain) and names.split(target.name) is none {
+    @directories[source.directory].unlink(source.name)
+    @directories[target.directory].link(edit @store, target.name, chain)
+  } else {
+    @write(to, @read(from))
+    @remove(from)
+  }
+}
+
+fn Volume.rename_directory(edit self, from: Str, to: Str) fails Error {
+  source = path_rules.locate(from) else fail Error { reason: :bad_path, path: from }
+  key = path_rules.directory_path(to) else fail Error { reason: :bad_path, path: to }
+  if key == from { return }
+  if @exists(key) { fail Error { reason: :already_exists, path: to } }
+  if path_rules.is_within(key, from) { fail Error { reason: :bad_path, path: to } }
+  target = @locate_file(key)
+
+  @directories[source.directory].subdirectories.swap_remove(source.name)
+  @directories[target.directory].subdirectories.add(target.name)
+  for old_key in @directories.keys().filter(each => path_rules.is_within(each, from)) {
+    moved = @directories.swap_remove(old_key) else panic("the key was just listed")
+    @directories["{key}{old_key[from.size..]}"] = moved
+  }
+}
+
 // Whether there's a file or a directory at this path. It doesn't touch the disk.
 pub fn Volume.exists(self, path: Str) -> Bool {
   if path_rules.directory_path(path) is some(key) and @directories.has(key) { return true }

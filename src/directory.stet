@@ -60,7 +60,7 @@ pub fn Directory.size_of(self, edit store: Store, file: File) -> Size {
 pub fn Directory.write(edit self, edit store: Store, name: Str, bytes: [u8]) fails NoSpace {
   found = names.split(name) else {
     chain = chains.write(edit store, bytes)
-    if @files.put(name, chain) is some(replaced) { replaced.release(edit store) }
+    @link(edit store, name, chain)
     return
   }
 
@@ -71,12 +71,20 @@ pub fn Directory.write(edit self, edit store: Store, name: Str, bytes: [u8]) fai
   }
 }
 
+// Gives stored contents a name that has no counter, and frees any that had that name.
+pub fn Directory.link(edit self, edit store: Store, name: Str, chain: Chain) {
+  if @files.put(name, chain) is some(replaced) { replaced.release(edit store) }
+}
+
+// Forgets an ordinary file without freeing its contents.
+pub fn Directory.unlink(edit self, name: Str) { @files.swap_remove(name) }
+
 // Returns false if there's no such file.
 pub fn Directory.remove_file(edit self, edit store: Store, name: Str) -> Bool {
   match @find_file(name) else return false {
     :ordinary(chain) => {
       chain.release(edit store)
-      @files.swap_remove(name)
+      @unlink(name)
     }
     :frame(found) => {
       @sequences[found.pattern].remove(edit store, found.frame)

@@ -24,6 +24,11 @@ pub fn directory_path(path: Str) -> Str? {
   if locate(trimmed) is none { none } else { trimmed.trim_prefix("/") }
 }
 
+// Whether a path is a directory's own, or is somewhere below it. The directory isn't the root.
+pub fn is_within(path: Str, directory: Str) -> Bool {
+  path.strip_prefix(directory) is some(rest) and (rest.is_empty() or rest[0] == '/')
+}
+
 pub fn join(directory: Str, name: Str) -> Text {
   if directory.is_empty() { name } else { "{directory}/{name}" }
 }
