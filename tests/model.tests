@@ -1,0 +1,187 @@
+// Runs random steps on a volume and on a plain Map from names to contents, and compares the two.
+
+import random
+
+import frameseq { Error, FrameRange, Volume }
+
+// The model is told each name's parts, so it needs nothing of the package's to split one.
+table Family | prefix: Str | digits: Int | suffix: Str {
+  wide       | "a."        | 4           | ".exr"
+  narrow     | "a."        | 3           | ".exr"
+  versioned  | "a_"        | 4           | "_v2.jp2"
+}
+
+type Frame = Int where 0 <= it <= 999
+type FileSize = Int where 0 <= it <= 6000
+type Name = frame(Family, Frame) | ordinary(Bool)
+
+fn Name.spelling(self) -> Text {
+  match self {
+    :frame(family, frame) =>
+      "{family.prefix}{"{frame}".pad_start(family.digits, '0')}{family.suffix}"
+    :ordinary(which) => if which { "notes.txt" } else { "review.mp4" }
+  }
+}
+
+fn Family.path(self) -> Text { Name.frame(self, 0).spelling() }
+
+type Step =
+  | write(Name, FileSize)
+  | remove(Name)
+  | rename(Name, Name)
+  | reserve(Family, Frame, Frame, FileSize)
+  | unreserve(Family)
+  | repack(Family)
+
+const roomy_disk = 1 << 30
+
+type World {
+  disk_size: Int,
+  volume: Volume,
+  files: Map<Name, List<u8>> = Map(),
+  reserved: Map<Family, FrameRange> = Map(),
+  writes: Int = 0,
+}
+
+fn World.new(disk_size: Int) -> World { World { disk_size, volume: Volume(disk_size) } }
+
+fn World.frames_of(self, family: Family) -> List<Int> {
+  List.filled_by(1000, n => n).filter(n => @files.has(:frame(family, n)))
+}
+
+fn World.knows(self, family: Family) -> Bool {
+  @reserved.has(family) or @files.any((name, _) => name is :frame(its, _) and its == family)
+}
+
+// The model only changes once the volume has accepted the step.
+fn World.apply(edit self, step: Step) {
+  match step {
+    :write(name, size) => {
+      @writes += 1
+      bytes = List.filled_by(size, i => u8((i + 7 * @writes) % 251))
+      @volume.write(name.spelling(), bytes)
+      @files[name] = bytes
+    }
+    :remove(name) => {
+      @volume.remove(name.spelling())
+      expect @files.swap_remove(name) is not none
+    }
+    :rename(from, to) => {
+      @volume.rename(from.spelling(), to.spelling())
+      bytes = @files.swap_remove(from) else panic("a file that didn't exist was renamed")
+      @files[to] = bytes
+    }
+    :reserve(family, a, b, size) => {
+      @volume.reserve(family.path(), min(a, b), max(a, b), size)
+      @reserved[family] = FrameRange { first: min(a, b), last: max(a, b) }
+    }
+    :unreserve(family) => {
+      @volume.unreserve(family.path())
+      @reserved.swap_remove(family)
+    }
+    :repack(family) => @volume.repack(family.path())
+  }
+}
+
+fn World.take_step(edit self, step: Step) {
+  is_absent = match step {
+    :remove(name) | :rename(name, _) => not @files.has(name)
+    :unreserve(family) | :repack(family) => not @knows(family)
+    else => false
+  }
+
+  @apply(step) catch error {
+    expect error.reason == if is_absent { :not_found } else { :no_space }
+    expect is_absent or @disk_size != roomy_disk
+    return
+  }
+
+  expect not is_absent
+}
+
+fn expand(ranges: [FrameRange]) -> List<Int> {
+  ranges.flat_map(range => List.filled_by(range.last - range.first + 1, i => range.first + i))
+}
+
+fn World.compare(edit self) {
+  expect @volume.list("") == @files.keys().map(name => name.spelling()).sorted()
+  for name, bytes in @files { expect @volume.read(name.spelling()) == bytes }
+  expect @volume.sequences("").size == Family.all.count(family => @knows(family))
+  for family in Family.all {
+    if @knows(family) { @compare_sequence(family) }
+  }
+}
+
+fn World.compare_sequence(edit self, family: Family) {
+  frames = @frames_of(family)
+  shot = @volume.sequence(family.path())
+  expect expand(shot.present) == frames and shot.frame_count == frames.size
+  expect shot.reserved == @reserved.get(family)
+  expect shot.frames_elsewhere
+    == frames.count(frame => 24 + @files[:frame(family, frame)].size > shot.slot_size)
+
+  ends = (frames + expand(if shot.reserved is some(range) { [range] } else { [] })).sorted()
+  all = expand([FrameRange { first: ends[0], last: ends[ends.size - 1] }])
+  expect expand(@volume.missing(family.path()))
+    == all.filter(n => not @files.has(:frame(family, n)))
+
+  // With room, only a gap or a frame that's stored elsewhere may cost a seek.
+  @volume.reset_activity()
+  var played = List<Int>()
+  @volume.play(family.path(), (frame, _) => played.push(frame))
+  expect played == frames
+  if @disk_size == roomy_disk {
+    expect @volume.activity().seeks <= shot.present.size + 2 * shot.frames_elsewhere
+  }
+}
+
+fn World.expect_all_space_returns(edit self) {
+  for name in @files.keys() { @take_step(:remove(name)) }
+  for family in @reserved.keys() { @take_step(:unreserve(family)) }
+  expect @volume.free_bytes() == @disk_size - 512 and @volume.spare_bytes() == 0
+}
+
+type Steps = List<Step> where it.size <= 20
+
+test "a volume agrees with a plain map" (steps: Steps, is_roomy: Bool) {
+  var world = World(if is_roomy { roomy_disk } else { 40 * 512 })
+  for step in steps {
+    world.take_step(step)
+    world.compare()
+  }
+
+  world.expect_all_space_returns()
+}
+
+// Frames cluster around a few numbers, so that bands meet, merge and fill up.
+fn random_name(edit rng: random.Rng) -> Name {
+  if rng.below(10) == 0 { return :ordinary(rng.chance(0.5)) }
+  :frame(Family.all[rng.below(3)], [0, 280, 560, 980][rng.below(4)] + rng.below(20))
+}
+
+fn random_step(edit rng: random.Rng) -> Step {
+  family = Family.all[rng.below(3)]
+  size = rng.below([200, 600, 1500, 6000][rng.below(4)])
+  name = random_name(edit rng)
+  first = rng.below(900)
+  match rng.below(100) {
+    0..=64 => :write(name, size)
+    65..=84 => :remove(name)
+    85..=94 => :rename(name, random_name(edit rng))
+    95 => :reserve(family, first, first + rng.below(100), size)
+    96..=98 => :unreserve(family)
+    else => :repack(family)
+  }
+}
+
+// Generated lists are too short to fill a disk or to resize a slot.
+test "a volume agrees with a plain map over a long run" (seed: u32) {
+  var rng = random.new(seed)
+  var world = World([roomy_disk, 60 * 512, 400 * 512, 3000 * 512][rng.below(4)])
+  for _ in 0..8 {
+    for _ in 0..50 { world.take_step(random_step(edit rng)) }
+    world.compare()
+  }
+
+  world.expect_all_space_returns()
+}
