@@ -61,6 +61,21 @@ pub fn Chain.release(self, edit store: Store) {
   }
 }
 
+// Takes the space of a chain that was found on a disk. Returns false if the chain is unsound, or
+// any of its space is taken already, which it is if the chain loops.
+pub fn Chain.adopt(self, edit store: Store) -> Bool {
+  var at = @start, room = 0
+  while at != 0 {
+    if not store.is_whole_sectors(at, sector_size) { return false }
+    link = read_link(edit store, at)
+    if not store.try_adopt(at, link.size) { return false }
+    room += link.size - link_size
+    at = link.next
+  }
+
+  @size <= room
+}
+
 data Link { size: Int, next: Int }
 
 fn read_link(edit store: Store, at: Int) -> Link {

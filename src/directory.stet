@@ -17,6 +17,16 @@ pub type Directory {
 
 pub fn Directory.new() -> Directory { Directory {} }
 
+// Returns none if a subdirectory has the name of a file.
+pub fn Directory.of(
+  take subdirectories: Set<Text>,
+  take files: Map<Text, Chain>,
+  take sequences: Map<Pattern, Sequence>,
+) -> Directory? {
+  made = Directory { subdirectories, files, sequences }
+  if made.subdirectories.any(name => made.find_file(name) is not none) { none } else { made }
+}
+
 pub type File = ordinary(Chain) | frame(FrameName)
 
 pub fn Directory.find_file(self, name: Str) -> File? {

@@ -55,6 +55,29 @@ pub fn Layout.plan(
   planned
 }
 
+// Takes the space of bands that were found on a disk, whose frames are in order. Returns none if
+// it isn't free, or if a present or reserved frame has no slot.
+pub fn Layout.adopt(
+  edit store: Store,
+  slot_size: SlotSize,
+  take bands: List<Band>,
+  reserved: Span?,
+  present: SpanSet,
+) -> Layout? {
+  var covered = SpanSet()
+  for band in bands {
+    if not store.try_adopt(band.start, try band.frames.size().checked_mul(slot_size)) {
+      return none
+    }
+
+    covered.add(band.frames)
+  }
+
+  adopted = Layout { slot_size, bands, reserved }
+  needed = adopted.needed_in(spans.everything, present)
+  if needed.runs.all(run => covered.has_all(run)) { adopted } else { none }
+}
+
 pub fn Layout.slot(self, frame: Int) -> Slot? {
   band = try @bands.get(@bands.partition_point(band => band.frames.end <= frame))
   if band.frames.has(frame) { band.space_of(single(frame), @slot_size) } else { none }

@@ -21,6 +21,27 @@ pub fn Sequence.new(limit: Int, slot_size: SlotSize) -> Sequence {
   Sequence { limit, layout: Layout(slot_size) }
 }
 
+// Takes up a sequence that was found on a disk. It reads each frame's header, to check it and to
+// take the space of frames that are stored elsewhere. Returns none if any is unsound.
+pub fn Sequence.adopt(
+  edit store: Store,
+  limit: Int,
+  take frames: SpanSet,
+  take layout: Layout,
+) -> Sequence? {
+  var totals = Totals {}
+  for run in frames.runs {
+    for frame in run.start..run.end {
+      contents = try slots.try_contents_of(edit store.disk, try layout.slot(frame), frame)
+      if contents is :elsewhere(chain) and not chain.adopt(edit store) { return none }
+      totals.count(contents, 1)
+    }
+  }
+
+  adopted = Sequence { limit, frames, layout, totals }
+  if adopted.is_unused() { none } else { adopted }
+}
+
 // Adds or replaces a frame. If it fails, nothing has changed.
 pub fn Sequence.write(edit self, edit store: Store, frame: Int, bytes: [u8]) fails NoSpace {
   @put(edit store, frame, bytes)

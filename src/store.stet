@@ -27,6 +27,19 @@ pub fn Store.try_take(edit self, span: Span) -> Bool {
   true
 }
 
+// Whether two numbers that were read from the disk describe one or more of its sectors.
+pub fn Store.is_whole_sectors(self, start: Int, size: Int) -> Bool {
+  start % sector_size == 0
+    and size % sector_size == 0
+    and start >= 0
+    and 0 < size <= @disk.size - start
+}
+
+// Like `try_take`, for numbers that were read from the disk.
+pub fn Store.try_adopt(edit self, start: Int, size: Int) -> Bool {
+  @is_whole_sectors(start, size) and @try_take(Span { start, end: start + size })
+}
+
 // Takes the lowest free span of this size. Sequences fill the disk from this end.
 pub fn Store.take_low(edit self, size: Int) -> Span? {
   start = (try @free.runs.first_where(run => run.size() >= size)).start

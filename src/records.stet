@@ -1,0 +1,149 @@
+// The form that a directory has on the disk.
+//
+// Each number is a LEB128 varint. A text or a list is its length and then its items. A span of
+// frames is its distance from the end of the span before it in its list, and then its size.
+//
+//   directory  subdirectories' names, ordinary files, sequences
+//   file       name, first sector, size
+//   sequence   prefix, digits, suffix, sectors in a slot, spans present, spans reserved (one at
+//              most), spans of the bands, and then each band's first sector
+
+import cursor { Cursor }
+import leb128
+
+import ./chains { Chain }
+import ./directory { Directory }
+import ./layout { Band, Layout, SlotSize }
+import ./names { Digits, Pattern }
+import ./path_rules
+import ./sequence { Sequence }
+import ./spans { Span, SpanSet }
+import ./store { Store, sector_size }
+
+pub fn put_directory(edit out: List<u8>, source: Directory) {
+  put_number(edit out, source.subdirectories.size)
+  for name in source.subdirectories { cursor.put_length_prefixed(edit out, name) }
+
+  put_number(edit out, source.files.size)
+  for name, chain in source.files {
+    cursor.put_length_prefixed(edit out, name)
+    put_number(edit out, chain.start / sector_size)
+    put_number(edit out, chain.size)
+  }
+
+  put_number(edit out, source.sequences.size)
+  for pattern, each in source.sequences { put_sequence(edit out, pattern, each) }
+}
+
+fn put_sequence(edit out: List<u8>, pattern: Pattern, source: Sequence) {
+  cursor.put_length_prefixed(edit out, pattern.prefix)
+  put_number(edit out, pattern.digits)
+  cursor.put_length_prefixed(edit out, pattern.suffix)
+  put_number(edit out, source.layout.slot_size / sector_size)
+  put_spans(edit out, source.frames.runs)
+  put_spans(edit out, if source.layout.reserved is some(reserved) { [reserved] } else { [] })
+  put_spans(edit out, source.layout.bands.map(band => band.frames))
+  for band in source.layout.bands { put_number(edit out, band.start / sector_size) }
+}
+
+fn put_spans(edit out: List<u8>, list: [Span]) {
+  put_number(edit out, list.size)
+  var end = 0
+  for span in list {
+    put_number(edit out, span.start - end)
+    put_number(edit out, span.size())
+    end = span.end
+  }
+}
+
+fn put_number(edit out: List<u8>, n: Int) { leb128.put(edit out, u64(n)) }
+
+// Reads a directory, and takes the space that its files are in. Returns none if the record is one
+// that no volume could have written, or claims space that isn't free.
+pub fn get_directory(edit input: Cursor, edit store: Store) -> Directory? {
+  var subdirectories = Set<Text>()
+  for _ in 0..try get_count(edit input) {
+    name = try get_text(edit input)
+    if not path_rules.is_valid_name(name) or subdirectories.has(name) { return none }
+    subdirectories.add(name)
+  }
+
+  var files = Map<Text, Chain>()
+  for _ in 0..try get_count(edit input) {
+    name = try get_text(edit input)
+    if not path_rules.is_valid_name(name) or names.split(name) is not none { return none }
+    start = try get_sectors(edit input, store)
+    chain = Chain { start, size: try get_number(edit input, store.disk.size) }
+    if not chain.adopt(edit store) or files.put(name, chain) is not none { return none }
+  }
+
+  var sequences = Map<Pattern, Sequence>()
+  for _ in 0..try get_count(edit input) {
+    pattern = try get_pattern(edit input)
+    found = try get_sequence(edit input, edit store, pattern.frame_limit())
+    if sequences.put(pattern, found) is not none { return none }
+  }
+
+  Directory.of(subdirectories, files, sequences)
+}
+
+fn get_pattern(edit input: Cursor) -> Pattern? {
+  prefix = try get_text(edit input)
+  digits = try Digits.of(try get_number(edit input, Int.max_value()))
+  pattern = Pattern { prefix, digits, suffix: try get_text(edit input) }
+
+  // Otherwise the listing would have names that can't be opened.
+  name = pattern.name_of(0)
+  if path_rules.is_valid_name(name) and names.split(name)?.pattern == pattern {
+    pattern
+  } else {
+    none
+  }
+}
+
+fn get_sequence(edit input: Cursor, edit store: Store, limit: Int) -> Sequence? {
+  slot_size = try SlotSize.of(try get_sectors(edit input, store))
+  var frames = SpanSet()
+  for run in try get_spans(edit input, limit) { frames.add(run) }
+  reserved = try get_spans(edit input, limit)
+  if reserved.size > 1 { return none }
+
+  var bands = List<Band>()
+  for span in try get_spans(edit input, limit) {
+    bands.push(Band { frames: span, start: try get_sectors(edit input, store) })
+  }
+
+  adopted = try Layout.adopt(edit store, slot_size, bands, reserved.first(), frames)
+  Sequence.adopt(edit store, limit, frames, adopted)
+}
+
+// The spans are in order, and none is empty or passes `limit`.
+fn get_spans(edit input: Cursor, limit: Int) -> List<Span>? {
+  var list = List<Span>(), end = 0
+  for _ in 0..try get_count(edit input) {
+    start = end + try get_number(edit input, limit - end)
+    end = start + try get_number(edit input, limit - start)
+    if start == end { return none }
+    list.push(Span { start, end })
+  }
+
+  list
+}
+
+fn get_text(edit input: Cursor) -> Text? {
+  bytes = input.length_prefixed() catch _ { return none }
+  copy try bytes.utf8()
+}
+
+// Each item takes at least a byte.
+fn get_count(edit input: Cursor) -> Int? { get_number(edit input, input.remaining()) }
+
+// Reads a number of sectors, and returns it in bytes.
+fn get_sectors(edit input: Cursor, store: Store) -> Int? {
+  sector_size * try get_number(edit input, store.disk.size / sector_size)
+}
+
+fn get_number(edit input: Cursor, largest: Int) -> Int? {
+  n = try Int.of(input.varint() catch _ { return none })
+  if n <= largest { n } else { none }
+}

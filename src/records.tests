@@ -1,0 +1,70 @@
+import ./disk { SimulatedDisk }
+
+fn record_of(source: Directory) -> List<u8> {
+  var out = List<u8>()
+  put_directory(edit out, source)
+  out
+}
+
+// Reads a record as a mount would, with nothing known of the disk's space.
+fn read_back(record: [u8], written: Store) -> (Directory, Store)? {
+  var fresh = Store(written.disk), input = cursor.new(record)
+  found = try get_directory(edit input, edit fresh)
+  (found, fresh)
+}
+
+test "the record of a sequence, worked by hand" {
+  var written = Store(SimulatedDisk(1 << 20)), shot = Directory()
+  for name in ["a.05.x", "a.06.x", "a.09.x"] { shot.write(edit written, name, "pixels") }
+  pattern: List<u8> = [2, 'a', '.', 2, 2, '.', 'x']
+  expect record_of(shot) == [0, 0, 1] + pattern + [1, 2, 5, 2, 2, 1, 0, 1, 5, 5, 1]
+}
+
+fn sample(edit written: Store) -> Directory {
+  var shot = Directory()
+  shot.subdirectories.add("a.07.x")
+  for name in ["a.05.x", "a.06.x", "a.09.x", "notes", "b.900", "b.100"] {
+    shot.write(edit written, name, name)
+  }
+
+  shot.write(edit written, "a.06.x", List.filled(600, u8(1)))
+  shot.reserve(edit written, Pattern { prefix: "c", digits: 1, suffix: "" }, spans.single(3), 1024)
+  shot
+}
+
+test "a record reads back, and accounts for the same space" {
+  var written = Store(SimulatedDisk(32 * sector_size))
+  shot = sample(edit written)
+  (found, fresh) = read_back(record_of(shot), written) else panic("the record was refused")
+  expect record_of(found) == record_of(shot) and fresh.free.runs == written.free.runs
+  for pattern, each in shot.sequences { expect found.sequences[pattern].totals == each.totals }
+}
+
+test "a record with any byte changed is refused, or gives a directory that works" {
+  var written = Store(SimulatedDisk(32 * sector_size))
+  record = record_of(sample(edit written))
+  for at in 0..record.size {
+    expect read_back(record[..at], written) is none
+    for byte in [0, 1, 2, 3, 7, '7', '/', 0x7f, 0xff, record[at] +% 1, record[at] -% 1] {
+      var damaged = copy record
+      damaged[at] = byte
+      (found, fresh) = read_back(damaged, written) else continue
+      expect_every_name_works(found, fresh)
+    }
+  }
+}
+
+fn expect_every_name_works(take found: Directory, take fresh: Store) {
+  listed = found.names()
+  expect Set.of(listed).size == listed.size
+  for name in listed {
+    if found.subdirectories.has(name) { continue }
+    var out = List<u8>()
+    file = found.find_file(name) else panic("a listed name can't be found")
+    found.read(edit fresh, file, spans.everything, edit out)
+    expect found.remove_file(edit fresh, name)
+  }
+
+  for pattern in found.sequences.keys() { found.unreserve(edit fresh, pattern) }
+  expect fresh.free_bytes == 31 * sector_size
+}
