@@ -5,6 +5,7 @@
 
 pub module
 
+import ./src/catalog { Directories }
 import ./src/directory { Directory, File }
 import ./src/disk
 import ./src/errors
@@ -12,6 +13,7 @@ import ./src/layout { Trim }
 import ./src/names
 import ./src/open_file
 import ./src/path_rules { Location }
+import ./src/records
 import ./src/slots
 import ./src/spans { Span }
 import ./src/store { NoSpace, Store, sector_size }
@@ -22,6 +24,7 @@ pub type Digits = names.Digits
 pub type Activity = disk.Activity
 pub type Error = errors.Error
 pub type FrameRange = summary.FrameRange
+pub type MountError = errors.MountError
 pub type OpenFile = open_file.OpenFile
 pub type Pattern = names.Pattern
 pub type Reason = errors.Reason
@@ -32,11 +35,13 @@ pub type SimulatedDisk = disk.SimulatedDisk
 pub type DiskSize = Size where sector_size <= it
 
 // Reading moves the disk's head, so a call that reads a file takes `edit self` too.
-pub type Volume {
-  store: Store,
+pub unique type Volume { store: Store, directories: Directories }
 
-  // Each directory, by its whole path. The root's is empty.
-  directories: Map<Text, Directory>,
+// What `unmount` fails with. Remove a file from the volume to make room, and try again.
+pub unique type StillMounted { pub volume: Volume }
+
+StillMounted is Shown {
+  fn text(self) -> Text { "the disk has no room for the volume's directories" }
 }
 
 // Makes an empty volume on a new disk of this many bytes. It only uses memory for what it holds.
@@ -45,6 +50,27 @@ pub fn Volume.new(disk_size: DiskSize) -> Volume {
     store: Store(SimulatedDisk.new(disk_size)),
     directories: Map.of_pairs([("", Directory())]),
   }
+}
+
+// Opens the volume on a disk that `unmount` returned. It checks that the directories are sound and
+// that no two files share any space, for which it reads the header of every frame.
+pub fn Volume.mount(take saved: SimulatedDisk) -> Volume fails MountError {
+  (store, directories) = catalog.load(saved)
+  Volume { store, directories }
+}
+
+// Writes the directories to the disk, and returns it.
+pub fn Volume.unmount(take self) -> SimulatedDisk fails StillMounted {
+  size = @directories.keys().sum(key => @record_size(key))
+  @with_room(
+    "",
+    size,
+    (edit volume) => catalog.save(edit volume.store, volume.directories),
+  ) catch _ {
+    fail StillMounted { volume: self }
+  }
+
+  take @store.disk
 }
 
 // The bytes that no file or slot takes up.
@@ -157,6 +183,17 @@ pub fn Volume.exists(self, path: Str) -> Bool {
 // The names in a directory, just as they were created, in the order of their bytes.
 pub fn Volume.list(self, path: Str) -> List<Text> fails Error {
   @directories[@find_directory(path)].names()
+}
+
+// The bytes that a directory's record takes on the disk, without those of the directories below it.
+pub fn Volume.directory_size(self, path: Str) -> Size fails Error {
+  @record_size(@find_directory(path))
+}
+
+fn Volume.record_size(self, key: Str) -> Size {
+  var record = List<u8>()
+  records.put_directory(edit record, @directories[key])
+  record.size
 }
 
 // Makes a directory, and any above it that don't exist yet. It may exist already.

@@ -16,3 +16,14 @@ pub data Error { reason: Reason, path: Text }
 pub Error is Shown {
   fn text(self) -> Text { "\"{@path}\" {@reason.message}" }
 }
+
+pub type MountError = not_a_volume | damaged
+
+pub MountError is Shown {
+  fn text(self) -> Text {
+    match self {
+      :not_a_volume => "the disk doesn't hold a volume"
+      :damaged => "the volume's directories are damaged"
+    }
+  }
+}

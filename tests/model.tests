@@ -2,7 +2,7 @@
 
 import random
 
-import frameseq { Error, FrameRange, Volume }
+import frameseq { FrameRange, StillMounted, Volume }
 
 // The model is told each name's parts, so it needs nothing of the package's to split one.
 table Family | prefix: Str | digits: Int | suffix: Str {
@@ -32,6 +32,7 @@ type Step =
   | reserve(Family, Frame, Frame, FileSize)
   | unreserve(Family)
   | repack(Family)
+  | remount
 
 const roomy_disk = 1 << 30
 
@@ -80,7 +81,21 @@ fn World.apply(edit self, step: Step) {
       @reserved.swap_remove(family)
     }
     :repack(family) => @volume.repack(family.path())
+    :remount => @remount()
   }
+}
+
+fn World.remount(edit self) {
+  unused = @volume.free_bytes() + @volume.spare_bytes()
+  leaving = replace(edit @volume, Volume(512))
+  disk = leaving.unmount() catch StillMounted(refusal) {
+    expect @disk_size != roomy_disk
+    @volume = take refusal.volume
+    return
+  }
+
+  @volume = Volume.mount(disk) catch error { panic("{error}") }
+  expect @volume.free_bytes() + @volume.spare_bytes() == unused
 }
 
 fn World.take_step(edit self, step: Step) {
@@ -167,7 +182,8 @@ fn random_step(edit rng: random.Rng) -> Step {
   match rng.below(100) {
     0..=64 => :write(name, size)
     65..=84 => :remove(name)
-    85..=94 => :rename(name, random_name(edit rng))
+    85..=86 => :remount
+    87..=94 => :rename(name, random_name(edit rng))
     95 => :reserve(family, first, first + rng.below(100), size)
     96..=98 => :unreserve(family)
     else => :repack(family)

@@ -1,0 +1,77 @@
+// Saves a volume's directories on its disk, and finds them again.
+//
+// The catalog is each directory's record, breadth first from the root, stored as a chain. The free
+// space isn't saved, since it's whatever nothing claims. The first sector says where the catalog
+// is, in little-endian numbers:
+//
+//   8 bytes  "FRAMESQ1"
+//   8 bytes  the address of the catalog's chain
+//   8 bytes  the catalog's size
+//   4 bytes  its CRC-32C
+
+import crc
+import cursor
+
+import ./chains { Chain }
+import ./directory { Directory }
+import ./disk { SimulatedDisk }
+import ./errors { MountError }
+import ./path_rules
+import ./records
+import ./spans
+import ./store { NoSpace, Store, sector_size }
+
+const magic = "FRAMESQ1"
+
+// Each directory, by its whole path. The root's is empty.
+pub type Directories = Map<Text, Directory>
+
+// If it fails, nothing has changed.
+pub fn save(edit store: Store, directories: Directories) fails NoSpace {
+  var catalog = List<u8>()
+  var waiting = Deque<Text>()
+  waiting.push_back("")
+  while waiting.pop_front() is some(path) {
+    records.put_directory(edit catalog, directories[path])
+    for name in directories[path].subdirectories { waiting.push_back(path_rules.join(path, name)) }
+  }
+
+  chain = chains.write(edit store, catalog)
+  var label = copy magic.bytes
+  label.put_le_i64(chain.start)
+  label.put_le_i64(chain.size)
+  label.put_le32(crc.crc32c(0, catalog))
+  store.disk.write(0, label)
+}
+
+pub fn load(take saved: SimulatedDisk) -> (Store, Directories) fails MountError {
+  if saved.size < sector_size { fail :not_a_volume }
+  var label = List<u8>(), opened = Store(saved)
+  opened.disk.read(0, sector_size, edit label)
+  if not label.starts_with(magic) { fail :not_a_volume }
+  directories = read_directories(edit opened, label) else fail :damaged
+  (opened, directories)
+}
+
+fn read_directories(edit store: Store, label: [u8]) -> Directories? {
+  chain = Chain { start: try label.le_i64(8), size: try Size.of(try label.le_i64(16)) }
+  if not chain.adopt(edit store) { return none }
+  var catalog = List<u8>()
+  chain.read(edit store, spans.everything, edit catalog)
+  if label.le32(24) != crc.crc32c(0, catalog) { return none }
+
+  var directories = Directories(), input = cursor.new(catalog)
+  var waiting = Deque<Text>()
+  waiting.push_back("")
+  while waiting.pop_front() is some(path) {
+    found = try records.get_directory(edit input, edit store)
+    for name in found.subdirectories { waiting.push_back(path_rules.join(path, name)) }
+    directories[path] = found
+  }
+
+  if not input.is_at_end() { return none }
+
+  // This has to come last, since it discards pages that look free.
+  chain.release(edit store)
+  directories
+}
