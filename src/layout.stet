@@ -91,6 +91,21 @@ fn Band.space_of(self, frames: Span, slot_size: SlotSize) -> Span {
   }
 }
 
+// Within a band, slots are in playing order, never overlap, and leave no room between neighbors.
+pub proof fn slots_are_in_playing_order(band: Band, slot_size: SlotSize, a: Int, b: Int) {
+  require band.frames.start <= a < b < band.frames.end
+
+  // The band lies on a disk.
+  require band.start >= 0, band.start + band.frames.size() * slot_size <= Size.largest()
+
+  spec earlier = band.space_of(single(a), slot_size)
+  spec later = band.space_of(single(b), slot_size)
+  spec whole = band.space_of(band.frames, slot_size)
+  claim earlier.size() == slot_size and later.size() == slot_size
+  claim whole.start <= earlier.start and earlier.end <= later.start and later.end <= whole.end
+  claim (earlier.end == later.start) == (b == a + 1)
+}
+
 // Returns a frame's slot, and makes one if it has none. That may move the frames that are
 // `present`. No slot is made for a number from `limit` up. If it fails, nothing has changed.
 pub fn Layout.make_slot(

@@ -18,16 +18,29 @@ pub Pattern is Shown {
   fn text(self) -> Text { "{@prefix}{"#".repeat(@digits)}{@suffix}" }
 }
 
-pub fn Pattern.name_of(self, frame: Int) -> Text { "{@prefix}{frame.zero_pad(@digits)}{@suffix}" }
+pub fn Pattern.name_of(self, frame: Int) -> Text {
+  claim result.bytes == spelling(self, frame)
+
+  "{@prefix}{frame.zero_pad(@digits)}{@suffix}"
+}
 
 // The first frame number that has too many digits for this pattern.
 pub fn Pattern.frame_limit(self) -> Int { 10.pow(@digits) }
 
 // Returns none if the name has no counter.
 pub fn split(name: Str) -> FrameName? {
+  // The parts spell the very same name, leading zeros and all.
+  claim if result is some(found) { spelling(found.pattern, found.frame) == name.bytes }
+
+  // The counter is just as wide as the pattern says.
+  claim if result is some(found) {
+    name.size == found.pattern.prefix.size + found.pattern.digits + found.pattern.suffix.size
+  }
+
   (start, end) = try find_counter(name.bytes)
   digits = try Digits.of(end - start)
   frame = try name.bytes[start..end].parse_digits(10)
+  proof digits_print_back(name.bytes[start..end])
   FrameName { pattern: Pattern { prefix: name[..start], digits, suffix: name[end..] }, frame }
 }
 
@@ -88,3 +101,34 @@ fn ends_with_version_mark(text: [u8]) -> Bool {
 }
 
 fn ends_with_letter(text: [u8]) -> Bool { text.last() is some(last) and last.is_letter() }
+
+spec fn spelling(pattern: Pattern, frame: Int) -> [u8] {
+  pattern.prefix.bytes + zero_padded(frame, pattern.digits) + pattern.suffix.bytes
+}
+
+// Two files never become the same frame, and names of different widths never share a sequence.
+pub proof fn names_stay_apart(a: Str, b: Str) {
+  claim if split(a) is some(first)
+      and split(b) is some(second)
+      and first.pattern == second.pattern {
+    a.size == b.size and (first.frame != second.frame or a == b)
+  }
+}
+
+proof fn digits_print_back(digits: [u8]) {
+  require digits.size > 0, every c in digits { digit_of(c) < 10 }
+  claim zero_padded(value_of_digits(digits, 10), digits.size) == digits
+
+  one_decimal(digits)
+  if digits.size > 1 and digits[0] == '0' {
+    leading_zero_adds_nothing(digits)
+    digits_print_back(digits[1..])
+  }
+}
+
+proof fn leading_zero_adds_nothing(digits: [u8]) {
+  require digits.size > 0, digits[0] == '0'
+  claim value_of_digits(digits, 10) == value_of_digits(digits[1..], 10)
+
+  if digits.size > 1 { leading_zero_adds_nothing(digits[..digits.size - 1]) }
+}

@@ -37,6 +37,12 @@ pub fn size_for(frame_size: Int) -> Int { (header_size + frame_size).round_up(se
 // The first half of a write, and the half that can fail. It stores the frame elsewhere if it's too
 // large for a slot of this size.
 pub fn prepare(edit store: Store, slot_size: Int, bytes: [u8]) -> Contents fails NoSpace {
+  claim if header_size + bytes.size <= slot_size {
+    succeeds and result is :inside(size) and size == bytes.size
+  } else {
+    fails or (result is :elsewhere(chain) and chain.size == bytes.size)
+  }
+
   if header_size + bytes.size <= slot_size {
     :inside(bytes.size)
   } else {
@@ -47,6 +53,11 @@ pub fn prepare(edit store: Store, slot_size: Int, bytes: [u8]) -> Contents fails
 // The second half of a write, which takes what `prepare` returned for the same bytes.
 pub fn fill(edit disk: SimulatedDisk, slot: Slot, frame: Int, contents: Contents, bytes: [u8]) {
   require contents is :elsewhere(_) or header_size + bytes.size <= slot.size()
+
+  // Nothing spills into a neighbor.
+  claim before SimulatedDisk.write(_, at, written) {
+    slot.start <= at and at + written.size <= slot.end
+  }
 
   var header = [u8(0); header_size]
   header.store_le64(0, u64(frame))

@@ -24,8 +24,20 @@ pub const everything = Span { start: 0, end: Int.max_value() }
 
 pub fn single(n: Int) -> Span { Span { start: n, end: n + 1 } }
 
-// The runs are in order, and none is empty or touches the next.
 pub type SpanSet { pub readonly runs: List<Span> = [] }
+  claim are_fewest(@runs)
+
+// The runs are in order, and none is empty or touches another, so no fewer could hold their
+// numbers.
+spec fn are_fewest(runs: [Span]) -> Bool {
+  (every run in runs { run.start < run.end }) and every j in 0..runs.size {
+    every i in 0..j { runs[i].end < runs[j].start }
+  }
+}
+
+pub spec fn holds(runs: [Span], n: Int) -> Bool {
+  any run in runs { run.start <= n < run.end }
+}
 
 pub fn SpanSet.new() -> SpanSet { SpanSet {} }
 
@@ -37,17 +49,32 @@ pub fn SpanSet.count(self) -> Int { @runs.sum(run => run.size()) }
 pub fn SpanSet.hull(self) -> Span? { (try @runs.first()).hull(try @runs.last()) }
 
 pub fn SpanSet.run_around(self, n: Int) -> Span? {
+  claim (result is not none) == holds(@runs, n)
+  claim if result is some(run) { run.start <= n < run.end and @runs.has(run) }
+
   run = try @runs.get(@runs.partition_point(run => run.end <= n))
   if run.start <= n { run } else { none }
 }
 
-pub fn SpanSet.has(self, n: Int) -> Bool { @run_around(n) is not none }
+pub fn SpanSet.has(self, n: Int) -> Bool {
+  claim result == holds(@runs, n)
+
+  @run_around(n) is not none
+}
 
 pub fn SpanSet.has_all(self, span: Span) -> Bool {
+  claim if result {
+    every n in span.start..span.end { holds(@runs, n) }
+  }
+
   span.is_empty() or (@run_around(span.start) is some(run) and span.end <= run.end)
 }
 
 pub fn SpanSet.add(edit self, span: Span) {
+  claim every n: Int {
+    holds(@runs, n) == (holds(old @runs, n) or span.start <= n < span.end)
+  }
+
   if span.is_empty() { return }
 
   // These are the runs that the span overlaps or touches.
@@ -62,6 +89,10 @@ pub fn SpanSet.add(edit self, span: Span) {
 }
 
 pub fn SpanSet.remove(edit self, span: Span) {
+  claim every n: Int {
+    holds(@runs, n) == (holds(old @runs, n) and not span.start <= n < span.end)
+  }
+
   if span.is_empty() { return }
   (from, to) = @overlapping(span)
   if from == to { return }
@@ -76,6 +107,12 @@ pub fn SpanSet.remove(edit self, span: Span) {
 
 // The runs of numbers in the span that the set holds.
 pub fn SpanSet.runs_in(self, span: Span) -> List<Span> {
+  claim are_fewest(result)
+    and every run in result { span.start <= run.start and run.end <= span.end }
+  claim every n: Int {
+    holds(result, n) == (span.start <= n < span.end and holds(@runs, n))
+  }
+
   if span.is_empty() { return [] }
   (from, to) = @overlapping(span)
   @runs[from..to].map(run => Span {
@@ -86,8 +123,18 @@ pub fn SpanSet.runs_in(self, span: Span) -> List<Span> {
 
 // The runs of numbers in the span that the set lacks.
 pub fn SpanSet.gaps_in(self, span: Span) -> List<Span> {
+  claim every n: Int {
+    holds(result, n) == (span.start <= n < span.end and not holds(@runs, n))
+  }
+
   var gaps = List<Span>(), start = span.start
-  for run in @runs_in(span) {
+  held = @runs_in(span)
+  for done, run in held {
+    invariant start == if done == 0 { span.start } else { held[done - 1].end }
+    invariant every n: Int {
+      holds(gaps, n) == (span.start <= n < start and not holds(held, n))
+    }
+
     if start < run.start { gaps.push(Span { start, end: run.start }) }
     start = run.end
   }

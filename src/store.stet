@@ -1,7 +1,7 @@
 // A disk, and the record of which parts of it are free.
 
 import ./disk { SimulatedDisk, page_size }
-import ./spans { Span, SpanSet }
+import ./spans { Span, SpanSet, holds }
 
 // Space is handed out in whole sectors. The first sector never is, so address 0 can mean "nowhere".
 pub const sector_size = 512
@@ -21,6 +21,8 @@ pub fn Store.new(take disk: SimulatedDisk) -> Store {
 
 // Takes exactly this span. Returns false, and takes nothing, if any of it isn't free.
 pub fn Store.try_take(edit self, span: Span) -> Bool {
+  claim if result { is_taken_from(old @free, @free, span) } else { @free.runs == old @free.runs }
+
   if not @free.has_all(span) { return false }
   @free.remove(span)
   @free_bytes -= span.size()
@@ -42,6 +44,10 @@ pub fn Store.try_adopt(edit self, start: Int, size: Int) -> Bool {
 
 // Takes the lowest free span of this size. Sequences fill the disk from this end.
 pub fn Store.take_low(edit self, size: Int) -> Span? {
+  claim if result is some(span) {
+    span.size() == size and is_taken_from(old @free, @free, span)
+  }
+
   start = (try @free.runs.first_where(run => run.size() >= size)).start
   span = Span { start, end: start + size }
   if @try_take(span) { span } else { none }
@@ -50,6 +56,10 @@ pub fn Store.take_low(edit self, size: Int) -> Span? {
 // Takes the highest free span of this size. All else fills the disk from this end, where it
 // doesn't stand in the way of a sequence that's growing.
 pub fn Store.take_high(edit self, size: Int) -> Span? {
+  claim if result is some(span) {
+    span.size() == size and is_taken_from(old @free, @free, span)
+  }
+
   end = (try @free.runs.last_where(run => run.size() >= size)).end
   span = Span { start: end - size, end }
   if @try_take(span) { span } else { none }
@@ -66,4 +76,15 @@ pub fn Store.release(edit self, span: Span) {
     start: max(gap.start, span.start - page_size),
     end: min(gap.end, span.end + page_size),
   })
+}
+
+// Every byte of the span was free and no longer is, and the other bytes are as they were.
+spec fn is_taken_from(before: SpanSet, after: SpanSet, span: Span) -> Bool {
+  every n: Int {
+    if span.start <= n < span.end {
+      holds(before.runs, n) and not holds(after.runs, n)
+    } else {
+      holds(after.runs, n) == holds(before.runs, n)
+    }
+  }
 }
