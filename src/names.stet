@@ -119,7 +119,6 @@ proof fn digits_print_back(digits: [u8]) {
   require digits.size > 0, every c in digits { digit_of(c) < 10 }
   claim zero_padded(value_of_digits(digits, 10), digits.size) == digits
 
-  one_decimal(digits)
   if digits.size > 1 and digits[0] == '0' {
     leading_zero_adds_nothing(digits)
     digits_print_back(digits[1..])
