@@ -6,7 +6,7 @@ import ./names { FrameName, Pattern }
 import ./sequence { Sequence }
 import ./sizing
 import ./spans { Span }
-import ./store { NoSpace, Store, sector_size }
+import ./store { NoSpace, Store }
 
 pub type Directory {
   // A subdirectory is never folded into a sequence, even if its name is "sh010".
@@ -148,11 +148,8 @@ pub fn Directory.trim(edit self, edit store: Store, trim: Trim) {
   for _, edit each in @sequences { each.trim(edit store, trim) }
 }
 
-// The first frame sets the size of the slots. If no gap can hold such a slot, the frame can still
-// be stored in pieces, as an ordinary file would be.
 fn start_sequence(edit store: Store, first: FrameName, bytes: [u8]) -> Sequence fails NoSpace {
-  roomy = sizing.roomy_slot(bytes.size)
-  slot_size = if store.free.runs.any(gap => gap.size() >= roomy) { roomy } else { sector_size }
+  slot_size = sizing.first_slot(bytes.size, store.largest_gap())
   var started = Sequence(first.pattern.frame_limit(), slot_size)
   started.write(edit store, first.frame, bytes)
   started

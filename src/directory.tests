@@ -1,4 +1,5 @@
 import ./disk { SimulatedDisk }
+import ./store { sector_size }
 
 fn directory_of(edit store: Store, file_names: [Text]) -> Directory {
   var directory = Directory()

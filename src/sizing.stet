@@ -6,6 +6,7 @@
 
 import ./layout { SlotSize }
 import ./slots { Contents }
+import ./store { sector_size }
 
 // What would otherwise have to be added up from the header of every slot.
 pub data Totals { frames: Int = 0, bytes: Int = 0, elsewhere: Int = 0 }
@@ -19,6 +20,14 @@ pub fn Totals.count(edit self, contents: Contents, sign: Int) {
 
 // Compressed frames vary in size, so a slot has room for one that's a quarter larger.
 pub fn roomy_slot(frame_size: Int) -> SlotSize { slots.size_for(frame_size + frame_size / 4) }
+
+// The first frame sets the size of the slots, unless the disk has room for only a few like it. It
+// may then be a lone giant such as "backup1.tar", and slots of its size would fill the disk before
+// a review could shrink them. So it's stored elsewhere, as an ordinary file would be.
+pub fn first_slot(frame_size: Int, largest_gap: Int) -> SlotSize {
+  roomy = roomy_slot(frame_size)
+  if roomy <= largest_gap / 8 { roomy } else { sector_size }
+}
 
 // Whether it's worth reading every frame's size to look for a better slot.
 pub fn fits_badly(totals: Totals, slot_size: SlotSize) -> Bool {

@@ -19,6 +19,8 @@ pub fn Store.new(take disk: SimulatedDisk) -> Store {
   Store { disk, free, free_bytes: usable.size() }
 }
 
+pub fn Store.largest_gap(self) -> Int { @free.runs.max_by(gap => gap.size())?.size() else 0 }
+
 // Takes exactly this span. Returns false, and takes nothing, if any of it isn't free.
 pub fn Store.try_take(edit self, span: Span) -> Bool {
   claim if result { is_taken_from(old @free, @free, span) } else { @free.runs == old @free.runs }

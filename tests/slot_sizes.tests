@@ -47,3 +47,11 @@ test "repacking brings a scattered shot together" {
   expect seeks_to_play(edit volume, "a", _ => 100) == 1
   expect volume.free_bytes() == 699 * 512
 }
+
+test "small files aren't refused because a giant with the same pattern came first" {
+  var volume = Volume(1 << 20)
+  giant = picture(0, (1 << 20) * each(5, 9, 11, 30, 60) / 100)
+  volume.write("backup00.tar", giant)
+  for n in 1..100 { volume.write("backup{n.zero_pad(2)}.tar", "small") }
+  expect volume.read("backup00.tar") == giant
+}
