@@ -1,6 +1,6 @@
 import system { FakeLog, FakeStdout }
 
-test "the demo prints what README.md shows" {
+test "the demo's shot plays with a seek for each gap, and two for a large frame" {
   var stdout = FakeStdout.new()
   code = with Console = edit stdout, Log = FakeLog.new() { main() }
   expect code == 0

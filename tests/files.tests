@@ -65,3 +65,13 @@ test "a write that doesn't fit leaves the old contents" {
   expect volume.read(name) == "kept".bytes
   expect "{error}" == "\"{name}\" doesn't fit on the disk"
 }
+
+test "a directory's path is checked too" {
+  path = each("//", "a//", "a/./b", "..")
+  var volume = Volume(1 << 20)
+  volume.make_directories("shot")
+  expect volume.make_directories(path) fails Error { reason: :bad_path, .. }
+  expect volume.list(path) fails Error { reason: :bad_path, .. }
+  expect volume.rename("shot", path) fails Error { reason: :bad_path, .. }
+  expect not volume.exists(path) and volume.list("") == ["shot"]
+}

@@ -67,3 +67,14 @@ test "a reservation that doesn't fit leaves nothing behind" {
 
   expect volume.sequences("").is_empty() and volume.free_bytes() == 99 * slot
 }
+
+test "a reservation that runs out of room while it copies leaves the shot as it was" {
+  // There's room for the new slots, but not for all the frames that would go elsewhere.
+  var volume = Volume(80 * slot)
+  render(edit volume, "a", arrivals(:forward, 10), _ => 2000)
+  before = (volume.sequence("a.0000.exr"), volume.free_bytes())
+  expect volume.free_bytes() > 20 * slot
+  expect volume.reserve("a.0000.exr", 1001, 1010, 1) fails Error { reason: :no_space, .. }
+  expect (volume.sequence("a.0000.exr"), volume.free_bytes()) == before
+  expect seeks_to_play(edit volume, "a", _ => 2000) == 1
+}
