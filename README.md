@@ -1,2 +1,80 @@
 # frameseq
-A file system for film frames, on a simulated disk. SPEC.md describes it.
+A file system for film frames, on a simulated disk, as a Stet package. It spots the counter in names such as `beauty.1001.exr`, keeps the whole sequence as one directory record of about 30 bytes, and lays the frames out in playing order however they arrive. Each frame still opens as an ordinary file.
+
+Add it to a program with `stet add PATH_TO_THIS_FOLDER studio/frameseq`.
+
+```stet
+import studio/frameseq { Volume }
+
+fn main() {
+  var volume = Volume(1 << 40)  // A terabyte, which only uses memory for what's written.
+  volume.make_directories("sh010")
+  for frame in ["0003", "0001", "0006", "0002"] {
+    volume.write("sh010/beauty.{frame}.exr", "the pixels of {frame}")
+  }
+
+  // A sequence is named by the path of any of its frames, which needn't be present.
+  shot = "sh010/beauty.0000.exr"
+  Console.print("{volume.sequence(shot)}")  // beauty.####.exr 1-3,6
+  Console.print("{volume.missing(shot)}")  // [4-5]
+  Console.print(volume.list("sh010")[0])  // beauty.0001.exr
+  Console.print(volume.read("sh010/beauty.0002.exr").utf8_lossy())  // the pixels of 0002
+
+  volume.reset_activity()
+  volume.play(shot, (frame, bytes) => Console.print("frame {frame} has {bytes.size} bytes"))
+  Console.print("{volume.activity().seeks} seeks")  // 2 seeks: to the start, and over the gap
+}
+```
+
+demo/main.stet renders a whole shot. Build it with `stet build demo/main.stet -o tmp/demo`, and run `tmp/demo`.
+
+## Calls on a Volume
+| For | Calls |
+|-|-|
+| Files and frames | `write`, `read`, `read_at`, `size_of`, `exists`, `rename`, `remove` |
+| A file with a position | `open` or `create`, then the file's `read`, `write`, `seek` and `resize`, and then **`save`**, without which the changes are dropped |
+| Directories | `make_directories`, `list`, `remove_directory`, `directory_size` |
+| Sequences | `sequences`, `sequence`, `missing` and `missing_between`, none of which touches the disk, and `play` |
+| Layout | `reserve` sets slots aside for a shot whose length you know, until `unreserve`. `repack` lays a shot out afresh |
+| The disk | `free_bytes`, `spare_bytes`, `activity`, `reset_activity`, `unmount` and `Volume.mount` |
+
+frameseq.stet describes each one. A call that's refused fails with an `Error`, which has a `reason` and a `path`.
+
+## How it works
+**The counter** is a run of up to 18 ASCII digits outside the extension, so the 2 in `.jp2` isn't one. If a name has several, the likeliest wins, and the last among equals:
+1. one that follows no letter and ends at a dot or the name's end, as in `plate.0042.cam2.exr`
+2. any other but a label, as in `sh_010_beauty0042.exr` and `sh010_0042_v003.exr`
+3. a label, which is a version (`v003`) or is followed by a letter (`4k`)
+
+Names are in one sequence if they have the same prefix, suffix and number of digits.
+
+**Slots** are equal in size and lie in a row, called a band, so a frame's address follows from its number. A band grows in place when it can, and otherwise moves, with slots to spare. Frames more than 256 empty slots apart get separate bands. On a crowded disk a shot may be split too, at one seek for each band.
+
+**The slot size** starts a quarter larger than the first frame. A frame that's too large is stored elsewhere, and its slot points there, which costs two seeks. If more than about one frame in 32 is too large, or the slots are mostly empty, the size is reviewed, and the shot is copied into better slots if there are any. A reserved shot isn't copied while its frames stay in the reserved range.
+
+**The disk** counts a seek whenever an access doesn't begin at the head. Reading a frame carries the head over the rest of its slot, which is counted as `bytes_passed`. Directories are in memory until `unmount` writes them, and no crash is simulated. Frames have no checksums.
+
+## Speed
+`stet build bench/main.stet -o tmp/bench` builds the benchmark, and `tmp/bench 5000 1000000` gave these times on one core, for 5,000 frames of about 1 MB. It needs 10 GB of memory.
+
+| Order of arrival | Writing | Bytes written for each one given | Playing | Seeks | Directory |
+|-|-|-|-|-|-|
+| Forward | 1.5 s | 1.00 | 0.7 s | 1 | 29 bytes |
+| Backward | 4.7 s | 2.46 | 0.6 s | 1 | 32 bytes |
+| Shuffled | 1.5 s | 1.02 | 0.7 s | 1 | 32 bytes |
+| Ten machines, a tenth each | 3.6 s | 2.39 | 0.6 s | 1 | 32 bytes |
+
+Adding a frame also takes time in proportion to the sequence's gaps. That only shows far beyond a real shot: 100,000 tiny shuffled frames take 0.3 s, and a million take 30 s.
+
+## What's proved
+These hold for every call that returns.
+- When a name is split, its prefix, counter and suffix spell that same name again, with its leading zeros. Two different names never become the same frame, and names whose counters differ in width never have the same pattern.
+- The ranges that record a sequence's frames gain or lose exactly the frame that's added or removed, and are as few as they can be. The gaps that are worked out from them are exactly the numbers that they lack.
+- A frame is sent elsewhere exactly when it doesn't fit in its slot, and filling a slot writes nothing outside it. That the frame fits is checked again on every call.
+- The slots of one band are in playing order, with no overlap and no room between neighbors.
+- The allocator only hands out bytes that it has recorded as free, and then records them as taken.
+
+## What's only tested
+How those parts are put together is tested, by comparing a volume with a plain map over random writes, renames, removals, reservations and remounts, on roomy and full disks. That covers whole listings and lists of missing frames, that files read back, that only unused space is freed and all of it returns, and that a failed call changes no file.
+
+Other tests cover which number is taken as the counter, the size of directories, mounting a damaged disk, and seeks: one for a whole shot in each of six orders of arrival, and at most one in fifty frames on a disk that's 95% full.
