@@ -1,5 +1,6 @@
 // Runs random steps on a volume and on a plain Map from names to contents, and compares the two.
 
+import crc
 import random
 
 import frameseq { FrameRange, StillMounted, Volume }
@@ -200,4 +201,33 @@ test "a volume agrees with a plain map over a long run" (seed: u32) {
   }
 
   world.expect_all_space_returns()
+}
+
+// Sums up what a map can't predict: which steps fit, where frames lie, and what the head does.
+fn fingerprint(sectors: Int, seed: Int) -> u32 {
+  var rng = random.new(seed), world = World(sectors * 512), sum = u32(0)
+  for _ in 0..600 {
+    world.take_step(random_step(edit rng))
+    name = random_name(edit rng).spelling()
+    part = world.volume.read_at(name, rng.below(2) * rng.below(900), rng.below(3000)) catch _ { [] }
+    whole = world.volume.read(name) catch _ { [] }
+    world.volume.play(Family.all[rng.below(3)].path(), (_, bytes) => {
+      sum = crc.crc32c(sum, bytes)
+    }) catch _ {}
+
+    shots = world.volume.sequences("").map(shot => (shot.slot_size, shot.bands, shot.frame_count))
+    space = (world.volume.free_bytes(), world.volume.spare_bytes(), world.volume.directory_size(""))
+    sum = crc.crc32c(sum, concat([part, whole, "{shots} {space} {world.volume.activity()}"]))
+  }
+
+  sum
+}
+
+// These were recorded before the package was tuned, when its disk copied every byte that it
+// counted.
+test fingerprint {
+  60, 1      => 201692589
+  400, 2     => 3054749820
+  3000, 3    => 438152447
+  1 << 21, 4 => 1189886985
 }

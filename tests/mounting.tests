@@ -75,3 +75,20 @@ test "a damaged byte is refused, or changes no name and no other file" {
     }
   }
 }
+
+// It still has stale bytes in its slots and free sectors, from takes that were replaced or removed.
+const untuned_image: [u8] = embed "untuned.img"
+
+test "a disk that was written before the package was tuned still mounts" {
+  var disk = SimulatedDisk.new(untuned_image.size)
+  disk.write(0, untuned_image)
+  var volume = Volume.mount(disk)
+  expect volume.list("sh010") == ["a.1.exr", "a.2.exr", "a.3.exr"]
+  volume.write("sh010/a.5.exr", "take 3")
+  volume.write("sh010/a.0.exr", "slate")
+
+  var takes = List<Text>()
+  volume.play("sh010/a.0.exr", (_, bytes) => takes.push(bytes.utf8_lossy()))
+  expect takes == ["slate", "the first take of 1", "take 2", "large".repeat(120), "take 3"]
+  expect volume.read("notes") == "approved".bytes
+}
