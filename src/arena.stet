@@ -1,0 +1,147 @@
+// The memory that a disk's bytes are kept in.
+//
+// It's a few large lists, and not a list for each file. A large list gets huge pages, which take
+// half the time to fill, and files are packed into it with nothing between them.
+
+import sorted { SortedMap, SortedSet }
+
+// Chunks grow with the arena, so that a small disk stays small. A block that's larger than this
+// gets a chunk of its own.
+const smallest_chunk = 4 << 10
+const largest_chunk = 64 << 20
+
+// Some neighboring bytes of one chunk.
+pub data Block { chunk: Size, offset: Size, size: Size }
+
+pub fn Block.part(self, from: Int, to: Int) -> Block {
+  require 0 <= from <= to <= @size
+
+  Block { chunk: @chunk, offset: @offset + from, size: to - from }
+}
+
+fn Block.is_just_before(self, other: Block) -> Bool {
+  @chunk == other.chunk and @offset + @size == other.offset
+}
+
+pub type Arena {
+  // A chunk that has been given back is empty, until a new one takes its number.
+  chunks: List<List<u8>> = [],
+
+  // The unused end of the newest chunk.
+  fresh: Block = Block { chunk: 0, offset: 0, size: 0 },
+
+  // All other unused bytes. No hole touches another, or the fresh bytes.
+  holes: Holes = Holes {},
+
+  // The bytes in blocks that haven't been released.
+  pub readonly held: Int = 0,
+}
+
+pub fn Arena.new() -> Arena { Arena {} }
+
+pub fn Arena.bytes(self, block: Block) -> [u8] {
+  @chunks[block.chunk][block.offset..block.offset + block.size]
+}
+
+// Keeps a copy of `head` with `body` just after it.
+pub fn Arena.store(edit self, head: [u8], body: [u8]) -> Block {
+  require head.size + body.size > 0
+
+  block = @allocate(head.size + body.size)
+  edit room = @chunks[block.chunk][block.offset..block.offset + block.size]
+  room[..head.size].copy_from(head)
+  room[head.size..].copy_from(body)
+  block
+}
+
+// Frees a block that `store` returned, or any part of one.
+pub fn Arena.release(edit self, block: Block) {
+  require block.size > 0
+
+  @held -= block.size
+  hole = @holes.join_neighbors(block)
+  if hole.is_just_before(@fresh) {
+    @fresh = Block { ..hole, size: hole.size + @fresh.size }
+  } else {
+    @retire(hole)
+  }
+}
+
+fn Arena.allocate(edit self, size: Int) -> Block {
+  @held += size
+  if @holes.take_best_fit(size) is some(block) { return block }
+  if size > largest_chunk { return @add_chunk(size) }
+  if size > @fresh.size {
+    @retire(@fresh)
+    @fresh = @add_chunk(max(size, (@held / 2).clamp(smallest_chunk, largest_chunk)))
+  }
+
+  block = @fresh.part(0, size)
+  @fresh = @fresh.part(size, @fresh.size)
+  block
+}
+
+// Makes unused bytes a hole, or gives their chunk back if they're all of it.
+fn Arena.retire(edit self, unused: Block) {
+  if unused.size == 0 { return }
+  if unused.size < @chunks[unused.chunk].size {
+    @holes.add(unused)
+  } else {
+    @chunks[unused.chunk] = []
+  }
+}
+
+fn Arena.add_chunk(edit self, size: Int) -> Block {
+  chunk = @chunks.find_where(bytes => bytes.is_empty()) else @chunks.size
+  @chunks.grow_to(chunk + 1, [])
+  @chunks[chunk] = List.filled(size, u8(0))
+  Block { chunk, offset: 0, size }
+}
+
+// Each hole is listed twice: by its chunk and offset, and by its size and then those.
+type Holes {
+  by_place: SortedMap<(Int, Int), Int> = SortedMap.new(),
+  by_size: SortedSet<(Int, Int, Int)> = SortedSet.new(),
+}
+
+fn Holes.add(edit self, hole: Block) {
+  _ = @by_place.put((hole.chunk, hole.offset), hole.size)
+  _ = @by_size.add((hole.size, hole.chunk, hole.offset))
+}
+
+fn Holes.remove(edit self, hole: Block) {
+  _ = @by_place.remove((hole.chunk, hole.offset))
+  _ = @by_size.remove((hole.size, hole.chunk, hole.offset))
+}
+
+// Takes a block from the smallest hole that has room for it.
+fn Holes.take_best_fit(edit self, size: Int) -> Block? {
+  if (try @by_size.last()).0 < size { return none }
+  (hole_size, chunk, offset) = try @by_size.iter().at_least((size, 0, 0)).first()
+  hole = Block { chunk, offset, size: hole_size }
+  @remove(hole)
+  if size < hole.size { @add(hole.part(size, hole.size)) }
+  hole.part(0, size)
+}
+
+// Removes the holes that touch a block, and returns the block with them joined on.
+fn Holes.join_neighbors(edit self, block: Block) -> Block {
+  var joined = block
+  if @last_before(block) is some(before) and before.is_just_before(block) {
+    @remove(before)
+    joined = Block { ..before, size: before.size + block.size }
+  }
+
+  end = block.offset + block.size
+  if @by_place.get((block.chunk, end)) is some(size) {
+    joined.size += size
+    @remove(Block { chunk: block.chunk, offset: end, size })
+  }
+
+  joined
+}
+
+fn Holes.last_before(self, block: Block) -> Block? {
+  entry = try @by_place.iter().less_than((block.chunk, block.offset)).descending().first()
+  Block { chunk: entry.key.0, offset: entry.key.1, size: entry.value }
+}

@@ -1,0 +1,48 @@
+import random
+
+fn Arena.capacity(self) -> Int { @chunks.sum(chunk => chunk.size) }
+
+fn Arena.unused(self) -> Int { @fresh.size + @holes.by_size.keys().sum(hole => hole.0) }
+
+test "a block takes the smallest hole that fits, and neighboring holes join" {
+  var arena = Arena()
+  blocks = [300, 10, 100, 10, 60, 60, 10].map(size => arena.store("", List.filled(size, u8(1))))
+  for index in [0, 2, 4, 5] { arena.release(blocks[index]) }
+  expect arena.store("", List.filled(110, u8(2))).offset == blocks[4].offset
+  expect arena.store("", List.filled(100, u8(3))) == blocks[2]
+}
+
+test "a block that's larger than any chunk has its own, which goes back with it" {
+  var arena = Arena()
+  small = arena.store("a", "b")
+  large = arena.store("head", List.filled(largest_chunk, u8(7)))
+  expect arena.bytes(large).starts_with("head") and arena.bytes(large).last() == 7
+  arena.release(large)
+  expect arena.capacity() == smallest_chunk and arena.bytes(small) == "ab".bytes
+}
+
+test "blocks keep their bytes while others come and go, and no memory is lost" (seed: u32) {
+  var arena = Arena(), rng = random.new(seed), kept = List<(Block, List<u8>)>()
+  for _ in 0..200 {
+    if kept.is_empty() or rng.chance(0.55) {
+      (head, body) = (rng.bytes(rng.below(3)), rng.bytes(1 + rng.below(1 << rng.below(14))))
+      kept.push((arena.store(head, body), head + body))
+    } else {
+      // It's released up to some point, which is often its end.
+      (block, bytes) = kept.swap_remove(rng.below(kept.size))
+      cut = min(block.size, 1 + rng.below(2 * block.size))
+      arena.release(block.part(0, cut))
+      if cut < block.size { kept.push((block.part(cut, block.size), bytes[cut..])) }
+    }
+
+    expect arena.held == kept.sum(((block, _)) => block.size)
+    expect arena.held + arena.unused() == arena.capacity()
+  }
+
+  for (block, bytes) in kept {
+    expect arena.bytes(block) == bytes
+    arena.release(block)
+  }
+
+  expect arena.held == 0 and arena.capacity() == arena.fresh.size
+}
