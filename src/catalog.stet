@@ -71,7 +71,7 @@ fn read_directories(edit store: Store, label: [u8]) -> Directories? {
 
   if not input.is_at_end() { return none }
 
-  // This has to come last, since it discards pages that look free.
+  // This comes last, so that a file that claims the catalog's space is refused.
   chain.release(edit store)
   directories
 }

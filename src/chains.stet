@@ -26,8 +26,7 @@ pub fn write(edit store: Store, bytes: [u8]) -> Chain fails NoSpace {
     link.store_le64(0, u64(piece.size()))
     link.store_le64(8, u64(pieces.get(index + 1)?.start else 0))
     part = bytes[done..min(bytes.size, done + piece.size() - link_size)]
-    store.disk.write(piece.start, link)
-    store.disk.write(piece.start + link_size, part)
+    store.disk.write_both(piece.start, link, part)
     done += part.size
   }
 

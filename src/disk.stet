@@ -1,9 +1,8 @@
 // A disk in memory, with one head whose movements are counted.
 
+import ./arena { Arena }
+import ./extents { Extent, Extents, Position }
 import ./spans { Span }
-
-// Memory is only used for the pages that have been written, so a disk can be far larger than it.
-pub const page_size = 16 << 10
 
 // What a disk has done since it was made, or since its counts were reset.
 pub data Activity {
@@ -16,11 +15,16 @@ pub data Activity {
   bytes_passed: Int = 0,
 }
 
+// Memory is only used for the bytes that have been written, so a disk can be far larger than it.
 pub type SimulatedDisk {
   pub readonly size: Size,
   pub readonly activity: Activity = Activity {},
   head: Int = 0,
-  pages: Map<Int, List<u8>> = Map(),
+  extents: Extents = Extents(),
+  arena: Arena = Arena(),
+
+  // Where the last read began. The next one is usually there or just after it.
+  recent: Position = Position { leaf: 0, index: 0 },
 }
 
 // Every byte of a new disk is zero.
@@ -35,38 +39,36 @@ pub fn SimulatedDisk.read(edit self, at: Int, count: Int, edit out: List<u8>) {
   @travel(at, count)
   @activity.bytes_read += count
   out.reserve(count)
-  var done = 0
-  while done < count {
-    offset = (at + done) % page_size
-    size = min(count - done, page_size - offset)
-    match @pages.get((at + done) / page_size) {
-      some(page) => out.extend(page[offset..offset + size])
-      none => out.grow_by(size, 0)
-    }
-
-    done += size
+  @recent = @extents.find_near(at, @recent)
+  end = at + count
+  var position = @recent, reached = at
+  while reached < end and @extents.get(position) is some(extent) and extent.start < end {
+    piece = extent.part(max(reached, extent.start), min(end, extent.end()))
+    out.grow_by(piece.start - reached, 0)
+    out.extend(@arena.bytes(piece.block))
+    reached = piece.end()
+    position = @extents.after(position)
   }
+
+  out.grow_by(end - reached, 0)
 }
 
 pub fn SimulatedDisk.write(edit self, at: Int, bytes: [u8]) {
   require 0 <= at <= @size, bytes.size <= @size - at
 
-  @travel(at, bytes.size)
-  @activity.bytes_written += bytes.size
-  var done = 0
-  while done < bytes.size {
-    number = (at + done) / page_size
-    offset = (at + done) % page_size
-    part = bytes[done..min(bytes.size, done + page_size - offset)]
-    if part.size == page_size and not @pages.has(number) {
-      @pages[number] = copy part
-    } else {
-      edit page = @pages.get_or_insert_by(number, () => List.filled(page_size, u8(0)))
-      page[offset..offset + part.size].copy_from(part)
-    }
+  @write_both(at, [], bytes)
+}
 
-    done += part.size
-  }
+// Writes a header with a body just after it, and keeps the two together in memory.
+internal fn SimulatedDisk.write_both(edit self, at: Int, header: [u8], body: [u8]) {
+  require 0 <= at <= @size, header.size + body.size <= @size - at
+
+  count = header.size + body.size
+  if count == 0 { return }
+  @travel(at, count)
+  @activity.bytes_written += count
+  @discard(Span { start: at, end: at + count })
+  @extents.insert(Extent { start: at, block: @arena.store(header, body) })
 }
 
 // Lets the head run on to a later address without seeking.
@@ -77,16 +79,10 @@ internal fn SimulatedDisk.pass_to(edit self, at: Int) {
   @head = at
 }
 
-// Says that these bytes are no longer needed, as TRIM does. The whole pages among them give their
-// memory back, and read as zeros.
+// Says that these bytes are no longer needed, as TRIM does. They give their memory back, and read
+// as zeros.
 internal fn SimulatedDisk.discard(edit self, span: Span) {
-  from = span.start.ceil_div(page_size)
-  to = span.end / page_size
-  if to - from > @pages.size {
-    @pages.retain((number, _) => not from <= number < to)
-  } else {
-    for number in from..to { @pages.swap_remove(number) }
-  }
+  while @extents.take_from(span) is some(piece) { @arena.release(piece.block) }
 }
 
 fn SimulatedDisk.travel(edit self, at: Int, count: Int) {

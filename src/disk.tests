@@ -16,16 +16,18 @@ test "only an access that starts away from the head is a seek" {
   expect disk.activity == Activity { seeks: 1, bytes_read: 4, bytes_written: 6, bytes_passed: 2 }
 }
 
+const page_size = 16 << 10
+
 test "a huge disk uses memory only for what it holds" {
   var disk = SimulatedDisk(1 << 50)
   disk.write(0, List.filled(3 * page_size, u8(7)))
   disk.write(disk.size - 1, "z")
-  expect disk.pages.size == 4
+  expect disk.arena.held == 3 * page_size + 1
 
   disk.discard(Span { start: 1, end: 3 * page_size - 1 })
-  expect disk.pages.size == 3
+  expect disk.arena.held == 3
   disk.discard(Span { start: 1, end: disk.size })
-  expect disk.pages.size == 1 and disk.bytes_at(0, 2) == [7, 7]
+  expect disk.arena.held == 1 and disk.bytes_at(0, 2) == [7, 0]
 }
 
 // An address on a page's edge, or just beside it.

@@ -170,5 +170,6 @@ pub fn Sequence.release(edit self, edit store: Store) {
 fn Sequence.forget_contents(edit self, edit store: Store, frame: Int) {
   contents = @contents(edit store, frame)
   contents.release(edit store)
+  store.disk.discard(@slot(frame))
   @totals.count(contents, -1)
 }

@@ -55,16 +55,15 @@ pub fn fill(edit disk: SimulatedDisk, slot: Slot, frame: Int, contents: Contents
   require contents is :elsewhere(_) or header_size + bytes.size <= slot.size()
 
   // Nothing spills into a neighbor.
-  claim before SimulatedDisk.write(_, at, written) {
-    slot.start <= at and at + written.size <= slot.end
+  claim before SimulatedDisk.write_both(_, at, first, second) {
+    slot.start <= at and at + first.size + second.size <= slot.end
   }
 
   var header = [u8(0); header_size]
   header.store_le64(0, u64(frame))
   header.store_le64(8, u64(contents.size()))
   if contents is :elsewhere(chain) { header.store_le64(16, u64(chain.start)) }
-  disk.write(slot.start, header)
-  if contents is :inside(_) { disk.write(slot.start + header_size, bytes) }
+  disk.write_both(slot.start, header, if contents is :inside(_) { bytes } else { [] })
 }
 
 // Reads the header of a slot that has been filled with this frame.

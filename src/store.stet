@@ -1,6 +1,6 @@
 // A disk, and the record of which parts of it are free.
 
-import ./disk { SimulatedDisk, page_size }
+import ./disk { SimulatedDisk }
 import ./spans { Span, SpanSet, holds }
 
 // Space is handed out in whole sectors. The first sector never is, so address 0 can mean "nowhere".
@@ -71,13 +71,7 @@ pub fn Store.release(edit self, span: Span) {
   if span.is_empty() { return }
   @free.add(span)
   @free_bytes += span.size()
-
-  // A page at either edge may only now have become wholly free.
-  gap = @free.run_around(span.start) else panic("the span was just freed")
-  @disk.discard(Span {
-    start: max(gap.start, span.start - page_size),
-    end: min(gap.end, span.end + page_size),
-  })
+  @disk.discard(span)
 }
 
 // Every byte of the span was free and no longer is, and the other bytes are as they were.
