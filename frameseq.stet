@@ -103,10 +103,8 @@ pub fn Volume.read(edit self, path: Str) -> List<u8> fails Error {
 // Returns `count` bytes from `offset` on, or fewer if the file ends first.
 pub fn Volume.read_at(edit self, path: Str, offset: Size, count: Size) -> List<u8> fails Error {
   (at, file) = @find_file(path)
-  var out = List<u8>()
   wanted = Span { start: offset, end: offset + count }
-  @directories[at.directory].read(edit @store, file, wanted, edit out)
-  out
+  @directories[at.directory].read(edit @store, file, wanted)
 }
 
 pub fn Volume.size_of(edit self, path: Str) -> Size fails Error {
@@ -263,15 +261,7 @@ pub fn Volume.missing_between(self, path: Str, first: Int, last: Int) -> List<Fr
 // It stops if `show` fails.
 pub fn Volume.play<E>(edit self, path: Str, show: fn(Int, [u8]) fails E) fails Error | E {
   (at, pattern) = @find_sequence(path)
-  playing = @directories[at.directory].sequences[pattern]
-  var buffer = List<u8>()
-  for run in playing.frames.runs {
-    for frame in run.start..run.end {
-      buffer.clear()
-      playing.read(edit @store, frame, spans.everything, edit buffer)
-      show(frame, buffer)
-    }
-  }
+  @directories[at.directory].sequences[pattern].play(edit @store, show)
 }
 
 // Sets aside one row of slots for the frames from `first` to `last`, each with room for

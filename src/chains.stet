@@ -33,8 +33,8 @@ pub fn write(edit store: Store, bytes: [u8]) -> Chain fails NoSpace {
   Chain { start: pieces[0].start, size: bytes.size }
 }
 
-// Appends the part of the contents that lies in `wanted` to `out`.
-pub fn Chain.read(self, edit store: Store, wanted: Span, edit out: List<u8>) {
+// Scans the part of the contents that lies in `wanted`, and appends where it is to `found`.
+pub fn Chain.scan(self, edit store: Store, wanted: Span, edit found: List<Span>) {
   end = min(wanted.end, @size)
   var at = @start, passed = 0
   while passed < end {
@@ -43,7 +43,7 @@ pub fn Chain.read(self, edit store: Store, wanted: Span, edit out: List<u8>) {
     from = max(wanted.start, passed)
     to = min(end, passed + room)
     if from < to {
-      store.disk.read(at + link_size + from - passed, to - from, edit out)
+      found.push(store.disk.scan(at + link_size + from - passed, to - from))
     }
 
     passed += room
@@ -78,9 +78,11 @@ pub fn Chain.adopt(self, edit store: Store) -> Bool {
 data Link { size: Int, next: Int }
 
 fn read_link(edit store: Store, at: Int) -> Link {
-  var bytes = List<u8>()
-  store.disk.read(at, link_size, edit bytes)
-  Link { size: Int.wrap(bytes.load_le64(0)), next: Int.wrap(bytes.load_le64(8)) }
+  link = store.disk.scan(at, link_size)
+  store.disk.lend([link], bytes => Link {
+    size: Int.wrap(bytes.load_le64(0)),
+    next: Int.wrap(bytes.load_le64(8)),
+  })
 }
 
 fn piece_size(contents: Int) -> Int { (link_size + contents).round_up(sector_size) }

@@ -3,9 +3,9 @@ import ./disk { SimulatedDisk }
 fn sample(size: Int) -> List<u8> { List.filled_by(size, i => u8(i % 251)) }
 
 fn Chain.part(self, edit store: Store, start: Int, end: Int) -> List<u8> {
-  var out = List<u8>()
-  @read(edit store, Span { start, end }, edit out)
-  out
+  var found = List<Span>()
+  @scan(edit store, Span { start, end }, edit found)
+  store.disk.fetch(found)
 }
 
 // Sectors 1, 3 and 4, 6, and 8 are free.

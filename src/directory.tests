@@ -8,9 +8,7 @@ fn directory_of(edit store: Store, file_names: [Text]) -> Directory {
 }
 
 fn Directory.bytes_of(self, edit store: Store, name: Str) -> List<u8>? {
-  var out = List<u8>()
-  @read(edit store, try @find_file(name), Span { start: 0, end: 1 << 20 }, edit out)
-  out
+  @read(edit store, try @find_file(name), Span { start: 0, end: 1 << 20 })
 }
 
 test "names are folded by their padding, and listed as they were given" {

@@ -36,21 +36,53 @@ pub fn SimulatedDisk.reset_activity(edit self) { @activity = Activity {} }
 pub fn SimulatedDisk.read(edit self, at: Int, count: Int, edit out: List<u8>) {
   require 0 <= at <= @size, 0 <= count <= @size - at
 
+  out.reserve(count)
+  @copy_out(@scan(at, count), edit out)
+}
+
+// The first half of a read, which moves the head and counts the bytes. The second is to give the
+// span that it returns to `fetch` or `lend`, before the disk is next changed.
+internal fn SimulatedDisk.scan(edit self, at: Int, count: Int) -> Span {
+  require 0 <= at <= @size, 0 <= count <= @size - at
+
   @travel(at, count)
   @activity.bytes_read += count
-  out.reserve(count)
   @recent = @extents.find_near(at, @recent)
-  end = at + count
-  var position = @recent, reached = at
-  while reached < end and @extents.get(position) is some(extent) and extent.start < end {
-    piece = extent.part(max(reached, extent.start), min(end, extent.end()))
+  Span { start: at, end: at + count }
+}
+
+// Returns the bytes in some spans, joined together.
+internal fn SimulatedDisk.fetch(self, scanned: [Span]) -> List<u8> {
+  var out = List<u8>()
+  out.reserve_exact(scanned.sum(span => span.size()))
+  for span in scanned { @copy_out(span, edit out) }
+  out
+}
+
+// Calls `look` with what `fetch` would return. Bytes that were written together aren't copied.
+internal fn SimulatedDisk.lend<R: Owned, E>(self, scanned: [Span], look: fn([u8]) -> R fails E) -> R
+    fails E {
+  if scanned is [span]
+      and @extents.get(@recent) is some(extent)
+      and extent.start <= span.start
+      and span.end <= extent.end() {
+    look(@arena.bytes(extent.part(span.start, span.end).block))
+  } else {
+    look(@fetch(scanned))
+  }
+}
+
+fn SimulatedDisk.copy_out(self, span: Span, edit out: List<u8>) {
+  var position = @extents.find_near(span.start, @recent), reached = span.start
+  while reached < span.end and @extents.get(position) is some(extent) and extent.start < span.end {
+    piece = extent.part(max(reached, extent.start), min(span.end, extent.end()))
     out.grow_by(piece.start - reached, 0)
     out.extend(@arena.bytes(piece.block))
     reached = piece.end()
     position = @extents.after(position)
   }
 
-  out.grow_by(end - reached, 0)
+  out.grow_by(span.end - reached, 0)
 }
 
 pub fn SimulatedDisk.write(edit self, at: Int, bytes: [u8]) {

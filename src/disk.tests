@@ -48,4 +48,9 @@ test "a disk agrees with a list of bytes" (writes: Writes) {
   }
 
   expect disk.bytes_at(0, disk.size) == model
+  for (a, b, _) in writes {
+    span = disk.scan(min(a.address(), b.address()), (a.address() - b.address()).abs())
+    expect disk.lend([span], bytes => bytes == model[span.start..span.end])
+    expect disk.lend([span, span], bytes => bytes == model[span.start..span.end].repeat(2))
+  }
 }

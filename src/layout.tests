@@ -19,10 +19,10 @@ fn Reel.add(edit self, frame: Int) {
 fn Reel.is_intact(edit self) -> Bool {
   for run in copy @present.runs {
     for frame in run.start..run.end {
-      var out = List<u8>()
+      var found = List<Span>()
       slot = @layout.slot(frame) else return false
-      slots.read(edit @store, slot, frame, Span { start: 0, end: 9 }, edit out)
-      if out != "{frame}".bytes { return false }
+      slots.scan(edit @store, slot, frame, Span { start: 0, end: 9 }, edit found)
+      if @store.disk.fetch(found) != "{frame}".bytes { return false }
     }
   }
 

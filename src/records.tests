@@ -59,9 +59,8 @@ fn expect_every_name_works(take found: Directory, take fresh: Store) {
   expect Set.of(listed).size == listed.size
   for name in listed {
     if found.subdirectories.has(name) { continue }
-    var out = List<u8>()
     file = found.find_file(name) else panic("a listed name can't be found")
-    found.read(edit fresh, file, spans.everything, edit out)
+    out = found.read(edit fresh, file, spans.everything)
     expect found.remove_file(edit fresh, name)
   }
 

@@ -71,9 +71,21 @@ pub fn Sequence.remove(edit self, edit store: Store, frame: Int) {
   @frames.remove(single(frame))
 }
 
-// Appends a part of a frame that's present to `out`.
-pub fn Sequence.read(self, edit store: Store, frame: Int, wanted: Span, edit out: List<u8>) {
-  slots.read(edit store, @slot(frame), frame, wanted, edit out)
+// Scans a part of a frame that's present, and appends where it is to `found`.
+pub fn Sequence.scan(self, edit store: Store, frame: Int, wanted: Span, edit found: List<Span>) {
+  slots.scan(edit store, @slot(frame), frame, wanted, edit found)
+}
+
+// Calls `show` with each frame in turn, straight from the disk's memory.
+pub fn Sequence.play<E>(self, edit store: Store, show: fn(Int, [u8]) fails E) fails E {
+  var found = List<Span>()
+  for run in @frames.runs {
+    for frame in run.start..run.end {
+      found.clear()
+      @scan(edit store, frame, spans.everything, edit found)
+      store.disk.lend(found, bytes => show(frame, bytes))
+    }
+  }
 }
 
 pub fn Sequence.contents(self, edit store: Store, frame: Int) -> Contents {
@@ -140,12 +152,13 @@ fn Sequence.review_slot_size(edit self, edit store: Store) {
 fn Sequence.rebuild(edit self, edit store: Store, slot_size: SlotSize, reserved: Span?)
     fails NoSpace {
   planned = Layout.plan(edit store, slot_size, @frames, reserved)
-  var rebuilt = Sequence { limit: @limit, layout: planned }, buffer = List<u8>()
+  var rebuilt = Sequence { limit: @limit, layout: planned }, found = List<Span>()
   for run in @frames.runs {
     for frame in run.start..run.end {
-      buffer.clear()
-      @read(edit store, frame, spans.everything, edit buffer)
-      rebuilt.put(edit store, frame, buffer) catch error {
+      found.clear()
+      @scan(edit store, frame, spans.everything, edit found)
+      bytes = store.disk.fetch(found)
+      rebuilt.put(edit store, frame, bytes) catch error {
         rebuilt.release(edit store)
         fail error
       }

@@ -73,8 +73,11 @@ pub fn contents_of(edit disk: SimulatedDisk, slot: Slot, frame: Int) -> Contents
 
 // Returns none if the header is another frame's, or is impossible.
 pub fn try_contents_of(edit disk: SimulatedDisk, slot: Slot, frame: Int) -> Contents? {
-  var header = List<u8>()
-  disk.read(slot.start, header_size, edit header)
+  scanned = disk.scan(slot.start, header_size)
+  disk.lend([scanned], header => parse_header(header, slot, frame))
+}
+
+fn parse_header(header: [u8], slot: Slot, frame: Int) -> Contents? {
   if header.le_i64(0) != frame { return none }
   size = try Size.of(try header.le_i64(8))
   start = try header.le_i64(16)
@@ -82,14 +85,14 @@ pub fn try_contents_of(edit disk: SimulatedDisk, slot: Slot, frame: Int) -> Cont
   if header_size + size <= slot.size() { :inside(size) } else { none }
 }
 
-// Appends the part of the frame that lies in `wanted` to `out`.
-pub fn read(edit store: Store, slot: Slot, frame: Int, wanted: Span, edit out: List<u8>) {
+// Scans the part of the frame that lies in `wanted`, and appends where it is to `found`.
+pub fn scan(edit store: Store, slot: Slot, frame: Int, wanted: Span, edit found: List<Span>) {
   match contents_of(edit store.disk, slot, frame) {
-    :elsewhere(chain) => chain.read(edit store, wanted, edit out)
+    :elsewhere(chain) => chain.scan(edit store, wanted, edit found)
     :inside(size) => {
       from = min(wanted.start, size)
       to = min(wanted.end, size)
-      store.disk.read(slot.start + header_size + from, to - from, edit out)
+      found.push(store.disk.scan(slot.start + header_size + from, to - from))
 
       // This leaves the head at the next frame, so that playing needs no seek.
       if to == size { store.disk.pass_to(slot.end) }

@@ -16,9 +16,9 @@ fn put(edit store: Store, frame: Int, bytes: [u8]) -> Contents {
 }
 
 fn get(edit store: Store, sector: Int, frame: Int) -> List<u8> {
-  var out = List<u8>()
-  read(edit store, slot_at(sector), frame, Span { start: 0, end: 9999 }, edit out)
-  out
+  var found = List<Span>()
+  scan(edit store, slot_at(sector), frame, Span { start: 0, end: 9999 }, edit found)
+  store.disk.fetch(found)
 }
 
 const room = sector_size - header_size
