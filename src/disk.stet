@@ -97,10 +97,26 @@ internal fn SimulatedDisk.write_both(edit self, at: Int, header: [u8], body: [u8
 
   count = header.size + body.size
   if count == 0 { return }
+  @begin_write(at, count)
+  @extents.insert(Extent { start: at, block: @arena.store(header, body) })
+}
+
+// Writes the bytes of a span that was scanned at another address, and discards the span. It counts
+// as any other write does, but nothing is copied in memory.
+internal fn SimulatedDisk.move(edit self, scanned: Span, to: Int) {
+  require 0 <= to <= @size, scanned.size() <= @size - to
+  require to + scanned.size() <= scanned.start or scanned.end <= to
+
+  @begin_write(to, scanned.size())
+  while @extents.take_from(scanned) is some(piece) {
+    @extents.insert(Extent { ..piece, start: to + (piece.start - scanned.start) })
+  }
+}
+
+fn SimulatedDisk.begin_write(edit self, at: Int, count: Int) {
   @travel(at, count)
   @activity.bytes_written += count
   @discard(Span { start: at, end: at + count })
-  @extents.insert(Extent { start: at, block: @arena.store(header, body) })
 }
 
 // Lets the head run on to a later address without seeking.

@@ -54,3 +54,25 @@ test "a disk agrees with a list of bytes" (writes: Writes) {
     expect disk.lend([span, span], bytes => bytes == model[span.start..span.end].repeat(2))
   }
 }
+
+type Stretch = Int where 0 <= it <= 20
+
+test "a move is the same as a read, a write and a discard" (
+  writes: List<(Stretch, Stretch)>,
+  from: Stretch,
+  to: Stretch,
+  count: Stretch,
+) {
+  var disk = SimulatedDisk(100)
+  for index, (at, size) in writes { disk.write(4 * at, List.filled(size, u8(1 + index % 255))) }
+
+  var plain = copy disk
+  bytes = plain.bytes_at(from, count)
+  plain.write(50 + to, bytes)
+  plain.discard(Span { start: from, end: from + count })
+
+  scanned = disk.scan(from, count)
+  disk.move(scanned, 50 + to)
+  expect disk.bytes_at(0, 100) == plain.bytes_at(0, 100)
+  expect disk.activity == plain.activity
+}

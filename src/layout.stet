@@ -253,13 +253,12 @@ fn Layout.cover(self, frames: Span, present: SpanSet) -> Span {
 // Replaces the bands near a span with a new one, which has slots for all of their needed frames.
 fn Layout.move_into(edit self, edit store: Store, target: Band, near: Span, present: SpanSet) {
   (from, to) = @bands_near(near)
-  var buffer = List<u8>()
   for band in @bands[from..to] {
     for run in present.runs_in(band.frames) {
       for frame in run.start..run.end {
         source = band.space_of(single(frame), @slot_size)
         destination = target.space_of(single(frame), @slot_size)
-        slots.move(edit store.disk, source, destination, frame, edit buffer)
+        slots.move(edit store.disk, source, destination, frame)
       }
     }
 

@@ -101,9 +101,12 @@ pub fn scan(edit store: Store, slot: Slot, frame: Int, wanted: Span, edit found:
 }
 
 // Moves a frame to another slot of the same size. One that's stored elsewhere stays there.
-pub fn move(edit disk: SimulatedDisk, from: Slot, to: Slot, frame: Int, edit buffer: List<u8>) {
-  contents = contents_of(edit disk, from, frame)
-  buffer.clear()
-  if contents is :inside(size) { disk.read(from.start + header_size, size, edit buffer) }
-  fill(edit disk, to, frame, contents, buffer)
+pub fn move(edit disk: SimulatedDisk, from: Slot, to: Slot, frame: Int) {
+  // Nothing spills into a neighbor.
+  claim before SimulatedDisk.move(_, moved, at) { at == to.start and moved.size() <= to.size() }
+
+  size = if contents_of(edit disk, from, frame) is :inside(inside) { inside } else { 0 }
+  if header_size + size > to.size() { panic("a frame fits in another slot of the same size") }
+  _ = disk.scan(from.start + header_size, size)
+  disk.move(Span { start: from.start, end: from.start + header_size + size }, to.start)
 }

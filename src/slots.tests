@@ -36,9 +36,9 @@ test "a frame that's a byte too large goes elsewhere, and its neighbors are unto
 
 test "a frame reads back from the slot that it was moved to" {
   bytes = List.filled(each(room, room + 1), u8(9))
-  var store = store_with_slots(), buffer = List<u8>()
+  var store = store_with_slots()
   _ = put(edit store, 1, bytes)
-  move(edit store.disk, slot_at(1), slot_at(3), 1, edit buffer)
+  move(edit store.disk, slot_at(1), slot_at(3), 1)
   expect get(edit store, 3, 1) == bytes
   expect try_contents_of(edit store.disk, slot_at(3), 3) is none
 }
