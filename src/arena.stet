@@ -10,6 +10,12 @@ import sorted { SortedMap, SortedSet }
 const smallest_chunk = 4 << 10
 const largest_chunk = 64 << 20
 
+const small_page = 4 << 10
+const huge_page = 2 << 20
+
+// How much of a large block one core copies at a time.
+const copy_share = 64 << 10
+
 // Some neighboring bytes of one chunk.
 pub data Block { chunk: Size, offset: Size, size: Size }
 
@@ -50,7 +56,7 @@ pub fn Arena.store(edit self, head: [u8], body: [u8]) -> Block {
   block = @allocate(head.size + body.size)
   edit room = @chunks[block.chunk][block.offset..block.offset + block.size]
   room[..head.size].copy_from(head)
-  room[head.size..].copy_from(body)
+  copy_on_all_cores(edit room[head.size..], body)
   block
 }
 
@@ -95,7 +101,20 @@ fn Arena.add_chunk(edit self, size: Int) -> Block {
   chunk = @chunks.find_where(bytes => bytes.is_empty()) else @chunks.size
   @chunks.grow_to(chunk + 1, [])
   @chunks[chunk] = List.filled(size, u8(0))
+  if size >= 4 * huge_page { map_pages(edit @chunks[chunk]) }
   Block { chunk, offset: 0, size }
+}
+
+// The system clears each page when it's first touched, which costs as much as filling it does.
+fn map_pages(edit bytes: [u8]) {
+  bytes.parallel_chunks(huge_page, (_, edit part) => {
+    for at in 0..part.size by small_page { part[at] = 1 }
+  })
+}
+
+fn copy_on_all_cores(edit to: [u8], from: [u8]) {
+  if from.size < 4 * copy_share { return to.copy_from(from) }
+  to.parallel_chunks(copy_share, (at, edit part) => part.copy_from(from[at..at + part.size]))
 }
 
 // Each hole is listed twice: by its chunk and offset, and by its size and then those.

@@ -46,3 +46,10 @@ test "blocks keep their bytes while others come and go, and no memory is lost" (
 
   expect arena.held == 0 and arena.capacity() == arena.fresh.size
 }
+
+test "a block that several cores copy keeps every byte" {
+  var arena = Arena(), rng = random.new(1)
+  body = rng.bytes(4 * copy_share + each(-1, 0, 1, copy_share - 1))
+  block = arena.store("head", body)
+  expect arena.bytes(block) == concat(["head", body])
+}
