@@ -18,7 +18,7 @@ import ./disk { SimulatedDisk }
 import ./errors { MountError }
 import ./path_rules
 import ./records
-import ./spans { Span }
+import ./spans
 import ./store { NoSpace, Store, sector_size }
 
 const magic = "FRAMESQ1"
@@ -56,9 +56,7 @@ pub fn load(take saved: SimulatedDisk) -> (Store, Directories) fails MountError 
 fn read_directories(edit store: Store, label: [u8]) -> Directories? {
   chain = Chain { start: try label.le_i64(8), size: try Size.of(try label.le_i64(16)) }
   if not chain.adopt(edit store) { return none }
-  var pieces = List<Span>()
-  chain.scan(edit store, spans.everything, edit pieces)
-  catalog = store.disk.fetch(pieces)
+  catalog = chain.read(edit store, spans.everything)
   if label.le32(24) != crc.crc32c(0, catalog) { return none }
 
   var directories = Directories(), input = cursor.new(catalog)

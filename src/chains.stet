@@ -33,6 +33,13 @@ pub fn write(edit store: Store, bytes: [u8]) -> Chain fails NoSpace {
   Chain { start: pieces[0].start, size: bytes.size }
 }
 
+// Returns the part of the contents that lies in `wanted`.
+pub fn Chain.read(self, edit store: Store, wanted: Span) -> List<u8> {
+  var found = List<Span>()
+  @scan(edit store, wanted, edit found)
+  store.disk.fetch(found)
+}
+
 // Scans the part of the contents that lies in `wanted`, and appends where it is to `found`.
 pub fn Chain.scan(self, edit store: Store, wanted: Span, edit found: List<Span>) {
   end = min(wanted.end, @size)

@@ -3,9 +3,7 @@ import ./disk { SimulatedDisk }
 fn sample(size: Int) -> List<u8> { List.filled_by(size, i => u8(i % 251)) }
 
 fn Chain.part(self, edit store: Store, start: Int, end: Int) -> List<u8> {
-  var found = List<Span>()
-  @scan(edit store, Span { start, end }, edit found)
-  store.disk.fetch(found)
+  @read(edit store, Span { start, end })
 }
 
 // Sectors 1, 3 and 4, 6, and 8 are free.

@@ -53,13 +53,10 @@ pub fn Directory.names(self) -> List<Text> {
 
 // Returns a part of a file that `find_file` found.
 pub fn Directory.read(self, edit store: Store, file: File, wanted: Span) -> List<u8> {
-  var scanned = List<Span>()
   match file {
-    :ordinary(chain) => chain.scan(edit store, wanted, edit scanned)
-    :frame(found) => @sequences[found.pattern].scan(edit store, found.frame, wanted, edit scanned)
+    :ordinary(chain) => chain.read(edit store, wanted)
+    :frame(found) => @sequences[found.pattern].read(edit store, found.frame, wanted)
   }
-
-  store.disk.fetch(scanned)
 }
 
 pub fn Directory.size_of(self, edit store: Store, file: File) -> Size {

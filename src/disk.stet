@@ -2,6 +2,7 @@
 
 import ./arena { Arena }
 import ./extents { Extent, Extents, Position }
+import ./read_ahead { ReadAhead }
 import ./spans { Span }
 
 // What a disk has done since it was made, or since its counts were reset.
@@ -25,6 +26,7 @@ pub type SimulatedDisk {
 
   // Where the last read began. The next one is usually there or just after it.
   recent: Position = Position { leaf: 0, index: 0 },
+  ahead: ReadAhead = ReadAhead(),
 }
 
 // Every byte of a new disk is zero.
@@ -57,6 +59,17 @@ internal fn SimulatedDisk.fetch(self, scanned: [Span]) -> List<u8> {
   out.reserve_exact(scanned.sum(span => span.size()))
   for span in scanned { @copy_out(span, edit out) }
   out
+}
+
+// The same as `fetch`, for the start of the frame that a slot holds or points to. It's quicker for
+// a caller who reads whole frames in the order of their slots.
+internal fn SimulatedDisk.fetch_frame(edit self, slot: Span, scanned: [Span]) -> List<u8> {
+  @ahead.enter(slot, scanned.sum(span => span.size()))
+  if scanned is [span] and slot.has(span.start) {
+    @ahead.fetch(@extents, @arena, @recent, slot, span) else @fetch(scanned)
+  } else {
+    @fetch(scanned)
+  }
 }
 
 // Calls `look` with what `fetch` would return. Bytes that were written together aren't copied.
@@ -130,6 +143,7 @@ internal fn SimulatedDisk.pass_to(edit self, at: Int) {
 // Says that these bytes are no longer needed, as TRIM does. They give their memory back, and read
 // as zeros.
 internal fn SimulatedDisk.discard(edit self, span: Span) {
+  @ahead.forget()
   while @extents.take_from(span) is some(piece) { @arena.release(piece.block) }
 }
 

@@ -1,3 +1,5 @@
+import random
+
 fn SimulatedDisk.bytes_at(edit self, at: Int, count: Int) -> List<u8> {
   var out = List<u8>()
   @read(at, count, edit out)
@@ -75,4 +77,34 @@ test "a move is the same as a read, a write and a discard" (
   disk.move(scanned, 50 + to)
   expect disk.bytes_at(0, 100) == plain.bytes_at(0, 100)
   expect disk.activity == plain.activity
+}
+
+const slot_size = 80_000
+const slot_count = 24
+
+// Mostly reads slot after slot, and now and then jumps, reads a part, or changes a slot just ahead.
+test "reading ahead gives what a plain fetch does" (seed: u32) {
+  var disk = SimulatedDisk(slot_count * slot_size), rng = random.new(seed)
+  pixels = rng.bytes(slot_size)
+  var sizes = List.filled_by(slot_count, _ => if rng.chance(0.1) { 0 } else { rng.below(70_000) })
+  for index, size in sizes {
+    disk.write_both(index * slot_size, "head", pixels[index..][..size])
+  }
+
+  var index = 0
+  for _ in 0..60 {
+    index = if rng.chance(0.03) { rng.below(slot_count) } else { (index + 1) % slot_count }
+    near = (index + rng.below(3)) % slot_count
+    match rng.below(40) {
+      0 => disk.write_both(near * slot_size, "head", pixels[rng.below(99)..][..sizes[near]])
+      1 => disk.write(near * slot_size + rng.below(9000), "scratch")
+      2 => disk.discard(Span { start: near * slot_size, end: (near + 1) * slot_size })
+      else => {}
+    }
+
+    slot = Span { start: index * slot_size, end: (index + 1) * slot_size }
+    span = disk.scan(slot.start + 4, if rng.chance(0.1) { sizes[index] / 2 } else { sizes[index] })
+    plain = disk.fetch([span])
+    expect disk.fetch_frame(slot, [span]) == plain
+  }
 }

@@ -71,8 +71,16 @@ pub fn Sequence.remove(edit self, edit store: Store, frame: Int) {
   @frames.remove(single(frame))
 }
 
+// Returns a part of a frame that's present.
+pub fn Sequence.read(self, edit store: Store, frame: Int, wanted: Span) -> List<u8> {
+  var found = List<Span>()
+  slot = @slot(frame)
+  slots.scan(edit store, slot, frame, wanted, edit found)
+  if wanted.start == 0 { store.disk.fetch_frame(slot, found) } else { store.disk.fetch(found) }
+}
+
 // Scans a part of a frame that's present, and appends where it is to `found`.
-pub fn Sequence.scan(self, edit store: Store, frame: Int, wanted: Span, edit found: List<Span>) {
+fn Sequence.scan(self, edit store: Store, frame: Int, wanted: Span, edit found: List<Span>) {
   slots.scan(edit store, @slot(frame), frame, wanted, edit found)
 }
 

@@ -6,9 +6,7 @@ fn store_of(sectors: Int) -> Store { Store(SimulatedDisk((1 + sectors) * sector_
 fn frame_of(size: Int) -> List<u8> { List.filled_by(size, i => u8((size + i) % 251)) }
 
 fn Sequence.bytes_of(self, edit store: Store, frame: Int) -> List<u8> {
-  var found = List<Span>()
-  @scan(edit store, frame, Span { start: 0, end: 1 << 20 }, edit found)
-  store.disk.fetch(found)
+  @read(edit store, frame, Span { start: 0, end: 1 << 20 })
 }
 
 test "a frame goes out of its slot and back as its size changes" {
