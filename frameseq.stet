@@ -6,13 +6,13 @@
 pub module
 
 import ./src/catalog { Directories }
-import ./src/directory { Directory, File }
+import ./src/directory { Directory, File, FrameId }
 import ./src/disk
 import ./src/errors
 import ./src/layout { Trim }
 import ./src/names
 import ./src/open_file
-import ./src/path_rules { Location }
+import ./src/path_rules
 import ./src/records
 import ./src/slots
 import ./src/spans { Span }
@@ -92,7 +92,7 @@ pub fn Volume.reset_activity(edit self) { @store.disk.reset_activity() }
 pub fn Volume.write(edit self, path: Str, bytes: [u8]) fails Error {
   at = @locate_file(path)
   @with_room(path, bytes.size, (edit volume) => {
-    volume.directories[at.directory].write(edit volume.store, at.name, bytes)
+    volume.directories.value_at(at.directory).write(edit volume.store, at.name, bytes)
   })
 }
 
@@ -104,12 +104,12 @@ pub fn Volume.read(edit self, path: Str) -> List<u8> fails Error {
 pub fn Volume.read_at(edit self, path: Str, offset: Size, count: Size) -> List<u8> fails Error {
   (at, file) = @find_file(path)
   wanted = Span { start: offset, end: offset + count }
-  @directories[at.directory].read(edit @store, file, wanted)
+  @directories.value_at(at.directory).read(edit @store, file, wanted)
 }
 
 pub fn Volume.size_of(edit self, path: Str) -> Size fails Error {
   (at, file) = @find_file(path)
-  @directories[at.directory].size_of(edit @store, file)
+  @directories.value_at(at.directory).size_of(edit @store, file)
 }
 
 // Opens a file that exists. Changes to it only reach the volume when it's given to `save`.
@@ -129,7 +129,7 @@ pub fn Volume.save(edit self, file: OpenFile) fails Error { @write(file.path, fi
 // Removes a file.
 pub fn Volume.remove(edit self, path: Str) fails Error {
   at = @locate_file(path)
-  if not @directories[at.directory].remove_file(edit @store, at.name) {
+  if not @directories.value_at(at.directory).remove_file(edit @store, at.name) {
     fail Error { reason: :not_found, path }
   }
 }
@@ -147,8 +147,8 @@ pub fn Volume.rename(edit self, from: Str, to: Str) fails Error {
   target = @locate_file(to)
   if source == target { return }
   if file is :ordinary(chain) and names.split(target.name) is none {
-    @directories[source.directory].unlink(source.name)
-    @directories[target.directory].link(edit @store, target.name, chain)
+    @directories.value_at(source.directory).unlink(source.name)
+    @directories.value_at(target.directory).link(edit @store, target.name, chain)
   } else {
     @write(to, @read(from))
     @remove(from)
@@ -164,7 +164,7 @@ fn Volume.rename_directory(edit self, from: Str, to: Str) fails Error {
   target = @locate_file(key)
 
   @directories[source.directory].subdirectories.swap_remove(source.name)
-  @directories[target.directory].subdirectories.add(target.name)
+  @directories.value_at(target.directory).subdirectories.add(target.name)
   for old_key in @directories.keys().filter(each => path_rules.is_within(each, from)) {
     moved = @directories.swap_remove(old_key) else panic("the key was just listed")
     @directories["{key}{old_key[from.size..]}"] = moved
@@ -237,14 +237,14 @@ pub fn Volume.sequences(self, path: Str) -> List<SequenceSummary> fails Error {
 // Describes a sequence without touching the disk.
 pub fn Volume.sequence(self, path: Str) -> SequenceSummary fails Error {
   (at, pattern) = @find_sequence(path)
-  summary.summarize(pattern, @directories[at.directory].sequences[pattern])
+  summary.summarize(pattern, @parent(at).sequences[pattern])
 }
 
 // The gaps between a sequence's first and last frames, whether those are present or reserved. It
 // doesn't touch the disk.
 pub fn Volume.missing(self, path: Str) -> List<FrameRange> fails Error {
-  (at, pattern) = @find_sequence(path)
-  summary.ranges_of(@directories[at.directory].sequences[pattern].missing())
+  (at, id) = @find_frame(path)
+  summary.ranges_of(@parent(at).sequences.value_at(id.sequence).missing())
 }
 
 // The frames from `first` to `last` that aren't there, which is all of them if none has arrived.
@@ -253,7 +253,7 @@ pub fn Volume.missing_between(self, path: Str, first: Int, last: Int) -> List<Fr
     fails Error {
   (at, pattern) = @locate_sequence(path)
   wanted = frames_between(path, pattern, first, last)
-  found = @directories[at.directory].sequences.get(pattern) else return [FrameRange { first, last }]
+  found = @parent(at).sequences.get(pattern) else return [FrameRange { first, last }]
   summary.ranges_of(found.frames.gaps_in(wanted))
 }
 
@@ -261,7 +261,7 @@ pub fn Volume.missing_between(self, path: Str, first: Int, last: Int) -> List<Fr
 // It stops if `show` fails.
 pub fn Volume.play<E>(edit self, path: Str, show: fn(Int, [u8]) fails E) fails Error | E {
   (at, pattern) = @find_sequence(path)
-  @directories[at.directory].sequences[pattern].play(edit @store, show)
+  @directories.value_at(at.directory).sequences[pattern].play(edit @store, show)
 }
 
 // Sets aside one row of slots for the frames from `first` to `last`, each with room for
@@ -275,23 +275,23 @@ pub fn Volume.reserve(edit self, path: Str, first: Int, last: Int, frame_size: S
   slot_size = slots.size_for(frame_size)
   size = frames.size().checked_mul(slot_size) else fail Error { reason: :no_space, path }
   @with_room(path, size, (edit volume) => {
-    volume.directories[at.directory].reserve(edit volume.store, pattern, frames, slot_size)
+    volume.directories.value_at(at.directory).reserve(edit volume.store, pattern, frames, slot_size)
   })
 }
 
 // Ends a sequence's reservation, if it has one. Its frames stay.
 pub fn Volume.unreserve(edit self, path: Str) fails Error {
   (at, pattern) = @find_sequence(path)
-  @directories[at.directory].unreserve(edit @store, pattern)
+  @directories.value_at(at.directory).unreserve(edit @store, pattern)
 }
 
 // Lays a sequence out afresh, in slots that suit its frames and with none to spare at the ends.
 // It's for a shot that was rendered on a crowded disk, and needs room for a second copy.
 pub fn Volume.repack(edit self, path: Str) fails Error {
   (at, pattern) = @find_sequence(path)
-  size = @directories[at.directory].sequences[pattern].totals.bytes
+  size = @parent(at).sequences[pattern].totals.bytes
   @with_room(path, size, (edit volume) => {
-    volume.directories[at.directory].repack(edit volume.store, pattern)
+    volume.directories.value_at(at.directory).repack(edit volume.store, pattern)
   })
 }
 
@@ -329,41 +329,58 @@ fn Volume.find_directory(self, path: Str) -> Str fails Error {
   key
 }
 
-// Returns a place where there may be a file: its directory exists, and has no subdirectory there.
-fn Volume.locate_file(self, path: Str) -> Location fails Error {
+// A name in a directory that exists. `directory` is a position in the volume's map, and is only
+// good until a directory is removed or renamed.
+data Place { directory: Int, name: Str }
+
+fn Volume.locate(self, path: Str) -> Place fails Error {
   from path
 
   at = path_rules.locate(path) else fail Error { reason: :bad_path, path }
-  parent = @directories.get(at.directory) else fail Error { reason: :not_found, path }
-  if parent.subdirectories.has(at.name) { fail Error { reason: :is_a_directory, path } }
+  directory = @directories.position(at.directory) else fail Error { reason: :not_found, path }
+  Place { directory, name: at.name }
+}
+
+// Returns a place where there may be a file, which is one that has no subdirectory.
+fn Volume.locate_file(self, path: Str) -> Place fails Error {
+  from path
+
+  at = @locate(path)
+  if @parent(at).subdirectories.has(at.name) { fail Error { reason: :is_a_directory, path } }
   at
 }
 
-fn Volume.find_file(self, path: Str) -> (Location, File) fails Error {
+fn Volume.find_file(self, path: Str) -> (Place, File) fails Error {
   from path
 
   at = @locate_file(path)
-  file = @directories[at.directory].find_file(at.name) else fail Error { reason: :not_found, path }
+  file = @parent(at).find_file(at.name) else fail Error { reason: :not_found, path }
   (at, file)
 }
 
 // Returns a place where there may be a sequence.
-fn Volume.locate_sequence(self, path: Str) -> (Location, Pattern) fails Error {
+fn Volume.locate_sequence(self, path: Str) -> (Place, Pattern) fails Error {
   from path
 
-  at = path_rules.locate(path) else fail Error { reason: :bad_path, path }
-  if not @directories.has(at.directory) { fail Error { reason: :not_found, path } }
+  at = @locate(path)
   found = names.split(at.name) else fail Error { reason: :not_a_frame, path }
   (at, found.pattern)
 }
 
-fn Volume.find_sequence(self, path: Str) -> (Location, Pattern) fails Error {
+// Finds a frame of a sequence that exists. The frame needn't be present.
+fn Volume.find_frame(self, path: Str) -> (Place, FrameId) fails Error {
   from path
 
-  (at, pattern) = @locate_sequence(path)
-  if not @directories[at.directory].sequences.has(pattern) {
-    fail Error { reason: :not_found, path }
-  }
-
-  (at, pattern)
+  at = @locate(path)
+  if @parent(at).find_frame(at.name) is some(id) { return (at, id) }
+  fail Error { reason: if names.split(at.name) is none { :not_a_frame } else { :not_found }, path }
 }
+
+fn Volume.find_sequence(self, path: Str) -> (Place, Pattern) fails Error {
+  from path
+
+  (at, id) = @find_frame(path)
+  (at, @parent(at).sequences.key_at(id.sequence))
+}
+
+fn Volume.parent(self, at: Place) -> read Directory { @directories.value_at(at.directory) }

@@ -27,11 +27,33 @@ pub fn Directory.of(
   if made.subdirectories.any(name => made.find_file(name) is not none) { none } else { made }
 }
 
-pub type File = ordinary(Chain) | frame(FrameName)
+// Up to this many patterns, it's quicker to try each one on a name than to split the name.
+const few_patterns = 8
+
+// `sequence` is a position in the directory's map, and is only good until a sequence is removed.
+pub data FrameId { sequence: Int, frame: Int }
+
+pub type File = ordinary(Chain) | frame(FrameId)
+
+// Returns none unless a name belongs to a sequence that exists. The frame needn't be present.
+pub fn Directory.find_frame(self, name: Str) -> FrameId? {
+  if @sequences.size > few_patterns {
+    found = try names.split(name)
+    return FrameId { sequence: try @sequences.position(found.pattern), frame: found.frame }
+  }
+
+  for sequence in 0..@sequences.size {
+    if @sequences.key_at(sequence).frame_in(name) is some(frame) {
+      return FrameId { sequence, frame }
+    }
+  }
+
+  none
+}
 
 pub fn Directory.find_file(self, name: Str) -> File? {
-  found = names.split(name) else return :ordinary(try @files.get(name))
-  if (try @sequences.get(found.pattern)).frames.has(found.frame) { :frame(found) } else { none }
+  id = @find_frame(name) else return :ordinary(try @files.get(name))
+  if @sequences.value_at(id.sequence).frames.has(id.frame) { :frame(id) } else { none }
 }
 
 pub fn Directory.is_empty(self) -> Bool {
@@ -55,29 +77,26 @@ pub fn Directory.names(self) -> List<Text> {
 pub fn Directory.read(self, edit store: Store, file: File, wanted: Span) -> List<u8> {
   match file {
     :ordinary(chain) => chain.read(edit store, wanted)
-    :frame(found) => @sequences[found.pattern].read(edit store, found.frame, wanted)
+    :frame(id) => @sequences.value_at(id.sequence).read(edit store, id.frame, wanted)
   }
 }
 
 pub fn Directory.size_of(self, edit store: Store, file: File) -> Size {
   match file {
     :ordinary(chain) => chain.size
-    :frame(found) => @sequences[found.pattern].contents(edit store, found.frame).size()
+    :frame(id) => @sequences.value_at(id.sequence).contents(edit store, id.frame).size()
   }
 }
 
 // Adds or replaces a file. If it fails, nothing has changed.
 pub fn Directory.write(edit self, edit store: Store, name: Str, bytes: [u8]) fails NoSpace {
-  found = names.split(name) else {
+  if @find_frame(name) is some(id) {
+    @sequences.value_at(id.sequence).write(edit store, id.frame, bytes)
+  } else if names.split(name) is some(found) {
+    @sequences[found.pattern] = start_sequence(edit store, found, bytes)
+  } else {
     chain = chains.write(edit store, bytes)
     @link(edit store, name, chain)
-    return
-  }
-
-  if edit @sequences.get(found.pattern) is some(existing) {
-    existing.write(edit store, found.frame, bytes)
-  } else {
-    @sequences[found.pattern] = start_sequence(edit store, found, bytes)
   }
 }
 
@@ -96,9 +115,9 @@ pub fn Directory.remove_file(edit self, edit store: Store, name: Str) -> Bool {
       chain.release(edit store)
       @unlink(name)
     }
-    :frame(found) => {
-      @sequences[found.pattern].remove(edit store, found.frame)
-      @drop_if_unused(edit store, found.pattern)
+    :frame(id) => {
+      @sequences.value_at(id.sequence).remove(edit store, id.frame)
+      @drop_if_unused(edit store, @sequences.key_at(id.sequence))
     }
   }
 

@@ -36,3 +36,17 @@ test "a numbered file can fill nearly the whole disk" {
   directory.write(edit store, "backup1.tar", bytes)
   expect directory.bytes_of(edit store, "backup1.tar") == bytes
 }
+
+test "frames are found among few patterns and among many" {
+  count = each(few_patterns, few_patterns + 1, 3 * few_patterns)
+  var store = Store(SimulatedDisk(1 << 20)), directory = Directory()
+  all = List.filled_by(2 * count, i => "pass{i % count}.{i / count}.exr")
+  for name in all { directory.write(edit store, name, name) }
+  expect directory.sequences.size == count
+  for name in all {
+    expect directory.bytes_of(edit store, name) == name.bytes
+    expect directory.remove_file(edit store, name) and directory.find_file(name) is none
+  }
+
+  expect directory.is_empty()
+}

@@ -47,11 +47,31 @@ test "a name is rebuilt exactly, and its sibling splits in the same place" (
   pieces: List<Piece>,
   other: u32,
 ) {
-  name = pieces.map(piece => piece.spelling).join("")
+  name = spell(pieces)
   found = split(name) else return
   pattern = found.pattern
   expect pattern.name_of(found.frame) == name
 
   frame = Int(other) % pattern.frame_limit()
   expect split(pattern.name_of(frame)) == FrameName { pattern, frame }
+}
+
+fn spell(pieces: [Piece]) -> Text { pieces.map(piece => piece.spelling).join("") }
+
+test "a pattern recognizes just the names that split into it" (
+  pieces: List<Piece>,
+  at: u8,
+  other: Piece,
+) {
+  pattern = split(spell(pieces))?.pattern else return
+
+  // The same name, and the name with one piece changed, added or removed.
+  var changed = copy pieces, longer = copy pieces, shorter = copy pieces
+  changed[at % pieces.size] = other
+  longer.insert(at % pieces.size, other)
+  shorter.remove(at % pieces.size)
+  for name in [spell(pieces), spell(changed), spell(longer), spell(shorter)] {
+    plain = if split(name) is some(found) and found.pattern == pattern { found.frame } else { none }
+    expect pattern.frame_in(name) == plain
+  }
 }

@@ -10,10 +10,18 @@ pub fn is_valid_name(name: Str) -> Bool {
 // Returns none for the root, and for a path with an invalid name in it.
 pub fn locate(path: Str) -> Location? {
   inner = path.trim_prefix("/")
-  if not inner.split('/').all(is_valid_name) { return none }
-  match inner.cut_last('/') {
-    (directory, some(name)) => Location { directory, name }
-    (name, none) => Location { directory: "", name }
+  if inner.has(0) { return none }
+
+  var start = 0
+  loop {
+    end = start + inner[start..].find_or_end('/')
+    name = inner[start..end]
+    if name.size <= 2 and not is_valid_name(name) { return none }
+    if end == inner.size {
+      return Location { directory: inner[..max(0, start - 1)], name }
+    }
+
+    start = end + 1
   }
 }
 
