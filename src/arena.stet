@@ -16,6 +16,11 @@ const huge_page = 2 << 20
 // How much of a large block one core copies at a time.
 const copy_share = 64 << 10
 
+// A copy goes a few lines at a time, and asks for those that are this far ahead.
+const cache_line = 64
+const copy_step = 4 * cache_line
+const copy_lead = 2048
+
 // Some neighboring bytes of one chunk.
 pub data Block { chunk: Size, offset: Size, size: Size }
 
@@ -48,6 +53,9 @@ pub fn Arena.new() -> Arena { Arena {} }
 pub fn Arena.bytes(self, block: Block) -> [u8] {
   @chunks[block.chunk][block.offset..block.offset + block.size]
 }
+
+// Starts loading a block's first bytes into the cache.
+pub fn Arena.prefetch(self, block: Block) { @chunks[block.chunk].prefetch(block.offset) }
 
 // Keeps a copy of `head` with `body` just after it.
 pub fn Arena.store(edit self, head: [u8], body: [u8]) -> Block {
@@ -113,8 +121,25 @@ fn map_pages(edit bytes: [u8]) {
 }
 
 fn copy_on_all_cores(edit to: [u8], from: [u8]) {
-  if from.size < 4 * copy_share { return to.copy_from(from) }
-  to.parallel_chunks(copy_share, (at, edit part) => part.copy_from(from[at..at + part.size]))
+  if from.size < 4 * copy_share { return copy_to_cold(edit to, from) }
+  to.parallel_chunks(
+    copy_share,
+    (at, edit part) => copy_to_cold(edit part, from[at..][..part.size]),
+  )
+}
+
+// Copies to memory that isn't in the cache, asking for each line some time before it's written.
+simd fn copy_to_cold(edit to: [u8], from: [u8]) {
+  require to.size == from.size
+
+  var at = 0
+  while at + copy_step <= from.size {
+    for line in 0..copy_step / cache_line { to.prefetch(at + copy_lead + line * cache_line) }
+    to[at..][..copy_step].copy_from(from[at..][..copy_step])
+    at += copy_step
+  }
+
+  to[at..].copy_from(from[at..])
 }
 
 // Each hole is listed twice: by its chunk and offset, and by its size and then those.

@@ -49,7 +49,13 @@ internal fn SimulatedDisk.scan(edit self, at: Int, count: Int) -> Span {
 
   @travel(at, count)
   @activity.bytes_read += count
-  @recent = @extents.find_near(at, @recent)
+  position = @extents.find_near(at, @recent)
+  if position != @recent and @extents.upcoming(position) is some(extent) {
+    // Frames are far apart in memory, so mounting and playing would wait for each one's header.
+    @arena.prefetch(extent.block)
+  }
+
+  @recent = position
   Span { start: at, end: at + count }
 }
 
@@ -110,8 +116,12 @@ internal fn SimulatedDisk.write_both(edit self, at: Int, header: [u8], body: [u8
 
   count = header.size + body.size
   if count == 0 { return }
+
+  // The extents arrive in the cache while the bytes are being copied.
+  @extents.prefetch(at)
+  block = @arena.store(header, body)
   @begin_write(at, count)
-  @extents.insert(Extent { start: at, block: @arena.store(header, body) })
+  @extents.insert(Extent { start: at, block })
 }
 
 // Writes the bytes of a span that was scanned at another address, and discards the span. It counts

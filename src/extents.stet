@@ -6,6 +6,9 @@ import ./spans { Span }
 // A leaf is searched and shifted on every write, so it's kept to a few lines of cache.
 const leaf_capacity = 64
 
+// How many extents ahead of a reader their bytes are asked for.
+const prefetch_distance = 8
+
 // The bytes of a disk from `start` on.
 pub data Extent { start: Int, block: Block }
 
@@ -39,6 +42,19 @@ pub fn Extents.after(self, position: Position) -> Position {
   } else {
     Position { leaf: position.leaf + 1, index: 0 }
   }
+}
+
+// An extent a few places on, for a hint. It may be none even though there's one.
+pub fn Extents.upcoming(self, position: Position) -> Extent? {
+  leaf = try @leaves.get(position.leaf)
+  index = position.index + prefetch_distance
+  leaf.get(index) else @get(Position { leaf: position.leaf + 1, index: index - leaf.size })
+}
+
+// Starts loading the extents around an address into the cache.
+pub fn Extents.prefetch(self, at: Int) {
+  leaf = @leaves.get(@leaf_for(at)) else return
+  for index in 0..leaf.size by 2 { leaf.prefetch(index) }
 }
 
 // The position of the extent that has this address, or else of the first one after it.
