@@ -8,10 +8,13 @@ import sorted { SortedMap, SortedSet }
 // Chunks grow with the arena, so that a small disk stays small. A block that's larger than this
 // gets a chunk of its own.
 const smallest_chunk = 4 << 10
-const largest_chunk = 64 << 20
+const largest_chunk = 256 << 20
 
 const small_page = 4 << 10
 const huge_page = 2 << 20
+
+// Memory is taken from the system this far ahead of its use, so that each core has pages to clear.
+const mapping_step = 8 * huge_page
 
 // How much of a large block one core copies at a time.
 const copy_share = 64 << 10
@@ -23,6 +26,8 @@ const copy_lead = 2048
 
 // Some neighboring bytes of one chunk.
 pub data Block { chunk: Size, offset: Size, size: Size }
+
+const nothing = Block { chunk: 0, offset: 0, size: 0 }
 
 pub fn Block.part(self, from: Int, to: Int) -> Block {
   require 0 <= from <= to <= @size
@@ -39,7 +44,10 @@ pub type Arena {
   chunks: List<List<u8>> = [],
 
   // The unused end of the newest chunk.
-  fresh: Block = Block { chunk: 0, offset: 0, size: 0 },
+  fresh: Block = nothing,
+
+  // How much of the newest chunk has been through `map_pages`. No block has been beyond that.
+  mapped: Int = 0,
 
   // All other unused bytes. No hole touches another, or the fresh bytes.
   holes: Holes = Holes {},
@@ -79,19 +87,30 @@ pub fn Arena.release(edit self, block: Block) {
   } else {
     @retire(hole)
   }
+
+  // An empty newest chunk is kept for the next block, unless it's far more than the arena needs.
+  if @fresh.offset == 0 and @fresh.size > max(@held, mapping_step) {
+    @retire(replace(edit @fresh, nothing))
+  }
 }
 
 fn Arena.allocate(edit self, size: Int) -> Block {
   @held += size
   if @holes.take_best_fit(size) is some(block) { return block }
-  if size > largest_chunk { return @add_chunk(size) }
   if size > @fresh.size {
     @retire(@fresh)
     @fresh = @add_chunk(max(size, (@held / 2).clamp(smallest_chunk, largest_chunk)))
+    @mapped = 0
   }
 
   block = @fresh.part(0, size)
   @fresh = @fresh.part(size, @fresh.size)
+  if @fresh.offset > @mapped {
+    end = min(@fresh.offset.round_up(mapping_step), @chunks[block.chunk].size)
+    map_pages(edit @chunks[block.chunk][@mapped..end])
+    @mapped = end
+  }
+
   block
 }
 
@@ -109,12 +128,13 @@ fn Arena.add_chunk(edit self, size: Int) -> Block {
   chunk = @chunks.find_where(bytes => bytes.is_empty()) else @chunks.size
   @chunks.grow_to(chunk + 1, [])
   @chunks[chunk] = List.filled(size, u8(0))
-  if size >= 4 * huge_page { map_pages(edit @chunks[chunk]) }
   Block { chunk, offset: 0, size }
 }
 
-// The system clears each page when it's first touched, which costs as much as filling it does.
+// The system clears each page when it's first touched, which costs as much as filling it does. So
+// this touches many on all cores at once. It overwrites some of the bytes.
 fn map_pages(edit bytes: [u8]) {
+  if bytes.size < mapping_step / 2 { return }
   bytes.parallel_chunks(huge_page, (_, edit part) => {
     for at in 0..part.size by small_page { part[at] = 1 }
   })

@@ -12,13 +12,14 @@ test "a block takes the smallest hole that fits, and neighboring holes join" {
   expect arena.store("", List.filled(100, u8(3))) == blocks[2]
 }
 
-test "a block that's larger than any chunk has its own, which goes back with it" {
+test "a block that's far larger than the rest has its own chunk, which goes back with it" {
   var arena = Arena()
   small = arena.store("a", "b")
-  large = arena.store("head", List.filled(largest_chunk, u8(7)))
+  large = arena.store("head", List.filled(mapping_step, u8(7)))
   expect arena.bytes(large).starts_with("head") and arena.bytes(large).last() == 7
   arena.release(large)
   expect arena.capacity() == smallest_chunk and arena.bytes(small) == "ab".bytes
+  expect arena.store("c", "") == Block { ..small, offset: 2, size: 1 }
 }
 
 test "blocks keep their bytes while others come and go, and no memory is lost" (seed: u32) {
@@ -52,4 +53,16 @@ test "a block that several cores copy keeps every byte" {
   body = rng.bytes(4 * copy_share + each(-1, 0, 1, copy_share - 1))
   block = arena.store("head", body)
   expect arena.bytes(block) == concat(["head", body])
+}
+
+test "mapping pages ahead harms no block, even after the newest was released" {
+  var arena = Arena(), kept = List<Block>()
+  bodies = List.filled_by(3, i => List.filled(5_000_000 + i, u8(2 + i)))
+  for index in 0..24 {
+    arena.release(arena.store("", bodies[0]))
+    kept.push(arena.store("", bodies[index % 3]))
+  }
+
+  expect arena.chunks.any(chunk => chunk.size > mapping_step)
+  for index, block in kept { expect arena.bytes(block) == bodies[index % 3] }
 }

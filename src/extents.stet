@@ -94,6 +94,7 @@ pub fn Extents.insert(edit self, extent: Extent) {
   @starts[leaf] = items[0].start
   if items.size == leaf_capacity {
     upper = items.split_off(leaf_capacity / 2)
+    items.shrink_to_fit()
     @starts.insert(leaf + 1, upper[0].start)
     @leaves.insert(leaf + 1, upper)
   }
