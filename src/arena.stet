@@ -3,7 +3,7 @@
 // It's a few large lists, and not a list for each file. A large list gets huge pages, which take
 // half the time to fill, and files are packed into it with nothing between them.
 
-import sorted { SortedMap, SortedSet }
+import sorted { SortedMap }
 
 // Chunks grow with the arena, so that a small disk stays small. A block that's larger than this
 // gets a chunk of its own.
@@ -49,8 +49,11 @@ pub type Arena {
   // How much of the newest chunk has been through `map_pages`. No block has been beyond that.
   mapped: Int = 0,
 
-  // All other unused bytes. No hole touches another, or the fresh bytes.
+  // All other unused bytes. Holes that touch are only joined now and then, since finding a block's
+  // neighbors would cost more than the rest of a release.
   holes: Holes = Holes {},
+  released_since_join: Int = 0,
+  holes_after_join: Int = 0,
 
   // The bytes in blocks that haven't been released.
   pub readonly held: Int = 0,
@@ -81,24 +84,23 @@ pub fn Arena.release(edit self, block: Block) {
   require block.size > 0
 
   @held -= block.size
-  hole = @holes.join_neighbors(block)
-  if hole.is_just_before(@fresh) {
-    @fresh = Block { ..hole, size: hole.size + @fresh.size }
-  } else {
-    @retire(hole)
+  @retire(block)
+
+  // A join sorts every hole, so it waits until enough has been released to pay for that.
+  @released_since_join += block.size
+  if @held == 0 or @released_since_join > max(@held / 4, cache_line * @holes_after_join) {
+    @join_holes()
   }
 
   // An empty newest chunk is kept for the next block, unless it's far more than the arena needs.
-  if @fresh.offset == 0 and @fresh.size > max(@held, mapping_step) {
-    @retire(replace(edit @fresh, nothing))
-  }
+  if @fresh.offset == 0 and @fresh.size > max(@held, mapping_step) { @retire_fresh() }
 }
 
 fn Arena.allocate(edit self, size: Int) -> Block {
   @held += size
-  if @holes.take_best_fit(size) is some(block) { return block }
+  if @holes.take_fit(size) is some(block) { return block }
   if size > @fresh.size {
-    @retire(@fresh)
+    @retire_fresh()
     @fresh = @add_chunk(max(size, (@held / 2).clamp(smallest_chunk, largest_chunk)))
     @mapped = 0
   }
@@ -114,14 +116,37 @@ fn Arena.allocate(edit self, size: Int) -> Block {
   block
 }
 
-// Makes unused bytes a hole, or gives their chunk back if they're all of it.
+// Makes unused bytes fresh again or a hole, or gives their chunk back if they're all of it.
 fn Arena.retire(edit self, unused: Block) {
-  if unused.size == 0 { return }
-  if unused.size < @chunks[unused.chunk].size {
+  if unused.is_just_before(@fresh) {
+    @fresh = Block { ..unused, size: unused.size + @fresh.size }
+  } else if unused.size < @chunks[unused.chunk].size {
     @holes.add(unused)
   } else {
     @chunks[unused.chunk] = []
   }
+}
+
+fn Arena.retire_fresh(edit self) {
+  rest = replace(edit @fresh, nothing)
+  if rest.size > 0 { @retire(rest) }
+}
+
+fn Arena.join_holes(edit self) {
+  var all = @holes.take_all(), joined = List<Block>()
+  all.sort_by_int(hole => hole.offset)
+  all.sort_by_int(hole => hole.chunk)
+  for hole in all {
+    if edit joined.last() is some(last) and last.is_just_before(hole) {
+      last.size += hole.size
+    } else {
+      joined.push(hole)
+    }
+  }
+
+  for hole in joined { @retire(hole) }
+  @released_since_join = 0
+  @holes_after_join = joined.size
 }
 
 fn Arena.add_chunk(edit self, size: Int) -> Block {
@@ -162,50 +187,37 @@ simd fn copy_to_cold(edit to: [u8], from: [u8]) {
   to[at..].copy_from(from[at..])
 }
 
-// Each hole is listed twice: by its chunk and offset, and by its size and then those.
-type Holes {
-  by_place: SortedMap<(Int, Int), Int> = SortedMap.new(),
-  by_size: SortedSet<(Int, Int, Int)> = SortedSet.new(),
+// The holes, by their size class. No list is empty.
+type Holes { classes: SortedMap<Int, List<Block>> = SortedMap.new() }
+
+// Rounds a size down to its top six bits, so that the holes of a class are within 3% of each other.
+fn class_of(size: Size) -> Int {
+  dropped = max(0, u64(size).bit_width() - 6)
+  (size >> dropped) << dropped
 }
 
-fn Holes.add(edit self, hole: Block) {
-  _ = @by_place.put((hole.chunk, hole.offset), hole.size)
-  _ = @by_size.add((hole.size, hole.chunk, hole.offset))
-}
+fn Holes.add(edit self, hole: Block) { @classes.get_or_insert(class_of(hole.size), []).push(hole) }
 
-fn Holes.remove(edit self, hole: Block) {
-  _ = @by_place.remove((hole.chunk, hole.offset))
-  _ = @by_size.remove((hole.size, hole.chunk, hole.offset))
-}
+// Takes a block from one of the smallest holes that have room for it.
+fn Holes.take_fit(edit self, size: Size) -> Block? {
+  // Trying its own class first lets a frame take the place of an earlier one of the same size.
+  own = class_of(size)
+  class = if @classes.get(own)?.last() is some(latest) and latest.size >= size {
+    own
+  } else {
+    (try @classes.iter().greater_than(own).first()).key
+  }
 
-// Takes a block from the smallest hole that has room for it.
-fn Holes.take_best_fit(edit self, size: Int) -> Block? {
-  if (try @by_size.last()).0 < size { return none }
-  (hole_size, chunk, offset) = try @by_size.iter().at_least((size, 0, 0)).first()
-  hole = Block { chunk, offset, size: hole_size }
-  @remove(hole)
+  edit alike = @classes.get(class) else panic("the class was just found")
+  hole = alike.pop() else panic("no class is empty")
+  if alike.is_empty() { _ = @classes.remove(class) }
   if size < hole.size { @add(hole.part(size, hole.size)) }
   hole.part(0, size)
 }
 
-// Removes the holes that touch a block, and returns the block with them joined on.
-fn Holes.join_neighbors(edit self, block: Block) -> Block {
-  var joined = block
-  if @last_before(block) is some(before) and before.is_just_before(block) {
-    @remove(before)
-    joined = Block { ..before, size: before.size + block.size }
-  }
-
-  end = block.offset + block.size
-  if @by_place.get((block.chunk, end)) is some(size) {
-    joined.size += size
-    @remove(Block { chunk: block.chunk, offset: end, size })
-  }
-
-  joined
-}
-
-fn Holes.last_before(self, block: Block) -> Block? {
-  entry = try @by_place.iter().less_than((block.chunk, block.offset)).descending().first()
-  Block { chunk: entry.key.0, offset: entry.key.1, size: entry.value }
+fn Holes.take_all(edit self) -> List<Block> {
+  var all = List<Block>()
+  for (_, alike) in @classes.pairs() { all.extend(alike) }
+  @classes.clear()
+  all
 }

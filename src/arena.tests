@@ -2,12 +2,15 @@ import random
 
 fn Arena.capacity(self) -> Int { @chunks.sum(chunk => chunk.size) }
 
-fn Arena.unused(self) -> Int { @fresh.size + @holes.by_size.keys().sum(hole => hole.0) }
+fn Arena.unused(self) -> Int {
+  @fresh.size + @holes.classes.values().flatten().sum(hole => hole.size)
+}
 
-test "a block takes the smallest hole that fits, and neighboring holes join" {
+test "a block takes the smallest hole that fits, and neighboring holes are joined" {
   var arena = Arena()
   blocks = [300, 10, 100, 10, 60, 60, 10].map(size => arena.store("", List.filled(size, u8(1))))
   for index in [0, 2, 4, 5] { arena.release(blocks[index]) }
+  arena.join_holes()
   expect arena.store("", List.filled(110, u8(2))).offset == blocks[4].offset
   expect arena.store("", List.filled(100, u8(3))) == blocks[2]
 }
@@ -65,4 +68,27 @@ test "mapping pages ahead harms no block, even after the newest was released" {
 
   expect arena.chunks.any(chunk => chunk.size > mapping_step)
   for index, block in kept { expect arena.bytes(block) == bodies[index % 3] }
+}
+
+type Rewrite = same_size | varied | growing
+
+test "rewriting blocks again and again takes little more memory than they hold" {
+  way = each(Rewrite.all)
+  var arena = Arena(), rng = random.new(1)
+  pixels = rng.bytes(4000)
+  var kept = List.filled_by(500, _ => arena.store("", pixels[..1001]))
+  for round in 0..20 {
+    for edit block in kept {
+      arena.release(block)
+      size = match way {
+        :same_size => 1001
+        :varied => rng.between(800, 1200)
+        :growing => 1001 + 100 * round
+      }
+
+      block = arena.store("", pixels[..size])
+    }
+
+    expect arena.capacity() - arena.fresh.size <= arena.held * 3 / 2
+  }
 }
