@@ -78,6 +78,8 @@ pub fn Extents.find_near(self, at: Int, guess: Position) -> Position {
     if @get(next) is some(neighbor) and at < neighbor.end() { return next }
   }
 
+  // A far leaf is seldom in the cache, and the search would otherwise wait at every step.
+  @prefetch(at)
   @find(at)
 }
 
