@@ -30,13 +30,15 @@ pub fn Pattern.frame_limit(self) -> Int { 10.pow(@digits) }
 // The frame that a name stands for, if it's one of this pattern's. For a pattern that `split` made,
 // that's what `split` would find, without the search or the copies.
 pub fn Pattern.frame_in(self, name: Str) -> Int? {
-  tested claim if result is some(frame) { spelling(self, frame) == name.bytes }
+  claim if result is some(frame) { spelling(self, frame) == name.bytes }
 
   start = @prefix.size
   end = start + @digits
   if name.size != end + @suffix.size { return none }
   if name.bytes[..start] != @prefix.bytes or name.bytes[end..] != @suffix.bytes { return none }
-  name.bytes[start..end].parse_digits(10)
+  frame = try name.bytes[start..end].parse_digits(10)
+  proof digits_print_back(name.bytes[start..end])
+  frame
 }
 
 // Returns none if the name has no counter.
