@@ -23,5 +23,6 @@
 - A frame needs a whole slot in one piece, even if it's stored elsewhere, and the unused part of a slot isn't lent out. So a frame can be refused on a disk where an ordinary file of its size would fit.
 - A first frame whose slot would take over an eighth of the largest gap is stored elsewhere, and doesn't set the slot size.
 - Replacing a file that isn't in a slot needs room for both versions. So does renaming to or from a name with a counter.
+- What a disk's unused bytes hold isn't promised. A frame or file that's removed, replaced or moved reads as zeros at its old place.
 - An open file is a private copy. The last one saved wins, and it's saved under the path that it was opened with.
 - A disk with no room for its directories can't be unmounted. The failure returns the volume, so that a file can be removed.
