@@ -29,7 +29,7 @@ pub type SpanSet { pub readonly runs: List<Span> = [] }
 
 // The runs are in order, and none is empty or touches another, so no fewer could hold their
 // numbers.
-spec fn are_fewest(runs: [Span]) -> Bool {
+pub spec fn are_fewest(runs: [Span]) -> Bool {
   (every run in runs { run.start < run.end }) and every j in 0..runs.size {
     every i in 0..j { runs[i].end < runs[j].start }
   }
@@ -46,7 +46,17 @@ pub fn SpanSet.is_empty(self) -> Bool { @runs.is_empty() }
 // How many numbers the set holds.
 pub fn SpanSet.count(self) -> Int { @runs.sum(run => run.size()) }
 
-pub fn SpanSet.hull(self) -> Span? { (try @runs.first()).hull(try @runs.last()) }
+// The smallest span that holds the whole set.
+pub fn SpanSet.hull(self) -> Span? {
+  claim (result is none) == @runs.is_empty()
+  claim if result is some(hull) {
+    holds(@runs, hull.start) and holds(@runs, hull.end - 1) and every n: Int {
+      if holds(@runs, n) { hull.has(n) }
+    }
+  }
+
+  (try @runs.first()).hull(try @runs.last())
+}
 
 pub fn SpanSet.run_around(self, n: Int) -> Span? {
   claim (result is not none) == holds(@runs, n)
@@ -63,9 +73,7 @@ pub fn SpanSet.has(self, n: Int) -> Bool {
 }
 
 pub fn SpanSet.has_all(self, span: Span) -> Bool {
-  claim if result {
-    every n in span.start..span.end { holds(@runs, n) }
-  }
+  claim result == every n in span.start..span.end { holds(@runs, n) }
 
   span.is_empty() or (@run_around(span.start) is some(run) and span.end <= run.end)
 }
@@ -123,6 +131,7 @@ pub fn SpanSet.runs_in(self, span: Span) -> List<Span> {
 
 // The runs of numbers in the span that the set lacks.
 pub fn SpanSet.gaps_in(self, span: Span) -> List<Span> {
+  claim are_fewest(result)
   claim every n: Int {
     holds(result, n) == (span.start <= n < span.end and not holds(@runs, n))
   }
@@ -131,6 +140,7 @@ pub fn SpanSet.gaps_in(self, span: Span) -> List<Span> {
   held = @runs_in(span)
   for done, run in held {
     invariant start == if done == 0 { span.start } else { held[done - 1].end }
+    invariant are_fewest(gaps) and every gap in gaps { gap.end < start }
     invariant every n: Int {
       holds(gaps, n) == (span.start <= n < start and not holds(held, n))
     }
