@@ -27,6 +27,13 @@ const copy_lead = 2048
 // Some neighboring bytes of one chunk.
 pub data Block { chunk: Size, offset: Size, size: Size }
 
+// One byte of memory.
+pub spec data Cell { chunk: Int, offset: Int }
+
+pub spec fn Block.has(self, cell: Cell) -> Bool {
+  cell.chunk == @chunk and @offset <= cell.offset < @offset + @size
+}
+
 const nothing = Block { chunk: 0, offset: 0, size: 0 }
 
 pub fn Block.part(self, from: Int, to: Int) -> Block {
@@ -58,10 +65,55 @@ pub type Arena {
   // The bytes in blocks that haven't been released.
   pub readonly held: Int = 0,
 }
+  // No byte is listed as unused twice, so none can be handed out twice.
+  claim every cell: Cell {
+    @holes.count_at(cell) + count_at([@fresh], cell) <= if is_in(@chunks, cell) { 1 } else { 0 }
+  }
+  claim @fresh == nothing or (@fresh.offset <= @mapped and ends_its_chunk(@chunks, @fresh))
+
+spec fn is_in(chunks: [List<u8>], cell: Cell) -> Bool {
+  0 <= cell.chunk < chunks.size and 0 <= cell.offset < chunks[cell.chunk].size
+}
+
+spec fn ends_its_chunk(chunks: [List<u8>], block: Block) -> Bool {
+  block.chunk < chunks.size and 0 < block.offset + block.size == chunks[block.chunk].size
+}
+
+// How many of the blocks have this cell.
+spec fn count_at(blocks: [Block], cell: Cell) -> Int { blocks.count(block => block.has(cell)) }
+
+// What a cell holds, or none if it's in no block that's in use.
+pub spec fn Arena.byte_at(self, cell: Cell) -> u8? {
+  if is_in(@chunks, cell) and @holes.count_at(cell) == 0 and not @fresh.has(cell) {
+    @chunks[cell.chunk][cell.offset]
+  } else {
+    none
+  }
+}
+
+pub spec fn Arena.is_using(self, block: Block) -> Bool {
+  every cell: Cell {
+    if block.has(cell) { @byte_at(cell) is not none }
+  }
+}
+
+// The block is no longer in use, and every other cell is as it was.
+pub spec fn Arena.has_lost(self, block: Block, before: Arena) -> Bool {
+  every cell: Cell {
+    @byte_at(cell) == if block.has(cell) { none } else { before.byte_at(cell) }
+  }
+}
 
 pub fn Arena.new() -> Arena { Arena {} }
 
 pub fn Arena.bytes(self, block: Block) -> [u8] {
+  claim result.size == block.size
+  claim every cell: Cell {
+    if block.has(cell) and @byte_at(cell) is some(byte) {
+      result[cell.offset - block.offset] == byte
+    }
+  }
+
   @chunks[block.chunk][block.offset..block.offset + block.size]
 }
 
@@ -71,6 +123,17 @@ pub fn Arena.prefetch(self, block: Block) { @chunks[block.chunk].prefetch(block.
 // Keeps a copy of `head` with `body` just after it.
 pub fn Arena.store(edit self, head: [u8], body: [u8]) -> Block {
   require head.size + body.size > 0
+
+  // The block shares no memory with another, and no other byte changes.
+  claim result.size == head.size + body.size
+  claim every cell: Cell {
+    if result.has(cell) {
+      (old self).byte_at(cell) is none
+        and @byte_at(cell) == (head + body)[cell.offset - result.offset]
+    } else {
+      @byte_at(cell) == (old self).byte_at(cell)
+    }
+  }
 
   block = @allocate(head.size + body.size)
   edit room = @chunks[block.chunk][block.offset..block.offset + block.size]
@@ -82,6 +145,8 @@ pub fn Arena.store(edit self, head: [u8], body: [u8]) -> Block {
 // Frees a block that `store` returned, or any part of one.
 pub fn Arena.release(edit self, block: Block) {
   require block.size > 0
+  proved require @is_using(block)
+  claim @has_lost(block, old self)
 
   @held -= block.size
   @retire(block)
@@ -97,6 +162,9 @@ pub fn Arena.release(edit self, block: Block) {
 }
 
 fn Arena.allocate(edit self, size: Int) -> Block {
+  proved require size > 0
+  claim result.size == size and @is_using(result) and (old self).has_lost(result, self)
+
   @held += size
   if @holes.take_fit(size) is some(block) { return block }
   if size > @fresh.size {
@@ -118,25 +186,46 @@ fn Arena.allocate(edit self, size: Int) -> Block {
 
 // Makes unused bytes fresh again or a hole, or gives their chunk back if they're all of it.
 fn Arena.retire(edit self, unused: Block) {
+  proved require unused.size > 0 and @is_using(unused)
+  claim @has_lost(unused, old self)
+  claim if old @fresh == nothing { @fresh == nothing }
+
   if unused.is_just_before(@fresh) {
     @fresh = Block { ..unused, size: unused.size + @fresh.size }
   } else if unused.size < @chunks[unused.chunk].size {
     @holes.add(unused)
   } else {
+    prove @byte_at(Cell { chunk: unused.chunk, offset: unused.offset + unused.size - 1 })
+        is not none by {
+      prove @byte_at(Cell { chunk: unused.chunk, offset: unused.offset }) is not none
+    }
+
+    prove unused.offset == 0 and unused.size == @chunks[unused.chunk].size
+    prove if @fresh.size > 0 {
+      @fresh.has(Cell { chunk: @fresh.chunk, offset: @fresh.offset })
+    }
+
     @chunks[unused.chunk] = []
   }
 }
 
 fn Arena.retire_fresh(edit self) {
+  claim @has_lost(nothing, old self) and @fresh == nothing
+
   rest = replace(edit @fresh, nothing)
   if rest.size > 0 { @retire(rest) }
 }
 
 fn Arena.join_holes(edit self) {
+  claim @has_lost(nothing, old self)
+
   var all = @holes.take_all(), joined = List<Block>()
   all.sort_by_int(hole => hole.offset)
   all.sort_by_int(hole => hole.chunk)
-  for hole in all {
+  for done, hole in all {
+    invariant every cell: Cell { count_at(joined, cell) == count_at(all[..done], cell) }
+    invariant every each in joined { each.size > 0 }
+
     if edit joined.last() is some(last) and last.is_just_before(hole) {
       last.size += hole.size
     } else {
@@ -144,7 +233,20 @@ fn Arena.join_holes(edit self) {
     }
   }
 
-  for hole in joined { @retire(hole) }
+  for done, hole in joined {
+    invariant every cell: Cell {
+      if count_at(joined[done..], cell) > 0 {
+        count_at(joined[done..], cell) == 1
+          and @byte_at(cell) is not none
+          and (old self).byte_at(cell) is none
+      } else {
+        @byte_at(cell) == (old self).byte_at(cell)
+      }
+    }
+
+    @retire(hole)
+  }
+
   @released_since_join = 0
   @holes_after_join = joined.size
 }
@@ -166,6 +268,9 @@ fn map_pages(edit bytes: [u8]) {
 }
 
 fn copy_on_all_cores(edit to: [u8], from: [u8]) {
+  require to.size == from.size
+  claim to == from
+
   if from.size < 4 * copy_share { return copy_to_cold(edit to, from) }
   to.parallel_chunks(
     copy_share,
@@ -176,9 +281,12 @@ fn copy_on_all_cores(edit to: [u8], from: [u8]) {
 // Copies to memory that isn't in the cache, asking for each line some time before it's written.
 simd fn copy_to_cold(edit to: [u8], from: [u8]) {
   require to.size == from.size
+  claim to == from
 
   var at = 0
   while at + copy_step <= from.size {
+    invariant to[..at] == from[..at]
+
     for line in 0..copy_step / cache_line { to.prefetch(at + copy_lead + line * cache_line) }
     to[at..][..copy_step].copy_from(from[at..][..copy_step])
     at += copy_step
@@ -189,6 +297,16 @@ simd fn copy_to_cold(edit to: [u8], from: [u8]) {
 
 // The holes, by their size class. No list is empty.
 type Holes { classes: SortedMap<Int, List<Block>> = SortedMap.new() }
+  claim @classes.is_valid()
+  claim every class in @classes.entries() {
+    every hole in class.value { hole.size > 0 }
+  }
+
+spec fn Holes.count_at(self, cell: Cell) -> Int {
+  claim result >= 0
+
+  @classes.entries().sum(class => count_at(class.value, cell))
+}
 
 // Rounds a size down to its top six bits, so that the holes of a class are within 3% of each other.
 fn class_of(size: Size) -> Int {
@@ -196,10 +314,31 @@ fn class_of(size: Size) -> Int {
   (size >> dropped) << dropped
 }
 
-fn Holes.add(edit self, hole: Block) { @classes.get_or_insert(class_of(hole.size), []).push(hole) }
+fn Holes.add(edit self, hole: Block) {
+  proved require hole.size > 0
+  claim every cell: Cell {
+    @count_at(cell) == (old self).count_at(cell) + count_at([hole], cell)
+  }
+
+  class = class_of(hole.size)
+  edit alike = @classes.get_or_insert(class, [])
+  spec before = alike
+  alike.push(hole)
+  prove every cell: Cell {
+    count_at(alike, cell) == count_at(before, cell) + count_at([hole], cell)
+  }
+}
 
 // Takes a block from one of the smallest holes that have room for it.
 fn Holes.take_fit(edit self, size: Size) -> Block? {
+  claim if result is some(block) {
+    block.size == size and every cell: Cell {
+      @count_at(cell) == (old self).count_at(cell) - count_at([block], cell)
+    }
+  } else {
+    identical(self, old self)
+  }
+
   // Trying its own class first lets a frame take the place of an earlier one of the same size.
   own = class_of(size)
   class = if @classes.get(own)?.last() is some(latest) and latest.size >= size {
@@ -209,13 +348,33 @@ fn Holes.take_fit(edit self, size: Size) -> Block? {
   }
 
   edit alike = @classes.get(class) else panic("the class was just found")
+  spec before = alike
   hole = alike.pop() else panic("no class is empty")
-  if alike.is_empty() { _ = @classes.remove(class) }
+  prove every cell: Cell {
+    count_at(alike, cell) == count_at(before, cell) - count_at([hole], cell)
+  }
+
+  is_last = alike.is_empty()
+  prove every cell: Cell {
+    @count_at(cell) == (old self).count_at(cell) - count_at([hole], cell)
+  }
+
+  if is_last { _ = @classes.remove(class) }
+  prove every cell: Cell {
+    @count_at(cell) == (old self).count_at(cell) - count_at([hole], cell)
+  }
+
   if size < hole.size { @add(hole.part(size, hole.size)) }
   hole.part(0, size)
 }
 
 fn Holes.take_all(edit self) -> List<Block> {
+  claim every cell: Cell {
+    @count_at(cell) == 0 and count_at(result, cell) == (old self).count_at(cell)
+  }
+
+  claim every hole in result { hole.size > 0 }
+
   var all = List<Block>()
   for (_, alike) in @classes.pairs() { all.extend(alike) }
   @classes.clear()

@@ -32,6 +32,20 @@ pub type ReadAhead {
   ready: List<Copied> = [],
 }
 
+pub spec fn ReadAhead.is_empty(self) -> Bool { @ready.is_empty() }
+
+// Every copy is of what the disk holds now.
+pub spec fn ReadAhead.is_true_to(self, extents: Extents, arena: Arena) -> Bool {
+  every copied in @ready { is_copy(copied.bytes, copied.span, extents, arena) }
+}
+
+pub spec fn is_copy(bytes: [u8], span: Span, extents: Extents, arena: Arena) -> Bool {
+  bytes.size == span.end - span.start and every at in span.start..span.end {
+    extents.cell_at(at) is some(cell)
+      and (arena.byte_at(cell) is none or arena.byte_at(cell) == bytes[at - span.start])
+  }
+}
+
 pub fn ReadAhead.new() -> ReadAhead { ReadAhead {} }
 
 // This has to be called whenever the disk changes.
@@ -42,6 +56,8 @@ pub fn ReadAhead.forget(edit self) {
 
 // Notes that `size` bytes are being read for the frame in this slot.
 pub fn ReadAhead.enter(edit self, slot: Span, size: Int) {
+  claim @ready.is_prefix_of(old @ready)
+
   if slot.start != @reached { @forget() }
   @reached = slot.end
   @streak += size
@@ -58,6 +74,10 @@ pub fn ReadAhead.fetch(
   slot: Span,
   span: Span,
 ) -> List<u8>? {
+  proved require @is_true_to(extents, arena)
+  claim @is_true_to(extents, arena)
+  claim if result is some(bytes) { is_copy(bytes, span, extents, arena) }
+
   if @ready.is_empty() and @streak >= smallest_batch and span.size() >= smallest_frame {
     wanted = (large_frames_in_batch * span.size()).clamp(usual_batch, largest_batch)
     batch = next_frames(extents, position, slot, span, min(wanted, @streak))
@@ -83,6 +103,8 @@ fn next_frames(
   span: Span,
   budget: Int,
 ) -> List<Extent> {
+  claim every frame in result { extents.lists(frame) }
+
   if extents.get(from)?.end() != span.end { return [] }
 
   header_size = span.start - slot.start
