@@ -20,22 +20,55 @@ pub Pattern is Shown {
 
 pub fn Pattern.name_of(self, frame: Int) -> Text {
   claim result.bytes == spelling(self, frame)
+  claim if 0 <= frame < 10.power(@digits) { @frame_of(result) == frame }
 
+  proof if 0 <= frame < 10.power(@digits) { spelling_reads_back(self, frame) }
   "{@prefix}{frame.zero_pad(@digits)}{@suffix}"
 }
 
 // The first frame number that has too many digits for this pattern.
-pub fn Pattern.frame_limit(self) -> Int { 10.pow(@digits) }
+pub fn Pattern.frame_limit(self) -> Int {
+  claim result == 10.power(@digits)
+
+  10.pow(@digits)
+}
+
+// The number in a name that has this prefix, this many digits and this suffix.
+pub spec fn Pattern.frame_of(self, name: [u8]) -> Int? {
+  start = @prefix.size
+  end = start + @digits
+  if name.size != end + @suffix.size { return none }
+  if name[..start] != @prefix.bytes or name[end..] != @suffix.bytes { return none }
+  if not every at in start..end { name[at].is_digit() } { return none }
+  value_of_digits(name[start..end], 10)
+}
+
+// Its digits are where a name's counter is taken to be. `split` makes no other kind of pattern.
+pub spec fn Pattern.is_proper(self) -> Bool {
+  opaque
+  is_counter(
+    @prefix.bytes + repeated_byte('0', @digits) + @suffix.bytes,
+    @prefix.size,
+    @prefix.size + @digits,
+  )
+}
+
+// It can't be a frame of any sequence.
+pub spec fn is_ordinary(name: [u8]) -> Bool {
+  every pattern: Pattern { not pattern.is_proper() or pattern.frame_of(name) is none }
+}
 
 // The frame that a name stands for, if it's one of this pattern's. For a pattern that `split` made,
 // that's what `split` would find, without the search or the copies.
 pub fn Pattern.frame_in(self, name: Str) -> Int? {
+  claim result == @frame_of(name)
   claim if result is some(frame) { spelling(self, frame) == name.bytes }
 
   start = @prefix.size
   end = start + @digits
   if name.size != end + @suffix.size { return none }
   if name.bytes[..start] != @prefix.bytes or name.bytes[end..] != @suffix.bytes { return none }
+  proof digits_fit(name.bytes[start..end])
   frame = try name.bytes[start..end].parse_digits(10)
   proof digits_print_back(name.bytes[start..end])
   frame
@@ -51,8 +84,24 @@ pub fn split(name: Str) -> FrameName? {
     name.size == found.pattern.prefix.size + found.pattern.digits + found.pattern.suffix.size
   }
 
+  // It finds just what trying every pattern would.
+  claim match result {
+    some(found) => found.pattern.is_proper() and found.pattern.frame_of(name) == found.frame
+    none => is_ordinary(name)
+  }
+
+  prove every pattern: Pattern {
+    if pattern.frame_of(name) is not none {
+      pattern.is_proper()
+        == is_counter(name, pattern.prefix.size, pattern.prefix.size + pattern.digits)
+    }
+  } by {
+    siblings_split_alike(pattern, name)
+  }
+
   (start, end) = try find_counter(name.bytes)
   digits = try Digits.of(end - start)
+  proof digits_fit(name.bytes[start..end])
   frame = try name.bytes[start..end].parse_digits(10)
   proof digits_print_back(name.bytes[start..end])
   FrameName { pattern: Pattern { prefix: name[..start], digits, suffix: name[end..] }, frame }
@@ -63,10 +112,35 @@ pub fn split(name: Str) -> FrameName? {
 // The choice must depend only on what surrounds each run. If it looked at the digits themselves,
 // two frames of one shot could be split at different places.
 fn find_counter(name: [u8]) -> (Size, Size)? {
+  claim if result is some((start, end)) { is_counter(name, start, end) }
+  claim every start in 0..name.size {
+    every end in 0..=name.size {
+      if is_counter(name, start, end) {
+        result is some(found) and found.0 == start and found.1 == end
+      }
+    }
+  }
+
   stem = name[..stem_size(name)]
   var best: (Size, Size)? = none, best_role = Role.label
   var at: Size = 0
   while at < stem.size {
+    invariant at <= stem.size
+      and (at == 0 or at == stem.size or not stem[at - 1].is_digit() or not stem[at].is_digit())
+    invariant match best {
+      some((start, end)) =>
+        is_run(stem, start, end) and end <= at and Int(best_role) == rank(stem, start, end)
+      none => best_role is :label
+    }
+
+    invariant every start in 0..at {
+      every end in 0..=stem.size {
+        if is_run(stem, start, end) {
+          best is some(found) and is_as_likely(stem, found.0, found.1, start, end)
+        }
+      }
+    }
+
     end = stem.skip(at, digit_set)
     if end == at {
       at += 1
@@ -88,7 +162,7 @@ fn find_counter(name: [u8]) -> (Size, Size)? {
 // Leaves out an extension, since the digit in ".jp2" isn't a counter. In "scan.0001", the part
 // after the dot is all digits, and so isn't an extension.
 fn stem_size(name: [u8]) -> Size {
-  claim result <= name.size
+  claim result <= name.size and result == stem_of(name).size
 
   dot = name.find_last('.') else return name.size
   if dot == 0 or name.skip(dot + 1, digit_set) == name.size { name.size } else { dot }
@@ -115,6 +189,106 @@ fn ends_with_version_mark(text: [u8]) -> Bool {
 }
 
 fn ends_with_letter(text: [u8]) -> Bool { text.last() is some(last) and last.is_letter() }
+
+// README.md's rule. The counter is the likeliest run of digits outside the extension.
+spec fn is_counter(name: [u8], start: Int, end: Int) -> Bool {
+  stem = stem_of(name)
+  is_run(stem, start, end) and every from in 0..stem.size {
+    every to in 0..=stem.size {
+      if is_run(stem, from, to) { is_as_likely(stem, start, end, from, to) }
+    }
+  }
+}
+
+spec fn stem_of(name: [u8]) -> [u8] {
+  dot = name.find_last('.') else return name
+  if dot == 0 or every at in dot + 1..name.size { name[at].is_digit() } {
+    name
+  } else {
+    name[..dot]
+  }
+}
+
+spec fn is_run(stem: [u8], start: Int, end: Int) -> Bool {
+  0 <= start < end <= stem.size
+    and (every at in start..end { stem[at].is_digit() })
+    and (start == 0 or not stem[start - 1].is_digit())
+    and (end == stem.size or not stem[end].is_digit())
+}
+
+spec fn is_as_likely(stem: [u8], start: Int, end: Int, from: Int, to: Int) -> Bool {
+  rank(stem, from, to) < rank(stem, start, end)
+    or (rank(stem, from, to) == rank(stem, start, end) and from <= start)
+}
+
+spec fn rank(stem: [u8], start: Int, end: Int) -> Int {
+  is_version = stem.get(start - 1) is some('v' | 'V') and not is_letter_at(stem, start - 2)
+  if is_version or is_letter_at(stem, end) { return 0 }
+  if not is_letter_at(stem, start - 1) and stem.get(end) is none | some('.') { 2 } else { 1 }
+}
+
+spec fn is_letter_at(stem: [u8], at: Int) -> Bool {
+  stem.get(at) is some(byte) and byte.is_letter()
+}
+
+// They differ only in which digits they have.
+spec fn are_alike(a: [u8], b: [u8]) -> Bool {
+  a.size == b.size
+    and every at in 0..a.size { a[at] == b[at] or (a[at].is_digit() and b[at].is_digit()) }
+}
+
+proof fn digits_choose_nothing(a: [u8], b: [u8], start: Int, end: Int) {
+  require are_alike(a, b), is_counter(a, start, end)
+  claim is_counter(b, start, end)
+
+  prove a.find_last('.') == b.find_last('.')
+  prove are_alike(stem_of(a), stem_of(b))
+  prove every from in 0..stem_of(a).size {
+    every to in 0..=stem_of(a).size {
+      is_run(stem_of(a), from, to) == is_run(stem_of(b), from, to)
+        and rank(stem_of(a), from, to) == rank(stem_of(b), from, to)
+    }
+  }
+}
+
+proof fn siblings_split_alike(pattern: Pattern, name: [u8]) {
+  spec start = pattern.prefix.size
+  spec end = start + pattern.digits
+  claim if pattern.frame_of(name) is not none {
+    pattern.is_proper() == is_counter(name, start, end)
+  }
+
+  if pattern.frame_of(name) is none { return }
+  zeroth = pattern.prefix.bytes + repeated_byte('0', pattern.digits) + pattern.suffix.bytes
+  unfold pattern.is_proper()
+  prove are_alike(zeroth, name) and are_alike(name, zeroth)
+  if is_counter(name, start, end) { digits_choose_nothing(name, zeroth, start, end) }
+  if is_counter(zeroth, start, end) { digits_choose_nothing(zeroth, name, start, end) }
+}
+
+// A name belongs to one sequence at most.
+pub proof fn one_pattern_fits(a: Pattern, b: Pattern, name: [u8]) {
+  require a.is_proper(), b.is_proper(), a.frame_of(name) is not none, b.frame_of(name) is not none
+  claim a == b
+
+  siblings_split_alike(a, name)
+  siblings_split_alike(b, name)
+}
+
+proof fn digits_fit(digits: [u8]) {
+  claim if every c in digits { c.is_digit() } {
+    value_of_digits(digits, 10) < 10.power(digits.size)
+  }
+}
+
+proof fn spelling_reads_back(pattern: Pattern, frame: Int) {
+  require 0 <= frame < 10.power(pattern.digits)
+  claim pattern.frame_of(spelling(pattern, frame)) == frame
+
+  prove decimal(frame).size <= pattern.digits
+
+  number_reads_back(frame, pattern.digits)
+}
 
 spec fn spelling(pattern: Pattern, frame: Int) -> [u8] {
   pattern.prefix.bytes + zero_padded(frame, pattern.digits) + pattern.suffix.bytes
