@@ -6,7 +6,7 @@
 pub module
 
 import ./src/catalog { Directories }
-import ./src/directory { Directory, File, FrameId }
+import ./src/directory { Directory, File, FrameId, frames_are_files }
 import ./src/disk
 import ./src/errors
 import ./src/layout { Trim }
@@ -14,10 +14,11 @@ import ./src/names
 import ./src/open_file
 import ./src/path_rules
 import ./src/records
+import ./src/sequence { Sequence }
 import ./src/slots
 import ./src/spans { Span }
 import ./src/store { NoSpace, Store, sector_size }
-import ./src/summary
+import ./src/summary { are_tidy, covers }
 
 pub type Digits = names.Digits
 
@@ -36,6 +37,29 @@ pub type DiskSize = Size where sector_size <= it
 
 // Reading moves the disk's head, so a call that reads a file takes `edit self` too.
 pub unique type Volume { store: Store, directories: Directories }
+
+// The words for a volume's claims. A directory is named by its whole path, with no / at either end.
+
+spec fn Volume.has_file(self, directory: Str, name: Str) -> Bool {
+  @directories.get(directory) is some(found) and found.has_file(name)
+}
+
+// The sequence that a name belongs to, whether or not that frame is present.
+spec fn Volume.sequence_at(self, directory: Str, name: Str) -> Sequence? {
+  (try @directories.get(directory)).sequences.get((try names.split(name)).pattern)
+}
+
+// It has the same directories in the same positions, with the same names in them.
+spec fn Volume.is_like(self, before: Volume) -> Bool {
+  @directories.size == before.directories.size and every at in 0..@directories.size {
+    @directories.key_at(at) == before.directories.key_at(at)
+      and @directories.value_at(at).has_names_of(before.directories.value_at(at))
+  }
+}
+
+spec fn Volume.has_name(self, directory: Str, name: Str) -> Bool {
+  @directories.get(directory) is some(found) and found.has(name)
+}
 
 // What `unmount` fails with. Remove a file from the volume to make room, and try again.
 pub unique type StillMounted { pub volume: Volume }
@@ -62,15 +86,15 @@ pub fn Volume.mount(take saved: SimulatedDisk) -> Volume fails MountError {
 // Writes the directories to the disk, and returns it.
 pub fn Volume.unmount(take self) -> SimulatedDisk fails StillMounted {
   size = @directories.keys().sum(key => @record_size(key))
-  @with_room(
-    "",
-    size,
-    (edit volume) => catalog.save(edit volume.store, volume.directories),
-  ) catch _ {
-    fail StillMounted { volume: self }
-  }
+  var trims_done = 0
+  loop {
+    catalog.save(edit @store, @directories) catch _ {
+      @make_room("", size, edit trims_done) catch _ { fail StillMounted { volume: self } }
+      continue
+    }
 
-  take @store.disk
+    return take @store.disk
+  }
 }
 
 // The bytes that no file or slot takes up.
@@ -91,9 +115,15 @@ pub fn Volume.reset_activity(edit self) { @store.disk.reset_activity() }
 // Creates a file, or replaces what it holds. Its directory has to exist.
 pub fn Volume.write(edit self, path: Str, bytes: [u8]) fails Error {
   at = @locate_file(path)
-  @with_room(path, bytes.size, (edit volume) => {
-    volume.directories.value_at(at.directory).write(edit volume.store, at.name, bytes)
-  })
+  var trims_done = 0
+  loop {
+    invariant @is_like(old self)
+
+    return @directories.value_at(at.directory).write(edit @store, at.name, bytes) catch _ {
+      @make_room(path, bytes.size, edit trims_done)
+      continue
+    }
+  }
 }
 
 pub fn Volume.read(edit self, path: Str) -> List<u8> fails Error {
@@ -163,8 +193,8 @@ fn Volume.rename_directory(edit self, from: Str, to: Str) fails Error {
   if path_rules.is_within(key, from) { fail Error { reason: :bad_path, path: to } }
   target = @locate_file(key)
 
-  @directories[source.directory].subdirectories.swap_remove(source.name)
-  @directories.value_at(target.directory).subdirectories.add(target.name)
+  @directories[source.directory].remove_subdirectory(source.name)
+  @directories.value_at(target.directory).add_subdirectory(target.name)
   for old_key in @directories.keys().filter(each => path_rules.is_within(each, from)) {
     moved = @directories.swap_remove(old_key) else panic("the key was just listed")
     @directories["{key}{old_key[from.size..]}"] = moved
@@ -173,6 +203,10 @@ fn Volume.rename_directory(edit self, from: Str, to: Str) fails Error {
 
 // Whether there's a file or a directory at this path. It doesn't touch the disk.
 pub fn Volume.exists(self, path: Str) -> Bool {
+  claim result
+    == ((path_rules.directory_path(path) is some(key) and @directories.has(key))
+      or (path_rules.locate(path) is some(at) and @has_file(at.directory, at.name)))
+
   if path_rules.directory_path(path) is some(key) and @directories.has(key) { return true }
   at = path_rules.locate(path) else return false
   @directories.get(at.directory) is some(parent) and parent.find_file(at.name) is not none
@@ -180,6 +214,14 @@ pub fn Volume.exists(self, path: Str) -> Bool {
 
 // The names in a directory, just as they were created, in the order of their bytes.
 pub fn Volume.list(self, path: Str) -> List<Text> fails Error {
+  claim if path_rules.directory_path(path) is some(key) and @directories.has(key) {
+    succeeds and result.is_sorted() and every name: Text {
+      result.count_of(name) == if @has_name(key, name) { 1 } else { 0 }
+    }
+  } else {
+    fails
+  }
+
   @directories[@find_directory(path)].names()
 }
 
@@ -208,7 +250,7 @@ pub fn Volume.make_directories(edit self, path: Str) fails Error {
         fail Error { reason: :already_exists, path: child }
       }
 
-      @directories[parent].subdirectories.add(name)
+      @directories[parent].add_subdirectory(name)
       @directories[child] = Directory()
     }
 
@@ -222,7 +264,7 @@ pub fn Volume.remove_directory(edit self, path: Str) fails Error {
   at = path_rules.locate(key) else fail Error { reason: :bad_path, path }
   if not @directories[key].is_empty() { fail Error { reason: :not_empty, path } }
   @directories.swap_remove(key)
-  @directories[at.directory].subdirectories.swap_remove(at.name)
+  @directories[at.directory].remove_subdirectory(at.name)
 }
 
 // The sequences in a directory, in the order of their patterns. It doesn't touch the disk.
@@ -243,6 +285,15 @@ pub fn Volume.sequence(self, path: Str) -> SequenceSummary fails Error {
 // The gaps between a sequence's first and last frames, whether those are present or reserved. It
 // doesn't touch the disk.
 pub fn Volume.missing(self, path: Str) -> List<FrameRange> fails Error {
+  claim if path_rules.locate(path) is some(at)
+      and @sequence_at(at.directory, at.name) is some(sequence) {
+    succeeds
+      and are_tidy(result)
+      and every frame: Int { covers(result, frame) == sequence.lacks(frame) }
+  } else {
+    fails
+  }
+
   (at, id) = @find_frame(path)
   summary.ranges_of(@parent(at).sequences.value_at(id.sequence).missing())
 }
@@ -251,8 +302,25 @@ pub fn Volume.missing(self, path: Str) -> List<FrameRange> fails Error {
 // It doesn't touch the disk.
 pub fn Volume.missing_between(self, path: Str, first: Int, last: Int) -> List<FrameRange>
     fails Error {
+  claim if path_rules.locate(path) is some(at)
+      and @directories.has(at.directory)
+      and names.split(at.name) is some(found)
+      and 0 <= first <= last < 10.power(found.pattern.digits) {
+    succeeds
+      and are_tidy(result)
+      and (every range in result { first <= range.first and range.last <= last })
+      and every name: Text {
+        if found.pattern.frame_of(name) is some(frame) and first <= frame <= last {
+          covers(result, frame) == not @has_file(at.directory, name)
+        }
+      }
+  } else {
+    fails
+  }
+
   (at, pattern) = @locate_sequence(path)
   wanted = frames_between(path, pattern, first, last)
+  proof frames_are_files(@parent(at), pattern)
   found = @parent(at).sequences.get(pattern) else return [FrameRange { first, last }]
   summary.ranges_of(found.frames.gaps_in(wanted))
 }
@@ -274,9 +342,14 @@ pub fn Volume.reserve(edit self, path: Str, first: Int, last: Int, frame_size: S
   frames = frames_between(path, pattern, first, last)
   slot_size = slots.size_for(frame_size)
   size = frames.size().checked_mul(slot_size) else fail Error { reason: :no_space, path }
-  @with_room(path, size, (edit volume) => {
-    volume.directories.value_at(at.directory).reserve(edit volume.store, pattern, frames, slot_size)
-  })
+  var trims_done = 0
+  loop {
+    return @directories.value_at(at.directory)
+        .reserve(edit @store, pattern, frames, slot_size) catch _ {
+      @make_room(path, size, edit trims_done)
+      continue
+    }
+  }
 }
 
 // Ends a sequence's reservation, if it has one. Its frames stay.
@@ -290,29 +363,27 @@ pub fn Volume.unreserve(edit self, path: Str) fails Error {
 pub fn Volume.repack(edit self, path: Str) fails Error {
   (at, pattern) = @find_sequence(path)
   size = @parent(at).sequences[pattern].totals.bytes
-  @with_room(path, size, (edit volume) => {
-    volume.directories.value_at(at.directory).repack(edit volume.store, pattern)
-  })
-}
-
-// Makes a change that needs at least `size` bytes, and gives up empty slots if it doesn't fit.
-fn Volume.with_room(edit self, path: Str, size: Int, change: fn(edit Volume) fails NoSpace)
-    fails Error {
   var trims_done = 0
   loop {
-    change(edit self) catch _ {
-      // A change that can't fit in any case mustn't cost the unfinished shots their slots.
-      if trims_done == Trim.all.size or size > @free_bytes() + @spare_bytes() {
-        fail Error { reason: :no_space, path }
-      }
-
-      for _, edit each in @directories { each.trim(edit @store, Trim.all[trims_done]) }
-      trims_done += 1
+    return @directories.value_at(at.directory).repack(edit @store, pattern) catch _ {
+      @make_room(path, size, edit trims_done)
       continue
     }
-
-    return
   }
+}
+
+// Gives up more empty slots, so that a change that needs at least `size` bytes can be tried again.
+// It fails once that can't help.
+fn Volume.make_room(edit self, path: Str, size: Int, edit trims_done: Int) fails Error {
+  claim @is_like(old self)
+
+  // A change that can't fit in any case mustn't cost the unfinished shots their slots.
+  if trims_done == Trim.all.size or size > @free_bytes() + @spare_bytes() {
+    fail Error { reason: :no_space, path }
+  }
+
+  for _, edit each in @directories { each.trim(edit @store, Trim.all[trims_done]) }
+  trims_done += 1
 }
 
 fn frames_between(path: Str, pattern: Pattern, first: Int, last: Int) -> Span fails Error {

@@ -15,6 +15,8 @@ pub const reach = 256
 
 pub type SlotSize = Int where sector_size <= it
 
+type Reservation = Span where it.start < it.end
+
 pub data Band { frames: Span, start: Int }
 
 // The bands are in order of their frames, which never overlap.
@@ -23,7 +25,7 @@ pub type Layout {
   pub readonly bands: List<Band> = [],
 
   // These frames keep their slots, whether or not they're present.
-  pub readonly reserved: Span? = none,
+  pub readonly reserved: Reservation? = none,
 }
 
 pub fn Layout.new(slot_size: SlotSize) -> Layout { Layout { slot_size } }

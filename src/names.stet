@@ -35,11 +35,22 @@ pub fn Pattern.frame_limit(self) -> Int {
 
 // The number in a name that has this prefix, this many digits and this suffix.
 pub spec fn Pattern.frame_of(self, name: [u8]) -> Int? {
+  opaque
+
+  claim if result is some(frame) {
+    0 <= frame < 10.power(@digits) and spelling(self, frame) == name
+  }
+
   start = @prefix.size
   end = start + @digits
   if name.size != end + @suffix.size { return none }
   if name[..start] != @prefix.bytes or name[end..] != @suffix.bytes { return none }
   if not every at in start..end { name[at].is_digit() } { return none }
+  proof {
+    digits_fit(name[start..end])
+    digits_print_back(name[start..end])
+  }
+
   value_of_digits(name[start..end], 10)
 }
 
@@ -269,6 +280,8 @@ proof fn siblings_split_alike(pattern: Pattern, name: [u8]) {
 // A name belongs to one sequence at most.
 pub proof fn one_pattern_fits(a: Pattern, b: Pattern, name: [u8]) {
   require a.is_proper(), b.is_proper(), a.frame_of(name) is not none, b.frame_of(name) is not none
+
+  about a.frame_of(name), b.frame_of(name)
   claim a == b
 
   siblings_split_alike(a, name)

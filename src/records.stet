@@ -12,12 +12,12 @@ import cursor { Cursor }
 import leb128
 
 import ./chains { Chain }
-import ./directory { Directory }
+import ./directory { Directory, are_well_named }
 import ./layout { Band, Layout, SlotSize }
 import ./names { Digits, Pattern }
 import ./path_rules
 import ./sequence { Sequence }
-import ./spans { Span, SpanSet }
+import ./spans { Span, SpanSet, holds }
 import ./store { Store, sector_size }
 
 pub fn put_directory(edit out: List<u8>, source: Directory) {
@@ -70,6 +70,8 @@ pub fn get_directory(edit input: Cursor, edit store: Store) -> Directory? {
 
   var files = Map<Text, Chain>()
   for _ in 0..try get_count(edit input) {
+    invariant every each, _ in files { names.is_ordinary(each) }
+
     name = try get_text(edit input)
     if not path_rules.is_valid_name(name) or names.split(name) is not none { return none }
     start = try get_sectors(edit input, store)
@@ -79,6 +81,8 @@ pub fn get_directory(edit input: Cursor, edit store: Store) -> Directory? {
 
   var sequences = Map<Pattern, Sequence>()
   for _ in 0..try get_count(edit input) {
+    invariant are_well_named(files, sequences)
+
     pattern = try get_pattern(edit input)
     found = try get_sequence(edit input, edit store, pattern.frame_limit())
     if sequences.put(pattern, found) is not none { return none }
@@ -88,6 +92,8 @@ pub fn get_directory(edit input: Cursor, edit store: Store) -> Directory? {
 }
 
 fn get_pattern(edit input: Cursor) -> Pattern? {
+  claim if result is some(pattern) { pattern.is_proper() }
+
   prefix = try get_text(edit input)
   digits = try Digits.of(try get_number(edit input, Int.max_value()))
   pattern = Pattern { prefix, digits, suffix: try get_text(edit input) }
@@ -102,6 +108,12 @@ fn get_pattern(edit input: Cursor) -> Pattern? {
 }
 
 fn get_sequence(edit input: Cursor, edit store: Store, limit: Int) -> Sequence? {
+  claim if result is some(found) {
+    every frame: Int {
+      if found.has(frame) { frame < limit }
+    }
+  }
+
   slot_size = try SlotSize.of(try get_sectors(edit input, store))
   var frames = SpanSet()
   for run in try get_spans(edit input, limit) { frames.add(run) }
@@ -119,6 +131,10 @@ fn get_sequence(edit input: Cursor, edit store: Store, limit: Int) -> Sequence? 
 
 // The spans are in order, and none is empty or passes `limit`.
 fn get_spans(edit input: Cursor, limit: Int) -> List<Span>? {
+  claim if result is some(list) {
+    every span in list { span.end <= limit }
+  }
+
   var list = List<Span>(), end = 0
   for _ in 0..try get_count(edit input) {
     start = end + try get_number(edit input, limit - end)

@@ -22,7 +22,7 @@ test "the record of a sequence, worked by hand" {
 
 fn sample(edit written: Store) -> Directory {
   var shot = Directory()
-  shot.subdirectories.add("a.07.x")
+  shot.add_subdirectory("a.07.x")
   for name in ["a.05.x", "a.06.x", "a.09.x", "notes", "b.900", "b.100"] {
     shot.write(edit written, name, name)
   }

@@ -3,7 +3,7 @@
 import ./layout { Layout, SlotSize, Trim }
 import ./sizing { Totals }
 import ./slots { Contents, Slot }
-import ./spans { Span, SpanSet, single }
+import ./spans { Span, SpanSet, are_fewest, holds, single }
 import ./store { NoSpace, Store }
 
 pub type Sequence {
@@ -15,6 +15,24 @@ pub type Sequence {
 
   // Reviewing the slot size reads every frame's header, so reviews are spaced out.
   writes_until_review: Int = 0,
+}
+
+pub spec fn Sequence.has(self, frame: Int) -> Bool { holds(@frames.runs, frame) }
+
+pub spec fn Sequence.has_frames_of(self, other: Sequence) -> Bool {
+  every frame: Int { @has(frame) == other.has(frame) }
+}
+
+// The frame is present or reserved.
+spec fn Sequence.expects(self, frame: Int) -> Bool {
+  @has(frame) or (@layout.reserved is some(reserved) and reserved.has(frame))
+}
+
+// The frame isn't present, and it lies among those that are expected.
+pub spec fn Sequence.lacks(self, frame: Int) -> Bool {
+  not @has(frame)
+    and (any earlier: Int { earlier <= frame and @expects(earlier) })
+    and any later: Int { later >= frame and @expects(later) }
 }
 
 pub fn Sequence.new(limit: Int, slot_size: SlotSize) -> Sequence {
@@ -29,6 +47,8 @@ pub fn Sequence.adopt(
   take frames: SpanSet,
   take layout: Layout,
 ) -> Sequence? {
+  claim if result is some(adopted) { adopted.frames == frames }
+
   var totals = Totals {}
   for run in frames.runs {
     for frame in run.start..run.end {
@@ -44,6 +64,8 @@ pub fn Sequence.adopt(
 
 // Adds or replaces a frame. If it fails, nothing has changed.
 pub fn Sequence.write(edit self, edit store: Store, frame: Int, bytes: [u8]) fails NoSpace {
+  claim every n: Int { @has(n) == ((old self).has(n) or (succeeds and n == frame)) }
+
   @put(edit store, frame, bytes)
   if @writes_until_review > 0 {
     @writes_until_review -= 1
@@ -53,6 +75,8 @@ pub fn Sequence.write(edit self, edit store: Store, frame: Int, bytes: [u8]) fai
 }
 
 fn Sequence.put(edit self, edit store: Store, frame: Int, bytes: [u8]) fails NoSpace {
+  claim every n: Int { @has(n) == ((old self).has(n) or (succeeds and n == frame)) }
+
   contents = slots.prepare(edit store, @layout.slot_size, bytes)
   slot = @layout.make_slot(edit store, frame, @frames, @limit) catch error {
     contents.release(edit store)
@@ -67,6 +91,8 @@ fn Sequence.put(edit self, edit store: Store, frame: Int, bytes: [u8]) fails NoS
 
 // Removes a frame that's present. Its slot stays, ready for the frame to be rendered again.
 pub fn Sequence.remove(edit self, edit store: Store, frame: Int) {
+  claim every n: Int { @has(n) == ((old self).has(n) and n != frame) }
+
   @forget_contents(edit store, frame)
   @frames.remove(single(frame))
 }
@@ -111,8 +137,11 @@ pub fn Sequence.is_unused(self) -> Bool { @frames.is_empty() and @layout.reserve
 
 // The gaps between the first frame and the last, where a reserved frame counts as either.
 pub fn Sequence.missing(self) -> List<Span> {
+  claim are_fewest(result) and every frame: Int { holds(result, frame) == @lacks(frame) }
+
   var extent = @frames.hull() else @layout.reserved else return []
   if @layout.reserved is some(reserved) { extent = extent.hull(reserved) }
+  prove @expects(extent.start) and @expects(extent.end - 1)
   @frames.gaps_in(extent)
 }
 
@@ -159,10 +188,18 @@ fn Sequence.review_slot_size(edit self, edit store: Store) {
 // The old slots are only freed once every frame has been copied, so a failure loses nothing.
 fn Sequence.rebuild(edit self, edit store: Store, slot_size: SlotSize, reserved: Span?)
     fails NoSpace {
+  claim @has_frames_of(old self)
+
   planned = Layout.plan(edit store, slot_size, @frames, reserved)
   var rebuilt = Sequence { limit: @limit, layout: planned }, found = List<Span>()
-  for run in @frames.runs {
+  for done, run in @frames.runs {
+    invariant every n: Int { rebuilt.has(n) == holds(@frames.runs[..done], n) }
+
     for frame in run.start..run.end {
+      invariant every n: Int {
+        rebuilt.has(n) == (holds(@frames.runs[..done], n) or run.start <= n < frame)
+      }
+
       found.clear()
       @scan(edit store, frame, spans.everything, edit found)
       bytes = store.disk.fetch(found)

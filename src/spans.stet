@@ -132,6 +132,7 @@ pub fn SpanSet.runs_in(self, span: Span) -> List<Span> {
 // The runs of numbers in the span that the set lacks.
 pub fn SpanSet.gaps_in(self, span: Span) -> List<Span> {
   claim are_fewest(result)
+    and every gap in result { span.start <= gap.start and gap.end <= span.end }
   claim every n: Int {
     holds(result, n) == (span.start <= n < span.end and not holds(@runs, n))
   }
@@ -140,7 +141,7 @@ pub fn SpanSet.gaps_in(self, span: Span) -> List<Span> {
   held = @runs_in(span)
   for done, run in held {
     invariant start == if done == 0 { span.start } else { held[done - 1].end }
-    invariant are_fewest(gaps) and every gap in gaps { gap.end < start }
+    invariant are_fewest(gaps) and every gap in gaps { span.start <= gap.start and gap.end < start }
     invariant every n: Int {
       holds(gaps, n) == (span.start <= n < start and not holds(held, n))
     }

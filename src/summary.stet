@@ -2,7 +2,7 @@
 
 import ./names { Pattern }
 import ./sequence { Sequence }
-import ./spans { Span }
+import ./spans { Span, are_fewest, holds }
 
 // The frames from `first` to `last`, including both.
 pub data FrameRange { first: Int, last: Int }
@@ -11,6 +11,17 @@ pub data FrameRange { first: Int, last: Int }
 pub FrameRange is Shown {
   fn text(self) -> Text {
     if @first == @last { "{@first}" } else { "{@first}-{@last}" }
+  }
+}
+
+pub spec fn covers(ranges: [FrameRange], frame: Int) -> Bool {
+  any range in ranges { range.first <= frame <= range.last }
+}
+
+// They're in order, and none is empty or touches another, so no fewer could cover their frames.
+pub spec fn are_tidy(ranges: [FrameRange]) -> Bool {
+  (every range in ranges { range.first <= range.last }) and every j in 0..ranges.size {
+    every i in 0..j { ranges[i].last + 1 < ranges[j].first }
   }
 }
 
@@ -35,7 +46,12 @@ pub SequenceSummary is Shown {
 
 fn range_of(run: Span) -> FrameRange { FrameRange { first: run.start, last: run.end - 1 } }
 
-pub fn ranges_of(runs: [Span]) -> List<FrameRange> { runs.map(range_of) }
+pub fn ranges_of(runs: [Span]) -> List<FrameRange> {
+  claim every frame: Int { covers(result, frame) == holds(runs, frame) }
+  claim if are_fewest(runs) { are_tidy(result) }
+
+  runs.map(range_of)
+}
 
 pub fn summarize(pattern: Pattern, sequence: Sequence) -> SequenceSummary {
   SequenceSummary {
