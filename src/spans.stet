@@ -39,6 +39,9 @@ pub spec fn holds(runs: [Span], n: Int) -> Bool {
   any run in runs { run.start <= n < run.end }
 }
 
+// How many numbers there are in some runs that don't overlap.
+pub spec fn total_size(runs: [Span]) -> Int { runs.sum(run => run.end - run.start) }
+
 pub fn SpanSet.new() -> SpanSet { SpanSet {} }
 
 pub fn SpanSet.is_empty(self) -> Bool { @runs.is_empty() }
@@ -83,11 +86,23 @@ pub fn SpanSet.add(edit self, span: Span) {
     holds(@runs, n) == (holds(old @runs, n) or span.start <= n < span.end)
   }
 
+  claim if every n in span.start..span.end { not holds(old @runs, n) } {
+    total_size(@runs) == total_size(old @runs) + span.size()
+  }
+
   if span.is_empty() { return }
 
   // These are the runs that the span overlaps or touches.
   from = @runs.partition_point(run => run.end < span.start)
   to = @runs.partition_point(run => run.start <= span.end)
+  prove if every n in span.start..span.end { not holds(@runs, n) } {
+    every run in @runs { run.end <= span.start or span.end <= run.start }
+  } by {
+    prove every run in @runs {
+      holds(@runs, max(run.start, span.start)) or run.end <= span.start
+    }
+  }
+
   if from == to {
     @runs.insert(from, span)
   } else {
@@ -100,6 +115,8 @@ pub fn SpanSet.remove(edit self, span: Span) {
   claim every n: Int {
     holds(@runs, n) == (holds(old @runs, n) and not span.start <= n < span.end)
   }
+
+  claim if (old self).has_all(span) { total_size(@runs) == total_size(old @runs) - span.size() }
 
   if span.is_empty() { return }
   (from, to) = @overlapping(span)

@@ -1,29 +1,69 @@
 // A disk, and the record of which parts of it are free.
 
 import ./disk { SimulatedDisk }
-import ./spans { Span, SpanSet, holds }
+import ./spans { Span, SpanSet, holds, total_size }
 
 // Space is handed out in whole sectors. The first sector never is, so address 0 can mean "nowhere".
 pub const sector_size = 512
 
 pub data NoSpace {}
 
-pub type Store { pub disk: SimulatedDisk, pub readonly free: SpanSet, pub readonly free_bytes: Int }
+pub type Store {
+  pub disk: SimulatedDisk,
+  pub readonly free: SpanSet,
+  pub readonly free_bytes: Int,
+
+  // Where the last whole sector ends.
+  end: Int,
+} where end <= disk.size
+  claim every n: Int {
+    if holds(@free.runs, n) { sector_size <= n < @end }
+  }
+  claim @free_bytes == total_size(@free.runs)
+
+// The byte at an address, or none if the address hasn't been handed out.
+pub spec fn Store.byte_at(self, n: Int) -> u8? {
+  if sector_size <= n < @end and not holds(@free.runs, n) { @disk.image[n] } else { none }
+}
+
+pub spec fn Store.is_taken(self, n: Int) -> Bool { @byte_at(n) is not none }
+
+pub spec fn Store.has_taken(self, span: Span) -> Bool {
+  every n in span.start..span.end { @is_taken(n) }
+}
+
+// The same space is taken, and it holds the same bytes.
+pub spec fn Store.is_like(self, other: Store) -> Bool {
+  every n: Int { @byte_at(n) == other.byte_at(n) }
+}
+
+// It's like the other store, but has taken a span that's free in that one.
+pub spec fn Store.adds(self, span: Span, other: Store) -> Bool {
+  every n: Int {
+    if span.has(n) {
+      @is_taken(n) and not other.is_taken(n)
+    } else {
+      @byte_at(n) == other.byte_at(n)
+    }
+  }
+}
 
 pub fn Store.new(take disk: SimulatedDisk) -> Store {
   require disk.size >= sector_size
+  claim every n: Int { not result.is_taken(n) }
 
   usable = Span { start: sector_size, end: disk.size - disk.size % sector_size }
   var free = SpanSet()
   free.add(usable)
-  Store { disk, free, free_bytes: usable.size() }
+  Store { disk, free, free_bytes: usable.size(), end: usable.end }
 }
 
 pub fn Store.largest_gap(self) -> Int { @free.runs.max_by(gap => gap.size())?.size() else 0 }
 
 // Takes exactly this span. Returns false, and takes nothing, if any of it isn't free.
 pub fn Store.try_take(edit self, span: Span) -> Bool {
-  claim if result { is_taken_from(old @free, @free, span) } else { @free.runs == old @free.runs }
+  claim result == (old @free).has_all(span)
+  claim if result { @adds(span, old self) } else { identical(self, old self) }
 
   if not @free.has_all(span) { return false }
   @free.remove(span)
@@ -46,8 +86,9 @@ pub fn Store.try_adopt(edit self, start: Int, size: Int) -> Bool {
 
 // Takes the lowest free span of this size. Sequences fill the disk from this end.
 pub fn Store.take_low(edit self, size: Int) -> Span? {
-  claim if result is some(span) {
-    span.size() == size and is_taken_from(old @free, @free, span)
+  claim match result {
+    some(span) => span.size() == size and @adds(span, old self)
+    none => identical(self, old self) and every run in @free.runs { run.size() < size }
   }
 
   start = (try @free.runs.first_where(run => run.size() >= size)).start
@@ -58,8 +99,9 @@ pub fn Store.take_low(edit self, size: Int) -> Span? {
 // Takes the highest free span of this size. All else fills the disk from this end, where it
 // doesn't stand in the way of a sequence that's growing.
 pub fn Store.take_high(edit self, size: Int) -> Span? {
-  claim if result is some(span) {
-    span.size() == size and is_taken_from(old @free, @free, span)
+  claim match result {
+    some(span) => span.size() == size and @adds(span, old self)
+    none => identical(self, old self) and every run in @free.runs { run.size() < size }
   }
 
   end = (try @free.runs.last_where(run => run.size() >= size)).end
@@ -68,19 +110,12 @@ pub fn Store.take_high(edit self, size: Int) -> Span? {
 }
 
 pub fn Store.release(edit self, span: Span) {
+  // Only what was taken is freed, so nothing is freed twice.
+  proved require @has_taken(span)
+  claim (old self).adds(span, self)
+
   if span.is_empty() { return }
   @free.add(span)
   @free_bytes += span.size()
   @disk.discard(span)
-}
-
-// Every byte of the span was free and no longer is, and the other bytes are as they were.
-spec fn is_taken_from(before: SpanSet, after: SpanSet, span: Span) -> Bool {
-  every n: Int {
-    if span.start <= n < span.end {
-      holds(before.runs, n) and not holds(after.runs, n)
-    } else {
-      holds(after.runs, n) == holds(before.runs, n)
-    }
-  }
 }
