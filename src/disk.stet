@@ -78,6 +78,11 @@ pub spec fn bytes_in(image: [u8], spans: [Span]) -> List<u8> {
     + image[min(last.start, image.size)..min(last.end, image.size)]
 }
 
+// The little-endian number in eight bytes.
+pub spec fn number_at(image: [u8], at: Int) -> Int {
+  if 0 <= at <= image.size - 8 { image[at..at + 8].le_i64(0) else 0 } else { 0 }
+}
+
 pub spec fn are_within(spans: [Span], size: Int) -> Bool {
   every span in spans { span.end <= size }
 }

@@ -39,6 +39,15 @@ pub spec fn holds(runs: [Span], n: Int) -> Bool {
   any run in runs { run.start <= n < run.end }
 }
 
+// No two share a number.
+pub spec fn are_apart(spans: [Span]) -> Bool {
+  every j in 0..spans.size {
+    every i in 0..j {
+      spans[i].end <= spans[j].start or spans[j].end <= spans[i].start
+    }
+  }
+}
+
 // How many numbers there are in some runs that don't overlap.
 pub spec fn total_size(runs: [Span]) -> Int { runs.sum(run => run.end - run.start) }
 

@@ -28,8 +28,10 @@ pub spec fn Store.byte_at(self, n: Int) -> u8? {
 
 pub spec fn Store.is_taken(self, n: Int) -> Bool { @byte_at(n) is not none }
 
-pub spec fn Store.has_taken(self, span: Span) -> Bool {
-  every n in span.start..span.end { @is_taken(n) }
+pub spec fn Store.has_taken(self, spans: [Span]) -> Bool {
+  every n: Int {
+    if holds(spans, n) { @is_taken(n) }
+  }
 }
 
 // The same space is taken, and it holds the same bytes.
@@ -37,10 +39,10 @@ pub spec fn Store.is_like(self, other: Store) -> Bool {
   every n: Int { @byte_at(n) == other.byte_at(n) }
 }
 
-// It's like the other store, but has taken a span that's free in that one.
-pub spec fn Store.adds(self, span: Span, other: Store) -> Bool {
+// It's like the other store, but has taken some spans that are free in that one.
+pub spec fn Store.adds(self, spans: [Span], other: Store) -> Bool {
   every n: Int {
-    if span.has(n) {
+    if holds(spans, n) {
       @is_taken(n) and not other.is_taken(n)
     } else {
       @byte_at(n) == other.byte_at(n)
@@ -63,7 +65,8 @@ pub fn Store.largest_gap(self) -> Int { @free.runs.max_by(gap => gap.size())?.si
 // Takes exactly this span. Returns false, and takes nothing, if any of it isn't free.
 pub fn Store.try_take(edit self, span: Span) -> Bool {
   claim result == (old @free).has_all(span)
-  claim if result { @adds(span, old self) } else { identical(self, old self) }
+  claim if result { @adds([span], old self) } else { identical(self, old self) }
+  claim if result and not span.is_empty() { sector_size <= span.start and span.end <= @disk.size }
 
   if not @free.has_all(span) { return false }
   @free.remove(span)
@@ -81,13 +84,22 @@ pub fn Store.is_whole_sectors(self, start: Int, size: Int) -> Bool {
 
 // Like `try_take`, for numbers that were read from the disk.
 pub fn Store.try_adopt(edit self, start: Int, size: Int) -> Bool {
+  claim if result {
+    size >= sector_size
+      and start >= sector_size
+      and start + size <= @disk.size
+      and @adds([Span { start, end: start + size }], old self)
+  } else {
+    identical(self, old self)
+  }
+
   @is_whole_sectors(start, size) and @try_take(Span { start, end: start + size })
 }
 
 // Takes the lowest free span of this size. Sequences fill the disk from this end.
 pub fn Store.take_low(edit self, size: Int) -> Span? {
   claim match result {
-    some(span) => span.size() == size and @adds(span, old self)
+    some(span) => span.size() == size and @adds([span], old self)
     none => identical(self, old self) and every run in @free.runs { run.size() < size }
   }
 
@@ -100,7 +112,7 @@ pub fn Store.take_low(edit self, size: Int) -> Span? {
 // doesn't stand in the way of a sequence that's growing.
 pub fn Store.take_high(edit self, size: Int) -> Span? {
   claim match result {
-    some(span) => span.size() == size and @adds(span, old self)
+    some(span) => span.size() == size and @adds([span], old self)
     none => identical(self, old self) and every run in @free.runs { run.size() < size }
   }
 
@@ -111,8 +123,8 @@ pub fn Store.take_high(edit self, size: Int) -> Span? {
 
 pub fn Store.release(edit self, span: Span) {
   // Only what was taken is freed, so nothing is freed twice.
-  proved require @has_taken(span)
-  claim (old self).adds(span, self)
+  proved require @has_taken([span])
+  claim (old self).adds([span], self)
 
   if span.is_empty() { return }
   @free.add(span)
