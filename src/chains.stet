@@ -25,9 +25,7 @@ pub spec data Held { bytes: List<u8>, pieces: List<Span> }
 pub spec fn Chain.held(self, image: [u8]) -> Held? {
   opaque
 
-  claim if result is some(held) {
-    held.bytes.size == @size and are_within(held.pieces, image.size)
-  }
+  claim if result is some(held) { held.bytes.size == @size and (@size == 0 or @start > 0) }
 
   pieces = follow(image, @start, Int.max_value())
   contents = contents_of(image, pieces)

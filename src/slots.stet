@@ -8,8 +8,8 @@
 //   8 bytes   0 if the frame follows, or else the address of the chain that holds it
 //   the rest  the frame, and then unused bytes
 
-import ./chains { Chain }
-import ./disk { SimulatedDisk }
+import ./chains { Chain, Held, part_of }
+import ./disk { SimulatedDisk, are_within, bytes_in, number_at }
 import ./spans { Span }
 import ./store { NoSpace, Store, sector_size }
 
@@ -24,6 +24,70 @@ pub fn Contents.size(self) -> Size {
     :inside(size) => size
     :elsewhere(chain) => chain.size
   }
+}
+
+// What a slot has in it. `bytes` is empty if the frame is stored elsewhere.
+pub spec data Filling { contents: Contents, bytes: List<u8> }
+
+pub spec fn filling_for(contents: Contents, bytes: [u8]) -> Filling {
+  Filling { contents, bytes: if contents is :inside(_) { bytes } else { [] } }
+}
+
+// It's none unless the slot has a sound header for this frame.
+pub spec fn filling_of(image: [u8], slot: Span, frame: Int) -> Filling? {
+  opaque
+
+  claim if result is some(filling) and filling.contents is :inside(size) {
+    filling.bytes.size == size
+  }
+
+  if not slot.start + header_size <= slot.end <= image.size { return none }
+  if number_at(image, slot.start) != frame { return none }
+  size = number_at(image, slot.start + 8)
+  start = number_at(image, slot.start + 16)
+  if not 0 <= size <= Size.largest() { return none }
+  if start != 0 {
+    return Filling { contents: :elsewhere(Chain { start, size }), bytes: [] }
+  }
+
+  if header_size + size > slot.size() { return none }
+  Filling { contents: :inside(size), bytes: image[slot.start + header_size..][..size] }
+}
+
+// The frame itself, or none if its chain isn't sound.
+pub spec fn Filling.held(self, image: [u8]) -> Held? {
+  match @contents {
+    :inside(_) => Held { bytes: @bytes, pieces: [] }
+    :elsewhere(chain) => chain.held(image)
+  }
+}
+
+// Only a write to a slot can change what it has in it.
+pub proof fn filling_stays(before: [u8], after: [u8], slot: Span, frame: Int) {
+  claim if before.size == after.size
+      and every n in slot.start..min(slot.end, before.size) { before[n] == after[n] } {
+    filling_of(after, slot, frame) == filling_of(before, slot, frame)
+  }
+
+  unfold filling_of(before, slot, frame)
+  unfold filling_of(after, slot, frame)
+  if before.size == after.size
+      and slot.start + header_size <= slot.end <= before.size
+      and every n in slot.start..slot.end { before[n] == after[n] } {
+    same_header(before, slot.start, after, slot.start)
+  }
+}
+
+proof fn same_header(a: [u8], from: Int, b: [u8], to: Int) {
+  require 0 <= from <= a.size - header_size, 0 <= to <= b.size - header_size
+  require a[from..from + header_size] == b[to..to + header_size]
+  claim number_at(a, from) == number_at(b, to)
+    and number_at(a, from + 8) == number_at(b, to + 8)
+    and number_at(a, from + 16) == number_at(b, to + 16)
+
+  prove a[from..from + 8] == b[to..to + 8]
+  prove a[from + 8..from + 16] == b[to + 8..to + 16]
+  prove a[from + 16..from + 24] == b[to + 16..to + 24]
 }
 
 // Frees whatever lies outside the slot.
@@ -43,6 +107,14 @@ pub fn prepare(edit store: Store, slot_size: Int, bytes: [u8]) -> Contents fails
     fails or (result is :elsewhere(chain) and chain.size == bytes.size)
   }
 
+  claim if succeeds {
+    filling_for(result, bytes).held(store.disk.image) is some(held)
+      and held.bytes == bytes
+      and store.adds(held.pieces, old store)
+  } else {
+    store.is_like(old store)
+  }
+
   if header_size + bytes.size <= slot_size {
     :inside(bytes.size)
   } else {
@@ -53,8 +125,15 @@ pub fn prepare(edit store: Store, slot_size: Int, bytes: [u8]) -> Contents fails
 // The second half of a write, which takes what `prepare` returned for the same bytes.
 pub fn fill(edit disk: SimulatedDisk, slot: Slot, frame: Int, contents: Contents, bytes: [u8]) {
   require contents is :elsewhere(_) or header_size + bytes.size <= slot.size()
+  proved require slot.end <= disk.size and match contents {
+    :inside(size) => size == bytes.size
+    :elsewhere(chain) => chain.start > 0
+  }
+
+  claim filling_of(disk.image, slot, frame) == filling_for(contents, bytes)
 
   // Nothing spills into a neighbor.
+  claim every n in 0..disk.size { slot.has(n) or disk.image[n] == (old disk.image)[n] }
   claim before SimulatedDisk.write_both(_, at, first, second) {
     slot.start <= at and at + first.size + second.size <= slot.end
   }
@@ -64,6 +143,8 @@ pub fn fill(edit disk: SimulatedDisk, slot: Slot, frame: Int, contents: Contents
   header.store_le64(8, u64(contents.size()))
   if contents is :elsewhere(chain) { header.store_le64(16, u64(chain.start)) }
   disk.write_both(slot.start, header, if contents is :inside(_) { bytes } else { [] })
+  proof same_header(header, 0, disk.image, slot.start)
+  proof unfold filling_of(disk.image, slot, frame)
 }
 
 // Reads the header of a slot that has been filled with this frame.
@@ -73,7 +154,11 @@ pub fn contents_of(edit disk: SimulatedDisk, slot: Slot, frame: Int) -> Contents
 
 // Returns none if the header is another frame's, or is impossible.
 pub fn try_contents_of(edit disk: SimulatedDisk, slot: Slot, frame: Int) -> Contents? {
+  claim if slot.end <= disk.size { result == filling_of(disk.image, slot, frame)?.contents }
+
+  proof unfold filling_of(disk.image, slot, frame)
   scanned = disk.scan(slot.start, header_size)
+  proof same_header(bytes_in(disk.image, [scanned]), 0, disk.image, slot.start)
   disk.lend([scanned], header => parse_header(header, slot, frame))
 }
 
@@ -87,6 +172,13 @@ fn parse_header(header: [u8], slot: Slot, frame: Int) -> Contents? {
 
 // Scans the part of the frame that lies in `wanted`, and appends where it is to `found`.
 pub fn scan(edit store: Store, slot: Slot, frame: Int, wanted: Span, edit found: List<Span>) {
+  spec held = filling_of(old store.disk.image, slot, frame)?.held(old store.disk.image)
+  proved require held is not none and found.is_empty()
+  claim held is some(frame_held)
+    and bytes_in(store.disk.image, found) == part_of(frame_held.bytes, wanted)
+  claim are_within(found, store.disk.size)
+
+  proof unfold filling_of(store.disk.image, slot, frame)
   match contents_of(edit store.disk, slot, frame) {
     :elsewhere(chain) => chain.scan(edit store, wanted, edit found)
     :inside(size) => {
@@ -102,11 +194,21 @@ pub fn scan(edit store: Store, slot: Slot, frame: Int, wanted: Span, edit found:
 
 // Moves a frame to another slot of the same size. One that's stored elsewhere stays there.
 pub fn move(edit disk: SimulatedDisk, from: Slot, to: Slot, frame: Int) {
+  proved require from.size() == to.size() and from.end <= disk.size and to.end <= disk.size
+  claim filling_of(disk.image, to, frame) == filling_of(old disk.image, from, frame)
+
   // Nothing spills into a neighbor.
+  claim every n in 0..disk.size {
+    from.has(n) or to.has(n) or disk.image[n] == (old disk.image)[n]
+  }
+
   claim before SimulatedDisk.move(_, moved, at) { at == to.start and moved.size() <= to.size() }
 
+  proof unfold filling_of(disk.image, from, frame)
   size = if contents_of(edit disk, from, frame) is :inside(inside) { inside } else { 0 }
   if header_size + size > to.size() { panic("a frame fits in another slot of the same size") }
   _ = disk.scan(from.start + header_size, size)
   disk.move(Span { start: from.start, end: from.start + header_size + size }, to.start)
+  proof same_header(old disk.image, from.start, disk.image, to.start)
+  proof unfold filling_of(disk.image, to, frame)
 }
