@@ -1,8 +1,12 @@
 // The frames that share a pattern: which of them are present, and where they are.
 
-import ./layout { Layout, SlotSize, Trim }
+part proofs/sequence
+
+import ./chains { Held, chain_stays, part_of }
+import ./disk { are_within, bytes_in }
+import ./layout { Layout, SlotSize, Trim, filling_is_kept, slots_are_apart }
 import ./sizing { Totals }
-import ./slots { Contents, Slot }
+import ./slots { Contents, Filling, Slot, filling_for, filling_of }
 import ./spans { Span, SpanSet, are_fewest, holds, single }
 import ./store { NoSpace, Store }
 
@@ -47,24 +51,47 @@ pub fn Sequence.adopt(
   take frames: SpanSet,
   take layout: Layout,
 ) -> Sequence? {
-  claim if result is some(adopted) { adopted.frames == frames }
+  proved require layout.is_in(store)
+  claim if result is some(adopted) {
+    adopted.frames == frames
+      and adopted.is_in(store)
+      and every n: Int { adopted.rest(store, n) == layout.rest(old store, n) }
+  }
 
-  var totals = Totals {}
-  for run in frames.runs {
+  var adopted = Sequence { limit, frames, layout }
+  for done, run in adopted.frames.runs {
+    invariant adopted.has_adopted(adopted.frames.runs[..done], store, old store)
+
     for frame in run.start..run.end {
-      contents = try slots.try_contents_of(edit store.disk, try layout.slot(frame), frame)
+      invariant adopted.has_adopted(adopted.frames_before(done, frame), store, old store)
+
+      slot = try adopted.layout.slot(frame)
+      proof slots_are_apart(adopted.layout, frame)
+      prove store.is_taken(slot.end - 1)
+        and adopted.has(frame)
+        and not holds(adopted.frames_before(done, frame), frame)
+      contents = try slots.try_contents_of(edit store.disk, slot, frame)
       if contents is :elsewhere(chain) and not chain.adopt(edit store) { return none }
-      totals.count(contents, 1)
+      adopted.totals.count(contents, 1)
     }
   }
 
-  adopted = Sequence { limit, frames, layout, totals }
   if adopted.is_unused() { none } else { adopted }
 }
 
 // Adds or replaces a frame. If it fails, nothing has changed.
 pub fn Sequence.write(edit self, edit store: Store, frame: Int, bytes: [u8]) fails NoSpace {
+  proved require @is_in(store)
+  claim @spares_the_rest(store, old self, old store)
   claim every n: Int { @has(n) == ((old self).has(n) or (succeeds and n == frame)) }
+  claim every n: Int {
+    @frame_bytes(store.disk.image, n)
+      == if succeeds and n == frame {
+        some(bytes)
+      } else {
+        (old self).frame_bytes(old store.disk.image, n)
+      }
+  }
 
   @put(edit store, frame, bytes)
   if @writes_until_review > 0 {
@@ -75,30 +102,147 @@ pub fn Sequence.write(edit self, edit store: Store, frame: Int, bytes: [u8]) fai
 }
 
 fn Sequence.put(edit self, edit store: Store, frame: Int, bytes: [u8]) fails NoSpace {
+  proved require @is_in(store)
+  claim @spares_the_rest(store, old self, old store)
   claim every n: Int { @has(n) == ((old self).has(n) or (succeeds and n == frame)) }
+  claim every n: Int {
+    @frame_bytes(store.disk.image, n)
+      == if succeeds and n == frame {
+        some(bytes)
+      } else {
+        (old self).frame_bytes(old store.disk.image, n)
+      }
+  }
 
-  contents = slots.prepare(edit store, @layout.slot_size, bytes)
-  slot = @layout.make_slot(edit store, frame, @frames, @limit) catch error {
-    contents.release(edit store)
+  contents = slots.prepare(edit store, @layout.slot_size, bytes) catch error {
+    proof sequence_stays(self, old store, store)
     fail error
   }
 
+  spec filling = filling_for(contents, bytes)
+  spec prepared = store
+  proof sequence_stays(self, old store, store)
+  prove @can_have(filling, store)
+  slot = @make_slot(edit store, frame) catch error {
+    spec crowded = store
+    proof held_stays(filling, prepared, store)
+    contents.release(edit store)
+    proof sequence_stays(self, crowded, store)
+    fail error
+  }
+
+  proof held_stays(filling, prepared, store)
+  @fill(edit store, slot, frame, contents, bytes)
+}
+
+fn Sequence.make_slot(edit self, edit store: Store, frame: Int) -> Slot fails NoSpace {
+  proved require @is_in(store)
+  claim @is_like(store, old self, old store)
+  claim if succeeds { @layout.slot_of(frame) == result }
+
+  slot = @layout.make_slot(edit store, frame, @frames, @limit) catch error {
+    proof layout_changes(old self, old store, self, store)
+    fail error
+  }
+
+  proof layout_changes(old self, old store, self, store)
+  slot
+}
+
+// Puts a frame that has been prepared in its slot, in place of any earlier take.
+fn Sequence.fill(
+  edit self,
+  edit store: Store,
+  slot: Slot,
+  frame: Int,
+  contents: Contents,
+  bytes: [u8],
+) {
+  spec taken = filling_for(contents, bytes).held(old store.disk.image)
+  proved require @is_in(store)
+    and @layout.slot_of(frame) == slot
+    and @can_have(filling_for(contents, bytes), store)
+  proved require contents.size() == bytes.size and (contents is :inside(_) or bytes.size > 0)
+  claim @is_in(store) and every n: Int {
+    @rest(store, n)
+      == if taken is some(held) and holds(held.pieces, n) {
+        none
+      } else {
+        (old self).rest(old store, n)
+      }
+  }
+
+  claim every n: Int {
+    @has(n) == ((old self).has(n) or n == frame)
+      and @held(store.disk.image, n)
+        == if n == frame { taken } else { (old self).held(old store.disk.image, n) }
+  }
+
+  proof slots_are_apart(@layout, frame)
+  prove store.is_taken(slot.end - 1)
   if @frames.has(frame) { @forget_contents(edit store, frame) }
   slots.fill(edit store.disk, slot, frame, contents, bytes)
+  prove every n: Int {
+    if slot.has(n) {
+      store.is_taken(n)
+    } else {
+      store.byte_at(n)
+        == if (old self).chain_uses(old store.disk.image, frame, n) {
+          none
+        } else {
+          (old store).byte_at(n)
+        }
+    }
+  }
+
+  proof held_stays(filling_for(contents, bytes), old store, store)
+  prove every other: Int {
+    other == frame
+      or (old self).held(store.disk.image, other) == (old self).held(old store.disk.image, other)
+  } by {
+    slots_are_apart(@layout, other)
+    if other != frame { frame_stays(old self, old store, store, other) }
+  }
+
   @frames.add(single(frame))
   @totals.count(contents, 1)
+  prove every n: Int {
+    @held(store.disk.image, n)
+      == if n == frame { taken } else { (old self).held(old store.disk.image, n) }
+  }
 }
 
 // Removes a frame that's present. Its slot stays, ready for the frame to be rendered again.
 pub fn Sequence.remove(edit self, edit store: Store, frame: Int) {
+  proved require @is_in(store)
+  claim @spares_the_rest(store, old self, old store)
   claim every n: Int { @has(n) == ((old self).has(n) and n != frame) }
+  claim every n: Int {
+    n == frame or @held(store.disk.image, n) == (old self).held(old store.disk.image, n)
+  }
 
   @forget_contents(edit store, frame)
+  proof slots_are_apart(@layout, frame)
+  prove every other: Int {
+    other == frame
+      or (old self).held(store.disk.image, other) == (old self).held(old store.disk.image, other)
+  } by {
+    slots_are_apart(@layout, other)
+    if other != frame { frame_stays(old self, old store, store, other) }
+  }
+
   @frames.remove(single(frame))
+  prove every n: Int {
+    @held(store.disk.image, n)
+      == if n == frame { none } else { (old self).held(old store.disk.image, n) }
+  }
 }
 
 // Returns a part of a frame that's present.
 pub fn Sequence.read(self, edit store: Store, frame: Int, wanted: Span) -> List<u8> {
+  proved require @is_in(store)
+  claim @frame_bytes(store.disk.image, frame) is some(bytes) and result == part_of(bytes, wanted)
+
   var found = List<Span>()
   slot = @slot(frame)
   slots.scan(edit store, slot, frame, wanted, edit found)
@@ -107,22 +251,39 @@ pub fn Sequence.read(self, edit store: Store, frame: Int, wanted: Span) -> List<
 
 // Scans a part of a frame that's present, and appends where it is to `found`.
 fn Sequence.scan(self, edit store: Store, frame: Int, wanted: Span, edit found: List<Span>) {
+  proved require @is_in(store) and found.is_empty()
+  claim @frame_bytes(store.disk.image, frame) is some(bytes)
+    and bytes_in(store.disk.image, found) == part_of(bytes, wanted)
+  claim are_within(found, store.disk.size)
+
   slots.scan(edit store, @slot(frame), frame, wanted, edit found)
 }
 
 // Calls `show` with each frame in turn, straight from the disk's memory.
 pub fn Sequence.play<E>(self, edit store: Store, show: fn(Int, [u8]) fails E) fails E {
+  proved require @is_in(store)
+  claim before show_frame(frame, bytes, _) { @frame_bytes(old store.disk.image, frame) == bytes }
+
   var found = List<Span>()
   for run in @frames.runs {
     for frame in run.start..run.end {
       found.clear()
       @scan(edit store, frame, spans.everything, edit found)
-      store.disk.lend(found, bytes => show(frame, bytes))
+      store.disk.lend(found, bytes => show_frame(frame, bytes, show))
     }
   }
 }
 
+// A claim can't name the calls of a closure, so they go through this.
+pub fn show_frame<E>(frame: Int, bytes: [u8], show: fn(Int, [u8]) fails E) fails E {
+  show(frame, bytes)
+}
+
 pub fn Sequence.contents(self, edit store: Store, frame: Int) -> Contents {
+  claim @has(frame)
+    and if @layout.filling(store.disk.image, frame) is some(filling) { result == filling.contents }
+
+  proof if @layout.slot_of(frame) is some(slot) { unfold filling_of(store.disk.image, slot, frame) }
   slots.contents_of(edit store.disk, @slot(frame), frame)
 }
 
@@ -149,11 +310,18 @@ pub fn Sequence.missing(self) -> List<Span> {
 pub fn Sequence.spare_bytes(self) -> Int { @layout.spare_slots(@frames) * @layout.slot_size }
 
 pub fn Sequence.trim(edit self, edit store: Store, trim: Trim) {
+  proved require @is_in(store)
+  claim @is_like(store, old self, old store)
+
   @layout.trim(edit store, @frames, trim)
+  proof layout_changes(old self, old store, self, store)
 }
 
 // Lays the frames out afresh, in slots that suit them. If it fails, nothing has changed.
 pub fn Sequence.repack(edit self, edit store: Store) fails NoSpace {
+  proved require @is_in(store)
+  claim @is_like(store, old self, old store) and @has_frames_of(old self)
+
   slot_size = if @layout.reserved is none { @best_slot_size(edit store) } else { @layout.slot_size }
   @rebuild(edit store, slot_size, @layout.reserved)
 }
@@ -161,6 +329,9 @@ pub fn Sequence.repack(edit self, edit store: Store) fails NoSpace {
 // Lays the frames out afresh, with these slots set aside. If it fails, nothing has changed.
 pub fn Sequence.reserve(edit self, edit store: Store, frames: Span, slot_size: SlotSize)
     fails NoSpace {
+  proved require @is_in(store)
+  claim @is_like(store, old self, old store) and @has_frames_of(old self)
+
   @rebuild(edit store, slot_size, frames)
 }
 
@@ -176,6 +347,9 @@ fn Sequence.best_slot_size(self, edit store: Store) -> SlotSize {
 }
 
 fn Sequence.review_slot_size(edit self, edit store: Store) {
+  proved require @is_in(store)
+  claim @is_like(store, old self, old store) and @has_frames_of(old self)
+
   better = @best_slot_size(edit store)
   if sizing.is_worth_changing(@layout.slot_size, better) {
     // With no room for a second copy, the frames stay as they are until the next review.
@@ -188,36 +362,76 @@ fn Sequence.review_slot_size(edit self, edit store: Store) {
 // The old slots are only freed once every frame has been copied, so a failure loses nothing.
 fn Sequence.rebuild(edit self, edit store: Store, slot_size: SlotSize, reserved: Span?)
     fails NoSpace {
-  claim @has_frames_of(old self)
+  proved require @is_in(store)
+  claim @is_like(store, old self, old store) and @has_frames_of(old self)
 
-  planned = Layout.plan(edit store, slot_size, @frames, reserved)
-  var rebuilt = Sequence { limit: @limit, layout: planned }, found = List<Span>()
+  planned = Layout.plan(edit store, slot_size, @frames, reserved) catch error {
+    proof sequence_stays(self, old store, store)
+    fail error
+  }
+
+  var rebuilt = Sequence { limit: @limit, layout: planned }
+  @copy_to(edit store, edit rebuilt) catch error {
+    rebuilt.release(edit store)
+    proof sequence_stays(self, old store, store)
+    fail error
+  }
+
+  proof sequence_stays(self, old store, store)
+  spec both = store
+  @release(edit store)
+  proof sequence_stays(rebuilt, both, store)
+  self = rebuilt
+}
+
+// Copies every frame to a sequence that has none yet.
+fn Sequence.copy_to(self, edit store: Store, edit target: Sequence) fails NoSpace {
+  proved require @is_in(store) and target.is_in(store) and target.frames.is_empty()
+  proved require every n: Int { not (@uses(store.disk.image, n) and target.layout.uses(n)) }
+  claim target.spares_the_rest(store, old target, old store)
+  claim if succeeds {
+    target.is_copy_of(self, @frames.runs, store.disk.image, old store.disk.image)
+  }
+
+  var found = List<Span>()
   for done, run in @frames.runs {
-    invariant every n: Int { rebuilt.has(n) == holds(@frames.runs[..done], n) }
+    invariant target.spares_the_rest(store, old target, old store)
+    invariant target.is_copy_of(self, @frames.runs[..done], store.disk.image, old store.disk.image)
 
     for frame in run.start..run.end {
-      invariant every n: Int {
-        rebuilt.has(n) == (holds(@frames.runs[..done], n) or run.start <= n < frame)
-      }
+      invariant target.spares_the_rest(store, old target, old store)
+      invariant target.is_copy_of(
+        self,
+        @frames_before(done, frame),
+        store.disk.image,
+        old store.disk.image,
+      )
 
+      proof sequence_stays(self, old store, store)
       found.clear()
       @scan(edit store, frame, spans.everything, edit found)
       bytes = store.disk.fetch(found)
-      rebuilt.put(edit store, frame, bytes) catch error {
-        rebuilt.release(edit store)
-        fail error
-      }
+      target.put(edit store, frame, bytes)
     }
   }
-
-  @release(edit store)
-  self = rebuilt
 }
 
 // Removes every frame, and frees all of the sequence's space.
 pub fn Sequence.release(edit self, edit store: Store) {
-  for run in @frames.runs {
-    for frame in run.start..run.end { @contents(edit store, frame).release(edit store) }
+  proved require @is_in(store)
+  claim every n: Int { store.byte_at(n) == (old self).rest(old store, n) }
+
+  for done, run in @frames.runs {
+    invariant @has_released(@frames.runs[..done], store, old store)
+
+    for frame in run.start..run.end {
+      invariant @has_released(@frames_before(done, frame), store, old store)
+
+      prove @has(frame) and not holds(@frames_before(done, frame), frame)
+      proof slots_are_apart(@layout, frame)
+      proof frame_stays(self, old store, store, frame)
+      @contents(edit store, frame).release(edit store)
+    }
   }
 
   @layout.release(edit store)
@@ -226,7 +440,18 @@ pub fn Sequence.release(edit self, edit store: Store) {
 }
 
 fn Sequence.forget_contents(edit self, edit store: Store, frame: Int) {
+  proved require @is_in(store)
+  claim @has(frame) and @layout.slot_of(frame) is some(slot) and every n: Int {
+    if slot.has(n) {
+      store.is_taken(n)
+    } else {
+      store.byte_at(n)
+        == if @chain_uses(old store.disk.image, frame, n) { none } else { (old store).byte_at(n) }
+    }
+  }
+
   contents = @contents(edit store, frame)
+  proof slots_are_apart(@layout, frame)
   contents.release(edit store)
   store.disk.discard(@slot(frame))
   @totals.count(contents, -1)

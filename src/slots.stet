@@ -92,6 +92,10 @@ proof fn same_header(a: [u8], from: Int, b: [u8], to: Int) {
 
 // Frees whatever lies outside the slot.
 pub fn Contents.release(self, edit store: Store) {
+  proved require if self is :elsewhere(chain) { chain.is_in(store) }
+  claim filling_for(self, []).held(old store.disk.image) is some(held)
+    and (old store).adds(held.pieces, store)
+
   if self is :elsewhere(chain) { chain.release(edit store) }
 }
 
