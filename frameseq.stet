@@ -177,7 +177,7 @@ pub fn Volume.rename(edit self, from: Str, to: Str) fails Error {
   target = @locate_file(to)
   if source == target { return }
   if file is :ordinary(chain) and names.split(target.name) is none {
-    @directories.value_at(source.directory).unlink(source.name)
+    @directories.value_at(source.directory).unlink(@store, source.name)
     @directories.value_at(target.directory).link(edit @store, target.name, chain)
   } else {
     @write(to, @read(from))

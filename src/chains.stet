@@ -33,6 +33,10 @@ pub spec fn Chain.held(self, image: [u8]) -> Held? {
   Held { bytes: contents[..@size], pieces }
 }
 
+pub spec fn Chain.uses(self, image: [u8], n: Int) -> Bool {
+  @held(image) is some(held) and holds(held.pieces, n)
+}
+
 // Its links are sound, and all of its space is taken.
 pub spec fn Chain.is_in(self, store: Store) -> Bool {
   @held(store.disk.image) is some(held) and store.has_taken(held.pieces)

@@ -1,9 +1,11 @@
 // One directory. A file whose name has a counter is kept only as a frame of its sequence.
 
-import ./chains { Chain }
+part proofs/directory
+
+import ./chains { Chain, chain_stays, part_of }
 import ./layout { SlotSize, Trim }
 import ./names { FrameName, Pattern, is_ordinary }
-import ./sequence { Sequence }
+import ./sequence { Sequence, sequence_stays }
 import ./sizing
 import ./spans { Span, SpanSet, holds }
 import ./store { NoSpace, Store }
@@ -18,11 +20,14 @@ pub type Directory {
   claim every name in @subdirectories { not is_among(@files, @sequences, name) }
 
 // No name could be kept in two places, and every frame has a name.
-pub spec fn are_well_named(files: Map<Text, Chain>, sequences: Map<Pattern, Sequence>) -> Bool {
-  (every name, _ in files { is_ordinary(name) }) and every pattern, sequence in sequences {
-    pattern.is_proper() and every frame: Int {
-      if sequence.has(frame) { frame < 10.power(pattern.digits) }
-    }
+spec fn are_well_named(files: Map<Text, Chain>, sequences: Map<Pattern, Sequence>) -> Bool {
+  (every name, _ in files { is_ordinary(name) })
+    and every pattern, sequence in sequences { is_well_numbered(pattern, sequence) }
+}
+
+spec fn is_well_numbered(pattern: Pattern, sequence: Sequence) -> Bool {
+  pattern.is_proper() and every frame: Int {
+    if sequence.has(frame) { frame < 10.power(pattern.digits) }
   }
 }
 
@@ -58,20 +63,48 @@ pub spec fn Directory.has_names_of(self, before: Directory) -> Bool {
     and every name: Text { @has_file(name) == before.has_file(name) }
 }
 
-pub fn Directory.new() -> Directory { Directory {} }
+pub fn Directory.new() -> Directory {
+  claim result.is_empty()
 
-// Returns none if a subdirectory has the name of a file.
-pub fn Directory.of(
-  take subdirectories: Set<Text>,
-  take files: Map<Text, Chain>,
-  take sequences: Map<Pattern, Sequence>,
-) -> Directory? {
-  proved require are_well_named(files, sequences)
+  Directory {}
+}
 
-  var made = Directory { files, sequences }
-  if subdirectories.any(name => made.find_file(name) is not none) { return none }
-  made.subdirectories = subdirectories
-  made
+// Takes the space of a file that was found on a disk. Returns false if it's unsound or a repeat.
+pub fn Directory.adopt_file(edit self, edit store: Store, name: Str, chain: Chain) -> Bool {
+  proved require @is_in(store) and is_ordinary(name) and @subdirectories.is_empty()
+  claim if result { @spares_the_rest(store, old self, old store) }
+
+  if @files.has(name) or not chain.adopt(edit store) { return false }
+  @files[name] = chain
+  proof files_are_held(old self, old store)
+  proof one_changes(:file(name), old self, old store, self, store)
+  true
+}
+
+// Adds a sequence whose space has just been taken. Returns false if its pattern is a repeat.
+pub fn Directory.adopt_sequence(
+  edit self,
+  _store: Store,
+  pattern: Pattern,
+  take sequence: Sequence,
+) -> Bool {
+  proved require @is_in(_store) and sequence.is_in(_store) and @subdirectories.is_empty()
+  proved require is_well_numbered(pattern, sequence)
+  proved require every n: Int {
+    not (@uses(_store.disk.image, n) and sequence.uses(_store.disk.image, n))
+  }
+
+  claim if result {
+    @is_in(_store) and every n: Int {
+      @uses(_store.disk.image, n)
+        == ((old self).uses(_store.disk.image, n) or sequence.uses(_store.disk.image, n))
+    }
+  }
+
+  if @sequences.has(pattern) { return false }
+  @sequences[pattern] = sequence
+  proof one_changes(:sequence(pattern), old self, _store, self, _store)
+  true
 }
 
 pub fn Directory.add_subdirectory(edit self, name: Str) {
@@ -114,6 +147,7 @@ pub fn Directory.find_frame(self, name: Str) -> FrameId? {
 
 pub fn Directory.find_file(self, name: Str) -> File? {
   claim (result is not none) == @has_file(name)
+  claim if result is some(file) { @is_named(file, name) }
 
   id = @find_frame(name) else return :ordinary(try @files.get(name))
   if @sequences.value_at(id.sequence).frames.has(id.frame) { :frame(id) } else { none }
@@ -189,6 +223,14 @@ fn add_names(edit all: List<Text>, pattern: Pattern, frames: SpanSet) {
 
 // Returns a part of a file that `find_file` found.
 pub fn Directory.read(self, edit store: Store, file: File, wanted: Span) -> List<u8> {
+  proved require @is_in(store) and any name: Text { @is_named(file, name) }
+  claim every name: Text {
+    if @is_named(file, name) {
+      @contents(store.disk.image, name) is some(bytes) and result == part_of(bytes, wanted)
+    }
+  }
+
+  proof files_are_held(self, store)
   match file {
     :ordinary(chain) => chain.read(edit store, wanted)
     :frame(id) => @sequences.value_at(id.sequence).read(edit store, id.frame, wanted)
@@ -196,6 +238,14 @@ pub fn Directory.read(self, edit store: Store, file: File, wanted: Span) -> List
 }
 
 pub fn Directory.size_of(self, edit store: Store, file: File) -> Size {
+  proved require @is_in(store)
+  claim every name: Text {
+    if @is_named(file, name) {
+      @contents(store.disk.image, name) is some(bytes) and result == bytes.size
+    }
+  }
+
+  proof files_are_held(self, store)
   match file {
     :ordinary(chain) => chain.size
     :frame(id) => @sequences.value_at(id.sequence).contents(edit store, id.frame).size()
@@ -204,16 +254,35 @@ pub fn Directory.size_of(self, edit store: Store, file: File) -> Size {
 
 // Adds or replaces a file. If it fails, nothing has changed.
 pub fn Directory.write(edit self, edit store: Store, name: Str, bytes: [u8]) fails NoSpace {
-  proved require not @subdirectories.has(name)
-  claim @differs_only_in(name, old self)
-  claim @has_file(name) == (succeeds or (old self).has_file(name))
+  proved require @is_in(store) and not @subdirectories.has(name)
+  claim @differs_only_in(name, old self) and @spares_the_rest(store, old self, old store)
+  claim @keeps_all_but(name, store, old self, old store)
+  claim @contents(store.disk.image, name)
+    == if succeeds { some(bytes) } else { (old self).contents(old store.disk.image, name) }
 
+  proof files_are_held(self, store)
   if @find_frame(name) is some(id) {
-    @sequences.value_at(id.sequence).write(edit store, id.frame, bytes)
+    spec pattern = @sequences.key_at(id.sequence)
+    @sequences.value_at(id.sequence).write(edit store, id.frame, bytes) catch error {
+      proof sequence_changes(pattern, old self, old store, self, store)
+      fail error
+    }
+
+    proof sequence_changes(pattern, old self, old store, self, store)
   } else if names.split(name) is some(found) {
-    @sequences[found.pattern] = start_sequence(edit store, found, bytes)
+    @sequences[found.pattern] = start_sequence(edit store, found, bytes) catch error {
+      proof directory_stays(self, old store, store)
+      fail error
+    }
+
+    proof sequence_changes(found.pattern, old self, old store, self, store)
   } else {
-    chain = chains.write(edit store, bytes)
+    chain = chains.write(edit store, bytes) catch error {
+      proof directory_stays(self, old store, store)
+      fail error
+    }
+
+    proof directory_stays(self, old store, store)
     @link(edit store, name, chain)
   }
 }
@@ -221,26 +290,63 @@ pub fn Directory.write(edit self, edit store: Store, name: Str, bytes: [u8]) fai
 // Gives stored contents a name that has no counter, and frees any that had that name.
 pub fn Directory.link(edit self, edit store: Store, name: Str, chain: Chain) {
   proved require is_ordinary(name) and not @subdirectories.has(name)
-  claim @differs_only_in(name, old self) and @has_file(name)
+  proved require @is_in(store) and chain.is_in(store)
+  proved require every n: Int {
+    not (@uses(store.disk.image, n) and chain.uses(store.disk.image, n))
+  }
+
+  claim @differs_only_in(name, old self) and @keeps_all_but(name, store, old self, old store)
+  claim @contents(store.disk.image, name) == chain.held(old store.disk.image)?.bytes
+  claim @is_in(store) and every n: Int {
+    @rest(store, n)
+      == if chain.uses(old store.disk.image, n) { none } else { (old self).rest(old store, n) }
+  }
+
+  proof files_are_held(self, store)
+  prove every n: Int {
+    if @gives(store.disk.image, :file(name), n) { @uses(store.disk.image, n) }
+  }
 
   if @files.put(name, chain) is some(replaced) { replaced.release(edit store) }
+  proof chain_stays(chain, old store, store)
+  proof one_changes(:file(name), old self, old store, self, store)
 }
 
-// Forgets an ordinary file without freeing its contents.
-pub fn Directory.unlink(edit self, name: Str) { @files.swap_remove(name) }
+// Forgets an ordinary file without freeing its contents. Only its claims read the store.
+pub fn Directory.unlink(edit self, _store: Store, name: Str) {
+  proved require @is_in(_store) and @files.has(name)
+  claim @differs_only_in(name, old self) and not @has_file(name)
+  claim @is_in(_store) and @keeps_all_but(name, _store, old self, _store)
+  claim (old @files).get(name) is some(chain) and chain.is_in(_store) and every n: Int {
+    if chain.uses(_store.disk.image, n) {
+      (old self).uses(_store.disk.image, n) and not @uses(_store.disk.image, n)
+    } else {
+      @uses(_store.disk.image, n) == (old self).uses(_store.disk.image, n)
+    }
+  }
+
+  @files.swap_remove(name)
+  proof one_changes(:file(name), old self, _store, self, _store)
+}
 
 // Returns false if there's no such file.
 pub fn Directory.remove_file(edit self, edit store: Store, name: Str) -> Bool {
+  proved require @is_in(store)
   claim @differs_only_in(name, old self) and not @has_file(name)
   claim result == (old self).has_file(name)
+  claim @spares_the_rest(store, old self, old store)
+    and @keeps_all_but(name, store, old self, old store)
 
+  proof files_are_held(self, store)
   match @find_file(name) else return false {
     :ordinary(chain) => {
+      @unlink(store, name)
       chain.release(edit store)
-      @unlink(name)
+      proof directory_stays(self, old store, store)
     }
     :frame(id) => {
       @sequences.value_at(id.sequence).remove(edit store, id.frame)
+      proof sequence_changes(@sequences.key_at(id.sequence), old self, old store, self, store)
       @drop_if_unused(edit store, @sequences.key_at(id.sequence))
     }
   }
@@ -250,9 +356,16 @@ pub fn Directory.remove_file(edit self, edit store: Store, name: Str) -> Bool {
 
 // The sequence has to exist.
 pub fn Directory.repack(edit self, edit store: Store, pattern: Pattern) fails NoSpace {
-  claim @has_names_of(old self)
+  proved require @is_in(store)
+  claim @is_like(store, old self, old store) and @has_names_of(old self)
 
-  @sequences[pattern].repack(edit store)
+  proof files_are_held(self, store)
+  @sequences[pattern].repack(edit store) catch error {
+    proof sequence_changes(pattern, old self, old store, self, store)
+    fail error
+  }
+
+  proof sequence_changes(pattern, old self, old store, self, store)
 }
 
 // Starts the sequence if it doesn't exist. If it fails, nothing has changed.
@@ -264,29 +377,40 @@ pub fn Directory.reserve(
   slot_size: SlotSize,
 ) fails NoSpace {
   proved require pattern.is_proper()
-  claim @has_names_of(old self)
+  proved require @is_in(store)
+  claim @is_like(store, old self, old store) and @has_names_of(old self)
 
+  proof files_are_held(self, store)
   edit reserving = @sequences.get_or_insert(pattern, Sequence(pattern.frame_limit(), slot_size))
   reserving.reserve(edit store, frames, slot_size) catch error {
+    proof sequence_changes(pattern, old self, old store, self, store)
     @drop_if_unused(edit store, pattern)
     fail error
   }
+
+  proof sequence_changes(pattern, old self, old store, self, store)
 }
 
 // The sequence has to exist.
 pub fn Directory.unreserve(edit self, edit store: Store, pattern: Pattern) {
-  claim @has_names_of(old self)
+  proved require @is_in(store)
+  claim @is_like(store, old self, old store) and @has_names_of(old self)
 
-  @sequences[pattern].unreserve()
+  proof files_are_held(self, store)
+  @sequences[pattern].unreserve(store)
+  proof sequence_changes(pattern, old self, old store, self, store)
   @drop_if_unused(edit store, pattern)
 }
 
 fn Directory.drop_if_unused(edit self, edit store: Store, pattern: Pattern) {
-  claim @has_names_of(old self)
+  proved require @is_in(store)
+  claim @is_like(store, old self, old store) and @has_names_of(old self)
 
+  proof files_are_held(self, store)
   if @sequences[pattern].is_unused() {
     @sequences[pattern].release(edit store)
     @sequences.swap_remove(pattern)
+    proof sequence_changes(pattern, old self, old store, self, store)
   }
 }
 
@@ -297,12 +421,29 @@ pub fn Directory.spare_bytes(self) -> Int {
 }
 
 pub fn Directory.trim(edit self, edit store: Store, trim: Trim) {
-  claim @has_names_of(old self)
+  proved require @is_in(store)
+  claim @is_like(store, old self, old store) and @has_names_of(old self)
 
-  for _, edit each in @sequences { each.trim(edit store, trim) }
+  for at in 0..@sequences.size {
+    invariant @is_like(store, old self, old store) and @has_names_of(old self)
+
+    spec before = self
+    spec earlier = store
+    proof files_are_held(self, store)
+    @sequences.value_at(at).trim(edit store, trim)
+    proof sequence_changes(@sequences.key_at(at), before, earlier, self, store)
+  }
 }
 
 fn start_sequence(edit store: Store, first: FrameName, bytes: [u8]) -> Sequence fails NoSpace {
+  claim if succeeds {
+    result.is_added_to(store, old store)
+      and result.frame_bytes(store.disk.image, first.frame) == bytes
+      and every frame: Int { result.has(frame) == (frame == first.frame) }
+  } else {
+    store.is_like(old store)
+  }
+
   slot_size = sizing.first_slot(bytes.size, store.largest_gap())
   var started = Sequence(first.pattern.frame_limit(), slot_size)
   started.write(edit store, first.frame, bytes)

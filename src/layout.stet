@@ -162,7 +162,7 @@ pub fn Layout.make_slot(
   proved require @is_in(store)
   claim @spares_the_rest(store, old self, old store)
   claim @keeps_frames(store.disk.image, old self, old store.disk.image, present)
-  claim if succeeds { @slot_of(frame) == result }
+  claim if succeeds { @slot_of(frame) == result } else { identical(self, old self) }
 
   if @slot(frame) is some(slot) { return slot }
 
@@ -645,6 +645,7 @@ fn move_band(edit store: Store, band: Band, target: Band, slot_size: SlotSize, p
 fn Layout.squeeze_in(edit self, edit store: Store, frame: Int, limit: Int) -> Bool {
   proved require @is_in(store) and every band in @bands { not band.frames.has(frame) }
   claim @spares_the_rest(store, old self, old store) and @keeps_slots(old self)
+  claim result or identical(self, old self)
 
   (from, to) = @bands_near(single(frame))
   next = @position_after(frame)

@@ -12,12 +12,12 @@ import cursor { Cursor }
 import leb128
 
 import ./chains { Chain }
-import ./directory { Directory, are_well_named }
+import ./directory { Directory, directory_stays, files_are_held }
 import ./layout { Band, Layout, SlotSize }
 import ./names { Digits, Pattern }
 import ./path_rules
 import ./sequence { Sequence }
-import ./spans { Span, SpanSet, holds }
+import ./spans { Span, SpanSet }
 import ./store { Store, sector_size }
 
 pub fn put_directory(edit out: List<u8>, source: Directory) {
@@ -61,6 +61,8 @@ fn put_number(edit out: List<u8>, n: Int) { leb128.put(edit out, u64(n)) }
 // Reads a directory, and takes the space that its files are in. Returns none if the record is one
 // that no volume could have written, or claims space that isn't free.
 pub fn get_directory(edit input: Cursor, edit store: Store) -> Directory? {
+  claim if result is some(found) { found.spares_the_rest(store, Directory(), old store) }
+
   var subdirectories = Set<Text>()
   for _ in 0..try get_count(edit input) {
     name = try get_text(edit input)
@@ -68,27 +70,38 @@ pub fn get_directory(edit input: Cursor, edit store: Store) -> Directory? {
     subdirectories.add(name)
   }
 
-  var files = Map<Text, Chain>()
+  var found = Directory()
   for _ in 0..try get_count(edit input) {
-    invariant every each, _ in files { names.is_ordinary(each) }
+    invariant found.spares_the_rest(store, Directory(), old store)
+      and found.subdirectories.is_empty()
 
     name = try get_text(edit input)
     if not path_rules.is_valid_name(name) or names.split(name) is not none { return none }
     start = try get_sectors(edit input, store)
     chain = Chain { start, size: try get_number(edit input, store.disk.size) }
-    if not chain.adopt(edit store) or files.put(name, chain) is not none { return none }
+    if not found.adopt_file(edit store, name, chain) { return none }
   }
 
-  var sequences = Map<Pattern, Sequence>()
   for _ in 0..try get_count(edit input) {
-    invariant are_well_named(files, sequences)
+    invariant found.spares_the_rest(store, Directory(), old store)
+      and found.subdirectories.is_empty()
 
+    spec earlier = store
     pattern = try get_pattern(edit input)
-    found = try get_sequence(edit input, edit store, pattern.frame_limit())
-    if sequences.put(pattern, found) is not none { return none }
+    sequence = try get_sequence(edit input, edit store, pattern.frame_limit())
+    proof files_are_held(found, earlier)
+    proof directory_stays(found, earlier, store)
+    if not found.adopt_sequence(store, pattern, sequence) { return none }
   }
 
-  Directory.of(subdirectories, files, sequences)
+  for name in subdirectories {
+    invariant found.spares_the_rest(store, Directory(), old store)
+
+    if found.find_file(name) is not none { return none }
+    found.add_subdirectory(name)
+  }
+
+  found
 }
 
 fn get_pattern(edit input: Cursor) -> Pattern? {
@@ -108,6 +121,7 @@ fn get_pattern(edit input: Cursor) -> Pattern? {
 }
 
 fn get_sequence(edit input: Cursor, edit store: Store, limit: Int) -> Sequence? {
+  claim if result is some(found) { found.is_added_to(store, old store) }
   claim if result is some(found) {
     every frame: Int {
       if found.has(frame) { frame < limit }
@@ -121,7 +135,10 @@ fn get_sequence(edit input: Cursor, edit store: Store, limit: Int) -> Sequence? 
   if reserved.size > 1 { return none }
 
   var bands = List<Band>()
-  for span in try get_spans(edit input, limit) {
+  listed = try get_spans(edit input, limit)
+  for done, span in listed {
+    invariant bands.size == done and every at, band in bands { band.frames == listed[at] }
+
     bands.push(Band { frames: span, start: try get_sectors(edit input, store) })
   }
 
@@ -129,14 +146,20 @@ fn get_sequence(edit input: Cursor, edit store: Store, limit: Int) -> Sequence? 
   Sequence.adopt(edit store, limit, frames, adopted)
 }
 
-// The spans are in order, and none is empty or passes `limit`.
-fn get_spans(edit input: Cursor, limit: Int) -> List<Span>? {
-  claim if result is some(list) {
-    every span in list { span.end <= limit }
+spec fn are_listed_in_order(list: [Span], limit: Int) -> Bool {
+  (every span in list { span.start < span.end <= limit }) and every j in 0..list.size {
+    every i in 0..j { list[i].end <= list[j].start }
   }
+}
+
+fn get_spans(edit input: Cursor, limit: Int) -> List<Span>? {
+  claim if result is some(list) { are_listed_in_order(list, limit) }
 
   var list = List<Span>(), end = 0
   for _ in 0..try get_count(edit input) {
+    invariant end <= limit or list.is_empty()
+    invariant are_listed_in_order(list, limit) and every span in list { span.end <= end }
+
     start = end + try get_number(edit input, limit - end)
     end = start + try get_number(edit input, limit - start)
     if start == end { return none }

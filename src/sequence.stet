@@ -83,6 +83,7 @@ pub fn Sequence.adopt(
 pub fn Sequence.write(edit self, edit store: Store, frame: Int, bytes: [u8]) fails NoSpace {
   proved require @is_in(store)
   claim @spares_the_rest(store, old self, old store)
+  claim if fails { identical(self, old self) }
   claim every n: Int { @has(n) == ((old self).has(n) or (succeeds and n == frame)) }
   claim every n: Int {
     @frame_bytes(store.disk.image, n)
@@ -104,6 +105,7 @@ pub fn Sequence.write(edit self, edit store: Store, frame: Int, bytes: [u8]) fai
 fn Sequence.put(edit self, edit store: Store, frame: Int, bytes: [u8]) fails NoSpace {
   proved require @is_in(store)
   claim @spares_the_rest(store, old self, old store)
+  claim if fails { identical(self, old self) }
   claim every n: Int { @has(n) == ((old self).has(n) or (succeeds and n == frame)) }
   claim every n: Int {
     @frame_bytes(store.disk.image, n)
@@ -138,7 +140,7 @@ fn Sequence.put(edit self, edit store: Store, frame: Int, bytes: [u8]) fails NoS
 fn Sequence.make_slot(edit self, edit store: Store, frame: Int) -> Slot fails NoSpace {
   proved require @is_in(store)
   claim @is_like(store, old self, old store)
-  claim if succeeds { @layout.slot_of(frame) == result }
+  claim if succeeds { @layout.slot_of(frame) == result } else { identical(self, old self) }
 
   slot = @layout.make_slot(edit store, frame, @frames, @limit) catch error {
     proof layout_changes(old self, old store, self, store)
@@ -335,7 +337,14 @@ pub fn Sequence.reserve(edit self, edit store: Store, frames: Span, slot_size: S
   @rebuild(edit store, slot_size, frames)
 }
 
-pub fn Sequence.unreserve(edit self) { @layout.unreserve() }
+// Only its claim reads the store.
+pub fn Sequence.unreserve(edit self, _store: Store) {
+  proved require @is_in(_store)
+  claim @is_like(_store, old self, _store)
+
+  @layout.unreserve()
+  proof layout_changes(old self, _store, self, _store)
+}
 
 fn Sequence.best_slot_size(self, edit store: Store) -> SlotSize {
   var sizes = List<Size>()

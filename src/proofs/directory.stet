@@ -1,0 +1,280 @@
+// The words for claims about a directory's space and contents, and the lemmas about those.
+
+part of directory
+
+// What a file holds on a disk, or none if there's no such file.
+pub spec fn Directory.contents(self, image: [u8], name: Str) -> List<u8>? {
+  opaque
+
+  claim if @files.get(name) is some(chain) { result == chain.held(image)?.bytes }
+  claim every pattern, sequence in @sequences {
+    if pattern.frame_of(name) is some(frame) { result == sequence.frame_bytes(image, frame) }
+  }
+
+  claim result is none or @has_file(name)
+
+  if @files.get(name) is some(chain) { return chain.held(image)?.bytes }
+  entry = try @sequences.entry_list().first_where(entry => entry.key.frame_of(name) is not none)
+  entry.value.frame_bytes(image, try entry.key.frame_of(name))
+}
+
+pub spec fn Directory.is_named(self, file: File, name: Str) -> Bool {
+  match file {
+    :ordinary(chain) => @files.get(name) == chain
+    :frame(id) => 0 <= id.sequence < @sequences.size
+      and @sequences.key_at(id.sequence).frame_of(name) == id.frame
+      and @sequences.value_at(id.sequence).has(id.frame)
+  }
+}
+
+// Something that has space on the disk.
+type Owner = file(Text) | sequence(Pattern)
+
+spec fn Directory.gives(self, image: [u8], owner: Owner, n: Int) -> Bool {
+  match owner {
+    :file(name) => @files.get(name) is some(chain) and chain.uses(image, n)
+    :sequence(pattern) => @sequences.get(pattern) is some(sequence) and sequence.uses(image, n)
+  }
+}
+
+spec fn Directory.is_sound(self, store: Store, owner: Owner) -> Bool {
+  match owner {
+    :file(name) => if @files.get(name) is some(chain) { chain.is_in(store) } else { true }
+    :sequence(pattern) => if @sequences.get(pattern) is some(sequence) {
+      sequence.is_in(store)
+    } else {
+      true
+    }
+  }
+}
+
+pub spec fn Directory.uses(self, image: [u8], n: Int) -> Bool {
+  any owner: Owner { @gives(image, owner, n) }
+}
+
+// Every file can be read, all of their space is taken, and no two owners share any.
+pub spec fn Directory.is_in(self, store: Store) -> Bool {
+  (every owner: Owner { @is_sound(store, owner) }) and every a: Owner {
+    every b: Owner {
+      every n: Int {
+        a == b or not (@gives(store.disk.image, a, n) and @gives(store.disk.image, b, n))
+      }
+    }
+  }
+}
+
+// The byte at an address that's taken by something else.
+pub spec fn Directory.rest(self, store: Store, n: Int) -> u8? {
+  if @uses(store.disk.image, n) { none } else { store.byte_at(n) }
+}
+
+// Whatever space it has gained was free, and whatever it has lost is free. No other byte has
+// changed.
+pub spec fn Directory.spares_the_rest(
+  self,
+  store: Store,
+  before: Directory,
+  earlier: Store,
+) -> Bool {
+  @is_in(store) and every n: Int { @rest(store, n) == before.rest(earlier, n) }
+}
+
+// The same, and every file holds what it did.
+pub spec fn Directory.is_like(self, store: Store, before: Directory, earlier: Store) -> Bool {
+  @spares_the_rest(store, before, earlier) and every name: Text {
+    @contents(store.disk.image, name) == before.contents(earlier.disk.image, name)
+  }
+}
+
+// Every file but one holds what it did.
+pub spec fn Directory.keeps_all_but(
+  self,
+  name: Str,
+  store: Store,
+  before: Directory,
+  earlier: Store,
+) -> Bool {
+  every other: Text {
+    other == name
+      or @contents(store.disk.image, other) == before.contents(earlier.disk.image, other)
+  }
+}
+
+spec fn Directory.has_others_of(self, before: Directory, owner: Owner) -> Bool {
+  (every name: Text {
+    owner == :file(name) or @files.get(name) == before.files.get(name)
+  })
+    and every pattern: Pattern {
+      owner == :sequence(pattern)
+        or identical(@sequences.get(pattern), before.sequences.get(pattern))
+    }
+}
+
+spec fn Owner.has(self, name: Str) -> Bool {
+  match self {
+    :file(its) => its == name
+    :sequence(pattern) => pattern.frame_of(name) is not none
+  }
+}
+
+spec fn Directory.keeps(self, owner: Owner, before: Store, after: Store) -> Bool {
+  match owner {
+    :file(name) =>
+      @files.get(name)?.held(after.disk.image) == @files.get(name)?.held(before.disk.image)
+    :sequence(pattern) => every frame: Int {
+      @sequences.get(pattern)?.frame_bytes(after.disk.image, frame)
+        == @sequences.get(pattern)?.frame_bytes(before.disk.image, frame)
+    }
+  }
+}
+
+proof fn owner_stays(directory: Directory, owner: Owner, before: Store, after: Store) {
+  require before.disk.size == after.disk.size, directory.is_sound(before, owner)
+  require every n: Int {
+    if directory.gives(before.disk.image, owner, n) { after.byte_at(n) == before.byte_at(n) }
+  }
+
+  claim directory.is_sound(after, owner) and directory.keeps(owner, before, after)
+  claim every n: Int {
+    directory.gives(after.disk.image, owner, n) == directory.gives(before.disk.image, owner, n)
+  }
+
+  if owner is :file(name) and directory.files.get(name) is some(chain) {
+    chain_stays(chain, before, after)
+  }
+
+  if owner is :sequence(pattern) and directory.sequences.get(pattern) is some(sequence) {
+    sequence_stays(sequence, before, after)
+  }
+}
+
+// All that a directory uses is taken, and each of its files has contents.
+pub proof fn files_are_held(directory: Directory, store: Store) {
+  require directory.is_in(store)
+  claim every n: Int {
+    if directory.uses(store.disk.image, n) { store.is_taken(n) }
+  }
+
+  claim every name, chain in directory.files { chain.is_in(store) } by {
+    prove directory.is_sound(store, :file(name))
+  }
+
+  claim every pattern, sequence in directory.sequences { sequence.is_in(store) } by {
+    prove directory.is_sound(store, :sequence(pattern))
+  }
+
+  claim every name: Text {
+    directory.has_file(name) == (directory.contents(store.disk.image, name) is not none)
+  }
+}
+
+// Only a write to a directory's own space can change its files.
+pub proof fn directory_stays(directory: Directory, before: Store, after: Store) {
+  require before.disk.size == after.disk.size, directory.is_in(before)
+  require every n: Int {
+    if directory.uses(before.disk.image, n) { after.byte_at(n) == before.byte_at(n) }
+  }
+
+  claim directory.is_in(after)
+  claim every n: Int {
+    directory.uses(after.disk.image, n) == directory.uses(before.disk.image, n)
+  }
+
+  claim every name: Text {
+    directory.contents(after.disk.image, name) == directory.contents(before.disk.image, name)
+  }
+
+  prove every owner: Owner {
+    directory.is_sound(after, owner) and directory.keeps(owner, before, after) and every n: Int {
+      directory.gives(after.disk.image, owner, n) == directory.gives(before.disk.image, owner, n)
+    }
+  } by {
+    owner_stays(directory, owner, before, after)
+  }
+
+  prove every name, _ in directory.files { directory.keeps(:file(name), before, after) }
+  prove every pattern, _ in directory.sequences {
+    directory.keeps(:sequence(pattern), before, after)
+  }
+}
+
+// A change to one owner harms no other, if it leaves their bytes alone.
+proof fn one_changes(
+  owner: Owner,
+  before: Directory,
+  earlier: Store,
+  after: Directory,
+  store: Store,
+) {
+  require earlier.disk.size == store.disk.size, before.is_in(earlier)
+  require after.has_others_of(before, owner), after.is_sound(store, owner)
+  require every n: Int {
+    if before.uses(earlier.disk.image, n) and not before.gives(earlier.disk.image, owner, n) {
+      not after.gives(store.disk.image, owner, n) and store.byte_at(n) == earlier.byte_at(n)
+    }
+  }
+
+  claim after.is_in(store)
+  claim every n: Int {
+    after.uses(store.disk.image, n)
+      == (after.gives(store.disk.image, owner, n)
+        or (before.uses(earlier.disk.image, n) and not before.gives(earlier.disk.image, owner, n)))
+  }
+
+  claim every name: Text {
+    owner.has(name)
+      or after.contents(store.disk.image, name) == before.contents(earlier.disk.image, name)
+  }
+
+  prove every other: Owner {
+    other == owner
+      or (after.is_sound(store, other) and before.keeps(other, earlier, store) and every n: Int {
+        after.gives(store.disk.image, other, n) == before.gives(earlier.disk.image, other, n)
+      })
+  } by {
+    if other != owner { owner_stays(before, other, earlier, store) }
+  }
+
+  prove every name, _ in before.files {
+    owner == :file(name) or before.keeps(:file(name), earlier, store)
+  }
+
+  prove every pattern, _ in before.sequences {
+    owner == :sequence(pattern) or before.keeps(:sequence(pattern), earlier, store)
+  }
+}
+
+// A sequence that spares the rest of the disk spares the rest of its directory.
+proof fn sequence_changes(
+  pattern: Pattern,
+  before: Directory,
+  earlier: Store,
+  after: Directory,
+  store: Store,
+) {
+  require earlier.disk.size == store.disk.size, before.is_in(earlier), pattern.is_proper()
+  require after.has_others_of(before, :sequence(pattern)), after.is_sound(store, :sequence(pattern))
+  require every n: Int {
+    (if after.gives(store.disk.image, :sequence(pattern), n) { none } else { store.byte_at(n) })
+      == if before.gives(earlier.disk.image, :sequence(pattern), n) {
+        none
+      } else {
+        earlier.byte_at(n)
+      }
+  }
+
+  claim after.spares_the_rest(store, before, earlier)
+  claim every name: Text {
+    if pattern.frame_of(name) is some(frame) {
+      after.contents(store.disk.image, name)
+          == after.sequences.get(pattern)?.frame_bytes(store.disk.image, frame)
+        and before.contents(earlier.disk.image, name)
+          == before.sequences.get(pattern)?.frame_bytes(earlier.disk.image, frame)
+    } else {
+      after.contents(store.disk.image, name) == before.contents(earlier.disk.image, name)
+    }
+  }
+
+  files_are_held(before, earlier)
+  one_changes(:sequence(pattern), before, earlier, after, store)
+}
