@@ -5,8 +5,16 @@
 
 pub module
 
-import ./src/catalog { Directories }
-import ./src/directory { Directory, File, FrameId, frames_are_files }
+part src/proofs/volume
+
+import ./src/catalog {
+  Directories, account_for, any_uses, contents_in, directories_stay, directory_changes, gives,
+  one_directory_changes, used_space_is_taken,
+}
+import ./src/chains { Chain }
+import ./src/directory {
+  Directory, File, FrameId, files_are_held, frames_are_files, subdirectories_change,
+}
 import ./src/disk
 import ./src/errors
 import ./src/layout { Trim }
@@ -14,7 +22,7 @@ import ./src/names
 import ./src/open_file
 import ./src/path_rules
 import ./src/records
-import ./src/sequence { Sequence }
+import ./src/sequence { Sequence, show_frame }
 import ./src/slots
 import ./src/spans { Span }
 import ./src/store { NoSpace, Store, sector_size }
@@ -37,29 +45,8 @@ pub type DiskSize = Size where sector_size <= it
 
 // Reading moves the disk's head, so a call that reads a file takes `edit self` too.
 pub unique type Volume { store: Store, directories: Directories }
-
-// The words for a volume's claims. A directory is named by its whole path, with no / at either end.
-
-spec fn Volume.has_file(self, directory: Str, name: Str) -> Bool {
-  @directories.get(directory) is some(found) and found.has_file(name)
-}
-
-// The sequence that a name belongs to, whether or not that frame is present.
-spec fn Volume.sequence_at(self, directory: Str, name: Str) -> Sequence? {
-  (try @directories.get(directory)).sequences.get((try names.split(name)).pattern)
-}
-
-// It has the same directories in the same positions, with the same names in them.
-spec fn Volume.is_like(self, before: Volume) -> Bool {
-  @directories.size == before.directories.size and every at in 0..@directories.size {
-    @directories.key_at(at) == before.directories.key_at(at)
-      and @directories.value_at(at).has_names_of(before.directories.value_at(at))
-  }
-}
-
-spec fn Volume.has_name(self, directory: Str, name: Str) -> Bool {
-  @directories.get(directory) is some(found) and found.has(name)
-}
+  // Every byte that's taken belongs to just one band or chain, and every file can be read.
+  claim account_for(@directories, @store)
 
 // What `unmount` fails with. Remove a file from the volume to make room, and try again.
 pub unique type StillMounted { pub volume: Volume }
@@ -70,6 +57,8 @@ StillMounted is Shown {
 
 // Makes an empty volume on a new disk of this many bytes. It only uses memory for what it holds.
 pub fn Volume.new(disk_size: DiskSize) -> Volume {
+  claim every path: Text { result.contents(path) is none }
+
   Volume {
     store: Store(SimulatedDisk.new(disk_size)),
     directories: Map.of_pairs([("", Directory())]),
@@ -85,10 +74,16 @@ pub fn Volume.mount(take saved: SimulatedDisk) -> Volume fails MountError {
 
 // Writes the directories to the disk, and returns it.
 pub fn Volume.unmount(take self) -> SimulatedDisk fails StillMounted {
+  claim if fails StillMounted { volume } { volume.is_like(self) }
+
   size = @directories.keys().sum(key => @record_size(key))
   var trims_done = 0
   loop {
+    invariant @is_like(old self)
+
+    spec earlier = @store
     catalog.save(edit @store, @directories) catch _ {
+      proof directories_stay(@directories, earlier, @store)
       @make_room("", size, edit trims_done) catch _ { fail StillMounted { volume: self } }
       continue
     }
@@ -114,36 +109,76 @@ pub fn Volume.reset_activity(edit self) { @store.disk.reset_activity() }
 
 // Creates a file, or replaces what it holds. Its directory has to exist.
 pub fn Volume.write(edit self, path: Str, bytes: [u8]) fails Error {
+  claim @differs_only_at(path, old self)
+  claim @contents(path) == if succeeds { some(bytes) } else { (old self).contents(path) }
+  claim if (old self).can_be_file(path) {
+    succeeds or fails Error { reason: :no_space, .. }
+  } else {
+    fails
+  }
+
   at = @locate_file(path)
   var trims_done = 0
   loop {
     invariant @is_like(old self)
 
-    return @directories.value_at(at.directory).write(edit @store, at.name, bytes) catch _ {
+    spec before = self
+    @directories.value_at(at.directory).write(edit @store, at.name, bytes) catch _ {
+      proof volume_changes(at.directory, before, @directories, @store)
       @make_room(path, bytes.size, edit trims_done)
       continue
     }
+
+    proof volume_changes(at.directory, before, @directories, @store)
+    return
   }
 }
 
 pub fn Volume.read(edit self, path: Str) -> List<u8> fails Error {
+  claim if (old self).contents(path) is some(bytes) { succeeds and result == bytes } else { fails }
+  claim @is_like(old self)
+
   @read_at(path, 0, Size.largest())
 }
 
 // Returns `count` bytes from `offset` on, or fewer if the file ends first.
 pub fn Volume.read_at(edit self, path: Str, offset: Size, count: Size) -> List<u8> fails Error {
+  claim if (old self).contents(path) is some(bytes) {
+    succeeds and result == bytes[min(offset, bytes.size)..min(offset + count, bytes.size)]
+  } else {
+    fails
+  }
+
+  claim @is_like(old self)
+
   (at, file) = @find_file(path)
   wanted = Span { start: offset, end: offset + count }
   @directories.value_at(at.directory).read(edit @store, file, wanted)
 }
 
 pub fn Volume.size_of(edit self, path: Str) -> Size fails Error {
+  claim if (old self).contents(path) is some(bytes) {
+    succeeds and result == bytes.size
+  } else {
+    fails
+  }
+
+  claim @is_like(old self)
+
   (at, file) = @find_file(path)
   @directories.value_at(at.directory).size_of(edit @store, file)
 }
 
 // Opens a file that exists. Changes to it only reach the volume when it's given to `save`.
 pub fn Volume.open(edit self, path: Str) -> OpenFile fails Error {
+  claim if (old self).contents(path) is some(bytes) {
+    succeeds and result.path == path and result.contents == bytes
+  } else {
+    fails
+  }
+
+  claim @is_like(old self)
+
   open_file.holding(path, @read(path), @store.disk.size)
 }
 
@@ -154,14 +189,24 @@ pub fn Volume.create(self, path: Str) -> OpenFile fails Error {
 }
 
 // Writes an open file to its path. It stays open, so a save that fails can be tried again.
-pub fn Volume.save(edit self, file: OpenFile) fails Error { @write(file.path, file.contents) }
+pub fn Volume.save(edit self, file: OpenFile) fails Error {
+  claim @differs_only_at(file.path, old self)
+  claim @contents(file.path)
+    == if succeeds { some(file.contents) } else { (old self).contents(file.path) }
+
+  @write(file.path, file.contents)
+}
 
 // Removes a file.
 pub fn Volume.remove(edit self, path: Str) fails Error {
+  claim @differs_only_at(path, old self) and @contents(path) is none
+  claim succeeds == ((old self).contents(path) is not none)
+
   at = @locate_file(path)
-  if not @directories.value_at(at.directory).remove_file(edit @store, at.name) {
-    fail Error { reason: :not_found, path }
-  }
+  proof files_are_held(@parent(at), @store)
+  was_there = @directories.value_at(at.directory).remove_file(edit @store, at.name)
+  proof volume_changes(at.directory, old self, @directories, @store)
+  if not was_there { fail Error { reason: :not_found, path } }
 }
 
 // Gives a file or a directory a new path. A file replaces any file that's there, and a directory
@@ -169,6 +214,22 @@ pub fn Volume.remove(edit self, path: Str) fails Error {
 //
 // A frame's place depends on its name, so a file is copied if either name has a counter.
 pub fn Volume.rename(edit self, from: Str, to: Str) fails Error {
+  claim if fails { @has_files_of(old self) }
+  claim if succeeds and not (old self).is_directory(from) {
+    (old self).contents(from) is some(bytes) and @has_directories_of(old self) and every key: Text {
+      every name: Text {
+        @contents_at(key, name)
+          == if is_at(to, key, name) {
+            some(bytes)
+          } else if is_at(from, key, name) {
+            none
+          } else {
+            (old self).contents_at(key, name)
+          }
+      }
+    }
+  }
+
   if path_rules.directory_path(from) is some(key) and @directories.has(key) {
     return @rename_directory(key, to)
   }
@@ -177,15 +238,56 @@ pub fn Volume.rename(edit self, from: Str, to: Str) fails Error {
   target = @locate_file(to)
   if source == target { return }
   if file is :ordinary(chain) and names.split(target.name) is none {
-    @directories.value_at(source.directory).unlink(@store, source.name)
-    @directories.value_at(target.directory).link(edit @store, target.name, chain)
+    @relink(source, target, chain)
   } else {
     @write(to, @read(from))
     @remove(from)
   }
 }
 
+// Gives an ordinary file another name that has no counter, without copying it.
+fn Volume.relink(edit self, source: Place, target: Place, chain: Chain) {
+  spec from = (old @directories).key_at(source.directory)
+  spec to = (old @directories).key_at(target.directory)
+  proved require @is_place(source)
+    and @is_place(target)
+    and @parent(source).files.get(source.name) == chain
+  proved require names.is_ordinary(target.name)
+    and not @parent(target).subdirectories.has(target.name)
+  claim @has_directories_of(old self) and every key: Text {
+    every name: Text {
+      @contents_at(key, name)
+        == if key == to and name == target.name {
+          (old self).contents_at(from, source.name)
+        } else if key == from and name == source.name {
+          none
+        } else {
+          (old self).contents_at(key, name)
+        }
+    }
+  }
+
+  @directories.value_at(source.directory).unlink(@store, source.name)
+  proof one_directory_changes(from, old @directories, @store, @directories, @store)
+  spec unlinked = @directories
+  prove every n: Int {
+    any_uses(unlinked, @store.disk.image, n)
+      == (@store.is_taken(n) and not chain.uses(@store.disk.image, n))
+  }
+
+  prove every n: Int {
+    gives(unlinked, @store.disk.image, to, n)
+      == @directories.value_at(target.directory).uses(@store.disk.image, n)
+  }
+
+  @directories.value_at(target.directory).link(edit @store, target.name, chain)
+  proof one_directory_changes(to, unlinked, old @store, @directories, @store)
+  proof used_space_is_taken(@directories, @store)
+}
+
 fn Volume.rename_directory(edit self, from: Str, to: Str) fails Error {
+  claim if fails { identical(self, old self) }
+
   source = path_rules.locate(from) else fail Error { reason: :bad_path, path: from }
   key = path_rules.directory_path(to) else fail Error { reason: :bad_path, path: to }
   if key == from { return }
@@ -193,20 +295,52 @@ fn Volume.rename_directory(edit self, from: Str, to: Str) fails Error {
   if path_rules.is_within(key, from) { fail Error { reason: :bad_path, path: to } }
   target = @locate_file(key)
 
-  @directories[source.directory].remove_subdirectory(source.name)
-  @directories.value_at(target.directory).add_subdirectory(target.name)
+  @remove_subdirectory(source.directory, source.name)
+  @add_subdirectory(@directories.key_at(target.directory), target.name)
   for old_key in @directories.keys().filter(each => path_rules.is_within(each, from)) {
-    moved = @directories.swap_remove(old_key) else panic("the key was just listed")
-    @directories["{key}{old_key[from.size..]}"] = moved
+    @move_directory(old_key, "{key}{old_key[from.size..]}")
   }
+}
+
+// Gives one directory a new key, without those below it.
+fn Volume.move_directory(edit self, from: Str, to: Str) {
+  moved = @directories.swap_remove(from) else panic("the key was just listed")
+  proof one_directory_changes(from, old @directories, @store, @directories, @store)
+  spec without = @directories
+  if @directories.put(to, moved) is not none { panic("nothing is below a path that doesn't exist") }
+  prove every n: Int {
+    gives(@directories, @store.disk.image, to, n)
+      == gives(old @directories, @store.disk.image, from, n)
+  }
+
+  proof one_directory_changes(to, without, @store, @directories, @store)
+}
+
+fn Volume.add_subdirectory(edit self, key: Str, name: Str) {
+  proved require not @has_file(key, name)
+  claim @has_files_of(old self) and @directories.keys() == (old @directories).keys()
+
+  @directories[key].add_subdirectory(name)
+  proof subdirectories_change((old @directories)[key], @directories[key], @store)
+  proof directory_changes(key, old @directories, @store, @directories, @store)
+}
+
+fn Volume.remove_subdirectory(edit self, key: Str, name: Str) {
+  claim @has_files_of(old self) and @directories.keys() == (old @directories).keys()
+  claim every each: Text {
+    every file: Text { @has_file(each, file) == (old self).has_file(each, file) }
+  }
+
+  @directories[key].remove_subdirectory(name)
+  proof subdirectories_change((old @directories)[key], @directories[key], @store)
+  proof directory_changes(key, old @directories, @store, @directories, @store)
 }
 
 // Whether there's a file or a directory at this path. It doesn't touch the disk.
 pub fn Volume.exists(self, path: Str) -> Bool {
-  claim result
-    == ((path_rules.directory_path(path) is some(key) and @directories.has(key))
-      or (path_rules.locate(path) is some(at) and @has_file(at.directory, at.name)))
+  claim result == (@is_directory(path) or @contents(path) is not none)
 
+  proof if path_rules.locate(path) is some(at) { listed_files_have_contents(self, at.directory) }
   if path_rules.directory_path(path) is some(key) and @directories.has(key) { return true }
   at = path_rules.locate(path) else return false
   @directories.get(at.directory) is some(parent) and parent.find_file(at.name) is not none
@@ -238,20 +372,26 @@ fn Volume.record_size(self, key: Str) -> Size {
 
 // Makes a directory, and any above it that don't exist yet. It may exist already.
 pub fn Volume.make_directories(edit self, path: Str) fails Error {
+  claim @has_files_of(old self)
+
   key = path_rules.directory_path(path) else fail Error { reason: :bad_path, path }
   if key.is_empty() { return }
 
   // A file can only be in the way in a directory that existed, so nothing is made before a failure.
   var parent = ""
   for name in key.split('/') {
+    invariant @has_files_of(old self)
+
     child = path_rules.join(parent, name)
     if not @directories.has(child) {
       if @directories[parent].find_file(name) is not none {
         fail Error { reason: :already_exists, path: child }
       }
 
-      @directories[parent].add_subdirectory(name)
+      @add_subdirectory(parent, name)
+      spec before = @directories
       @directories[child] = Directory()
+      proof directory_changes(child, before, @store, @directories, @store)
     }
 
     parent = child
@@ -260,11 +400,14 @@ pub fn Volume.make_directories(edit self, path: Str) fails Error {
 
 // Removes a directory that has no names and no reservations, other than the root.
 pub fn Volume.remove_directory(edit self, path: Str) fails Error {
+  claim @has_files_of(old self)
+
   key = @find_directory(path)
   at = path_rules.locate(key) else fail Error { reason: :bad_path, path }
   if not @directories[key].is_empty() { fail Error { reason: :not_empty, path } }
   @directories.swap_remove(key)
-  @directories[at.directory].remove_subdirectory(at.name)
+  proof directory_changes(key, old @directories, @store, @directories, @store)
+  @remove_subdirectory(at.directory, at.name)
 }
 
 // The sequences in a directory, in the order of their patterns. It doesn't touch the disk.
@@ -285,8 +428,7 @@ pub fn Volume.sequence(self, path: Str) -> SequenceSummary fails Error {
 // The gaps between a sequence's first and last frames, whether those are present or reserved. It
 // doesn't touch the disk.
 pub fn Volume.missing(self, path: Str) -> List<FrameRange> fails Error {
-  claim if path_rules.locate(path) is some(at)
-      and @sequence_at(at.directory, at.name) is some(sequence) {
+  claim if @sequence_at(path) is some(sequence) {
     succeeds
       and are_tidy(result)
       and every frame: Int { covers(result, frame) == sequence.lacks(frame) }
@@ -328,7 +470,10 @@ pub fn Volume.missing_between(self, path: Str, first: Int, last: Int) -> List<Fr
 // Calls `show` with the number and the contents of each frame that's present, in playing order.
 // It stops if `show` fails.
 pub fn Volume.play<E>(edit self, path: Str, show: fn(Int, [u8]) fails E) fails Error | E {
+  claim @is_like(old self)
+
   (at, pattern) = @find_sequence(path)
+  proof files_are_held(@parent(at), @store)
   @directories.value_at(at.directory).sequences[pattern].play(edit @store, show)
 }
 
@@ -338,37 +483,57 @@ pub fn Volume.play<E>(edit self, path: Str, show: fn(Int, [u8]) fails E) fails E
 // It replaces any earlier reservation. If the sequence exists, it's copied into the new slots, and
 // the disk needs room for both.
 pub fn Volume.reserve(edit self, path: Str, first: Int, last: Int, frame_size: Size) fails Error {
+  claim @is_like(old self)
+
   (at, pattern) = @locate_sequence(path)
   frames = frames_between(path, pattern, first, last)
   slot_size = slots.size_for(frame_size)
   size = frames.size().checked_mul(slot_size) else fail Error { reason: :no_space, path }
   var trims_done = 0
   loop {
-    return @directories.value_at(at.directory)
-        .reserve(edit @store, pattern, frames, slot_size) catch _ {
+    invariant @is_like(old self)
+
+    spec before = self
+    @directories.value_at(at.directory).reserve(edit @store, pattern, frames, slot_size) catch _ {
+      proof volume_changes(at.directory, before, @directories, @store)
       @make_room(path, size, edit trims_done)
       continue
     }
+
+    proof volume_changes(at.directory, before, @directories, @store)
+    return
   }
 }
 
 // Ends a sequence's reservation, if it has one. Its frames stay.
 pub fn Volume.unreserve(edit self, path: Str) fails Error {
+  claim @is_like(old self)
+
   (at, pattern) = @find_sequence(path)
   @directories.value_at(at.directory).unreserve(edit @store, pattern)
+  proof volume_changes(at.directory, old self, @directories, @store)
 }
 
 // Lays a sequence out afresh, in slots that suit its frames and with none to spare at the ends.
 // It's for a shot that was rendered on a crowded disk, and needs room for a second copy.
 pub fn Volume.repack(edit self, path: Str) fails Error {
+  claim @is_like(old self)
+
   (at, pattern) = @find_sequence(path)
   size = @parent(at).sequences[pattern].totals.bytes
   var trims_done = 0
   loop {
-    return @directories.value_at(at.directory).repack(edit @store, pattern) catch _ {
+    invariant @is_like(old self)
+
+    spec before = self
+    @directories.value_at(at.directory).repack(edit @store, pattern) catch _ {
+      proof volume_changes(at.directory, before, @directories, @store)
       @make_room(path, size, edit trims_done)
       continue
     }
+
+    proof volume_changes(at.directory, before, @directories, @store)
+    return
   }
 }
 
@@ -376,13 +541,21 @@ pub fn Volume.repack(edit self, path: Str) fails Error {
 // It fails once that can't help.
 fn Volume.make_room(edit self, path: Str, size: Int, edit trims_done: Int) fails Error {
   claim @is_like(old self)
+  claim succeeds or fails Error { reason: :no_space, .. }
 
   // A change that can't fit in any case mustn't cost the unfinished shots their slots.
   if trims_done == Trim.all.size or size > @free_bytes() + @spare_bytes() {
     fail Error { reason: :no_space, path }
   }
 
-  for _, edit each in @directories { each.trim(edit @store, Trim.all[trims_done]) }
+  for at in 0..@directories.size {
+    invariant @is_like(old self) and account_for(@directories, @store)
+
+    spec before = self
+    @directories.value_at(at).trim(edit @store, Trim.all[trims_done])
+    proof volume_changes(at, before, @directories, @store)
+  }
+
   trims_done += 1
 }
 
@@ -423,7 +596,12 @@ fn Volume.locate_file(self, path: Str) -> Place fails Error {
 
 fn Volume.find_file(self, path: Str) -> (Place, File) fails Error {
   from path
+  claim succeeds == (@contents(path) is not none)
+  claim if succeeds {
+    @is_place_of(result.0, path) and @parent(result.0).is_named(result.1, result.0.name)
+  }
 
+  proof if path_rules.locate(path) is some(at) { listed_files_have_contents(self, at.directory) }
   at = @locate_file(path)
   file = @parent(at).find_file(at.name) else fail Error { reason: :not_found, path }
   (at, file)

@@ -9,11 +9,13 @@
 //   8 bytes  the catalog's size
 //   4 bytes  its CRC-32C
 
+part proofs/catalog
+
 import crc
 import cursor
 
 import ./chains { Chain }
-import ./directory { Directory }
+import ./directory { Directory, directory_stays, files_are_held }
 import ./disk { SimulatedDisk }
 import ./errors { MountError }
 import ./path_rules
@@ -28,6 +30,8 @@ pub type Directories = Map<Text, Directory>
 
 // If it fails, nothing has changed.
 pub fn save(edit store: Store, directories: Directories) fails NoSpace {
+  claim if fails { store.is_like(old store) }
+
   var catalog = List<u8>()
   var waiting = Deque<Text>()
   waiting.push_back("")
@@ -45,6 +49,8 @@ pub fn save(edit store: Store, directories: Directories) fails NoSpace {
 }
 
 pub fn load(take saved: SimulatedDisk) -> (Store, Directories) fails MountError {
+  claim if succeeds { account_for(result.1, result.0) }
+
   if saved.size < sector_size { fail :not_a_volume }
   var label = List<u8>(), opened = Store(saved)
   opened.disk.read(0, sector_size, edit label)
@@ -54,6 +60,9 @@ pub fn load(take saved: SimulatedDisk) -> (Store, Directories) fails MountError 
 }
 
 fn read_directories(edit store: Store, label: [u8]) -> Directories? {
+  proved require every n: Int { not store.is_taken(n) }
+  claim if result is some(found) { account_for(found, store) }
+
   chain = Chain { start: try label.le_i64(8), size: try Size.of(try label.le_i64(16)) }
   if not chain.adopt(edit store) { return none }
   catalog = chain.read(edit store, spans.everything)
@@ -63,14 +72,35 @@ fn read_directories(edit store: Store, label: [u8]) -> Directories? {
   var waiting = Deque<Text>()
   waiting.push_back("")
   while waiting.pop_front() is some(path) {
+    invariant are_in(directories, store) and every n: Int {
+      if any_uses(directories, store.disk.image, n) {
+        not chain.uses(store.disk.image, n)
+      } else {
+        store.is_taken(n) == chain.uses(store.disk.image, n)
+      }
+    }
+
+    invariant chain.is_in(store)
+
+    spec key = path
+    spec before = directories
+    spec earlier = store
     found = try records.get_directory(edit input, edit store)
     for name in found.subdirectories { waiting.push_back(path_rules.join(path, name)) }
-    directories[path] = found
+    if directories.put(path, found) is not none {
+      panic("no directory has two subdirectories of one name")
+    }
+
+    proof used_space_is_taken(before, earlier)
+    proof one_directory_changes(key, before, earlier, directories, store)
   }
 
   if not input.is_at_end() { return none }
 
   // This comes last, so that a file that claims the catalog's space is refused.
+  spec loaded = store
   chain.release(edit store)
+  proof used_space_is_taken(directories, loaded)
+  proof directories_stay(directories, loaded, store)
   directories
 }

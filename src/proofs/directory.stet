@@ -198,6 +198,14 @@ pub proof fn directory_stays(directory: Directory, before: Store, after: Store) 
   }
 }
 
+// Subdirectories take no space, and hold no bytes.
+pub proof fn subdirectories_change(before: Directory, after: Directory, store: Store) {
+  require before.is_in(store),
+    identical(after.files, before.files),
+    identical(after.sequences, before.sequences)
+  claim after.is_like(store, before, store)
+}
+
 // A change to one owner harms no other, if it leaves their bytes alone.
 proof fn one_changes(
   owner: Owner,

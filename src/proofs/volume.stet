@@ -1,0 +1,108 @@
+// The words for a volume's claims. A directory's key is its whole path, with no / at either end.
+
+part of frameseq
+
+// What the file at a path holds, or none if there's no such file.
+pub spec fn Volume.contents(self, path: Str) -> List<u8>? {
+  at = try path_rules.locate(path)
+  @contents_at(at.directory, at.name)
+}
+
+spec fn Volume.contents_at(self, key: Str, name: Str) -> List<u8>? {
+  contents_in(@directories, @store.disk.image, key, name)
+}
+
+spec fn Volume.has_file(self, key: Str, name: Str) -> Bool {
+  @directories.get(key) is some(found) and found.has_file(name)
+}
+
+spec fn Volume.has_name(self, key: Str, name: Str) -> Bool {
+  @directories.get(key) is some(found) and found.has(name)
+}
+
+spec fn Volume.is_directory(self, path: Str) -> Bool {
+  path_rules.directory_path(path) is some(key) and @directories.has(key)
+}
+
+// The path's directory exists, and has no subdirectory of that name.
+spec fn Volume.can_be_file(self, path: Str) -> Bool {
+  path_rules.locate(path) is some(at)
+    and @directories.get(at.directory) is some(parent)
+    and not parent.subdirectories.has(at.name)
+}
+
+// The sequence that a path belongs to, whether or not that frame is present.
+spec fn Volume.sequence_at(self, path: Str) -> Sequence? {
+  at = try path_rules.locate(path)
+  (try @directories.get(at.directory)).sequences.get((try names.split(at.name)).pattern)
+}
+
+spec fn is_at(path: Str, key: Str, name: Str) -> Bool {
+  path_rules.locate(path) is some(at) and at.directory == key and at.name == name
+}
+
+// It has the same directories in the same positions, with the same subdirectories.
+spec fn Volume.has_directories_of(self, before: Volume) -> Bool {
+  @directories.size == before.directories.size and every at in 0..@directories.size {
+    @directories.key_at(at) == before.directories.key_at(at)
+      and identical(
+        @directories.value_at(at).subdirectories,
+        before.directories.value_at(at).subdirectories,
+      )
+  }
+}
+
+// It has the same files, which hold the same bytes.
+spec fn Volume.has_files_of(self, before: Volume) -> Bool {
+  every key: Text {
+    every name: Text { @contents_at(key, name) == before.contents_at(key, name) }
+  }
+}
+
+// The same, apart from the file at one path.
+spec fn Volume.differs_only_at(self, path: Str, before: Volume) -> Bool {
+  @has_directories_of(before) and every key: Text {
+    every name: Text {
+      is_at(path, key, name) or @contents_at(key, name) == before.contents_at(key, name)
+    }
+  }
+}
+
+spec fn Volume.is_like(self, before: Volume) -> Bool {
+  @has_directories_of(before) and @has_files_of(before)
+}
+
+// The files that are listed are those that have contents.
+pub proof fn listed_files_have_contents(volume: Volume, key: Str) {
+  claim every name: Text {
+    volume.has_file(key, name) == (volume.contents_at(key, name) is not none)
+  }
+
+  if volume.directories.get(key) is some(found) { files_are_held(found, volume.store) }
+}
+
+spec fn Volume.is_place(self, at: Place) -> Bool { 0 <= at.directory < @directories.size }
+
+spec fn Volume.is_place_of(self, at: Place, path: Str) -> Bool {
+  @is_place(at) and is_at(path, @directories.key_at(at.directory), at.name)
+}
+
+// The directory at a position has changed, and has spared the rest of the disk.
+proof fn volume_changes(at: Int, before: Volume, after: Directories, store: Store) {
+  require before.store.disk.size == store.disk.size, 0 <= at < before.directories.size == after.size
+  require every i in 0..after.size {
+    after.key_at(i) == before.directories.key_at(i)
+      and (i == at or identical(after.value_at(i), before.directories.value_at(i)))
+  }
+
+  require after.value_at(at).spares_the_rest(store, before.directories.value_at(at), before.store)
+  claim account_for(after, store)
+  claim every key: Text {
+    every name: Text {
+      key == after.key_at(at)
+        or contents_in(after, store.disk.image, key, name) == before.contents_at(key, name)
+    }
+  }
+
+  directory_changes(after.key_at(at), before.directories, before.store, after, store)
+}
