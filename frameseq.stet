@@ -471,6 +471,16 @@ pub fn Volume.missing_between(self, path: Str, first: Int, last: Int) -> List<Fr
 // It stops if `show` fails.
 pub fn Volume.play<E>(edit self, path: Str, show: fn(Int, [u8]) fails E) fails Error | E {
   claim @is_like(old self)
+  claim before show_frame(frame, bytes, _) {
+    (old self).sequence_at(path)?.frame_bytes(old @store.disk.image, frame) == bytes
+      and every show_frame(earlier, _, _) returned _ { earlier < frame }
+  }
+
+  claim if succeeds {
+    (old self).sequence_at(path) is some(sequence) and every frame: Int {
+      if sequence.has(frame) { show_frame(frame) returned _ }
+    }
+  }
 
   (at, pattern) = @find_sequence(path)
   proof files_are_held(@parent(at), @store)

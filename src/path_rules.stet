@@ -9,11 +9,16 @@ pub fn is_valid_name(name: Str) -> Bool {
 
 // Returns none for the root, and for a path with an invalid name in it.
 pub fn locate(path: Str) -> Location? {
+  // Nothing but a leading / is dropped, so no other two paths name the same file.
+  claim if result is some(at) { joined(at.directory, at.name) == path.trim_prefix("/").bytes }
+
   inner = path.trim_prefix("/")
   if inner.has(0) { return none }
 
   var start = 0
   loop {
+    invariant start == 0 or (2 <= start <= inner.size and inner[start - 1] == '/')
+
     end = start + inner[start..].find_or_end('/')
     name = inner[start..end]
     if name.size <= 2 and not is_valid_name(name) { return none }
@@ -39,4 +44,8 @@ pub fn is_within(path: Str, directory: Str) -> Bool {
 
 pub fn join(directory: Str, name: Str) -> Text {
   if directory.is_empty() { name } else { "{directory}/{name}" }
+}
+
+spec fn joined(directory: [u8], name: [u8]) -> [u8] {
+  if directory.is_empty() { name } else { directory + ['/'] + name }
 }

@@ -264,11 +264,33 @@ fn Sequence.scan(self, edit store: Store, frame: Int, wanted: Span, edit found: 
 // Calls `show` with each frame in turn, straight from the disk's memory.
 pub fn Sequence.play<E>(self, edit store: Store, show: fn(Int, [u8]) fails E) fails E {
   proved require @is_in(store)
-  claim before show_frame(frame, bytes, _) { @frame_bytes(old store.disk.image, frame) == bytes }
+  claim before show_frame(frame, bytes, _) {
+    @frame_bytes(old store.disk.image, frame) == bytes
+      and every show_frame(earlier, _, _) returned _ { earlier < frame }
+  }
+
+  claim if succeeds {
+    every frame: Int {
+      if @has(frame) { show_frame(frame) returned _ }
+    }
+  }
 
   var found = List<Span>()
-  for run in @frames.runs {
+  for done, run in @frames.runs {
+    invariant every show_frame(shown, _, _) returned _ {
+      done > 0 and shown < @frames.runs[done - 1].end
+    }
+
+    invariant every n: Int {
+      if holds(@frames.runs[..done], n) { show_frame(n) returned _ }
+    }
+
     for frame in run.start..run.end {
+      invariant every show_frame(shown, _, _) returned _ { shown < frame }
+      invariant every n: Int {
+        if holds(@frames_before(done, frame), n) { show_frame(n) returned _ }
+      }
+
       found.clear()
       @scan(edit store, frame, spans.everything, edit found)
       store.disk.lend(found, bytes => show_frame(frame, bytes, show))
