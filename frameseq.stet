@@ -230,6 +230,12 @@ pub fn Volume.rename(edit self, from: Str, to: Str) fails Error {
     }
   }
 
+  claim if succeeds and (old self).is_directory(from) {
+    path_rules.directory_path(from) is some(source)
+      and path_rules.directory_path(to) is some(target)
+      and @has_moved(source, target, old self)
+  }
+
   if path_rules.directory_path(from) is some(key) and @directories.has(key) {
     return @rename_directory(key, to)
   }
@@ -286,7 +292,11 @@ fn Volume.relink(edit self, source: Place, target: Place, chain: Chain) {
 }
 
 fn Volume.rename_directory(edit self, from: Str, to: Str) fails Error {
-  claim if fails { identical(self, old self) }
+  claim if fails {
+    identical(self, old self)
+  } else {
+    path_rules.directory_path(to) is some(key) and @has_moved(from, key, old self)
+  }
 
   source = path_rules.locate(from) else fail Error { reason: :bad_path, path: from }
   key = path_rules.directory_path(to) else fail Error { reason: :bad_path, path: to }
@@ -297,13 +307,52 @@ fn Volume.rename_directory(edit self, from: Str, to: Str) fails Error {
 
   @remove_subdirectory(source.directory, source.name)
   @add_subdirectory(@directories.key_at(target.directory), target.name)
-  for old_key in @directories.keys().filter(each => path_rules.is_within(each, from)) {
-    @move_directory(old_key, "{key}{old_key[from.size..]}")
+  @move_tree(from, key)
+}
+
+// Gives new keys to a directory and those below it.
+fn Volume.move_tree(edit self, from: Str, to: Str) {
+  claim @has_moved(from, to, old self)
+
+  keys = @directories.keys().filter(each => path_rules.is_within(each, from))
+  prove every j in 0..keys.size {
+    every i in 0..j { keys[i] != keys[j] }
+  }
+
+  for done, old_key in keys {
+    invariant every key, _ in old @directories {
+      keys[..done].has(key) or @has_directory(key, old self, key)
+    }
+
+    invariant every key in keys[..done] {
+      every new_key: Text {
+        if new_key.bytes == moved_key(key, from, to) {
+          @has_directory(new_key, old self, key) and not keys[done..].has(new_key)
+        }
+      }
+    }
+
+    invariant every new_key, _ in @directories {
+      ((old @directories).has(new_key) and not keys[..done].has(new_key))
+        or any key in keys[..done] { new_key.bytes == moved_key(key, from, to) }
+    }
+
+    @move_directory(old_key, "{to}{old_key[from.size..]}")
   }
 }
 
 // Gives one directory a new key, without those below it.
 fn Volume.move_directory(edit self, from: Str, to: Str) {
+  claim @has_directory(to, old self, from) and (to == from or not (old @directories).has(to))
+  claim every key: Text {
+    key == to
+      or (if key == from or not (old @directories).has(key) {
+        not @directories.has(key)
+      } else {
+        @has_directory(key, old self, key)
+      })
+  }
+
   moved = @directories.swap_remove(from) else panic("the key was just listed")
   proof one_directory_changes(from, old @directories, @store, @directories, @store)
   spec without = @directories

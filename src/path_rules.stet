@@ -39,6 +39,8 @@ pub fn directory_path(path: Str) -> Str? {
 
 // Whether a path is a directory's own, or is somewhere below it. The directory isn't the root.
 pub fn is_within(path: Str, directory: Str) -> Bool {
+  claim result == (path == directory or (directory.bytes + ['/']).is_prefix_of(path))
+
   path.strip_prefix(directory) is some(rest) and (rest.is_empty() or rest[0] == '/')
 }
 

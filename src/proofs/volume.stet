@@ -72,6 +72,29 @@ spec fn Volume.is_like(self, before: Volume) -> Bool {
   @has_directories_of(before) and @has_files_of(before)
 }
 
+// It has a directory with the files that another one had before.
+spec fn Volume.has_directory(self, key: Str, before: Volume, old_key: Str) -> Bool {
+  @directories.has(key)
+    and every name: Text { @contents_at(key, name) == before.contents_at(old_key, name) }
+}
+
+spec fn moved_key(key: [u8], from: [u8], to: [u8]) -> [u8] {
+  if key == from or (from + ['/']).is_prefix_of(key) { to + key[from.size..] } else { key }
+}
+
+// It has just the directories that it had, with their files, but those from one key down have
+// moved to another.
+spec fn Volume.has_moved(self, from: Str, to: Str, before: Volume) -> Bool {
+  (every old_key, _ in before.directories {
+    every key: Text {
+      if key.bytes == moved_key(old_key, from, to) { @has_directory(key, before, old_key) }
+    }
+  })
+    and every key, _ in @directories {
+      any old_key, _ in before.directories { key.bytes == moved_key(old_key, from, to) }
+    }
+}
+
 // The files that are listed are those that have contents.
 pub proof fn listed_files_have_contents(volume: Volume, key: Str) {
   claim every name: Text {
