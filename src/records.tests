@@ -40,6 +40,21 @@ test "a record reads back, and accounts for the same space" {
   for pattern, each in shot.sequences { expect found.sequences[pattern].totals == each.totals }
 }
 
+// Each is a part of a record that's sound by itself, and takes no space or takes its own.
+const empty_file: List<u8> = [1, 'f', 0, 0]
+
+fn reserved_sequence(sector: u8) -> List<u8> { [1, 'a', 1, 0, 1, 0, 1, 0, 1, 1, 0, 1, sector] }
+
+test "a record that repeats a name, or has a sequence with nothing in it, is refused" {
+  blank = Store(SimulatedDisk(32 * sector_size))
+  expect read_back([0, 1] + empty_file + [1] + reserved_sequence(1), blank) is not none
+
+  expect read_back([0, 2] + empty_file + empty_file + [0], blank) is none
+  expect read_back([1, 1, 'f', 1] + empty_file + [0], blank) is none
+  expect read_back([0, 0, 2] + reserved_sequence(1) + reserved_sequence(2), blank) is none
+  expect read_back([0, 0, 1, 1, 'a', 1, 0, 1, 0, 0, 0], blank) is none
+}
+
 test "a record with any byte changed is refused, or gives a directory that works" {
   var written = Store(SimulatedDisk(32 * sector_size))
   record = record_of(sample(edit written))

@@ -54,13 +54,15 @@ data Shot { directory: Text, family: Family }
 
 fn Shot.path(self, frame: Int) -> Text { join(@directory, @family.spell(frame)) }
 
+data Reservation { range: FrameRange, frame_size: Size }
+
 type Call =
   | write(Text, List<u8>)
   | remove(Text)
   | rename(Text, Text)
   | make_directories(Text)
   | remove_directory(Text)
-  | reserve(Shot, FrameRange, Size)
+  | reserve(Shot, Reservation)
   | unreserve(Shot)
   | repack(Shot)
 
@@ -69,7 +71,7 @@ data Refused { reason: Reason }
 type Tree {
   directories: Set<Text> = Set.of([""]),
   files: Map<Text, List<u8>> = Map(),
-  reserved: Map<Shot, FrameRange> = Map(),
+  reserved: Map<Shot, Reservation> = Map(),
 }
 
 fn Tree.check_directory(self, path: Str) {
@@ -96,6 +98,17 @@ fn Tree.frames_of(self, shot: Shot) -> List<Int> {
 }
 
 fn Tree.knows(self, shot: Shot) -> Bool { @reserved.has(shot) or not @frames_of(shot).is_empty() }
+
+// Whether a write has to be accepted, however crowded and scattered the disk is.
+fn Tree.must_fit(self, path: Str, size: Int, unused: Int) -> Bool {
+  // At worst, each sector is a piece of its own with a link of 16 bytes.
+  if ordinary_names.has(parts_of(path).1) { return size <= unused / 512 * 496 }
+  @reserved.any((shot, reservation) => {
+    size <= reservation.frame_size and List.filled_by(frame_count, n => n).any(n => {
+      reservation.range.first <= n <= reservation.range.last and shot.path(n) == path
+    })
+  })
+}
 
 // Changes nothing if it fails.
 fn Tree.apply(edit self, call: Call) {
@@ -131,9 +144,9 @@ fn Tree.apply(edit self, call: Call) {
 
       @directories.swap_remove(path)
     }
-    :reserve(shot, range, _) => {
+    :reserve(shot, reservation) => {
       @check_directory(shot.directory)
-      @reserved[shot] = range
+      @reserved[shot] = reservation
     }
     :unreserve(shot) | :repack(shot) => {
       if not @knows(shot) { fail Refused { reason: :not_found } }
@@ -149,8 +162,8 @@ fn Tree.move_directory(edit self, from: Str, to: Str) {
   @check_place(to)
   @directories = Set.of(@directories.map(path => moved(path, from, to)))
   @files = Map.of_pairs(@files.map((path, bytes) => (moved(path, from, to), bytes)))
-  @reserved = Map.of_pairs(@reserved.map((shot, range) => {
-    (Shot { ..shot, directory: moved(shot.directory, from, to) }, range)
+  @reserved = Map.of_pairs(@reserved.map((shot, reservation) => {
+    (Shot { ..shot, directory: moved(shot.directory, from, to) }, reservation)
   }))
 }
 
@@ -161,7 +174,8 @@ fn make_call(edit volume: Volume, call: Call) {
     :rename(from, to) => volume.rename(from, to)
     :make_directories(path) => volume.make_directories(path)
     :remove_directory(path) => volume.remove_directory(path)
-    :reserve(shot, range, size) => volume.reserve(shot.path(0), range.first, range.last, size)
+    :reserve(shot, Reservation { range, frame_size }) =>
+      volume.reserve(shot.path(0), range.first, range.last, frame_size)
     :unreserve(shot) => volume.unreserve(shot.path(0))
     :repack(shot) => volume.repack(shot.path(0))
   }
@@ -188,8 +202,11 @@ fn Studio.new(disk_size: Int, seed: Int) -> Studio {
   Studio { rng, pixels, disk_size, volume: Volume(disk_size) }
 }
 
+fn Studio.unused_bytes(self) -> Int { @volume.free_bytes() + @volume.spare_bytes() }
+
 // Makes a call on both. Only a disk that's crowded may refuse one that the model allows.
 fn Studio.both(edit self, call: Call, on_volume: fn(edit Volume) fails Error) {
+  unused = @unused_bytes()
   refusal: Reason? = {
     on_volume(edit @volume)
     none
@@ -201,6 +218,8 @@ fn Studio.both(edit self, call: Call, on_volume: fn(edit Volume) fails Error) {
     expect @disk_size != roomy_disk and call is :write(..) | :rename(..) | :reserve(..) | :repack(_)
     var trial = copy @tree
     expect trial.apply(call) succeeds
+    expect @unused_bytes() == unused
+    if call is :write(path, bytes) { expect not @tree.must_fit(path, bytes.size, unused) }
   } else {
     expected: Reason? = {
       @tree.apply(call)
@@ -269,7 +288,8 @@ fn Studio.take_step(edit self) {
     50..=55 => @call(:rename(@any_subdirectory(), @any_subdirectory()))
     56..=61 => @call(:make_directories(@any_subdirectory()))
     62..=64 => @call(:remove_directory(@any_subdirectory()))
-    65..=66 => @call(:reserve(@any_shot(), @any_range(), @any_size()))
+    65..=66 =>
+      @call(:reserve(@any_shot(), Reservation { range: @any_range(), frame_size: @any_size() }))
     67..=69 => @call(:unreserve(@any_shot()))
     70..=71 => @call(:repack(@any_shot()))
     72..=73 => @remount()
@@ -280,7 +300,7 @@ fn Studio.take_step(edit self) {
 }
 
 fn Studio.remount(edit self) {
-  unused = @volume.free_bytes() + @volume.spare_bytes()
+  unused = @unused_bytes()
   disk = replace(edit @volume, Volume(512)).unmount() catch StillMounted(refusal) {
     expect @disk_size != roomy_disk
     @volume = take refusal.volume
@@ -289,7 +309,7 @@ fn Studio.remount(edit self) {
 
   // A mount refuses files that share space, and works out the free space afresh.
   @volume = Volume.mount(disk) catch error { panic("{error}") }
-  expect @volume.free_bytes() + @volume.spare_bytes() == unused
+  expect @unused_bytes() == unused
 }
 
 fn Studio.open(edit self, path: Str) {
@@ -390,7 +410,8 @@ fn Studio.compare_shot(edit self, shot: Shot) {
   }
 
   summary = @volume.sequence(shot.path(0))
-  expect summary.present == ranges_of(frames) and summary.reserved == @tree.reserved.get(shot)
+  expect summary.present == ranges_of(frames)
+    and summary.reserved == @tree.reserved.get(shot)?.range
   ends = (frames + if summary.reserved is some(it) { [it.first, it.last] } else { [] }).sorted()
   expect @volume.missing(shot.path(0)) == lacking(frames, ends[0], ends[ends.size - 1])
 
