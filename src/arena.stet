@@ -195,15 +195,9 @@ fn Arena.retire(edit self, unused: Block) {
   } else if unused.size < @chunks[unused.chunk].size {
     @holes.add(unused)
   } else {
+    // Its last byte is in the chunk too, so it's all of the chunk, and no block is left there.
     prove @byte_at(Cell { chunk: unused.chunk, offset: unused.offset + unused.size - 1 })
-        is not none by {
-      prove @byte_at(Cell { chunk: unused.chunk, offset: unused.offset }) is not none
-    }
-
-    prove unused.offset == 0 and unused.size == @chunks[unused.chunk].size
-    prove if @fresh.size > 0 {
-      @fresh.has(Cell { chunk: @fresh.chunk, offset: @fresh.offset })
-    }
+      is not none
 
     @chunks[unused.chunk] = []
   }
@@ -285,8 +279,6 @@ simd fn copy_to_cold(edit to: [u8], from: [u8]) {
 
   var at = 0
   while at + copy_step <= from.size {
-    invariant to[..at] == from[..at]
-
     for line in 0..copy_step / cache_line { to.prefetch(at + copy_lead + line * cache_line) }
     to[at..][..copy_step].copy_from(from[at..][..copy_step])
     at += copy_step

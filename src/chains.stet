@@ -84,7 +84,6 @@ pub fn write(edit store: Store, bytes: [u8]) -> Chain fails NoSpace {
     prove piece.start + link_size <= piece.end
     prove number_at(store.disk.image, piece.start) == piece.size()
     prove number_at(store.disk.image, piece.start + 8) == start_of(pieces, index + 1)
-    prove has_link(store.disk.image, pieces, index)
   }
 
   proof linked_is_held(Chain { start: pieces[0].start, size: bytes.size }, store.disk.image, pieces)
@@ -118,7 +117,6 @@ pub fn Chain.scan(self, edit store: Store, wanted: Span, edit found: List<Span>)
     invariant 0 <= index <= pieces.size
       and at == start_of(pieces, index)
       and passed == room_in(pieces[..index])
-    invariant are_within(found, image.size)
     invariant bytes_in(image, found) == all[min(wanted.start, min(passed, end))..min(passed, end)]
 
     prove index < pieces.size
@@ -150,10 +148,6 @@ pub fn Chain.release(self, edit store: Store) {
 
     prove every n in pieces[index].start..pieces[index].end {
       holds(pieces, n) and not holds(pieces[..index], n)
-    }
-
-    prove every n in pieces[index].start..pieces[index].end {
-      store.byte_at(n) == (old store).byte_at(n) and store.is_taken(n)
     }
 
     proof link_stays(old store.disk.image, store.disk.image, pieces, index)

@@ -197,12 +197,6 @@ fn add_names(edit all: List<Text>, pattern: Pattern, frames: SpanSet) {
   }
 
   for done, run in frames.runs {
-    invariant every name: Text {
-      all.count_of(name)
-        == (old all).count_of(name)
-          + if pattern.frame_of(name) is some(n) and holds(frames.runs[..done], n) { 1 } else { 0 }
-    }
-
     for frame in run.start..run.end {
       invariant every name: Text {
         all.count_of(name)
@@ -396,7 +390,6 @@ pub fn Directory.unreserve(edit self, edit store: Store, pattern: Pattern) {
   proved require @is_in(store)
   claim @is_like(store, old self, old store) and @has_names_of(old self)
 
-  proof files_are_held(self, store)
   @sequences[pattern].unreserve(store)
   proof sequence_changes(pattern, old self, old store, self, store)
   @drop_if_unused(edit store, pattern)

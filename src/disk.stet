@@ -129,12 +129,7 @@ internal fn SimulatedDisk.fetch(self, scanned: [Span]) -> List<u8> {
 
   var out = List<u8>()
   out.reserve_exact(scanned.sum(span => span.size()))
-  for done, span in scanned {
-    invariant if are_within(scanned, @size) { out == bytes_in(@image, scanned[..done]) }
-
-    @copy_out(span, edit out)
-  }
-
+  for span in scanned { @copy_out(span, edit out) }
   out
 }
 
@@ -184,7 +179,6 @@ fn SimulatedDisk.copy_out(self, span: Span, edit out: List<u8>) {
 
   var position = @extents.find_near(span.start, @recent), reached = span.start
   while reached < span.end and @extents.get(position) is some(extent) and extent.start < span.end {
-    invariant span.start <= reached <= span.end
     invariant reached == span.end or @extents.leads_to(position, reached)
     invariant if span.end <= @size { out == old out + @image[span.start..reached] }
 
@@ -245,9 +239,7 @@ internal fn SimulatedDisk.move(edit self, scanned: Span, to: Int) {
       }
     }
 
-    prove every at in piece.start + shift..piece.end() + shift { @extents.cell_at(at) is none } by {
-      prove piece.has(at - shift) and before.cell_at(at - shift) == piece.cell_at(at - shift)
-    }
+    prove every at in piece.start + shift..piece.end() + shift { @extents.cell_at(at) is none }
 
     @extents.insert(Extent { ..piece, start: to + (piece.start - scanned.start) })
   }

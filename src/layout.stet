@@ -183,15 +183,7 @@ pub fn Layout.release(edit self, edit store: Store) {
   proved require @is_in(store)
   claim @bands.is_empty() and @spares_the_rest(store, old self, old store)
 
-  for done, band in @bands {
-    invariant every n: Int {
-      store.byte_at(n)
-        == if any_uses(@bands[..done], @slot_size, n) { none } else { (old store).byte_at(n) }
-    }
-
-    store.release(band.space_of(band.frames, @slot_size))
-  }
-
+  for band in @bands { store.release(band.space_of(band.frames, @slot_size)) }
   @bands.clear()
 }
 
@@ -233,7 +225,6 @@ pub fn Layout.trim(edit self, edit store: Store, present: SpanSet, trim: Trim) {
 
   all = @bands.take()
   for done, band in all {
-    invariant every kept in @bands { done > 0 and kept.frames.end <= all[done - 1].frames.end }
     invariant every n: Int {
       if @uses(n) { any_uses(all[..done], @slot_size, n) }
     }
@@ -347,13 +338,6 @@ fn Layout.bands_near(self, frames: Span) -> (Int, Int) {
   claim every at, band in @bands {
     (at < result.0) == (band.frames.end + reach < frames.start)
       and (at < result.1) == (band.frames.start <= frames.end + reach)
-  }
-
-  prove every j in 0..@bands.size {
-    every i in 0..j {
-      @bands[i].frames.start < @bands[j].frames.start
-        and @bands[i].frames.end < @bands[j].frames.end
-    }
   }
 
   (low, high) = (frames.start - reach, frames.end + reach)

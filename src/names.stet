@@ -22,7 +22,6 @@ pub fn Pattern.name_of(self, frame: Int) -> Text {
   claim result.bytes == spelling(self, frame)
   claim if 0 <= frame < 10.power(@digits) { @frame_of(result) == frame }
 
-  proof if 0 <= frame < 10.power(@digits) { spelling_reads_back(self, frame) }
   "{@prefix}{frame.zero_pad(@digits)}{@suffix}"
 }
 
@@ -79,10 +78,7 @@ pub fn Pattern.frame_in(self, name: Str) -> Int? {
   end = start + @digits
   if name.size != end + @suffix.size { return none }
   if name.bytes[..start] != @prefix.bytes or name.bytes[end..] != @suffix.bytes { return none }
-  proof digits_fit(name.bytes[start..end])
-  frame = try name.bytes[start..end].parse_digits(10)
-  proof digits_print_back(name.bytes[start..end])
-  frame
+  name.bytes[start..end].parse_digits(10)
 }
 
 // Returns none if the name has no counter.
@@ -112,7 +108,6 @@ pub fn split(name: Str) -> FrameName? {
 
   (start, end) = try find_counter(name.bytes)
   digits = try Digits.of(end - start)
-  proof digits_fit(name.bytes[start..end])
   frame = try name.bytes[start..end].parse_digits(10)
   proof digits_print_back(name.bytes[start..end])
   FrameName { pattern: Pattern { prefix: name[..start], digits, suffix: name[end..] }, frame }
@@ -253,13 +248,6 @@ proof fn digits_choose_nothing(a: [u8], b: [u8], start: Int, end: Int) {
   claim is_counter(b, start, end)
 
   prove a.find_last('.') == b.find_last('.')
-  prove are_alike(stem_of(a), stem_of(b))
-  prove every from in 0..stem_of(a).size {
-    every to in 0..=stem_of(a).size {
-      is_run(stem_of(a), from, to) == is_run(stem_of(b), from, to)
-        and rank(stem_of(a), from, to) == rank(stem_of(b), from, to)
-    }
-  }
 }
 
 proof fn siblings_split_alike(pattern: Pattern, name: [u8]) {
@@ -272,9 +260,7 @@ proof fn siblings_split_alike(pattern: Pattern, name: [u8]) {
   if pattern.frame_of(name) is none { return }
   zeroth = pattern.prefix.bytes + repeated_byte('0', pattern.digits) + pattern.suffix.bytes
   unfold pattern.is_proper()
-  prove are_alike(zeroth, name) and are_alike(name, zeroth)
   if is_counter(name, start, end) { digits_choose_nothing(name, zeroth, start, end) }
-  if is_counter(zeroth, start, end) { digits_choose_nothing(zeroth, name, start, end) }
 }
 
 // A name belongs to one sequence at most.
@@ -292,15 +278,6 @@ proof fn digits_fit(digits: [u8]) {
   claim if every c in digits { c.is_digit() } {
     value_of_digits(digits, 10) < 10.power(digits.size)
   }
-}
-
-proof fn spelling_reads_back(pattern: Pattern, frame: Int) {
-  require 0 <= frame < 10.power(pattern.digits)
-  claim pattern.frame_of(spelling(pattern, frame)) == frame
-
-  prove decimal(frame).size <= pattern.digits
-
-  number_reads_back(frame, pattern.digits)
 }
 
 spec fn spelling(pattern: Pattern, frame: Int) -> [u8] {

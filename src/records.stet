@@ -157,7 +157,6 @@ fn get_spans(edit input: Cursor, limit: Int) -> List<Span>? {
 
   var list = List<Span>(), end = 0
   for _ in 0..try get_count(edit input) {
-    invariant end <= limit or list.is_empty()
     invariant are_listed_in_order(list, limit) and every span in list { span.end <= end }
 
     start = end + try get_number(edit input, limit - end)

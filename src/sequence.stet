@@ -142,13 +142,10 @@ fn Sequence.make_slot(edit self, edit store: Store, frame: Int) -> Slot fails No
   claim @is_like(store, old self, old store)
   claim if succeeds { @layout.slot_of(frame) == result } else { identical(self, old self) }
 
-  slot = @layout.make_slot(edit store, frame, @frames, @limit) catch error {
+  @layout.make_slot(edit store, frame, @frames, @limit) catch error {
     proof layout_changes(old self, old store, self, store)
     fail error
   }
-
-  proof layout_changes(old self, old store, self, store)
-  slot
 }
 
 // Puts a frame that has been prepared in its slot, in place of any earlier take.
@@ -181,7 +178,6 @@ fn Sequence.fill(
   }
 
   proof slots_are_apart(@layout, frame)
-  prove store.is_taken(slot.end - 1)
   if @frames.has(frame) { @forget_contents(edit store, frame) }
   slots.fill(edit store.disk, slot, frame, contents, bytes)
   prove every n: Int {
@@ -202,7 +198,6 @@ fn Sequence.fill(
     other == frame
       or (old self).held(store.disk.image, other) == (old self).held(old store.disk.image, other)
   } by {
-    slots_are_apart(@layout, other)
     if other != frame { frame_stays(old self, old store, store, other) }
   }
 
@@ -229,7 +224,6 @@ pub fn Sequence.remove(edit self, edit store: Store, frame: Int) {
     other == frame
       or (old self).held(store.disk.image, other) == (old self).held(old store.disk.image, other)
   } by {
-    slots_are_apart(@layout, other)
     if other != frame { frame_stays(old self, old store, store, other) }
   }
 
@@ -286,7 +280,6 @@ pub fn Sequence.play<E>(self, edit store: Store, show: fn(Int, [u8]) fails E) fa
     }
 
     for frame in run.start..run.end {
-      invariant every show_frame(shown, _, _) returned _ { shown < frame }
       invariant every n: Int {
         if holds(@frames_before(done, frame), n) { show_frame(n) returned _ }
       }
@@ -307,7 +300,6 @@ pub fn Sequence.contents(self, edit store: Store, frame: Int) -> Contents {
   claim @has(frame)
     and if @layout.filling(store.disk.image, frame) is some(filling) { result == filling.contents }
 
-  proof if @layout.slot_of(frame) is some(slot) { unfold filling_of(store.disk.image, slot, frame) }
   slots.contents_of(edit store.disk, @slot(frame), frame)
 }
 
@@ -365,7 +357,6 @@ pub fn Sequence.unreserve(edit self, _store: Store) {
   claim @is_like(_store, old self, _store)
 
   @layout.unreserve()
-  proof layout_changes(old self, _store, self, _store)
 }
 
 fn Sequence.best_slot_size(self, edit store: Store) -> SlotSize {
@@ -430,7 +421,6 @@ fn Sequence.copy_to(self, edit store: Store, edit target: Sequence) fails NoSpac
     invariant target.is_copy_of(self, @frames.runs[..done], store.disk.image, old store.disk.image)
 
     for frame in run.start..run.end {
-      invariant target.spares_the_rest(store, old target, old store)
       invariant target.is_copy_of(
         self,
         @frames_before(done, frame),

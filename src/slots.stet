@@ -68,14 +68,6 @@ pub proof fn filling_stays(before: [u8], after: [u8], slot: Span, frame: Int) {
       and every n in slot.start..min(slot.end, before.size) { before[n] == after[n] } {
     filling_of(after, slot, frame) == filling_of(before, slot, frame)
   }
-
-  unfold filling_of(before, slot, frame)
-  unfold filling_of(after, slot, frame)
-  if before.size == after.size
-      and slot.start + header_size <= slot.end <= before.size
-      and every n in slot.start..slot.end { before[n] == after[n] } {
-    same_header(before, slot.start, after, slot.start)
-  }
 }
 
 proof fn same_header(a: [u8], from: Int, b: [u8], to: Int) {
@@ -84,10 +76,6 @@ proof fn same_header(a: [u8], from: Int, b: [u8], to: Int) {
   claim number_at(a, from) == number_at(b, to)
     and number_at(a, from + 8) == number_at(b, to + 8)
     and number_at(a, from + 16) == number_at(b, to + 16)
-
-  prove a[from..from + 8] == b[to..to + 8]
-  prove a[from + 8..from + 16] == b[to + 8..to + 16]
-  prove a[from + 16..from + 24] == b[to + 16..to + 24]
 }
 
 // Frees whatever lies outside the slot.
@@ -182,7 +170,6 @@ pub fn scan(edit store: Store, slot: Slot, frame: Int, wanted: Span, edit found:
     and bytes_in(store.disk.image, found) == part_of(frame_held.bytes, wanted)
   claim are_within(found, store.disk.size)
 
-  proof unfold filling_of(store.disk.image, slot, frame)
   match contents_of(edit store.disk, slot, frame) {
     :elsewhere(chain) => chain.scan(edit store, wanted, edit found)
     :inside(size) => {
@@ -208,11 +195,9 @@ pub fn move(edit disk: SimulatedDisk, from: Slot, to: Slot, frame: Int) {
 
   claim before SimulatedDisk.move(_, moved, at) { at == to.start and moved.size() <= to.size() }
 
-  proof unfold filling_of(disk.image, from, frame)
   size = if contents_of(edit disk, from, frame) is :inside(inside) { inside } else { 0 }
   if header_size + size > to.size() { panic("a frame fits in another slot of the same size") }
   _ = disk.scan(from.start + header_size, size)
   disk.move(Span { start: from.start, end: from.start + header_size + size }, to.start)
   proof same_header(old disk.image, from.start, disk.image, to.start)
-  proof unfold filling_of(disk.image, to, frame)
 }

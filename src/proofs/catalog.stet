@@ -86,10 +86,6 @@ pub proof fn one_directory_changes(
     }
   } by {
     if other != key and before.get(other) is some(directory) {
-      prove every n: Int {
-        if directory.uses(earlier.disk.image, n) { gives(before, earlier.disk.image, other, n) }
-      }
-
       directory_stays(directory, earlier, store)
     }
   }
@@ -114,13 +110,7 @@ pub proof fn directories_stay(directories: Directories, before: Store, after: St
     }
   }
 
-  if directories.get("") is some(root) {
-    prove every n: Int {
-      if root.uses(before.disk.image, n) { gives(directories, before.disk.image, "", n) }
-    }
-
-    directory_stays(root, before, after)
-  }
+  if directories.get("") is some(root) { directory_stays(root, before, after) }
 
   one_directory_changes("", directories, before, directories, after)
 }
@@ -135,8 +125,6 @@ pub proof fn used_space_is_taken(directories: Directories, store: Store) {
     every n: Int {
       if gives(directories, store.disk.image, key, n) { store.is_taken(n) }
     }
-  } by {
-    if directories.get(key) is some(directory) { files_are_held(directory, store) }
   }
 }
 

@@ -68,11 +68,7 @@ proof fn links_are_followed(image: [u8], pieces: [Span], index: Int, most: Int) 
   decreases pieces.size - index
   claim follow(image, start_of(pieces, index), most) == pieces[index..]
 
-  unfold follow(image, start_of(pieces, index), most)
-  if index < pieces.size {
-    prove has_link(image, pieces, index)
-    links_are_followed(image, pieces, index + 1, most - 1)
-  }
+  if index < pieces.size { links_are_followed(image, pieces, index + 1, most - 1) }
 }
 
 proof fn linked_is_held(chain: Chain, image: [u8], pieces: [Span]) {
@@ -82,12 +78,7 @@ proof fn linked_is_held(chain: Chain, image: [u8], pieces: [Span]) {
     and held.pieces == pieces
     and held.bytes == contents_of(image, pieces)[..chain.size]
 
-  prove every i, piece in pieces {
-    has_link(image, pieces, i) and piece.start + link_size <= piece.end <= image.size
-  }
-
   links_are_followed(image, pieces, 0, Int.max_value())
-  unfold chain.held(image)
 }
 
 proof fn piece_of_contents(image: [u8], pieces: [Span], index: Int) {
@@ -105,10 +96,6 @@ proof fn link_stays(before: [u8], after: [u8], pieces: [Span], index: Int) {
   require has_link(before, pieces, index), before.size == after.size
   require every n in pieces[index].start..pieces[index].end { before[n] == after[n] }
   claim has_link(after, pieces, index)
-
-  start = pieces[index].start
-  prove before[start..start + 8] == after[start..start + 8]
-    and before[start + 8..start + 16] == after[start + 8..start + 16]
 }
 
 proof fn contents_stay(before: [u8], after: [u8], pieces: [Span]) {
@@ -136,7 +123,6 @@ pub proof fn chain_stays(chain: Chain, before: Store, after: Store) {
   } {
     pieces = pieces_of(chain, before.disk.image)
     prove every i in 0..pieces.size { has_link(after.disk.image, pieces, i) } by {
-      prove every n in pieces[i].start..pieces[i].end { holds(pieces, n) }
       link_stays(before.disk.image, after.disk.image, pieces, i)
     }
 

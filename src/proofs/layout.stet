@@ -32,8 +32,6 @@ proof fn row_has(origin: Int, slot_size: SlotSize, first: Int, end: Int) {
   claim every n: Int {
     (origin + first * slot_size <= n < origin + end * slot_size)
       == (first <= frame_in_row(origin, slot_size, n) < end)
-  } by {
-    unfold frame_in_row(origin, slot_size, n)
   }
 }
 
@@ -215,9 +213,6 @@ pub proof fn filling_is_kept(before: Store, after: Store, slot: Span, frame: Int
 proof fn same_origin(a: Band, b: Band, slot_size: SlotSize) {
   require b.start == a.start + (b.frames.start - a.frames.start) * slot_size
   claim a.origin(slot_size) == b.origin(slot_size)
-
-  unfold a.origin(slot_size)
-  unfold b.origin(slot_size)
 }
 
 proof fn space_has(band: Band, slot_size: SlotSize, frames: Span) {
@@ -230,8 +225,4 @@ proof fn space_has(band: Band, slot_size: SlotSize, frames: Span) {
   claim if frames.size() == 1 and 0 <= start and end <= Int.max_value() {
     band.slot_of(slot_size, frames.start) is some(slot) and slot.start == start and slot.end == end
   }
-
-  unfold band.origin(slot_size)
-  unfold slot_in_row(band.origin(slot_size), slot_size, frames.start)
-  row_has(band.origin(slot_size), slot_size, frames.start, frames.end)
 }

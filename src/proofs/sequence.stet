@@ -173,7 +173,6 @@ pub proof fn sequence_stays(sequence: Sequence, before: Store, after: Store) {
   claim every frame: Int {
     sequence.held(after.disk.image, frame) == sequence.held(before.disk.image, frame)
   } by {
-    slots_are_apart(sequence.layout, frame)
     frame_stays(sequence, before, after, frame)
   }
 
