@@ -48,6 +48,12 @@ pub unique type Volume { store: Store, directories: Directories }
   // Every byte that's taken belongs to just one band or chain, and every file can be read.
   claim account_for(@directories, @store)
 
+  // A call that fails changes no file, and nor does one that isn't meant to.
+  claim every pub method {
+    if fails { @has_files_of(old self) }
+  }
+  claim every pub method except [write, save, remove, rename] { @has_files_of(old self) }
+
 // What `unmount` fails with. Remove a file from the volume to make room, and try again.
 pub unique type StillMounted { pub volume: Volume }
 

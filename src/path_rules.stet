@@ -32,6 +32,8 @@ pub fn locate(path: Str) -> Location? {
 
 // Returns a directory's path as a Location has it. This one may end with a /.
 pub fn directory_path(path: Str) -> Str? {
+  claim if result is some(key) { key == path.trim_suffix("/").trim_prefix("/") }
+
   if path == "" or path == "/" { return "" }
   trimmed = path.trim_suffix("/")
   if locate(trimmed) is none { none } else { trimmed.trim_prefix("/") }

@@ -1,0 +1,27 @@
+// Rules about several calls on a volume, made as an importer would make them.
+
+import ./frameseq { Volume }
+
+// Whatever its size, and whether or not it's refused, a frame never spills into another file.
+pub fn a_neighbor_is_unharmed(
+  edit volume: Volume,
+  paths: (Str, Str),
+  first: [u8],
+  second: [u8],
+) -> Bool {
+  require paths.0.trim_prefix("/") != paths.1.trim_prefix("/")
+  claim result
+
+  volume.write(paths.0, first) catch _ { return true }
+  volume.write(paths.1, second) catch _ {}
+  volume.repack(paths.0) catch _ {}
+  volume.remove(paths.1) catch _ {}
+  (volume.read(paths.0) catch _ { return false }) == first
+}
+
+pub data Stopped {}
+
+// This has the claims of `play` proved for a viewer that can fail.
+pub fn play_until(edit volume: Volume, path: Str, last: Int) {
+  volume.play(path, (frame, _) => if frame > last { fail Stopped {} })
+}
