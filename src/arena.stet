@@ -368,7 +368,16 @@ fn Holes.take_all(edit self) -> List<Block> {
   claim every hole in result { hole.size > 0 }
 
   var all = List<Block>()
-  for (_, alike) in @classes.pairs() { all.extend(alike) }
+  for class in @classes.iter() {
+    // Without this the proof is a long search, which can fail in an importer's program.
+    invariant every cell: Cell {
+      count_at(all, cell) + _rest.entries().sum(later => count_at(later.value, cell))
+        == @count_at(cell)
+    }
+
+    all.extend(class.value)
+  }
+
   @classes.clear()
   all
 }
