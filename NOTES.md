@@ -3,6 +3,7 @@
 ## Open questions
 - **What is "the same padding"?** We take it to be the number of digits. So `a.0999.exr` and `a.1000.exr` are one sequence, and `a.9.exr` and `a.10.exr` are two, though one unpadded counter may have written both. `a.1000.exr` could be padded to four digits or not at all, and any guess would sometimes join names whose padding differs. The price is one record for each length of an unpadded counter.
 - **Which number is the counter, when a name has several?** It's decided from that name alone, so the order of arrival can't change it. README.md has the rule. It takes the wrong number in `shot_0001_cam2.exr`. Such files are stored and listed correctly, but aren't folded or laid out as one shot.
+- **Does "playing order" reach across a large gap?** We take it to be about frames that are near each other. Frames more than 256 empty slots apart get separate bands, and each is put in the lowest free space. So if frame 9000 arrives before frame 1, it lies before it on the disk. Playing seeks once at that gap either way.
 
 ## Rules that must always hold
 1. A listing has exactly the names that were created and not removed, with their leading zeros.

@@ -75,16 +75,33 @@ Names are in one sequence if they have the same prefix, suffix and number of dig
 Adding a frame also takes time in proportion to the sequence's gaps. That only shows far beyond a real shot: 100,000 tiny shuffled frames take 0.3 s, and a million take 30 s.
 
 ## What's proved
-These hold for every call that returns.
-- When a name is split, its prefix, counter and suffix spell that same name again, with its leading zeros. So do a sequence's pattern and the frame that it recognizes in a name. Two different names never become the same frame, and names whose counters differ in width never have the same pattern.
-- The ranges that record a sequence's frames gain or lose exactly the frame that's added or removed, and are as few as they can be. The gaps that are worked out from them are exactly the numbers that they lack.
-- A frame is sent elsewhere exactly when it doesn't fit in its slot, and filling a slot, or moving a frame into one, asks the disk to write nothing outside it. That the frame fits is checked again on every call.
-- The slots of one band are in playing order, with no overlap and no room between neighbors.
-- The allocator only hands out bytes that it has recorded as free, and then records them as taken.
+These hold for a new volume, for any disk that mounts, and after any calls on either. The claims are at the top of each call in frameseq.stet, and the words that they use are in src/proofs/.
+
+- **A file reads back.** `read`, `read_at`, `size_of` and `open` give just what `write`, `save` or `rename` last put at that path, and fail only if no file is there. Two paths are the same file only if they're the same apart from a leading /.
+- **No call harms another file.** `write`, `save` and `remove` change only their own file, whatever its size, and `rename` moves just the file or the directories that it's asked to. A call that fails changes no file, and nor does any other call, even when it moves a band, resizes slots or gives them up.
+- **A listing** has each of its directory's files exactly once, with its leading zeros, in the order of the bytes. Its only other names are the subdirectories on that directory's record.
+- **Missing frames** are exactly those that aren't there, in order and in as few ranges as can be. `missing` and `missing_between` can't edit the volume, so they can't read its disk.
+- **`play`** shows each frame that's present once, in order, with its own bytes, until the viewer fails.
+- **No space is shared or lost.** Each byte that's taken belongs to just one band or chain, no two frames' slots overlap, and only what was taken is ever freed. The count of free bytes is exact.
+- **A frame is sent elsewhere** exactly when it doesn't fit in its slot, and filling a slot changes nothing outside it. The slots of one band are in playing order, with no room between neighbors.
+- **Names.** The counter is the one that the rule above picks. A pattern recognizes exactly the names that split into it, so a name has one sequence at most, and names whose counters differ in width never share one.
+- **The disk** reads back what was written, moved or discarded. No two blocks share memory, and what's read ahead is never stale.
+
+### Where the proofs stop
+- They're about calls that return. That no call panics or loops forever is only tested.
+- A `write` to a valid place is proved to fail only for lack of space, but not that space really was short. Nor is it proved that `rename`, `reserve`, `repack`, `play` or `mount` accept what they should.
+- They don't reach across `unmount` and `mount`. Whatever mounts is proved to be sound, but not to have the files that were saved.
+- `play` is proved for the viewers in this package. An importer's `stet prove` may prove the claims again for its own, which takes about half a minute the first time.
+- They take Stet's own libraries as correct, including that work on several cores has a plain loop's result.
+
+### Checked on every call
+The proofs rely on a few checks that would panic: that a frame fits the slot it's put in, that an access lies on the disk, that each piece of a new chain is free, and that a directory which is renamed or mounted lands on no other.
 
 ## What's only tested
-How those parts are put together is tested, by comparing a volume with a plain map over random writes, renames, removals, reservations and remounts, on roomy and full disks. That covers whole listings and lists of missing frames, that files read back, that only unused space is freed and all of it returns, and that a failed call changes no file.
+Two plain models are compared with a volume over random calls, on roomy and full disks. One is a map of a few long sequences, whose bands meet, merge and fill the disk. The other is a whole tree, with thirteen patterns, open files, partial reads and files of up to 400 KB, which also predicts the reason for every refusal but a full disk. Between them they cover:
+- that a volume is the same after it's mounted again
+- making, removing and listing subdirectories, and which paths are valid
+- reading and writing an open file, what `sequence` and `sequences` report, and that a reservation is the one that was asked for
+- that a roomy disk refuses nothing for space, and that even a full one accepts a reserved frame that fits its slot, or an ordinary file that fits in the unused sectors
 
-The disk itself is only tested: its memory, its index, moving and reading ahead are each compared with a plain version. So is the quick way of finding a name's sequence, which has to agree with splitting the name.
-
-Other tests cover which number is taken as the counter, the size of directories, mounting a damaged disk, and seeks: one for a whole shot in each of six orders of arrival, and at most one in fifty frames on a disk that's 95% full.
+Other tests cover the size of directories, mounting a damaged disk, that the disk's memory is used again, its activity counts, and seeks: one for a whole shot in each of six orders of arrival, and at most one in fifty frames on a disk that's 95% full. So it's only tested that a shot ends up in one band.
