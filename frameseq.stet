@@ -102,11 +102,7 @@ pub fn Volume.unmount(take self) -> SimulatedDisk fails StillMounted {
 pub fn Volume.free_bytes(self) -> Int { @store.free_bytes }
 
 // The bytes in empty slots, which are given up when something else wouldn't fit.
-pub fn Volume.spare_bytes(self) -> Int {
-  var total = 0
-  for _, each in @directories { total += each.spare_bytes() }
-  total
-}
+pub fn Volume.spare_bytes(self) -> Int { @store.spare_bytes }
 
 // The disk's seeks and transfers since `reset_activity`.
 pub fn Volume.activity(self) -> Activity { @store.disk.activity }
@@ -616,6 +612,7 @@ fn Volume.make_room(edit self, path: Str, size: Int, edit trims_done: Int) fails
   for at in 0..@directories.size {
     invariant @is_like(old self) and account_for(@directories, @store)
 
+    if @spare_bytes() == 0 { break }
     spec before = self
     @directories.value_at(at).trim(edit @store, Trim.all[trims_done])
     proof volume_changes(at, before, @directories, @store)

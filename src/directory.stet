@@ -390,7 +390,7 @@ pub fn Directory.unreserve(edit self, edit store: Store, pattern: Pattern) {
   proved require @is_in(store)
   claim @is_like(store, old self, old store) and @has_names_of(old self)
 
-  @sequences[pattern].unreserve(store)
+  @sequences[pattern].unreserve(edit store)
   proof sequence_changes(pattern, old self, old store, self, store)
   @drop_if_unused(edit store, pattern)
 }
@@ -405,12 +405,6 @@ fn Directory.drop_if_unused(edit self, edit store: Store, pattern: Pattern) {
     @sequences.swap_remove(pattern)
     proof sequence_changes(pattern, old self, old store, self, store)
   }
-}
-
-pub fn Directory.spare_bytes(self) -> Int {
-  var total = 0
-  for _, each in @sequences { total += each.spare_bytes() }
-  total
 }
 
 pub fn Directory.trim(edit self, edit store: Store, trim: Trim) {

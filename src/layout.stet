@@ -25,10 +25,14 @@ pub type Layout {
   pub readonly slot_size: SlotSize,
   pub readonly bands: List<Band> = [],
 
+  // It's needed at every write, and on a crowded disk there may be a band for each frame.
+  pub readonly slot_count: Int = 0,
+
   // These frames keep their slots, whether or not they're present.
   pub readonly reserved: Reservation? = none,
 }
   claim are_in_order(@bands) and share_no_space(@bands, @slot_size)
+  claim @slot_count == slots_in(@bands)
 
 pub fn Layout.new(slot_size: SlotSize) -> Layout { Layout { slot_size } }
 
@@ -103,7 +107,7 @@ pub fn Layout.adopt(
     covered.add(band.frames)
   }
 
-  adopted = Layout { slot_size, bands, reserved }
+  adopted = Layout { slot_size, bands, slot_count: bands.sum(band => band.frames.size()), reserved }
   needed = adopted.needed_in(spans.everything, present)
   if needed.runs.all(run => covered.has_all(run)) { adopted } else { none }
 }
@@ -185,14 +189,10 @@ pub fn Layout.release(edit self, edit store: Store) {
 
   for band in @bands { store.release(band.space_of(band.frames, @slot_size)) }
   @bands.clear()
+  @slot_count = 0
 }
 
 pub fn Layout.unreserve(edit self) { @reserved = none }
-
-// How many slots are neither filled nor reserved.
-pub fn Layout.spare_slots(self, present: SpanSet) -> Int {
-  @bands.sum(band => band.frames.size()) - @needed_in(spans.everything, present).count()
-}
 
 // The frames in a span whose slots mustn't be given up.
 fn Layout.needed_in(self, frames: Span, present: SpanSet) -> SpanSet {
@@ -224,6 +224,7 @@ pub fn Layout.trim(edit self, edit store: Store, present: SpanSet, trim: Trim) {
   claim @keeps_frames(store.disk.image, old self, old store.disk.image, present)
 
   all = @bands.take()
+  @slot_count = 0
   for done, band in all {
     invariant every n: Int {
       if @uses(n) { any_uses(all[..done], @slot_size, n) }
@@ -325,6 +326,7 @@ fn Layout.keep_part(edit self, edit store: Store, band: Band, kept: SpanSet) {
     proof same_origin(band, part, @slot_size)
     prove holds(kept.runs, frames.start) and holds(kept.runs, frames.end - 1)
     @bands.push(part)
+    @slot_count += frames.size()
   }
 
   prove every run in kept.runs { run.end <= band.frames.end } by {
@@ -381,6 +383,7 @@ fn Layout.add_band(edit self, edit store: Store, frames: Span) -> Bool {
 
   band = @take_band(edit store, frames) else return false
   @bands.insert(@position_after(frames.start), band)
+  @slot_count += frames.size()
   true
 }
 
@@ -411,7 +414,7 @@ fn Layout.stretch(edit self, edit store: Store, index: Int, frame: Int) -> Bool 
   }
 
   @bands[index] = longer
-  prove @spares_the_rest(store, old self, old store) and @keeps_slots(old self)
+  @slot_count += frames.size() - band.frames.size()
   @join_with_next(index)
   if index > 0 { @join_with_next(index - 1) }
   true
@@ -533,6 +536,7 @@ fn Layout.move_into(edit self, edit store: Store, target: Band, near: Span, pres
     move_band(edit store, band, target, @slot_size, present)
   }
 
+  @slot_count += target.frames.size() - @bands[from..to].sum(band => band.frames.size())
   @bands.replace_range(from, to, [target])
   prove every band in old @bands {
     every frame in band.frames.start..band.frames.end {

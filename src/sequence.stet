@@ -17,6 +17,9 @@ pub type Sequence {
   pub readonly layout: Layout,
   pub readonly totals: Totals = Totals {},
 
+  // The bytes that trimming all of the empty slots would free, as `count_spare` last found.
+  spare_bytes: Int = 0,
+
   // Reviewing the slot size reads every frame's header, so reviews are spaced out.
   writes_until_review: Int = 0,
 }
@@ -76,6 +79,7 @@ pub fn Sequence.adopt(
     }
   }
 
+  adopted.count_spare(edit store)
   if adopted.is_unused() { none } else { adopted }
 }
 
@@ -95,6 +99,7 @@ pub fn Sequence.write(edit self, edit store: Store, frame: Int, bytes: [u8]) fai
   }
 
   @put(edit store, frame, bytes)
+  @count_spare(edit store)
   if @writes_until_review > 0 {
     @writes_until_review -= 1
   } else if @layout.reserved is none and sizing.fits_badly(@totals, @layout.slot_size) {
@@ -228,6 +233,7 @@ pub fn Sequence.remove(edit self, edit store: Store, frame: Int) {
   }
 
   @frames.remove(single(frame))
+  @count_spare(edit store)
   prove every n: Int {
     @held(store.disk.image, n)
       == if n == frame { none } else { (old self).held(old store.disk.image, n) }
@@ -322,14 +328,25 @@ pub fn Sequence.missing(self) -> List<Span> {
   @frames.gaps_in(extent)
 }
 
-// The bytes that trimming all of the empty slots would free.
-pub fn Sequence.spare_bytes(self) -> Int { @layout.spare_slots(@frames) * @layout.slot_size }
+// This has to be called whenever the frames, the slots or the reservation change.
+fn Sequence.count_spare(edit self, edit store: Store) {
+  needed = match @layout.reserved {
+    some(reserved) => reserved.size() + @frames.count_outside(reserved)
+    none => @totals.frames
+  }
+
+  spare = (@layout.slot_count - needed) * @layout.slot_size
+  store.spare_bytes += spare - @spare_bytes
+  @spare_bytes = spare
+}
 
 pub fn Sequence.trim(edit self, edit store: Store, trim: Trim) {
   proved require @is_in(store)
   claim @is_like(store, old self, old store)
 
+  if @spare_bytes == 0 { return }
   @layout.trim(edit store, @frames, trim)
+  @count_spare(edit store)
   proof layout_changes(old self, old store, self, store)
 }
 
@@ -351,12 +368,12 @@ pub fn Sequence.reserve(edit self, edit store: Store, frames: Span, slot_size: S
   @rebuild(edit store, slot_size, frames)
 }
 
-// Only its claim reads the store.
-pub fn Sequence.unreserve(edit self, _store: Store) {
-  proved require @is_in(_store)
-  claim @is_like(_store, old self, _store)
+pub fn Sequence.unreserve(edit self, edit store: Store) {
+  proved require @is_in(store)
+  claim @is_like(store, old self, old store)
 
   @layout.unreserve()
+  @count_spare(edit store)
 }
 
 fn Sequence.best_slot_size(self, edit store: Store) -> SlotSize {
@@ -404,6 +421,7 @@ fn Sequence.rebuild(edit self, edit store: Store, slot_size: SlotSize, reserved:
   @release(edit store)
   proof sequence_stays(rebuilt, both, store)
   self = rebuilt
+  @count_spare(edit store)
 }
 
 // Copies every frame to a sequence that has none yet.
@@ -458,6 +476,7 @@ pub fn Sequence.release(edit self, edit store: Store) {
   @layout.release(edit store)
   @frames = SpanSet()
   @totals = Totals {}
+  store.spare_bytes -= replace(edit @spare_bytes, 0)
 }
 
 fn Sequence.forget_contents(edit self, edit store: Store, frame: Int) {

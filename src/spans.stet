@@ -55,8 +55,12 @@ pub fn SpanSet.new() -> SpanSet { SpanSet {} }
 
 pub fn SpanSet.is_empty(self) -> Bool { @runs.is_empty() }
 
-// How many numbers the set holds.
-pub fn SpanSet.count(self) -> Int { @runs.sum(run => run.size()) }
+// How many of the set's numbers aren't in a span. The runs that lie inside the span cost no time.
+pub fn SpanSet.count_outside(self, span: Span) -> Int {
+  below = @runs_in(Span { start: 0, end: span.start })
+  above = @runs_in(Span { start: span.end, end: everything.end })
+  below.sum(run => run.size()) + above.sum(run => run.size())
+}
 
 // The smallest span that holds the whole set.
 pub fn SpanSet.hull(self) -> Span? {

@@ -46,7 +46,9 @@ test "a set agrees with a list of flags" (steps: List<Step>, from: Point, to: Po
     }
 
     expect set.runs == plain_runs(flags, between(0, world), true)
-    expect set.count() == flags.count(flag => flag)
+    expect set.count_outside(between(0, 0)) == flags.count(flag => flag)
+    expect set.count_outside(window)
+      == (flags[..window.start] + flags[window.end..]).count(flag => flag)
     expect List.filled_by(world, n => set.has(n)) == flags
     expect set.has_all(window) == flags[window.start..window.end].all(flag => flag)
     expect set.runs_in(window) == plain_runs(flags, window, true)

@@ -13,6 +13,10 @@ pub type Store {
   pub readonly free: SpanSet,
   pub readonly free_bytes: Int,
 
+  // What's taken for empty slots that could be given up. Each sequence keeps its own share up to
+  // date, so that a refusal needn't ask them all.
+  pub spare_bytes: Int = 0,
+
   // Where the last whole sector ends.
   end: Int,
 } where end <= disk.size

@@ -126,6 +126,28 @@ fn World.compare(edit self) {
   for family in Family.all {
     if @knows(family) { @compare_sequence(family) }
   }
+
+  if @disk_size == roomy_disk {
+    expect @volume.spare_bytes() == @disk_size - 512 - @volume.free_bytes() - @needed_bytes()
+  }
+}
+
+// The space of the slots that are filled or reserved, and of chains that are each in one piece.
+fn World.needed_bytes(self) -> Int {
+  var total = 0
+  for family in Family.all.filter(family => @knows(family)) {
+    var frames = Set.of(@frames_of(family))
+    if @reserved.get(family) is some(range) { frames.extend(expand([range])) }
+    total += frames.size * @volume.sequence(family.path()).slot_size
+  }
+
+  for name, bytes in @files {
+    is_in_slot =
+      name is :frame(family, _) and 24 + bytes.size <= @volume.sequence(family.path()).slot_size
+    if not is_in_slot and not bytes.is_empty() { total += (16 + bytes.size).round_up(512) }
+  }
+
+  total
 }
 
 fn World.compare_sequence(edit self, family: Family) {

@@ -55,6 +55,8 @@ spec fn any_uses(bands: [Band], slot_size: SlotSize, n: Int) -> Bool {
   any band in bands { band.uses(slot_size, n) }
 }
 
+spec fn slots_in(bands: [Band]) -> Int { bands.sum(band => band.frames.end - band.frames.start) }
+
 pub spec fn are_in_order(bands: [Band]) -> Bool {
   (every band in bands { band.frames.start < band.frames.end }) and every j in 0..bands.size {
     every i in 0..j { bands[i].frames.end <= bands[j].frames.start }
