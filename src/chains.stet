@@ -220,11 +220,12 @@ fn take_pieces(edit store: Store, size: Int) -> List<Span> fails NoSpace {
     store.is_like(old store)
   }
 
+  if size > store.free_bytes { fail NoSpace {} }
   if store.take_high(piece_size(size)) is some(piece) { return [piece] }
 
   // The largest gaps make the fewest pieces.
   var pieces = List<Span>(), left = size
-  for gap in store.free.runs.sorted_by(gap => -gap.size()) {
+  for (_, gap) in store.gaps.ranked.pairs() {
     invariant left == size - room_in(pieces)
       and left > 0
       and every piece in pieces { piece.start < piece.end }

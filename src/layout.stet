@@ -448,6 +448,7 @@ fn Layout.gather(edit self, edit store: Store, frame: Int, present: SpanSet, lim
   claim result or (identical(self, old self) and identical(store, old store))
 
   needed = @cover(single(frame), present)
+  if needed.size() > store.largest_gap() / @slot_size { return false }
   is_rising = frame - needed.start >= needed.size() / 2
   for share in [1, 4, 16] {
     ahead = needed.size().ceil_div(share)

@@ -104,10 +104,7 @@ pub fn SpanSet.add(edit self, span: Span) {
   }
 
   if span.is_empty() { return }
-
-  // These are the runs that the span overlaps or touches.
-  from = @runs.partition_point(run => run.end < span.start)
-  to = @runs.partition_point(run => run.start <= span.end)
+  (from, to) = @touching(span)
   prove if every n in span.start..span.end { not holds(@runs, n) } {
     every run in @runs { run.end <= span.start or span.end <= run.start }
   } by {
@@ -141,6 +138,14 @@ pub fn SpanSet.remove(edit self, span: Span) {
   if first.start < span.start { left_over.push(Span { start: first.start, end: span.start }) }
   if span.end < last.end { left_over.push(Span { start: span.end, end: last.end }) }
   @runs.replace_range(from, to, left_over)
+}
+
+// The runs that overlap or touch a span, which are all that adding or removing it can change.
+pub fn SpanSet.runs_touching(self, span: Span) -> [Span] {
+  from self
+
+  (first, end) = @touching(span)
+  @runs[first..end]
 }
 
 // The runs of numbers in the span that the set holds.
@@ -182,6 +187,13 @@ pub fn SpanSet.gaps_in(self, span: Span) -> List<Span> {
 
   if start < span.end { gaps.push(Span { start, end: span.end }) }
   gaps
+}
+
+// Returns the positions of the runs that a span overlaps or touches.
+fn SpanSet.touching(self, span: Span) -> (Int, Int) {
+  from = @runs.partition_point(run => run.end < span.start)
+  to = @runs.partition_point(run => run.start <= span.end)
+  (from, to)
 }
 
 // Returns the positions of the runs that share a number with a span that isn't empty.

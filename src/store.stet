@@ -1,6 +1,7 @@
 // A disk, and the record of which parts of it are free.
 
 import ./disk { SimulatedDisk }
+import ./gaps { GapsBySize }
 import ./spans { Span, SpanSet, holds, total_size }
 
 // Space is handed out in whole sectors. The first sector never is, so address 0 can mean "nowhere".
@@ -11,6 +12,7 @@ pub data NoSpace {}
 pub type Store {
   pub disk: SimulatedDisk,
   pub readonly free: SpanSet,
+  pub readonly gaps: GapsBySize,
   pub readonly free_bytes: Int,
 
   // What's taken for empty slots that could be given up. Each sequence keeps its own share up to
@@ -24,6 +26,7 @@ pub type Store {
     if holds(@free.runs, n) { sector_size <= n < @end }
   }
   claim @free_bytes == total_size(@free.runs)
+  claim every gap: Span { @gaps.has(gap) == @free.runs.has(gap) }
 
 // The byte at an address, or none if the address hasn't been handed out.
 pub spec fn Store.byte_at(self, n: Int) -> u8? {
@@ -59,12 +62,18 @@ pub fn Store.new(take disk: SimulatedDisk) -> Store {
   claim every n: Int { not result.is_taken(n) }
 
   usable = Span { start: sector_size, end: disk.size - disk.size % sector_size }
-  var free = SpanSet()
+  var free = SpanSet(), gaps = GapsBySize()
   free.add(usable)
-  Store { disk, free, free_bytes: usable.size(), end: usable.end }
+  gaps.add(free.runs)
+  Store { disk, free, gaps, free_bytes: usable.size(), end: usable.end }
 }
 
-pub fn Store.largest_gap(self) -> Int { @free.runs.max_by(gap => gap.size())?.size() else 0 }
+pub fn Store.largest_gap(self) -> Int {
+  claim every run in @free.runs { run.size() <= result }
+  claim result == 0 or any run in @free.runs { run.size() == result }
+
+  @gaps.largest()
+}
 
 // Takes exactly this span. Returns false, and takes nothing, if any of it isn't free.
 pub fn Store.try_take(edit self, span: Span) -> Bool {
@@ -73,7 +82,9 @@ pub fn Store.try_take(edit self, span: Span) -> Bool {
   claim if result and not span.is_empty() { sector_size <= span.start and span.end <= @disk.size }
 
   if not @free.has_all(span) { return false }
+  @gaps.remove(@free.runs_touching(span))
   @free.remove(span)
+  @gaps.add(@free.runs_touching(span))
   @free_bytes -= span.size()
   true
 }
@@ -107,6 +118,7 @@ pub fn Store.take_low(edit self, size: Int) -> Span? {
     none => identical(self, old self) and every run in @free.runs { run.size() < size }
   }
 
+  if size > @largest_gap() { return none }
   start = (try @free.runs.first_where(run => run.size() >= size)).start
   span = Span { start, end: start + size }
   if @try_take(span) { span } else { none }
@@ -120,6 +132,7 @@ pub fn Store.take_high(edit self, size: Int) -> Span? {
     none => identical(self, old self) and every run in @free.runs { run.size() < size }
   }
 
+  if size > @largest_gap() { return none }
   end = (try @free.runs.last_where(run => run.size() >= size)).end
   span = Span { start: end - size, end }
   if @try_take(span) { span } else { none }
@@ -131,7 +144,9 @@ pub fn Store.release(edit self, span: Span) {
   claim (old self).adds([span], self)
 
   if span.is_empty() { return }
+  @gaps.remove(@free.runs_touching(span))
   @free.add(span)
+  @gaps.add(@free.runs_touching(span))
   @free_bytes += span.size()
   @disk.discard(span)
 }
