@@ -605,14 +605,13 @@ fn Volume.make_room(edit self, path: Str, size: Int, edit trims_done: Int) fails
   claim succeeds or fails Error { reason: :no_space, .. }
 
   // A change that can't fit in any case mustn't cost the unfinished shots their slots.
-  if trims_done == Trim.all.size or size > @free_bytes() + @spare_bytes() {
+  if @spare_bytes() == 0 or size > @free_bytes() + @spare_bytes() {
     fail Error { reason: :no_space, path }
   }
 
   for at in 0..@directories.size {
     invariant @is_like(old self) and account_for(@directories, @store)
 
-    if @spare_bytes() == 0 { break }
     spec before = self
     @directories.value_at(at).trim(edit @store, Trim.all[trims_done])
     proof volume_changes(at, before, @directories, @store)

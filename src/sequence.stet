@@ -121,6 +121,9 @@ fn Sequence.put(edit self, edit store: Store, frame: Int, bytes: [u8]) fails NoS
       }
   }
 
+  // A frame that can get no slot is refused before it's stored elsewhere, or any band is searched.
+  if store.largest_gap() < @layout.slot_size and @layout.slot(frame) is none { fail NoSpace {} }
+
   contents = slots.prepare(edit store, @layout.slot_size, bytes) catch error {
     proof sequence_stays(self, old store, store)
     fail error

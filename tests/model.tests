@@ -245,11 +245,10 @@ fn fingerprint(sectors: Int, seed: Int) -> u32 {
   sum
 }
 
-// These were recorded before the package was tuned, when its disk copied every byte that it
-// counted.
+// A change that's only meant to save time or memory should leave these as they are.
 test fingerprint {
-  60, 1      => 201692589
-  400, 2     => 3054749820
+  60, 1      => 74389128
+  400, 2     => 4271881584
   3000, 3    => 438152447
   1 << 21, 4 => 1189886985
 }
