@@ -51,3 +51,21 @@ test "shots on a crowded disk seek at most once in fifty frames" {
 
   for shot in shot_names { expect seeks_to_play(edit volume, shot, small) <= 1500 / 50 }
 }
+
+test "a repack or a reservation that's refused costs no shot its slots" {
+  var volume = Volume(2501 * slot)
+  render(edit volume, "done", arrivals(:forward, 1000), small)
+  render(edit volume, "a", arrivals(:forward, 999).filter(frame => frame % 2 == 1), small)
+
+  // There are enough unused slots for either, but half of them lie between the frames of a.
+  expect volume.free_bytes() + volume.spare_bytes() >= 1000 * slot
+  if each(false, true) {
+    expect volume.repack("done.0000.exr") fails Error { reason: :no_space, .. }
+  } else {
+    expect volume.reserve("b.0000.exr", 1, 900, 100) fails Error { reason: :no_space, .. }
+  }
+
+  for n in 0..400 { volume.write("sh{n}_slate.1.jpg", "x") }
+  render(edit volume, "a", arrivals(:forward, 999).filter(frame => frame % 2 == 0), small)
+  expect seeks_to_play(edit volume, "a", small) == 1
+}
