@@ -3,7 +3,7 @@
 import crc
 import random
 
-import frameseq { FrameRange, StillMounted, Volume }
+import frameseq { FrameRange, SequenceSummary, StillMounted, Volume }
 
 // The model is told each name's parts, so it needs nothing of the package's to split one.
 table Family | prefix: Str | digits: Int | suffix: Str {
@@ -99,6 +99,11 @@ fn World.remount(edit self) {
   expect @volume.free_bytes() + @volume.spare_bytes() == unused
 }
 
+// All that a caller can learn of where the frames and the empty slots are.
+fn World.layout(self) -> (List<SequenceSummary>, Int, Int, Int) {
+  (@volume.sequences(""), @volume.directory_size(""), @volume.free_bytes(), @volume.spare_bytes())
+}
+
 fn World.take_step(edit self, step: Step) {
   is_absent = match step {
     :remove(name) | :rename(name, _) => not @files.has(name)
@@ -106,9 +111,13 @@ fn World.take_step(edit self, step: Step) {
     else => false
   }
 
+  before = @layout()
   @apply(step) catch error {
     expect error.reason == if is_absent { :not_found } else { :no_space }
     expect is_absent or @disk_size != roomy_disk
+
+    // Only a call that stores a file may give up empty slots and still be refused.
+    if step is not :write(..) | :rename(..) { expect @layout() == before }
     return
   }
 

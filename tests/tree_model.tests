@@ -206,12 +206,17 @@ fn Studio.unused_bytes(self) -> Int { @volume.free_bytes() + @volume.spare_bytes
 
 // Makes a call on both. Only a disk that's crowded may refuse one that the model allows.
 fn Studio.both(edit self, call: Call, on_volume: fn(edit Volume) fails Error) {
-  unused = @unused_bytes()
+  (unused, spare) = (@unused_bytes(), @volume.spare_bytes())
   refusal: Reason? = {
     on_volume(edit @volume)
     none
   } catch error {
     error.reason
+  }
+
+  // Only a call that stores a file may give up empty slots and still be refused.
+  if refusal is some(reason) and not (reason is :no_space and call is :write(..) | :rename(..)) {
+    expect @volume.spare_bytes() == spare
   }
 
   if refusal == :no_space {
