@@ -17,7 +17,7 @@ import ./src/directory {
 }
 import ./src/disk
 import ./src/errors
-import ./src/layout { Trim }
+import ./src/layout { SlotSize, Trim }
 import ./src/names
 import ./src/open_file
 import ./src/path_rules
@@ -542,7 +542,7 @@ pub fn Volume.play<E>(edit self, path: Str, show: fn(Int, [u8]) fails E) fails E
 // `frame_size` bytes. They're never given up or resized, so a full disk can't refuse such a frame.
 //
 // It replaces any earlier reservation. If the sequence exists, it's copied into the new slots, and
-// the disk needs room for both.
+// the disk needs room for both. Empty slots are only given up for it if it then fits.
 pub fn Volume.reserve(edit self, path: Str, first: Int, last: Int, frame_size: Size) fails Error {
   claim @is_like(old self)
 
@@ -557,6 +557,10 @@ pub fn Volume.reserve(edit self, path: Str, first: Int, last: Int, frame_size: S
     spec before = self
     @directories.value_at(at.directory).reserve(edit @store, pattern, frames, slot_size) catch _ {
       proof volume_changes(at.directory, before, @directories, @store)
+      if trims_done == 0 and not @could_rebuild(at, pattern, slot_size, frames) {
+        fail Error { reason: :no_space, path }
+      }
+
       @make_room(path, size, edit trims_done)
       continue
     }
@@ -576,7 +580,8 @@ pub fn Volume.unreserve(edit self, path: Str) fails Error {
 }
 
 // Lays a sequence out afresh, in slots that suit its frames and with none to spare at the ends.
-// It's for a shot that was rendered on a crowded disk, and needs room for a second copy.
+// It's for a shot that was rendered on a crowded disk, and needs room for a second copy. Empty
+// slots are only given up for it if it then fits.
 pub fn Volume.repack(edit self, path: Str) fails Error {
   claim @is_like(old self)
 
@@ -589,6 +594,10 @@ pub fn Volume.repack(edit self, path: Str) fails Error {
     spec before = self
     @directories.value_at(at.directory).repack(edit @store, pattern) catch _ {
       proof volume_changes(at.directory, before, @directories, @store)
+      if trims_done == 0 and not @could_repack(at, pattern) {
+        fail Error { reason: :no_space, path }
+      }
+
       @make_room(path, size, edit trims_done)
       continue
     }
@@ -596,6 +605,35 @@ pub fn Volume.repack(edit self, path: Str) fails Error {
     proof volume_changes(at.directory, before, @directories, @store)
     return
   }
+}
+
+// Whether a sequence could be laid out afresh, if every spare slot were given up. It takes a trial
+// to tell, since the slots need long gaps, and the spare ones mostly lie between other frames.
+fn Volume.could_rebuild(
+  edit self,
+  at: Place,
+  pattern: Pattern,
+  slot_size: SlotSize,
+  reserved: Span?,
+) -> Bool {
+  claim @is_like(old self)
+
+  if @spare_bytes() == 0 { return false }
+
+  var spare = List<Span>()
+  for _, each in @directories { spare.append(each.spare_space()) }
+  var trial = @store.trial(spare)
+  current = @parent(at).sequences.get(pattern) else Sequence(pattern.frame_limit(), slot_size)
+  current.try_rebuild(edit @store, edit trial, slot_size, reserved) catch _ { return false }
+  true
+}
+
+fn Volume.could_repack(edit self, at: Place, pattern: Pattern) -> Bool {
+  claim @is_like(old self)
+
+  current = @directories.value_at(at.directory).sequences[pattern]
+  slot_size = current.repacked_slot_size(edit @store)
+  @could_rebuild(at, pattern, slot_size, current.layout.reserved)
 }
 
 // Gives up more empty slots, so that a change that needs at least `size` bytes can be tried again.

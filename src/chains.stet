@@ -209,7 +209,8 @@ fn read_link(edit store: Store, at: Int) -> Link {
 
 fn piece_size(contents: Int) -> Int { (link_size + contents).round_up(sector_size) }
 
-fn take_pieces(edit store: Store, size: Int) -> List<Span> fails NoSpace {
+// Takes the space for a chain with this much in it, and writes nothing.
+pub fn take_pieces(edit store: Store, size: Int) -> List<Span> fails NoSpace {
   proved require size > 0
   claim if succeeds {
     store.adds(result, old store)

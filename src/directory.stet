@@ -407,6 +407,12 @@ fn Directory.drop_if_unused(edit self, edit store: Store, pattern: Pattern) {
   }
 }
 
+pub fn Directory.spare_space(self) -> List<Span> {
+  var all = List<Span>()
+  for _, each in @sequences { all.append(each.layout.spare_space(each.frames)) }
+  all
+}
+
 pub fn Directory.trim(edit self, edit store: Store, trim: Trim) {
   proved require @is_in(store)
   claim @is_like(store, old self, old store) and @has_names_of(old self)

@@ -194,6 +194,14 @@ pub fn Layout.release(edit self, edit store: Store) {
 
 pub fn Layout.unreserve(edit self) { @reserved = none }
 
+// The space of the slots that are neither filled nor reserved.
+pub fn Layout.spare_space(self, present: SpanSet) -> List<Span> {
+  @bands.flat_map(band => {
+    spare = @needed_in(band.frames, present).gaps_in(band.frames)
+    spare.map(frames => band.space_of(frames, @slot_size))
+  })
+}
+
 // The frames in a span whose slots mustn't be given up.
 fn Layout.needed_in(self, frames: Span, present: SpanSet) -> SpanSet {
   claim every n: Int {

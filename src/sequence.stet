@@ -358,8 +358,12 @@ pub fn Sequence.repack(edit self, edit store: Store) fails NoSpace {
   proved require @is_in(store)
   claim @is_like(store, old self, old store) and @has_frames_of(old self)
 
-  slot_size = if @layout.reserved is none { @best_slot_size(edit store) } else { @layout.slot_size }
+  slot_size = @repacked_slot_size(edit store)
   @rebuild(edit store, slot_size, @layout.reserved)
+}
+
+pub fn Sequence.repacked_slot_size(self, edit store: Store) -> SlotSize {
+  if @layout.reserved is none { @best_slot_size(edit store) } else { @layout.slot_size }
 }
 
 // Lays the frames out afresh, with these slots set aside. If it fails, nothing has changed.
@@ -380,12 +384,16 @@ pub fn Sequence.unreserve(edit self, edit store: Store) {
 }
 
 fn Sequence.best_slot_size(self, edit store: Store) -> SlotSize {
+  sizing.best_slot(@frame_sizes(edit store))
+}
+
+fn Sequence.frame_sizes(self, edit store: Store) -> List<Size> {
   var sizes = List<Size>()
   for run in @frames.runs {
     for frame in run.start..run.end { sizes.push(@contents(edit store, frame).size()) }
   }
 
-  sizing.best_slot(sizes)
+  sizes
 }
 
 fn Sequence.review_slot_size(edit self, edit store: Store) {
@@ -399,6 +407,20 @@ fn Sequence.review_slot_size(edit self, edit store: Store) {
   }
 
   @writes_until_review = @totals.frames / 8
+}
+
+// Takes from a trial store just the space that `rebuild` would, and copies no frame.
+pub fn Sequence.try_rebuild(
+  self,
+  edit store: Store,
+  edit trial: Store,
+  slot_size: SlotSize,
+  reserved: Span?,
+) fails NoSpace {
+  _ = Layout.plan(edit trial, slot_size, @frames, reserved)
+  for size in @frame_sizes(edit store) {
+    if slots.size_for(size) > slot_size { _ = chains.take_pieces(edit trial, size) }
+  }
 }
 
 // The old slots are only freed once every frame has been copied, so a failure loses nothing.

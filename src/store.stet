@@ -68,6 +68,18 @@ pub fn Store.new(take disk: SimulatedDisk) -> Store {
   Store { disk, free, gaps, free_bytes: usable.size(), end: usable.end }
 }
 
+// A store for trying what would fit if some more spans were free. Its disk is blank.
+pub fn Store.trial(self, freed: [Span]) -> Store {
+  // Taken in order of address, each span only changes the end of a list.
+  var free = SpanSet(), trial = Store(SimulatedDisk(@disk.size))
+  for span in (@free.runs + freed).sorted_by(span => span.start) { free.add(span) }
+  for span in free.gaps_in(Span { start: sector_size, end: @end }) {
+    if not trial.try_take(span) { panic("a new store is all free") }
+  }
+
+  trial
+}
+
 pub fn Store.largest_gap(self) -> Int {
   claim every run in @free.runs { run.size() <= result }
   claim result == 0 or any run in @free.runs { run.size() == result }
