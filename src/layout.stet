@@ -333,13 +333,32 @@ fn Layout.keep_part(edit self, edit store: Store, band: Band, kept: SpanSet) {
     part = Band { frames, start: band.space_of(frames, @slot_size).start }
     proof same_origin(band, part, @slot_size)
     prove holds(kept.runs, frames.start) and holds(kept.runs, frames.end - 1)
-    @bands.push(part)
-    @slot_count += frames.size()
+    @push_band(part)
   }
 
   prove every run in kept.runs { run.end <= band.frames.end } by {
     prove holds(kept.runs, run.end - 1)
   }
+}
+
+// Inside `keep_part`'s loop, this proof is a long search, which can fail in an importer's program.
+fn Layout.push_band(edit self, band: Band) {
+  proved require not band.frames.is_empty()
+    and every other in @bands { other.frames.end <= band.frames.start }
+  proved require every n: Int { not (@uses(n) and band.uses(@slot_size, n)) }
+  claim @bands == old @bands + [band]
+  claim every n: Int { @uses(n) == ((old self).uses(n) or band.uses(@slot_size, n)) }
+  claim every frame: Int {
+    @slot_of(frame)
+      == if band.frames.has(frame) {
+        band.slot_of(@slot_size, frame)
+      } else {
+        (old self).slot_of(frame)
+      }
+  }
+
+  @bands.push(band)
+  @slot_count += band.frames.size()
 }
 
 // Returns the positions of the bands that are within reach of these frames.
