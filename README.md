@@ -41,16 +41,16 @@ demo/main.stet renders a whole shot. Build it with `stet build demo/main.stet -o
 frameseq.stet describes each one. A call that's refused fails with an `Error`, which has a `reason` and a `path`.
 
 ## How it works
-**The counter** is a run of up to 18 ASCII digits outside the extension, so the 2 in `.jp2` isn't one. If a name has several, the likeliest wins, and the last among equals:
+**The counter** is a run of ASCII digits outside the extension, so the 2 in `.jp2` isn't one. If a name has several, the likeliest wins, and the last among equals:
 1. one that follows no letter and ends at a dot or the name's end, as in `plate.0042.cam2.exr`
 2. any other but a label, as in `sh_010_beauty0042.exr` and `sh010_0042_v003.exr`
 3. a label, which is a version (`v003`) or is followed by a letter (`4k`)
 
-Names are in one sequence if they have the same prefix, suffix and number of digits.
+Only A to Z and a to z count as letters. If the winner has more than 18 digits, the name is an ordinary file's. Names are in one sequence if they have the same prefix, suffix and number of digits.
 
-**Slots** are equal in size and lie in a row, called a band, so a frame's address follows from its number. A band grows in place when it can, and otherwise moves, with slots to spare. Frames more than 256 empty slots apart get separate bands. On a crowded disk a shot may be split too, at one seek for each band.
+**Slots** are equal in size and lie in a row, called a band, so a frame's address follows from its number. A band grows in place when it can, and otherwise moves, with slots to spare. A frame that's more than 256 slots from every band starts a new one. Playing seeks once at each gap in the frames. On a crowded disk a shot may be split too, at one seek for each band.
 
-**The slot size** starts a quarter larger than the first frame. A frame that's too large is stored elsewhere, and its slot points there, which costs two seeks. If more than about one frame in 32 is too large, or the slots are mostly empty, the size is reviewed, and the shot is copied into better slots if there are any. A reserved shot isn't copied while its frames stay in the reserved range.
+**The slot size** starts a quarter larger than the first frame. A frame that's too large is stored elsewhere, and its slot points there, which costs two seeks. If more than about one frame in 32 is too large, or the slots are mostly empty, the size is reviewed, and the shot is copied into better slots if there are any. Slots aren't enlarged for frames of over four times the shot's mean size, which can be up to a quarter of them. A reserved shot isn't copied while its frames stay in the reserved range.
 
 **The disk** counts a seek whenever an access doesn't begin at the head. Reading a frame carries the head over the rest of its slot, which is counted as `bytes_passed`. Directories are in memory until `unmount` writes them, and no crash is simulated. Frames have no checksums.
 
@@ -72,7 +72,9 @@ Names are in one sequence if they have the same prefix, suffix and number of dig
 | Shuffled | 0.5 s | 1.02 | 1 ms | 1 | 32 bytes |
 | Ten machines, a tenth each | 0.5 s | 2.39 | 1 ms | 1 | 32 bytes |
 
-Adding a frame also takes time in proportion to the sequence's gaps. That only shows far beyond a real shot: 100,000 tiny shuffled frames take 0.3 s, and a million take 30 s.
+Adding a frame also takes time in proportion to the sequence's gaps. That only shows far beyond a real shot: 100,000 tiny shuffled frames take 0.3 s, and a million take 30 s. Placing a band or a file takes time in proportion to the disk's free gaps, about 50 µs for 100,000 of them.
+
+On a disk that's a fifth too small for 200,000 shuffled frames, writing or refusing them all takes 3 s. A `reserve` or a `repack` that doesn't fit looks at every spare slot first, which takes 30 ms halfway through such a night.
 
 ## What's proved
 These hold for a new volume, for any disk that mounts, and after any calls on either. The claims are at the top of each call in frameseq.stet, and the words that they use are in src/proofs/.
@@ -82,14 +84,15 @@ These hold for a new volume, for any disk that mounts, and after any calls on ei
 - **A listing** has each of its directory's files exactly once, with its leading zeros, in the order of the bytes. Its only other names are the subdirectories on that directory's record.
 - **Missing frames** are exactly those that aren't there, in order and in as few ranges as can be. `missing` and `missing_between` can't edit the volume, so they can't read its disk.
 - **`play`** shows each frame that's present once, in order, with its own bytes, until the viewer fails.
-- **No space is shared or lost.** Each byte that's taken belongs to just one band or chain, no two frames' slots overlap, and only what was taken is ever freed. The count of free bytes is exact.
-- **A frame is sent elsewhere** exactly when it doesn't fit in its slot, and filling a slot changes nothing outside it. The slots of one band are in playing order, with no room between neighbors.
+- **No space is shared or lost.** Each byte that's taken belongs to just one band or chain, no two frames' slots overlap, and only what was taken is ever freed. `free_bytes` is exact.
+- **A frame never spills** into a neighbor, since filling a slot changes nothing outside it. The slots of one band are in playing order, with no room between neighbors.
 - **Names.** The counter is the one that the rule above picks. A pattern recognizes exactly the names that split into it, so a name has one sequence at most, and names whose counters differ in width never share one.
 - **The disk** reads back what was written, moved or discarded. No two blocks share memory, and what's read ahead is never stale.
 
 ### Where the proofs stop
 - They're about calls that return. That no call panics or loops forever is only tested.
 - A `write` to a valid place is proved to fail only for lack of space, but not that space really was short. Nor is it proved that `rename`, `reserve`, `repack`, `play` or `mount` accept what they should.
+- They're about what files hold, and not how well they're laid out. A call that "changes no file" may still move frames or give up empty slots.
 - They don't reach across `unmount` and `mount`. Whatever mounts is proved to be sound, but not to have the files that were saved.
 - `play` is proved for the viewers in this package. An importer's `stet prove` may prove the claims again for its own, which takes about half a minute the first time.
 - They take Stet's own libraries as correct, including that work on several cores has a plain loop's result.
@@ -102,6 +105,8 @@ Two plain models are compared with a volume over random calls, on roomy and full
 - that a volume is the same after it's mounted again
 - making, removing and listing subdirectories, and which paths are valid
 - reading and writing an open file, what `sequence` and `sequences` report, and that a reservation is the one that was asked for
+- that only a frame that's too large for its slot is stored elsewhere
+- that `spare_bytes` is right, and that a refused `reserve` or `repack` gives up no slot
 - that a roomy disk refuses nothing for space, and that even a full one accepts a reserved frame that fits its slot, or an ordinary file that fits in the unused sectors
 
-Other tests cover the size of directories, mounting a damaged disk, that the disk's memory is used again, its activity counts, and seeks: one for a whole shot in each of six orders of arrival, and at most one in fifty frames on a disk that's 95% full. So it's only tested that a shot ends up in one band.
+Other tests cover the size of directories, how long a full disk takes to refuse a call, mounting a damaged disk, that the disk's memory is used again, its activity counts, and seeks: one for a whole shot in each of six orders of arrival, and at most one in fifty frames on a disk that's 95% full. So it's only tested that a shot ends up in one band.
