@@ -132,7 +132,6 @@ fn Band.space_of(self, frames: Span, slot_size: SlotSize) -> Span {
 
   claim if frames.size() == 1 { @slot_of(slot_size, frames.start) == result }
 
-  proof space_has(self, slot_size, frames)
   Span {
     start: @start + (frames.start - @frames.start) * slot_size,
     end: @start + (frames.end - @frames.start) * slot_size,
@@ -321,6 +320,7 @@ fn Layout.keep_part(edit self, edit store: Store, band: Band, kept: SpanSet) {
       @uses(n) == ((old self).uses(n) or holds(kept.runs[..done], band.frame_at(@slot_size, n)))
     }
 
+    // The frames that are kept stay at the addresses that they had in the band.
     invariant every frame: Int {
       @slot_of(frame)
         == if holds(kept.runs[..done], frame) {
@@ -334,10 +334,6 @@ fn Layout.keep_part(edit self, edit store: Store, band: Band, kept: SpanSet) {
     proof same_origin(band, part, @slot_size)
     prove holds(kept.runs, frames.start) and holds(kept.runs, frames.end - 1)
     @push_band(part)
-  }
-
-  prove every run in kept.runs { run.end <= band.frames.end } by {
-    prove holds(kept.runs, run.end - 1)
   }
 }
 
@@ -504,6 +500,8 @@ fn Layout.cover(self, frames: Span, present: SpanSet) -> Span {
   for at in from..to {
     invariant covered.start <= frames.start and frames.end <= covered.end
     invariant every band in @bands { band.is_near(frames) or band.is_clear_of(covered) }
+
+    // No frame of a band that's gathered is left without a slot.
     invariant every band in @bands[from..at] {
       every frame in band.frames.start..band.frames.end {
         if holds(present.runs, frame) { covered.has(frame) }

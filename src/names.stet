@@ -246,8 +246,6 @@ spec fn are_alike(a: [u8], b: [u8]) -> Bool {
 proof fn digits_choose_nothing(a: [u8], b: [u8], start: Int, end: Int) {
   require are_alike(a, b), is_counter(a, start, end)
   claim is_counter(b, start, end)
-
-  prove a.find_last('.') == b.find_last('.')
 }
 
 proof fn siblings_split_alike(pattern: Pattern, name: [u8]) {
@@ -259,7 +257,6 @@ proof fn siblings_split_alike(pattern: Pattern, name: [u8]) {
 
   if pattern.frame_of(name) is none { return }
   zeroth = pattern.prefix.bytes + repeated_byte('0', pattern.digits) + pattern.suffix.bytes
-  unfold pattern.is_proper()
   if is_counter(name, start, end) { digits_choose_nothing(name, zeroth, start, end) }
 }
 
