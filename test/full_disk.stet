@@ -32,7 +32,14 @@ fn render(disk_size: Int, time_limit: Duration) -> (Duration, Int) {
     }
   }
 
-  (Clock.monotonic() - start, refused)
+  time = Clock.monotonic() - start
+  var played = 0
+  for shot in 0..shot_count {
+    volume.play("sh{shot}.0000.exr", (_, _) => { played += 1 })
+  }
+
+  if played + refused != jobs.size { panic("{played} frames played, and {refused} were refused") }
+  (time, refused)
 }
 
 fn main() {

@@ -94,6 +94,10 @@ fn main() -> u8 {
         status = 1
       }
     }
+
+    var played = 0
+    large.play("a.0000.exr", (_, _) => { played += 1 })
+    if played != 9 { panic("{played} frames played after the refusals") }
   }
 
   status
