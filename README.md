@@ -94,7 +94,7 @@ These hold for a new volume, for any disk that mounts, and after any calls on ei
 - A `write` to a valid place is proved to fail only for lack of space, but not that space really was short. Nor is it proved that `rename`, `reserve`, `repack`, `play` or `mount` accept what they should.
 - They're about what files hold, and not how well they're laid out. A call that "changes no file" may still move frames or give up empty slots.
 - They don't reach across `unmount` and `mount`. Whatever mounts is proved to be sound, but not to have the files that were saved.
-- `play` is proved for the viewers in this package. An importer's `stet prove` may prove the claims again for its own, which takes about half a minute the first time.
+- `play` is proved for the viewers in this package. An importer's `stet prove` may prove the claims again for its own, which takes a minute or two the first time.
 - They take Stet's own libraries as correct, including that work on several cores has a plain loop's result.
 
 ### Checked on every call
