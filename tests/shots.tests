@@ -13,7 +13,7 @@ pub fn picture(frame: Int, size: Int) -> List<u8> {
   bytes
 }
 
-pub type Arrival = forward | backward | shuffled | farm | tens_first | outward
+pub type Arrival = forward | backward | shuffled | farm | tenths | tens_first | outward
 
 // The frames from 1001 on, in the order that they finish.
 pub fn arrivals(order: Arrival, count: Int, seed: Int = 1) -> List<Int> {
@@ -24,6 +24,8 @@ pub fn arrivals(order: Arrival, count: Int, seed: Int = 1) -> List<Int> {
     :shuffled => rng.shuffle(edit offsets)
     // Each of several machines renders 400 frames in a row.
     :farm => offsets.sort_by(i => i % 400)
+    // Ten machines take turns, with a tenth of the shot each.
+    :tenths => offsets.sort_by(i => i % count.ceil_div(10))
     :tens_first => offsets.sort_by(i => (i % 500 != 0, i % 10 != 0))
     :outward => offsets.sort_by(i => (i - count / 2).abs())
   }
@@ -47,5 +49,17 @@ pub fn seeks_to_play(edit volume: Volume, shot: Str, size_of: fn(Int) -> Int) ->
   })
 
   expect played.is_sorted() and played.size == volume.sequence(frame_path(shot, 0)).frame_count
+  volume.activity().seeks
+}
+
+// Reads a shot's files in the order of their names, checks each, and returns the head's seeks.
+pub fn seeks_to_read(edit volume: Volume, shot: Str, size_of: fn(Int) -> Int) -> Int {
+  volume.reset_activity()
+  for range in volume.sequence(frame_path(shot, 0)).present {
+    for frame in range.first..=range.last {
+      expect volume.read(frame_path(shot, frame)) == picture(frame, size_of(frame))
+    }
+  }
+
   volume.activity().seeks
 }

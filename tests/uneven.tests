@@ -1,0 +1,114 @@
+// Effects passes, which are nearly empty until their element comes on screen.
+
+import frameseq { FrameRange, Volume }
+
+import ./shots { Arrival, arrivals, frame_path, picture, render, seeks_to_play, seeks_to_read }
+
+const terabyte = 1 << 40
+const any_frame = "fx.0000.exr"
+
+fn any_order() -> Arrival { each(:forward, :backward, :shuffled, :tenths) }
+
+fn rendered(order: Arrival, count: Int, size_of: fn(Int) -> Int) -> Volume {
+  var volume = Volume(terabyte)
+  render(edit volume, "fx", arrivals(order, count), size_of)
+  volume
+}
+
+fn one_burst(frame: Int) -> Int {
+  if 2000 <= frame <= 2399 { 100_000 } else { 2000 }
+}
+
+test "a shot with a burst of large frames seeks rarely, and is one small record" {
+  var volume = rendered(any_order(), 2000, one_burst)
+  expect volume.activity().bytes_written <= 8 * (400 * 100_000 + 1600 * 2000)
+  for most_seeks in [100, 6] {
+    expect seeks_to_play(edit volume, "fx", one_burst) <= most_seeks
+    expect seeks_to_read(edit volume, "fx", one_burst) <= most_seeks
+    expect volume.sequences("").map(shot => "{shot}") == ["fx.####.exr 1001-3000"]
+    expect volume.directory_size("") < 200
+    volume.repack(any_frame)
+  }
+}
+
+fn large_start(frame: Int) -> Int {
+  if frame <= 1200 { 100_000 } else { 2000 }
+}
+
+test "a shot that starts large fits on a disk of five times its size" {
+  var volume = Volume(120_000_000)
+  render(edit volume, "fx", arrivals(any_order(), 2000), large_start)
+  expect volume.missing_between(any_frame, 1001, 3000).is_empty()
+  _ = seeks_to_read(edit volume, "fx", large_start)
+
+  volume.repack(any_frame)
+  expect seeks_to_play(edit volume, "fx", large_start) <= 4
+}
+
+fn long_burst(frame: Int) -> Int {
+  if 3000 <= frame <= 3749 { 200_000 } else { 20_000 }
+}
+
+test "a long shot whose burst is ten times as large seeks rarely" {
+  var volume = rendered(any_order(), 5000, long_burst)
+  expect seeks_to_play(edit volume, "fx", long_burst) <= 250
+  volume.repack(any_frame)
+  expect seeks_to_play(edit volume, "fx", long_burst) <= 6
+}
+
+fn three_bursts(frame: Int) -> Int {
+  if frame is 1201..=1300 | 1801..=1900 | 2601..=2700 { 100_000 } else { 2000 }
+}
+
+test "a shot with three short bursts seeks rarely, and no more once it's mounted again" {
+  var volume = rendered(any_order(), 2000, three_bursts)
+  for most_seeks in [100, 14] {
+    seeks = seeks_to_play(edit volume, "fx", three_bursts)
+    volume = Volume.mount(volume.unmount())
+    expect seeks <= most_seeks and seeks_to_play(edit volume, "fx", three_bursts) == seeks
+    volume.repack(any_frame)
+  }
+}
+
+table second_take(frame: Int) -> Int {
+  1999 => 100_000
+  2000 => 10
+  2399 => 5_000_000
+  else => one_burst(frame)
+}
+
+test "frames at the edges of a burst can be replaced and removed, and all the space returns" {
+  var volume = rendered(any_order(), 2000, one_burst)
+  volume.repack(any_frame)
+  render(edit volume, "fx", [1999, 2000, 2399], second_take)
+  volume.remove("fx.2400.exr")
+  for _ in 0..2 {
+    expect volume.missing_between(any_frame, 1001, 3000) == [FrameRange { first: 2400, last: 2400 }]
+    _ = seeks_to_read(edit volume, "fx", second_take)
+    volume = Volume.mount(volume.unmount())
+  }
+
+  for name in volume.list("") { volume.remove(name) }
+  expect volume.free_bytes() == Volume(terabyte).free_bytes()
+}
+
+fn one_giant(frame: Int) -> Int {
+  if frame == 2000 { 5_000_000 } else { 20_000 }
+}
+
+test "an even shot plays with one seek, and a lone giant is stored elsewhere" {
+  order = any_order()
+  var even = rendered(order, 2000, _ => 20_000), spoiled = rendered(order, 2000, one_giant)
+  expect seeks_to_play(edit even, "fx", _ => 20_000) == 1
+  expect seeks_to_play(edit spoiled, "fx", one_giant) <= 3
+  expect spoiled.sequence(any_frame).frames_elsewhere == 1
+}
+
+fn flicker(frame: Int) -> Int {
+  if frame % 2 == 1 { 100_000 } else { 2000 }
+}
+
+test "a shot whose large and small frames alternate keeps one size of slot" {
+  var volume = rendered(any_order(), 2000, flicker)
+  expect seeks_to_play(edit volume, "fx", flicker) == 1 and volume.directory_size("") < 40
+}
