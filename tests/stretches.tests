@@ -1,0 +1,86 @@
+// Draws shots that are made of stretches, and holds each to what README.md promises of those.
+//
+// A stretch is 100 or more consecutive frames of at least 2,000 bytes, whose largest is at most a
+// quarter larger than its smallest.
+
+import random
+
+import frameseq { Volume }
+
+import ./shots { Arrival, arrivals, frame_path, picture, seeks_to_play, seeks_to_read }
+
+const any_frame = "fx.0000.exr"
+
+// `sizes` are those of the frames from 1001 on.
+data Shot { stretches: Int, sizes: List<Int> }
+
+fn Shot.size_of(self, frame: Int) -> Int { @sizes[frame - 1001] }
+
+fn draw_stretch(edit rng: random.Rng) -> List<Int> {
+  count = [100, 100, rng.between(100, 200), rng.between(200, 900)][rng.below(4)]
+  least = [2000, rng.between(2000, 4000), rng.between(4000, 12_000), 60_000][rng.below(4)]
+  most = least + least / 4
+  texture = rng.below(4)
+  List.filled_by(count, i => match texture {
+    0 => least
+    1 => rng.between(least, most)
+    2 => least + (most - least) * i / count
+    else => if i < 3 or i >= count - 3 { most } else { least }
+  })
+}
+
+fn draw_shot(edit rng: random.Rng) -> Shot {
+  stretches = rng.between(1, 6)
+  Shot { stretches, sizes: List.filled_by(stretches, _ => draw_stretch(edit rng)).join([]) }
+}
+
+// Any of the usual orders, or one of those with all the large or all the small frames first.
+fn draw_arrivals(edit rng: random.Rng, shot: Shot) -> List<Int> {
+  var frames = arrivals(Arrival.all[rng.below(Arrival.all.size)], shot.sizes.size, rng.below(999))
+  if rng.chance(0.5) { frames.reverse() }
+  sign = [0, 0, 1, -1][rng.below(4)]
+  frames.sorted_by(frame => sign * shot.size_of(frame))
+}
+
+// Now and then the volume is mounted again, which makes it forget all that isn't on its disk.
+fn rendered(edit rng: random.Rng, shot: Shot, disk_size: Int) -> Volume {
+  var volume = Volume(disk_size)
+  for frame in draw_arrivals(edit rng, shot) {
+    volume.write(frame_path("fx", frame), picture(frame, shot.size_of(frame)))
+    if rng.below(500) == 0 { volume = Volume.mount(volume.unmount()) }
+  }
+
+  volume
+}
+
+fn expect_smooth_playing(edit volume: Volume, shot: Shot, most_seeks: Int) {
+  expect seeks_to_play(edit volume, "fx", frame => shot.size_of(frame)) <= most_seeks
+  expect volume.activity().bytes_passed <= 2 * volume.activity().bytes_read
+  expect seeks_to_read(edit volume, "fx", frame => shot.size_of(frame)) <= most_seeks
+  expect volume.activity().bytes_passed <= 2 * volume.activity().bytes_read
+}
+
+fn expect_one_small_record(volume: Volume, shot: Shot) {
+  expect volume.sequences("").map(found => found.frame_count) == [shot.sizes.size]
+  expect volume.directory_size("") <= 30 + 20 * shot.stretches
+}
+
+test "on a roomy disk a shot of stretches plays smoothly, however it arrived" (seed: u32) {
+  var rng = random.new(seed)
+  shot = draw_shot(edit rng)
+  var volume = rendered(edit rng, shot, 1 << 40)
+  expect_smooth_playing(edit volume, shot, shot.sizes.size / 20)
+  expect_one_small_record(volume, shot)
+
+  volume.repack(any_frame)
+  expect_smooth_playing(edit volume, shot, 2 * shot.stretches)
+  expect_one_small_record(volume, shot)
+}
+
+test "a shot of stretches fits on a disk of five times its size, however it arrives" (seed: u32) {
+  var rng = random.new(seed)
+  shot = draw_shot(edit rng)
+  var volume = rendered(edit rng, shot, 5 * shot.sizes.sum())
+  _ = seeks_to_play(edit volume, "fx", frame => shot.size_of(frame))
+  expect_one_small_record(volume, shot)
+}
