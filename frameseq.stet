@@ -623,7 +623,7 @@ fn Volume.could_rebuild(
   var spare = List<Span>()
   for _, each in @directories { spare.append(each.spare_space()) }
   var trial = @store.trial(spare)
-  current = @parent(at).sequences.get(pattern) else Sequence(pattern.frame_limit(), slot_size)
+  current = @parent(at).sequences.get(pattern) else Sequence(pattern.frame_limit())
   current.try_rebuild(edit @store, edit trial, slot_size, reserved) catch _ { return false }
   true
 }

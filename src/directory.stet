@@ -6,7 +6,6 @@ import ./chains { Chain, chain_stays, part_of }
 import ./layout { SlotSize, Trim }
 import ./names { FrameName, Pattern, is_ordinary }
 import ./sequence { Sequence, sequence_stays }
-import ./sizing
 import ./spans { Span, SpanSet, holds }
 import ./store { NoSpace, Store }
 
@@ -375,7 +374,7 @@ pub fn Directory.reserve(
   claim @is_like(store, old self, old store) and @has_names_of(old self)
 
   proof files_are_held(self, store)
-  edit reserving = @sequences.get_or_insert(pattern, Sequence(pattern.frame_limit(), slot_size))
+  edit reserving = @sequences.get_or_insert(pattern, Sequence(pattern.frame_limit()))
   reserving.reserve(edit store, frames, slot_size) catch error {
     proof sequence_changes(pattern, old self, old store, self, store)
     @drop_if_unused(edit store, pattern)
@@ -437,8 +436,7 @@ fn start_sequence(edit store: Store, first: FrameName, bytes: [u8]) -> Sequence 
     store.is_like(old store)
   }
 
-  slot_size = sizing.first_slot(bytes.size, store.largest_gap())
-  var started = Sequence(first.pattern.frame_limit(), slot_size)
+  var started = Sequence(first.pattern.frame_limit())
   started.write(edit store, first.frame, bytes)
   started
 }

@@ -2,8 +2,8 @@
 //
 // A band is a row of equal slots for consecutive frame numbers, so a slot's address follows from
 // its number. A sequence normally has one band, which grows as frames arrive: in place if the space
-// beside it is free, and otherwise by moving. It only has several if its numbers lie far apart, or
-// if no gap on the disk is large enough.
+// beside it is free, and otherwise by moving. It only has several if its numbers lie far apart, if
+// its slots differ in size, or if no gap on the disk is large enough.
 
 part proofs/layout
 
@@ -19,22 +19,22 @@ pub type SlotSize = Int where sector_size <= it
 
 type Reservation = Span where it.start < it.end
 
-pub data Band { frames: Span, start: Int }
+pub data Band { frames: Span, start: Int, slot_size: SlotSize }
 
 pub type Layout {
-  pub readonly slot_size: SlotSize,
   pub readonly bands: List<Band> = [],
 
-  // It's needed at every write, and on a crowded disk there may be a band for each frame.
-  pub readonly slot_count: Int = 0,
+  // The size of all the bands. It's needed at every write, and on a crowded disk there may be a
+  // band for each frame.
+  pub readonly bytes: Int = 0,
 
   // These frames keep their slots, whether or not they're present.
   pub readonly reserved: Reservation? = none,
 }
-  claim are_in_order(@bands) and share_no_space(@bands, @slot_size)
-  claim @slot_count == slots_in(@bands)
+  claim are_in_order(@bands) and share_no_space(@bands)
+  claim @bytes == bytes_of(@bands)
 
-pub fn Layout.new(slot_size: SlotSize) -> Layout { Layout { slot_size } }
+pub fn Layout.new() -> Layout { Layout {} }
 
 // Lays out slots for all the present and reserved frames at once, with a band for each group that's
 // within reach. If it fails, it has taken no space.
@@ -45,12 +45,12 @@ pub fn Layout.plan(
   reserved: Span?,
 ) -> Layout fails NoSpace {
   claim if succeeds {
-    result.spares_the_rest(store, Layout(slot_size), old store)
+    result.spares_the_rest(store, Layout(), old store)
   } else {
     store.is_like(old store)
   }
 
-  var planned = Layout { slot_size, reserved }, groups = List<Span>()
+  var planned = Layout { reserved }, groups = List<Span>()
   needed = planned.needed_in(spans.everything, present).runs
   for done, run in needed {
     invariant spans.are_fewest(groups)
@@ -64,10 +64,10 @@ pub fn Layout.plan(
   }
 
   for done, group in groups {
-    invariant planned.spares_the_rest(store, Layout(slot_size), old store)
+    invariant planned.spares_the_rest(store, Layout(), old store)
     invariant every band in planned.bands { done > 0 and band.frames.end <= groups[done - 1].end }
 
-    if not planned.add_band(edit store, group) {
+    if not planned.add_band(edit store, group, slot_size) {
       planned.release(edit store)
       fail NoSpace {}
     }
@@ -80,34 +80,33 @@ pub fn Layout.plan(
 // it isn't free, or if a present or reserved frame has no slot.
 pub fn Layout.adopt(
   edit store: Store,
-  slot_size: SlotSize,
   take bands: List<Band>,
   reserved: Span?,
   present: SpanSet,
 ) -> Layout? {
   proved require are_in_order(bands)
-  claim if result is some(adopted) { adopted.spares_the_rest(store, Layout(slot_size), old store) }
+  claim if result is some(adopted) { adopted.spares_the_rest(store, Layout(), old store) }
 
   var covered = SpanSet()
   for done, band in bands {
-    invariant share_no_space(bands[..done], slot_size)
+    invariant share_no_space(bands[..done])
     invariant every n: Int {
-      if any_uses(bands[..done], slot_size, n) {
+      if any_uses(bands[..done], n) {
         store.is_taken(n) and not (old store).is_taken(n)
       } else {
         store.byte_at(n) == (old store).byte_at(n)
       }
     }
 
-    proof space_has(band, slot_size, band.frames)
-    if not store.try_adopt(band.start, try band.frames.size().checked_mul(slot_size)) {
+    proof space_has(band, band.frames)
+    if not store.try_adopt(band.start, try band.frames.size().checked_mul(band.slot_size)) {
       return none
     }
 
     covered.add(band.frames)
   }
 
-  adopted = Layout { slot_size, bands, slot_count: bands.sum(band => band.frames.size()), reserved }
+  adopted = Layout { bands, bytes: bands.sum(band => band.size()), reserved }
   needed = adopted.needed_in(spans.everything, present)
   if needed.runs.all(run => covered.has_all(run)) { adopted } else { none }
 }
@@ -119,46 +118,57 @@ pub fn Layout.slot(self, frame: Int) -> Slot? {
   }
 
   band = try @bands.get(@bands.partition_point(band => band.frames.end <= frame))
-  if band.frames.has(frame) { band.space_of(single(frame), @slot_size) } else { none }
+  if band.frames.has(frame) { band.space_of(single(frame)) } else { none }
 }
 
-// The bytes that some of a band's slots take up.
-fn Band.space_of(self, frames: Span, slot_size: SlotSize) -> Span {
-  claim result.start == @start + (frames.start - @frames.start) * slot_size
-  claim result.end == @start + (frames.end - @frames.start) * slot_size
-  claim every n: Int {
-    result.has(n) == (frames.start <= @frame_at(slot_size, n) < frames.end)
-  }
+// The sizes of the slots in the bands on each side of a frame that has no slot.
+pub fn Layout.sizes_beside(self, frame: Int) -> List<SlotSize> {
+  next = @position_after(frame)
+  @bands[max(0, next - 1)..].first_items(if next == 0 { 1 } else { 2 }).map(band => band.slot_size)
+}
 
-  claim if frames.size() == 1 { @slot_of(slot_size, frames.start) == result }
+pub fn Layout.largest_slot(self) -> SlotSize {
+  @bands.max_by(band => band.slot_size)?.slot_size else panic("a sequence has a slot")
+}
+
+fn Band.size(self) -> Int { @frames.size() * @slot_size }
+
+// The bytes that some of a band's slots take up.
+fn Band.space_of(self, frames: Span) -> Span {
+  claim result.start == @start + (frames.start - @frames.start) * @slot_size
+  claim result.end == @start + (frames.end - @frames.start) * @slot_size
+  claim every n: Int { result.has(n) == (frames.start <= @frame_at(n) < frames.end) }
+
+  claim if frames.size() == 1 { @slot_of(frames.start) == result }
 
   Span {
-    start: @start + (frames.start - @frames.start) * slot_size,
-    end: @start + (frames.end - @frames.start) * slot_size,
+    start: @start + (frames.start - @frames.start) * @slot_size,
+    end: @start + (frames.end - @frames.start) * @slot_size,
   }
 }
 
 // Within a band, slots are in playing order, never overlap, and leave no room between neighbors.
-pub proof fn slots_are_in_playing_order(band: Band, slot_size: SlotSize, a: Int, b: Int) {
+pub proof fn slots_are_in_playing_order(band: Band, a: Int, b: Int) {
   require band.frames.start <= a < b < band.frames.end
 
   // The band lies on a disk.
-  require band.start >= 0, band.start + band.frames.size() * slot_size <= Size.largest()
+  require band.start >= 0, band.start + band.bytes() <= Size.largest()
 
-  spec earlier = band.space_of(single(a), slot_size)
-  spec later = band.space_of(single(b), slot_size)
-  spec whole = band.space_of(band.frames, slot_size)
-  claim earlier.size() == slot_size and later.size() == slot_size
+  spec earlier = band.space_of(single(a))
+  spec later = band.space_of(single(b))
+  spec whole = band.space_of(band.frames)
+  claim earlier.size() == band.slot_size and later.size() == band.slot_size
   claim whole.start <= earlier.start and earlier.end <= later.start and later.end <= whole.end
   claim (earlier.end == later.start) == (b == a + 1)
 }
 
-// Returns a frame's slot, and makes one if it has none. That may move the frames that are
-// `present`. No slot is made for a number from `limit` up. If it fails, nothing has changed.
+// Returns a frame's slot, and makes one of this size if it has none. That may move the frames that
+// are `present`. No slot is made for a number from `limit` up. If it fails, nothing has changed.
 pub fn Layout.make_slot(
   edit self,
   edit store: Store,
   frame: Int,
+  slot_size: SlotSize,
   present: SpanSet,
   limit: Int,
 ) -> Slot fails NoSpace {
@@ -169,13 +179,14 @@ pub fn Layout.make_slot(
 
   if @slot(frame) is some(slot) { return slot }
 
-  (from, to) = @bands_near(single(frame))
+  (from, to) = @bands_in(@reach_of(single(frame), frame, slot_size))
   is_made = match to - from {
-    0 => @add_band(edit store, single(frame))
+    0 => @add_band(edit store, single(frame), slot_size)
     1 => @stretch(edit store, from, frame)
-      or @gather(edit store, frame, present, limit)
-      or @squeeze_in(edit store, frame, limit)
-    else => @gather(edit store, frame, present, limit) or @squeeze_in(edit store, frame, limit)
+      or @gather(edit store, frame, slot_size, present, limit)
+      or @squeeze_in(edit store, frame, slot_size, limit)
+    else => @gather(edit store, frame, slot_size, present, limit)
+      or @squeeze_in(edit store, frame, slot_size, limit)
   }
 
   if not is_made { fail NoSpace {} }
@@ -186,9 +197,9 @@ pub fn Layout.release(edit self, edit store: Store) {
   proved require @is_in(store)
   claim @bands.is_empty() and @spares_the_rest(store, old self, old store)
 
-  for band in @bands { store.release(band.space_of(band.frames, @slot_size)) }
+  for band in @bands { store.release(band.space_of(band.frames)) }
   @bands.clear()
-  @slot_count = 0
+  @bytes = 0
 }
 
 pub fn Layout.unreserve(edit self) { @reserved = none }
@@ -197,7 +208,7 @@ pub fn Layout.unreserve(edit self) { @reserved = none }
 pub fn Layout.spare_space(self, present: SpanSet) -> List<Span> {
   @bands.flat_map(band => {
     spare = @needed_in(band.frames, present).gaps_in(band.frames)
-    spare.map(frames => band.space_of(frames, @slot_size))
+    spare.map(frames => band.space_of(frames))
   })
 }
 
@@ -231,24 +242,20 @@ pub fn Layout.trim(edit self, edit store: Store, present: SpanSet, trim: Trim) {
   claim @keeps_frames(store.disk.image, old self, old store.disk.image, present)
 
   all = @bands.take()
-  @slot_count = 0
+  @bytes = 0
   for done, band in all {
     invariant every n: Int {
-      if @uses(n) { any_uses(all[..done], @slot_size, n) }
+      if @uses(n) { any_uses(all[..done], n) }
     }
 
     invariant every n: Int {
       store.byte_at(n)
-        == if any_uses(all[..done], @slot_size, n) and not @uses(n) {
-          none
-        } else {
-          (old store).byte_at(n)
-        }
+        == if any_uses(all[..done], n) and not @uses(n) { none } else { (old store).byte_at(n) }
     }
 
     invariant every earlier in all[..done] {
       every frame in earlier.frames.start..earlier.frames.end {
-        if holds(present.runs, frame) { @slot_of(frame) == earlier.slot_of(@slot_size, frame) }
+        if holds(present.runs, frame) { @slot_of(frame) == earlier.slot_of(frame) }
       }
     }
 
@@ -282,33 +289,25 @@ fn Layout.keep_part(edit self, edit store: Store, band: Band, kept: SpanSet) {
 
   claim every other in @bands { other.frames.end <= band.frames.end }
   claim every n: Int {
-    is_kept = band.uses(@slot_size, n) and holds(kept.runs, band.frame_at(@slot_size, n))
+    is_kept = band.uses(n) and holds(kept.runs, band.frame_at(n))
     @uses(n) == ((old self).uses(n) or is_kept)
       and store.byte_at(n)
-        == if band.uses(@slot_size, n) and not is_kept { none } else { (old store).byte_at(n) }
+        == if band.uses(n) and not is_kept { none } else { (old store).byte_at(n) }
   }
 
   claim every frame: Int {
     @slot_of(frame)
-      == if holds(kept.runs, frame) {
-        band.slot_of(@slot_size, frame)
-      } else {
-        (old self).slot_of(frame)
-      }
+      == if holds(kept.runs, frame) { band.slot_of(frame) } else { (old self).slot_of(frame) }
   }
 
   gaps = kept.gaps_in(band.frames)
   for done, gap in gaps {
     invariant every n: Int {
       store.byte_at(n)
-        == if holds(gaps[..done], band.frame_at(@slot_size, n)) {
-          none
-        } else {
-          (old store).byte_at(n)
-        }
+        == if holds(gaps[..done], band.frame_at(n)) { none } else { (old store).byte_at(n) }
     }
 
-    store.release(band.space_of(gap, @slot_size))
+    store.release(band.space_of(gap))
   }
 
   for done, frames in kept.runs {
@@ -317,21 +316,21 @@ fn Layout.keep_part(edit self, edit store: Store, band: Band, kept: SpanSet) {
     }
 
     invariant every n: Int {
-      @uses(n) == ((old self).uses(n) or holds(kept.runs[..done], band.frame_at(@slot_size, n)))
+      @uses(n) == ((old self).uses(n) or holds(kept.runs[..done], band.frame_at(n)))
     }
 
     // The frames that are kept stay at the addresses that they had in the band.
     invariant every frame: Int {
       @slot_of(frame)
         == if holds(kept.runs[..done], frame) {
-          band.slot_of(@slot_size, frame)
+          band.slot_of(frame)
         } else {
           (old self).slot_of(frame)
         }
     }
 
-    part = Band { frames, start: band.space_of(frames, @slot_size).start }
-    proof same_origin(band, part, @slot_size)
+    part = Band { ..band, frames, start: band.space_of(frames).start }
+    proof same_origin(band, part)
     prove holds(kept.runs, frames.start) and holds(kept.runs, frames.end - 1)
     @push_band(part)
   }
@@ -341,34 +340,46 @@ fn Layout.keep_part(edit self, edit store: Store, band: Band, kept: SpanSet) {
 fn Layout.push_band(edit self, band: Band) {
   proved require not band.frames.is_empty()
     and every other in @bands { other.frames.end <= band.frames.start }
-  proved require every n: Int { not (@uses(n) and band.uses(@slot_size, n)) }
+  proved require every n: Int { not (@uses(n) and band.uses(n)) }
   claim @bands == old @bands + [band]
-  claim every n: Int { @uses(n) == ((old self).uses(n) or band.uses(@slot_size, n)) }
+  claim every n: Int { @uses(n) == ((old self).uses(n) or band.uses(n)) }
   claim every frame: Int {
     @slot_of(frame)
-      == if band.frames.has(frame) {
-        band.slot_of(@slot_size, frame)
-      } else {
-        (old self).slot_of(frame)
-      }
+      == if band.frames.has(frame) { band.slot_of(frame) } else { (old self).slot_of(frame) }
   }
 
   @bands.push(band)
-  @slot_count += band.frames.size()
+  @bytes += band.size()
 }
 
-// Returns the positions of the bands that are within reach of these frames.
-fn Layout.bands_near(self, frames: Span) -> (Int, Int) {
+// Returns the positions of the bands that have a slot for any of these frames.
+fn Layout.bands_in(self, frames: Span) -> (Int, Int) {
   claim 0 <= result.0 <= result.1 <= @bands.size
   claim every at, band in @bands {
-    (at < result.0) == (band.frames.end + reach < frames.start)
-      and (at < result.1) == (band.frames.start <= frames.end + reach)
+    (at < result.0) == (band.frames.end <= frames.start)
+      and (at < result.1) == (band.frames.start < frames.end)
   }
 
-  (low, high) = (frames.start - reach, frames.end + reach)
-  from = @bands.partition_point(band => band.frames.end < low)
-  to = @bands.partition_point(band => band.frames.start <= high)
+  from = @bands.partition_point(band => band.frames.end <= frames.start)
+  to = @bands.partition_point(band => band.frames.start < frames.end)
   (from, to)
+}
+
+// The numbers that are within reach of some frames. On each side of `frame`, which is one of those
+// and has no slot, they stop short of the first band whose slots are of another size.
+fn Layout.reach_of(self, frames: Span, frame: Int, slot_size: SlotSize) -> Span {
+  proved require frames.has(frame) and every band in @bands { not band.frames.has(frame) }
+  claim result.has(frame) and @is_even_in(result, slot_size)
+
+  wide = Span { start: max(0, frames.start - reach - 1), end: frames.end + reach + 1 }
+  (from, to) = @bands_in(wide)
+  next = @position_after(frame)
+  Span {
+    start: @bands[from..next].last_where(band => band.slot_size != slot_size)?.frames.end
+      else wide.start,
+    end: @bands[next..to].first_where(band => band.slot_size != slot_size)?.frames.start
+      else wide.end,
+  }
 }
 
 // The position of the first band that's wholly after a frame.
@@ -376,10 +387,10 @@ fn Layout.position_after(self, frame: Int) -> Int {
   @bands.partition_point(band => band.frames.start <= frame)
 }
 
-fn Layout.take_band(self, edit store: Store, frames: Span) -> Band? {
+fn take_band(edit store: Store, frames: Span, slot_size: SlotSize) -> Band? {
   claim match result {
-    some(band) => band.frames == frames and every n: Int {
-      if band.uses(@slot_size, n) {
+    some(band) => band.frames == frames and band.slot_size == slot_size and every n: Int {
+      if band.uses(n) {
         store.is_taken(n) and not (old store).is_taken(n)
       } else {
         store.byte_at(n) == (old store).byte_at(n)
@@ -388,13 +399,14 @@ fn Layout.take_band(self, edit store: Store, frames: Span) -> Band? {
     none => identical(store, old store)
   }
 
-  space = try store.take_low(try frames.size().checked_mul(@slot_size))
-  proof space_has(Band { frames, start: space.start }, @slot_size, frames)
-  Band { frames, start: space.start }
+  space = try store.take_low(try frames.size().checked_mul(slot_size))
+  band = Band { frames, start: space.start, slot_size }
+  proof space_has(band, frames)
+  band
 }
 
 // Adds a band for frames that have no slots yet.
-fn Layout.add_band(edit self, edit store: Store, frames: Span) -> Bool {
+fn Layout.add_band(edit self, edit store: Store, frames: Span, slot_size: SlotSize) -> Bool {
   require not frames.is_empty()
   proved require @is_in(store) and every band in @bands { band.is_clear_of(frames) }
   claim @spares_the_rest(store, old self, old store) and @keeps_slots(old self)
@@ -404,9 +416,9 @@ fn Layout.add_band(edit self, edit store: Store, frames: Span) -> Bool {
     identical(self, old self)
   }
 
-  band = @take_band(edit store, frames) else return false
+  band = take_band(edit store, frames, slot_size) else return false
   @bands.insert(@position_after(frames.start), band)
-  @slot_count += frames.size()
+  @bytes += band.size()
   true
 }
 
@@ -423,21 +435,21 @@ fn Layout.stretch(edit self, edit store: Store, index: Int, frame: Int) -> Bool 
 
   band = @bands[index]
   frames = band.frames.hull(single(frame))
-  added = (frames.size() - band.frames.size()).checked_mul(@slot_size) else return false
+  added = (frames.size() - band.frames.size()).checked_mul(band.slot_size) else return false
   if added > store.free_bytes { return false }
 
-  space = band.space_of(band.frames, @slot_size)
+  space = band.space_of(band.frames)
   start = if frame < band.frames.start { space.start - added } else { space.end }
   if start < 0 or not store.try_take(Span { start, end: start + added }) { return false }
-  longer = Band { frames, start: min(start, band.start) }
-  proof same_origin(band, longer, @slot_size)
-  proof space_has(longer, @slot_size, frames)
+  longer = Band { ..band, frames, start: min(start, band.start) }
+  proof same_origin(band, longer)
+  proof space_has(longer, frames)
   prove every n: Int {
-    longer.uses(@slot_size, n) == (band.uses(@slot_size, n) or start <= n < start + added)
+    longer.uses(n) == (band.uses(n) or start <= n < start + added)
   }
 
   @bands[index] = longer
-  @slot_count += frames.size() - band.frames.size()
+  @bytes += added
   @join_with_next(index)
   if index > 0 { @join_with_next(index - 1) }
   true
@@ -452,9 +464,10 @@ fn Layout.join_with_next(edit self, index: Int) {
   band = @bands[index]
   next = @bands.get(index + 1) else return
   if band.frames.end == next.frames.start
-      and band.space_of(band.frames, @slot_size).end == next.start {
-    proof same_origin(band, next, @slot_size)
-    proof same_origin(band, Band { ..band, frames: band.frames.hull(next.frames) }, @slot_size)
+      and band.slot_size == next.slot_size
+      and band.space_of(band.frames).end == next.start {
+    proof same_origin(band, next)
+    proof same_origin(band, Band { ..band, frames: band.frames.hull(next.frames) })
     @bands[index].frames = band.frames.hull(next.frames)
     @bands.remove(index + 1)
   }
@@ -464,14 +477,21 @@ fn Layout.join_with_next(edit self, index: Int) {
 //
 // The new band has spare slots in proportion to its length, mostly on the side where it's growing.
 // Without them, the whole sequence could move again for every frame.
-fn Layout.gather(edit self, edit store: Store, frame: Int, present: SpanSet, limit: Int) -> Bool {
-  proved require @is_in(store)
+fn Layout.gather(
+  edit self,
+  edit store: Store,
+  frame: Int,
+  slot_size: SlotSize,
+  present: SpanSet,
+  limit: Int,
+) -> Bool {
+  proved require @is_in(store) and every band in @bands { not band.frames.has(frame) }
   claim @spares_the_rest(store, old self, old store)
   claim @keeps_frames(store.disk.image, old self, old store.disk.image, present)
   claim result or (identical(self, old self) and identical(store, old store))
 
-  needed = @cover(single(frame), present)
-  if needed.size() > store.largest_gap() / @slot_size { return false }
+  needed = @cover(single(frame), @reach_of(single(frame), frame, slot_size), present)
+  if needed.size() > store.largest_gap() / slot_size { return false }
   is_rising = frame - needed.start >= needed.size() / 2
   for share in [1, 4, 16] {
     ahead = needed.size().ceil_div(share)
@@ -481,25 +501,28 @@ fn Layout.gather(edit self, edit store: Store, frame: Int, present: SpanSet, lim
       end: min(limit, needed.end + if is_rising { ahead } else { behind }),
     }
 
-    band = @take_band(edit store, @cover(roomy, present)) else continue
-    @move_into(edit store, band, roomy, present)
+    near = @reach_of(roomy, frame, slot_size)
+    wanted = Span { start: max(roomy.start, near.start), end: min(roomy.end, near.end) }
+    band = take_band(edit store, @cover(wanted, near, present), slot_size) else continue
+    @move_into(edit store, band, near, present)
     return true
   }
 
   false
 }
 
-// Widens a span to take in the needed frames of every band that's within its reach.
-fn Layout.cover(self, frames: Span, present: SpanSet) -> Span {
+// Widens a span to take in the needed frames of every band that has a slot in `near`.
+fn Layout.cover(self, frames: Span, near: Span, present: SpanSet) -> Span {
+  proved require near.start <= frames.start and frames.end <= near.end
   claim result.start <= frames.start
     and frames.end <= result.end
-    and @can_gather(frames, result, present)
+    and @can_gather(near, result, present)
 
-  (from, to) = @bands_near(frames)
+  (from, to) = @bands_in(near)
   var covered = frames
   for at in from..to {
     invariant covered.start <= frames.start and frames.end <= covered.end
-    invariant every band in @bands { band.is_near(frames) or band.is_clear_of(covered) }
+    invariant every band in @bands { not band.is_clear_of(near) or band.is_clear_of(covered) }
 
     // No frame of a band that's gathered is left without a slot.
     invariant every band in @bands[from..at] {
@@ -515,35 +538,35 @@ fn Layout.cover(self, frames: Span, present: SpanSet) -> Span {
   covered
 }
 
-// Replaces the bands near a span with a new one, which has slots for all of their needed frames.
+// Replaces the bands that have a slot in `near` with a new one, which has slots for all of their
+// needed frames.
 fn Layout.move_into(edit self, edit store: Store, target: Band, near: Span, present: SpanSet) {
   require not target.frames.is_empty()
   proved require @is_in(store)
     and @can_have(target, store)
     and @can_gather(near, target.frames, present)
-  proved require target.frames.start <= near.start and near.end <= target.frames.end
+  proved require @is_even_in(near, target.slot_size) and not target.is_clear_of(near)
   claim @is_in(store) and every n: Int {
-    @rest(store, n) == if target.uses(@slot_size, n) { none } else { (old self).rest(old store, n) }
+    @rest(store, n) == if target.uses(n) { none } else { (old self).rest(old store, n) }
   }
 
   claim @keeps_frames(store.disk.image, old self, old store.disk.image, present)
 
-  (from, to) = @bands_near(near)
+  (from, to) = @bands_in(near)
   for at in from..to {
     invariant every n: Int {
-      if target.uses(@slot_size, n) {
+      if target.uses(n) {
         store.is_taken(n)
       } else {
         store.byte_at(n)
-          == if any_uses(@bands[from..at], @slot_size, n) { none } else { (old store).byte_at(n) }
+          == if any_uses(@bands[from..at], n) { none } else { (old store).byte_at(n) }
       }
     }
 
     invariant every band in @bands[from..at] {
       every frame in band.frames.start..band.frames.end {
         if holds(present.runs, frame) {
-          target.filling(@slot_size, store.disk.image, frame)
-            == band.filling(@slot_size, old store.disk.image, frame)
+          target.filling(store.disk.image, frame) == band.filling(old store.disk.image, frame)
         }
       }
     }
@@ -551,37 +574,31 @@ fn Layout.move_into(edit self, edit store: Store, target: Band, near: Span, pres
     spec before = store
     band = @bands[at]
     prove every frame in band.frames.start..band.frames.end {
-      band.filling(@slot_size, store.disk.image, frame)
-        == band.filling(@slot_size, old store.disk.image, frame)
+      band.filling(store.disk.image, frame) == band.filling(old store.disk.image, frame)
     } by {
-      if band.slot_of(@slot_size, frame) is some(slot) {
-        filling_is_kept(old store, store, slot, frame)
-      }
+      if band.slot_of(frame) is some(slot) { filling_is_kept(old store, store, slot, frame) }
     }
 
-    move_band(edit store, band, target, @slot_size, present)
+    move_band(edit store, band, target, present)
   }
 
-  @slot_count += target.frames.size() - @bands[from..to].sum(band => band.frames.size())
+  @bytes += target.size() - @bands[from..to].sum(band => band.size())
   @bands.replace_range(from, to, [target])
   prove every band in old @bands {
     every frame in band.frames.start..band.frames.end {
-      band.is_near(near)
-        or band.filling(@slot_size, store.disk.image, frame)
-          == band.filling(@slot_size, old store.disk.image, frame)
+      not band.is_clear_of(near)
+        or band.filling(store.disk.image, frame) == band.filling(old store.disk.image, frame)
     }
   } by {
-    if band.slot_of(@slot_size, frame) is some(slot) {
-      filling_is_kept(old store, store, slot, frame)
-    }
+    if band.slot_of(frame) is some(slot) { filling_is_kept(old store, store, slot, frame) }
   }
 }
 
 // Moves a band's frames to their slots in another band, and frees it.
-fn move_band(edit store: Store, band: Band, target: Band, slot_size: SlotSize, present: SpanSet) {
-  proved require every n: Int {
-    not (band.uses(slot_size, n) and target.uses(slot_size, n))
-      and (store.is_taken(n) or not (band.uses(slot_size, n) or target.uses(slot_size, n)))
+fn move_band(edit store: Store, band: Band, target: Band, present: SpanSet) {
+  proved require band.slot_size == target.slot_size and every n: Int {
+    not (band.uses(n) and target.uses(n))
+      and (store.is_taken(n) or not (band.uses(n) or target.uses(n)))
   }
 
   proved require every frame in band.frames.start..band.frames.end {
@@ -589,22 +606,21 @@ fn move_band(edit store: Store, band: Band, target: Band, slot_size: SlotSize, p
   }
 
   claim every n: Int {
-    if target.uses(slot_size, n) {
+    if target.uses(n) {
       store.is_taken(n)
     } else {
-      store.byte_at(n) == if band.uses(slot_size, n) { none } else { (old store).byte_at(n) }
+      store.byte_at(n) == if band.uses(n) { none } else { (old store).byte_at(n) }
     }
   }
 
   claim every frame in target.frames.start..target.frames.end {
     source = if band.frames.has(frame) and holds(present.runs, frame) { band } else { target }
-    target.filling(slot_size, store.disk.image, frame)
-      == source.filling(slot_size, old store.disk.image, frame)
+    target.filling(store.disk.image, frame) == source.filling(old store.disk.image, frame)
   }
 
   runs = present.runs_in(band.frames)
   for done, run in runs {
-    invariant has_moved(store, old store, band, target, slot_size, runs[..done])
+    invariant has_moved(store, old store, band, target, runs[..done])
 
     for frame in run.start..run.end {
       invariant has_moved(
@@ -612,32 +628,27 @@ fn move_band(edit store: Store, band: Band, target: Band, slot_size: SlotSize, p
         old store,
         band,
         target,
-        slot_size,
         runs[..done] + [Span { start: run.start, end: frame }],
       )
 
       spec before = store.disk.image
-      source = band.space_of(single(frame), slot_size)
-      destination = target.space_of(single(frame), slot_size)
+      source = band.space_of(single(frame))
+      destination = target.space_of(single(frame))
       prove holds(runs, frame) and not holds(runs[..done], frame)
       prove store.is_taken(source.end - 1) and store.is_taken(destination.end - 1)
       slots.move(edit store.disk, source, destination, frame)
       prove every other in target.frames.start..target.frames.end {
-        other == frame
-          or target.filling(slot_size, store.disk.image, other)
-            == target.filling(slot_size, before, other)
+        other == frame or target.filling(store.disk.image, other) == target.filling(before, other)
       } by {
-        if target.slot_of(slot_size, other) is some(slot) {
+        if target.slot_of(other) is some(slot) {
           filling_stays(before, store.disk.image, slot, other)
         }
       }
 
       prove every other in band.frames.start..band.frames.end {
-        other == frame
-          or band.filling(slot_size, store.disk.image, other)
-            == band.filling(slot_size, before, other)
+        other == frame or band.filling(store.disk.image, other) == band.filling(before, other)
       } by {
-        if band.slot_of(slot_size, other) is some(slot) {
+        if band.slot_of(other) is some(slot) {
           filling_stays(before, store.disk.image, slot, other)
         }
       }
@@ -645,23 +656,28 @@ fn move_band(edit store: Store, band: Band, target: Band, slot_size: SlotSize, p
   }
 
   spec full = store
-  store.release(band.space_of(band.frames, slot_size))
+  store.release(band.space_of(band.frames))
   prove every frame in target.frames.start..target.frames.end {
-    target.filling(slot_size, store.disk.image, frame)
-      == target.filling(slot_size, full.disk.image, frame)
+    target.filling(store.disk.image, frame) == target.filling(full.disk.image, frame)
   } by {
-    if target.slot_of(slot_size, frame) is some(slot) { filling_is_kept(full, store, slot, frame) }
+    if target.slot_of(frame) is some(slot) { filling_is_kept(full, store, slot, frame) }
   }
 }
 
 // Finds a slot on a disk that's too crowded to keep the sequence in one piece. Each further band
 // costs a seek in playback, so it stretches a neighbor if it can, or else adds a long band.
-fn Layout.squeeze_in(edit self, edit store: Store, frame: Int, limit: Int) -> Bool {
+fn Layout.squeeze_in(
+  edit self,
+  edit store: Store,
+  frame: Int,
+  slot_size: SlotSize,
+  limit: Int,
+) -> Bool {
   proved require @is_in(store) and every band in @bands { not band.frames.has(frame) }
   claim @spares_the_rest(store, old self, old store) and @keeps_slots(old self)
   claim result or identical(self, old self)
 
-  (from, to) = @bands_near(single(frame))
+  (from, to) = @bands_in(@reach_of(single(frame), frame, slot_size))
   next = @position_after(frame)
   if from < next and @stretch(edit store, next - 1, frame) { return true }
   if next < to and @stretch(edit store, next, frame) { return true }
@@ -673,10 +689,8 @@ fn Layout.squeeze_in(edit self, edit store: Store, frame: Int, limit: Int) -> Bo
     invariant identical(self, old self) and @spares_the_rest(store, old self, old store)
 
     start = frame - frame % count
-    if @add_band(edit store, Span { start: max(low, start), end: min(high, start + count) }) {
-      return true
-    }
-
+    frames = Span { start: max(low, start), end: min(high, start + count) }
+    if @add_band(edit store, frames, slot_size) { return true }
     count /= 2
   }
 

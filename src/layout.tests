@@ -3,14 +3,14 @@ import random
 import ./disk { SimulatedDisk }
 
 // A layout whose frames each hold their own number.
-type Reel { store: Store, layout: Layout = Layout(sector_size), present: SpanSet = SpanSet() }
+type Reel { store: Store, layout: Layout = Layout(), present: SpanSet = SpanSet() }
 
 fn Reel.new(sectors: Int) -> Reel {
   Reel { store: Store(SimulatedDisk((1 + sectors) * sector_size)) }
 }
 
-fn Reel.add(edit self, frame: Int) {
-  slot = @layout.make_slot(edit @store, frame, @present, 100_000)
+fn Reel.add(edit self, frame: Int, slot_size: SlotSize = sector_size) {
+  slot = @layout.make_slot(edit @store, frame, slot_size, @present, 100_000)
   label = "{frame}"
   slots.fill(edit @store.disk, slot, frame, :inside(label.size), label)
   @present.add(single(frame))
@@ -26,8 +26,8 @@ fn Reel.is_intact(edit self) -> Bool {
     }
   }
 
-  slot_count = @layout.bands.sum(band => band.frames.size())
-  @store.free_bytes == @store.disk.size - (1 + slot_count) * sector_size
+  taken = @layout.bands.sum(band => band.frames.size() * band.slot_size)
+  @store.free_bytes == @store.disk.size - sector_size - taken
 }
 
 test "frames end up in one band, in whatever order they arrive" (seed: u8) {
@@ -40,7 +40,9 @@ test "frames end up in one band, in whatever order they arrive" (seed: u8) {
 test "a band with free space after it grows without moving or wasting a slot" {
   var reel = Reel(100)
   for frame in 1001..=1100 { reel.add(frame) }
-  expect reel.layout.bands == [Band { frames: Span { start: 1001, end: 1101 }, start: sector_size }]
+  expect reel.layout.bands == [
+    Band { frames: Span { start: 1001, end: 1101 }, start: sector_size, slot_size: sector_size },
+  ]
   expect reel.add(1101) fails NoSpace {}
   expect reel.is_intact()
 }
@@ -67,4 +69,16 @@ test "a sequence that can't move carries on in further bands" {
   for frame in 0..600 { reel.add(1024 + frame) }
   for frame in reverse 640..1024 { reel.add(frame) }
   expect reel.layout.bands.size == 3 and reel.is_intact()
+}
+
+test "bands whose slots differ in size grow up to each other, and never join" {
+  var reel = Reel(20_000)
+  for step in 0..400 {
+    reel.add(1000 + step, sector_size)
+    reel.add(1999 - step, 3 * sector_size)
+    reel.add(2000 + step, sector_size)
+  }
+
+  expect reel.layout.bands.map(band => band.slot_size / sector_size) == [1, 3, 1]
+  expect reel.is_intact()
 }

@@ -7,6 +7,9 @@
 //   file       name, first sector, size
 //   sequence   prefix, digits, suffix, sectors in a slot, spans present, spans reserved (one at
 //              most), spans of the bands, and then each band's first sector
+//
+// If a sequence's slots differ in size, it has 0 for the sectors in a slot, and each band has its
+// own number after its first sector.
 
 import cursor { Cursor }
 import leb128
@@ -39,11 +42,16 @@ fn put_sequence(edit out: List<u8>, pattern: Pattern, source: Sequence) {
   cursor.put_length_prefixed(edit out, pattern.prefix)
   put_number(edit out, pattern.digits)
   cursor.put_length_prefixed(edit out, pattern.suffix)
-  put_number(edit out, source.layout.slot_size / sector_size)
+  slot_size = source.layout.largest_slot()
+  is_even = source.layout.bands.all(band => band.slot_size == slot_size)
+  put_number(edit out, if is_even { slot_size / sector_size } else { 0 })
   put_spans(edit out, source.frames.runs)
   put_spans(edit out, if source.layout.reserved is some(reserved) { [reserved] } else { [] })
   put_spans(edit out, source.layout.bands.map(band => band.frames))
-  for band in source.layout.bands { put_number(edit out, band.start / sector_size) }
+  for band in source.layout.bands {
+    put_number(edit out, band.start / sector_size)
+    if not is_even { put_number(edit out, band.slot_size / sector_size) }
+  }
 }
 
 fn put_spans(edit out: List<u8>, list: [Span]) {
@@ -128,21 +136,23 @@ fn get_sequence(edit input: Cursor, edit store: Store, limit: Int) -> Sequence? 
     }
   }
 
-  slot_size = try SlotSize.of(try get_sectors(edit input, store))
+  common_size = SlotSize.of(try get_sectors(edit input, store))
   var frames = SpanSet()
   for run in try get_spans(edit input, limit) { frames.add(run) }
   reserved = try get_spans(edit input, limit)
-  if reserved.size > 1 { return none }
+  if reserved.size > 1 or (reserved.size == 1 and common_size is none) { return none }
 
   var bands = List<Band>()
   listed = try get_spans(edit input, limit)
   for done, span in listed {
     invariant bands.size == done and every at, band in bands { band.frames == listed[at] }
 
-    bands.push(Band { frames: span, start: try get_sectors(edit input, store) })
+    start = try get_sectors(edit input, store)
+    slot_size = common_size else try SlotSize.of(try get_sectors(edit input, store))
+    bands.push(Band { frames: span, start, slot_size })
   }
 
-  adopted = try Layout.adopt(edit store, slot_size, bands, reserved.first(), frames)
+  adopted = try Layout.adopt(edit store, bands, reserved.first(), frames)
   Sequence.adopt(edit store, limit, frames, adopted)
 }
 

@@ -55,6 +55,17 @@ test "a record that repeats a name, or has a sequence with nothing in it, is ref
   expect read_back([0, 0, 1, 1, 'a', 1, 0, 1, 0, 0, 0], blank) is none
 }
 
+test "a record can give each band a size of slot, unless it's reserved" {
+  var written = Store(SimulatedDisk(32 * sector_size))
+  written.disk.write(sector_size, [5])
+  written.disk.write(2 * sector_size, [6])
+  (start, bands) = ([u8(0), 0, 1, 1, 'a', 1, 0, 0, 1, 5, 2], [u8(2), 5, 1, 0, 1, 1, 1, 2, 3])
+  record = concat([start, [0], bands])
+  (found, fresh) = read_back(record, written) else panic("the record was refused")
+  expect record_of(found) == record and fresh.free_bytes == 27 * sector_size
+  expect read_back(concat([start, [1, 5, 2], bands]), written) is none
+}
+
 test "a record with any byte changed is refused, or gives a directory that works" {
   var written = Store(SimulatedDisk(32 * sector_size))
   record = record_of(sample(edit written))

@@ -14,7 +14,7 @@ pub type Sequence {
   // Frame numbers are less than this.
   limit: Int,
   pub readonly frames: SpanSet = SpanSet(),
-  pub readonly layout: Layout,
+  pub readonly layout: Layout = Layout(),
   pub readonly totals: Totals = Totals {},
 
   // The bytes that trimming all of the empty slots would free, as `count_spare` last found.
@@ -42,9 +42,7 @@ pub spec fn Sequence.lacks(self, frame: Int) -> Bool {
     and any later: Int { later >= frame and @expects(later) }
 }
 
-pub fn Sequence.new(limit: Int, slot_size: SlotSize) -> Sequence {
-  Sequence { limit, layout: Layout(slot_size) }
-}
+pub fn Sequence.new(limit: Int) -> Sequence { Sequence { limit } }
 
 // Takes up a sequence that was found on a disk. It reads each frame's header, to check it and to
 // take the space of frames that are stored elsewhere. Returns none if any is unsound.
@@ -75,7 +73,7 @@ pub fn Sequence.adopt(
         and not holds(adopted.frames_before(done, frame), frame)
       contents = try slots.try_contents_of(edit store.disk, slot, frame)
       if contents is :elsewhere(chain) and not chain.adopt(edit store) { return none }
-      adopted.totals.count(contents, 1)
+      adopted.totals.count(slot, contents, 1)
     }
   }
 
@@ -102,7 +100,7 @@ pub fn Sequence.write(edit self, edit store: Store, frame: Int, bytes: [u8]) fai
   @count_spare(edit store)
   if @writes_until_review > 0 {
     @writes_until_review -= 1
-  } else if @layout.reserved is none and sizing.fits_badly(@totals, @layout.slot_size) {
+  } else if @layout.reserved is none and sizing.fits_badly(@totals) {
     @review_slot_size(edit store)
   }
 }
@@ -121,10 +119,8 @@ fn Sequence.put(edit self, edit store: Store, frame: Int, bytes: [u8]) fails NoS
       }
   }
 
-  // A frame that can get no slot is refused before it's stored elsewhere, or any band is searched.
-  if store.largest_gap() < @layout.slot_size and @layout.slot(frame) is none { fail NoSpace {} }
-
-  contents = slots.prepare(edit store, @layout.slot_size, bytes) catch error {
+  slot_size = @slot_size_for(store, frame, bytes.size)
+  contents = slots.prepare(edit store, slot_size, bytes) catch error {
     proof sequence_stays(self, old store, store)
     fail error
   }
@@ -133,7 +129,7 @@ fn Sequence.put(edit self, edit store: Store, frame: Int, bytes: [u8]) fails NoS
   spec prepared = store
   proof sequence_stays(self, old store, store)
   prove @can_have(filling, store)
-  slot = @make_slot(edit store, frame) catch error {
+  slot = @make_slot(edit store, frame, slot_size) catch error {
     spec crowded = store
     proof held_stays(filling, prepared, store)
     contents.release(edit store)
@@ -145,12 +141,24 @@ fn Sequence.put(edit self, edit store: Store, frame: Int, bytes: [u8]) fails NoS
   @fill(edit store, slot, frame, contents, bytes)
 }
 
-fn Sequence.make_slot(edit self, edit store: Store, frame: Int) -> Slot fails NoSpace {
+// The size of the slot that a frame has, or would be given.
+fn Sequence.slot_size_for(self, store: Store, frame: Int, frame_size: Size) -> SlotSize
+    fails NoSpace {
+  if @layout.slot(frame) is some(slot) { return slot.size() }
+
+  // A frame that can get no slot is refused before it's stored elsewhere, or any band is searched.
+  slot_size = sizing.new_slot(@layout.sizes_beside(frame), frame_size, store.largest_gap())
+  if store.largest_gap() < slot_size { fail NoSpace {} }
+  slot_size
+}
+
+fn Sequence.make_slot(edit self, edit store: Store, frame: Int, slot_size: SlotSize) -> Slot
+    fails NoSpace {
   proved require @is_in(store)
   claim @is_like(store, old self, old store)
   claim if succeeds { @layout.slot_of(frame) == result } else { identical(self, old self) }
 
-  @layout.make_slot(edit store, frame, @frames, @limit) catch error {
+  @layout.make_slot(edit store, frame, slot_size, @frames, @limit) catch error {
     proof layout_changes(old self, old store, self, store)
     fail error
   }
@@ -210,7 +218,7 @@ fn Sequence.fill(
   }
 
   @frames.add(single(frame))
-  @totals.count(contents, 1)
+  @totals.count(slot, contents, 1)
   prove every n: Int {
     @held(store.disk.image, n)
       == if n == frame { taken } else { (old self).held(old store.disk.image, n) }
@@ -334,11 +342,13 @@ pub fn Sequence.missing(self) -> List<Span> {
 // This has to be called whenever the frames, the slots or the reservation change.
 fn Sequence.count_spare(edit self, edit store: Store) {
   needed = match @layout.reserved {
-    some(reserved) => reserved.size() + @frames.count_outside(reserved)
-    none => @totals.frames
+    // A reserved sequence's slots are all of one size.
+    some(reserved) =>
+      (reserved.size() + @frames.count_outside(reserved)) * @layout.bands[0].slot_size
+    none => @totals.slot_bytes
   }
 
-  spare = (@layout.slot_count - needed) * @layout.slot_size
+  spare = @layout.bytes - needed
   store.spare_bytes += spare - @spare_bytes
   @spare_bytes = spare
 }
@@ -363,7 +373,7 @@ pub fn Sequence.repack(edit self, edit store: Store) fails NoSpace {
 }
 
 pub fn Sequence.repacked_slot_size(self, edit store: Store) -> SlotSize {
-  if @layout.reserved is none { @best_slot_size(edit store) } else { @layout.slot_size }
+  if @layout.reserved is none { @best_slot_size(edit store) } else { @layout.largest_slot() }
 }
 
 // Lays the frames out afresh, with these slots set aside. If it fails, nothing has changed.
@@ -401,7 +411,7 @@ fn Sequence.review_slot_size(edit self, edit store: Store) {
   claim @is_like(store, old self, old store) and @has_frames_of(old self)
 
   better = @best_slot_size(edit store)
-  if sizing.is_worth_changing(@layout.slot_size, better) {
+  if sizing.is_worth_changing(@layout.largest_slot(), better) {
     // With no room for a second copy, the frames stay as they are until the next review.
     @rebuild(edit store, better, none) catch _ {}
   }
@@ -518,6 +528,7 @@ fn Sequence.forget_contents(edit self, edit store: Store, frame: Int) {
   contents = @contents(edit store, frame)
   proof slots_are_apart(@layout, frame)
   contents.release(edit store)
-  store.disk.discard(@slot(frame))
-  @totals.count(contents, -1)
+  slot = @slot(frame)
+  store.disk.discard(slot)
+  @totals.count(slot, contents, -1)
 }

@@ -10,19 +10,19 @@ fn Sequence.bytes_of(self, edit store: Store, frame: Int) -> List<u8> {
 }
 
 test "a frame goes out of its slot and back as its size changes" {
-  var store = store_of(20), sequence = Sequence(100, sector_size)
+  var store = store_of(20), sequence = Sequence(100)
   sequence.write(edit store, 7, frame_of(1000))
-  expect sequence.totals == Totals { frames: 1, bytes: 1000, elsewhere: 1 }
+  expect sequence.totals == Totals { frames: 1, bytes: 1000, elsewhere: 1, slot_bytes: sector_size }
   expect sequence.bytes_of(edit store, 7) == frame_of(1000)
 
   sequence.write(edit store, 7, frame_of(10))
-  expect sequence.totals == Totals { frames: 1, bytes: 10, elsewhere: 0 }
+  expect sequence.totals == Totals { frames: 1, bytes: 10, elsewhere: 0, slot_bytes: sector_size }
   expect sequence.bytes_of(edit store, 7) == frame_of(10)
   expect store.free_bytes == 19 * sector_size
 }
 
 test "a removed frame gets the same slot when it's rendered again" {
-  var store = store_of(20), sequence = Sequence(100, sector_size)
+  var store = store_of(20), sequence = Sequence(100)
   for frame in 1..=3 { sequence.write(edit store, frame, "take 1") }
   slot = sequence.slot(2)
   sequence.remove(edit store, 2)
@@ -33,13 +33,13 @@ test "a removed frame gets the same slot when it's rendered again" {
 }
 
 test "a large frame that gets no slot gives back the space that it took elsewhere" {
-  var store = store_of(2), sequence = Sequence(100, sector_size)
+  var store = store_of(2), sequence = Sequence(100)
   expect sequence.write(edit store, 1, frame_of(1000)) fails NoSpace {}
   expect sequence.frames.is_empty() and store.free_bytes == 2 * sector_size
 }
 
 test "releasing a sequence frees its slots and what's stored elsewhere" {
-  var store = store_of(20), sequence = Sequence(100, sector_size)
+  var store = store_of(20), sequence = Sequence(100)
   for frame in [5, 1, 3] { sequence.write(edit store, frame, frame_of(200 * frame)) }
   sequence.release(edit store)
   expect store.free.runs == store_of(20).free.runs

@@ -5,16 +5,17 @@
 // may be a black one, so the choice is reviewed as more arrive.
 
 import ./layout { SlotSize }
-import ./slots { Contents }
+import ./slots { Contents, Slot }
 import ./store { sector_size }
 
 // What would otherwise have to be added up from the header of every slot.
-pub data Totals { frames: Int = 0, bytes: Int = 0, elsewhere: Int = 0 }
+pub data Totals { frames: Int = 0, bytes: Int = 0, elsewhere: Int = 0, slot_bytes: Int = 0 }
 
 // `sign` is 1 for a frame that comes, and -1 for one that goes.
-pub fn Totals.count(edit self, contents: Contents, sign: Int) {
+pub fn Totals.count(edit self, slot: Slot, contents: Contents, sign: Int) {
   @frames += sign
   @bytes += sign * contents.size()
+  @slot_bytes += sign * slot.size()
   if contents is :elsewhere(_) { @elsewhere += sign }
 }
 
@@ -24,17 +25,24 @@ pub fn roomy_slot(frame_size: Int) -> SlotSize { slots.size_for(frame_size + fra
 // The first frame sets the size of the slots, unless the disk has room for only a few like it. It
 // may then be a lone giant such as "backup1.tar", and slots of its size would fill the disk before
 // a review could shrink them. So it's stored elsewhere, as an ordinary file would be.
-pub fn first_slot(frame_size: Int, largest_gap: Int) -> SlotSize {
+fn first_slot(frame_size: Int, largest_gap: Int) -> SlotSize {
   roomy = roomy_slot(frame_size)
   if roomy <= largest_gap / 8 { roomy } else { sector_size }
 }
 
+// The size of a frame's new slot, given those of the bands beside it. It's the smaller one, unless
+// only the larger holds the frame.
+pub fn new_slot(beside: [SlotSize], frame_size: Int, largest_gap: Int) -> SlotSize {
+  beside.min_by(size => (size < slots.size_for(frame_size), size))
+    else first_slot(frame_size, largest_gap)
+}
+
 // Whether it's worth reading every frame's size to look for a better slot.
-pub fn fits_badly(totals: Totals, slot_size: SlotSize) -> Bool {
+pub fn fits_badly(totals: Totals) -> Bool {
   require totals.frames > 0
 
   is_too_small = totals.elsewhere >= 4 and totals.elsewhere > totals.frames / 32
-  is_too_small or slot_size > 2 * roomy_slot(totals.bytes / totals.frames)
+  is_too_small or totals.slot_bytes / totals.frames > 2 * roomy_slot(totals.bytes / totals.frames)
 }
 
 // A slot for the usual frames. It leaves out the largest one in 64, and any that are over four

@@ -17,3 +17,11 @@ test "the best slot holds at least half of the frames, and at most five times th
   expect 2 * all.count(size => slots.size_for(size) <= slot) >= all.size
   expect slot <= slots.size_for(5 * (all.sum() / all.size))
 }
+
+test new_slot {
+  [512, 4096], 100, 1 << 20  => 512
+  [4096, 512], 3000, 1 << 20 => 4096
+  [4096, 512], 9000, 1 << 20 => 512
+  [], 3000, 1 << 20          => 4096
+  [], 3000, 30_000           => 512
+}

@@ -30,12 +30,14 @@ pub data SequenceSummary {
   present: List<FrameRange>,
   frame_count: Int,
   reserved: FrameRange?,
+
+  // The largest, if its slots differ in size.
   slot_size: Int,
 
   // How many frames are too large for their slots.
   frames_elsewhere: Int,
 
-  // How many separate stretches of the disk the slots are in.
+  // How many rows of equal slots it has on the disk.
   bands: Int,
 }
 
@@ -59,7 +61,7 @@ pub fn summarize(pattern: Pattern, sequence: Sequence) -> SequenceSummary {
     present: ranges_of(sequence.frames.runs),
     frame_count: sequence.totals.frames,
     reserved: sequence.layout.reserved.map(range_of),
-    slot_size: sequence.layout.slot_size,
+    slot_size: sequence.layout.largest_slot(),
     frames_elsewhere: sequence.totals.elsewhere,
     bands: sequence.layout.bands.size,
   }

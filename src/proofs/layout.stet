@@ -3,9 +3,9 @@
 part of layout
 
 // Where frame 0 would be, if the band reached that far. It's the same for any part of the band.
-spec fn Band.origin(self, slot_size: SlotSize) -> Int {
+spec fn Band.origin(self) -> Int {
   opaque
-  @start - @frames.start * slot_size
+  @start - @frames.start * @slot_size
 }
 
 // The frame whose slot has an address, in an endless row of slots.
@@ -35,27 +35,23 @@ proof fn row_has(origin: Int, slot_size: SlotSize, first: Int, end: Int) {
   }
 }
 
-spec fn Band.frame_at(self, slot_size: SlotSize, n: Int) -> Int {
-  frame_in_row(@origin(slot_size), slot_size, n)
+spec fn Band.frame_at(self, n: Int) -> Int { frame_in_row(@origin(), @slot_size, n) }
+
+spec fn Band.uses(self, n: Int) -> Bool { @frames.start <= @frame_at(n) < @frames.end }
+
+spec fn Band.slot_of(self, frame: Int) -> Span? { slot_in_row(@origin(), @slot_size, frame) }
+
+spec fn Band.filling(self, image: [u8], frame: Int) -> Filling? {
+  filling_of(image, try @slot_of(frame), frame)
 }
 
-spec fn Band.uses(self, slot_size: SlotSize, n: Int) -> Bool {
-  @frames.start <= @frame_at(slot_size, n) < @frames.end
+spec fn any_uses(bands: [Band], n: Int) -> Bool {
+  any band in bands { band.uses(n) }
 }
 
-spec fn Band.slot_of(self, slot_size: SlotSize, frame: Int) -> Span? {
-  slot_in_row(@origin(slot_size), slot_size, frame)
-}
+spec fn Band.bytes(self) -> Int { (@frames.end - @frames.start) * @slot_size }
 
-spec fn Band.filling(self, slot_size: SlotSize, image: [u8], frame: Int) -> Filling? {
-  filling_of(image, try @slot_of(slot_size, frame), frame)
-}
-
-spec fn any_uses(bands: [Band], slot_size: SlotSize, n: Int) -> Bool {
-  any band in bands { band.uses(slot_size, n) }
-}
-
-spec fn slots_in(bands: [Band]) -> Int { bands.sum(band => band.frames.end - band.frames.start) }
+spec fn bytes_of(bands: [Band]) -> Int { bands.sum(band => band.bytes()) }
 
 pub spec fn are_in_order(bands: [Band]) -> Bool {
   (every band in bands { band.frames.start < band.frames.end }) and every j in 0..bands.size {
@@ -63,38 +59,30 @@ pub spec fn are_in_order(bands: [Band]) -> Bool {
   }
 }
 
-spec fn share_no_space(bands: [Band], slot_size: SlotSize) -> Bool {
+spec fn share_no_space(bands: [Band]) -> Bool {
   every j in 0..bands.size {
     every i in 0..j {
-      every n: Int {
-        not (bands[i].uses(slot_size, n) and bands[j].uses(slot_size, n))
-      }
+      every n: Int { not (bands[i].uses(n) and bands[j].uses(n)) }
     }
   }
-}
-
-spec fn Band.is_near(self, frames: Span) -> Bool {
-  frames.start <= @frames.end + reach and @frames.start <= frames.end + reach
 }
 
 spec fn Band.is_clear_of(self, frames: Span) -> Bool {
   @frames.end <= frames.start or frames.end <= @frames.start
 }
 
-pub spec fn Layout.uses(self, n: Int) -> Bool { any_uses(@bands, @slot_size, n) }
+pub spec fn Layout.uses(self, n: Int) -> Bool { any_uses(@bands, n) }
 
 pub spec fn Layout.slot_of(self, frame: Int) -> Span? {
   opaque
 
   claim every band in @bands {
-    if band.frames.start <= frame < band.frames.end { result == band.slot_of(@slot_size, frame) }
+    if band.frames.start <= frame < band.frames.end { result == band.slot_of(frame) }
   }
 
   claim result is none or any band in @bands { band.frames.start <= frame < band.frames.end }
 
-  (try @bands.first_where(band => band.frames.start <= frame < band.frames.end)).slot_of(
-    @slot_size, frame,
-  )
+  (try @bands.first_where(band => band.frames.start <= frame < band.frames.end)).slot_of(frame)
 }
 
 pub spec fn Layout.filling(self, image: [u8], frame: Int) -> Filling? {
@@ -144,34 +132,32 @@ pub spec fn Layout.keeps_frames(
 // The band's space has been taken, but isn't the layout's yet.
 spec fn Layout.can_have(self, band: Band, store: Store) -> Bool {
   every n: Int {
-    if band.uses(@slot_size, n) { @rest(store, n) is not none }
+    if band.uses(n) { @rest(store, n) is not none }
   }
 }
 
-// A band for the `covered` frames could replace the bands near a span.
+// The bands that have a slot in the span all have slots of this size.
+spec fn Layout.is_even_in(self, frames: Span, slot_size: SlotSize) -> Bool {
+  every band in @bands { band.is_clear_of(frames) or band.slot_size == slot_size }
+}
+
+// A band for the `covered` frames could replace the bands that have a slot in `near`.
 spec fn Layout.can_gather(self, near: Span, covered: Span, present: SpanSet) -> Bool {
   every band in @bands {
-    if band.is_near(near) {
+    if band.is_clear_of(near) {
+      band.is_clear_of(covered)
+    } else {
       every frame in band.frames.start..band.frames.end {
         if holds(present.runs, frame) { covered.has(frame) }
       }
-    } else {
-      band.is_clear_of(covered)
     }
   }
 }
 
 // Some frames have moved from one band to another, and nothing else has changed.
-spec fn has_moved(
-  store: Store,
-  earlier: Store,
-  band: Band,
-  target: Band,
-  slot_size: SlotSize,
-  moved: [Span],
-) -> Bool {
+spec fn has_moved(store: Store, earlier: Store, band: Band, target: Band, moved: [Span]) -> Bool {
   (every n: Int {
-    if band.uses(slot_size, n) or target.uses(slot_size, n) {
+    if band.uses(n) or target.uses(n) {
       store.is_taken(n)
     } else {
       store.byte_at(n) == earlier.byte_at(n)
@@ -179,20 +165,18 @@ spec fn has_moved(
   })
     and (every frame in target.frames.start..target.frames.end {
       source = if holds(moved, frame) { band } else { target }
-      target.filling(slot_size, store.disk.image, frame)
-        == source.filling(slot_size, earlier.disk.image, frame)
+      target.filling(store.disk.image, frame) == source.filling(earlier.disk.image, frame)
     })
     and every frame in band.frames.start..band.frames.end {
       holds(moved, frame)
-        or band.filling(slot_size, store.disk.image, frame)
-          == band.filling(slot_size, earlier.disk.image, frame)
+        or band.filling(store.disk.image, frame) == band.filling(earlier.disk.image, frame)
     }
 }
 
 // A slot is in the layout's space, and no other frame's slot has any of it.
 pub proof fn slots_are_apart(layout: Layout, frame: Int) {
   claim if layout.slot_of(frame) is some(slot) {
-    slot.size() == layout.slot_size and every n in slot.start..slot.end {
+    slot.size() >= sector_size and every n in slot.start..slot.end {
       layout.uses(n) and every other: Int {
         other == frame or not (layout.slot_of(other) is some(its) and its.has(n))
       }
@@ -212,19 +196,20 @@ pub proof fn filling_is_kept(before: Store, after: Store, slot: Span, frame: Int
   filling_stays(before.disk.image, after.disk.image, slot, frame)
 }
 
-proof fn same_origin(a: Band, b: Band, slot_size: SlotSize) {
-  require b.start == a.start + (b.frames.start - a.frames.start) * slot_size
-  claim a.origin(slot_size) == b.origin(slot_size)
+proof fn same_origin(a: Band, b: Band) {
+  require a.slot_size == b.slot_size
+  require b.start == a.start + (b.frames.start - a.frames.start) * a.slot_size
+  claim a.origin() == b.origin()
 }
 
-proof fn space_has(band: Band, slot_size: SlotSize, frames: Span) {
-  spec start = band.start + (frames.start - band.frames.start) * slot_size
-  spec end = band.start + (frames.end - band.frames.start) * slot_size
+proof fn space_has(band: Band, frames: Span) {
+  spec start = band.start + (frames.start - band.frames.start) * band.slot_size
+  spec end = band.start + (frames.end - band.frames.start) * band.slot_size
   claim every n: Int {
-    (start <= n < end) == (frames.start <= band.frame_at(slot_size, n) < frames.end)
+    (start <= n < end) == (frames.start <= band.frame_at(n) < frames.end)
   }
 
   claim if frames.size() == 1 and 0 <= start and end <= Int.max_value() {
-    band.slot_of(slot_size, frames.start) is some(slot) and slot.start == start and slot.end == end
+    band.slot_of(frames.start) is some(slot) and slot.start == start and slot.end == end
   }
 }
