@@ -17,7 +17,7 @@ import ./src/directory {
 }
 import ./src/disk
 import ./src/errors
-import ./src/layout { SlotSize, Trim }
+import ./src/layout { Trim, Zone }
 import ./src/names
 import ./src/open_file
 import ./src/path_rules
@@ -557,7 +557,7 @@ pub fn Volume.reserve(edit self, path: Str, first: Int, last: Int, frame_size: S
     spec before = self
     @directories.value_at(at.directory).reserve(edit @store, pattern, frames, slot_size) catch _ {
       proof volume_changes(at.directory, before, @directories, @store)
-      if trims_done == 0 and not @could_rebuild(at, pattern, slot_size, frames) {
+      if trims_done == 0 and not @could_rebuild(at, pattern, [Zone.everywhere(slot_size)], frames) {
         fail Error { reason: :no_space, path }
       }
 
@@ -613,7 +613,7 @@ fn Volume.could_rebuild(
   edit self,
   at: Place,
   pattern: Pattern,
-  slot_size: SlotSize,
+  plan: [Zone],
   reserved: Span?,
 ) -> Bool {
   claim @is_like(old self)
@@ -624,7 +624,7 @@ fn Volume.could_rebuild(
   for _, each in @directories { spare.append(each.spare_space()) }
   var trial = @store.trial(spare)
   current = @parent(at).sequences.get(pattern) else Sequence(pattern.frame_limit())
-  current.try_rebuild(edit @store, edit trial, slot_size, reserved) catch _ { return false }
+  current.try_rebuild(edit @store, edit trial, plan, reserved) catch _ { return false }
   true
 }
 
@@ -632,8 +632,8 @@ fn Volume.could_repack(edit self, at: Place, pattern: Pattern) -> Bool {
   claim @is_like(old self)
 
   current = @directories.value_at(at.directory).sequences[pattern]
-  slot_size = current.repacked_slot_size(edit @store)
-  @could_rebuild(at, pattern, slot_size, current.layout.reserved)
+  plan = current.repacked_zones(edit @store)
+  @could_rebuild(at, pattern, plan, current.layout.reserved)
 }
 
 // Gives up more empty slots, so that a change that needs at least `size` bytes can be tried again.

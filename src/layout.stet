@@ -21,6 +21,11 @@ type Reservation = Span where it.start < it.end
 
 pub data Band { frames: Span, start: Int, slot_size: SlotSize }
 
+// Frames that are to have slots of one size.
+pub data Zone { frames: Span, slot_size: SlotSize }
+
+pub fn Zone.everywhere(slot_size: SlotSize) -> Zone { Zone { frames: spans.everything, slot_size } }
+
 pub type Layout {
   pub readonly bands: List<Band> = [],
 
@@ -36,44 +41,53 @@ pub type Layout {
 
 pub fn Layout.new() -> Layout { Layout {} }
 
-// Lays out slots for all the present and reserved frames at once, with a band for each group that's
-// within reach. If it fails, it has taken no space.
-pub fn Layout.plan(
-  edit store: Store,
-  slot_size: SlotSize,
-  present: SpanSet,
-  reserved: Span?,
-) -> Layout fails NoSpace {
+// Lays out slots for the present and reserved frames of some zones, which are in order. There's a
+// band for each group of a zone's frames that's within reach. If it fails, it has taken no space.
+pub fn Layout.plan(edit store: Store, zones: [Zone], present: SpanSet, reserved: Span?) -> Layout
+    fails NoSpace {
   claim if succeeds {
     result.spares_the_rest(store, Layout(), old store)
   } else {
     store.is_like(old store)
   }
 
-  var planned = Layout { reserved }, groups = List<Span>()
-  needed = planned.needed_in(spans.everything, present).runs
-  for done, run in needed {
-    invariant spans.are_fewest(groups)
-      and (groups.is_empty() or (done > 0 and groups.last()?.end == needed[done - 1].end))
+  var planned = Layout { reserved }
+  groups = zones.flat_map(zone => planned.groups_in(zone, present))
 
-    if edit groups.last() is some(group) and run.start <= group.end + reach {
-      group = group.hull(run)
-    } else {
-      groups.push(run)
-    }
+  // Zones that lie end to end in one gap play without a seek between them.
+  floor = if zones.size == 1 {
+    0
+  } else {
+    store.lowest_gap(groups.sum(group => group.frames.size() * group.slot_size)) else 0
   }
 
-  for done, group in groups {
+  for group in groups {
     invariant planned.spares_the_rest(store, Layout(), old store)
-    invariant every band in planned.bands { done > 0 and band.frames.end <= groups[done - 1].end }
 
-    if not planned.add_band(edit store, group, slot_size) {
+    if planned.bands.last() is some(last) and last.frames.end > group.frames.start {
+      panic("the zones are in order")
+    }
+
+    if not planned.add_band(edit store, group.frames, group.slot_size, floor) {
       planned.release(edit store)
       fail NoSpace {}
     }
   }
 
   planned
+}
+
+fn Layout.groups_in(self, zone: Zone, present: SpanSet) -> List<Zone> {
+  var groups = List<Zone>()
+  for run in @needed_in(zone.frames, present).runs {
+    if edit groups.last() is some(group) and run.start <= group.frames.end + reach {
+      group.frames = group.frames.hull(run)
+    } else {
+      groups.push(Zone { ..zone, frames: run })
+    }
+  }
+
+  groups
 }
 
 // Takes the space of bands that were found on a disk, whose frames are in order. Returns none if
@@ -387,7 +401,7 @@ fn Layout.position_after(self, frame: Int) -> Int {
   @bands.partition_point(band => band.frames.start <= frame)
 }
 
-fn take_band(edit store: Store, frames: Span, slot_size: SlotSize) -> Band? {
+fn take_band(edit store: Store, frames: Span, slot_size: SlotSize, floor: Int = 0) -> Band? {
   claim match result {
     some(band) => band.frames == frames and band.slot_size == slot_size and every n: Int {
       if band.uses(n) {
@@ -399,14 +413,20 @@ fn take_band(edit store: Store, frames: Span, slot_size: SlotSize) -> Band? {
     none => identical(store, old store)
   }
 
-  space = try store.take_low(try frames.size().checked_mul(slot_size))
+  space = try store.take_low(try frames.size().checked_mul(slot_size), floor)
   band = Band { frames, start: space.start, slot_size }
   proof space_has(band, frames)
   band
 }
 
 // Adds a band for frames that have no slots yet.
-fn Layout.add_band(edit self, edit store: Store, frames: Span, slot_size: SlotSize) -> Bool {
+fn Layout.add_band(
+  edit self,
+  edit store: Store,
+  frames: Span,
+  slot_size: SlotSize,
+  floor: Int = 0,
+) -> Bool {
   require not frames.is_empty()
   proved require @is_in(store) and every band in @bands { band.is_clear_of(frames) }
   claim @spares_the_rest(store, old self, old store) and @keeps_slots(old self)
@@ -416,7 +436,7 @@ fn Layout.add_band(edit self, edit store: Store, frames: Span, slot_size: SlotSi
     identical(self, old self)
   }
 
-  band = take_band(edit store, frames, slot_size) else return false
+  band = take_band(edit store, frames, slot_size, floor) else return false
   @bands.insert(@position_after(frames.start), band)
   @bytes += band.size()
   true

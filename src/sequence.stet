@@ -4,11 +4,12 @@ part proofs/sequence
 
 import ./chains { Held, chain_stays, part_of }
 import ./disk { are_within, bytes_in }
-import ./layout { Layout, SlotSize, Trim, filling_is_kept, slots_are_apart }
+import ./layout { Layout, SlotSize, Trim, Zone, filling_is_kept, slots_are_apart }
 import ./sizing { Totals }
 import ./slots { Contents, Filling, Slot, filling_for, filling_of }
 import ./spans { Span, SpanSet, are_fewest, holds, single }
 import ./store { NoSpace, Store }
+import ./zones { SizedFrame }
 
 pub type Sequence {
   // Frame numbers are less than this.
@@ -368,12 +369,13 @@ pub fn Sequence.repack(edit self, edit store: Store) fails NoSpace {
   proved require @is_in(store)
   claim @is_like(store, old self, old store) and @has_frames_of(old self)
 
-  slot_size = @repacked_slot_size(edit store)
-  @rebuild(edit store, slot_size, @layout.reserved)
+  plan = @repacked_zones(edit store)
+  @rebuild(edit store, plan, @layout.reserved)
 }
 
-pub fn Sequence.repacked_slot_size(self, edit store: Store) -> SlotSize {
-  if @layout.reserved is none { @best_slot_size(edit store) } else { @layout.largest_slot() }
+pub fn Sequence.repacked_zones(self, edit store: Store) -> List<Zone> {
+  if @layout.reserved is not none { return [Zone.everywhere(@layout.largest_slot())] }
+  zones.choose(@frame_sizes(edit store))
 }
 
 // Lays the frames out afresh, with these slots set aside. If it fails, nothing has changed.
@@ -382,7 +384,7 @@ pub fn Sequence.reserve(edit self, edit store: Store, frames: Span, slot_size: S
   proved require @is_in(store)
   claim @is_like(store, old self, old store) and @has_frames_of(old self)
 
-  @rebuild(edit store, slot_size, frames)
+  @rebuild(edit store, [Zone.everywhere(slot_size)], frames)
 }
 
 pub fn Sequence.unreserve(edit self, edit store: Store) {
@@ -394,13 +396,15 @@ pub fn Sequence.unreserve(edit self, edit store: Store) {
 }
 
 fn Sequence.best_slot_size(self, edit store: Store) -> SlotSize {
-  sizing.best_slot(@frame_sizes(edit store))
+  sizing.best_slot(@frame_sizes(edit store).map(frame => frame.size))
 }
 
-fn Sequence.frame_sizes(self, edit store: Store) -> List<Size> {
-  var sizes = List<Size>()
+fn Sequence.frame_sizes(self, edit store: Store) -> List<SizedFrame> {
+  var sizes = List<SizedFrame>()
   for run in @frames.runs {
-    for frame in run.start..run.end { sizes.push(@contents(edit store, frame).size()) }
+    for frame in run.start..run.end {
+      sizes.push(SizedFrame { number: frame, size: @contents(edit store, frame).size() })
+    }
   }
 
   sizes
@@ -413,7 +417,7 @@ fn Sequence.review_slot_size(edit self, edit store: Store) {
   better = @best_slot_size(edit store)
   if sizing.is_worth_changing(@layout.largest_slot(), better) {
     // With no room for a second copy, the frames stay as they are until the next review.
-    @rebuild(edit store, better, none) catch _ {}
+    @rebuild(edit store, [Zone.everywhere(better)], none) catch _ {}
   }
 
   @writes_until_review = @totals.frames / 8
@@ -424,22 +428,22 @@ pub fn Sequence.try_rebuild(
   self,
   edit store: Store,
   edit trial: Store,
-  slot_size: SlotSize,
+  plan: [Zone],
   reserved: Span?,
 ) fails NoSpace {
-  _ = Layout.plan(edit trial, slot_size, @frames, reserved)
-  for size in @frame_sizes(edit store) {
-    if slots.size_for(size) > slot_size { _ = chains.take_pieces(edit trial, size) }
+  planned = Layout.plan(edit trial, plan, @frames, reserved)
+  for frame in @frame_sizes(edit store) {
+    slot = planned.slot(frame.number) else panic("the zones have every frame")
+    if slots.size_for(frame.size) > slot.size() { _ = chains.take_pieces(edit trial, frame.size) }
   }
 }
 
 // The old slots are only freed once every frame has been copied, so a failure loses nothing.
-fn Sequence.rebuild(edit self, edit store: Store, slot_size: SlotSize, reserved: Span?)
-    fails NoSpace {
+fn Sequence.rebuild(edit self, edit store: Store, plan: [Zone], reserved: Span?) fails NoSpace {
   proved require @is_in(store)
   claim @is_like(store, old self, old store) and @has_frames_of(old self)
 
-  planned = Layout.plan(edit store, slot_size, @frames, reserved) catch error {
+  planned = Layout.plan(edit store, plan, @frames, reserved) catch error {
     proof sequence_stays(self, old store, store)
     fail error
   }

@@ -8,6 +8,11 @@ import ./layout { SlotSize }
 import ./slots { Contents, Slot }
 import ./store { sector_size }
 
+// README.md's promises are for shots that are made of stretches, which have at least this many
+// frames, of at least this size.
+pub const shortest_stretch = 100
+const smallest_in_stretch = 2000
+
 // What would otherwise have to be added up from the header of every slot.
 pub data Totals { frames: Int = 0, bytes: Int = 0, elsewhere: Int = 0, slot_bytes: Int = 0 }
 
@@ -54,6 +59,12 @@ pub fn best_slot(take sizes: List<Size>) -> SlotSize {
   mean = sizes.sum() / sizes.size
   usual = min(sizes.size - sizes.size / 64, sizes.partition_point(size => size <= 4 * mean))
   roomy_slot(sizes[usual - 1])
+}
+
+// The largest slot for these frames in which the head would pass over well under twice as many
+// bytes as it reads.
+pub fn loosest_slot(sizes: [Size]) -> Int {
+  max(sizes.sum() / sizes.size, smallest_in_stretch) * 11 / 4
 }
 
 // Whether a new size differs enough to pay for copying every frame.

@@ -123,15 +123,22 @@ pub fn Store.try_adopt(edit self, start: Int, size: Int) -> Bool {
   @is_whole_sectors(start, size) and @try_take(Span { start, end: start + size })
 }
 
-// Takes the lowest free span of this size. Sequences fill the disk from this end.
-pub fn Store.take_low(edit self, size: Int) -> Span? {
+// Where the lowest gap that has this many bytes starts, of those from `floor` up.
+pub fn Store.lowest_gap(self, size: Int, floor: Int = 0) -> Int? {
+  if size > @largest_gap() { return none }
+  @free.runs.first_where(run => run.size() >= size and run.start >= floor)?.start
+}
+
+// Takes the lowest free span of this size, in the gaps from `floor` up. Sequences fill the disk
+// from this end.
+pub fn Store.take_low(edit self, size: Int, floor: Int = 0) -> Span? {
   claim match result {
     some(span) => span.size() == size and @adds([span], old self)
-    none => identical(self, old self) and every run in @free.runs { run.size() < size }
+    none => identical(self, old self)
+      and every run in @free.runs { run.size() < size or run.start < floor }
   }
 
-  if size > @largest_gap() { return none }
-  start = (try @free.runs.first_where(run => run.size() >= size)).start
+  start = try @lowest_gap(size, floor)
   span = Span { start, end: start + size }
   if @try_take(span) { span } else { none }
 }

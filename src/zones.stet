@@ -1,0 +1,130 @@
+// Divides a sequence into zones, each with the size of slot that suits its frames.
+//
+// One size suits most shots. But an effects pass has stretches of small frames and of large ones,
+// and one size would either send the large ones elsewhere or leave the other slots nearly empty.
+
+import ./layout { SlotSize, Zone }
+import ./sizing { best_slot, roomy_slot, shortest_stretch }
+import ./slots
+import ./spans { Span }
+
+// This many frames of like size are taken for a stretch, or for what has arrived of one. Any fewer
+// may be lone giants.
+const shortest_run = 8
+
+pub data SizedFrame { number: Int, size: Size }
+
+// Some frames that share a size of slot. `at` is their positions among those that are present.
+data Part {
+  at: Span,
+  slot_size: SlotSize,
+
+  // The largest frame that may belong to a stretch, and so mustn't be stored elsewhere.
+  largest: Int,
+
+  // How much more its slots take than they would if nothing had been merged into it.
+  waste: Int = 0,
+}
+
+// Returns zones that are in order, and have all of the frames between them.
+pub fn choose(frames: [SizedFrame]) -> List<Zone> {
+  parts = best_parts(frames.map(frame => frame.size))
+  parts.map(part => Zone {
+    frames: Span { start: frames[part.at.start].number, end: frames[part.at.end - 1].number + 1 },
+    slot_size: part.slot_size,
+  })
+}
+
+// A single size is kept for as long as it serves, since it plays without a seek.
+fn best_parts(sizes: [Size]) -> List<Part> {
+  parts = divide(sizes)
+  whole = Part {
+    ..ragged_part(sizes, Span { start: 0, end: sizes.size }),
+    largest: parts.map(part => part.largest).max() else 0,
+  }
+
+  serves = slots.size_for(whole.largest) <= whole.slot_size
+    and (parts.size <= 1 or whole.slot_size <= sizing.loosest_slot(sizes))
+  if serves { [whole] } else { parts }
+}
+
+// Makes a part of each run, and of any long row of frames between runs, and merges those that are
+// alike. It returns none at all for a short shot that has no run.
+fn divide(sizes: [Size]) -> List<Part> {
+  var parts = List<Part>(), done = 0
+  for run in long_runs(sizes) + [Span { start: sizes.size, end: sizes.size }] {
+    between = Span { start: done, end: run.start }
+    if between.size() >= shortest_stretch { add(edit parts, ragged_part(sizes, between)) }
+    if not run.is_empty() { add(edit parts, steady_part(sizes, run)) }
+    done = run.end
+  }
+
+  if edit parts.first() is some(first) { first.at.start = 0 }
+  if edit parts.last() is some(last) { last.at.end = sizes.size }
+  parts
+}
+
+// The rows of frames whose largest is at most a quarter larger than their smallest. Each is as long
+// as it can be, so there are no more runs than stretches.
+fn long_runs(sizes: [Size]) -> List<Span> {
+  var runs = List<Span>(), start = 0
+  while start < sizes.size {
+    var end = start + 1, least = sizes[start], most = sizes[start]
+    while sizes.get(end) is some(size) and are_alike(min(least, size), max(most, size)) {
+      least = min(least, size)
+      most = max(most, size)
+      end += 1
+    }
+
+    if end - start >= shortest_run { runs.push(Span { start, end }) }
+    start = end
+  }
+
+  runs
+}
+
+fn are_alike(smaller: Int, larger: Int) -> Bool { larger <= smaller + smaller / 4 }
+
+fn steady_part(sizes: [Size], run: Span) -> Part {
+  most = largest_of(sizes[run.start..run.end])
+  slot_size = roomy_slot(most)
+
+  // A run may take in all of a stretch but for a few frames at one end.
+  around = sizes[max(0, run.start - shortest_run)..min(sizes.size, run.end + shortest_run)]
+  largest = largest_of(around.filter(size => are_alike(most, size)))
+  Part { at: run, slot_size, largest }
+}
+
+fn largest_of(sizes: [Size]) -> Size { sizes.max() else panic("a run has frames") }
+
+fn ragged_part(sizes: [Size], at: Span) -> Part {
+  Part { at, slot_size: best_slot(sizes[at.start..at.end]), largest: 0 }
+}
+
+fn Part.bytes(self) -> Int { @at.size() * @slot_size }
+
+// Adds a part, or merges it with the one before if that wastes at most a quarter of their slots.
+fn add(edit parts: List<Part>, take part: Part) {
+  if edit parts.last() is some(last) {
+    // Any frames between the two get the larger slots.
+    if part.slot_size > last.slot_size {
+      part.at.start = last.at.end
+    } else {
+      last.at.end = part.at.start
+    }
+
+    var both = Part {
+      at: last.at.hull(part.at),
+      slot_size: max(last.slot_size, part.slot_size),
+      largest: max(last.largest, part.largest),
+    }
+
+    both.waste = last.waste + both.bytes() - last.bytes() - part.bytes()
+    if both.waste <= both.bytes() / 4 {
+      last = both
+      return
+    }
+  }
+
+  parts.push(part)
+}

@@ -1,0 +1,56 @@
+// Each pair is a number of frames and their size. The frames are numbered from 0.
+fn frames_of(rows: [(Int, Int)]) -> List<SizedFrame> {
+  sizes = rows.flat_map(((count, size)) => List.filled(count, size))
+  List.filled_by(sizes.size, number => SizedFrame { number, size: sizes[number] })
+}
+
+// The first frame of each zone, and the size of its slots.
+fn zones_for(rows: [(Int, Int)]) -> List<(Int, Int)> {
+  choose(frames_of(rows)).map(zone => (zone.frames.start, Int(zone.slot_size)))
+}
+
+const small = roomy_slot(2000)
+const large = roomy_slot(100_000)
+
+test "a burst gets a zone of its own, and a few giants don't" {
+  expect zones_for([(500, 2000), (8, 100_000), (500, 2000)])
+    == [(0, small), (500, large), (508, small)]
+  expect zones_for([(500, 2000), (7, 100_000), (500, 2000)]) == [(0, small)]
+}
+
+test "one size is kept while the head would pass over little enough" {
+  expect zones_for([(100, 100_000), (100, 2000)]) == [(0, large)]
+  expect zones_for([(100, 100_000), (150, 2000)]) == [(0, large), (100, small)]
+}
+
+test "a giant or a black frame doesn't divide a zone" {
+  rows = [(500, 2000), (1, 900_000), (500, 2000), (50, 100_000), (1, 0), (50, 100_000)]
+  expect zones_for(rows) == [(0, small), (1001, large)]
+}
+
+test "the frames of a ramp get the larger slots" {
+  ramp = [(1, 10_000), (1, 30_000), (1, 60_000)]
+  expect zones_for([(500, 2000)] + ramp + [(100, 100_000)] + ramp.reversed() + [(500, 2000)])
+    == [(0, small), (500, large), (606, small)]
+}
+
+test "the end of a stretch has room, though a run leaves it out" {
+  expect zones_for([(10_000, 20_000), (99, 25_000), (1, 31_250)]) == [(0, roomy_slot(25_000))]
+}
+
+type Rows = List<(u8, u16)> where it.size <= 12
+
+test "the zones have every frame, and room for any sixteen of one size in a row" (rows: Rows) {
+  frames = frames_of([(1, 0)] + rows.map(((count, size)) => (Int(count), Int(size))))
+  chosen = choose(frames)
+  expect [0] + chosen.map(zone => zone.frames.end)
+    == chosen.map(zone => zone.frames.start) + [frames.size]
+  for zone in chosen {
+    for last in zone.frames.start + 15..zone.frames.end {
+      size = frames[last].size
+      if frames[last - 15..last].all(frame => frame.size == size) {
+        expect slots.size_for(size) <= zone.slot_size
+      }
+    }
+  }
+}
