@@ -141,6 +141,14 @@ pub fn Layout.sizes_beside(self, frame: Int) -> List<SlotSize> {
   @bands[max(0, next - 1)..].first_items(if next == 0 { 1 } else { 2 }).map(band => band.slot_size)
 }
 
+// The bands that have a slot for any of these frames.
+pub fn Layout.bands_of(self, frames: Span) -> [Band] {
+  from self
+
+  (first, end) = @bands_in(frames)
+  @bands[first..end]
+}
+
 pub fn Layout.largest_slot(self) -> SlotSize {
   @bands.max_by(band => band.slot_size)?.slot_size else panic("a sequence has a slot")
 }

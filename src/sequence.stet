@@ -9,7 +9,7 @@ import ./sizing { Totals }
 import ./slots { Contents, Filling, Slot, filling_for, filling_of }
 import ./spans { Span, SpanSet, are_fewest, holds, single }
 import ./store { NoSpace, Store }
-import ./zones { SizedFrame }
+import ./zones { Choice, SizedFrame }
 
 pub type Sequence {
   // Frame numbers are less than this.
@@ -21,7 +21,8 @@ pub type Sequence {
   // The bytes that trimming all of the empty slots would free, as `count_spare` last found.
   spare_bytes: Int = 0,
 
-  // Reviewing the slot size reads every frame's header, so reviews are spaced out.
+  // Reviewing the slot size reads every frame's header, so reviews are spaced out. This goes below
+  // 0 if there's no call for one.
   writes_until_review: Int = 0,
 }
 
@@ -99,11 +100,20 @@ pub fn Sequence.write(edit self, edit store: Store, frame: Int, bytes: [u8]) fai
 
   @put(edit store, frame, bytes)
   @count_spare(edit store)
-  if @writes_until_review > 0 {
-    @writes_until_review -= 1
-  } else if @layout.reserved is none and sizing.fits_badly(@totals) {
-    @review_slot_size(edit store)
+  if @layout.reserved is none and @is_due_for_review() {
+    @review_slots(edit store)
+  } else {
+    @writes_until_review -= sizing.urgency(@totals, bytes.size, @slot(frame).size())
   }
+}
+
+fn Sequence.is_due_for_review(self) -> Bool {
+  if @writes_until_review > 0 { return false }
+  is_even = @totals.slot_bytes == @totals.frames * @layout.bands[0].slot_size
+  if is_even { return sizing.fits_badly(@totals, 1) }
+
+  // Its zones may have been chosen from a few early frames, so they're looked at again in any case.
+  sizing.fits_badly(@totals, @layout.bands.size) or -@writes_until_review > @totals.frames / 2
 }
 
 fn Sequence.put(edit self, edit store: Store, frame: Int, bytes: [u8]) fails NoSpace {
@@ -375,7 +385,7 @@ pub fn Sequence.repack(edit self, edit store: Store) fails NoSpace {
 
 pub fn Sequence.repacked_zones(self, edit store: Store) -> List<Zone> {
   if @layout.reserved is not none { return [Zone.everywhere(@layout.largest_slot())] }
-  zones.choose(@frame_sizes(edit store))
+  zones.choose(@frame_sizes(edit store)).map(choice => choice.zone)
 }
 
 // Lays the frames out afresh, with these slots set aside. If it fails, nothing has changed.
@@ -395,10 +405,6 @@ pub fn Sequence.unreserve(edit self, edit store: Store) {
   @count_spare(edit store)
 }
 
-fn Sequence.best_slot_size(self, edit store: Store) -> SlotSize {
-  sizing.best_slot(@frame_sizes(edit store).map(frame => frame.size))
-}
-
 fn Sequence.frame_sizes(self, edit store: Store) -> List<SizedFrame> {
   var sizes = List<SizedFrame>()
   for run in @frames.runs {
@@ -410,17 +416,24 @@ fn Sequence.frame_sizes(self, edit store: Store) -> List<SizedFrame> {
   sizes
 }
 
-fn Sequence.review_slot_size(edit self, edit store: Store) {
+fn Sequence.review_slots(edit self, edit store: Store) {
   proved require @is_in(store)
   claim @is_like(store, old self, old store) and @has_frames_of(old self)
 
-  better = @best_slot_size(edit store)
-  if sizing.is_worth_changing(@layout.largest_slot(), better) {
+  choices = zones.choose(@frame_sizes(edit store))
+  if not choices.all(choice => @suits(choice)) {
     // With no room for a second copy, the frames stay as they are until the next review.
-    @rebuild(edit store, [Zone.everywhere(better)], none) catch _ {}
+    @rebuild(edit store, choices.map(choice => choice.zone), none) catch _ {}
   }
 
   @writes_until_review = @totals.frames / 8
+}
+
+// Whether a zone's frames can stay where they are.
+fn Sequence.suits(self, choice: Choice) -> Bool {
+  bands = @layout.bands_of(choice.zone.frames)
+  choice.tolerated.has(bands[0].slot_size)
+    and bands.all(band => band.slot_size == bands[0].slot_size)
 }
 
 // Takes from a trial store just the space that `rebuild` would, and copies no frame.

@@ -42,12 +42,24 @@ pub fn new_slot(beside: [SlotSize], frame_size: Int, largest_gap: Int) -> SlotSi
     else first_slot(frame_size, largest_gap)
 }
 
-// Whether it's worth reading every frame's size to look for a better slot.
-pub fn fits_badly(totals: Totals) -> Bool {
+// Whether it's worth reading every frame's size to look for better slots. `rows` is how many bands
+// a review might join.
+pub fn fits_badly(totals: Totals, rows: Int) -> Bool {
   require totals.frames > 0
 
   is_too_small = totals.elsewhere >= 4 and totals.elsewhere > totals.frames / 32
-  is_too_small or totals.slot_bytes / totals.frames > 2 * roomy_slot(totals.bytes / totals.frames)
+  is_too_large = totals.slot_bytes / totals.frames > 2 * roomy_slot(totals.bytes / totals.frames)
+  seeks_often =
+    totals.frames >= shortest_stretch and rows + 2 * totals.elsewhere > totals.frames / 20
+  is_too_small or is_too_large or seeks_often
+}
+
+// How many writes this one counts as, in the wait for the next review. A shot may end at any frame,
+// so the wait has to be too short for frames that don't suit their slots to spoil it.
+pub fn urgency(totals: Totals, frame_size: Size, slot_size: SlotSize) -> Int {
+  if totals.frames < shortest_stretch { return 1 }
+  if slots.size_for(frame_size) > slot_size { return 16 }
+  max(1, (slot_size - frame_size) / max(totals.bytes / totals.frames, smallest_in_stretch))
 }
 
 // A slot for the usual frames. It leaves out the largest one in 64, and any that are over four
@@ -65,9 +77,4 @@ pub fn best_slot(take sizes: List<Size>) -> SlotSize {
 // bytes as it reads.
 pub fn loosest_slot(sizes: [Size]) -> Int {
   max(sizes.sum() / sizes.size, smallest_in_stretch) * 11 / 4
-}
-
-// Whether a new size differs enough to pay for copying every frame.
-pub fn is_worth_changing(current: SlotSize, better: SlotSize) -> Bool {
-  better > current + current / 8 or better < current - current / 3
 }

@@ -19,20 +19,42 @@ data Part {
   at: Span,
   slot_size: SlotSize,
 
-  // The largest frame that may belong to a stretch, and so mustn't be stored elsewhere.
+  // The largest frame that may belong to a stretch, and so mustn't be stored elsewhere. It's 0 if
+  // the part has no run.
   largest: Int,
 
   // How much more its slots take than they would if nothing had been merged into it.
   waste: Int = 0,
 }
 
+pub data Choice {
+  zone: Zone,
+  frame_count: Int,
+
+  // Slots of these sizes are near enough to the zone's own that they don't pay for a copy.
+  tolerated: Span,
+}
+
 // Returns zones that are in order, and have all of the frames between them.
-pub fn choose(frames: [SizedFrame]) -> List<Zone> {
-  parts = best_parts(frames.map(frame => frame.size))
-  parts.map(part => Zone {
-    frames: Span { start: frames[part.at.start].number, end: frames[part.at.end - 1].number + 1 },
-    slot_size: part.slot_size,
+pub fn choose(frames: [SizedFrame]) -> List<Choice> {
+  sizes = frames.map(frame => frame.size)
+  best_parts(sizes).map(part => {
+    numbers = Span { start: frames[part.at.start].number, end: frames[part.at.end - 1].number + 1 }
+    Choice {
+      zone: Zone { frames: numbers, slot_size: part.slot_size },
+      frame_count: part.at.size(),
+      tolerated: tolerated_slots(part, sizes[part.at.start..part.at.end]),
+    }
   })
+}
+
+// From an eighth too small to a half too large, so long as that keeps README.md's promises.
+fn tolerated_slots(part: Part, sizes: [Size]) -> Span {
+  least = max((part.slot_size * 8).ceil_div(9), slots.size_for(part.largest))
+  var most = part.slot_size + part.slot_size / 2
+  loosest = sizing.loosest_slot(sizes)
+  if part.largest > 0 and part.slot_size <= loosest { most = min(most, loosest) }
+  Span { start: least, end: most + 1 }
 }
 
 // A single size is kept for as long as it serves, since it plays without a seek.

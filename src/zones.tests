@@ -6,7 +6,7 @@ fn frames_of(rows: [(Int, Int)]) -> List<SizedFrame> {
 
 // The first frame of each zone, and the size of its slots.
 fn zones_for(rows: [(Int, Int)]) -> List<(Int, Int)> {
-  choose(frames_of(rows)).map(zone => (zone.frames.start, Int(zone.slot_size)))
+  choose(frames_of(rows)).map(choice => (choice.zone.frames.start, Int(choice.zone.slot_size)))
 }
 
 const small = roomy_slot(2000)
@@ -42,7 +42,7 @@ type Rows = List<(u8, u16)> where it.size <= 12
 
 test "the zones have every frame, and room for any sixteen of one size in a row" (rows: Rows) {
   frames = frames_of([(1, 0)] + rows.map(((count, size)) => (Int(count), Int(size))))
-  chosen = choose(frames)
+  chosen = choose(frames).map(choice => choice.zone)
   expect [0] + chosen.map(zone => zone.frames.end)
     == chosen.map(zone => zone.frames.start) + [frames.size]
   for zone in chosen {
