@@ -374,6 +374,25 @@ fn Layout.push_band(edit self, band: Band) {
   @bytes += band.size()
 }
 
+// Takes over the bands of another layout, whose frames have no slots in this one.
+pub fn Layout.absorb(edit self, other: Layout) {
+  proved require every n: Int { not (@uses(n) and other.uses(n)) }
+  claim every n: Int { @uses(n) == ((old self).uses(n) or other.uses(n)) }
+  claim @keeps_slots(old self) and @keeps_slots(other)
+  claim every frame: Int {
+    (old self).slot_of(frame) is none or other.slot_of(frame) is none
+  }
+
+  for band in other.bands { @insert_band(band) }
+}
+
+fn Layout.insert_band(edit self, band: Band) {
+  (from, to) = @bands_in(band.frames)
+  if from != to { panic("a frame has only one slot") }
+  @bands.insert(from, band)
+  @bytes += band.size()
+}
+
 // Returns the positions of the bands that have a slot for any of these frames.
 fn Layout.bands_in(self, frames: Span) -> (Int, Int) {
   claim 0 <= result.0 <= result.1 <= @bands.size

@@ -421,9 +421,15 @@ fn Sequence.review_slots(edit self, edit store: Store) {
   claim @is_like(store, old self, old store) and @has_frames_of(old self)
 
   choices = zones.choose(@frame_sizes(edit store))
-  if not choices.all(choice => @suits(choice)) {
-    // With no room for a second copy, the frames stay as they are until the next review.
+  stale = choices.filter(choice => not @suits(choice))
+
+  // If most of the frames have to move, all of them do, so that the zones lie end to end.
+  if stale.sum(choice => choice.frame_count) > @totals.frames / 2 {
     @rebuild(edit store, choices.map(choice => choice.zone), none) catch _ {}
+  } else {
+    for choice in stale {
+      @move_zone(edit store, choice.zone) catch _ {}
+    }
   }
 
   @writes_until_review = @totals.frames / 8
@@ -456,19 +462,7 @@ fn Sequence.rebuild(edit self, edit store: Store, plan: [Zone], reserved: Span?)
   proved require @is_in(store)
   claim @is_like(store, old self, old store) and @has_frames_of(old self)
 
-  planned = Layout.plan(edit store, plan, @frames, reserved) catch error {
-    proof sequence_stays(self, old store, store)
-    fail error
-  }
-
-  var rebuilt = Sequence { limit: @limit, layout: planned }
-  @copy_to(edit store, edit rebuilt) catch error {
-    rebuilt.release(edit store)
-    proof sequence_stays(self, old store, store)
-    fail error
-  }
-
-  proof sequence_stays(self, old store, store)
+  rebuilt = @copy_of(edit store, @frames.runs, plan, reserved)
   spec both = store
   @release(edit store)
   proof sequence_stays(rebuilt, both, store)
@@ -476,24 +470,65 @@ fn Sequence.rebuild(edit self, edit store: Store, plan: [Zone], reserved: Span?)
   @count_spare(edit store)
 }
 
-// Copies every frame to a sequence that has none yet.
-fn Sequence.copy_to(self, edit store: Store, edit target: Sequence) fails NoSpace {
+// Like `rebuild`, for the frames of one zone. The empty slots on each side of it are given up,
+// since a frame that comes there may belong with either neighbor.
+fn Sequence.move_zone(edit self, edit store: Store, zone: Zone) fails NoSpace {
+  proved require @is_in(store)
+  claim @is_like(store, old self, old store) and @has_frames_of(old self)
+
+  runs = @frames.runs_in(zone.frames)
+  moved = @copy_of(edit store, runs, [zone], none)
+  spec both = store
+  @remove_all(edit store, runs)
+  @give_up_slots(edit store, @frames.gap_around(zone.frames.start))
+  proof sequence_stays(moved, both, store)
+  @absorb(edit store, moved)
+}
+
+// Copies some of the frames to a new sequence. If it fails, it has taken no space.
+fn Sequence.copy_of(
+  self,
+  edit store: Store,
+  runs: [Span],
+  plan: [Zone],
+  reserved: Span?,
+) -> Sequence fails NoSpace {
+  proved require @is_in(store) and are_fewest(runs)
+  claim @is_like(store, self, old store) or succeeds
+
+  planned = Layout.plan(edit store, plan, @frames, reserved) catch error {
+    proof sequence_stays(self, old store, store)
+    fail error
+  }
+
+  var copied = Sequence { limit: @limit, layout: planned }
+  @copy_to(edit store, runs, edit copied) catch error {
+    copied.release(edit store)
+    proof sequence_stays(self, old store, store)
+    fail error
+  }
+
+  proof sequence_stays(self, old store, store)
+  copied
+}
+
+fn Sequence.copy_to(self, edit store: Store, runs: [Span], edit target: Sequence) fails NoSpace {
   proved require @is_in(store) and target.is_in(store) and target.frames.is_empty()
   proved require every n: Int { not (@uses(store.disk.image, n) and target.layout.uses(n)) }
   claim target.spares_the_rest(store, old target, old store)
   claim if succeeds {
-    target.is_copy_of(self, @frames.runs, store.disk.image, old store.disk.image)
+    target.is_copy_of(self, runs, store.disk.image, old store.disk.image)
   }
 
   var found = List<Span>()
-  for done, run in @frames.runs {
+  for done, run in runs {
     invariant target.spares_the_rest(store, old target, old store)
-    invariant target.is_copy_of(self, @frames.runs[..done], store.disk.image, old store.disk.image)
+    invariant target.is_copy_of(self, runs[..done], store.disk.image, old store.disk.image)
 
     for frame in run.start..run.end {
       invariant target.is_copy_of(
         self,
-        @frames_before(done, frame),
+        runs[..done] + [Span { start: run.start, end: frame }],
         store.disk.image,
         old store.disk.image,
       )
@@ -505,6 +540,28 @@ fn Sequence.copy_to(self, edit store: Store, edit target: Sequence) fails NoSpac
       target.put(edit store, frame, bytes)
     }
   }
+}
+
+fn Sequence.remove_all(edit self, edit store: Store, runs: [Span]) {
+  for run in runs {
+    for frame in run.start..run.end { @remove(edit store, frame) }
+  }
+}
+
+// Frees the slots of some frames that aren't present.
+fn Sequence.give_up_slots(edit self, edit store: Store, frames: Span) {
+  var kept = SpanSet()
+  kept.add(spans.everything)
+  kept.remove(frames)
+  @layout.trim(edit store, kept, :everywhere)
+}
+
+// Takes over the frames of another sequence, none of which has a slot in this one.
+fn Sequence.absorb(edit self, edit store: Store, other: Sequence) {
+  @layout.absorb(other.layout)
+  for run in other.frames.runs { @frames.add(run) }
+  @totals.add(other.totals)
+  @count_spare(edit store)
 }
 
 // Removes every frame, and frees all of the sequence's space.

@@ -24,6 +24,13 @@ pub fn Totals.count(edit self, slot: Slot, contents: Contents, sign: Int) {
   if contents is :elsewhere(_) { @elsewhere += sign }
 }
 
+pub fn Totals.add(edit self, other: Totals) {
+  @frames += other.frames
+  @bytes += other.bytes
+  @elsewhere += other.elsewhere
+  @slot_bytes += other.slot_bytes
+}
+
 // Compressed frames vary in size, so a slot has room for one that's a quarter larger.
 pub fn roomy_slot(frame_size: Int) -> SlotSize { slots.size_for(frame_size + frame_size / 4) }
 

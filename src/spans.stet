@@ -82,6 +82,14 @@ pub fn SpanSet.run_around(self, n: Int) -> Span? {
   if run.start <= n { run } else { none }
 }
 
+// The longest span that has this number and none of the set's. The set mustn't have the number.
+pub fn SpanSet.gap_around(self, n: Int) -> Span {
+  claim holds(@runs, n) or every other in result.start..result.end { not holds(@runs, other) }
+
+  next = @runs.partition_point(run => run.end <= n)
+  Span { start: @runs.get(next - 1)?.end else 0, end: @runs.get(next)?.start else everything.end }
+}
+
 pub fn SpanSet.has(self, n: Int) -> Bool {
   claim result == holds(@runs, n)
 

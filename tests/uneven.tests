@@ -92,6 +92,24 @@ test "frames at the edges of a burst can be replaced and removed, and all the sp
   expect volume.free_bytes() == Volume(terabyte).free_bytes()
 }
 
+fn many_bursts(frame: Int) -> Int {
+  if frame % 400 < 100 { 30_000 } else { 2000 }
+}
+
+test "a new stretch doesn't have the earlier ones copied again" {
+  volume = rendered(any_order(), 8800, many_bursts)
+  expect volume.activity().bytes_written <= 4 * arrivals(:forward, 8800).sum(many_bursts)
+}
+
+test "an even shot whose second take is far larger or smaller still plays with one seek" {
+  (order, (first, second)) = (any_order(), each((0, 20_000), (2000, 6000), (20_000, 2000)))
+  var volume = rendered(order, 2000, _ => first)
+  volume.reset_activity()
+  render(edit volume, "fx", arrivals(order, 2000), _ => second)
+  expect volume.activity().bytes_written <= 8 * 2000 * max(first, second)
+  expect seeks_to_play(edit volume, "fx", _ => second) == 1
+}
+
 fn one_giant(frame: Int) -> Int {
   if frame == 2000 { 5_000_000 } else { 20_000 }
 }
