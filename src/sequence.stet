@@ -424,22 +424,83 @@ fn Sequence.review_slots(edit self, edit store: Store) {
   stale = choices.filter(choice => not @suits(choice))
 
   // If most of the frames have to move, all of them do, so that the zones lie end to end.
-  if stale.sum(choice => choice.frame_count) > @totals.frames / 2 {
-    @rebuild(edit store, choices.map(choice => choice.zone), none) catch _ {}
-  } else {
-    for choice in stale {
-      @move_zone(edit store, choice.zone) catch _ {}
+  is_rebuilt = stale.sum(choice => choice.frame_count) > @totals.frames / 2
+    and @rebuild_if_room(edit store, choices)
+  if not is_rebuilt and @can_have_stretches() {
+    // Its own empty slots may be what has filled the disk.
+    if stale.any(choice => @is_loose(choice) and store.largest_gap() < choice.zone.slot_size) {
+      @trim(edit store, :everywhere)
     }
+
+    _ = @move_zones(edit store, stale)
   }
 
   @writes_until_review = @totals.frames / 8
 }
+
+fn Sequence.can_have_stretches(self) -> Bool { @totals.frames >= sizing.shortest_stretch }
 
 // Whether a zone's frames can stay where they are.
 fn Sequence.suits(self, choice: Choice) -> Bool {
   bands = @layout.bands_of(choice.zone.frames)
   choice.tolerated.has(bands[0].slot_size)
     and bands.all(band => band.slot_size == bands[0].slot_size)
+}
+
+// Whether some of a zone's slots are too large.
+fn Sequence.is_loose(self, choice: Choice) -> Bool {
+  @layout.bands_of(choice.zone.frames).any(band => band.slot_size >= choice.tolerated.end)
+}
+
+fn Sequence.rebuild_if_room(edit self, edit store: Store, choices: [Choice]) -> Bool {
+  proved require @is_in(store)
+  claim @is_like(store, old self, old store) and @has_frames_of(old self)
+
+  @rebuild(edit store, choices.map(choice => choice.zone), none) catch _ { return false }
+  true
+}
+
+// Moves as many of these zones as there's room for, starting with those that will make room.
+// Returns false if no frame has moved.
+fn Sequence.move_zones(edit self, edit store: Store, stale: [Choice]) -> Bool {
+  proved require @is_in(store)
+  claim @is_like(store, old self, old store) and @has_frames_of(old self)
+
+  var has_moved = false
+  for choice in stale.sorted_by(choice => not @is_loose(choice)) {
+    invariant @is_like(store, old self, old store) and @has_frames_of(old self)
+
+    @move_zone(edit store, choice.zone) catch _ {
+      if not (@is_loose(choice) and @shrink(edit store, choice.zone)) { continue }
+
+      // There may be room now to join the pieces.
+      @move_zone(edit store, choice.zone) catch _ {}
+    }
+
+    has_moved = true
+  }
+
+  has_moved
+}
+
+// Moves a zone to smaller slots, as many at a time as will fit. Each step makes room for a longer
+// one.
+fn Sequence.shrink(edit self, edit store: Store, zone: Zone) -> Bool {
+  proved require @is_in(store)
+  claim @is_like(store, old self, old store) and @has_frames_of(old self)
+
+  var left = zone.frames
+  while @frames.runs_in(left).first() is some(run) {
+    invariant @is_like(store, old self, old store) and @has_frames_of(old self)
+
+    count = min(store.largest_gap() / zone.slot_size, left.end - run.start)
+    if count == 0 { break }
+    step = Span { start: run.start, end: run.start + count }
+    @move_zone(edit store, Zone { ..zone, frames: step }) catch _ { break }
+    left.start = step.end
+  }
+
+  left != zone.frames
 }
 
 // Takes from a trial store just the space that `rebuild` would, and copies no frame.

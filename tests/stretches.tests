@@ -77,10 +77,18 @@ test "on a roomy disk a shot of stretches plays smoothly, however it arrived" (s
   expect_one_small_record(volume, shot)
 }
 
-test "a shot of stretches fits on a disk of five times its size, however it arrives" (seed: u32) {
+fn expect_to_fit(seed: Int) {
   var rng = random.new(seed)
   shot = draw_shot(edit rng)
   var volume = rendered(edit rng, shot, 5 * shot.sizes.sum())
   _ = seeks_to_play(edit volume, "fx", frame => shot.size_of(frame))
   expect_one_small_record(volume, shot)
+}
+
+test "a shot of stretches fits on a disk of five times its size, however it arrives" (seed: u32) {
+  expect_to_fit(seed)
+}
+
+test "shots that leave no room to copy a zone at once still fit" {
+  expect_to_fit(each(8, 500, 3997))
 }
