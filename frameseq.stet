@@ -582,6 +582,9 @@ pub fn Volume.unreserve(edit self, path: Str) fails Error {
 // Lays a sequence out afresh, in slots that suit its frames and with none to spare at the ends.
 // It's for a shot that was rendered on a crowded disk, and needs room for a second copy. Empty
 // slots are only given up for it if it then fits.
+//
+// Without that room, the stretches whose slots don't suit them are moved one at a time, as far as
+// they fit. It's only refused if no frame can move.
 pub fn Volume.repack(edit self, path: Str) fails Error {
   claim @is_like(old self)
 
@@ -595,6 +598,7 @@ pub fn Volume.repack(edit self, path: Str) fails Error {
     @directories.value_at(at.directory).repack(edit @store, pattern) catch _ {
       proof volume_changes(at.directory, before, @directories, @store)
       if trims_done == 0 and not @could_repack(at, pattern) {
+        if @repack_in_parts(at, pattern) { return }
         fail Error { reason: :no_space, path }
       }
 
@@ -605,6 +609,14 @@ pub fn Volume.repack(edit self, path: Str) fails Error {
     proof volume_changes(at.directory, before, @directories, @store)
     return
   }
+}
+
+fn Volume.repack_in_parts(edit self, at: Place, pattern: Pattern) -> Bool {
+  claim @is_like(old self)
+
+  has_moved = @directories.value_at(at.directory).repack_in_parts(edit @store, pattern)
+  proof volume_changes(at.directory, old self, @directories, @store)
+  has_moved
 }
 
 // Whether a sequence could be laid out afresh, if every spare slot were given up. It takes a trial

@@ -361,6 +361,17 @@ pub fn Directory.repack(edit self, edit store: Store, pattern: Pattern) fails No
   proof sequence_changes(pattern, old self, old store, self, store)
 }
 
+// The sequence has to exist. Returns false if no frame could move.
+pub fn Directory.repack_in_parts(edit self, edit store: Store, pattern: Pattern) -> Bool {
+  proved require @is_in(store)
+  claim @is_like(store, old self, old store) and @has_names_of(old self)
+
+  proof files_are_held(self, store)
+  has_moved = @sequences[pattern].repack_in_parts(edit store)
+  proof sequence_changes(pattern, old self, old store, self, store)
+  has_moved
+}
+
 // Starts the sequence if it doesn't exist. If it fails, nothing has changed.
 pub fn Directory.reserve(
   edit self,

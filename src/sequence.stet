@@ -383,6 +383,19 @@ pub fn Sequence.repack(edit self, edit store: Store) fails NoSpace {
   @rebuild(edit store, plan, @layout.reserved)
 }
 
+// Does what it can of a repack that has no room for a second copy. Returns false if that's nothing,
+// and then nothing has changed.
+pub fn Sequence.repack_in_parts(edit self, edit store: Store) -> Bool {
+  proved require @is_in(store)
+  claim @is_like(store, old self, old store) and @has_frames_of(old self)
+
+  if not @can_move_in_parts() { return false }
+  choices = zones.choose(@frame_sizes(edit store))
+  if not @move_zones(edit store, choices.filter(choice => not @suits(choice))) { return false }
+  _ = @rebuild_if_room(edit store, choices)
+  true
+}
+
 pub fn Sequence.repacked_zones(self, edit store: Store) -> List<Zone> {
   if @layout.reserved is not none { return [Zone.everywhere(@layout.largest_slot())] }
   zones.choose(@frame_sizes(edit store)).map(choice => choice.zone)
@@ -426,19 +439,14 @@ fn Sequence.review_slots(edit self, edit store: Store) {
   // If most of the frames have to move, all of them do, so that the zones lie end to end.
   is_rebuilt = stale.sum(choice => choice.frame_count) > @totals.frames / 2
     and @rebuild_if_room(edit store, choices)
-  if not is_rebuilt and @can_have_stretches() {
-    // Its own empty slots may be what has filled the disk.
-    if stale.any(choice => @is_loose(choice) and store.largest_gap() < choice.zone.slot_size) {
-      @trim(edit store, :everywhere)
-    }
-
-    _ = @move_zones(edit store, stale)
-  }
-
+  if not is_rebuilt and @can_move_in_parts() { _ = @move_zones(edit store, stale) }
   @writes_until_review = @totals.frames / 8
 }
 
-fn Sequence.can_have_stretches(self) -> Bool { @totals.frames >= sizing.shortest_stretch }
+// A shot that's reserved, or too short to have a stretch, only moves as a whole.
+fn Sequence.can_move_in_parts(self) -> Bool {
+  @layout.reserved is none and @totals.frames >= sizing.shortest_stretch
+}
 
 // Whether a zone's frames can stay where they are.
 fn Sequence.suits(self, choice: Choice) -> Bool {
@@ -489,18 +497,55 @@ fn Sequence.shrink(edit self, edit store: Store, zone: Zone) -> Bool {
   proved require @is_in(store)
   claim @is_like(store, old self, old store) and @has_frames_of(old self)
 
-  var left = zone.frames
-  while @frames.runs_in(left).first() is some(run) {
+  var at = zone.frames.start, longest = zone.frames.size(), has_moved = false
+  while at < zone.frames.end {
     invariant @is_like(store, old self, old store) and @has_frames_of(old self)
 
-    count = min(store.largest_gap() / zone.slot_size, left.end - run.start)
-    if count == 0 { break }
-    step = Span { start: run.start, end: run.start + count }
-    @move_zone(edit store, Zone { ..zone, frames: step }) catch _ { break }
-    left.start = step.end
+    count = min(store.largest_gap() / zone.slot_size, min(longest, zone.frames.end - at))
+    if not @frames.has(at) {
+      at = @frames.gap_around(at).end
+    } else if count == 0 {
+      if @shrink_in_place(edit store, at, zone.slot_size) { has_moved = true }
+      at += 1
+      longest = zone.frames.size()
+    } else {
+      step = Zone { ..zone, frames: Span { start: at, end: at + count } }
+      @move_zone(edit store, step) catch _ {
+        // A frame that's stored elsewhere has no room for a copy, so the steps close in on it.
+        longest = count / 2
+        continue
+      }
+
+      has_moved = true
+      at += count
+    }
   }
 
-  left != zone.frames
+  has_moved
+}
+
+// Gives one frame a smaller slot, on a disk that has no other room than its old one. Returns false
+// unless the slot would be smaller, and would hold the frame.
+fn Sequence.shrink_in_place(edit self, edit store: Store, frame: Int, slot_size: SlotSize) -> Bool {
+  proved require @is_in(store)
+  claim @is_like(store, old self, old store) and @has_frames_of(old self)
+
+  if not slots.size_for(@contents(edit store, frame).size()) <= slot_size < @slot(frame).size() {
+    return false
+  }
+
+  bytes = @read(edit store, frame, spans.everything)
+  @remove(edit store, frame)
+  @give_up_slots(edit store, single(frame))
+  {
+    _ = @make_slot(edit store, frame, slot_size)
+    @put(edit store, frame, bytes)
+  } catch _ {
+    panic("a frame's old slot has room for a smaller one")
+  }
+
+  @count_spare(edit store)
+  true
 }
 
 // Takes from a trial store just the space that `rebuild` would, and copies no frame.

@@ -1,0 +1,77 @@
+// Disks of 120,000,000 bytes that the package saved when a sequence had only one size of slot. Each
+// has a file of notes, and a shot whose frames hold their number and then zeros.
+
+import cursor
+
+import frameseq { SimulatedDisk, Volume }
+
+// Frames 1001 to 1500, of which 1200 to 1299 are large and stored elsewhere.
+const seeking: [u8] = embed "old_seeking.sectors"
+
+// Frames 1001 to 1956, up to 1200 large, whose large slots filled the disk.
+const full: [u8] = embed "old_full.sectors"
+
+const any_frame = "fx.0000.exr"
+
+// Each sector that isn't blank is given by its number, a count and that many of its first bytes.
+fn mounted(sectors: [u8]) -> Volume {
+  var disk = SimulatedDisk.new(120_000_000), input = cursor.new(sectors)
+  while not input.is_at_end() {
+    at = 512 * Int(input.le32())
+    disk.write(at, input.bytes(input.u8()))
+  }
+
+  Volume.mount(disk)
+}
+
+fn labeled(frame: Int, first_large: Int, last_large: Int) -> List<u8> {
+  var bytes = copy "{frame}".bytes
+  bytes.grow_to(if first_large <= frame <= last_large { 100_000 } else { 2000 }, 0)
+  bytes
+}
+
+fn seeks_to_play(edit volume: Volume, last: Int, contents: fn(Int) -> List<u8>) -> Int {
+  expect "{volume.sequence(any_frame)}" == "fx.####.exr 1001-{last}"
+  expect volume.read("notes") == "approved".bytes
+  volume.reset_activity()
+  volume.play(any_frame, (frame, bytes) => { expect bytes == contents(frame) })
+  volume.activity().seeks
+}
+
+test "an old disk mounts, and repacking stops its shot from seeking at every large frame" {
+  var volume = mounted(seeking)
+  expect seeks_to_play(edit volume, 1500, frame => labeled(frame, 1200, 1299)) == 201
+
+  volume.repack(any_frame)
+  expect seeks_to_play(edit volume, 1500, frame => labeled(frame, 1200, 1299)) == 1
+  expect volume.sequence(any_frame).slot_size == 125_440
+}
+
+test "repacking mends a shot that filled an old disk, even with no sector free" {
+  var volume = mounted(full)
+  if each(false, true) {
+    volume.write("filler", List.filled(volume.free_bytes() - 16, u8(1)))
+    expect volume.free_bytes() == 0
+  }
+
+  volume.repack(any_frame)
+  expect seeks_to_play(edit volume, 1956, frame => labeled(frame, 1001, 1200)) == 1
+
+  for frame in 1957..=3000 { volume.write("fx.{frame}.exr", labeled(frame, 1001, 1200)) }
+  volume = Volume.mount(volume.unmount())
+  expect seeks_to_play(edit volume, 3000, frame => labeled(frame, 1001, 1200)) == 1
+}
+
+test "a giant that has no room for a copy doesn't keep the other frames in large slots" {
+  var volume = mounted(full)
+  giant = List.filled(200_000, u8(7))
+  for frame in 1954..=1956 { volume.remove("fx.{frame}.exr") }
+  unused = volume.free_bytes() + volume.spare_bytes()
+  volume.write("filler", List.filled(unused - giant.size - 20_000, u8(1)))
+
+  volume.write("fx.1201.exr", giant)
+  expect volume.free_bytes() > 90_000_000
+  expect seeks_to_play(edit volume, 1953, frame => {
+    if frame == 1201 { giant } else { labeled(frame, 1001, 1200) }
+  }) == 3
+}
