@@ -149,6 +149,15 @@ pub fn Layout.bands_of(self, frames: Span) -> [Band] {
   @bands[first..end]
 }
 
+// Whether any of these bands, which are in order, is within reach of the next.
+pub fn could_join(bands: [Band]) -> Bool {
+  for next in 1..bands.size {
+    if bands[next].frames.start <= bands[next - 1].frames.end + reach { return true }
+  }
+
+  false
+}
+
 pub fn Layout.largest_slot(self) -> SlotSize {
   @bands.max_by(band => band.slot_size)?.slot_size else panic("a sequence has a slot")
 }

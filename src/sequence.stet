@@ -98,17 +98,20 @@ pub fn Sequence.write(edit self, edit store: Store, frame: Int, bytes: [u8]) fai
       }
   }
 
+  before = @totals
   @put(edit store, frame, bytes)
   @count_spare(edit store)
-  if @layout.reserved is none and @is_due_for_review() {
+  if @writes_until_review > 0 {
+    urgency = sizing.urgency(before, @totals, bytes.size, @slot(frame).size())
+    @writes_until_review = max(0, @writes_until_review - urgency)
+  } else if @layout.reserved is none and @calls_for_review() {
     @review_slots(edit store)
   } else {
-    @writes_until_review -= sizing.urgency(@totals, bytes.size, @slot(frame).size())
+    @writes_until_review -= 1
   }
 }
 
-fn Sequence.is_due_for_review(self) -> Bool {
-  if @writes_until_review > 0 { return false }
+fn Sequence.calls_for_review(self) -> Bool {
   is_even = @totals.slot_bytes == @totals.frames * @layout.bands[0].slot_size
   if is_even { return sizing.fits_badly(@totals, 1) }
 
@@ -391,7 +394,7 @@ pub fn Sequence.repack_in_parts(edit self, edit store: Store) -> Bool {
 
   if not @can_move_in_parts() { return false }
   choices = zones.choose(@frame_sizes(edit store))
-  if not @move_zones(edit store, choices.filter(choice => not @suits(choice))) { return false }
+  if not @move_zones(edit store, @stale_among(choices)) { return false }
   _ = @rebuild_if_room(edit store, choices)
   true
 }
@@ -434,7 +437,7 @@ fn Sequence.review_slots(edit self, edit store: Store) {
   claim @is_like(store, old self, old store) and @has_frames_of(old self)
 
   choices = zones.choose(@frame_sizes(edit store))
-  stale = choices.filter(choice => not @suits(choice))
+  stale = @stale_among(choices)
 
   // If most of the frames have to move, all of them do, so that the zones lie end to end.
   is_rebuilt = stale.sum(choice => choice.frame_count) > @totals.frames / 2
@@ -448,11 +451,15 @@ fn Sequence.can_move_in_parts(self) -> Bool {
   @layout.reserved is none and @totals.frames >= sizing.shortest_stretch
 }
 
-// Whether a zone's frames can stay where they are.
-fn Sequence.suits(self, choice: Choice) -> Bool {
-  bands = @layout.bands_of(choice.zone.frames)
-  choice.tolerated.has(bands[0].slot_size)
-    and bands.all(band => band.slot_size == bands[0].slot_size)
+// The zones whose frames ought to move. A shot that's all one zone is only in pieces if its disk
+// was crowded, and that's left to `repack`.
+fn Sequence.stale_among(self, choices: [Choice]) -> List<Choice> {
+  choices.filter(choice => {
+    bands = @layout.bands_of(choice.zone.frames)
+    not choice.tolerated.has(bands[0].slot_size)
+      or bands.any(band => band.slot_size != bands[0].slot_size)
+      or (choices.size > 1 and layout.could_join(bands))
+  })
 }
 
 // Whether some of a zone's slots are too large.

@@ -13,6 +13,9 @@ import ./store { sector_size }
 pub const shortest_stretch = 100
 const smallest_in_stretch = 2000
 
+// Whether the two could be in one stretch.
+pub fn are_alike(smaller: Int, larger: Int) -> Bool { larger <= smaller + smaller / 4 }
+
 // What would otherwise have to be added up from the header of every slot.
 pub data Totals { frames: Int = 0, bytes: Int = 0, elsewhere: Int = 0, slot_bytes: Int = 0 }
 
@@ -62,11 +65,21 @@ pub fn fits_badly(totals: Totals, rows: Int) -> Bool {
 }
 
 // How many writes this one counts as, in the wait for the next review. A shot may end at any frame,
-// so the wait has to be too short for frames that don't suit their slots to spoil it.
-pub fn urgency(totals: Totals, frame_size: Size, slot_size: SlotSize) -> Int {
-  if totals.frames < shortest_stretch { return 1 }
-  if slots.size_for(frame_size) > slot_size { return 16 }
-  max(1, (slot_size - frame_size) / max(totals.bytes / totals.frames, smallest_in_stretch))
+// so the wait has to be too short for it to be spoiled by frames that don't suit their slots, or
+// that aren't like the ones they replace.
+pub fn urgency(before: Totals, after: Totals, frame_size: Size, slot_size: SlotSize) -> Int {
+  if after.frames < shortest_stretch { return 1 }
+
+  replaced_size = before.bytes + frame_size - after.bytes
+  is_unlike = after.frames == before.frames
+    and not are_alike(min(frame_size, replaced_size), max(frame_size, replaced_size))
+  is_misfit = is_unlike or slots.size_for(frame_size) > slot_size
+
+  // Each byte that's read allows the slots to take three.
+  waste = slot_size
+    - frame_size
+    + if is_unlike { 3 * max(0, replaced_size - frame_size) } else { 0 }
+  max(if is_misfit { 16 } else { 1 }, waste / max(after.bytes / after.frames, smallest_in_stretch))
 }
 
 // A slot for the usual frames. It leaves out the largest one in 64, and any that are over four

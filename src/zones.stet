@@ -4,7 +4,7 @@
 // and one size would either send the large ones elsewhere or leave the other slots nearly empty.
 
 import ./layout { SlotSize, Zone }
-import ./sizing { best_slot, roomy_slot, shortest_stretch }
+import ./sizing { are_alike, best_slot, roomy_slot, shortest_stretch }
 import ./slots
 import ./spans { Span }
 
@@ -104,8 +104,6 @@ fn long_runs(sizes: [Size]) -> List<Span> {
 
   runs
 }
-
-fn are_alike(smaller: Int, larger: Int) -> Bool { larger <= smaller + smaller / 4 }
 
 fn steady_part(sizes: [Size], run: Span) -> Part {
   most = largest_of(sizes[run.start..run.end])

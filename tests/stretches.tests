@@ -43,13 +43,18 @@ fn draw_arrivals(edit rng: random.Rng, shot: Shot) -> List<Int> {
 }
 
 // Now and then the volume is mounted again, which makes it forget all that isn't on its disk.
-fn rendered(edit rng: random.Rng, shot: Shot, disk_size: Int) -> Volume {
-  var volume = Volume(disk_size)
+fn render(edit volume: Volume, edit rng: random.Rng, shot: Shot) {
   for frame in draw_arrivals(edit rng, shot) {
     volume.write(frame_path("fx", frame), picture(frame, shot.size_of(frame)))
-    if rng.below(500) == 0 { volume = Volume.mount(volume.unmount()) }
+    if rng.below(500) == 0 {
+      volume = Volume.mount(replace(edit volume, Volume(512)).unmount())
+    }
   }
+}
 
+fn rendered(edit rng: random.Rng, shot: Shot, disk_size: Int) -> Volume {
+  var volume = Volume(disk_size)
+  render(edit volume, edit rng, shot)
   volume
 }
 
@@ -75,6 +80,15 @@ test "on a roomy disk a shot of stretches plays smoothly, however it arrived" (s
   volume.repack(any_frame)
   expect_smooth_playing(edit volume, shot, 2 * shot.stretches)
   expect_one_small_record(volume, shot)
+}
+
+test "a shot of stretches plays as smoothly if it replaces a take of other sizes" (seed: u32) {
+  var rng = random.new(seed)
+  (shot, other) = (draw_shot(edit rng), draw_shot(edit rng))
+  first_take = Shot { ..other, sizes: other.sizes.repeat(60)[..shot.sizes.size] }
+  var volume = rendered(edit rng, first_take, 1 << 40)
+  render(edit volume, edit rng, shot)
+  expect_smooth_playing(edit volume, shot, shot.sizes.size / 20)
 }
 
 fn expect_to_fit(seed: Int) {
