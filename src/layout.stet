@@ -392,13 +392,38 @@ pub fn Layout.absorb(edit self, other: Layout) {
     (old self).slot_of(frame) is none or other.slot_of(frame) is none
   }
 
-  for band in other.bands { @insert_band(band) }
+  for done, band in other.bands {
+    invariant every n: Int {
+      @uses(n) == ((old self).uses(n) or any_uses(other.bands[..done], n))
+    }
+
+    invariant @keeps_slots(old self) and every earlier in other.bands[..done] {
+      every frame in earlier.frames.start..earlier.frames.end {
+        @slot_of(frame) == earlier.slot_of(frame) and (old self).slot_of(frame) is none
+      }
+    }
+
+    (from, to) = @bands_in(band.frames)
+    if from != to { panic("a frame has only one slot") }
+    @insert_band(band)
+  }
 }
 
 fn Layout.insert_band(edit self, band: Band) {
-  (from, to) = @bands_in(band.frames)
-  if from != to { panic("a frame has only one slot") }
-  @bands.insert(from, band)
+  proved require not band.frames.is_empty()
+    and every other in @bands { other.is_clear_of(band.frames) }
+  proved require every n: Int { not (@uses(n) and band.uses(n)) }
+  claim every other in @bands { (old @bands).has(other) or other == band }
+  claim every n: Int { @uses(n) == ((old self).uses(n) or band.uses(n)) }
+  claim every frame: Int {
+    if band.frames.has(frame) {
+      @slot_of(frame) == band.slot_of(frame) and (old self).slot_of(frame) is none
+    } else {
+      @slot_of(frame) == (old self).slot_of(frame)
+    }
+  }
+
+  @bands.insert(@position_after(band.frames.start), band)
   @bytes += band.size()
 }
 
@@ -418,7 +443,8 @@ fn Layout.bands_in(self, frames: Span) -> (Int, Int) {
 // The numbers that are within reach of some frames. On each side of `frame`, which is one of those
 // and has no slot, they stop short of the first band whose slots are of another size.
 fn Layout.reach_of(self, frames: Span, frame: Int, slot_size: SlotSize) -> Span {
-  proved require frames.has(frame) and every band in @bands { not band.frames.has(frame) }
+  require frames.has(frame)
+  proved require every band in @bands { not band.frames.has(frame) }
   claim result.has(frame) and @is_even_in(result, slot_size)
 
   wide = Span { start: max(0, frames.start - reach - 1), end: frames.end + reach + 1 }
@@ -473,8 +499,7 @@ fn Layout.add_band(
   }
 
   band = take_band(edit store, frames, slot_size, floor) else return false
-  @bands.insert(@position_after(frames.start), band)
-  @bytes += band.size()
+  @insert_band(band)
   true
 }
 

@@ -542,8 +542,7 @@ fn Sequence.shrink_in_place(edit self, edit store: Store, frame: Int, slot_size:
   }
 
   bytes = @read(edit store, frame, spans.everything)
-  @remove(edit store, frame)
-  @give_up_slots(edit store, single(frame))
+  @clear(edit store, single(frame))
   {
     _ = @make_slot(edit store, frame, slot_size)
     @put(edit store, frame, bytes)
@@ -575,7 +574,12 @@ fn Sequence.rebuild(edit self, edit store: Store, plan: [Zone], reserved: Span?)
   proved require @is_in(store)
   claim @is_like(store, old self, old store) and @has_frames_of(old self)
 
-  rebuilt = @copy_of(edit store, @frames.runs, plan, reserved)
+  rebuilt = @copy_of(edit store, @frames.runs, plan, reserved) catch error {
+    proof sequence_stays(self, old store, store)
+    fail error
+  }
+
+  proof sequence_stays(self, old store, store)
   spec both = store
   @release(edit store)
   proof sequence_stays(rebuilt, both, store)
@@ -590,10 +594,14 @@ fn Sequence.move_zone(edit self, edit store: Store, zone: Zone) fails NoSpace {
   claim @is_like(store, old self, old store) and @has_frames_of(old self)
 
   runs = @frames.runs_in(zone.frames)
-  moved = @copy_of(edit store, runs, [zone], none)
+  moved = @copy_of(edit store, runs, [zone], none) catch error {
+    proof sequence_stays(self, old store, store)
+    fail error
+  }
+
+  proof sequence_stays(self, old store, store)
   spec both = store
-  @remove_all(edit store, runs)
-  @give_up_slots(edit store, @frames.gap_around(zone.frames.start))
+  @clear(edit store, zone.frames)
   proof sequence_stays(moved, both, store)
   @absorb(edit store, moved)
 }
@@ -606,22 +614,21 @@ fn Sequence.copy_of(
   plan: [Zone],
   reserved: Span?,
 ) -> Sequence fails NoSpace {
-  proved require @is_in(store) and are_fewest(runs)
-  claim @is_like(store, self, old store) or succeeds
-
-  planned = Layout.plan(edit store, plan, @frames, reserved) catch error {
-    proof sequence_stays(self, old store, store)
-    fail error
+  proved require @is_in(store)
+  claim if succeeds {
+    result.is_added_to(store, old store)
+      and result.is_copy_of(self, runs, store.disk.image, old store.disk.image)
+  } else {
+    store.is_like(old store)
   }
 
-  var copied = Sequence { limit: @limit, layout: planned }
+  var copied = Sequence { limit: @limit, layout: Layout.plan(edit store, plan, @frames, reserved) }
+  proof sequence_stays(self, old store, store)
   @copy_to(edit store, runs, edit copied) catch error {
     copied.release(edit store)
-    proof sequence_stays(self, old store, store)
     fail error
   }
 
-  proof sequence_stays(self, old store, store)
   copied
 }
 
@@ -655,24 +662,71 @@ fn Sequence.copy_to(self, edit store: Store, runs: [Span], edit target: Sequence
   }
 }
 
-fn Sequence.remove_all(edit self, edit store: Store, runs: [Span]) {
-  for run in runs {
-    for frame in run.start..run.end { @remove(edit store, frame) }
+// Removes the frames in a span that isn't empty, and frees all the slots of the gap that's left.
+fn Sequence.clear(edit self, edit store: Store, frames: Span) {
+  proved require @is_in(store)
+  claim @spares_the_rest(store, old self, old store)
+  claim @is_left_of(old self, [frames], store.disk.image, old store.disk.image)
+
+  runs = @frames.runs_in(frames)
+  for done, run in runs {
+    invariant @spares_the_rest(store, old self, old store)
+    invariant @is_left_of(old self, runs[..done], store.disk.image, old store.disk.image)
+
+    for frame in run.start..run.end {
+      invariant @spares_the_rest(store, old self, old store)
+      invariant @is_left_of(
+        old self,
+        runs[..done] + [Span { start: run.start, end: frame }],
+        store.disk.image,
+        old store.disk.image,
+      )
+
+      @remove(edit store, frame)
+    }
   }
+
+  @give_up_slots(edit store, @frames.gap_around(frames.start))
 }
 
-// Frees the slots of some frames that aren't present.
 fn Sequence.give_up_slots(edit self, edit store: Store, frames: Span) {
+  proved require @is_in(store) and every frame in frames.start..frames.end { not @has(frame) }
+  claim @is_like(store, old self, old store) and @has_frames_of(old self)
+
   var kept = SpanSet()
   kept.add(spans.everything)
   kept.remove(frames)
   @layout.trim(edit store, kept, :everywhere)
+  proof layout_changes(old self, old store, self, store)
 }
 
 // Takes over the frames of another sequence, none of which has a slot in this one.
 fn Sequence.absorb(edit self, edit store: Store, other: Sequence) {
+  spec image = old store.disk.image
+  proved require @is_in(store) and other.is_in(store)
+  proved require every n: Int {
+    not (@uses(store.disk.image, n) and other.uses(store.disk.image, n))
+  }
+
+  claim @is_in(store) and every n: Int {
+    @rest(store, n) == if other.uses(image, n) { none } else { (old self).rest(old store, n) }
+  }
+
+  claim every frame: Int {
+    @has(frame) == ((old self).has(frame) or other.has(frame))
+      and @held(store.disk.image, frame)
+        == if other.has(frame) { other.held(image, frame) } else { (old self).held(image, frame) }
+  }
+
   @layout.absorb(other.layout)
-  for run in other.frames.runs { @frames.add(run) }
+  for done, run in other.frames.runs {
+    invariant every frame: Int {
+      @has(frame) == ((old self).has(frame) or holds(other.frames.runs[..done], frame))
+    }
+
+    @frames.add(run)
+  }
+
   @totals.add(other.totals)
   @count_spare(edit store)
 }

@@ -82,10 +82,12 @@ pub fn SpanSet.run_around(self, n: Int) -> Span? {
   if run.start <= n { run } else { none }
 }
 
-// The longest span that has this number and none of the set's. The set mustn't have the number.
+// The longest span that has this number and none of the set's. It's empty if the set has the
+// number.
 pub fn SpanSet.gap_around(self, n: Int) -> Span {
-  claim holds(@runs, n) or every other in result.start..result.end { not holds(@runs, other) }
+  claim every other in result.start..result.end { not holds(@runs, other) }
 
+  if @has(n) { return Span { start: n, end: n } }
   next = @runs.partition_point(run => run.end <= n)
   Span { start: @runs.get(next - 1)?.end else 0, end: @runs.get(next)?.start else everything.end }
 }

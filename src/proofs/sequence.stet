@@ -124,6 +124,20 @@ spec fn Sequence.is_copy_of(
   }
 }
 
+// It has all of another sequence's frames but these, and they hold what they did.
+spec fn Sequence.is_left_of(
+  self,
+  source: Sequence,
+  gone: [Span],
+  image: [u8],
+  earlier: [u8],
+) -> Bool {
+  every frame: Int {
+    @has(frame) == (source.has(frame) and not holds(gone, frame))
+      and (not @has(frame) or @frame_bytes(image, frame) == source.frame_bytes(earlier, frame))
+  }
+}
+
 // The space of a frame that's about to go in its slot has been taken, but isn't the sequence's yet.
 spec fn Sequence.can_have(self, filling: Filling, store: Store) -> Bool {
   filling.held(store.disk.image) is some(held) and every n: Int {
