@@ -483,8 +483,6 @@ fn Sequence.move_zones(edit self, edit store: Store, stale: [Choice]) -> Bool {
 
   var has_moved = false
   for choice in stale.sorted_by(choice => not @is_loose(choice)) {
-    invariant @is_like(store, old self, old store) and @has_frames_of(old self)
-
     @move_zone(edit store, choice.zone) catch _ {
       if not (@is_loose(choice) and @shrink(edit store, choice.zone)) { continue }
 
@@ -506,8 +504,6 @@ fn Sequence.shrink(edit self, edit store: Store, zone: Zone) -> Bool {
 
   var at = zone.frames.start, longest = zone.frames.size(), has_moved = false
   while at < zone.frames.end {
-    invariant @is_like(store, old self, old store) and @has_frames_of(old self)
-
     count = min(store.largest_gap() / zone.slot_size, min(longest, zone.frames.end - at))
     if not @frames.has(at) {
       at = @frames.gap_around(at).end
@@ -643,7 +639,6 @@ fn Sequence.copy_to(self, edit store: Store, runs: [Span], edit target: Sequence
   var found = List<Span>()
   for done, run in runs {
     invariant target.spares_the_rest(store, old target, old store)
-    invariant target.is_copy_of(self, runs[..done], store.disk.image, old store.disk.image)
 
     for frame in run.start..run.end {
       invariant target.is_copy_of(
@@ -674,7 +669,6 @@ fn Sequence.clear(edit self, edit store: Store, frames: Span) {
     invariant @is_left_of(old self, runs[..done], store.disk.image, old store.disk.image)
 
     for frame in run.start..run.end {
-      invariant @spares_the_rest(store, old self, old store)
       invariant @is_left_of(
         old self,
         runs[..done] + [Span { start: run.start, end: frame }],
