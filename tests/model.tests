@@ -43,6 +43,9 @@ type World {
   files: Map<Name, List<u8>> = Map(),
   reserved: Map<Family, FrameRange> = Map(),
   writes: Int = 0,
+
+  // A shot with stretches may have slots of several sizes, and its summary only gives the largest.
+  has_stretches: Bool = false,
 }
 
 fn World.new(disk_size: Int) -> World { World { disk_size, volume: Volume(disk_size) } }
@@ -87,7 +90,7 @@ fn World.apply(edit self, step: Step) {
 }
 
 fn World.remount(edit self) {
-  unused = @volume.free_bytes() + @volume.spare_bytes()
+  (free, spare) = (@volume.free_bytes(), @volume.spare_bytes())
   leaving = replace(edit @volume, Volume(512))
   disk = leaving.unmount() catch StillMounted(refusal) {
     expect @disk_size != roomy_disk
@@ -96,7 +99,8 @@ fn World.remount(edit self) {
   }
 
   @volume = Volume.mount(disk) catch error { panic("{error}") }
-  expect @volume.free_bytes() + @volume.spare_bytes() == unused
+  expect @volume.free_bytes() + @volume.spare_bytes() == free + spare
+  if @disk_size == roomy_disk { expect @volume.spare_bytes() == spare }
 }
 
 // All that a caller can learn of where the frames and the empty slots are.
@@ -136,7 +140,7 @@ fn World.compare(edit self) {
     if @knows(family) { @compare_sequence(family) }
   }
 
-  if @disk_size == roomy_disk {
+  if @disk_size == roomy_disk and not @has_stretches {
     expect @volume.spare_bytes() == @disk_size - 512 - @volume.free_bytes() - @needed_bytes()
   }
 }
@@ -164,21 +168,23 @@ fn World.compare_sequence(edit self, family: Family) {
   shot = @volume.sequence(family.path())
   expect expand(shot.present) == frames and shot.frame_count == frames.size
   expect shot.reserved == @reserved.get(family)
-  expect shot.frames_elsewhere
-    == frames.count(frame => 24 + @files[:frame(family, frame)].size > shot.slot_size)
+  too_large = frames.count(frame => 24 + @files[:frame(family, frame)].size > shot.slot_size)
+  is_even = not @has_stretches or shot.reserved is not none
+  expect shot.frames_elsewhere == too_large or (not is_even and shot.frames_elsewhere > too_large)
 
   ends = (frames + expand(if shot.reserved is some(range) { [range] } else { [] })).sorted()
   all = expand([FrameRange { first: ends[0], last: ends[ends.size - 1] }])
   expect expand(@volume.missing(family.path()))
     == all.filter(n => not @files.has(:frame(family, n)))
 
-  // With room, only a gap or a frame that's stored elsewhere may cost a seek.
+  // With room, only a gap, a frame that's stored elsewhere or a change of slots may cost a seek.
   @volume.reset_activity()
   var played = List<Int>()
   @volume.play(family.path(), (frame, _) => played.push(frame))
   expect played == frames
   if @disk_size == roomy_disk {
-    expect @volume.activity().seeks <= shot.present.size + 2 * shot.frames_elsewhere
+    changes = if is_even { 0 } else { shot.bands - 1 }
+    expect @volume.activity().seeks <= shot.present.size + 2 * shot.frames_elsewhere + changes
   }
 }
 
@@ -229,6 +235,36 @@ test "a volume agrees with a plain map over a long run" (seed: u32) {
   for _ in 0..8 {
     for _ in 0..50 { world.take_step(random_step(edit rng)) }
     world.compare()
+  }
+
+  world.expect_all_space_returns()
+}
+
+// Writes or removes a row of frames, in any order.
+fn World.work_on_stretch(edit self, edit rng: random.Rng) {
+  (family, first) = (Family.all[rng.below(2)], rng.below(400))
+  (size, is_removal) = ([10, 700, 6000, 6000][rng.below(4)], rng.chance(0.2))
+  var frames = List.filled_by(rng.between(8, 150), i => first + i)
+  if rng.chance(0.5) { rng.shuffle(edit frames) }
+  for frame in frames {
+    name = Name.frame(family, frame)
+    @take_step(if is_removal { :remove(name) } else { :write(name, size - rng.below(size / 6)) })
+  }
+}
+
+test "a volume agrees with a plain map while stretches come and go" (seed: u32) {
+  var rng = random.new(seed)
+  var world = World([roomy_disk, 1500 * 512, 3000 * 512, 6000 * 512][rng.below(4)])
+  world.has_stretches = true
+  for _ in 0..4 {
+    for _ in 0..3 {
+      world.work_on_stretch(edit rng)
+      for _ in 0..5 { world.take_step(random_step(edit rng)) }
+      if rng.chance(0.2) { world.take_step(:repack(Family.all[rng.below(2)])) }
+    }
+
+    world.compare()
+    world.remount()
   }
 
   world.expect_all_space_returns()
