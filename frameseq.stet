@@ -570,7 +570,8 @@ pub fn Volume.reserve(edit self, path: Str, first: Int, last: Int, frame_size: S
   }
 }
 
-// Ends a sequence's reservation, if it has one. Its frames stay.
+// Ends a sequence's reservation, if it has one. Its frames stay, but may move if their slots don't
+// suit them.
 pub fn Volume.unreserve(edit self, path: Str) fails Error {
   claim @is_like(old self)
 

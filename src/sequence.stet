@@ -415,10 +415,14 @@ pub fn Sequence.reserve(edit self, edit store: Store, frames: Span, slot_size: S
 
 pub fn Sequence.unreserve(edit self, edit store: Store) {
   proved require @is_in(store)
-  claim @is_like(store, old self, old store)
+  claim @is_like(store, old self, old store) and @has_frames_of(old self)
 
+  if @layout.reserved is none { return }
   @layout.unreserve()
   @count_spare(edit store)
+
+  // The shot may be finished, and then no write would come to call for a review.
+  if @can_move_in_parts() and @calls_for_review() { @review_slots(edit store) }
 }
 
 fn Sequence.frame_sizes(self, edit store: Store) -> List<SizedFrame> {

@@ -110,6 +110,18 @@ test "an even shot whose second take is far larger or smaller still plays with o
   expect seeks_to_play(edit volume, "fx", _ => second) == 1
 }
 
+test "a reserved shot keeps its slots whatever its stretches, until it's unreserved" {
+  var volume = Volume(terabyte)
+  volume.reserve(any_frame, 1001, 3000, 2000)
+  render(edit volume, "fx", arrivals(any_order(), 2000), one_burst)
+  volume.repack(any_frame)
+  shot = volume.sequence(any_frame)
+  expect shot.slot_size == 2048 and shot.frames_elsewhere == 400
+
+  volume.unreserve(any_frame)
+  expect seeks_to_play(edit volume, "fx", one_burst) <= 100
+}
+
 fn one_giant(frame: Int) -> Int {
   if frame == 2000 { 5_000_000 } else { 20_000 }
 }
