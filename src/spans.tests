@@ -6,6 +6,7 @@ test "runs join when the gap between them fills, and part when it opens again" {
   set.add(single(4))
   expect set.runs == [Span { start: 3, end: 6 }, single(9)]
   expect set.hull() == Span { start: 3, end: 10 }
+  expect set.gap_around(7) == Span { start: 6, end: 9 } and set.gap_around(4).is_empty()
 
   set.remove(single(4))
   expect set.runs == [single(3), single(5), single(9)]
