@@ -395,6 +395,9 @@ pub fn Sequence.repack_in_parts(edit self, edit store: Store) -> Bool {
   if not @can_move_in_parts() { return false }
   choices = zones.choose(@frame_sizes(edit store))
   if not @move_zones(edit store, @stale_among(choices)) { return false }
+
+  // The room that was made may lie between the pieces of another zone.
+  for choice in @stale_among(choices) { _ = @move_in_steps(edit store, choice.zone) }
   _ = @rebuild_if_room(edit store, choices)
   true
 }
@@ -488,7 +491,7 @@ fn Sequence.move_zones(edit self, edit store: Store, stale: [Choice]) -> Bool {
   var has_moved = false
   for choice in stale.sorted_by(choice => not @is_loose(choice)) {
     @move_zone(edit store, choice.zone) catch _ {
-      if not (@is_loose(choice) and @shrink(edit store, choice.zone)) { continue }
+      if not (@is_loose(choice) and @move_in_steps(edit store, choice.zone)) { continue }
 
       // There may be room now to join the pieces.
       @move_zone(edit store, choice.zone) catch _ {}
@@ -500,9 +503,9 @@ fn Sequence.move_zones(edit self, edit store: Store, stale: [Choice]) -> Bool {
   has_moved
 }
 
-// Moves a zone to smaller slots, as many at a time as will fit. Each step makes room for a longer
-// one.
-fn Sequence.shrink(edit self, edit store: Store, zone: Zone) -> Bool {
+// Moves a zone's frames, as many at a time as will fit. Each step frees their old slots for the
+// next.
+fn Sequence.move_in_steps(edit self, edit store: Store, zone: Zone) -> Bool {
   proved require @is_in(store)
   claim @is_like(store, old self, old store) and @has_frames_of(old self)
 

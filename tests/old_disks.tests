@@ -1,5 +1,5 @@
-// Disks of 120,000,000 bytes that the package saved when a sequence had only one size of slot. Each
-// has a file of notes, and a shot whose frames hold their number and then zeros.
+// Disks that the package saved when a sequence had only one size of slot. Each has a file of notes,
+// and a shot whose frames hold their number and then zeros.
 
 import cursor
 
@@ -11,14 +11,19 @@ const seeking: [u8] = embed "old_seeking.sectors"
 // Frames 1001 to 1956, up to 1200 large, whose large slots filled the disk.
 const full: [u8] = embed "old_full.sectors"
 
+// 1,753 shuffled frames, large from 2000 to 2399, whose large slots filled 220,000,000 bytes.
+const scattered: [u8] = embed "old_scattered.sectors"
+
 const any_frame = "fx.0000.exr"
 
-// Each sector that isn't blank is given by its number, a count and that many of its first bytes.
-fn mounted(sectors: [u8]) -> Volume {
-  var disk = SimulatedDisk.new(120_000_000), input = cursor.new(sectors)
+// Each sector that isn't blank is given by its number, a count and that many of its first bytes. A
+// count of 0 stands for all of them.
+fn mounted(sectors: [u8], disk_size: Size = 120_000_000) -> Volume {
+  var disk = SimulatedDisk.new(disk_size), input = cursor.new(sectors)
   while not input.is_at_end() {
     at = 512 * Int(input.le32())
-    disk.write(at, input.bytes(input.u8()))
+    count = Int(input.u8())
+    disk.write(at, input.bytes(if count == 0 { 512 } else { count }))
   }
 
   Volume.mount(disk)
@@ -60,6 +65,14 @@ test "repacking mends a shot that filled an old disk, even with no sector free" 
   for frame in 1957..=3000 { volume.write("fx.{frame}.exr", labeled(frame, 1001, 1200)) }
   volume = Volume.mount(volume.unmount())
   expect seeks_to_play(edit volume, 3000, frame => labeled(frame, 1001, 1200)) == 1
+}
+
+test "repacking brings together a burst that lies between the slots that it shrinks" {
+  var volume = mounted(scattered, 220_000_000)
+  volume.repack(any_frame)
+  shot = volume.sequence(any_frame)
+  expect shot.frame_count == 1753 and shot.bands == 3 and shot.frames_elsewhere == 0
+  volume.play(any_frame, (frame, bytes) => { expect bytes == labeled(frame, 2000, 2399) })
 }
 
 test "a giant that has no room for a copy doesn't keep the other frames in large slots" {
