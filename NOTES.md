@@ -23,6 +23,10 @@ None.
 - A gap in the frames costs a seek and two bytes of directory, also in a shot that's rendered on twos.
 - A removed frame's slot is kept for its next render. A sequence's record goes with its last frame, unless it's reserved.
 - Empty slots that aren't reserved are given up before a write or an unmount is refused, unless even all of them would be too little. That can scatter an unfinished shot, which `repack` mends. So a refused write may give up empty slots. A `reserve` or a `repack` that's refused gives up none.
+- A `repack` with no room for a second copy moves the stretches whose slots don't suit them, as far as they fit, and succeeds if any frame moved. That's only for an unreserved shot of 100 frames or more.
+- Slots are reviewed after a write and when a reservation ends, but not after a removal or a mount. So a shot whose large frames were removed keeps their size of slot until its next writes or a `repack`. The zones of an earlier take may stay in the record until then too.
+- A disk of five times a shot's bytes isn't always roomy. It may leave no room to enlarge the slots or to `repack`, and the shot then seeks more.
+- When a zone moves, the empty slots on each side of it are given up.
 - A frame needs a whole slot in one piece, even if it's stored elsewhere, and the unused part of a slot isn't lent out. So a frame can be refused on a disk where an ordinary file of its size would fit.
 - A first frame whose slot would take over an eighth of the largest gap is stored elsewhere, and doesn't set the slot size.
 - Replacing a file that isn't in a slot needs room for both versions. So does renaming to or from a name with a counter.

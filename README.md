@@ -1,5 +1,5 @@
 # frameseq
-A file system for film frames, on a simulated disk, as a Stet package. It spots the counter in names such as `beauty.1001.exr`, keeps the whole sequence as one directory record of about 30 bytes, and lays the frames out in playing order however they arrive. Each frame still opens as an ordinary file.
+A file system for film frames, on a simulated disk, as a Stet package. It spots the counter in names such as `beauty.1001.exr`, keeps the whole sequence as one directory record, usually of about 30 bytes, and lays the frames out in playing order however they arrive. Each frame still opens as an ordinary file.
 
 Add it to a program with `stet add PATH_TO_THIS_FOLDER studio/frameseq`.
 
@@ -48,9 +48,16 @@ frameseq.stet describes each one. A call that's refused fails with an `Error`, w
 
 Only A to Z and a to z count as letters. If the winner has more than 18 digits, the name is an ordinary file's. Names are in one sequence if they have the same prefix, suffix and number of digits.
 
-**Slots** are equal in size and lie in a row, called a band, so a frame's address follows from its number. A band grows in place when it can, and otherwise moves, with slots to spare. A frame that's more than 256 slots from every band starts a new one. Playing seeks once at each gap in the frames. On a crowded disk a shot may be split too, at one seek for each band.
+**Slots** lie in rows, called bands, in which they're equal in size, so a frame's address follows from its number. A band grows in place when it can, and otherwise moves, with slots to spare. A frame that's more than 256 slots from every band starts a new one. Playing seeks once at each gap in the frames. On a crowded disk a shot may be split too, at one seek for each band.
 
-**The slot size** starts a quarter larger than the first frame. A frame that's too large is stored elsewhere, and its slot points there, which costs two seeks. If more than about one frame in 32 is too large, or the slots are mostly empty, the size is reviewed, and the shot is copied into better slots if there are any. Slots aren't enlarged for frames of over four times the shot's mean size, which can be up to a quarter of them. A reserved shot isn't copied while its frames stay in the reserved range.
+**The slot size** starts a quarter larger than the first frame. A frame that's too large is stored elsewhere, and its slot points there, which costs two seeks. If that would take more than about one seek in 20 frames, or the slots are mostly empty, the size is reviewed, and the frames are copied into better slots if there are any. Slots aren't enlarged for scattered frames of over four times the shot's mean size, which can be up to a quarter of them. A reserved shot keeps its slots, and isn't copied while its frames stay in the reserved range.
+
+**An uneven shot,** such as an effects pass that's nearly empty until its element comes on screen, is divided into zones with a slot size each, if no one size would do. Eight frames of like size in a row are enough for a zone. Its summary's `slot_size` is the largest. A *stretch* is 100 or more consecutive frames of at least 2,000 bytes, whose largest is at most a quarter larger than its smallest. For a finished, unreserved shot that's made of stretches, however its frames arrived:
+- On a roomy disk, playing it or reading it by name in order takes at most one seek in 20 frames, and after `repack` at most two for each stretch. The head passes over at most twice as many bytes as it reads.
+- An otherwise empty disk of five times its bytes accepts every frame.
+- It's still one record, which grows by about 8 bytes for each zone.
+
+A disk that an earlier version saved mounts as it is, and `repack` mends its uneven shots, even if they have filled it. An earlier version can't mount a disk on which a shot has several sizes of slot.
 
 **The disk** counts a seek whenever an access doesn't begin at the head. Reading a frame carries the head over the rest of its slot, which is counted as `bytes_passed`. Directories are in memory until `unmount` writes them, and no crash is simulated. Frames have no checksums.
 
@@ -74,39 +81,45 @@ Only A to Z and a to z count as letters. If the winner has more than 18 digits, 
 
 Adding a frame also takes time in proportion to the sequence's gaps. That only shows far beyond a real shot: 100,000 tiny shuffled frames take 0.3 s, and a million take 30 s. Placing a band or a file takes time in proportion to the disk's free gaps, about 50 µs for 100,000 of them.
 
+A shot of 100,000 small frames in 500 stretches takes under half a second to write. A second take whose frames are many times as large as the first's is an uneven shot until it's half done, and so is copied about five times.
+
 On a disk that's a fifth too small for 200,000 shuffled frames, writing or refusing them all takes 3 s. A `reserve` or a `repack` that doesn't fit looks at every spare slot first, which takes 30 ms halfway through such a night.
 
 ## What's proved
 These hold for a new volume, for any disk that mounts, and after any calls on either. The claims are at the top of each call in frameseq.stet, and the words that they use are in src/proofs/.
 
 - **A file reads back.** `read`, `read_at`, `size_of` and `open` give just what `write`, `save` or `rename` last put at that path, and fail only if no file is there. Two paths are the same file only if they're the same apart from a leading /.
-- **No call harms another file.** `write`, `save` and `remove` change only their own file, whatever its size, and `rename` moves just the file or the directories that it's asked to. A call that fails changes no file, and nor does any other call, even when it moves a band, resizes slots or gives them up.
+- **No call harms another file.** `write`, `save` and `remove` change only their own file, whatever its size, and `rename` moves just the file or the directories that it's asked to. A call that fails changes no file, and nor does any other call, even when it moves a band or a zone, resizes slots or gives them up.
 - **A listing** has each of its directory's files exactly once, with its leading zeros, in the order of the bytes. Its only other names are the subdirectories on that directory's record.
 - **Missing frames** are exactly those that aren't there, in order and in as few ranges as can be. `missing` and `missing_between` can't edit the volume, so they can't read its disk.
 - **`play`** shows each frame that's present once, in order, with its own bytes, until the viewer fails.
 - **No space is shared or lost.** Each byte that's taken belongs to just one band or chain, no two frames' slots overlap, and only what was taken is ever freed. `free_bytes` is exact.
-- **A frame never spills** into a neighbor, since filling a slot changes nothing outside it. The slots of one band are in playing order, with no room between neighbors.
+- **A frame never spills** into a neighbor, whatever the sizes of their slots, since filling a slot changes nothing outside it. The slots of one band are in playing order, with no room between neighbors.
 - **Names.** The counter is the one that the rule above picks. A pattern recognizes exactly the names that split into it, so a name has one sequence at most, and names whose counters differ in width never share one.
 - **The disk** reads back what was written, moved or discarded. No two blocks share memory, and what's read ahead is never stale.
 
 ### Where the proofs stop
 - They're about calls that return. That no call panics or loops forever is only tested.
 - A `write` to a valid place is proved to fail only for lack of space, but not that space really was short. Nor is it proved that `rename`, `reserve`, `repack`, `play` or `mount` accept what they should.
-- They're about what files hold, and not how well they're laid out. A call that "changes no file" may still move frames or give up empty slots.
+- They're about what files hold, and not how well they're laid out, so the bounds for an uneven shot are only tested. A call that "changes no file" may still move frames or give up empty slots.
 - They don't reach across `unmount` and `mount`. Whatever mounts is proved to be sound, but not to have the files that were saved.
-- `play` is proved for the viewers in this package. An importer's `stet prove` may prove the claims again for its own, which takes a minute or two the first time.
+- `play` is proved for the viewers in this package. An importer's `stet prove` may prove the claims again for its own, which takes about half a minute the first time.
 - They take Stet's own libraries as correct, including that work on several cores has a plain loop's result.
 
 ### Checked on every call
-The proofs rely on a few checks that would panic: that a frame fits the slot it's put in, that an access lies on the disk, that each piece of a new chain is free, and that a directory which is renamed or mounted lands on no other.
+The proofs rely on a few checks that would panic: that a frame fits the slot it's put in, that an access lies on the disk, that each piece of a new chain is free, that zones are in order and give no frame a second slot, that a frame which gives up its slot for a smaller one gets it, and that a directory which is renamed or mounted lands on no other.
 
 ## What's only tested
-Two plain models are compared with a volume over random calls, on roomy and full disks. One is a map of a few long sequences, whose bands meet, merge and fill the disk. The other is a whole tree, with thirteen patterns, open files, partial reads and files of up to 400 KB, which also predicts the reason for every refusal but a full disk. Between them they cover:
+Two plain models are compared with a volume over random calls, on roomy and full disks. One is a map of a few long sequences, whose bands meet, merge and fill the disk, and whose stretches come and go. The other is a whole tree, with thirteen patterns, open files, partial reads and files of up to 400 KB, which also predicts the reason for every refusal but a full disk. Between them they cover:
 - that a volume is the same after it's mounted again
 - making, removing and listing subdirectories, and which paths are valid
 - reading and writing an open file, what `sequence` and `sequences` report, and that a reservation is the one that was asked for
-- that only a frame that's too large for its slot is stored elsewhere
-- that `spare_bytes` is right, and that a refused `reserve` or `repack` gives up no slot
+- that only a frame that's too large for its slot is stored elsewhere, and that `spare_bytes` is right, where a shot has one size of slot
+- that a mount finds the same `spare_bytes`, and that a refused `reserve` or `repack` gives up no slot
 - that a roomy disk refuses nothing for space, and that even a full one accepts a reserved frame that fits its slot, or an ordinary file that fits in the unused sectors
 
-Other tests cover the size of directories, how long a full disk takes to refuse a call, mounting a damaged disk, that the disk's memory is used again, its activity counts, and seeks: one for a whole shot in each of six orders of arrival, and at most one in fifty frames on a disk that's 95% full. So it's only tested that a shot ends up in one band.
+Other tests cover the size of directories, how long a full disk takes to refuse a call, mounting a damaged disk, that the disk's memory is used again, its activity counts, and seeks: one for a whole shot in each of seven orders of arrival, and at most one in fifty frames on a disk that's 95% full. So it's only tested that a shot ends up in one band.
+
+The bounds for an uneven shot are tested on drawn shots of up to six stretches, in many orders and as second takes, and on one of 500 stretches. Three disks that the last version saved are mounted and repacked.
+
+test/readme_example.sh, which `stet test --scripts` runs, proves and runs the example above in a new program that imports the package. It also fails if a proof there starts to need a long search, since the next small edit could break it.
