@@ -1,35 +1,43 @@
 # Notes
 
 ## Open questions
-None.
+- Does "while this pattern's sequence is reserved" refuse a withdrawal too? It's taken to, with `already_exists`.
+- What does reserving a range with no declared frame in it do? It's accepted and sets no slots aside, and the shot counts as reserved until `unreserve`.
 
 ## Rules that must always hold
 1. A listing has exactly the names that were created and not removed, with their leading zeros.
-2. Names with different padding never join one sequence.
+2. Names with different padding never join one sequence, and a name belongs to one sequence at most.
 3. A file reads back as it was last written. A frame that's too large for its slot is stored elsewhere, and never spills into a neighbor, whatever the sizes of the slots on either side.
 4. While the disk has room, the frames of a band lie in playing order, however they arrived. Bands that are far apart, or whose slots differ in size, needn't lie in playing order.
-5. The missing frames are exactly those that aren't there, and listing them doesn't touch the disk.
+5. The missing frames are exactly those that aren't there, and listing them doesn't touch the disk. A declared shot only misses declared frames, and no other sequence reports a name that fits a declared pattern.
 6. A sequence is one directory record, which grows with its gaps, bands and stretches, and not with its frames.
 7. A call that fails changes no file, and no disk space is ever lost.
 8. An uneven shot plays with few seeks, and doesn't fill the disk with empty space. README.md has the bounds.
+9. Declaring or withdrawing never changes a listing or a file's bytes. One that's refused changes no declaration or sequence.
+10. A declared shot without extras keeps rules 4, 6 and 8 as if its declared frames were consecutive, whether it was declared before or after they arrived. One that has had extras does so once they're gone and it's repacked.
 
 ## Other rules
 - A name may be any text but "", "." and "..", without a / or a NUL. Case matters, and no length is limited.
 - Padding is the number of digits. So `a.0999.exr` and `a.1000.exr` are one sequence, and `a.9.exr` and `a.10.exr` are two. `missing_between("a.10.exr", 1, 99)` says that 1 to 9 are missing, even if `a.1.exr` to `a.9.exr` are there.
-- The counter is chosen from the name alone, and only A to Z and a to z are letters. So the wrong number is taken in `shot_0001_cam2.exr`, `sh010_0001_1920x1080.exr` and `plate.0042.कैमरा2.exr`. Such files are stored and listed correctly, but each is a sequence of its own, in which `missing` finds no gaps.
+- Unless a declared pattern fits a name, its counter is chosen from the name alone, and only A to Z and a to z are letters. So the wrong number is taken in `shot_0001_cam2.exr`, `sh010_0001_1920x1080.exr` and `plate.0042.कैमरा2.exr`. Such files are stored and listed correctly, but each is a sequence of its own, in which `missing` finds no gaps.
 - Only files are folded. A directory named `sh010` is never a frame.
 - A minus sign is part of the prefix, so `a.-001.exr` isn't in the sequence of `a.0001.exr`.
 - A frame whose size is 0 is present.
-- A gap in the frames costs a seek and two bytes of directory, also in a shot that's rendered on twos.
-- A removed frame's slot is kept for its next render. A sequence's record goes with its last frame, unless it's reserved.
-- Empty slots that aren't reserved are given up before a write or an unmount is refused, unless even all of them would be too little. That can scatter an unfinished shot, which `repack` mends. So a refused write may give up empty slots. A `reserve` or a `repack` that's refused gives up none.
+- Writing an even shot in order over empty placeholders writes at most 2 bytes to the disk for each one given.
+- A bad name in a declaration is refused before a missing directory is, and that before a bad range.
+- A declared shot's summary gives its declaration and its reservation as they were asked for, even if the last frame is off the step.
+- A subdirectory with a declared frame's name leaves that frame missing.
+- A declaration can take a frame from a reserved sequence of another pattern, which keeps its reservation and that frame's slot.
+- A gap in the frames costs a seek and two bytes of directory, also in a shot that's rendered on twos and isn't declared so.
+- A removed frame's slot is kept for its next render. A sequence's record goes with its last frame, unless it's reserved or declared.
+- Empty slots that aren't reserved are given up before a write or an unmount is refused, unless even all of them would be too little. That can scatter an unfinished shot, which `repack` mends. So a refused write may give up empty slots. A `reserve`, `repack`, `declare` or `withdraw` that's refused gives up none.
 - A `repack` with no room for a second copy moves the stretches whose slots don't suit them, as far as they fit, and succeeds if any frame moved. That's only for an unreserved shot of 100 frames or more.
 - Slots are reviewed after a write and when a reservation ends, but not after a removal or a mount. So a shot whose large frames were removed keeps their size of slot until its next writes or a `repack`. The zones of an earlier take may stay in the record until then too.
 - A disk of five times a shot's bytes isn't always roomy. It may leave no room to enlarge the slots or to `repack`, and the shot then seeks more.
 - When a zone moves, the empty slots on each side of it are given up.
 - A frame needs a whole slot in one piece, even if it's stored elsewhere, and the unused part of a slot isn't lent out. So a frame can be refused on a disk where an ordinary file of its size would fit.
 - A first frame whose slot would take over an eighth of the largest gap is stored elsewhere, and doesn't set the slot size.
-- Replacing a file that isn't in a slot needs room for both versions. So does renaming to or from a name with a counter.
+- Replacing a file that isn't in a slot needs room for both versions. So does renaming to or from a frame's name.
 - What a disk's unused bytes hold isn't promised. A frame or file that's removed, replaced or moved reads as zeros at its old place.
 - An open file is a private copy, and all of it is in memory, including the zeros of a hole. The last one saved wins, and it's saved under the path that it was opened with.
 - A disk with no room for its directories can't be unmounted. The failure returns the volume, so that a file can be removed.
