@@ -105,7 +105,7 @@ pub fn Sequence.write(edit self, edit store: Store, frame: Int, bytes: [u8]) fai
     urgency = sizing.urgency(before, @totals, bytes.size, @slot(frame).size())
     @writes_until_review = max(0, @writes_until_review - urgency)
   } else if @layout.reserved is none and @calls_for_review() {
-    @review_slots(edit store)
+    @review_slots(edit store, sizing.fills_placeholder(before, @totals, bytes.size))
   } else {
     @writes_until_review -= 1
   }
@@ -425,7 +425,7 @@ pub fn Sequence.unreserve(edit self, edit store: Store) {
   @count_spare(edit store)
 
   // The shot may be finished, and then no write would come to call for a review.
-  if @can_move_in_parts() and @calls_for_review() { @review_slots(edit store) }
+  if @can_move_in_parts() and @calls_for_review() { @review_slots(edit store, false) }
 }
 
 fn Sequence.frame_sizes(self, edit store: Store) -> List<SizedFrame> {
@@ -439,11 +439,16 @@ fn Sequence.frame_sizes(self, edit store: Store) -> List<SizedFrame> {
   sizes
 }
 
-fn Sequence.review_slots(edit self, edit store: Store) {
+fn Sequence.review_slots(edit self, edit store: Store, has_placeholders: Bool) {
   proved require @is_in(store)
   claim @is_like(store, old self, old store) and @has_frames_of(old self)
 
-  choices = zones.choose(@frame_sizes(edit store))
+  var sizes = @frame_sizes(edit store)
+  if has_placeholders {
+    zones.anticipate(edit sizes, store.largest_gap() + @layout.bytes)
+  }
+
+  choices = zones.choose(sizes)
   stale = @stale_among(choices)
 
   // If most of the frames have to move, all of them do, so that the zones lie end to end.

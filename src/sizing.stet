@@ -82,6 +82,11 @@ pub fn urgency(before: Totals, after: Totals, frame_size: Size, slot_size: SlotS
   max(if is_misfit { 16 } else { 1 }, waste / max(after.bytes / after.frames, smallest_in_stretch))
 }
 
+// Whether a write has put a frame in place of an empty one.
+pub fn fills_placeholder(before: Totals, after: Totals, frame_size: Size) -> Bool {
+  frame_size > 0 and after.frames == before.frames and after.bytes == before.bytes + frame_size
+}
+
 // A slot for the usual frames. It leaves out the largest one in 64, and any that are over four
 // times the mean, so that a few giants don't swell every slot.
 pub fn best_slot(take sizes: List<Size>) -> SlotSize {

@@ -48,6 +48,23 @@ pub fn choose(frames: [SizedFrame]) -> List<Choice> {
   })
 }
 
+// Takes some of the empty frames at a shot's end for placeholders, whose frames will be like the
+// latest that have come. Otherwise those would be copied at every review, as their zone grew.
+//
+// The zone grows fourfold at a time, and last when it's a quarter of its full length, so the copies
+// add up to about a third of it. It doesn't grow ahead into slots that would take more than `room`.
+pub fn anticipate(edit frames: List<SizedFrame>, room: Int) {
+  written = 1 + (frames.find_last_where(frame => frame.size > 0) else return)
+  sizes = frames[..written].map(frame => frame.size)
+  latest = divide(sizes).last() else ragged_part(sizes, Span { start: 0, end: written })
+  var length = frames.size - latest.at.start
+  while length / 4 > latest.at.size() { length /= 4 }
+  if length > room / latest.slot_size { return }
+  for at in written..latest.at.start + length {
+    frames[at].size = frames[at - latest.at.size()].size
+  }
+}
+
 // From an eighth too small to a half too large, so long as that keeps README.md's promises.
 fn tolerated_slots(part: Part, sizes: [Size]) -> Span {
   least = max((part.slot_size * 8).ceil_div(9), slots.size_for(part.largest))

@@ -91,6 +91,19 @@ test "a shot of stretches plays as smoothly if it replaces a take of other sizes
   expect_smooth_playing(edit volume, shot, shot.sizes.size / 20)
 }
 
+test "a shot of stretches plays as smoothly, and fits, if it replaces placeholders" (seed: u32) {
+  var rng = random.new(seed)
+  shot = draw_shot(edit rng)
+  is_roomy = rng.chance(0.5)
+  placeholders = Shot { ..shot, sizes: shot.sizes.map(_ => 0) }
+  var volume =
+    rendered(edit rng, placeholders, if is_roomy { 1 << 40 } else { 5 * shot.sizes.sum() })
+  render(edit volume, edit rng, shot)
+  if is_roomy {
+    expect_smooth_playing(edit volume, shot, shot.sizes.size / 20)
+  }
+}
+
 fn expect_to_fit(seed: Int) {
   var rng = random.new(seed)
   shot = draw_shot(edit rng)

@@ -1,0 +1,45 @@
+// Shots that a farm first writes as empty files, and then renders over those in order.
+
+import frameseq { Volume }
+
+import ./shots { arrivals, render, seeks_to_play }
+
+fn with_placeholders(count: Int, disk_size: Int = 1 << 40) -> Volume {
+  var volume = Volume(disk_size)
+  render(edit volume, "fx", arrivals(:forward, count), _ => 0)
+  volume
+}
+
+test "frames over placeholders write at most twice their bytes, and play with one seek" {
+  (count, size) = (each(20, 100, 333, 2000), each(2000, 20_000))
+  var volume = with_placeholders(count, each(1 << 40, 5 * count * size))
+  render(edit volume, "fx", arrivals(:forward, count), _ => size)
+  expect volume.activity().bytes_written <= 2 * count * size
+  expect seeks_to_play(edit volume, "fx", _ => size) == 1
+}
+
+fn noisy(frame: Int) -> Int { 10_000 + frame * 7919 % 20_000 }
+
+test "so do the frames of two passes that take turns, though their sizes vary" {
+  frames = arrivals(:forward, 1000)
+  var volume = with_placeholders(frames.size)
+  render(edit volume, "smoke", frames, _ => 0)
+  for frame in frames {
+    for shot in ["fx", "smoke"] { render(edit volume, shot, [frame], noisy) }
+  }
+
+  expect volume.activity().bytes_written <= 2 * 2 * frames.sum(noisy)
+
+  // The second may start just where the first ends, and then needs no seek at all.
+  for shot in ["fx", "smoke"] { expect seeks_to_play(edit volume, shot, noisy) <= 1 }
+}
+
+test "a render that stops early seeks rarely, and takes at most six times its bytes" {
+  done = each(100, 140, 400, 600)
+  var volume = with_placeholders(2000)
+  free = volume.free_bytes()
+  render(edit volume, "fx", arrivals(:forward, done), _ => 20_000)
+  expect free - volume.free_bytes() <= 6 * done * 20_000
+  expect seeks_to_play(edit volume, "fx", frame => if frame <= 1000 + done { 20_000 } else { 0 })
+    <= 100
+}
