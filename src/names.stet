@@ -81,6 +81,51 @@ pub fn Pattern.frame_in(self, name: Str) -> Int? {
   name.bytes[start..end].parse_digits(10)
 }
 
+// No digit is beside its counter, so the counter is a whole run of digits in each of its names.
+pub fn Pattern.stands_alone(self) -> Bool {
+  not (@prefix.bytes.last() is some(before) and before.is_digit())
+    and not (@suffix.bytes.first() is some(after) and after.is_digit())
+}
+
+// Reads a name such as "shot_####_cam2.exr". Returns none unless it has just one run of # marks,
+// which a counter could fill.
+pub fn parse_pattern(name: Str) -> Pattern? {
+  claim if result is some(pattern) { pattern.stands_alone() }
+
+  start = try name.find('#')
+  end = name.bytes.skip(start, "#")
+  pattern = Pattern {
+    prefix: name[..start],
+    digits: try Digits.of(end - start),
+    suffix: name[end..],
+  }
+
+  if pattern.stands_alone() and not pattern.suffix.has('#') { pattern } else { none }
+}
+
+// The frame whose name also fits another pattern. There's one at most, since the other pattern has
+// its counter elsewhere, and so spells this one's out.
+pub fn Pattern.frame_shared_with(self, other: Pattern) -> Int? {
+  proved require @stands_alone() and other.stands_alone() and self != other
+  claim every name: Text {
+    if @frame_of(name) is some(frame) { (result == frame) == (other.frame_of(name) is not none) }
+  }
+
+  if @name_size() != other.name_size() { return none }
+  start = @prefix.size
+  other_end = other.prefix.size + other.digits
+  digits = if start < other_end {
+    try other.prefix.bytes.slice(start, start + @digits)
+  } else {
+    other.suffix.bytes[start - other_end..][..@digits]
+  }
+
+  frame = try digits.parse_digits(10)
+  if other.frame_in(@name_of(frame)) is none { none } else { frame }
+}
+
+fn Pattern.name_size(self) -> Int { @prefix.size + @digits + @suffix.size }
+
 // Returns none if the name has no counter.
 pub fn split(name: Str) -> FrameName? {
   // The parts spell the very same name, leading zeros and all.

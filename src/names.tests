@@ -75,3 +75,34 @@ test "a pattern recognizes just the names that split into it" (
     expect pattern.frame_in(name) == plain
   }
 }
+
+fn parts_of(name: Str) -> Text {
+  pattern = parse_pattern(name) else return "refused"
+  "{pattern.prefix}|{pattern.digits}|{pattern.suffix}"
+}
+
+test parts_of {
+  "shot_####_cam2.exr"  => "shot_|4|_cam2.exr"
+  "plate.#.कैमरा2.exr"   => "plate.|1|.कैमरा2.exr"
+  "##################"  => "|18|"
+  "###################" => "refused"
+  "a.exr"               => "refused"
+  "a.##.##.exr"         => "refused"
+  "a1###.exr"           => "refused"
+  "a###1.exr"           => "refused"
+}
+
+test "two patterns share just the name that trying all of them finds" {
+  all = [
+    "a#_1", "a2_#", "a#_#", "a##_1", "a#_11", "a12_#", "#a_1", "a#.1", "b2_#", "a2_1#", "#", "a_a#",
+  ]
+  patterns = all.filter_map(name => parse_pattern(name))
+  for a in patterns {
+    for b in patterns {
+      if a == b { continue }
+      frames = List.filled_by(a.frame_limit(), frame => frame)
+      expect frames.filter(frame => b.frame_in(a.name_of(frame)) is not none)
+        == if a.frame_shared_with(b) is some(frame) { [frame] } else { [] }
+    }
+  }
+}

@@ -1,0 +1,68 @@
+// Turns a shot's frame numbers into the indexes under which its sequence keeps them.
+//
+// Frames that are on the shot's step have consecutive indexes, so a shot on twos has no gaps in its
+// slots or in its record. Any other frame is kept far beyond those. With a step of 1, a frame's
+// index is its number.
+
+import ./spans { Span, SpanSet, holds, single }
+
+// No counter reaches this.
+pub const frame_bound = 1_000_000_000_000_000_000
+
+// The index that frame 0 has if it's off the step.
+const off_step = 2 * frame_bound
+
+// `phase` is the lowest frame that's on the step.
+pub data Numbering { step: Int = 1, phase: Int = 0 } where 0 <= phase < step
+
+pub fn Numbering.index_of(self, frame: Int) -> Int {
+  require 0 <= frame < frame_bound
+
+  if @step == 1 { return frame }
+  if frame % @step == @phase { frame / @step } else { off_step + frame }
+}
+
+// Returns none if no frame has this index.
+pub fn Numbering.frame_at(self, index: Int) -> Int? {
+  if index < 0 { return none }
+  frame = if index < off_step {
+    try (try index.checked_mul(@step)).checked_add(@phase)
+  } else {
+    index - off_step
+  }
+
+  if frame < frame_bound and @index_of(frame) == index { frame } else { none }
+}
+
+// No frame below `frame_limit` has an index as high as this.
+pub fn Numbering.index_limit(self, frame_limit: Int) -> Int {
+  if @step == 1 { frame_limit } else { off_step + frame_limit }
+}
+
+// The indexes of the frames in a span that are on the step.
+pub fn Numbering.indexes_in(self, frames: Span) -> Span {
+  Span { start: @count_below(frames.start), end: @count_below(frames.end) }
+}
+
+// How many frames below this one are on the step.
+fn Numbering.count_below(self, frame: Int) -> Int {
+  if frame <= @phase { 0 } else { (frame - 1 - @phase) / @step + 1 }
+}
+
+// The frames that have these indexes.
+pub fn Numbering.frames_at(self, indexes: SpanSet) -> SpanSet {
+  if @step == 1 { return indexes }
+
+  var all = List<Int>()
+  for run in indexes.runs {
+    for index in run.start..run.end {
+      all.push(@frame_at(index) else panic("a sequence only has the indexes of frames"))
+    }
+  }
+
+  // Taken in order, each frame only changes the end of a list.
+  all.sort()
+  var frames = SpanSet()
+  for frame in all { frames.add(single(frame)) }
+  frames
+}
