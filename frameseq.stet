@@ -12,9 +12,8 @@ import ./src/catalog {
   one_directory_changes, used_space_is_taken,
 }
 import ./src/chains { Chain }
-import ./src/directory {
-  Directory, File, FrameId, files_are_held, frames_are_files, subdirectories_change,
-}
+import ./src/declarations { Declaration }
+import ./src/directory { Directory, File, files_are_held, subdirectories_change }
 import ./src/disk
 import ./src/errors
 import ./src/layout { Trim, Zone }
@@ -214,7 +213,7 @@ pub fn Volume.remove(edit self, path: Str) fails Error {
 // Gives a file or a directory a new path. A file replaces any file that's there, and a directory
 // replaces nothing.
 //
-// A frame's place depends on its name, so a file is copied if either name has a counter.
+// A frame's place depends on its name, so a file is copied if either name is a frame's.
 pub fn Volume.rename(edit self, from: Str, to: Str) fails Error {
   claim if fails { @has_files_of(old self) }
   claim if succeeds and not (old self).is_directory(from) {
@@ -245,7 +244,7 @@ pub fn Volume.rename(edit self, from: Str, to: Str) fails Error {
   (source, file) = @find_file(from)
   target = @locate_file(to)
   if source == target { return }
-  if file is :ordinary(chain) and names.split(target.name) is none {
+  if file is :ordinary(chain) and @parent(target).declared.home_of(target.name) is none {
     @relink(source, target, chain)
   } else {
     @write(to, @read(from))
@@ -253,14 +252,14 @@ pub fn Volume.rename(edit self, from: Str, to: Str) fails Error {
   }
 }
 
-// Gives an ordinary file another name that has no counter, without copying it.
+// Gives an ordinary file another name that isn't a frame's, without copying it.
 fn Volume.relink(edit self, source: Place, target: Place, chain: Chain) {
   spec from = (old @directories).key_at(source.directory)
   spec to = (old @directories).key_at(target.directory)
   proved require @is_place(source)
     and @is_place(target)
     and @parent(source).files.get(source.name) == chain
-  proved require names.is_ordinary(target.name)
+  proved require @parent(target).declared.home(target.name) is none
     and not @parent(target).subdirectories.has(target.name)
   claim @has_directories_of(old self) and every key: Text {
     every name: Text {
@@ -449,7 +448,7 @@ pub fn Volume.make_directories(edit self, path: Str) fails Error {
   }
 }
 
-// Removes a directory that has no names and no reservations, other than the root.
+// Removes a directory that has no names, reservations or declarations, other than the root.
 pub fn Volume.remove_directory(edit self, path: Str) fails Error {
   claim @has_files_of(old self)
 
@@ -463,9 +462,45 @@ pub fn Volume.remove_directory(edit self, path: Str) fails Error {
 
 // The sequences in a directory, in the order of their patterns. It doesn't touch the disk.
 pub fn Volume.sequences(self, path: Str) -> List<SequenceSummary> fails Error {
-  var all = @directories[@find_directory(path)].sequences.map(summary.summarize)
+  found = @directories[@find_directory(path)]
+  var all = found.sequences.map((pattern, sequence) => summary.summarize(found, pattern, sequence))
+  for pattern, _ in found.declared.shots {
+    if not found.sequences.has(pattern) { all.push(summary.of(found, pattern)) }
+  }
+
   all.sort_by(each => (each.pattern.prefix[..], each.pattern.digits, each.pattern.suffix[..]))
   all
+}
+
+// Declares a shot by a path such as "sh010/shot_####_cam2.exr". In that directory, every file whose
+// name has just that many digits in place of the # marks is then one of its frames. The declared
+// frames are `first`, `first + step` and so on, up to `last`, and any others are extras.
+//
+// It replaces any earlier declaration of the pattern, and sets no slots aside.
+pub fn Volume.declare(edit self, path: Str, first: Int, last: Int, step: Int = 1) fails Error {
+  (at, pattern) = @locate_pattern(path)
+  shot = Declaration.of(pattern, first, last, step) else fail Error { reason: :bad_range, path }
+  @redeclare(path, at, pattern, shot)
+}
+
+// Ends the declaration that has this path. Its files stay, and are grouped by the usual rule again.
+pub fn Volume.withdraw(edit self, path: Str) fails Error {
+  (at, pattern) = @locate_pattern(path)
+  if not @parent(at).declared.shots.has(pattern) { fail Error { reason: :not_found, path } }
+  @redeclare(path, at, pattern, none)
+}
+
+fn Volume.redeclare(edit self, path: Str, at: Place, pattern: Pattern, shot: Declaration?)
+    fails Error {
+  if @parent(at).declared.clash_with(pattern) or @parent(at).is_reserved(pattern) {
+    fail Error { reason: :already_exists, path }
+  }
+
+  if not @parent(at).displaced_by(pattern, shot).is_empty() {
+    fail Error { reason: :no_space, path }
+  }
+
+  @directories.value_at(at.directory).redeclare(pattern, shot)
 }
 
 // The calls below name a sequence by the path of any one of its frames, which needn't be present.
@@ -473,49 +508,41 @@ pub fn Volume.sequences(self, path: Str) -> List<SequenceSummary> fails Error {
 // Describes a sequence without touching the disk.
 pub fn Volume.sequence(self, path: Str) -> SequenceSummary fails Error {
   (at, pattern) = @find_sequence(path)
-  summary.summarize(pattern, @parent(at).sequences[pattern])
+  summary.of(@parent(at), pattern)
 }
 
-// The gaps between a sequence's first and last frames, whether those are present or reserved. It
-// doesn't touch the disk.
+// The declared frames that aren't there. For a sequence that isn't declared, it's the gaps between
+// its first and last frames, whether those are present or reserved. It doesn't touch the disk.
 pub fn Volume.missing(self, path: Str) -> List<FrameRange> fails Error {
-  claim if @sequence_at(path) is some(sequence) {
-    succeeds
-      and are_tidy(result)
-      and every frame: Int { covers(result, frame) == sequence.lacks(frame) }
+  claim if @shot_at(path) is some((parent, pattern)) and parent.has_shot(pattern) {
+    succeeds and are_tidy(result, parent.step_of(pattern)) and every frame: Int {
+      covers(result, frame)
+        == (parent.misses(pattern, frame)
+          and (parent.declared.shots.has(pattern) or parent.sequences[pattern].lacks(frame)))
+    }
   } else {
     fails
   }
 
-  (at, id) = @find_frame(path)
-  summary.ranges_of(@parent(at).sequences.value_at(id.sequence).missing())
+  (at, pattern) = @find_sequence(path)
+  summary.missing(@parent(at), pattern)
 }
 
-// The frames from `first` to `last` that aren't there, which is all of them if none has arrived.
-// It doesn't touch the disk.
+// The frames from `first` to `last` that aren't there, which is all of them if none has arrived. Of
+// a declared shot, it only gives declared frames. It doesn't touch the disk.
 pub fn Volume.missing_between(self, path: Str, first: Int, last: Int) -> List<FrameRange>
     fails Error {
-  claim if path_rules.locate(path) is some(at)
-      and @directories.has(at.directory)
-      and names.split(at.name) is some(found)
-      and 0 <= first <= last < 10.power(found.pattern.digits) {
-    succeeds
-      and are_tidy(result)
-      and (every range in result { first <= range.first and range.last <= last })
-      and every name: Text {
-        if found.pattern.frame_of(name) is some(frame) and first <= frame <= last {
-          covers(result, frame) == not @has_file(at.directory, name)
-        }
-      }
+  claim if @shot_at(path) is some((parent, pattern))
+      and 0 <= first <= last < 10.power(pattern.digits) {
+    succeeds and are_tidy(result, parent.step_of(pattern)) and every frame: Int {
+      covers(result, frame) == (first <= frame <= last and parent.misses(pattern, frame))
+    }
   } else {
     fails
   }
 
   (at, pattern) = @locate_sequence(path)
-  wanted = frames_between(path, pattern, first, last)
-  proof frames_are_files(@parent(at), pattern)
-  found = @parent(at).sequences.get(pattern) else return [FrameRange { first, last }]
-  summary.ranges_of(found.frames.gaps_in(wanted))
+  summary.missing_in(@parent(at), pattern, frames_between(path, pattern, first, last))
 }
 
 // Calls `show` with the number and the contents of each frame that's present, in playing order.
@@ -523,19 +550,24 @@ pub fn Volume.missing_between(self, path: Str, first: Int, last: Int) -> List<Fr
 pub fn Volume.play<E>(edit self, path: Str, show: fn(Int, [u8]) fails E) fails Error | E {
   claim @is_like(old self)
   claim before show_frame(frame, bytes, _) {
-    (old self).sequence_at(path)?.frame_bytes(old @store.disk.image, frame) == bytes
+    (old self).frame_bytes(path, frame) == bytes
       and every show_frame(earlier, _, _) returned _ { earlier < frame }
   }
 
   claim if succeeds {
-    (old self).sequence_at(path) is some(sequence) and every frame: Int {
-      if sequence.has(frame) { show_frame(frame) returned _ }
-    }
+    (old self).shot_at(path) is some((parent, pattern))
+      and parent.has_shot(pattern)
+      and every frame: Int {
+        if (old self).frame_bytes(path, frame) is not none { show_frame(frame) returned _ }
+      }
   }
 
   (at, pattern) = @find_sequence(path)
   proof files_are_held(@parent(at), @store)
-  @directories.value_at(at.directory).sequences[pattern].play(edit @store, show)
+  numbering = @parent(at).declared.numbering(pattern)
+  if @directories.value_at(at.directory).sequences.get(pattern) is some(sequence) {
+    sequence.play(edit @store, numbering, show)
+  }
 }
 
 // Sets aside one row of slots for the frames from `first` to `last`, each with room for
@@ -590,7 +622,7 @@ pub fn Volume.repack(edit self, path: Str) fails Error {
   claim @is_like(old self)
 
   (at, pattern) = @find_sequence(path)
-  size = @parent(at).sequences[pattern].totals.bytes
+  size = @parent(at).sequences.get(pattern)?.totals.bytes else return
   var trims_done = 0
   loop {
     invariant @is_like(old self)
@@ -724,24 +756,29 @@ fn Volume.locate_sequence(self, path: Str) -> (Place, Pattern) fails Error {
   from path
 
   at = @locate(path)
-  found = names.split(at.name) else fail Error { reason: :not_a_frame, path }
-  (at, found.pattern)
+  home = @parent(at).declared.home_of(at.name) else fail Error { reason: :not_a_frame, path }
+  (at, home.pattern)
 }
 
-// Finds a frame of a sequence that exists. The frame needn't be present.
-fn Volume.find_frame(self, path: Str) -> (Place, FrameId) fails Error {
+// Reads a path whose name has # marks in place of a counter.
+fn Volume.locate_pattern(self, path: Str) -> (Place, Pattern) fails Error {
   from path
 
-  at = @locate(path)
-  if @parent(at).find_frame(at.name) is some(id) { return (at, id) }
-  fail Error { reason: if names.split(at.name) is none { :not_a_frame } else { :not_found }, path }
+  named = path_rules.locate(path) else fail Error { reason: :bad_path, path }
+  pattern = names.parse_pattern(named.name) else fail Error { reason: :bad_path, path }
+  (@locate(path), pattern)
 }
 
+// Finds a sequence that has frames, or is reserved or declared.
 fn Volume.find_sequence(self, path: Str) -> (Place, Pattern) fails Error {
   from path
 
-  (at, id) = @find_frame(path)
-  (at, @parent(at).sequences.key_at(id.sequence))
+  at = @locate(path)
+  parent = @parent(at)
+  if parent.find_frame(at.name) is some(id) { return (at, parent.sequences.key_at(id.sequence)) }
+  home = parent.declared.home_of(at.name) else fail Error { reason: :not_a_frame, path }
+  if not parent.declared.shots.has(home.pattern) { fail Error { reason: :not_found, path } }
+  (at, home.pattern)
 }
 
 fn Volume.parent(self, at: Place) -> read Directory { @directories.value_at(at.directory) }

@@ -1,10 +1,13 @@
-// One directory. A file whose name has a counter is kept only as a frame of its sequence.
+// One directory. A file whose name has a counter, or fits a declared pattern, is kept only as a
+// frame of its sequence.
 
 part proofs/directory
 
 import ./chains { Chain, chain_stays, part_of }
+import ./declarations { Declaration, Declarations, Home }
 import ./layout { SlotSize, Trim }
-import ./names { FrameName, Pattern, is_ordinary }
+import ./names { Pattern }
+import ./numbering { Numbering }
 import ./sequence { Sequence, sequence_stays }
 import ./spans { Span, SpanSet, holds }
 import ./store { NoSpace, Store }
@@ -14,42 +17,46 @@ pub type Directory {
   pub readonly subdirectories: Set<Text> = Set(),
   pub readonly files: Map<Text, Chain> = Map(),
   pub readonly sequences: Map<Pattern, Sequence> = Map(),
+
+  // A declared shot only has a sequence while it has frames or slots.
+  pub readonly declared: Declarations = Declarations(),
 }
-  claim are_well_named(@files, @sequences)
-  claim every name in @subdirectories { not is_among(@files, @sequences, name) }
+  claim are_well_named(@declared, @files, @sequences)
+  claim every name in @subdirectories { not is_among(@declared, @files, @sequences, name) }
 
 // No name could be kept in two places, and every frame has a name.
-spec fn are_well_named(files: Map<Text, Chain>, sequences: Map<Pattern, Sequence>) -> Bool {
-  (every name, _ in files { is_ordinary(name) })
-    and every pattern, sequence in sequences { is_well_numbered(pattern, sequence) }
+spec fn are_well_named(
+  declared: Declarations,
+  files: Map<Text, Chain>,
+  sequences: Map<Pattern, Sequence>,
+) -> Bool {
+  (every name, _ in files { declared.home(name) is none })
+    and every pattern, sequence in sequences { is_well_numbered(declared, pattern, sequence) }
 }
 
-spec fn is_well_numbered(pattern: Pattern, sequence: Sequence) -> Bool {
-  pattern.is_proper() and every frame: Int {
-    if sequence.has(frame) { frame < 10.power(pattern.digits) }
+spec fn is_well_numbered(declared: Declarations, pattern: Pattern, sequence: Sequence) -> Bool {
+  declared.allows(pattern) and every index: Int {
+    if sequence.has(index) { declared.has_name_for(pattern, index) }
   }
 }
 
-spec fn is_among(files: Map<Text, Chain>, sequences: Map<Pattern, Sequence>, name: Str) -> Bool {
-  files.has(name) or any pattern, sequence in sequences {
-    pattern.frame_of(name) is some(frame) and sequence.has(frame)
-  }
+spec fn is_among(
+  declared: Declarations,
+  files: Map<Text, Chain>,
+  sequences: Map<Pattern, Sequence>,
+  name: Str,
+) -> Bool {
+  files.has(name)
+    or (declared.home(name) is some(home)
+      and sequences.get(home.pattern) is some(sequence)
+      and sequence.has(home.index))
 }
 
-pub spec fn Directory.has_file(self, name: Str) -> Bool { is_among(@files, @sequences, name) }
+pub spec fn Directory.has_file(self, name: Str) -> Bool {
+  is_among(@declared, @files, @sequences, name)
+}
 
 pub spec fn Directory.has(self, name: Str) -> Bool { @subdirectories.has(name) or @has_file(name) }
-
-// A frame is a file just when its sequence has it.
-pub proof fn frames_are_files(directory: Directory, pattern: Pattern) {
-  require pattern.is_proper()
-  claim every name: Text {
-    if pattern.frame_of(name) is some(frame) {
-      directory.has_file(name)
-        == (directory.sequences.get(pattern) is some(found) and found.has(frame))
-    }
-  }
-}
 
 // It has the same subdirectories, and the same files apart from this one.
 pub spec fn Directory.differs_only_in(self, name: Str, before: Directory) -> Bool {
@@ -70,7 +77,7 @@ pub fn Directory.new() -> Directory {
 
 // Takes the space of a file that was found on a disk. Returns false if it's unsound or a repeat.
 pub fn Directory.adopt_file(edit self, edit store: Store, name: Str, chain: Chain) -> Bool {
-  proved require @is_in(store) and is_ordinary(name) and @subdirectories.is_empty()
+  proved require @is_in(store) and @declared.home(name) is none and @subdirectories.is_empty()
   claim if result { @spares_the_rest(store, old self, old store) }
 
   if @files.has(name) or not chain.adopt(edit store) { return false }
@@ -88,7 +95,7 @@ pub fn Directory.adopt_sequence(
   take sequence: Sequence,
 ) -> Bool {
   proved require @is_in(_store) and sequence.is_in(_store) and @subdirectories.is_empty()
-  proved require is_well_numbered(pattern, sequence)
+  proved require is_well_numbered(@declared, pattern, sequence)
   proved require every n: Int {
     not (@uses(_store.disk.image, n) and sequence.uses(_store.disk.image, n))
   }
@@ -118,26 +125,25 @@ pub fn Directory.remove_subdirectory(edit self, name: Str) { @subdirectories.swa
 const few_patterns = 8
 
 // `sequence` is a position in the directory's map, and is only good until a sequence is removed.
-pub data FrameId { sequence: Int, frame: Int }
+pub data FrameId { sequence: Int, index: Int }
 
 pub type File = ordinary(Chain) | frame(FrameId)
 
 // Returns none unless a name belongs to a sequence that exists. The frame needn't be present.
 pub fn Directory.find_frame(self, name: Str) -> FrameId? {
   claim match result {
-    some(id) => 0 <= id.sequence < @sequences.size
-      and @sequences.key_at(id.sequence).frame_of(name) == id.frame
-    none => every pattern, _ in @sequences { pattern.frame_of(name) is none }
+    some(id) => @is_id_of(id, name)
+    none => not (@declared.home(name) is some(home) and @sequences.has(home.pattern))
   }
 
-  if @sequences.size > few_patterns {
-    found = try names.split(name)
-    return FrameId { sequence: try @sequences.position(found.pattern), frame: found.frame }
+  if @sequences.size > few_patterns or not @declared.shots.is_empty() {
+    home = try @declared.home_of(name)
+    return FrameId { sequence: try @sequences.position(home.pattern), index: home.index }
   }
 
   for sequence in 0..@sequences.size {
     if @sequences.key_at(sequence).frame_in(name) is some(frame) {
-      return FrameId { sequence, frame }
+      return FrameId { sequence, index: frame }
     }
   }
 
@@ -149,11 +155,14 @@ pub fn Directory.find_file(self, name: Str) -> File? {
   claim if result is some(file) { @is_named(file, name) }
 
   id = @find_frame(name) else return :ordinary(try @files.get(name))
-  if @sequences.value_at(id.sequence).frames.has(id.frame) { :frame(id) } else { none }
+  if @sequences.value_at(id.sequence).frames.has(id.index) { :frame(id) } else { none }
 }
 
 pub fn Directory.is_empty(self) -> Bool {
-  @subdirectories.is_empty() and @files.is_empty() and @sequences.is_empty()
+  @subdirectories.is_empty()
+    and @files.is_empty()
+    and @sequences.is_empty()
+    and @declared.shots.is_empty()
 }
 
 // Every name in the directory, in the order of their bytes.
@@ -168,16 +177,18 @@ pub fn Directory.names(self) -> List<Text> {
   for pattern, sequence in @sequences {
     invariant every name: Text {
       all.count_of(name)
-        == if @subdirectories.has(name) or @files.has(name) or any done, each in @sequences {
-          not _rest.has(done) and done.frame_of(name) is some(frame) and each.has(frame)
-        } {
-          1
-        } else {
-          0
-        }
+        == if @subdirectories.has(name)
+            or @files.has(name)
+            or (@has_file(name)
+              and @declared.home(name) is some(home)
+              and not _rest.has(home.pattern)) {
+                1
+              } else {
+                0
+              }
     }
 
-    add_names(edit all, pattern, sequence.frames)
+    add_names(edit all, pattern, @declared.numbering(pattern).frames_at(sequence.frames))
   }
 
   all.sort()
@@ -226,7 +237,7 @@ pub fn Directory.read(self, edit store: Store, file: File, wanted: Span) -> List
   proof files_are_held(self, store)
   match file {
     :ordinary(chain) => chain.read(edit store, wanted)
-    :frame(id) => @sequences.value_at(id.sequence).read(edit store, id.frame, wanted)
+    :frame(id) => @sequences.value_at(id.sequence).read(edit store, id.index, wanted)
   }
 }
 
@@ -241,7 +252,7 @@ pub fn Directory.size_of(self, edit store: Store, file: File) -> Size {
   proof files_are_held(self, store)
   match file {
     :ordinary(chain) => chain.size
-    :frame(id) => @sequences.value_at(id.sequence).contents(edit store, id.frame).size()
+    :frame(id) => @sequences.value_at(id.sequence).contents(edit store, id.index).size()
   }
 }
 
@@ -256,19 +267,20 @@ pub fn Directory.write(edit self, edit store: Store, name: Str, bytes: [u8]) fai
   proof files_are_held(self, store)
   if @find_frame(name) is some(id) {
     spec pattern = @sequences.key_at(id.sequence)
-    @sequences.value_at(id.sequence).write(edit store, id.frame, bytes) catch error {
+    @sequences.value_at(id.sequence).write(edit store, id.index, bytes) catch error {
       proof sequence_changes(pattern, old self, old store, self, store)
       fail error
     }
 
     proof sequence_changes(pattern, old self, old store, self, store)
-  } else if names.split(name) is some(found) {
-    @sequences[found.pattern] = start_sequence(edit store, found, bytes) catch error {
+  } else if @declared.home_of(name) is some(home) {
+    limit = @declared.index_limit(home.pattern)
+    @sequences[home.pattern] = start_sequence(edit store, limit, home.index, bytes) catch error {
       proof directory_stays(self, old store, store)
       fail error
     }
 
-    proof sequence_changes(found.pattern, old self, old store, self, store)
+    proof sequence_changes(home.pattern, old self, old store, self, store)
   } else {
     chain = chains.write(edit store, bytes) catch error {
       proof directory_stays(self, old store, store)
@@ -280,9 +292,9 @@ pub fn Directory.write(edit self, edit store: Store, name: Str, bytes: [u8]) fai
   }
 }
 
-// Gives stored contents a name that has no counter, and frees any that had that name.
+// Gives stored contents a name that isn't a frame's, and frees any that had that name.
 pub fn Directory.link(edit self, edit store: Store, name: Str, chain: Chain) {
-  proved require is_ordinary(name) and not @subdirectories.has(name)
+  proved require @declared.home(name) is none and not @subdirectories.has(name)
   proved require @is_in(store) and chain.is_in(store)
   proved require every n: Int {
     not (@uses(store.disk.image, n) and chain.uses(store.disk.image, n))
@@ -338,7 +350,7 @@ pub fn Directory.remove_file(edit self, edit store: Store, name: Str) -> Bool {
       proof directory_stays(self, old store, store)
     }
     :frame(id) => {
-      @sequences.value_at(id.sequence).remove(edit store, id.frame)
+      @sequences.value_at(id.sequence).remove(edit store, id.index)
       proof sequence_changes(@sequences.key_at(id.sequence), old self, old store, self, store)
       @drop_if_unused(edit store, @sequences.key_at(id.sequence))
     }
@@ -380,12 +392,12 @@ pub fn Directory.reserve(
   frames: Span,
   slot_size: SlotSize,
 ) fails NoSpace {
-  proved require pattern.is_proper()
+  proved require @declared.allows(pattern)
   proved require @is_in(store)
   claim @is_like(store, old self, old store) and @has_names_of(old self)
 
   proof files_are_held(self, store)
-  edit reserving = @sequences.get_or_insert(pattern, Sequence(pattern.frame_limit()))
+  edit reserving = @sequences.get_or_insert(pattern, Sequence(@declared.index_limit(pattern)))
   reserving.reserve(edit store, frames, slot_size) catch error {
     proof sequence_changes(pattern, old self, old store, self, store)
     @drop_if_unused(edit store, pattern)
@@ -395,14 +407,42 @@ pub fn Directory.reserve(
   proof sequence_changes(pattern, old self, old store, self, store)
 }
 
-// The sequence has to exist.
 pub fn Directory.unreserve(edit self, edit store: Store, pattern: Pattern) {
   proved require @is_in(store)
   claim @is_like(store, old self, old store) and @has_names_of(old self)
 
+  if not @sequences.has(pattern) { return }
   @sequences[pattern].unreserve(edit store)
   proof sequence_changes(pattern, old self, old store, self, store)
   @drop_if_unused(edit store, pattern)
+}
+
+// Declares a shot, or withdraws it if it's given none. No file may have to move.
+pub fn Directory.redeclare(edit self, pattern: Pattern, declaration: Declaration?) {
+  @declared.set(pattern, declaration)
+}
+
+// The files that another declaration of a pattern, or none, would keep in other places.
+pub fn Directory.displaced_by(self, pattern: Pattern, declaration: Declaration?) -> List<Text> {
+  is_same_shot = pattern.is_usual() or (@declared.shots.has(pattern) and declaration is not none)
+  if is_same_shot and @declared.numbering(pattern) == (declaration?.numbering() else Numbering {}) {
+    return []
+  }
+
+  var found = @files.keys().filter(name => pattern.frame_in(name) is not none)
+  for other, sequence in @sequences {
+    if other == pattern {
+      add_names(edit found, pattern, @declared.numbering(pattern).frames_at(sequence.frames))
+    } else if other.frame_shared_with(pattern) is some(frame) and sequence.frames.has(frame) {
+      found.push(other.name_of(frame))
+    }
+  }
+
+  found
+}
+
+pub fn Directory.is_reserved(self, pattern: Pattern) -> Bool {
+  @sequences.get(pattern)?.layout.reserved is not none
 }
 
 fn Directory.drop_if_unused(edit self, edit store: Store, pattern: Pattern) {
@@ -438,16 +478,17 @@ pub fn Directory.trim(edit self, edit store: Store, trim: Trim) {
   }
 }
 
-fn start_sequence(edit store: Store, first: FrameName, bytes: [u8]) -> Sequence fails NoSpace {
+fn start_sequence(edit store: Store, limit: Int, first: Int, bytes: [u8]) -> Sequence
+    fails NoSpace {
   claim if succeeds {
     result.is_added_to(store, old store)
-      and result.frame_bytes(store.disk.image, first.frame) == bytes
-      and every frame: Int { result.has(frame) == (frame == first.frame) }
+      and result.frame_bytes(store.disk.image, first) == bytes
+      and every frame: Int { result.has(frame) == (frame == first) }
   } else {
     store.is_like(old store)
   }
 
-  var started = Sequence(first.pattern.frame_limit())
-  started.write(edit store, first.frame, bytes)
+  var started = Sequence(limit)
+  started.write(edit store, first, bytes)
   started
 }

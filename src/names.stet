@@ -3,7 +3,7 @@
 // Any counter of this many digits fits in an Int. A name with a longer one is an ordinary file's.
 const max_digits = 18
 
-const digit_set = ascii_set("0123456789")
+pub const digit_set = ascii_set("0123456789")
 
 pub type Digits = Int where 1 <= it <= max_digits
 
@@ -87,6 +87,20 @@ pub fn Pattern.stands_alone(self) -> Bool {
     and not (@suffix.bytes.first() is some(after) and after.is_digit())
 }
 
+// Some name fits both.
+pub spec fn Pattern.meets(self, other: Pattern) -> Bool {
+  any name: Text {
+    @frame_of(name) is not none and other.frame_of(name) is not none
+  }
+}
+
+// Whether the usual rule for the counter gives this pattern its names.
+pub fn Pattern.is_usual(self) -> Bool {
+  claim result == @is_proper()
+
+  split(@name_of(0))?.pattern == self
+}
+
 // Reads a name such as "shot_####_cam2.exr". Returns none unless it has just one run of # marks,
 // which a counter could fill.
 pub fn parse_pattern(name: Str) -> Pattern? {
@@ -152,6 +166,11 @@ pub fn split(name: Str) -> FrameName? {
   }
 
   (start, end) = try find_counter(name.bytes)
+  split_at(name, start, end)
+}
+
+// Takes some digits of a name for its counter. Returns none if there are too few or too many.
+pub fn split_at(name: Str, start: Size, end: Size) -> FrameName? {
   digits = try Digits.of(end - start)
   frame = try name.bytes[start..end].parse_digits(10)
   proof digits_print_back(name.bytes[start..end])

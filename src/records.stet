@@ -120,12 +120,7 @@ fn get_pattern(edit input: Cursor) -> Pattern? {
   pattern = Pattern { prefix, digits, suffix: try get_text(edit input) }
 
   // Otherwise the listing would have names that can't be opened.
-  name = pattern.name_of(0)
-  if path_rules.is_valid_name(name) and names.split(name)?.pattern == pattern {
-    pattern
-  } else {
-    none
-  }
+  if path_rules.is_valid_name(pattern.name_of(0)) and pattern.is_usual() { pattern } else { none }
 }
 
 fn get_sequence(edit input: Cursor, edit store: Store, limit: Int) -> Sequence? {

@@ -1,10 +1,14 @@
 // The frames that share a pattern: which of them are present, and where they are.
+//
+// Here and in its layout a frame goes by its index, which is its number unless the shot is declared
+// with a step. Only `play` needs both.
 
 part proofs/sequence
 
 import ./chains { Held, chain_stays, part_of }
 import ./disk { are_within, bytes_in }
 import ./layout { Layout, SlotSize, Trim, Zone, filling_is_kept, slots_are_apart }
+import ./numbering { Numbering, frame_bound }
 import ./sizing { Totals }
 import ./slots { Contents, Filling, Slot, filling_for, filling_of }
 import ./spans { Span, SpanSet, are_fewest, holds, single }
@@ -287,36 +291,35 @@ fn Sequence.scan(self, edit store: Store, frame: Int, wanted: Span, edit found: 
 }
 
 // Calls `show` with each frame in turn, straight from the disk's memory.
-pub fn Sequence.play<E>(self, edit store: Store, show: fn(Int, [u8]) fails E) fails E {
+pub fn Sequence.play<E>(self, edit store: Store, numbering: Numbering, show: fn(Int, [u8]) fails E)
+    fails E {
   proved require @is_in(store)
   claim before show_frame(frame, bytes, _) {
-    @frame_bytes(old store.disk.image, frame) == bytes
+    @frame_bytes(old store.disk.image, numbering.index_of(frame)) == bytes
       and every show_frame(earlier, _, _) returned _ { earlier < frame }
   }
 
   claim if succeeds {
-    every frame: Int {
-      if @has(frame) { show_frame(frame) returned _ }
+    every frame in 0..frame_bound {
+      if @has(numbering.index_of(frame)) { show_frame(frame) returned _ }
     }
   }
 
+  runs = numbering.frames_at(@frames).runs
   var found = List<Span>()
-  for done, run in @frames.runs {
-    invariant every show_frame(shown, _, _) returned _ {
-      done > 0 and shown < @frames.runs[done - 1].end
-    }
-
+  for done, run in runs {
+    invariant every show_frame(shown, _, _) returned _ { done > 0 and shown < runs[done - 1].end }
     invariant every n: Int {
-      if holds(@frames.runs[..done], n) { show_frame(n) returned _ }
+      if holds(runs[..done], n) { show_frame(n) returned _ }
     }
 
     for frame in run.start..run.end {
       invariant every n: Int {
-        if holds(@frames_before(done, frame), n) { show_frame(n) returned _ }
+        if holds(runs[..done], n) or run.start <= n < frame { show_frame(n) returned _ }
       }
 
       found.clear()
-      @scan(edit store, frame, spans.everything, edit found)
+      @scan(edit store, numbering.index_of(frame), spans.everything, edit found)
       store.disk.lend(found, bytes => show_frame(frame, bytes, show))
     }
   }

@@ -1,37 +1,50 @@
 // What a caller is told about a sequence. Making it doesn't touch the disk.
 
+import ./declarations { Declaration }
+import ./directory { Directory }
 import ./names { Pattern }
 import ./sequence { Sequence }
-import ./spans { Span, are_fewest, holds }
+import ./spans { Span, SpanSet, are_fewest, holds }
 
-// The frames from `first` to `last`, including both.
-pub data FrameRange { first: Int, last: Int }
+// The frames from `first` to `last`, including both, or every second of them if `step` is 2.
+pub data FrameRange { first: Int, last: Int, step: Int = 1 }
 
-// Writes "1001-1040", or "1001" for a single frame.
+// Writes "1001-1040", "1003-1007x2", or "1001" for a single frame.
 pub FrameRange is Shown {
   fn text(self) -> Text {
-    if @first == @last { "{@first}" } else { "{@first}-{@last}" }
+    if @first == @last { return "{@first}" }
+    if @step == 1 { "{@first}-{@last}" } else { "{@first}-{@last}x{@step}" }
   }
 }
 
 pub spec fn covers(ranges: [FrameRange], frame: Int) -> Bool {
-  any range in ranges { range.first <= frame <= range.last }
+  any range in ranges { range.has(frame) }
 }
 
-// They're in order, and none is empty or touches another, so no fewer could cover their frames.
-pub spec fn are_tidy(ranges: [FrameRange]) -> Bool {
-  (every range in ranges { range.first <= range.last }) and every j in 0..ranges.size {
-    every i in 0..j { ranges[i].last + 1 < ranges[j].first }
-  }
+spec fn FrameRange.has(self, frame: Int) -> Bool {
+  @first <= frame <= @last and @step >= 1 and (frame - @first) % @step == 0
+}
+
+// They have this step and end on it. They're in order, and none is empty or carries on from
+// another, so no fewer could cover their frames.
+pub spec fn are_tidy(ranges: [FrameRange], step: Int) -> Bool {
+  (every range in ranges { range.step == step and range.has(range.last) })
+    and every j in 0..ranges.size {
+      every i in 0..j { ranges[i].last + step < ranges[j].first }
+    }
 }
 
 pub data SequenceSummary {
   pattern: Pattern,
+
+  // Of a declared shot, these are just the declared frames.
   present: List<FrameRange>,
+
+  // It counts the extras too.
   frame_count: Int,
   reserved: FrameRange?,
 
-  // The largest, if its slots differ in size.
+  // The largest, if its slots differ in size, and 0 if it has none.
   slot_size: Int,
 
   // How many frames are too large for their slots.
@@ -39,30 +52,92 @@ pub data SequenceSummary {
 
   // How many rows of equal slots it has on the disk.
   bands: Int,
+  declared: FrameRange? = none,
+
+  // The frames that are present, and aren't among those that were declared.
+  extras: List<FrameRange> = [],
 }
 
-// Writes "beauty.####.exr 1001-1040,1042".
+// Writes "beauty.####.exr 1001-1040,1042", or with extras "a.####.exr 1-3x2,7 +2,10-12".
 pub SequenceSummary is Shown {
-  fn text(self) -> Text { "{@pattern} {@present.map(range => "{range}").join(",")}" }
+  fn text(self) -> Text {
+    if @extras.is_empty() { return "{@pattern} {listed(@present)}" }
+    gap = if @present.is_empty() { "" } else { " " }
+    "{@pattern} {listed(@present)}{gap}+{listed(@extras)}"
+  }
 }
+
+fn listed(ranges: [FrameRange]) -> Text { ranges.map(range => "{range}").join(",") }
 
 fn range_of(run: Span) -> FrameRange { FrameRange { first: run.start, last: run.end - 1 } }
 
 pub fn ranges_of(runs: [Span]) -> List<FrameRange> {
   claim every frame: Int { covers(result, frame) == holds(runs, frame) }
-  claim if are_fewest(runs) { are_tidy(result) }
+  claim if are_fewest(runs) { are_tidy(result, 1) }
 
   runs.map(range_of)
 }
 
-pub fn summarize(pattern: Pattern, sequence: Sequence) -> SequenceSummary {
-  SequenceSummary {
+// The ranges of the declared frames that have these indexes.
+fn stepped_ranges_of(shot: Declaration, runs: [Span]) -> List<FrameRange> {
+  phase = shot.numbering().phase
+  runs.map(run => FrameRange {
+    first: phase + run.start * shot.step,
+    last: phase + (run.end - 1) * shot.step,
+    step: shot.step,
+  })
+}
+
+// The frames that a shot is missing. It has to be declared, or have a sequence.
+pub fn missing(directory: Directory, pattern: Pattern) -> List<FrameRange> {
+  if directory.declared.shots.has(pattern) {
+    return missing_in(directory, pattern, spans.everything)
+  }
+
+  ranges_of(directory.declared.leave_out(pattern, directory.sequences[pattern].missing()))
+}
+
+// The frames of a pattern that should be in a span, and aren't.
+pub fn missing_in(directory: Directory, pattern: Pattern, wanted: Span) -> List<FrameRange> {
+  if directory.declared.shots.get(pattern) is some(shot) {
+    stepped_ranges_of(shot, gaps_in(directory, pattern, shot.indexes_in(wanted)))
+  } else {
+    ranges_of(directory.declared.leave_out(pattern, gaps_in(directory, pattern, wanted)))
+  }
+}
+
+fn gaps_in(directory: Directory, pattern: Pattern, indexes: Span) -> List<Span> {
+  sequence = directory.sequences.get(pattern) else return SpanSet().gaps_in(indexes)
+  sequence.frames.gaps_in(indexes)
+}
+
+// A declared shot may have no sequence.
+pub fn of(directory: Directory, pattern: Pattern) -> SequenceSummary {
+  sequence = directory.sequences.get(pattern) else return summarize(directory, pattern, Sequence(0))
+  summarize(directory, pattern, sequence)
+}
+
+pub fn summarize(directory: Directory, pattern: Pattern, sequence: Sequence) -> SequenceSummary {
+  var summary = SequenceSummary {
     pattern,
-    present: ranges_of(sequence.frames.runs),
+    present: [],
     frame_count: sequence.totals.frames,
     reserved: sequence.layout.reserved.map(range_of),
-    slot_size: sequence.layout.largest_slot(),
+    slot_size: if sequence.is_unused() { 0 } else { sequence.layout.largest_slot() },
     frames_elsewhere: sequence.totals.elsewhere,
     bands: sequence.layout.bands.size,
   }
+
+  if directory.declared.shots.get(pattern) is some(shot) {
+    indexes = shot.indexes_in(spans.everything)
+    var extras = copy sequence.frames
+    extras.remove(indexes)
+    summary.declared = FrameRange { first: shot.first, last: shot.last, step: shot.step }
+    summary.present = stepped_ranges_of(shot, sequence.frames.runs_in(indexes))
+    summary.extras = ranges_of(shot.numbering().frames_at(extras).runs)
+  } else {
+    summary.present = ranges_of(sequence.frames.runs)
+  }
+
+  summary
 }

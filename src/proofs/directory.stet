@@ -7,24 +7,43 @@ pub spec fn Directory.contents(self, image: [u8], name: Str) -> List<u8>? {
   opaque
 
   claim if @files.get(name) is some(chain) { result == chain.held(image)?.bytes }
-  claim every pattern, sequence in @sequences {
-    if pattern.frame_of(name) is some(frame) { result == sequence.frame_bytes(image, frame) }
+  claim if @declared.home(name) is some(home) {
+    result == @sequences.get(home.pattern)?.frame_bytes(image, home.index)
   }
 
   claim result is none or @has_file(name)
 
-  if @files.get(name) is some(chain) { return chain.held(image)?.bytes }
-  entry = try @sequences.entry_list().first_where(entry => entry.key.frame_of(name) is not none)
-  entry.value.frame_bytes(image, try entry.key.frame_of(name))
+  home = @declared.home(name) else return @files.get(name)?.held(image)?.bytes
+  @sequences.get(home.pattern)?.frame_bytes(image, home.index)
+}
+
+spec fn Directory.is_id_of(self, id: FrameId, name: Str) -> Bool {
+  0 <= id.sequence < @sequences.size
+    and @declared.home(name) is some(home)
+    and home.pattern == @sequences.key_at(id.sequence)
+    and home.index == id.index
 }
 
 pub spec fn Directory.is_named(self, file: File, name: Str) -> Bool {
   match file {
     :ordinary(chain) => @files.get(name) == chain
-    :frame(id) => 0 <= id.sequence < @sequences.size
-      and @sequences.key_at(id.sequence).frame_of(name) == id.frame
-      and @sequences.value_at(id.sequence).has(id.frame)
+    :frame(id) => @is_id_of(id, name) and @sequences.value_at(id.sequence).has(id.index)
   }
+}
+
+pub spec fn Directory.has_shot(self, pattern: Pattern) -> Bool {
+  @sequences.has(pattern) or @declared.shots.has(pattern)
+}
+
+pub spec fn Directory.step_of(self, pattern: Pattern) -> Int {
+  @declared.shots.get(pattern)?.step else 1
+}
+
+// The frame's name is this pattern's, and no file has it. If the shot is declared, so is the frame.
+pub spec fn Directory.misses(self, pattern: Pattern, frame: Int) -> Bool {
+  @declared.name_for(pattern, frame) is some(name)
+    and not @has_file(name)
+    and if @declared.shots.get(pattern) is some(shot) { shot.has(frame) } else { true }
 }
 
 // Something that has space on the disk.
@@ -101,19 +120,20 @@ pub spec fn Directory.keeps_all_but(
 }
 
 spec fn Directory.has_others_of(self, before: Directory, owner: Owner) -> Bool {
-  (every name: Text {
-    owner == :file(name) or @files.get(name) == before.files.get(name)
-  })
+  identical(@declared, before.declared)
+    and (every name: Text {
+      owner == :file(name) or @files.get(name) == before.files.get(name)
+    })
     and every pattern: Pattern {
       owner == :sequence(pattern)
         or identical(@sequences.get(pattern), before.sequences.get(pattern))
     }
 }
 
-spec fn Owner.has(self, name: Str) -> Bool {
-  match self {
+spec fn Directory.has_in(self, owner: Owner, name: Str) -> Bool {
+  match owner {
     :file(its) => its == name
-    :sequence(pattern) => pattern.frame_of(name) is not none
+    :sequence(pattern) => @declared.home(name)?.pattern == pattern
   }
 }
 
@@ -201,6 +221,7 @@ pub proof fn directory_stays(directory: Directory, before: Store, after: Store) 
 // Subdirectories take no space, and hold no bytes.
 pub proof fn subdirectories_change(before: Directory, after: Directory, store: Store) {
   require before.is_in(store),
+    identical(after.declared, before.declared),
     identical(after.files, before.files),
     identical(after.sequences, before.sequences)
   claim after.is_like(store, before, store)
@@ -230,7 +251,7 @@ proof fn one_changes(
   }
 
   claim every name: Text {
-    owner.has(name)
+    before.has_in(owner, name)
       or after.contents(store.disk.image, name) == before.contents(earlier.disk.image, name)
   }
 
@@ -260,7 +281,7 @@ proof fn sequence_changes(
   after: Directory,
   store: Store,
 ) {
-  require earlier.disk.size == store.disk.size, before.is_in(earlier), pattern.is_proper()
+  require earlier.disk.size == store.disk.size, before.is_in(earlier)
   require after.has_others_of(before, :sequence(pattern)), after.is_sound(store, :sequence(pattern))
   require every n: Int {
     (if after.gives(store.disk.image, :sequence(pattern), n) { none } else { store.byte_at(n) })
@@ -273,11 +294,11 @@ proof fn sequence_changes(
 
   claim after.spares_the_rest(store, before, earlier)
   claim every name: Text {
-    if pattern.frame_of(name) is some(frame) {
+    if before.declared.home(name) is some(home) and home.pattern == pattern {
       after.contents(store.disk.image, name)
-          == after.sequences.get(pattern)?.frame_bytes(store.disk.image, frame)
+          == after.sequences.get(pattern)?.frame_bytes(store.disk.image, home.index)
         and before.contents(earlier.disk.image, name)
-          == before.sequences.get(pattern)?.frame_bytes(earlier.disk.image, frame)
+          == before.sequences.get(pattern)?.frame_bytes(earlier.disk.image, home.index)
     } else {
       after.contents(store.disk.image, name) == before.contents(earlier.disk.image, name)
     }

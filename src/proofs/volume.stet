@@ -31,10 +31,17 @@ spec fn Volume.can_be_file(self, path: Str) -> Bool {
     and not parent.subdirectories.has(at.name)
 }
 
-// The sequence that a path belongs to, whether or not that frame is present.
-spec fn Volume.sequence_at(self, path: Str) -> Sequence? {
+// The directory that a path is in, and the pattern that its name belongs to there.
+spec fn Volume.shot_at(self, path: Str) -> (Directory, Pattern)? {
   at = try path_rules.locate(path)
-  (try @directories.get(at.directory)).sequences.get((try names.split(at.name)).pattern)
+  parent = try @directories.get(at.directory)
+  (parent, (try parent.declared.home(at.name)).pattern)
+}
+
+// What a frame of the shot at a path holds, or none if it isn't there.
+spec fn Volume.frame_bytes(self, path: Str, frame: Int) -> List<u8>? {
+  (parent, pattern) = try @shot_at(path)
+  parent.contents(@store.disk.image, try parent.declared.name_for(pattern, frame))
 }
 
 spec fn is_at(path: Str, key: Str, name: Str) -> Bool {
