@@ -463,11 +463,7 @@ pub fn Volume.remove_directory(edit self, path: Str) fails Error {
 // The sequences in a directory, in the order of their patterns. It doesn't touch the disk.
 pub fn Volume.sequences(self, path: Str) -> List<SequenceSummary> fails Error {
   found = @directories[@find_directory(path)]
-  var all = found.sequences.map((pattern, sequence) => summary.summarize(found, pattern, sequence))
-  for pattern, _ in found.declared.shots {
-    if not found.sequences.has(pattern) { all.push(summary.of(found, pattern)) }
-  }
-
+  var all = found.patterns().map(pattern => summary.summarize(found, pattern))
   all.sort_by(each => (each.pattern.prefix[..], each.pattern.digits, each.pattern.suffix[..]))
   all
 }
@@ -508,7 +504,7 @@ fn Volume.redeclare(edit self, path: Str, at: Place, pattern: Pattern, shot: Dec
 // Describes a sequence without touching the disk.
 pub fn Volume.sequence(self, path: Str) -> SequenceSummary fails Error {
   (at, pattern) = @find_sequence(path)
-  summary.of(@parent(at), pattern)
+  summary.summarize(@parent(at), pattern)
 }
 
 // The declared frames that aren't there. For a sequence that isn't declared, it's the gaps between

@@ -120,6 +120,22 @@ fn Declarations.find(self, name: Str) -> FrameName? {
   none
 }
 
+// Whether each of these indexes, which are below the pattern's limit, is that of one of its names.
+pub fn Declarations.name_all(self, pattern: Pattern, indexes: SpanSet) -> Bool {
+  if @shots.is_empty() { return true }
+
+  for run in indexes.runs {
+    for index in run.start..run.end {
+      frame = @numbering(pattern).frame_at(index) else return false
+      if frame >= pattern.frame_limit() or @home_of(pattern.name_of(frame))?.pattern != pattern {
+        return false
+      }
+    }
+  }
+
+  true
+}
+
 // Takes out of some frames of an undeclared pattern those whose names are a declared shot's.
 pub fn Declarations.leave_out(self, pattern: Pattern, take runs: List<Span>) -> List<Span> {
   if @shots.is_empty() { return runs }

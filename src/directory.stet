@@ -87,6 +87,24 @@ pub fn Directory.adopt_file(edit self, edit store: Store, name: Str, chain: Chai
   true
 }
 
+// Adds a declaration that was found on a disk. Returns false if no call could have made it.
+pub fn Directory.adopt_declaration(
+  edit self,
+  _store: Store,
+  pattern: Pattern,
+  shot: Declaration,
+) -> Bool {
+  if names.parse_pattern("{pattern}") != pattern
+      or @declared.shots.has(pattern)
+      or @sequences.has(pattern) {
+    return false
+  }
+
+  if @declared.clash_with(pattern) or not @displaced_by(pattern, shot).is_empty() { return false }
+  @redeclare(pattern, shot)
+  true
+}
+
 // Adds a sequence whose space has just been taken. Returns false if its pattern is a repeat.
 pub fn Directory.adopt_sequence(
   edit self,
@@ -163,6 +181,11 @@ pub fn Directory.is_empty(self) -> Bool {
     and @files.is_empty()
     and @sequences.is_empty()
     and @declared.shots.is_empty()
+}
+
+// The patterns that are declared, and then those of the other sequences.
+pub fn Directory.patterns(self) -> List<Pattern> {
+  @declared.shots.keys() + @sequences.keys().filter(pattern => not @declared.shots.has(pattern))
 }
 
 // Every name in the directory, in the order of their bytes.

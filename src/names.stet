@@ -1,7 +1,7 @@
 // Finds the prefix, counter and suffix in a file's name, and puts them together again.
 
 // Any counter of this many digits fits in an Int. A name with a longer one is an ordinary file's.
-const max_digits = 18
+pub const max_digits = 18
 
 pub const digit_set = ascii_set("0123456789")
 

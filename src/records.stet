@@ -10,14 +10,19 @@
 //
 // If a sequence's slots differ in size, it has 0 for the sectors in a slot, and each band has its
 // own number after its first sector.
+//
+// Declared shots come first, even those without frames. Each has 18 added to its digits, and after
+// its suffix it has its first frame, the distance to its last, and its step. Its spans are of
+// indexes.
 
 import cursor { Cursor }
 import leb128
 
 import ./chains { Chain }
+import ./declarations { Declaration }
 import ./directory { Directory, directory_stays, files_are_held }
 import ./layout { Band, Layout, SlotSize }
-import ./names { Digits, Pattern }
+import ./names { Digits, Pattern, max_digits }
 import ./path_rules
 import ./sequence { Sequence }
 import ./spans { Span, SpanSet }
@@ -34,15 +39,29 @@ pub fn put_directory(edit out: List<u8>, source: Directory) {
     put_number(edit out, chain.size)
   }
 
-  put_number(edit out, source.sequences.size)
-  for pattern, each in source.sequences { put_sequence(edit out, pattern, each) }
+  patterns = source.patterns()
+  put_number(edit out, patterns.size)
+  for pattern in patterns {
+    put_pattern(edit out, pattern, source.declared.shots.get(pattern))
+    if source.sequences.get(pattern) is some(found) {
+      put_sequence(edit out, found)
+    } else {
+      put_sequence(edit out, Sequence(0))
+    }
+  }
 }
 
-fn put_sequence(edit out: List<u8>, pattern: Pattern, source: Sequence) {
+fn put_pattern(edit out: List<u8>, pattern: Pattern, declaration: Declaration?) {
   cursor.put_length_prefixed(edit out, pattern.prefix)
-  put_number(edit out, pattern.digits)
+  put_number(edit out, pattern.digits + if declaration is none { 0 } else { max_digits })
   cursor.put_length_prefixed(edit out, pattern.suffix)
-  slot_size = source.layout.largest_slot()
+  if declaration is some(shot) {
+    for n in [shot.first, shot.last - shot.first, shot.step] { put_number(edit out, n) }
+  }
+}
+
+fn put_sequence(edit out: List<u8>, source: Sequence) {
+  slot_size = source.slot_size()
   is_even = source.layout.bands.all(band => band.slot_size == slot_size)
   put_number(edit out, if is_even { slot_size / sector_size } else { 0 })
   put_spans(edit out, source.frames.runs)
@@ -94,12 +113,7 @@ pub fn get_directory(edit input: Cursor, edit store: Store) -> Directory? {
     invariant found.spares_the_rest(store, Directory(), old store)
       and found.subdirectories.is_empty()
 
-    spec earlier = store
-    pattern = try get_pattern(edit input)
-    sequence = try get_sequence(edit input, edit store, pattern.frame_limit())
-    proof files_are_held(found, earlier)
-    proof directory_stays(found, earlier, store)
-    if not found.adopt_sequence(store, pattern, sequence) { return none }
+    if not get_shot(edit input, edit store, edit found) { return none }
   }
 
   for name in subdirectories {
@@ -112,15 +126,46 @@ pub fn get_directory(edit input: Cursor, edit store: Store) -> Directory? {
   found
 }
 
-fn get_pattern(edit input: Cursor) -> Pattern? {
-  claim if result is some(pattern) { pattern.is_proper() }
+// Reads a sequence, and any declaration of it, into a directory. Returns false if it's unsound.
+fn get_shot(edit input: Cursor, edit store: Store, edit found: Directory) -> Bool {
+  proved require found.is_in(store) and found.subdirectories.is_empty()
+  claim if result { found.spares_the_rest(store, old found, old store) }
+  claim found.subdirectories.is_empty()
 
+  (pattern, declaration) = get_pattern(edit input) else return false
+  if declaration is some(shot) {
+    if not found.adopt_declaration(store, pattern, shot) { return false }
+  } else if not pattern.is_usual() or found.declared.shots.has(pattern) {
+    // Otherwise the listing would have names that can't be opened.
+    return false
+  }
+
+  spec earlier = store
+  sequence =
+    get_sequence(edit input, edit store, found.declared.index_limit(pattern)) else return false
+  proof files_are_held(found, earlier)
+  proof directory_stays(found, earlier, store)
+  if sequence.is_unused() {
+    return declaration is not none and sequence.layout.bands.is_empty()
+  }
+
+  found.declared.name_all(pattern, sequence.frames)
+    and found.adopt_sequence(store, pattern, sequence)
+}
+
+fn get_pattern(edit input: Cursor) -> (Pattern, Declaration?)? {
   prefix = try get_text(edit input)
-  digits = try Digits.of(try get_number(edit input, Int.max_value()))
+  marked = try get_number(edit input, 2 * max_digits)
+  is_declared = marked > max_digits
+  digits = try Digits.of(if is_declared { marked - max_digits } else { marked })
   pattern = Pattern { prefix, digits, suffix: try get_text(edit input) }
+  if not path_rules.is_valid_name(pattern.name_of(0)) { return none }
+  if not is_declared { return (pattern, none) }
 
-  // Otherwise the listing would have names that can't be opened.
-  if path_rules.is_valid_name(pattern.name_of(0)) and pattern.is_usual() { pattern } else { none }
+  first = try get_number(edit input, pattern.frame_limit())
+  last = first + try get_number(edit input, pattern.frame_limit())
+  step = try get_number(edit input, Int.max_value())
+  (pattern, some(try Declaration.of(pattern, first, last, step)))
 }
 
 fn get_sequence(edit input: Cursor, edit store: Store, limit: Int) -> Sequence? {

@@ -20,10 +20,27 @@ test "the record of a sequence, worked by hand" {
   expect record_of(shot) == [0, 0, 1] + pattern + [1, 2, 5, 2, 2, 1, 0, 1, 5, 5, 1]
 }
 
+fn Directory.declare(edit self, name: Str, first: Int, last: Int, step: Int) {
+  pattern = names.parse_pattern(name) else panic("the test's pattern is sound")
+  @redeclare(pattern, Declaration { first, last, step })
+}
+
+test "the record of a shot on twos, worked by hand" {
+  var written = Store(SimulatedDisk(1 << 20)), shot = Directory()
+  shot.declare("a.##.x", 5, 20, 2)
+  declared: List<u8> = [0, 0, 1, 2, 'a', '.', 20, 2, '.', 'x', 5, 15, 2]
+  expect record_of(shot) == declared + [0, 0, 0, 0]
+
+  for name in ["a.05.x", "a.07.x", "a.09.x"] { shot.write(edit written, name, "pixels") }
+  expect record_of(shot) == declared + [1, 1, 2, 3, 0, 1, 2, 3, 1]
+}
+
 fn sample(edit written: Store) -> Directory {
   var shot = Directory()
   shot.add_subdirectory("a.07.x")
-  for name in ["a.05.x", "a.06.x", "a.09.x", "notes", "b.900", "b.100"] {
+  shot.declare("d#e2", 1, 7, 2)
+  shot.declare("n.s#", 1, 2, 1)
+  for name in ["a.05.x", "a.06.x", "a.09.x", "notes", "b.900", "b.100", "d3e2", "d4e2", "d3e3"] {
     shot.write(edit written, name, name)
   }
 
@@ -53,6 +70,21 @@ test "a record that repeats a name, or has a sequence with nothing in it, is ref
   expect read_back([1, 1, 'f', 1] + empty_file + [0], blank) is none
   expect read_back([0, 0, 2] + reserved_sequence(1) + reserved_sequence(2), blank) is none
   expect read_back([0, 0, 1, 1, 'a', 1, 0, 1, 0, 0, 0], blank) is none
+}
+
+fn declaration(prefix: Str, suffix: Str) -> List<u8> {
+  concat([[u8(prefix.size)], prefix, [19, u8(suffix.size)], suffix, [1, 1, 1, 0, 0, 0, 0]])
+}
+
+test "a record that would give a name two homes is refused" {
+  blank = Store(SimulatedDisk(32 * sector_size))
+  (one, other) = (declaration("a", "_1"), declaration("a1_", ""))
+  expect read_back([0, 0, 2] + one + declaration("b1_", ""), blank) is not none
+
+  expect read_back([0, 0, 2] + one + other, blank) is none
+  expect read_back([0, 0, 2] + one + one, blank) is none
+  expect read_back([0, 0, 2] + declaration("a", "") + reserved_sequence(1), blank) is none
+  expect read_back([0, 1, 4, 'f', '.', 'r', '1', 0, 0, 1] + declaration("f.r", ""), blank) is none
 }
 
 test "a record can give each band a size of slot, unless it's reserved" {

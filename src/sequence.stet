@@ -84,7 +84,7 @@ pub fn Sequence.adopt(
   }
 
   adopted.count_spare(edit store)
-  if adopted.is_unused() { none } else { adopted }
+  adopted
 }
 
 // Adds or replaces a frame. If it fails, nothing has changed.
@@ -341,6 +341,11 @@ pub fn Sequence.slot(self, frame: Int) -> Slot {
   require @frames.has(frame)
 
   @layout.slot(frame) else panic("a frame that's present has a slot")
+}
+
+// The largest, if its slots differ in size, and 0 if it has none.
+pub fn Sequence.slot_size(self) -> Int {
+  if @layout.bands.is_empty() { 0 } else { @layout.largest_slot() }
 }
 
 // Whether it has no frames and awaits none, so that its record can go.

@@ -112,18 +112,18 @@ fn gaps_in(directory: Directory, pattern: Pattern, indexes: Span) -> List<Span> 
 }
 
 // A declared shot may have no sequence.
-pub fn of(directory: Directory, pattern: Pattern) -> SequenceSummary {
-  sequence = directory.sequences.get(pattern) else return summarize(directory, pattern, Sequence(0))
-  summarize(directory, pattern, sequence)
+pub fn summarize(directory: Directory, pattern: Pattern) -> SequenceSummary {
+  sequence = directory.sequences.get(pattern) else return describe(directory, pattern, Sequence(0))
+  describe(directory, pattern, sequence)
 }
 
-pub fn summarize(directory: Directory, pattern: Pattern, sequence: Sequence) -> SequenceSummary {
+fn describe(directory: Directory, pattern: Pattern, sequence: Sequence) -> SequenceSummary {
   var summary = SequenceSummary {
     pattern,
     present: [],
     frame_count: sequence.totals.frames,
     reserved: sequence.layout.reserved.map(range_of),
-    slot_size: if sequence.is_unused() { 0 } else { sequence.layout.largest_slot() },
+    slot_size: sequence.slot_size(),
     frames_elsewhere: sequence.totals.elsewhere,
     bands: sequence.layout.bands.size,
   }

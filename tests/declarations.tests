@@ -34,6 +34,7 @@ test "a declaration lasts without frames, takes no space and keeps its directory
     expect volume.free_bytes() == Volume(terabyte).free_bytes()
     volume.write(frame, "pixels")
     volume.remove(frame)
+    volume = Volume.mount(volume.unmount())
   }
 
   volume.withdraw("sh010/shot_####_cam2.exr")
@@ -50,6 +51,7 @@ fn with_extras() -> Volume {
 
 test "extras are listed, counted and played with the rest, and never missed" {
   var volume = with_extras()
+  if each(false, true) { volume = Volume.mount(volume.unmount()) }
   volume.reset_activity()
   expect sequences_in(volume, "") == ["a.###.exr 5", "a.####.exr 1-3x2,7 +2,10-12"]
   expect volume.sequence("a.0000.exr").frame_count == 7
