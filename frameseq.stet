@@ -17,6 +17,7 @@ import ./src/directory { Directory, File, files_are_held, subdirectories_change 
 import ./src/disk
 import ./src/errors
 import ./src/layout { Trim, Zone }
+import ./src/moves
 import ./src/names
 import ./src/open_file
 import ./src/path_rules
@@ -472,7 +473,8 @@ pub fn Volume.sequences(self, path: Str) -> List<SequenceSummary> fails Error {
 // name has just that many digits in place of the # marks is then one of its frames. The declared
 // frames are `first`, `first + step` and so on, up to `last`, and any others are extras.
 //
-// It replaces any earlier declaration of the pattern, and sets no slots aside.
+// It replaces any earlier declaration of the pattern, and sets no slots aside. Files that are there
+// already may have to move, and empty slots are only given up for them if they then fit.
 pub fn Volume.declare(edit self, path: Str, first: Int, last: Int, step: Int = 1) fails Error {
   (at, pattern) = @locate_pattern(path)
   shot = Declaration.of(pattern, first, last, step) else fail Error { reason: :bad_range, path }
@@ -492,11 +494,33 @@ fn Volume.redeclare(edit self, path: Str, at: Place, pattern: Pattern, shot: Dec
     fail Error { reason: :already_exists, path }
   }
 
-  if not @parent(at).displaced_by(pattern, shot).is_empty() {
-    fail Error { reason: :no_space, path }
-  }
+  var trims_done = 0
+  loop {
+    invariant @is_like(old self)
 
-  @directories.value_at(at.directory).redeclare(pattern, shot)
+    if moves.plan(@directories.value_at(at.directory), edit @store, pattern, shot, none)
+        is some(planned) {
+      spec before = self
+      @directories.value_at(at.directory).redeclare(edit @store, pattern, shot, planned)
+      proof volume_changes(at.directory, before, @directories, @store)
+      return
+    }
+
+    if trims_done == 0 and not @could_redeclare(at, pattern, shot) {
+      fail Error { reason: :no_space, path }
+    }
+
+    @make_room(path, 0, edit trims_done)
+  }
+}
+
+// Whether the files that have to move would fit, if every spare slot were given up.
+fn Volume.could_redeclare(edit self, at: Place, pattern: Pattern, shot: Declaration?) -> Bool {
+  claim @is_like(old self)
+
+  if @spare_bytes() == 0 { return false }
+  spare = @spare_space()
+  moves.plan(@directories.value_at(at.directory), edit @store, pattern, shot, spare) is not none
 }
 
 // The calls below name a sequence by the path of any one of its frames, which needn't be present.
@@ -661,12 +685,16 @@ fn Volume.could_rebuild(
 
   if @spare_bytes() == 0 { return false }
 
-  var spare = List<Span>()
-  for _, each in @directories { spare.append(each.spare_space()) }
-  var trial = @store.trial(spare)
+  var trial = @store.trial(@spare_space())
   current = @parent(at).sequences.get(pattern) else Sequence(pattern.frame_limit())
   current.try_rebuild(edit @store, edit trial, plan, reserved) catch _ { return false }
   true
+}
+
+fn Volume.spare_space(self) -> List<Span> {
+  var spare = List<Span>()
+  for _, each in @directories { spare.append(each.spare_space()) }
+  spare
 }
 
 fn Volume.could_repack(edit self, at: Place, pattern: Pattern) -> Bool {

@@ -209,6 +209,9 @@ fn read_link(edit store: Store, at: Int) -> Link {
 
 fn piece_size(contents: Int) -> Int { (link_size + contents).round_up(sector_size) }
 
+// What a chain with this much in it takes at worst, when each sector is a piece of its own.
+pub fn most_space(size: Size) -> Int { size.ceil_div(sector_size - link_size) * sector_size }
+
 // Takes the space for a chain with this much in it, and writes nothing.
 pub fn take_pieces(edit store: Store, size: Int) -> List<Span> fails NoSpace {
   proved require size > 0

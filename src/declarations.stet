@@ -79,9 +79,15 @@ pub fn Declarations.clash_with(self, pattern: Pattern) -> Bool {
   @shots.any((other, _) => other != pattern and pattern.frame_shared_with(other) is not none)
 }
 
+pub spec fn Declarations.can_have(self, pattern: Pattern, declaration: Declaration?) -> Bool {
+  pattern.stands_alone()
+    and (every other, _ in @shots { other == pattern or not pattern.meets(other) })
+    and if declaration is some(shot) { shot.last < 10.power(pattern.digits) } else { true }
+}
+
 // Declares a shot, or withdraws it if it's given none.
 pub fn Declarations.set(edit self, pattern: Pattern, declaration: Declaration?) {
-  proved require pattern.stands_alone() and not @clash_with(pattern)
+  proved require @can_have(pattern, declaration)
 
   if declaration is some(shot) { @shots[pattern] = shot } else { @shots.swap_remove(pattern) }
 }

@@ -5,7 +5,7 @@ part proofs/directory
 
 import ./chains { Chain, chain_stays, part_of }
 import ./declarations { Declaration, Declarations, Home }
-import ./layout { SlotSize, Trim }
+import ./layout { Layout, SlotSize, Trim }
 import ./names { Pattern }
 import ./numbering { Numbering }
 import ./sequence { Sequence, sequence_stays }
@@ -90,7 +90,7 @@ pub fn Directory.adopt_file(edit self, edit store: Store, name: Str, chain: Chai
 // Adds a declaration that was found on a disk. Returns false if no call could have made it.
 pub fn Directory.adopt_declaration(
   edit self,
-  _store: Store,
+  store: Store,
   pattern: Pattern,
   shot: Declaration,
 ) -> Bool {
@@ -101,7 +101,7 @@ pub fn Directory.adopt_declaration(
   }
 
   if @declared.clash_with(pattern) or not @displaced_by(pattern, shot).is_empty() { return false }
-  @redeclare(pattern, shot)
+  @set_declaration(store, pattern, shot)
   true
 }
 
@@ -280,7 +280,13 @@ pub fn Directory.size_of(self, edit store: Store, file: File) -> Size {
 }
 
 // Adds or replaces a file. If it fails, nothing has changed.
-pub fn Directory.write(edit self, edit store: Store, name: Str, bytes: [u8]) fails NoSpace {
+pub fn Directory.write(
+  edit self,
+  edit store: Store,
+  name: Str,
+  bytes: [u8],
+  is_planned: Bool = false,
+) fails NoSpace {
   proved require @is_in(store) and not @subdirectories.has(name)
   claim @differs_only_in(name, old self) and @spares_the_rest(store, old self, old store)
   claim @keeps_all_but(name, store, old self, old store)
@@ -290,7 +296,7 @@ pub fn Directory.write(edit self, edit store: Store, name: Str, bytes: [u8]) fai
   proof files_are_held(self, store)
   if @find_frame(name) is some(id) {
     spec pattern = @sequences.key_at(id.sequence)
-    @sequences.value_at(id.sequence).write(edit store, id.index, bytes) catch error {
+    @sequences.value_at(id.sequence).write(edit store, id.index, bytes, is_planned) catch error {
       proof sequence_changes(pattern, old self, old store, self, store)
       fail error
     }
@@ -440,19 +446,81 @@ pub fn Directory.unreserve(edit self, edit store: Store, pattern: Pattern) {
   @drop_if_unused(edit store, pattern)
 }
 
-// Declares a shot, or withdraws it if it's given none. No file may have to move.
-pub fn Directory.redeclare(edit self, pattern: Pattern, declaration: Declaration?) {
+// Declares a shot, or withdraws it if it's given none. The files that this displaces are all taken
+// out, and then written in the bands that `moves.plan` found for them.
+pub fn Directory.redeclare(
+  edit self,
+  edit store: Store,
+  pattern: Pattern,
+  declaration: Declaration?,
+  planned: Map<Pattern, Layout>,
+) {
+  proved require @is_in(store) and @declared.can_have(pattern, declaration)
+  claim @is_like(store, old self, old store) and @has_names_of(old self)
+
+  displaced = @displaced_by(pattern, declaration)
+  contents = @take_out(edit store, displaced)
+  @set_declaration(store, pattern, declaration)
+  joined = planned.keys().filter(target => @sequences.has(target))
+  for target, bands in planned { @take_bands(edit store, target, bands) }
+  for name in displaced {
+    @write(edit store, name, contents[name], is_planned: true) catch _ {
+      panic("the plan has room for every file")
+    }
+  }
+
+  for target in joined {
+    if layout.could_join(@sequences[target].layout.bands) {
+      @repack(edit store, target) catch _ {}
+    }
+  }
+}
+
+// Removes some files, and returns what they held.
+fn Directory.take_out(edit self, edit store: Store, file_names: [Text]) -> Map<Text, List<u8>> {
+  var contents = Map<Text, List<u8>>()
+
+  // From the last one back, each only changes the end of its sequence's list of frames.
+  for name in reverse file_names {
+    file = @find_file(name) else panic("each file is listed once")
+    contents[name] = @read(edit store, file, spans.everything)
+    _ = @remove_file(edit store, name)
+  }
+
+  contents
+}
+
+fn Directory.set_declaration(
+  edit self,
+  _store: Store,
+  pattern: Pattern,
+  declaration: Declaration?,
+) {
   @declared.set(pattern, declaration)
 }
 
-// The files that another declaration of a pattern, or none, would keep in other places.
+fn Directory.take_bands(edit self, edit store: Store, pattern: Pattern, planned: Layout) {
+  proved require @is_in(store) and @declared.allows(pattern)
+  claim @is_like(store, old self, old store) and @has_names_of(old self)
+
+  proof files_are_held(self, store)
+  edit gaining = @sequences.get_or_insert(pattern, Sequence(@declared.index_limit(pattern)))
+  gaining.take_bands(edit store, planned)
+  proof sequence_changes(pattern, old self, old store, self, store)
+}
+
+// The files that another declaration of a pattern, or none, would keep in other places, in order.
 pub fn Directory.displaced_by(self, pattern: Pattern, declaration: Declaration?) -> List<Text> {
   is_same_shot = pattern.is_usual() or (@declared.shots.has(pattern) and declaration is not none)
   if is_same_shot and @declared.numbering(pattern) == (declaration?.numbering() else Numbering {}) {
     return []
   }
 
-  var found = @files.keys().filter(name => pattern.frame_in(name) is not none)
+  var found = List<Text>()
+  for name, _ in @files {
+    if pattern.frame_in(name) is not none { found.push(name) }
+  }
+
   for other, sequence in @sequences {
     if other == pattern {
       add_names(edit found, pattern, @declared.numbering(pattern).frames_at(sequence.frames))
@@ -461,6 +529,7 @@ pub fn Directory.displaced_by(self, pattern: Pattern, declaration: Declaration?)
     }
   }
 
+  found.sort()
   found
 }
 

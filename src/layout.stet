@@ -235,6 +235,8 @@ pub fn Layout.release(edit self, edit store: Store) {
 
 pub fn Layout.unreserve(edit self) { @reserved = none }
 
+pub fn Layout.space(self) -> List<Span> { @bands.map(band => band.space_of(band.frames)) }
+
 // The space of the slots that are neither filled nor reserved.
 pub fn Layout.spare_space(self, present: SpanSet) -> List<Span> {
   @bands.flat_map(band => {

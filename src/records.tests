@@ -22,7 +22,7 @@ test "the record of a sequence, worked by hand" {
 
 fn Directory.declare(edit self, name: Str, first: Int, last: Int, step: Int) {
   pattern = names.parse_pattern(name) else panic("the test's pattern is sound")
-  @redeclare(pattern, Declaration { first, last, step })
+  expect @adopt_declaration(Store(SimulatedDisk(512)), pattern, Declaration { first, last, step })
 }
 
 test "the record of a shot on twos, worked by hand" {

@@ -87,8 +87,15 @@ pub fn Sequence.adopt(
   adopted
 }
 
-// Adds or replaces a frame. If it fails, nothing has changed.
-pub fn Sequence.write(edit self, edit store: Store, frame: Int, bytes: [u8]) fails NoSpace {
+// Adds or replaces a frame. If it fails, nothing has changed. The slots aren't reviewed after a
+// write that `is_planned`, since other frames are about to come to them.
+pub fn Sequence.write(
+  edit self,
+  edit store: Store,
+  frame: Int,
+  bytes: [u8],
+  is_planned: Bool = false,
+) fails NoSpace {
   proved require @is_in(store)
   claim @spares_the_rest(store, old self, old store)
   claim if fails { identical(self, old self) }
@@ -105,6 +112,7 @@ pub fn Sequence.write(edit self, edit store: Store, frame: Int, bytes: [u8]) fai
   before = @totals
   @put(edit store, frame, bytes)
   @count_spare(edit store)
+  if is_planned { return }
   if @writes_until_review > 0 {
     urgency = sizing.urgency(before, @totals, bytes.size, @slot(frame).size())
     @writes_until_review = max(0, @writes_until_review - urgency)
@@ -381,6 +389,18 @@ pub fn Sequence.trim(edit self, edit store: Store, trim: Trim) {
 
   if @spare_bytes == 0 { return }
   @layout.trim(edit store, @frames, trim)
+  @count_spare(edit store)
+  proof layout_changes(old self, old store, self, store)
+}
+
+// Takes the very bands that were planned on a trial store, for frames that have no slots yet.
+pub fn Sequence.take_bands(edit self, edit store: Store, planned: Layout) {
+  proved require @is_in(store)
+  claim @is_like(store, old self, old store) and @has_frames_of(old self)
+
+  taken = Layout.adopt(edit store, planned.bands, none, SpanSet())
+    else panic("what was free on the trial store is free")
+  @layout.absorb(taken)
   @count_spare(edit store)
   proof layout_changes(old self, old store, self, store)
 }

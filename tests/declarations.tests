@@ -67,6 +67,46 @@ test "extras are listed, counted and played with the rest, and never missed" {
   expect "{volume.sequence("a.0000.exr")}" == "a.####.exr +2,10-12"
 }
 
+test "declaring a shot again replaces its range and its step" {
+  var volume = with_extras()
+  volume.declare("a.####.exr", 1, 12, 1)
+  expect "{volume.sequence("a.0000.exr")}" == "a.####.exr 1-3,7,10-12"
+  expect shown(volume.missing("a.0000.exr")) == "4-6,8-9"
+
+  volume.declare("a.####.exr", 2, 11, 5)
+  expect "{volume.sequence("a.0000.exr")}" == "a.####.exr 2-7x5 +1,3,10-12"
+}
+
+test "a declaration takes its frames from any sequence, and a withdrawal gives them back" {
+  var volume = Volume(terabyte)
+  listed: List<Text> = [
+    "shot_0001_cam1.exr", "shot_0001_cam2.exr", "shot_0001_cam3.exr", "shot_0002_cam2.exr",
+  ]
+  for name in listed { volume.write(name, name) }
+
+  volume.declare("shot_####_cam2.exr", 1, 2, 1)
+  expect sequences_in(volume, "") == ["shot_####_cam2.exr 1-2", "shot_0001_cam#.exr 1,3"]
+  for name in listed {
+    expect volume.missing(name).is_empty() and volume.read(name) == name.bytes
+  }
+
+  expect volume.list("") == listed
+  expect volume.declare("shot_0001_cam#.exr", 1, 3, 1) fails Error { reason: :already_exists, .. }
+
+  volume.withdraw("shot_####_cam2.exr")
+  expect sequences_in(volume, "") == ["shot_0001_cam#.exr 1-3", "shot_0002_cam#.exr 2"]
+  for name in listed { expect volume.read(name) == name.bytes }
+  expect volume.list("") == listed
+}
+
+test "a frame that's given back lies with the sequence that it joins" {
+  var volume = Volume(terabyte)
+  volume.declare("shot_####_cam2.exr", 1, 2, 1)
+  for name in ["shot_0001_cam1.exr", "shot_0001_cam2.exr"] { volume.write(name, name) }
+  volume.withdraw("shot_####_cam2.exr")
+  expect volume.sequence("shot_0001_cam1.exr").bands == 1
+}
+
 test "no other sequence misses a name that fits a declared pattern" {
   var volume = Volume(terabyte)
   volume.declare("shot_####_cam2.exr", 7, 8)
@@ -83,6 +123,11 @@ test "a name that would be an ordinary file's can be a frame, but a subdirectory
   volume.rename("notes", "scan.r2")
   expect sequences_in(volume, "") == ["scan.r# 2"] and shown(volume.missing("scan.r0")) == "1,3"
   expect volume.list("") == ["scan.r2", "scan.r3"] and volume.read("scan.r2") == "pixels".bytes
+
+  volume.withdraw("scan.r#")
+  expect volume.sequences("").is_empty() and volume.read("scan.r2") == "pixels".bytes
+  volume.declare("scan.r#", 1, 3)
+  expect sequences_in(volume, "") == ["scan.r# 2"] and volume.read("scan.r2") == "pixels".bytes
 }
 
 fn refusal(path: Str, first: Int, last: Int, step: Int) -> Reason? {

@@ -56,7 +56,7 @@ pub fn seeks_to_play(edit volume: Volume, shot: Str, size_of: fn(Int) -> Int) ->
 pub fn seeks_to_read(edit volume: Volume, shot: Str, size_of: fn(Int) -> Int) -> Int {
   volume.reset_activity()
   for range in volume.sequence(frame_path(shot, 0)).present {
-    for frame in range.first..=range.last {
+    for frame in range.first..=range.last by range.step {
       expect volume.read(frame_path(shot, frame)) == picture(frame, size_of(frame))
     }
   }
