@@ -490,7 +490,7 @@ pub fn Volume.withdraw(edit self, path: Str) fails Error {
 
 fn Volume.redeclare(edit self, path: Str, at: Place, pattern: Pattern, shot: Declaration?)
     fails Error {
-  if @parent(at).declared.clash_with(pattern) or @parent(at).is_reserved(pattern) {
+  if @parent(at).declared.clash_with(pattern) or @parent(at).reservation(pattern) is not none {
     fail Error { reason: :already_exists, path }
   }
 
@@ -592,6 +592,7 @@ pub fn Volume.play<E>(edit self, path: Str, show: fn(Int, [u8]) fails E) fails E
 
 // Sets aside one row of slots for the frames from `first` to `last`, each with room for
 // `frame_size` bytes. They're never given up or resized, so a full disk can't refuse such a frame.
+// Of a declared shot, only the declared frames get slots.
 //
 // It replaces any earlier reservation. If the sequence exists, it's copied into the new slots, and
 // the disk needs room for both. Empty slots are only given up for it if it then fits.
@@ -601,7 +602,8 @@ pub fn Volume.reserve(edit self, path: Str, first: Int, last: Int, frame_size: S
   (at, pattern) = @locate_sequence(path)
   frames = frames_between(path, pattern, first, last)
   slot_size = slots.size_for(frame_size)
-  size = frames.size().checked_mul(slot_size) else fail Error { reason: :no_space, path }
+  indexes = @parent(at).declared.indexes_in(pattern, frames)
+  size = indexes.size().checked_mul(slot_size) else fail Error { reason: :no_space, path }
   var trims_done = 0
   loop {
     invariant @is_like(old self)
@@ -609,7 +611,8 @@ pub fn Volume.reserve(edit self, path: Str, first: Int, last: Int, frame_size: S
     spec before = self
     @directories.value_at(at.directory).reserve(edit @store, pattern, frames, slot_size) catch _ {
       proof volume_changes(at.directory, before, @directories, @store)
-      if trims_done == 0 and not @could_rebuild(at, pattern, [Zone.everywhere(slot_size)], frames) {
+      if trims_done == 0
+          and not @could_rebuild(at, pattern, [Zone.everywhere(slot_size)], indexes) {
         fail Error { reason: :no_space, path }
       }
 
@@ -686,7 +689,8 @@ fn Volume.could_rebuild(
   if @spare_bytes() == 0 { return false }
 
   var trial = @store.trial(@spare_space())
-  current = @parent(at).sequences.get(pattern) else Sequence(pattern.frame_limit())
+  current =
+    @parent(at).sequences.get(pattern) else Sequence(@parent(at).declared.index_limit(pattern))
   current.try_rebuild(edit @store, edit trial, plan, reserved) catch _ { return false }
   true
 }

@@ -96,6 +96,11 @@ pub fn Declarations.numbering(self, pattern: Pattern) -> Numbering {
   @shots.get(pattern)?.numbering() else Numbering {}
 }
 
+// The indexes of the frames in a span. Of a declared shot, it leaves out the extras.
+pub fn Declarations.indexes_in(self, pattern: Pattern, frames: Span) -> Span {
+  @shots.get(pattern)?.indexes_in(frames) else frames
+}
+
 // The indexes of a pattern's frames are less than this.
 pub fn Declarations.index_limit(self, pattern: Pattern) -> Int {
   @numbering(pattern).index_limit(pattern.frame_limit())

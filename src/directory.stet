@@ -20,6 +20,10 @@ pub type Directory {
 
   // A declared shot only has a sequence while it has frames or slots.
   pub readonly declared: Declarations = Declarations(),
+
+  // The ranges that were reserved of declared shots. Their sequences only know the indexes of the
+  // declared frames in those, and there may be none.
+  asked: Map<Pattern, Span> = Map(),
 }
   claim are_well_named(@declared, @files, @sequences)
   claim every name in @subdirectories { not is_among(@declared, @files, @sequences, name) }
@@ -426,20 +430,28 @@ pub fn Directory.reserve(
   claim @is_like(store, old self, old store) and @has_names_of(old self)
 
   proof files_are_held(self, store)
-  edit reserving = @sequences.get_or_insert(pattern, Sequence(@declared.index_limit(pattern)))
-  reserving.reserve(edit store, frames, slot_size) catch error {
+  indexes = @declared.indexes_in(pattern, frames)
+  if indexes.is_empty() {
+    @unreserve(edit store, pattern)
+  } else {
+    edit reserving = @sequences.get_or_insert(pattern, Sequence(@declared.index_limit(pattern)))
+    reserving.reserve(edit store, indexes, slot_size) catch error {
+      proof sequence_changes(pattern, old self, old store, self, store)
+      @drop_if_unused(edit store, pattern)
+      fail error
+    }
+
     proof sequence_changes(pattern, old self, old store, self, store)
-    @drop_if_unused(edit store, pattern)
-    fail error
   }
 
-  proof sequence_changes(pattern, old self, old store, self, store)
+  @note_reservation(store, pattern, frames)
 }
 
 pub fn Directory.unreserve(edit self, edit store: Store, pattern: Pattern) {
   proved require @is_in(store)
   claim @is_like(store, old self, old store) and @has_names_of(old self)
 
+  @asked.swap_remove(pattern)
   if not @sequences.has(pattern) { return }
   @sequences[pattern].unreserve(edit store)
   proof sequence_changes(pattern, old self, old store, self, store)
@@ -533,8 +545,18 @@ pub fn Directory.displaced_by(self, pattern: Pattern, declaration: Declaration?)
   found
 }
 
-pub fn Directory.is_reserved(self, pattern: Pattern) -> Bool {
-  @sequences.get(pattern)?.layout.reserved is not none
+// The range of frames that was asked for, if the shot is reserved.
+pub fn Directory.reservation(self, pattern: Pattern) -> Span? {
+  @asked.get(pattern) else @sequences.get(pattern)?.layout.reserved
+}
+
+// Notes the range that has been reserved of a shot, if it's declared.
+pub fn Directory.note_reservation(edit self, _store: Store, pattern: Pattern, frames: Span) {
+  proved require @is_in(_store)
+  claim @is_like(_store, old self, _store) and @has_names_of(old self)
+
+  if @declared.shots.has(pattern) { @asked[pattern] = frames }
+  proof subdirectories_change(old self, self, _store)
 }
 
 fn Directory.drop_if_unused(edit self, edit store: Store, pattern: Pattern) {

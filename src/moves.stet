@@ -72,7 +72,8 @@ fn vacated(directory: Directory, pattern: Pattern, displaced: [Text]) -> List<Sp
   sources = Set.of(displaced.filter_map(name => directory.declared.home_of(name)?.pattern))
   sources.keys().flat_map(source => {
     sequence = directory.sequences[source]
-    is_left = source != pattern and (sequence.totals.frames > 1 or directory.is_reserved(source))
+    is_left =
+      source != pattern and (sequence.totals.frames > 1 or sequence.layout.reserved is not none)
     if is_left { [] } else { sequence.layout.space() }
   })
 }

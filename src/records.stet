@@ -13,13 +13,13 @@
 //
 // Declared shots come first, even those without frames. Each has 18 added to its digits, and after
 // its suffix it has its first frame, the distance to its last, and its step. Its spans are of
-// indexes.
+// indexes, apart from the one that's reserved.
 
 import cursor { Cursor }
 import leb128
 
 import ./chains { Chain }
-import ./declarations { Declaration }
+import ./declarations { Declaration, Declarations }
 import ./directory { Directory, directory_stays, files_are_held }
 import ./layout { Band, Layout, SlotSize }
 import ./names { Digits, Pattern, max_digits }
@@ -43,10 +43,11 @@ pub fn put_directory(edit out: List<u8>, source: Directory) {
   put_number(edit out, patterns.size)
   for pattern in patterns {
     put_pattern(edit out, pattern, source.declared.shots.get(pattern))
+    reserved = source.reservation(pattern)
     if source.sequences.get(pattern) is some(found) {
-      put_sequence(edit out, found)
+      put_sequence(edit out, found, reserved)
     } else {
-      put_sequence(edit out, Sequence(0))
+      put_sequence(edit out, Sequence(0), reserved)
     }
   }
 }
@@ -60,12 +61,12 @@ fn put_pattern(edit out: List<u8>, pattern: Pattern, declaration: Declaration?) 
   }
 }
 
-fn put_sequence(edit out: List<u8>, source: Sequence) {
+fn put_sequence(edit out: List<u8>, source: Sequence, reserved: Span?) {
   slot_size = source.slot_size()
   is_even = source.layout.bands.all(band => band.slot_size == slot_size)
   put_number(edit out, if is_even { slot_size / sector_size } else { 0 })
   put_spans(edit out, source.frames.runs)
-  put_spans(edit out, if source.layout.reserved is some(reserved) { [reserved] } else { [] })
+  put_spans(edit out, if reserved is some(frames) { [frames] } else { [] })
   put_spans(edit out, source.layout.bands.map(band => band.frames))
   for band in source.layout.bands {
     put_number(edit out, band.start / sector_size)
@@ -141,10 +142,11 @@ fn get_shot(edit input: Cursor, edit store: Store, edit found: Directory) -> Boo
   }
 
   spec earlier = store
-  sequence =
-    get_sequence(edit input, edit store, found.declared.index_limit(pattern)) else return false
+  (sequence, reserved) =
+    get_sequence(edit input, edit store, found.declared, pattern) else return false
   proof files_are_held(found, earlier)
   proof directory_stays(found, earlier, store)
+  if reserved is some(frames) { found.note_reservation(store, pattern, frames) }
   if sequence.is_unused() {
     return declaration is not none and sequence.layout.bands.is_empty()
   }
@@ -168,19 +170,28 @@ fn get_pattern(edit input: Cursor) -> (Pattern, Declaration?)? {
   (pattern, some(try Declaration.of(pattern, first, last, step)))
 }
 
-fn get_sequence(edit input: Cursor, edit store: Store, limit: Int) -> Sequence? {
-  claim if result is some(found) { found.is_added_to(store, old store) }
-  claim if result is some(found) {
-    every frame: Int {
-      if found.has(frame) { frame < limit }
+// Also returns the range of frames that's reserved.
+fn get_sequence(
+  edit input: Cursor,
+  edit store: Store,
+  declared: Declarations,
+  pattern: Pattern,
+) -> (Sequence, Span?)? {
+  claim if result is some((found, _)) { found.is_added_to(store, old store) }
+  claim if result is some((found, _)) {
+    every index: Int {
+      if found.has(index) { index < declared.index_limit(pattern) }
     }
   }
 
+  limit = declared.index_limit(pattern)
   common_size = SlotSize.of(try get_sectors(edit input, store))
   var frames = SpanSet()
   for run in try get_spans(edit input, limit) { frames.add(run) }
-  reserved = try get_spans(edit input, limit)
-  if reserved.size > 1 or (reserved.size == 1 and common_size is none) { return none }
+  asked = try get_spans(edit input, pattern.frame_limit())
+  reserved =
+    asked.map(span => declared.indexes_in(pattern, span)).filter(span => not span.is_empty())
+  if asked.size > 1 or (reserved.size == 1 and common_size is none) { return none }
 
   var bands = List<Band>()
   listed = try get_spans(edit input, limit)
@@ -193,7 +204,7 @@ fn get_sequence(edit input: Cursor, edit store: Store, limit: Int) -> Sequence? 
   }
 
   adopted = try Layout.adopt(edit store, bands, reserved.first(), frames)
-  Sequence.adopt(edit store, limit, frames, adopted)
+  (try Sequence.adopt(edit store, limit, frames, adopted), asked.first())
 }
 
 spec fn are_listed_in_order(list: [Span], limit: Int) -> Bool {

@@ -45,6 +45,7 @@ fn sample(edit written: Store) -> Directory {
   }
 
   shot.write(edit written, "a.06.x", List.filled(600, u8(1)))
+  shot.reserve(edit written, Pattern { prefix: "d", digits: 1, suffix: "e2" }, spans.single(5), 512)
   shot.reserve(edit written, Pattern { prefix: "c", digits: 1, suffix: "" }, spans.single(3), 1024)
   shot
 }

@@ -122,7 +122,7 @@ fn describe(directory: Directory, pattern: Pattern, sequence: Sequence) -> Seque
     pattern,
     present: [],
     frame_count: sequence.totals.frames,
-    reserved: sequence.layout.reserved.map(range_of),
+    reserved: directory.reservation(pattern).map(range_of),
     slot_size: sequence.slot_size(),
     frames_elsewhere: sequence.totals.elsewhere,
     bands: sequence.layout.bands.size,

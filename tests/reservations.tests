@@ -78,3 +78,38 @@ test "a reservation that runs out of room while it copies leaves the shot as it 
   expect (volume.sequence("a.0000.exr"), volume.free_bytes()) == before
   expect seeks_to_play(edit volume, "a", _ => 2000) == 1
 }
+
+test "a shot on twos only has slots reserved for its declared frames" {
+  var volume = Volume(30_000_000)
+  volume.declare("beauty.####.exr", 1001, 3000, 2)
+  volume.reserve("beauty.0000.exr", 1001, 3000, 20_000)
+  if each(false, true) { volume = Volume.mount(volume.unmount()) }
+  expect volume.sequence("beauty.0000.exr").reserved == FrameRange { first: 1001, last: 3000 }
+  volume.write("filler", picture(0, volume.free_bytes() - 16))
+  expect volume.free_bytes() == 0 and volume.spare_bytes() == 0
+
+  render(
+    edit volume,
+    "beauty",
+    arrivals(each(Arrival.all), 1000).map(n => 2 * n - 1001),
+    _ => 20_000,
+  )
+  expect seeks_to_play(edit volume, "beauty", _ => 20_000) == 1
+}
+
+test "a reserved shot keeps its declaration, even if no declared frame is in the range" {
+  ((first, last), slots) = each(((0, 9999), 5), ((4, 8), 2), ((4, 4), 0), ((10, 20), 0))
+  var volume = Volume(100 * slot)
+  volume.declare("a.####.exr", 1, 9, 2)
+  volume.reserve("a.0000.exr", 1, 1, 100)
+  volume.reserve("a.0000.exr", first, last, 100)
+  volume = Volume.mount(volume.unmount())
+  expect volume.free_bytes() == (99 - slots) * slot
+  expect volume.missing("a.0000.exr") == [FrameRange { first: 1, last: 9, step: 2 }]
+  expect volume.declare("a.####.exr", 1, 9, 2) fails Error { reason: :already_exists, .. }
+  expect volume.withdraw("a.####.exr") fails Error { reason: :already_exists, .. }
+
+  volume.unreserve("a.0000.exr")
+  volume.withdraw("a.####.exr")
+  expect volume.sequences("").is_empty() and volume.free_bytes() == 99 * slot
+}
