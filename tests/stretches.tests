@@ -119,3 +119,36 @@ test "a shot of stretches fits on a disk of five times its size, however it arri
 test "shots that leave no room to copy a zone at once still fit" {
   expect_to_fit(each(8, 500, 3997))
 }
+
+// The same promises, for a shot on twos or threes that's declared before or after it's written.
+fn expect_to_keep_its_promises_on_a_step(seed: Int) {
+  var rng = random.new(seed), shot = draw_shot(edit rng)
+  (step, is_early, is_roomy) = (rng.between(2, 3), rng.chance(0.5), rng.chance(0.5))
+  while 1001 + step * shot.sizes.size > 9999 { shot = draw_shot(edit rng) }
+
+  var volume = Volume(if is_roomy { 1 << 40 } else { 5 * shot.sizes.sum() })
+  last = 1001 + step * (shot.sizes.size - 1)
+  if is_early { volume.declare("fx.####.exr", 1001, last, step) }
+  for n in draw_arrivals(edit rng, shot) {
+    frame = 1001 + step * (n - 1001)
+
+    // Nothing is promised of a shot with gaps, so a small disk may need the declaration sooner.
+    volume.write(frame_path("fx", frame), picture(frame, shot.size_of(n))) catch _ {
+      expect not is_early and not is_roomy
+      volume.declare("fx.####.exr", 1001, last, step)
+      volume.write(frame_path("fx", frame), picture(frame, shot.size_of(n)))
+    }
+  }
+
+  volume.declare("fx.####.exr", 1001, last, step)
+  expect_one_small_record(volume, shot)
+  seeks = seeks_to_play(edit volume, "fx", frame => shot.sizes[(frame - 1001) / step])
+  if is_roomy {
+    expect seeks <= shot.sizes.size / 20
+    expect volume.activity().bytes_passed <= 2 * volume.activity().bytes_read
+  }
+}
+
+test "a declared shot of stretches is as if its frames were consecutive" (seed: u32) {
+  expect_to_keep_its_promises_on_a_step(seed)
+}
