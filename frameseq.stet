@@ -13,7 +13,7 @@ import ./src/catalog {
 }
 import ./src/chains { Chain }
 import ./src/declarations { Declaration }
-import ./src/directory { Directory, File, files_are_held, subdirectories_change }
+import ./src/directory { Directory, File, Shot, files_are_held, subdirectories_change }
 import ./src/disk
 import ./src/errors
 import ./src/layout { Trim, Zone }
@@ -464,7 +464,7 @@ pub fn Volume.remove_directory(edit self, path: Str) fails Error {
 // The sequences in a directory, in the order of their patterns. It doesn't touch the disk.
 pub fn Volume.sequences(self, path: Str) -> List<SequenceSummary> fails Error {
   found = @directories[@find_directory(path)]
-  var all = found.patterns().map(pattern => summary.summarize(found, pattern))
+  var all = found.shots().map(shot => summary.summarize(found, shot))
   all.sort_by(each => (each.pattern.prefix[..], each.pattern.digits, each.pattern.suffix[..]))
   all
 }
@@ -490,7 +490,7 @@ pub fn Volume.withdraw(edit self, path: Str) fails Error {
 
 fn Volume.redeclare(edit self, path: Str, at: Place, pattern: Pattern, shot: Declaration?)
     fails Error {
-  if @parent(at).declared.clash_with(pattern) or @parent(at).reservation(pattern) is not none {
+  if @parent(at).declared.clash_with(pattern) or @parent(at).is_reserved(pattern) {
     fail Error { reason: :already_exists, path }
   }
 
@@ -527,8 +527,8 @@ fn Volume.could_redeclare(edit self, at: Place, pattern: Pattern, shot: Declarat
 
 // Describes a sequence without touching the disk.
 pub fn Volume.sequence(self, path: Str) -> SequenceSummary fails Error {
-  (at, pattern) = @find_sequence(path)
-  summary.summarize(@parent(at), pattern)
+  at = @locate(path)
+  summary.summarize(@parent(at), @shot_in(at, path))
 }
 
 // The declared frames that aren't there. For a sequence that isn't declared, it's the gaps between
@@ -544,8 +544,8 @@ pub fn Volume.missing(self, path: Str) -> List<FrameRange> fails Error {
     fails
   }
 
-  (at, pattern) = @find_sequence(path)
-  summary.missing(@parent(at), pattern)
+  at = @locate(path)
+  summary.missing(@parent(at), @shot_in(at, path))
 }
 
 // The frames from `first` to `last` that aren't there, which is all of them if none has arrived. Of
@@ -798,15 +798,18 @@ fn Volume.locate_pattern(self, path: Str) -> (Place, Pattern) fails Error {
 }
 
 // Finds a sequence that has frames, or is reserved or declared.
+fn Volume.shot_in(self, at: Place, path: Str) -> Shot fails Error {
+  from self
+
+  if @parent(at).find_shot(at.name) is some(shot) { return shot }
+  fail Error { reason: if names.split(at.name) is none { :not_a_frame } else { :not_found }, path }
+}
+
 fn Volume.find_sequence(self, path: Str) -> (Place, Pattern) fails Error {
   from path
 
   at = @locate(path)
-  parent = @parent(at)
-  if parent.find_frame(at.name) is some(id) { return (at, parent.sequences.key_at(id.sequence)) }
-  home = parent.declared.home_of(at.name) else fail Error { reason: :not_a_frame, path }
-  if not parent.declared.shots.has(home.pattern) { fail Error { reason: :not_found, path } }
-  (at, home.pattern)
+  (at, @shot_in(at, path).pattern)
 }
 
 fn Volume.parent(self, at: Place) -> read Directory { @directories.value_at(at.directory) }

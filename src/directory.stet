@@ -187,9 +187,41 @@ pub fn Directory.is_empty(self) -> Bool {
     and @declared.shots.is_empty()
 }
 
-// The patterns that are declared, and then those of the other sequences.
-pub fn Directory.patterns(self) -> List<Pattern> {
-  @declared.shots.keys() + @sequences.keys().filter(pattern => not @declared.shots.has(pattern))
+// A pattern that's declared or has a sequence. If it has none, `sequence` is an empty one.
+pub data Shot { pattern: read Pattern, sequence: read Sequence }
+
+const no_frames = Sequence(0)
+
+pub fn Directory.sequence_of(self, pattern: Pattern) -> read Sequence {
+  from self
+
+  @sequences.get(pattern) else no_frames
+}
+
+// The shot that a name belongs to. The frame needn't be present.
+pub fn Directory.find_shot(self, name: Str) -> Shot? {
+  from self
+
+  if @find_frame(name) is some(id) {
+    return Shot {
+      pattern: @sequences.key_at(id.sequence),
+      sequence: @sequences.value_at(id.sequence),
+    }
+  }
+
+  at = try @declared.shots.position((try @declared.home_of(name)).pattern)
+  Shot { pattern: @declared.shots.key_at(at), sequence: no_frames }
+}
+
+// The declared shots, and then the others.
+pub fn Directory.shots(self) -> List<Shot> {
+  var all = List<Shot>()
+  for pattern, _ in @declared.shots { all.push(Shot { pattern, sequence: @sequence_of(pattern) }) }
+  for pattern, sequence in @sequences {
+    if not @declared.shots.has(pattern) { all.push(Shot { pattern, sequence }) }
+  }
+
+  all
 }
 
 // Every name in the directory, in the order of their bytes.
@@ -546,8 +578,12 @@ pub fn Directory.displaced_by(self, pattern: Pattern, declaration: Declaration?)
 }
 
 // The range of frames that was asked for, if the shot is reserved.
-pub fn Directory.reservation(self, pattern: Pattern) -> Span? {
-  @asked.get(pattern) else @sequences.get(pattern)?.layout.reserved
+pub fn Directory.reservation(self, shot: Shot) -> Span? {
+  @asked.get(shot.pattern) else shot.sequence.layout.reserved
+}
+
+pub fn Directory.is_reserved(self, pattern: Pattern) -> Bool {
+  @reservation(Shot { pattern, sequence: @sequence_of(pattern) }) is not none
 }
 
 // Notes the range that has been reserved of a shot, if it's declared.

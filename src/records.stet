@@ -39,16 +39,11 @@ pub fn put_directory(edit out: List<u8>, source: Directory) {
     put_number(edit out, chain.size)
   }
 
-  patterns = source.patterns()
-  put_number(edit out, patterns.size)
-  for pattern in patterns {
-    put_pattern(edit out, pattern, source.declared.shots.get(pattern))
-    reserved = source.reservation(pattern)
-    if source.sequences.get(pattern) is some(found) {
-      put_sequence(edit out, found, reserved)
-    } else {
-      put_sequence(edit out, Sequence(0), reserved)
-    }
+  shots = source.shots()
+  put_number(edit out, shots.size)
+  for shot in shots {
+    put_pattern(edit out, shot.pattern, source.declared.shots.get(shot.pattern))
+    put_sequence(edit out, shot.sequence, source.reservation(shot))
   }
 }
 
@@ -136,8 +131,7 @@ fn get_shot(edit input: Cursor, edit store: Store, edit found: Directory) -> Boo
   (pattern, declaration) = get_pattern(edit input) else return false
   if declaration is some(shot) {
     if not found.adopt_declaration(store, pattern, shot) { return false }
-  } else if not pattern.is_usual() or found.declared.shots.has(pattern) {
-    // Otherwise the listing would have names that can't be opened.
+  } else if found.declared.shots.has(pattern) {
     return false
   }
 
@@ -156,13 +150,26 @@ fn get_shot(edit input: Cursor, edit store: Store, edit found: Directory) -> Boo
 }
 
 fn get_pattern(edit input: Cursor) -> (Pattern, Declaration?)? {
+  claim if result is some((pattern, declaration)) {
+    if declaration is some(shot) {
+      shot.last < 10.power(pattern.digits)
+    } else {
+      pattern.is_proper()
+    }
+  }
+
   prefix = try get_text(edit input)
   marked = try get_number(edit input, 2 * max_digits)
   is_declared = marked > max_digits
   digits = try Digits.of(if is_declared { marked - max_digits } else { marked })
   pattern = Pattern { prefix, digits, suffix: try get_text(edit input) }
-  if not path_rules.is_valid_name(pattern.name_of(0)) { return none }
-  if not is_declared { return (pattern, none) }
+
+  // Otherwise the listing would have names that can't be opened.
+  name = pattern.name_of(0)
+  if not path_rules.is_valid_name(name) { return none }
+  if not is_declared {
+    return if names.split(name)?.pattern == pattern { (pattern, none) } else { none }
+  }
 
   first = try get_number(edit input, pattern.frame_limit())
   last = first + try get_number(edit input, pattern.frame_limit())

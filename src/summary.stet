@@ -1,10 +1,9 @@
 // What a caller is told about a sequence. Making it doesn't touch the disk.
 
 import ./declarations { Declaration }
-import ./directory { Directory }
+import ./directory { Directory, Shot }
 import ./names { Pattern }
-import ./sequence { Sequence }
-import ./spans { Span, SpanSet, are_fewest, holds }
+import ./spans { Span, are_fewest, holds }
 
 // The frames from `first` to `last`, including both, or every second of them if `step` is 2.
 pub data FrameRange { first: Int, last: Int, step: Int = 1 }
@@ -88,41 +87,32 @@ fn stepped_ranges_of(shot: Declaration, runs: [Span]) -> List<FrameRange> {
   })
 }
 
-// The frames that a shot is missing. It has to be declared, or have a sequence.
-pub fn missing(directory: Directory, pattern: Pattern) -> List<FrameRange> {
-  if directory.declared.shots.has(pattern) {
-    return missing_in(directory, pattern, spans.everything)
+// The declared frames that aren't there, or else the gaps in a sequence.
+pub fn missing(directory: Directory, shot: Shot) -> List<FrameRange> {
+  if directory.declared.shots.has(shot.pattern) {
+    return missing_in(directory, shot.pattern, spans.everything)
   }
 
-  ranges_of(directory.declared.leave_out(pattern, directory.sequences[pattern].missing()))
+  ranges_of(directory.declared.leave_out(shot.pattern, shot.sequence.missing()))
 }
 
 // The frames of a pattern that should be in a span, and aren't.
 pub fn missing_in(directory: Directory, pattern: Pattern, wanted: Span) -> List<FrameRange> {
+  present = directory.sequence_of(pattern).frames
   if directory.declared.shots.get(pattern) is some(shot) {
-    stepped_ranges_of(shot, gaps_in(directory, pattern, shot.indexes_in(wanted)))
+    stepped_ranges_of(shot, present.gaps_in(shot.indexes_in(wanted)))
   } else {
-    ranges_of(directory.declared.leave_out(pattern, gaps_in(directory, pattern, wanted)))
+    ranges_of(directory.declared.leave_out(pattern, present.gaps_in(wanted)))
   }
 }
 
-fn gaps_in(directory: Directory, pattern: Pattern, indexes: Span) -> List<Span> {
-  sequence = directory.sequences.get(pattern) else return SpanSet().gaps_in(indexes)
-  sequence.frames.gaps_in(indexes)
-}
-
-// A declared shot may have no sequence.
-pub fn summarize(directory: Directory, pattern: Pattern) -> SequenceSummary {
-  sequence = directory.sequences.get(pattern) else return describe(directory, pattern, Sequence(0))
-  describe(directory, pattern, sequence)
-}
-
-fn describe(directory: Directory, pattern: Pattern, sequence: Sequence) -> SequenceSummary {
+pub fn summarize(directory: Directory, found: Shot) -> SequenceSummary {
+  Shot { pattern, sequence } = found
   var summary = SequenceSummary {
     pattern,
     present: [],
     frame_count: sequence.totals.frames,
-    reserved: directory.reservation(pattern).map(range_of),
+    reserved: directory.reservation(found).map(range_of),
     slot_size: sequence.slot_size(),
     frames_elsewhere: sequence.totals.elsewhere,
     bands: sequence.layout.bands.size,
