@@ -26,7 +26,7 @@ import ./src/sequence { Sequence, show_frame }
 import ./src/slots
 import ./src/spans { Span }
 import ./src/store { NoSpace, Store, sector_size }
-import ./src/summary { are_tidy, covers }
+import ./src/summary { are_missing, are_missing_between }
 
 pub type Digits = names.Digits
 
@@ -476,6 +476,14 @@ pub fn Volume.sequences(self, path: Str) -> List<SequenceSummary> fails Error {
 // It replaces any earlier declaration of the pattern, and sets no slots aside. Files that are there
 // already may have to move, and empty slots are only given up for them if they then fit.
 pub fn Volume.declare(edit self, path: Str, first: Int, last: Int, step: Int = 1) fails Error {
+  claim @is_like(old self)
+  claim if succeeds {
+    @declaration_at(path) is some(shot)
+      and (shot.first, shot.last, shot.step) == (first, last, step)
+  } else {
+    @has_declarations_of(old self)
+  }
+
   (at, pattern) = @locate_pattern(path)
   shot = Declaration.of(pattern, first, last, step) else fail Error { reason: :bad_range, path }
   @redeclare(path, at, pattern, shot)
@@ -483,6 +491,9 @@ pub fn Volume.declare(edit self, path: Str, first: Int, last: Int, step: Int = 1
 
 // Ends the declaration that has this path. Its files stay, and are grouped by the usual rule again.
 pub fn Volume.withdraw(edit self, path: Str) fails Error {
+  claim @is_like(old self)
+  claim if succeeds { @declaration_at(path) is none } else { @has_declarations_of(old self) }
+
   (at, pattern) = @locate_pattern(path)
   if not @parent(at).declared.shots.has(pattern) { fail Error { reason: :not_found, path } }
   @redeclare(path, at, pattern, none)
@@ -490,13 +501,22 @@ pub fn Volume.withdraw(edit self, path: Str) fails Error {
 
 fn Volume.redeclare(edit self, path: Str, at: Place, pattern: Pattern, shot: Declaration?)
     fails Error {
+  proved require @is_place(at) and pattern.stands_alone()
+  proved require if shot is some(its) { its.last < 10.power(pattern.digits) }
+  claim @is_like(old self)
+  claim if succeeds {
+    @parent(at).declared.shots.get(pattern) == shot
+  } else {
+    @has_declarations_of(old self)
+  }
+
   if @parent(at).declared.clash_with(pattern) or @parent(at).is_reserved(pattern) {
     fail Error { reason: :already_exists, path }
   }
 
   var trims_done = 0
   loop {
-    invariant @is_like(old self)
+    invariant @is_like(old self) and @has_declarations_of(old self)
 
     if moves.plan(@directories.value_at(at.directory), edit @store, pattern, shot, none)
         is some(planned) {
@@ -516,7 +536,8 @@ fn Volume.redeclare(edit self, path: Str, at: Place, pattern: Pattern, shot: Dec
 
 // Whether the files that have to move would fit, if every spare slot were given up.
 fn Volume.could_redeclare(edit self, at: Place, pattern: Pattern, shot: Declaration?) -> Bool {
-  claim @is_like(old self)
+  proved require @is_place(at) and @parent(at).declared.can_have(pattern, shot)
+  claim @is_like(old self) and @has_declarations_of(old self)
 
   if @spare_bytes() == 0 { return false }
   spare = @spare_space()
@@ -535,11 +556,7 @@ pub fn Volume.sequence(self, path: Str) -> SequenceSummary fails Error {
 // its first and last frames, whether those are present or reserved. It doesn't touch the disk.
 pub fn Volume.missing(self, path: Str) -> List<FrameRange> fails Error {
   claim if @shot_at(path) is some((parent, pattern)) and parent.has_shot(pattern) {
-    succeeds and are_tidy(result, parent.step_of(pattern)) and every frame: Int {
-      covers(result, frame)
-        == (parent.misses(pattern, frame)
-          and (parent.declared.shots.has(pattern) or parent.sequences[pattern].lacks(frame)))
-    }
+    succeeds and are_missing(result, parent, pattern)
   } else {
     fails
   }
@@ -554,9 +571,7 @@ pub fn Volume.missing_between(self, path: Str, first: Int, last: Int) -> List<Fr
     fails Error {
   claim if @shot_at(path) is some((parent, pattern))
       and 0 <= first <= last < 10.power(pattern.digits) {
-    succeeds and are_tidy(result, parent.step_of(pattern)) and every frame: Int {
-      covers(result, frame) == (first <= frame <= last and parent.misses(pattern, frame))
-    }
+    succeeds and are_missing_between(result, parent, pattern, first, last)
   } else {
     fails
   }
@@ -712,7 +727,7 @@ fn Volume.could_repack(edit self, at: Place, pattern: Pattern) -> Bool {
 // Gives up more empty slots, so that a change that needs at least `size` bytes can be tried again.
 // It fails once that can't help.
 fn Volume.make_room(edit self, path: Str, size: Int, edit trims_done: Int) fails Error {
-  claim @is_like(old self)
+  claim @is_like(old self) and @has_declarations_of(old self)
   claim succeeds or fails Error { reason: :no_space, .. }
 
   // A change that can't fit in any case mustn't cost the unfinished shots their slots.
@@ -722,6 +737,7 @@ fn Volume.make_room(edit self, path: Str, size: Int, edit trims_done: Int) fails
 
   for at in 0..@directories.size {
     invariant @is_like(old self) and account_for(@directories, @store)
+    invariant @has_declarations_of(old self)
 
     spec before = self
     @directories.value_at(at).trim(edit @store, Trim.all[trims_done])

@@ -25,6 +25,13 @@ pub fn Declaration.numbering(self) -> Numbering { Numbering { step: @step, phase
 
 // The indexes of the declared frames in a span.
 pub fn Declaration.indexes_in(self, frames: Span) -> Span {
+  claim every frame: Int {
+    result.has(@numbering().index_for(frame)) == (frames.has(frame) and @has(frame))
+  }
+
+  claim result.end <= frame_bound
+    and every index in result.start..result.end { @numbering().phase + index * @step <= @last }
+
   wanted = frames.overlap(Span { start: @first, end: @last + 1 }) else Span { start: 0, end: 0 }
   @numbering().indexes_in(wanted)
 }
@@ -47,18 +54,26 @@ pub spec fn Declarations.cover(self, name: Str) -> Bool {
   any pattern, _ in @shots { pattern.frame_of(name) is not none }
 }
 
-// It's none for the name of an ordinary file.
-pub spec fn Declarations.home(self, name: Str) -> Home? {
-  pattern = @shots.keys().first_where(each => each.frame_of(name) is not none)
-    else (try names.split(name)).pattern
-  Home { pattern, index: @numbering(pattern).index_of(try pattern.frame_of(name)) }
+// A declared pattern has every name that fits it, and a usual one has the rest of its own.
+pub spec fn Declarations.gives(self, pattern: Pattern, name: Str) -> Bool {
+  pattern.frame_of(name) is not none
+    and (@shots.has(pattern) or (pattern.is_proper() and not @cover(name)))
 }
 
-// A frame's name, or none if it has too many digits or the name is another sequence's.
-pub spec fn Declarations.name_for(self, pattern: Pattern, frame: Int) -> Text? {
-  if not 0 <= frame < 10.power(pattern.digits) { return none }
-  name = pattern.name_of(frame)
-  if @home(name)?.pattern == pattern { name } else { none }
+// It's none for the name of an ordinary file. So a name belongs to one sequence at most.
+pub spec fn Declarations.home(self, name: Str) -> Home? {
+  opaque
+
+  claim every pattern: Pattern { (result?.pattern == pattern) == @gives(pattern, name) }
+  claim if result is some(home) {
+    home.pattern.frame_of(name) is some(frame)
+      and home.index == @numbering(home.pattern).index_for(frame)
+      and home.index >= 0
+  }
+
+  pattern = @shots.keys().first_where(each => each.frame_of(name) is not none)
+    else (try names.split(name)).pattern
+  Home { pattern, index: @numbering(pattern).index_for(try pattern.frame_of(name)) }
 }
 
 // A sequence may have this pattern.
@@ -66,15 +81,20 @@ pub spec fn Declarations.allows(self, pattern: Pattern) -> Bool {
   @shots.has(pattern) or pattern.is_proper()
 }
 
+// The index is that of a frame which the pattern can spell, and whose name no other pattern has.
 pub spec fn Declarations.has_name_for(self, pattern: Pattern, index: Int) -> Bool {
-  any name: Text {
-    @home(name) is some(home) and home.pattern == pattern and home.index == index
-  }
+  frame = @numbering(pattern).frame_for(index)
+  0 <= frame < 10.power(pattern.digits)
+    and @numbering(pattern).index_for(frame) == index
+    and every name: Text {
+      if pattern.frame_of(name) == frame { @home(name)?.pattern == pattern }
+    }
 }
 
 // Whether some name would fit both this pattern and another that's declared.
 pub fn Declarations.clash_with(self, pattern: Pattern) -> Bool {
   proved require pattern.stands_alone()
+  claim result == any other, _ in @shots { other != pattern and pattern.meets(other) }
 
   @shots.any((other, _) => other != pattern and pattern.frame_shared_with(other) is not none)
 }
@@ -85,9 +105,24 @@ pub spec fn Declarations.can_have(self, pattern: Pattern, declaration: Declarati
     and if declaration is some(shot) { shot.last < 10.power(pattern.digits) } else { true }
 }
 
+// Whether every name would keep its home, if the pattern had this declaration.
+pub fn Declarations.would_move_nothing(self, pattern: Pattern, declaration: Declaration?) -> Bool {
+  is_same_shot = pattern.is_usual() or (@shots.has(pattern) and declaration is not none)
+  is_same_shot and @numbering(pattern) == (declaration?.numbering() else Numbering {})
+}
+
 // Declares a shot, or withdraws it if it's given none.
 pub fn Declarations.set(edit self, pattern: Pattern, declaration: Declaration?) {
   proved require @can_have(pattern, declaration)
+  claim every other: Pattern {
+    @shots.get(other) == if other == pattern { declaration } else { (old @shots).get(other) }
+  }
+
+  claim every name: Text {
+    if pattern.frame_of(name) is none or (old self).would_move_nothing(pattern, declaration) {
+      @home(name) == (old self).home(name)
+    }
+  }
 
   if declaration is some(shot) { @shots[pattern] = shot } else { @shots.swap_remove(pattern) }
 }
@@ -119,10 +154,19 @@ pub fn Declarations.home_of(self, name: Str) -> Home? {
 
 // Finds the declared pattern that fits a name, by trying each run of digits as the counter.
 fn Declarations.find(self, name: Str) -> FrameName? {
+  claim match result {
+    some(found) => @shots.has(found.pattern) and found.pattern.frame_of(name) == found.frame
+    none => not @cover(name)
+  }
+
   if @shots.is_empty() { return none }
 
   var at: Size = 0
   while at < name.size {
+    invariant every pattern, _ in @shots {
+      pattern.frame_of(name) is none or at <= pattern.prefix.size
+    }
+
     end = name.bytes.skip(at, names.digit_set)
     if names.split_at(name, at, end) is some(found) and @shots.has(found.pattern) { return found }
     at = max(end, at + 1)
@@ -133,10 +177,24 @@ fn Declarations.find(self, name: Str) -> FrameName? {
 
 // Whether each of these indexes, which are below the pattern's limit, is that of one of its names.
 pub fn Declarations.name_all(self, pattern: Pattern, indexes: SpanSet) -> Bool {
+  proved require @allows(pattern) and every index: Int {
+    if holds(indexes.runs, index) { index < @index_limit(pattern) }
+  }
+
+  claim every index: Int {
+    if result and holds(indexes.runs, index) { @has_name_for(pattern, index) }
+  }
+
   if @shots.is_empty() { return true }
 
-  for run in indexes.runs {
+  for done, run in indexes.runs {
+    invariant every n: Int {
+      if holds(indexes.runs[..done], n) { @has_name_for(pattern, n) }
+    }
+
     for index in run.start..run.end {
+      invariant every n in run.start..index { @has_name_for(pattern, n) }
+
       frame = @numbering(pattern).frame_at(index) else return false
       if frame >= pattern.frame_limit() or @home_of(pattern.name_of(frame))?.pattern != pattern {
         return false
@@ -149,11 +207,39 @@ pub fn Declarations.name_all(self, pattern: Pattern, indexes: SpanSet) -> Bool {
 
 // Takes out of some frames of an undeclared pattern those whose names are a declared shot's.
 pub fn Declarations.leave_out(self, pattern: Pattern, take runs: List<Span>) -> List<Span> {
+  proved require pattern.is_proper() and not @shots.has(pattern) and are_fewest(runs)
+  claim are_fewest(result) and every frame: Int {
+    if holds(result, frame) { holds(runs, frame) }
+  }
+
+  claim every name: Text {
+    if pattern.frame_of(name) is some(frame) {
+      holds(result, frame) == (holds(runs, frame) and not @cover(name))
+    }
+  }
+
   if @shots.is_empty() { return runs }
 
   var frames = SpanSet()
-  for run in runs { frames.add(run) }
+  for done, run in runs {
+    invariant every frame: Int { holds(frames.runs, frame) == holds(runs[..done], frame) }
+
+    frames.add(run)
+  }
+
   for other, _ in @shots {
+    invariant every frame: Int {
+      if holds(frames.runs, frame) { holds(runs, frame) }
+    }
+
+    invariant every name: Text {
+      if pattern.frame_of(name) is some(frame) {
+        holds(frames.runs, frame)
+          == (holds(runs, frame)
+            and every done, _ in @shots { _rest.has(done) or done.frame_of(name) is none })
+      }
+    }
+
     if pattern.frame_shared_with(other) is some(frame) { frames.remove(single(frame)) }
   }
 

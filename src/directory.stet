@@ -7,7 +7,6 @@ import ./chains { Chain, chain_stays, part_of }
 import ./declarations { Declaration, Declarations, Home }
 import ./layout { Layout, SlotSize, Trim }
 import ./names { Pattern }
-import ./numbering { Numbering }
 import ./sequence { Sequence, sequence_stays }
 import ./spans { Span, SpanSet, holds }
 import ./store { NoSpace, Store }
@@ -98,6 +97,9 @@ pub fn Directory.adopt_declaration(
   pattern: Pattern,
   shot: Declaration,
 ) -> Bool {
+  proved require @is_in(store) and shot.last < 10.power(pattern.digits)
+  claim @is_like(store, old self, store) and @has_names_of(old self)
+
   if names.parse_pattern("{pattern}") != pattern
       or @declared.shots.has(pattern)
       or @sequences.has(pattern) {
@@ -201,6 +203,12 @@ pub fn Directory.sequence_of(self, pattern: Pattern) -> read Sequence {
 // The shot that a name belongs to. The frame needn't be present.
 pub fn Directory.find_shot(self, name: Str) -> Shot? {
   from self
+  claim match result {
+    some(shot) => @declared.home(name)?.pattern == shot.pattern
+      and @has_shot(shot.pattern)
+      and identical(shot.sequence, @sequence_of(shot.pattern))
+    none => not (@declared.home(name) is some(home) and @has_shot(home.pattern))
+  }
 
   if @find_frame(name) is some(id) {
     return Shot {
@@ -247,11 +255,26 @@ pub fn Directory.names(self) -> List<Text> {
               }
     }
 
-    add_names(edit all, pattern, @declared.numbering(pattern).frames_at(sequence.frames))
+    add_names(edit all, pattern, @frames_of(pattern, sequence))
   }
 
   all.sort()
   all
+}
+
+// The numbers of the frames in one of its sequences.
+fn Directory.frames_of(self, pattern: Pattern, sequence: Sequence) -> SpanSet {
+  proved require identical(@sequences.get(pattern), some(sequence))
+  claim every frame: Int {
+    if holds(result.runs, frame) { frame < 10.power(pattern.digits) }
+  }
+
+  claim every name: Text {
+    (pattern.frame_of(name) is some(frame) and holds(result.runs, frame))
+      == (@has_file(name) and @declared.home(name)?.pattern == pattern)
+  }
+
+  @declared.numbering(pattern).frames_at(sequence.frames)
 }
 
 fn add_names(edit all: List<Text>, pattern: Pattern, frames: SpanSet) {
@@ -484,6 +507,7 @@ pub fn Directory.unreserve(edit self, edit store: Store, pattern: Pattern) {
   claim @is_like(store, old self, old store) and @has_names_of(old self)
 
   @asked.swap_remove(pattern)
+  proof subdirectories_change(old self, self, store)
   if not @sequences.has(pattern) { return }
   @sequences[pattern].unreserve(edit store)
   proof sequence_changes(pattern, old self, old store, self, store)
@@ -497,23 +521,25 @@ pub fn Directory.redeclare(
   edit store: Store,
   pattern: Pattern,
   declaration: Declaration?,
-  planned: Map<Pattern, Layout>,
+  take planned: Map<Pattern, Layout>,
 ) {
   proved require @is_in(store) and @declared.can_have(pattern, declaration)
   claim @is_like(store, old self, old store) and @has_names_of(old self)
+  claim every other: Pattern {
+    @declared.shots.get(other)
+      == if other == pattern { declaration } else { (old @declared).shots.get(other) }
+  }
 
   displaced = @displaced_by(pattern, declaration)
   contents = @take_out(edit store, displaced)
   @set_declaration(store, pattern, declaration)
   joined = planned.keys().filter(target => @sequences.has(target))
-  for target, bands in planned { @take_bands(edit store, target, bands) }
-  for name in displaced {
-    @write(edit store, name, contents[name], is_planned: true) catch _ {
-      panic("the plan has room for every file")
-    }
-  }
-
+  @put_back(edit store, displaced, contents, planned)
+  proof files_are_held(old self, old store)
+  proof files_are_held(self, store)
   for target in joined {
+    invariant @is_like(store, old self, old store) and @has_names_of(old self)
+
     if layout.could_join(@sequences[target].layout.bands) {
       @repack(edit store, target) catch _ {}
     }
@@ -522,10 +548,17 @@ pub fn Directory.redeclare(
 
 // Removes some files, and returns what they held.
 fn Directory.take_out(edit self, edit store: Store, file_names: [Text]) -> Map<Text, List<u8>> {
+  proved require @is_in(store)
+  claim @spares_the_rest(store, old self, old store)
+    and @has_lost(file_names, result, store, old self, old store)
+
   var contents = Map<Text, List<u8>>()
 
   // From the last one back, each only changes the end of its sequence's list of frames.
-  for name in reverse file_names {
+  for left, name in reverse file_names {
+    invariant @spares_the_rest(store, old self, old store)
+    invariant @has_lost(file_names[left..], contents, store, old self, old store)
+
     file = @find_file(name) else panic("each file is listed once")
     contents[name] = @read(edit store, file, spans.everything)
     _ = @remove_file(edit store, name)
@@ -534,12 +567,72 @@ fn Directory.take_out(edit self, edit store: Store, file_names: [Text]) -> Map<T
   contents
 }
 
+// Writes some files in the bands that were planned for them.
+fn Directory.put_back(
+  edit self,
+  edit store: Store,
+  file_names: [Text],
+  contents: Map<Text, List<u8>>,
+  take planned: Map<Pattern, Layout>,
+) {
+  proved require @is_in(store) and every name in file_names { not @subdirectories.has(name) }
+  claim @spares_the_rest(store, old self, old store)
+    and identical(@subdirectories, old @subdirectories)
+  claim every name: Text {
+    @contents(store.disk.image, name)
+      == if file_names.has(name) {
+        contents.get(name)
+      } else {
+        (old self).contents(old store.disk.image, name)
+      }
+  }
+
+  // All the bands come first, since a file that's stored elsewhere could take their space.
+  for name in file_names {
+    invariant @is_like(store, old self, old store) and @has_names_of(old self)
+
+    home = @declared.home_of(name) else continue
+    @take_bands(edit store, home.pattern, planned.swap_remove(home.pattern) else continue)
+  }
+
+  for done, name in file_names {
+    invariant @spares_the_rest(store, old self, old store)
+      and identical(@subdirectories, old @subdirectories)
+    invariant every each: Text {
+      @contents(store.disk.image, each)
+        == if file_names[..done].has(each) {
+          contents.get(each)
+        } else {
+          (old self).contents(old store.disk.image, each)
+        }
+    }
+
+    @write(edit store, name, contents[name], is_planned: true) catch _ {
+      panic("the plan has room for every file")
+    }
+  }
+}
+
 fn Directory.set_declaration(
   edit self,
   _store: Store,
   pattern: Pattern,
   declaration: Declaration?,
 ) {
+  proved require @is_in(_store) and @declared.can_have(pattern, declaration)
+  proved require @declared.would_move_nothing(pattern, declaration)
+    or every name: Text { pattern.frame_of(name) is none or not @has_file(name) }
+
+  claim @is_like(_store, old self, _store) and @has_names_of(old self)
+  claim every other: Pattern {
+    @declared.shots.get(other)
+      == if other == pattern { declaration } else { (old @declared).shots.get(other) }
+  }
+
+  if @sequences.has(pattern) and not @declared.would_move_nothing(pattern, declaration) {
+    panic("a sequence that isn't reserved goes with its last frame")
+  }
+
   @declared.set(pattern, declaration)
 }
 
@@ -555,19 +648,31 @@ fn Directory.take_bands(edit self, edit store: Store, pattern: Pattern, planned:
 
 // The files that another declaration of a pattern, or none, would keep in other places, in order.
 pub fn Directory.displaced_by(self, pattern: Pattern, declaration: Declaration?) -> List<Text> {
-  is_same_shot = pattern.is_usual() or (@declared.shots.has(pattern) and declaration is not none)
-  if is_same_shot and @declared.numbering(pattern) == (declaration?.numbering() else Numbering {}) {
-    return []
+  proved require @declared.can_have(pattern, declaration)
+  claim @declared.would_move_nothing(pattern, declaration) or every name: Text {
+    if pattern.frame_of(name) is not none and @has_file(name) { result.has(name) }
   }
+
+  if @declared.would_move_nothing(pattern, declaration) { return [] }
 
   var found = List<Text>()
   for name, _ in @files {
+    invariant every each, _ in @files {
+      _rest.has(each) or pattern.frame_of(each) is none or found.has(each)
+    }
+
     if pattern.frame_in(name) is not none { found.push(name) }
   }
 
   for other, sequence in @sequences {
+    invariant every name: Text {
+      if pattern.frame_of(name) is not none and @has_file(name) {
+        found.has(name) or (@declared.home(name) is some(home) and _rest.has(home.pattern))
+      }
+    }
+
     if other == pattern {
-      add_names(edit found, pattern, @declared.numbering(pattern).frames_at(sequence.frames))
+      add_names(edit found, pattern, @frames_of(pattern, sequence))
     } else if other.frame_shared_with(pattern) is some(frame) and sequence.frames.has(frame) {
       found.push(other.name_of(frame))
     }

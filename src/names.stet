@@ -96,7 +96,7 @@ pub spec fn Pattern.meets(self, other: Pattern) -> Bool {
 
 // Whether the usual rule for the counter gives this pattern its names.
 pub fn Pattern.is_usual(self) -> Bool {
-  claim result == @is_proper()
+  claim if result { @is_proper() }
 
   split(@name_of(0))?.pattern == self
 }
@@ -124,6 +124,8 @@ pub fn Pattern.frame_shared_with(self, other: Pattern) -> Int? {
   claim every name: Text {
     if @frame_of(name) is some(frame) { (result == frame) == (other.frame_of(name) is not none) }
   }
+
+  claim if result is some(frame) { 0 <= frame < 10.power(@digits) and @meets(other) }
 
   if @name_size() != other.name_size() { return none }
   start = @prefix.size
@@ -171,6 +173,20 @@ pub fn split(name: Str) -> FrameName? {
 
 // Takes some digits of a name for its counter. Returns none if there are too few or too many.
 pub fn split_at(name: Str, start: Size, end: Size) -> FrameName? {
+  claim if result is some(found) {
+    found.pattern.prefix.size == start
+      and found.pattern.digits == end - start
+      and found.pattern.frame_of(name) == found.frame
+  }
+
+  claim every pattern: Pattern {
+    if pattern.frame_of(name) is not none
+        and pattern.prefix.size == start
+        and pattern.digits == end - start {
+      result?.pattern == pattern
+    }
+  }
+
   digits = try Digits.of(end - start)
   frame = try name.bytes[start..end].parse_digits(10)
   proof digits_print_back(name.bytes[start..end])
@@ -333,6 +349,14 @@ pub proof fn one_pattern_fits(a: Pattern, b: Pattern, name: [u8]) {
 
   siblings_split_alike(a, name)
   siblings_split_alike(b, name)
+}
+
+// The usual rule only takes a whole run of digits for a counter.
+pub proof fn proper_stands_alone(pattern: Pattern) {
+  require pattern.is_proper()
+
+  about pattern.is_proper()
+  claim pattern.stands_alone()
 }
 
 proof fn digits_fit(digits: [u8]) {

@@ -15,8 +15,34 @@ const off_step = 2 * frame_bound
 // `phase` is the lowest frame that's on the step.
 pub data Numbering { step: Int = 1, phase: Int = 0 } where 0 <= phase < step
 
+// It's negative for a number that no frame can have, so no two frames share an index.
+pub spec fn Numbering.index_for(self, frame: Int) -> Int {
+  opaque
+
+  claim if @step == 1 { result == frame }
+  claim if result >= 0 { @frame_for(result) == frame }
+  claim if 0 <= frame < frame_bound {
+    0 <= result < 3 * frame_bound
+  } else {
+    @step == 1 or result < 0
+  }
+
+  if @step == 1 { return frame }
+  if not 0 <= frame < frame_bound { return -1 }
+  if frame % @step == @phase { frame / @step } else { off_step + frame }
+}
+
+pub spec fn Numbering.frame_for(self, index: Int) -> Int {
+  opaque
+
+  claim if @step == 1 { result == index }
+
+  if @step == 1 or index < off_step { index * @step + @phase } else { index - off_step }
+}
+
 pub fn Numbering.index_of(self, frame: Int) -> Int {
   require 0 <= frame < frame_bound
+  claim result == @index_for(frame)
 
   if @step == 1 { return frame }
   if frame % @step == @phase { frame / @step } else { off_step + frame }
@@ -24,6 +50,8 @@ pub fn Numbering.index_of(self, frame: Int) -> Int {
 
 // Returns none if no frame has this index.
 pub fn Numbering.frame_at(self, index: Int) -> Int? {
+  claim if result is some(frame) { 0 <= frame < frame_bound and @index_for(frame) == index }
+
   if index < 0 { return none }
   frame = if index < off_step {
     try (try index.checked_mul(@step)).checked_add(@phase)
@@ -41,6 +69,12 @@ pub fn Numbering.index_limit(self, frame_limit: Int) -> Int {
 
 // The indexes of the frames in a span that are on the step.
 pub fn Numbering.indexes_in(self, frames: Span) -> Span {
+  claim every frame in 0..frame_bound {
+    if frames.end <= frame_bound {
+      result.has(@index_for(frame)) == (frames.has(frame) and frame % @step == @phase)
+    }
+  }
+
   Span { start: @count_below(frames.start), end: @count_below(frames.end) }
 }
 
@@ -51,11 +85,25 @@ fn Numbering.count_below(self, frame: Int) -> Int {
 
 // The frames that have these indexes.
 pub fn Numbering.frames_at(self, indexes: SpanSet) -> SpanSet {
+  claim every frame: Int {
+    holds(result.runs, frame) == holds(indexes.runs, @index_for(frame))
+  }
+
   if @step == 1 { return indexes }
 
   var all = List<Int>()
-  for run in indexes.runs {
+  for done, run in indexes.runs {
+    invariant every frame: Int {
+      all.has(frame) == holds(indexes.runs[..done], @index_for(frame))
+    }
+
     for index in run.start..run.end {
+      invariant every frame: Int {
+        all.has(frame)
+          == (holds(indexes.runs[..done], @index_for(frame))
+            or run.start <= @index_for(frame) < index)
+      }
+
       all.push(@frame_at(index) else panic("a sequence only has the indexes of frames"))
     }
   }
@@ -63,6 +111,11 @@ pub fn Numbering.frames_at(self, indexes: SpanSet) -> SpanSet {
   // Taken in order, each frame only changes the end of a list.
   all.sort()
   var frames = SpanSet()
-  for frame in all { frames.add(single(frame)) }
+  for done, frame in all {
+    invariant every n: Int { holds(frames.runs, n) == all[..done].has(n) }
+
+    frames.add(single(frame))
+  }
+
   frames
 }

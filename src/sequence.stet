@@ -8,7 +8,7 @@ part proofs/sequence
 import ./chains { Held, chain_stays, part_of }
 import ./disk { are_within, bytes_in }
 import ./layout { Layout, SlotSize, Trim, Zone, filling_is_kept, slots_are_apart }
-import ./numbering { Numbering, frame_bound }
+import ./numbering { Numbering }
 import ./sizing { Totals }
 import ./slots { Contents, Filling, Slot, filling_for, filling_of }
 import ./spans { Span, SpanSet, are_fewest, holds, single }
@@ -303,13 +303,13 @@ pub fn Sequence.play<E>(self, edit store: Store, numbering: Numbering, show: fn(
     fails E {
   proved require @is_in(store)
   claim before show_frame(frame, bytes, _) {
-    @frame_bytes(old store.disk.image, numbering.index_of(frame)) == bytes
+    @frame_bytes(old store.disk.image, numbering.index_for(frame)) == bytes
       and every show_frame(earlier, _, _) returned _ { earlier < frame }
   }
 
   claim if succeeds {
-    every frame in 0..frame_bound {
-      if @has(numbering.index_of(frame)) { show_frame(frame) returned _ }
+    every frame: Int {
+      if @has(numbering.index_for(frame)) { show_frame(frame) returned _ }
     }
   }
 

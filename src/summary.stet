@@ -3,6 +3,7 @@
 import ./declarations { Declaration }
 import ./directory { Directory, Shot }
 import ./names { Pattern }
+import ./numbering { frame_bound }
 import ./spans { Span, are_fewest, holds }
 
 // The frames from `first` to `last`, including both, or every second of them if `step` is 2.
@@ -79,6 +80,17 @@ pub fn ranges_of(runs: [Span]) -> List<FrameRange> {
 
 // The ranges of the declared frames that have these indexes.
 fn stepped_ranges_of(shot: Declaration, runs: [Span]) -> List<FrameRange> {
+  proved require every run in runs {
+    run.end <= frame_bound and shot.numbering().phase + (run.end - 1) * shot.step < frame_bound
+  }
+
+  proved require are_fewest(runs)
+  claim every frame: Int {
+    covers(result, frame) == holds(runs, shot.numbering().index_for(frame))
+  }
+
+  claim are_tidy(result, shot.step)
+
   phase = shot.numbering().phase
   runs.map(run => FrameRange {
     first: phase + run.start * shot.step,
@@ -87,8 +99,44 @@ fn stepped_ranges_of(shot: Declaration, runs: [Span]) -> List<FrameRange> {
   })
 }
 
+// The ranges have just the frames that a shot expects and misses, and are as few as can be.
+pub spec fn are_missing(ranges: [FrameRange], directory: Directory, pattern: Pattern) -> Bool {
+  are_tidy(ranges, directory.step_of(pattern))
+    and (every frame: Int {
+      if covers(ranges, frame) { directory.expects(pattern, frame) }
+    })
+    and every name: Text {
+      if pattern.frame_of(name) is some(frame) and directory.expects(pattern, frame) {
+        covers(ranges, frame) == directory.misses(pattern, frame, name)
+      }
+    }
+}
+
+// The same, for the frames from `first` to `last`.
+pub spec fn are_missing_between(
+  ranges: [FrameRange],
+  directory: Directory,
+  pattern: Pattern,
+  first: Int,
+  last: Int,
+) -> Bool {
+  are_tidy(ranges, directory.step_of(pattern))
+    and (every frame: Int {
+      if covers(ranges, frame) { first <= frame <= last }
+    })
+    and every name: Text {
+      if pattern.frame_of(name) is some(frame) and first <= frame <= last {
+        covers(ranges, frame) == directory.misses(pattern, frame, name)
+      }
+    }
+}
+
 // The declared frames that aren't there, or else the gaps in a sequence.
 pub fn missing(directory: Directory, shot: Shot) -> List<FrameRange> {
+  proved require directory.has_shot(shot.pattern)
+    and identical(shot.sequence, directory.sequence_of(shot.pattern))
+  claim are_missing(result, directory, shot.pattern)
+
   if directory.declared.shots.has(shot.pattern) {
     return missing_in(directory, shot.pattern, spans.everything)
   }
@@ -98,6 +146,14 @@ pub fn missing(directory: Directory, shot: Shot) -> List<FrameRange> {
 
 // The frames of a pattern that should be in a span, and aren't.
 pub fn missing_in(directory: Directory, pattern: Pattern, wanted: Span) -> List<FrameRange> {
+  proved require directory.declared.allows(pattern)
+  claim are_missing_between(result, directory, pattern, wanted.start, wanted.end - 1)
+  claim if directory.declared.shots.get(pattern) is some(shot) {
+    every frame: Int {
+      if covers(result, frame) { shot.has(frame) }
+    }
+  }
+
   present = directory.sequence_of(pattern).frames
   if directory.declared.shots.get(pattern) is some(shot) {
     stepped_ranges_of(shot, present.gaps_in(shot.indexes_in(wanted)))

@@ -39,11 +39,20 @@ pub spec fn Directory.step_of(self, pattern: Pattern) -> Int {
   @declared.shots.get(pattern)?.step else 1
 }
 
-// The frame's name is this pattern's, and no file has it. If the shot is declared, so is the frame.
-pub spec fn Directory.misses(self, pattern: Pattern, frame: Int) -> Bool {
-  @declared.name_for(pattern, frame) is some(name)
+// A frame's name is this pattern's, and no file has it. If the shot is declared, so is the frame.
+pub spec fn Directory.misses(self, pattern: Pattern, frame: Int, name: Str) -> Bool {
+  @declared.gives(pattern, name)
     and not @has_file(name)
     and if @declared.shots.get(pattern) is some(shot) { shot.has(frame) } else { true }
+}
+
+// The frame is declared, or it lies in a gap of a sequence that isn't.
+pub spec fn Directory.expects(self, pattern: Pattern, frame: Int) -> Bool {
+  if @declared.shots.get(pattern) is some(shot) {
+    shot.has(frame)
+  } else {
+    @sequences.get(pattern) is some(sequence) and sequence.lacks(frame)
+  }
 }
 
 // Something that has space on the disk.
@@ -116,6 +125,27 @@ pub spec fn Directory.keeps_all_but(
   every other: Text {
     other == name
       or @contents(store.disk.image, other) == before.contents(earlier.disk.image, other)
+  }
+}
+
+// It has lost just these files, and `held` has what was in them.
+spec fn Directory.has_lost(
+  self,
+  gone: [Text],
+  held: Map<Text, List<u8>>,
+  store: Store,
+  before: Directory,
+  earlier: Store,
+) -> Bool {
+  identical(@subdirectories, before.subdirectories) and every name: Text {
+    if gone.has(name) {
+      before.has_file(name)
+        and not @has_file(name)
+        and held.get(name) == before.contents(earlier.disk.image, name)
+    } else {
+      @has_file(name) == before.has_file(name)
+        and @contents(store.disk.image, name) == before.contents(earlier.disk.image, name)
+    }
   }
 }
 
@@ -218,7 +248,7 @@ pub proof fn directory_stays(directory: Directory, before: Store, after: Store) 
   }
 }
 
-// Subdirectories take no space, and hold no bytes.
+// Subdirectories and notes of reservations take no space, and hold no bytes.
 pub proof fn subdirectories_change(before: Directory, after: Directory, store: Store) {
   require before.is_in(store),
     identical(after.declared, before.declared),

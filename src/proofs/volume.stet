@@ -41,7 +41,8 @@ spec fn Volume.shot_at(self, path: Str) -> (Directory, Pattern)? {
 // What a frame of the shot at a path holds, or none if it isn't there.
 spec fn Volume.frame_bytes(self, path: Str, frame: Int) -> List<u8>? {
   (parent, pattern) = try @shot_at(path)
-  parent.contents(@store.disk.image, try parent.declared.name_for(pattern, frame))
+  index = parent.declared.numbering(pattern).index_for(frame)
+  parent.sequences.get(pattern)?.frame_bytes(@store.disk.image, index)
 }
 
 spec fn is_at(path: Str, key: Str, name: Str) -> Bool {
@@ -73,6 +74,19 @@ spec fn Volume.differs_only_at(self, path: Str, before: Volume) -> Bool {
       is_at(path, key, name) or @contents_at(key, name) == before.contents_at(key, name)
     }
   }
+}
+
+// Its directories, which are in the same positions, have the same declarations.
+spec fn Volume.has_declarations_of(self, before: Volume) -> Bool {
+  @directories.size == before.directories.size and every at in 0..@directories.size {
+    identical(@directories.value_at(at).declared, before.directories.value_at(at).declared)
+  }
+}
+
+// What's declared of the pattern at a path that has # marks.
+spec fn Volume.declaration_at(self, path: Str) -> Declaration? {
+  at = try path_rules.locate(path)
+  (try @directories.get(at.directory)).declared.shots.get(try names.parse_pattern(at.name))
 }
 
 spec fn Volume.is_like(self, before: Volume) -> Bool {
