@@ -56,7 +56,8 @@ pub spec fn Declarations.cover(self, name: Str) -> Bool {
 
 // A declared pattern has every name that fits it, and a usual one has the rest of its own.
 pub spec fn Declarations.gives(self, pattern: Pattern, name: Str) -> Bool {
-  pattern.frame_of(name) is not none
+  name.size <= Size.max_items()
+    and pattern.frame_of(name) is not none
     and (@shots.has(pattern) or (pattern.is_proper() and not @cover(name)))
 }
 
@@ -71,9 +72,27 @@ pub spec fn Declarations.home(self, name: Str) -> Home? {
       and home.index >= 0
   }
 
-  pattern = @shots.keys().first_where(each => each.frame_of(name) is not none)
-    else (try names.split(name)).pattern
+  pattern = try @owner(name)
   Home { pattern, index: @numbering(pattern).index_for(try pattern.frame_of(name)) }
+}
+
+spec fn Declarations.owner(self, name: Str) -> Pattern? {
+  opaque
+
+  claim if result is some(pattern) { @gives(pattern, name) }
+  claim every pattern: Pattern {
+    if @gives(pattern, name) { result == pattern }
+  }
+
+  // Only a proof can have a longer name.
+  if name.size > Size.max_items() { return none }
+  if @shots.keys().first_where(each => each.frame_of(name) is not none) is some(found) {
+    prove every other, _ in @shots { other.frame_of(name) is none or found.meets(other) }
+    return found
+  }
+
+  prove not @cover(name)
+  names.split(name)?.pattern
 }
 
 // A sequence may have this pattern.

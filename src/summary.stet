@@ -3,7 +3,7 @@
 import ./declarations { Declaration }
 import ./directory { Directory, Shot }
 import ./names { Pattern }
-import ./numbering { frame_bound }
+import ./numbering { Numbering, frame_bound }
 import ./spans { Span, are_fewest, holds }
 
 // The frames from `first` to `last`, including both, or every second of them if `step` is 2.
@@ -91,12 +91,31 @@ fn stepped_ranges_of(shot: Declaration, runs: [Span]) -> List<FrameRange> {
 
   claim are_tidy(result, shot.step)
 
-  phase = shot.numbering().phase
-  runs.map(run => FrameRange {
-    first: phase + run.start * shot.step,
-    last: phase + (run.end - 1) * shot.step,
-    step: shot.step,
-  })
+  ranges = runs.map(run => stepped_range_of(shot.numbering(), run))
+
+  // Without this step, the proof is a long search, which can fail in an importer's program.
+  prove every at, range in ranges {
+    range.has(range.last) and every frame: Int {
+      range.has(frame) == runs[at].has(shot.numbering().index_for(frame))
+    }
+  } by {
+    stepped_range_has(shot.numbering(), runs[at], range)
+  }
+
+  ranges
+}
+
+fn stepped_range_of(numbering: Numbering, run: Span) -> FrameRange {
+  Numbering { step, phase } = numbering
+  FrameRange { first: phase + run.start * step, last: phase + (run.end - 1) * step, step }
+}
+
+proof fn stepped_range_has(numbering: Numbering, run: Span, range: FrameRange) {
+  require run.start < run.end <= frame_bound, range.step == numbering.step, range.last < frame_bound
+  require range.first == numbering.phase + run.start * numbering.step
+  require range.last == numbering.phase + (run.end - 1) * numbering.step
+  claim range.has(range.last)
+  claim every frame: Int { range.has(frame) == run.has(numbering.index_for(frame)) }
 }
 
 // The ranges have just the frames that a shot expects and misses, and are as few as can be.
