@@ -206,11 +206,7 @@ pub fn Declarations.name_all(self, pattern: Pattern, indexes: SpanSet) -> Bool {
 
   if @shots.is_empty() { return true }
 
-  for done, run in indexes.runs {
-    invariant every n: Int {
-      if holds(indexes.runs[..done], n) { @has_name_for(pattern, n) }
-    }
-
+  for run in indexes.runs {
     for index in run.start..run.end {
       invariant every n in run.start..index { @has_name_for(pattern, n) }
 

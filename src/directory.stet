@@ -430,7 +430,6 @@ pub fn Directory.remove_file(edit self, edit store: Store, name: Str) -> Bool {
   claim @spares_the_rest(store, old self, old store)
     and @keeps_all_but(name, store, old self, old store)
 
-  proof files_are_held(self, store)
   match @find_file(name) else return false {
     :ordinary(chain) => {
       @unlink(store, name)
@@ -452,7 +451,6 @@ pub fn Directory.repack(edit self, edit store: Store, pattern: Pattern) fails No
   proved require @is_in(store)
   claim @is_like(store, old self, old store) and @has_names_of(old self)
 
-  proof files_are_held(self, store)
   @sequences[pattern].repack(edit store) catch error {
     proof sequence_changes(pattern, old self, old store, self, store)
     fail error
@@ -466,7 +464,6 @@ pub fn Directory.repack_in_parts(edit self, edit store: Store, pattern: Pattern)
   proved require @is_in(store)
   claim @is_like(store, old self, old store) and @has_names_of(old self)
 
-  proof files_are_held(self, store)
   has_moved = @sequences[pattern].repack_in_parts(edit store)
   proof sequence_changes(pattern, old self, old store, self, store)
   has_moved
@@ -507,7 +504,6 @@ pub fn Directory.unreserve(edit self, edit store: Store, pattern: Pattern) {
   claim @is_like(store, old self, old store) and @has_names_of(old self)
 
   @asked.swap_remove(pattern)
-  proof subdirectories_change(old self, self, store)
   if not @sequences.has(pattern) { return }
   @sequences[pattern].unreserve(edit store)
   proof sequence_changes(pattern, old self, old store, self, store)
@@ -596,8 +592,6 @@ fn Directory.put_back(
   }
 
   for done, name in file_names {
-    invariant @spares_the_rest(store, old self, old store)
-      and identical(@subdirectories, old @subdirectories)
     invariant every each: Text {
       @contents(store.disk.image, each)
         == if file_names[..done].has(each) {
@@ -697,14 +691,12 @@ pub fn Directory.note_reservation(edit self, _store: Store, pattern: Pattern, fr
   claim @is_like(_store, old self, _store) and @has_names_of(old self)
 
   if @declared.shots.has(pattern) { @asked[pattern] = frames }
-  proof subdirectories_change(old self, self, _store)
 }
 
 fn Directory.drop_if_unused(edit self, edit store: Store, pattern: Pattern) {
   proved require @is_in(store)
   claim @is_like(store, old self, old store) and @has_names_of(old self)
 
-  proof files_are_held(self, store)
   if @sequences[pattern].is_unused() {
     @sequences[pattern].release(edit store)
     @sequences.swap_remove(pattern)
@@ -723,8 +715,6 @@ pub fn Directory.trim(edit self, edit store: Store, trim: Trim) {
   claim @is_like(store, old self, old store) and @has_names_of(old self)
 
   for at in 0..@sequences.size {
-    invariant @is_like(store, old self, old store) and @has_names_of(old self)
-
     spec before = self
     spec earlier = store
     proof files_are_held(self, store)

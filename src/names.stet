@@ -189,7 +189,6 @@ pub fn split_at(name: Str, start: Size, end: Size) -> FrameName? {
 
   digits = try Digits.of(end - start)
   frame = try name.bytes[start..end].parse_digits(10)
-  proof digits_print_back(name.bytes[start..end])
   FrameName { pattern: Pattern { prefix: name[..start], digits, suffix: name[end..] }, frame }
 }
 

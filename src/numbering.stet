@@ -93,10 +93,6 @@ pub fn Numbering.frames_at(self, indexes: SpanSet) -> SpanSet {
 
   var all = List<Int>()
   for done, run in indexes.runs {
-    invariant every frame: Int {
-      all.has(frame) == holds(indexes.runs[..done], @index_for(frame))
-    }
-
     for index in run.start..run.end {
       invariant every frame: Int {
         all.has(frame)

@@ -95,9 +95,6 @@ pub fn get_directory(edit input: Cursor, edit store: Store) -> Directory? {
 
   var found = Directory()
   for _ in 0..try get_count(edit input) {
-    invariant found.spares_the_rest(store, Directory(), old store)
-      and found.subdirectories.is_empty()
-
     name = try get_text(edit input)
     if not path_rules.is_valid_name(name) or names.split(name) is not none { return none }
     start = try get_sectors(edit input, store)
@@ -113,8 +110,6 @@ pub fn get_directory(edit input: Cursor, edit store: Store) -> Directory? {
   }
 
   for name in subdirectories {
-    invariant found.spares_the_rest(store, Directory(), old store)
-
     if found.find_file(name) is not none { return none }
     found.add_subdirectory(name)
   }

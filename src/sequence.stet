@@ -317,9 +317,6 @@ pub fn Sequence.play<E>(self, edit store: Store, numbering: Numbering, show: fn(
   var found = List<Span>()
   for done, run in runs {
     invariant every show_frame(shown, _, _) returned _ { done > 0 and shown < runs[done - 1].end }
-    invariant every n: Int {
-      if holds(runs[..done], n) { show_frame(n) returned _ }
-    }
 
     for frame in run.start..run.end {
       invariant every n: Int {
@@ -706,7 +703,6 @@ fn Sequence.clear(edit self, edit store: Store, frames: Span) {
   runs = @frames.runs_in(frames)
   for done, run in runs {
     invariant @spares_the_rest(store, old self, old store)
-    invariant @is_left_of(old self, runs[..done], store.disk.image, old store.disk.image)
 
     for frame in run.start..run.end {
       invariant @is_left_of(

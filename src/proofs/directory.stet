@@ -248,7 +248,7 @@ pub proof fn directory_stays(directory: Directory, before: Store, after: Store) 
   }
 }
 
-// Subdirectories and notes of reservations take no space, and hold no bytes.
+// Subdirectories take no space, and hold no bytes.
 pub proof fn subdirectories_change(before: Directory, after: Directory, store: Store) {
   require before.is_in(store),
     identical(after.declared, before.declared),
