@@ -52,6 +52,14 @@ test "an old disk mounts, and repacking stops its shot from seeking at every lar
   expect volume.sequence(any_frame).slot_size == 125_440
 }
 
+test "a shot on an old disk can be declared" {
+  var volume = mounted(seeking)
+  volume.declare("fx.####.exr", 1001, 1600, 2)
+  expect volume.missing(any_frame).map(gap => "{gap}") == ["1501-1599x2"]
+  volume.withdraw("fx.####.exr")
+  expect seeks_to_play(edit volume, 1500, frame => labeled(frame, 1200, 1299)) == 1
+}
+
 test "repacking mends a shot that filled an old disk, even with no sector free" {
   var volume = mounted(full)
   if each(false, true) {
