@@ -23,10 +23,12 @@
 - Only files are folded. A directory named `sh010` is never a frame.
 - A minus sign is part of the prefix, so `a.-001.exr` isn't in the sequence of `a.0001.exr`.
 - A frame whose size is 0 is present.
-- Writing an even shot in order over empty placeholders writes at most 2 bytes to the disk for each one given.
+- Placeholders get their slots ahead of the frames, for up to three times as many as have come. A render that stops early keeps those until its next writes or a `repack`. An uneven shot or a fade, or one that's written over placeholders in another order, may write more than 2 bytes for each one given.
 - A bad name in a declaration is refused before a missing directory is, and that before a bad range.
 - A declared shot's summary gives its declaration and its reservation as they were asked for, even if the last frame is off the step.
 - A subdirectory with a declared frame's name leaves that frame missing.
+- A declaration or a withdrawal that has no long gap for its frames splits them into as many bands as it takes, which `repack` mends. What's stored elsewhere, or in an ordinary file, needs room for a second copy.
+- A frame that a withdrawal gives to another sequence may have that sequence repacked.
 - A declaration can take a frame from a reserved sequence of another pattern, which keeps its reservation and that frame's slot.
 - A gap in the frames costs a seek and two bytes of directory, also in a shot that's rendered on twos and isn't declared so.
 - A removed frame's slot is kept for its next render. A sequence's record goes with its last frame, unless it's reserved or declared.

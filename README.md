@@ -35,10 +35,30 @@ demo/main.stet renders a whole shot. Build it with `stet build demo/main.stet -o
 | A file with a position | `open` or `create`, then the file's `read`, `write`, `seek` and `resize`, and then **`save`**, without which the changes are dropped |
 | Directories | `make_directories`, `list`, `remove_directory`, `directory_size` |
 | Sequences | `sequences`, `sequence`, `missing` and `missing_between`, none of which touches the disk, and `play` |
+| Declared shots | `declare` gives a shot's pattern, range and step, until `withdraw` |
 | Layout | `reserve` sets slots aside for a shot whose length you know, until `unreserve`. `repack` lays a shot out afresh |
 | The disk | `free_bytes`, `spare_bytes`, `activity`, `reset_activity`, `unmount` and `Volume.mount` |
 
 frameseq.stet describes each one. A call that's refused fails with an `Error`, which has a `reason` and a `path`.
+
+## Declaring a shot
+`volume.declare("sh010/shot_####_cam2.exr", 1001, 1500, 2)` says that every file in that directory with just that many digits in place of the # marks is a frame of one shot, whatever the usual rule for the counter says. That includes files which are there already, but never a subdirectory. Other calls name the shot by any frame's path, as usual.
+
+- The *declared frames* are the first, the first plus the step, and so on up to the last. Just those can be missing, and their ranges carry the step, as in `1003-1007x2`. No other sequence reports a name that fits the pattern.
+- Any other frame is an *extra*, which is stored, listed, counted and played with the rest. A summary has `declared`, and `extras` apart from `present`: `a.####.exr 1-3x2,7 +2,10-12`.
+- A shot without extras seeks, takes space and is recorded as if its declared frames were consecutive, with about 5 more bytes of directory. One that has had extras does so again once they're gone and it's repacked.
+- Declaring sets no slots aside, and `reserve` only does so for the declared frames in its range.
+- A declaration lasts without frames, keeps its directory from being removed, is saved, and moves with its directory. Declaring the pattern again replaces its range and step. After `withdraw`, with the same path, the files are grouped by the usual rule again.
+
+| The first refusal that applies | When |
+|-|-|
+| `bad_path` | The name hasn't just one run of 1 to 18 # marks, with no digit beside it. The directory is checked as for any path |
+| `bad_range` | The first is negative, the last is before it or has too many digits, or the step is under 1 |
+| `not_found` | What's being withdrawn isn't declared |
+| `already_exists` | Some name would also fit another declared pattern, or this pattern's sequence is reserved |
+| `no_space` | Files have to move, and there's no room |
+
+Files move if they change their sequence, or if the step changes or falls on other frames. They're held in memory meanwhile, so the slots of a sequence that they all leave count as room.
 
 ## How it works
 **The counter** is a run of ASCII digits outside the extension, so the 2 in `.jp2` isn't one. If a name has several, the likeliest wins, and the last among equals:
@@ -48,7 +68,7 @@ frameseq.stet describes each one. A call that's refused fails with an `Error`, w
 
 Only A to Z and a to z count as letters. If the winner has more than 18 digits, the name is an ordinary file's. Names are in one sequence if they have the same prefix, suffix and number of digits.
 
-**Slots** lie in rows, called bands, in which they're equal in size, so a frame's address follows from its number. A band grows in place when it can, and otherwise moves, with slots to spare. A frame that's more than 256 slots from every band starts a new one. Playing seeks once at each gap in the frames. On a crowded disk a shot may be split too, at one seek for each band.
+**Slots** lie in rows, called bands, in which they're equal in size, so a frame's address follows from its number. In a declared shot the frames on the step have neighboring slots, and any others have bands of their own. A band grows in place when it can, and otherwise moves, with slots to spare. A frame that's more than 256 slots from every band starts a new one. Playing seeks once at each gap in the frames. On a crowded disk a shot may be split too, at one seek for each band.
 
 **The slot size** starts a quarter larger than the first frame. A frame that's too large is stored elsewhere, and its slot points there, which costs two seeks. If that would take more than about one seek in 20 frames, or the slots are mostly empty, the size is reviewed, and the frames are copied into better slots if there are any. Slots aren't enlarged for scattered frames of over four times the shot's mean size, which can be up to a quarter of them. A reserved shot keeps its slots, and isn't copied while its frames stay in the reserved range.
 
@@ -57,7 +77,9 @@ Only A to Z and a to z count as letters. If the winner has more than 18 digits, 
 - An otherwise empty disk of five times its bytes accepts every frame.
 - It's still one record, which grows by about 8 bytes for each zone.
 
-A disk that an earlier version saved mounts as it is, and `repack` mends its uneven shots, even if they have filled it. An earlier version can't mount a disk on which a shot has several sizes of slot.
+**Placeholders** are empty frames at a shot's end that are being written over. They're given slots like those of the latest frames ahead of time, so an even shot that's written over them in order writes about 1.4 bytes to the disk for each one given, and at most 2.
+
+A disk that an earlier version saved mounts as it is, and `repack` mends its uneven shots, even if they have filled it. An earlier version can't mount a disk on which a shot has several sizes of slot, or is declared.
 
 **The disk** counts a seek whenever an access doesn't begin at the head. Reading a frame carries the head over the rest of its slot, which is counted as `bytes_passed`. Directories are in memory until `unmount` writes them, and no crash is simulated. Frames have no checksums.
 
@@ -81,6 +103,8 @@ A disk that an earlier version saved mounts as it is, and `repack` mends its une
 
 Adding a frame also takes time in proportion to the sequence's gaps. That only shows far beyond a real shot: 100,000 tiny shuffled frames take 0.3 s, and a million take 30 s. Placing a band or a file takes time in proportion to the disk's free gaps, about 50 µs for 100,000 of them.
 
+Declaring or withdrawing a shot of 100,000 small frames that are already there takes about a quarter of a second. One of 5,000 frames of 1 MB takes 4 s, and twice its memory. Each declaration also looks once at every other sequence, declaration and ordinary file in its directory.
+
 A shot of 100,000 small frames in 500 stretches takes under half a second to write. A second take whose frames are many times as large as the first's is an uneven shot until it's half done, and so is copied about five times.
 
 On a disk that's a fifth too small for 200,000 shuffled frames, writing or refusing them all takes 3 s. A `reserve` or a `repack` that doesn't fit looks at every spare slot first, which takes 30 ms halfway through such a night.
@@ -91,23 +115,25 @@ These hold for a new volume, for any disk that mounts, and after any calls on ei
 - **A file reads back.** `read`, `read_at`, `size_of` and `open` give just what `write`, `save` or `rename` last put at that path, and fail only if no file is there. Two paths are the same file only if they're the same apart from a leading /.
 - **No call harms another file.** `write`, `save` and `remove` change only their own file, whatever its size, and `rename` moves just the file or the directories that it's asked to. A call that fails changes no file, and nor does any other call, even when it moves a band or a zone, resizes slots or gives them up.
 - **A listing** has each of its directory's files exactly once, with its leading zeros, in the order of the bytes. Its only other names are the subdirectories on that directory's record.
-- **Missing frames** are exactly those that aren't there, in order and in as few ranges as can be. `missing` and `missing_between` can't edit the volume, so they can't read its disk.
-- **`play`** shows each frame that's present once, in order, with its own bytes, until the viewer fails.
+- **Declaring or withdrawing** changes no listing and no file's bytes, and loses no space. If it succeeds, the pattern has just the declaration that was asked for, or none. If it's refused, no declaration has changed.
+- **Missing frames** are exactly those that aren't there, in order and in as few ranges as can be. Of a declared shot they're just the declared frames, in ranges of its step, and no other sequence misses a name that fits its pattern. `missing` and `missing_between` can't edit the volume, so they can't read its disk.
+- **`play`** shows each frame that's present once, extras too, in order, with its own bytes, until the viewer fails.
 - **No space is shared or lost.** Each byte that's taken belongs to just one band or chain, no two frames' slots overlap, and only what was taken is ever freed. `free_bytes` is exact.
-- **A frame never spills** into a neighbor, whatever the sizes of their slots, since filling a slot changes nothing outside it. The slots of one band are in playing order, with no room between neighbors.
-- **Names.** The counter is the one that the rule above picks. A pattern recognizes exactly the names that split into it, so a name has one sequence at most, and names whose counters differ in width never share one.
+- **A frame never spills** into a neighbor, whatever the sizes of their slots, since filling a slot changes nothing outside it. The slots of one band are in playing order, with no room between neighbors. For a shot that's declared with a step, that order is only tested.
+- **Names.** A name that fits a declared pattern belongs to that shot, and no name fits two. Any other name's counter is the one that the rule above picks. So a name has one sequence at most, and names whose counters differ in width never share one.
 - **The disk** reads back what was written, moved or discarded. No two blocks share memory, and what's read ahead is never stale.
 
 ### Where the proofs stop
 - They're about calls that return. That no call panics or loops forever is only tested.
-- A `write` to a valid place is proved to fail only for lack of space, but not that space really was short. Nor is it proved that `rename`, `reserve`, `repack`, `play` or `mount` accept what they should.
-- They're about what files hold, and not how well they're laid out, so the bounds for an uneven shot are only tested. A call that "changes no file" may still move frames or give up empty slots.
-- They don't reach across `unmount` and `mount`. Whatever mounts is proved to be sound, but not to have the files that were saved.
+- A `write` to a valid place is proved to fail only for lack of space, but not that space really was short. Nor is it proved that `rename`, `reserve`, `repack`, `declare`, `withdraw`, `play` or `mount` accept what they should.
+- Reading a pattern from its # marks is only tested, and so is that a refused `declare` or `withdraw` leaves every slot as it was.
+- They're about what files hold, and not how well they're laid out, so the bounds for an uneven shot, a declared one and placeholders are only tested. A call that "changes no file" may still move frames or give up empty slots.
+- They don't reach across `unmount` and `mount`. Whatever mounts is proved to be sound, but not to have the files or the declarations that were saved.
 - `play` is proved for the viewers in this package. An importer's `stet prove` may prove the claims again for its own, which takes about half a minute the first time.
 - They take Stet's own libraries as correct, including that work on several cores has a plain loop's result.
 
 ### Checked on every call
-The proofs rely on a few checks that would panic: that a frame fits the slot it's put in, that an access lies on the disk, that each piece of a new chain is free, that zones are in order and give no frame a second slot, that a frame which gives up its slot for a smaller one gets it, and that a directory which is renamed or mounted lands on no other.
+The proofs rely on a few checks that would panic: that a frame fits the slot it's put in, that an access lies on the disk, that each piece of a new chain is free, that zones are in order and give no frame a second slot, that a frame which gives up its slot for a smaller one gets it, that the files which a declaration moves get the room that was found for them and leave no sequence behind, and that a directory which is renamed or mounted lands on no other.
 
 ## What's only tested
 Two plain models are compared with a volume over random calls, on roomy and full disks. One is a map of a few long sequences, whose bands meet, merge and fill the disk, and whose stretches come and go. The other is a whole tree, with thirteen patterns, open files, partial reads and files of up to 400 KB, which also predicts the reason for every refusal but a full disk. Between them they cover:
@@ -118,8 +144,10 @@ Two plain models are compared with a volume over random calls, on roomy and full
 - that a mount finds the same `spare_bytes`, and that a refused `reserve` or `repack` gives up no slot
 - that a roomy disk refuses nothing for space, and that even a full one accepts a reserved frame that fits its slot, or an ordinary file that fits in the unused sectors
 
+A third model is one directory in which crossing patterns are declared, withdrawn and reserved, on roomy and full disks. It predicts each summary, and the reason for every refusal but a full disk.
+
 Other tests cover the size of directories, how long a full disk takes to refuse a call, mounting a damaged disk, that the disk's memory is used again, its activity counts, and seeks: one for a whole shot in each of seven orders of arrival, and at most one in fifty frames on a disk that's 95% full. So it's only tested that a shot ends up in one band.
 
-The bounds for an uneven shot are tested on drawn shots of up to six stretches, in many orders and as second takes, and on one of 500 stretches. Three disks that the last version saved are mounted and repacked.
+The bounds for an uneven shot are tested on drawn shots of up to six stretches, in many orders, as second takes, over placeholders and declared on twos and threes, and on one of 500 stretches. Three disks that the last version saved are mounted and repacked.
 
 test/readme_example.sh, which `stet test --scripts` runs, proves and runs the example above in a new program that imports the package. It also fails if a proof there starts to need a long search, since the next small edit could break it.
