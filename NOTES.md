@@ -1,8 +1,7 @@
 # Notes
 
 ## Open questions
-- Does "while this pattern's sequence is reserved" refuse a withdrawal too? It's taken to, with `already_exists`.
-- What does reserving a range with no declared frame in it do? It's accepted and sets no slots aside, and the shot counts as reserved until `unreserve`.
+- What if renumbering would give a frame a subdirectory's name, or one that fits another declared pattern, as `shot_0001_cam2.exr` fits `shot_####_cam2.exr`? The ticket has no such refusal, but rules 1, 2 and 5 outrank it. It's refused with `already_exists`, even if that shot lacks the frame, since the frame would leave the shot that's being renumbered.
 
 ## Rules that must always hold
 1. A listing has exactly the names that were created and not removed, with their leading zeros.
@@ -15,6 +14,8 @@
 8. An uneven shot plays with few seeks, and doesn't fill the disk with empty space. README.md has the bounds.
 9. Declaring or withdrawing never changes a listing or a file's bytes. One that's refused changes no declaration or sequence.
 10. A declared shot without extras keeps rules 4, 6 and 8 as if its declared frames were consecutive, whether it was declared before or after they arrived. One that has had extras does so once they're gone and it's repacked.
+11. After a renumbering, every frame has the same bytes under its new number, and a declared first and last have moved with them. One that's refused, or is by 0, changes nothing.
+12. A renumbering copies no frame, writes at most 512 bytes for each, needs no free space, and adds no seek to playing.
 
 ## Other rules
 - A name may be any text but "", "." and "..", without a / or a NUL. Case matters, and no length is limited.
@@ -26,10 +27,14 @@
 - Placeholders get their slots ahead of the frames, for up to three times as many as have come. A render that stops early keeps those until its next writes or a `repack`. An uneven shot or a fade, or one that's written over placeholders in another order, may write more than 2 bytes for each one given.
 - A bad name in a declaration is refused before a missing directory is, and that before a bad range.
 - A declared shot's summary gives its declaration and its reservation as they were asked for, even if the last frame is off the step.
+- Withdrawing a reserved shot is refused with `already_exists`.
+- Reserving a range with no declared frame in it is accepted and sets no slots aside. The shot counts as reserved until `unreserve`.
 - A subdirectory with a declared frame's name leaves that frame missing.
 - A declaration or a withdrawal that has no long gap for its frames splits them into as many bands as it takes, which `repack` mends. What's stored elsewhere, or in an ordinary file, needs room for a second copy.
 - A frame that a withdrawal gives to another sequence may have that sequence repacked.
 - A declaration can take a frame from a reserved sequence of another pattern, which keeps its reservation and that frame's slot.
+- A renumbering keeps the empty slots, apart from those whose numbers would be negative or have too many digits.
+- A reserved range doesn't count toward a renumbering's `bad_range`. So a sequence that's only reserved is refused with `already_exists` for any offset.
 - A gap in the frames costs a seek and two bytes of directory, also in a shot that's rendered on twos and isn't declared so.
 - A removed frame's slot is kept for its next render. A sequence's record goes with its last frame, unless it's reserved or declared.
 - Empty slots that aren't reserved are given up before a write or an unmount is refused, unless even all of them would be too little. That can scatter an unfinished shot, which `repack` mends. So a refused write may give up empty slots. A `reserve`, `repack`, `declare` or `withdraw` that's refused gives up none.
