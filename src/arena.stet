@@ -142,6 +142,21 @@ pub fn Arena.store(edit self, head: [u8], body: [u8]) -> Block {
   block
 }
 
+// Replaces what's in a block that `store` returned, or in any part of one.
+pub fn Arena.overwrite(edit self, block: Block, bytes: [u8]) {
+  proved require @is_using(block) and bytes.size == block.size
+  claim every cell: Cell {
+    @byte_at(cell)
+      == if block.has(cell) {
+        some(bytes[cell.offset - block.offset])
+      } else {
+        (old self).byte_at(cell)
+      }
+  }
+
+  @chunks[block.chunk][block.offset..block.offset + block.size].copy_from(bytes)
+}
+
 // Frees a block that `store` returned, or any part of one.
 pub fn Arena.release(edit self, block: Block) {
   require block.size > 0

@@ -215,6 +215,26 @@ internal fn SimulatedDisk.write_both(edit self, at: Int, header: [u8], body: [u8
   @image = proof_only(overwritten(@image, at, header + body))
 }
 
+// The same as `write`, for a small change to bytes that were written together. They stay together
+// in memory, which lending them and reading ahead depend on.
+internal fn SimulatedDisk.patch(edit self, at: Int, bytes: [u8]) {
+  require 0 <= at <= @size, bytes.size <= @size - at
+  claim @image == overwritten(old @image, at, bytes)
+
+  end = at + bytes.size
+  if @extents.get(@extents.find(at)) is some(extent)
+      and extent.start <= at
+      and end <= extent.end() {
+    @travel(at, bytes.size)
+    @activity.bytes_written += bytes.size
+    @ahead.forget()
+    @arena.overwrite(extent.part(at, end).block, bytes)
+    @image = proof_only(overwritten(@image, at, bytes))
+  } else {
+    @write(at, bytes)
+  }
+}
+
 // Writes the bytes of a span that was scanned at another address, and discards the span. It counts
 // as any other write does, but nothing is copied in memory.
 internal fn SimulatedDisk.move(edit self, scanned: Span, to: Int) {

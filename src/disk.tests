@@ -79,6 +79,32 @@ test "a move is the same as a read, a write and a discard" (
   expect disk.activity == plain.activity
 }
 
+test "a patch is the same as a write" (
+  writes: List<(Stretch, Stretch)>,
+  at: Stretch,
+  count: Stretch,
+) {
+  var disk = SimulatedDisk(100)
+  for index, (start, size) in writes {
+    disk.write(start, List.filled(2 * size, u8(1 + index % 99)))
+  }
+
+  var plain = copy disk
+  bytes = List.filled_by(count, i => u8(100 + i))
+  plain.write(at, bytes)
+  disk.patch(at, bytes)
+  expect disk.head == plain.head and disk.activity == plain.activity
+  expect disk.bytes_at(0, 100) == plain.bytes_at(0, 100)
+}
+
+test "a patch leaves bytes together that were written together" {
+  var disk = SimulatedDisk(100)
+  disk.write_both(10, "head", "body")
+  disk.patch(10, "HE")
+  scanned = disk.scan(10, 8)
+  expect disk.peek([scanned]) == "HEadbody".bytes
+}
+
 const slot_size = 80_000
 const slot_count = 24
 
@@ -99,6 +125,7 @@ test "reading ahead gives what a plain fetch does" (seed: u32) {
       0 => disk.write_both(near * slot_size, "head", pixels[rng.below(99)..][..sizes[near]])
       1 => disk.write(near * slot_size + rng.below(9000), "scratch")
       2 => disk.discard(Span { start: near * slot_size, end: (near + 1) * slot_size })
+      3 => disk.patch(near * slot_size + rng.below(9000), "patch")
       else => {}
     }
 
