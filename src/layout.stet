@@ -7,6 +7,7 @@
 
 part proofs/layout
 
+import ./numbering { Shift }
 import ./slots { Filling, Slot, filling_of, filling_stays }
 import ./spans { Span, SpanSet, holds, single }
 import ./store { NoSpace, Store, sector_size }
@@ -234,6 +235,11 @@ pub fn Layout.release(edit self, edit store: Store) {
 }
 
 pub fn Layout.unreserve(edit self) { @reserved = none }
+
+// Gives the slots other frames' numbers. No slot moves on the disk.
+pub fn Layout.renumber(edit self, shift: Shift) {
+  @bands = @bands.map(band => Band { ..band, frames: shift.moved(band.frames) })
+}
 
 pub fn Layout.space(self) -> List<Span> { @bands.map(band => band.space_of(band.frames)) }
 

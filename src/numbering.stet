@@ -115,3 +115,34 @@ pub fn Numbering.frames_at(self, indexes: SpanSet) -> SpanSet {
 
   frames
 }
+
+// How indexes change when an offset is added to every frame's number. Those on the step move by
+// `steps`, and the others by `offset`. The spans leave out the frames that would have no number.
+pub data Shift { on_step: Span, steps: Int, off_step: Span, offset: Int }
+
+pub fn Numbering.shift_by(self, offset: Int, frame_limit: Int) -> Shift {
+  require offset.abs() < frame_limit <= frame_bound
+
+  frames = Span { start: max(0, -offset), end: frame_limit - max(0, offset) }
+  Shift {
+    on_step: @indexes_in(frames),
+    steps: (@phase + offset).floor_div(@step),
+    off_step: frames.moved_by(off_step),
+    offset,
+  }
+}
+
+// The indexes that have somewhere to go.
+pub fn Shift.kept(self) -> SpanSet {
+  var kept = SpanSet()
+  kept.add(@on_step)
+  kept.add(@off_step)
+  kept
+}
+
+pub fn Shift.distance(self, index: Int) -> Int {
+  if index < @off_step.start { @steps } else { @offset }
+}
+
+// Where some neighboring indexes go, all of which are kept.
+pub fn Shift.moved(self, indexes: Span) -> Span { indexes.moved_by(@distance(indexes.start)) }

@@ -25,3 +25,18 @@ test "each frame has an index of its own, however large it or the step is" {
 test "an index that no frame has is refused" {
   expect odd.frame_at(each(-1, frame_bound / 2, off_step + 1, Int.max_value())) is none
 }
+
+test "a shift takes a frame's index to that of its new number, if it has one" {
+  step = each(1, 2, 3, 7, Int.max_value())
+  (first, new_first) = (each(0, 4, 9), each(0..10))
+  before = Numbering { step, phase: first % step }
+  after = Numbering { step, phase: new_first % step }
+  shift = before.shift_by(new_first - first, 10)
+  for frame in 0..10 {
+    (index, number) = (before.index_of(frame), frame + new_first - first)
+    expect shift.kept().has(index) == (0 <= number < 10)
+    if 0 <= number < 10 {
+      expect shift.moved(single(index)) == single(after.index_of(number))
+    }
+  }
+}

@@ -8,7 +8,7 @@ part proofs/sequence
 import ./chains { Held, chain_stays, part_of }
 import ./disk { are_within, bytes_in }
 import ./layout { Layout, SlotSize, Trim, Zone, filling_is_kept, slots_are_apart }
-import ./numbering { Numbering }
+import ./numbering { Numbering, Shift }
 import ./sizing { Totals }
 import ./slots { Contents, Filling, Slot, filling_for, filling_of }
 import ./spans { Span, SpanSet, are_fewest, holds, single }
@@ -388,6 +388,27 @@ pub fn Sequence.trim(edit self, edit store: Store, trim: Trim) {
   @layout.trim(edit store, @frames, trim)
   @count_spare(edit store)
   proof layout_changes(old self, old store, self, store)
+}
+
+// Gives every frame a new index, in the slot that it has. The empty slots that would have no index
+// are given up.
+pub fn Sequence.renumber(edit self, edit store: Store, shift: Shift) {
+  require @layout.reserved is none
+  proved require @is_in(store)
+
+  @layout.trim(edit store, shift.kept(), :everywhere)
+  var frames = SpanSet()
+  for run in @frames.runs {
+    for frame in run.start..run.end {
+      slots.relabel(edit store.disk, @slot(frame), frame + shift.distance(frame))
+    }
+
+    frames.add(shift.moved(run))
+  }
+
+  @frames = frames
+  @layout.renumber(shift)
+  @count_spare(edit store)
 }
 
 // Takes the very bands that were planned on a trial store, for frames that have no slots yet.

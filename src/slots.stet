@@ -201,3 +201,8 @@ pub fn move(edit disk: SimulatedDisk, from: Slot, to: Slot, frame: Int) {
   disk.move(Span { start: from.start, end: from.start + header_size + size }, to.start)
   proof same_header(old disk.image, from.start, disk.image, to.start)
 }
+
+// Gives the frame in a slot another number.
+pub fn relabel(edit disk: SimulatedDisk, slot: Slot, frame: Int) {
+  disk.patch(slot.start, u64(frame).le_bytes())
+}

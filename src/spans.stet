@@ -9,6 +9,10 @@ pub fn Span.has(self, n: Int) -> Bool { @start <= n < @end }
 
 pub fn Span.is_empty(self) -> Bool { @start == @end }
 
+pub fn Span.moved_by(self, distance: Int) -> Span {
+  Span { start: @start + distance, end: @end + distance }
+}
+
 // The smallest span that holds both.
 pub fn Span.hull(self, other: Span) -> Span {
   Span { start: min(@start, other.start), end: max(@end, other.end) }
