@@ -52,7 +52,7 @@ pub unique type Volume { store: Store, directories: Directories }
   claim every pub method {
     if fails { @has_files_of(old self) }
   }
-  claim every pub method except [write, save, remove, rename] { @has_files_of(old self) }
+  claim every pub method except [write, save, remove, rename, renumber] { @has_files_of(old self) }
 
 // What `unmount` fails with. Remove a file from the volume to make room, and try again.
 pub unique type StillMounted { pub volume: Volume }
@@ -603,6 +603,19 @@ pub fn Volume.play<E>(edit self, path: Str, show: fn(Int, [u8]) fails E) fails E
   if @directories.value_at(at.directory).sequences.get(pattern) is some(sequence) {
     sequence.play(edit @store, numbering, show)
   }
+}
+
+// Adds `offset`, which may be negative, to the number of every frame at once, and to a declared
+// shot's first and last. No frame is copied, so it needs no room.
+//
+// It's refused with `bad_range` if one of those numbers would be negative or have too many digits,
+// and then with `already_exists` while the sequence is reserved.
+pub fn Volume.renumber(edit self, path: Str, offset: Int) fails Error {
+  (at, pattern) = @find_sequence(path)
+  if not @parent(at).stays_in_range(pattern, offset) { fail Error { reason: :bad_range, path } }
+  if @parent(at).is_reserved(pattern) { fail Error { reason: :already_exists, path } }
+  if offset == 0 { return }
+  @directories.value_at(at.directory).renumber(edit @store, pattern, offset)
 }
 
 // Sets aside one row of slots for the frames from `first` to `last`, each with room for

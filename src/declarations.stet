@@ -146,6 +146,12 @@ pub fn Declarations.set(edit self, pattern: Pattern, declaration: Declaration?) 
   if declaration is some(shot) { @shots[pattern] = shot } else { @shots.swap_remove(pattern) }
 }
 
+// Moves a shot's first and last, if it's declared.
+pub fn Declarations.renumber(edit self, pattern: Pattern, offset: Int) {
+  shot = @shots.get(pattern) else return
+  @set(pattern, Declaration { ..shot, first: shot.first + offset, last: shot.last + offset })
+}
+
 pub fn Declarations.numbering(self, pattern: Pattern) -> Numbering {
   @shots.get(pattern)?.numbering() else Numbering {}
 }

@@ -510,6 +510,26 @@ pub fn Directory.unreserve(edit self, edit store: Store, pattern: Pattern) {
   @drop_if_unused(edit store, pattern)
 }
 
+// Whether the pattern could spell a shot's frames, and any declared first and last, with an offset.
+pub fn Directory.stays_in_range(self, pattern: Pattern, offset: Int) -> Bool {
+  var numbers = @declared.numbering(pattern).frames_at(@sequence_of(pattern).frames)
+  if @declared.shots.get(pattern) is some(shot) {
+    numbers.add(Span { start: shot.first, end: shot.last + 1 })
+  }
+
+  hull = numbers.hull() else return true
+  -hull.start <= offset <= pattern.frame_limit() - hull.end
+}
+
+// Adds an offset to the frames of a shot that isn't reserved, and to any declaration of it.
+pub fn Directory.renumber(edit self, edit store: Store, pattern: Pattern, offset: Int) {
+  proved require @is_in(store)
+
+  shift = @declared.numbering(pattern).shift_by(offset, pattern.frame_limit())
+  if edit @sequences.get(pattern) is some(sequence) { sequence.renumber(edit store, shift) }
+  @declared.renumber(pattern, offset)
+}
+
 // Declares a shot, or withdraws it if it's given none. The files that this displaces are all taken
 // out, and then written in the bands that `moves.plan` found for them.
 pub fn Directory.redeclare(
