@@ -609,11 +609,15 @@ pub fn Volume.play<E>(edit self, path: Str, show: fn(Int, [u8]) fails E) fails E
 // shot's first and last. No frame is copied, so it needs no room.
 //
 // It's refused with `bad_range` if one of those numbers would be negative or have too many digits,
-// and then with `already_exists` while the sequence is reserved.
+// and then with `already_exists` while the sequence is reserved, or if a frame's new name is a
+// subdirectory's or fits another pattern that's declared.
 pub fn Volume.renumber(edit self, path: Str, offset: Int) fails Error {
   (at, pattern) = @find_sequence(path)
   if not @parent(at).stays_in_range(pattern, offset) { fail Error { reason: :bad_range, path } }
-  if @parent(at).is_reserved(pattern) { fail Error { reason: :already_exists, path } }
+  if @parent(at).is_reserved(pattern) or not @parent(at).owns_new_names(pattern, offset) {
+    fail Error { reason: :already_exists, path }
+  }
+
   if offset == 0 { return }
   @directories.value_at(at.directory).renumber(edit @store, pattern, offset)
 }

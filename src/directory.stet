@@ -521,6 +521,20 @@ pub fn Directory.stays_in_range(self, pattern: Pattern, offset: Int) -> Bool {
   -hull.start <= offset <= pattern.frame_limit() - hull.end
 }
 
+// Whether no subdirectory or other shot has a name that a shot's frames would get, with an offset
+// that stays in range.
+pub fn Directory.owns_new_names(self, pattern: Pattern, offset: Int) -> Bool {
+  sequence = @sequences.get(pattern) else return true
+  for run in @frames_of(pattern, sequence).runs {
+    for frame in run.start..run.end {
+      name = pattern.name_of(frame + offset)
+      if @subdirectories.has(name) or @declared.home_of(name)?.pattern != pattern { return false }
+    }
+  }
+
+  true
+}
+
 // Adds an offset to the frames of a shot that isn't reserved, and to any declaration of it.
 pub fn Directory.renumber(edit self, edit store: Store, pattern: Pattern, offset: Int) {
   proved require @is_in(store)

@@ -180,3 +180,31 @@ test "a shot can cross all of eighteen digits, whatever its step" {
     }
   }
 }
+
+test "a frame can't take a subdirectory's name, but a gap or a missing frame can" {
+  var volume = Volume(terabyte)
+  if each(false, true) { volume.declare("sh##", 1, 3) }
+  volume.make_directories("sh12")
+  for name in ["sh01", "sh03"] { volume.write(name, name) }
+  for offset in [9, 11] {
+    expect refusal(edit volume, "sh01", offset) == :already_exists
+  }
+
+  volume.renumber("sh12", 10)
+  volume = Volume.mount(volume.unmount())
+  expect volume.list("") == ["sh11", "sh12", "sh13"] and volume.list("sh12").is_empty()
+}
+
+test "a frame can't take a name that fits another declared pattern, but it can pass over one" {
+  var volume = Volume(terabyte)
+  volume.declare("shot_####_cam2.exr", 1, 2)
+  if each(false, true) { volume.write("shot_0001_cam2.exr", "another shot") }
+  shot = "shot_0001_cam1.exr"
+  volume.write(shot, "pixels")
+  declared = volume.sequence("shot_0001_cam2.exr")
+  expect refusal(edit volume, shot, 1) == :already_exists
+
+  volume.renumber(shot, 2)
+  expect volume.read("shot_0001_cam3.exr") == "pixels".bytes
+  expect volume.sequence("shot_0001_cam2.exr") == declared
+}
