@@ -29,6 +29,7 @@ type Call =
   | reserve(Text, FrameRange)
   | unreserve(Text)
   | repack(Text)
+  | renumber(Text, Int)
 
 data Refused { reason: Reason }
 
@@ -62,6 +63,26 @@ fn Folder.check_clashes(self, pattern: Str) {
   }
 }
 
+fn Folder.renumber(edit self, name: Str, offset: Int) {
+  pattern = @pattern_of(name) else fail Refused { reason: :not_a_frame }
+  if not @shots().has(pattern) { fail Refused { reason: :not_found } }
+  frames = @frames_of(pattern)
+  numbers = frames
+    + if @declared.get(pattern) is some(range) { [range.first, range.last] } else { [] }
+  if numbers.any(n => not digits.has(n + offset)) { fail Refused { reason: :bad_range } }
+  if @reserved.has(pattern) or frames.any(n => not @owns(pattern, n + offset)) {
+    fail Refused { reason: :already_exists }
+  }
+
+  moved = frames.map(n => (spell(pattern, n + offset), copy @files[spell(pattern, n)]))
+  for n in frames { @files.swap_remove(spell(pattern, n)) }
+  for (new_name, bytes) in moved { @files[new_name] = bytes }
+  if edit @declared.get(pattern) is some(range) {
+    range.first += offset
+    range.last += offset
+  }
+}
+
 // Changes nothing if it fails.
 fn Folder.apply(edit self, call: Call) {
   match call {
@@ -84,6 +105,7 @@ fn Folder.apply(edit self, call: Call) {
       pattern = @pattern_of(name) else fail Refused { reason: :not_a_frame }
       @reserved[pattern] = range
     }
+    :renumber(name, offset) => @renumber(name, offset)
     :unreserve(name) | :repack(name) => {
       pattern = @pattern_of(name) else fail Refused { reason: :not_a_frame }
       if not @shots().has(pattern) { fail Refused { reason: :not_found } }
@@ -102,6 +124,7 @@ fn make_call(edit volume: Volume, call: Call) {
     :reserve(name, range) => volume.reserve(name, range.first, range.last, 700)
     :unreserve(name) => volume.unreserve(name)
     :repack(name) => volume.repack(name)
+    :renumber(name, offset) => volume.renumber(name, offset)
   }
 }
 
@@ -129,7 +152,7 @@ fn Studio.call(edit self, call: Call) {
     error.reason
   }
 
-  if refusal is not none and call is :declare(..) | :withdraw(_) {
+  if refusal is not none and call is :declare(..) | :withdraw(_) | :renumber(..) {
     expect (@volume.sequences(""), @volume.free_bytes(), @volume.spare_bytes()) == before
   }
 
@@ -164,7 +187,7 @@ fn Studio.any_bytes(edit self) -> List<u8> {
 }
 
 fn Studio.take_step(edit self) {
-  match @rng.below(100) {
+  match @rng.below(115) {
     0..=34 => @call(:write(@any_name(), @any_bytes()))
     35..=44 => @call(:remove(@any_name()))
     45..=49 => @call(:rename(@any_name(), @any_name()))
@@ -173,6 +196,7 @@ fn Studio.take_step(edit self) {
     83..=85 => @call(:reserve(@any_name(), @any_range(1)))
     86..=93 => @call(:unreserve(@any_name()))
     94..=96 => @call(:repack(@any_name()))
+    97..=111 => @call(:renumber(@any_name(), @rng.below(4) - @rng.below(4)))
     else => @remount()
   }
 }

@@ -270,6 +270,49 @@ test "a volume agrees with a plain map while stretches come and go" (seed: u32) 
   world.expect_all_space_returns()
 }
 
+// Often takes the shot to one end of the model's numbers, where some of its empty slots have none.
+fn World.renumber(edit self, edit rng: random.Rng, family: Family) {
+  @take_step(:unreserve(family))
+  frames = @frames_of(family)
+  if frames.is_empty() { return }
+  (least, most) = (-frames[0], 999 - frames[frames.size - 1])
+  offset = [least, most, rng.between(least, most)][rng.below(3)]
+  before = (@seeks_to_replay(family), @volume.free_bytes() + @volume.spare_bytes())
+
+  @volume.reset_activity()
+  @volume.renumber(family.path(), offset)
+  expect @volume.activity().bytes_written <= 512 * frames.size
+  expect (@seeks_to_replay(family), @volume.free_bytes() + @volume.spare_bytes()) == before
+
+  contents = frames.filter_map(frame => @files.swap_remove(:frame(family, frame)))
+  for at, frame in frames { @files[:frame(family, frame + offset)] = contents[at] }
+}
+
+// It plays twice, so that the answer doesn't depend on where the head was.
+fn World.seeks_to_replay(edit self, family: Family) -> Int {
+  for _ in 0..2 {
+    @volume.reset_activity()
+    @volume.play(family.path(), (_, _) => {})
+  }
+
+  @volume.activity().seeks
+}
+
+test "a volume agrees with a plain map while its shots are renumbered" (seed: u32) {
+  var rng = random.new(seed)
+  var world = World([roomy_disk, 60 * 512, 400 * 512, 3000 * 512][rng.below(4)])
+  world.has_stretches = rng.chance(0.3)
+  for _ in 0..6 {
+    if world.has_stretches { world.work_on_stretch(edit rng) }
+    for _ in 0..25 { world.take_step(random_step(edit rng)) }
+    for family in Family.all { world.renumber(edit rng, family) }
+    world.compare()
+    world.remount()
+  }
+
+  world.expect_all_space_returns()
+}
+
 // Sums up what a map can't predict: which steps fit, where frames lie, and what the head does.
 fn fingerprint(sectors: Int, seed: Int) -> u32 {
   var rng = random.new(seed), world = World(sectors * 512), sum = u32(0)

@@ -65,6 +65,7 @@ type Call =
   | reserve(Shot, Reservation)
   | unreserve(Shot)
   | repack(Shot)
+  | renumber(Shot, Int)
 
 data Refused { reason: Reason }
 
@@ -148,11 +149,25 @@ fn Tree.apply(edit self, call: Call) {
       @check_directory(shot.directory)
       @reserved[shot] = reservation
     }
+    :renumber(shot, offset) => @renumber(shot, offset)
     :unreserve(shot) | :repack(shot) => {
       if not @knows(shot) { fail Refused { reason: :not_found } }
       if call is :unreserve(_) { @reserved.swap_remove(shot) }
     }
   }
+}
+
+fn Tree.renumber(edit self, shot: Shot, offset: Int) {
+  if not @knows(shot) { fail Refused { reason: :not_found } }
+  frames = @frames_of(shot)
+  if frames.any(n => n + offset < 0) { fail Refused { reason: :bad_range } }
+  if @reserved.has(shot) or frames.any(n => @directories.has(shot.path(n + offset))) {
+    fail Refused { reason: :already_exists }
+  }
+
+  renamed = frames.map(n => (shot.path(n + offset), copy @files[shot.path(n)]))
+  for n in frames { @files.swap_remove(shot.path(n)) }
+  for (path, bytes) in renamed { @files[path] = bytes }
 }
 
 fn Tree.move_directory(edit self, from: Str, to: Str) {
@@ -178,6 +193,7 @@ fn make_call(edit volume: Volume, call: Call) {
       volume.reserve(shot.path(0), range.first, range.last, frame_size)
     :unreserve(shot) => volume.unreserve(shot.path(0))
     :repack(shot) => volume.repack(shot.path(0))
+    :renumber(shot, offset) => volume.renumber(shot.path(0), offset)
   }
 }
 
@@ -286,7 +302,7 @@ fn Studio.any_range(edit self) -> FrameRange {
 }
 
 fn Studio.take_step(edit self) {
-  match @rng.below(100) {
+  match @rng.below(110) {
     0..=32 => @call(:write(@any_file(), @any_bytes()))
     33..=42 => @call(:remove(@any_file()))
     43..=49 => @call(:rename(@any_file(), @any_file()))
@@ -300,8 +316,14 @@ fn Studio.take_step(edit self) {
     72..=73 => @remount()
     74..=77 => @open(@any_file())
     78..=87 => @use_a_draft()
+    88..=97 => @renumber(@any_shot())
     else => @compare_a_part(@any_file())
   }
+}
+
+// The model only looks for frames below `frame_count`, so the last one goes to one of those.
+fn Studio.renumber(edit self, shot: Shot) {
+  @call(:renumber(shot, @rng.below(frame_count) - (@tree.frames_of(shot).last() else 0)))
 }
 
 fn Studio.remount(edit self) {
