@@ -23,6 +23,9 @@ fn main() {
   volume.reset_activity()
   volume.play(shot, (frame, bytes) => Console.print("frame {frame} has {bytes.size} bytes"))
   Console.print("{volume.activity().seeks} seeks")  // 2 seeks: to the start, and over the gap
+
+  volume.renumber(shot, 1000)
+  Console.print("{volume.sequence(shot)}")  // beauty.####.exr 1001-1003,1006
 }
 ```
 

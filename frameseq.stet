@@ -13,7 +13,9 @@ import ./src/catalog {
 }
 import ./src/chains { Chain }
 import ./src/declarations { Declaration }
-import ./src/directory { Directory, File, Shot, files_are_held, subdirectories_change }
+import ./src/directory {
+  Directory, File, Shot, files_are_held, no_frame_is_lost, subdirectories_change,
+}
 import ./src/disk
 import ./src/errors
 import ./src/layout { Trim, Zone }
@@ -612,6 +614,21 @@ pub fn Volume.play<E>(edit self, path: Str, show: fn(Int, [u8]) fails E) fails E
 // and then with `already_exists` while the sequence is reserved, or if a frame's new name is a
 // subdirectory's or fits another pattern that's declared.
 pub fn Volume.renumber(edit self, path: Str, offset: Int) fails Error {
+  claim if fails or offset == 0 { identical(self, old self) }
+  claim if succeeds { @has_renumbered(path, offset, old self) }
+  claim if succeeds { @has_every_frame_of(path, offset, old self) }
+  claim if (old self).shot_at(path) is some((parent, pattern)) and parent.has_shot(pattern) {
+    if not parent.has_numbers_for(pattern, offset) {
+      fails Error { reason: :bad_range, .. }
+    } else if parent.is_reserved(pattern) or not parent.has_names_for(pattern, offset) {
+      fails Error { reason: :already_exists, .. }
+    } else {
+      succeeds
+    }
+  } else {
+    fails
+  }
+
   (at, pattern) = @find_sequence(path)
   if not @parent(at).stays_in_range(pattern, offset) { fail Error { reason: :bad_range, path } }
   if @parent(at).is_reserved(pattern) or not @parent(at).owns_new_names(pattern, offset) {
@@ -620,6 +637,8 @@ pub fn Volume.renumber(edit self, path: Str, offset: Int) fails Error {
 
   if offset == 0 { return }
   @directories.value_at(at.directory).renumber(edit @store, pattern, offset)
+  proof no_frame_is_lost((old self).parent(at), old @store.disk.image, pattern, offset)
+  proof volume_changes(at.directory, old self, @directories, @store)
 }
 
 // Sets aside one row of slots for the frames from `first` to `last`, each with room for

@@ -23,6 +23,17 @@ pub spec fn Declaration.has(self, frame: Int) -> Bool {
 
 pub fn Declaration.numbering(self) -> Numbering { Numbering { step: @step, phase: @first % @step } }
 
+proof fn phase_moves(shot: Declaration, offset: Int) {
+  require shot.first + offset >= 0
+  claim shot.numbering().moved_by(offset).phase == (shot.first + offset) % shot.step
+
+  phase = shot.first % shot.step + offset
+  prove shot.first + offset
+    == (shot.first / shot.step + phase.floor_div(shot.step)) * shot.step
+      + phase.floor_mod(shot.step)
+  prove (shot.first + offset) / shot.step == shot.first / shot.step + phase.floor_div(shot.step)
+}
+
 // The indexes of the declared frames in a span.
 pub fn Declaration.indexes_in(self, frames: Span) -> Span {
   claim every frame: Int {
@@ -146,9 +157,51 @@ pub fn Declarations.set(edit self, pattern: Pattern, declaration: Declaration?) 
   if declaration is some(shot) { @shots[pattern] = shot } else { @shots.swap_remove(pattern) }
 }
 
+// The pattern could spell any first and last that it has, with an offset.
+pub spec fn Declarations.stay_in_range(self, pattern: Pattern, offset: Int) -> Bool {
+  shot = @shots.get(pattern) else return true
+  0 <= shot.first + offset and shot.last + offset < 10.power(pattern.digits)
+}
+
+// They're what they were, apart from an offset to one shot's first and last.
+pub spec fn Declarations.are_moved(
+  self,
+  pattern: Pattern,
+  offset: Int,
+  before: Declarations,
+) -> Bool {
+  every other: Pattern {
+    if other == pattern and before.shots.get(other) is some(was) {
+      @shots.get(other) is some(shot)
+        and shot.first == was.first + offset
+        and shot.last == was.last + offset
+        and shot.step == was.step
+    } else {
+      @shots.get(other) == before.shots.get(other)
+    }
+  }
+}
+
+// Each name has the sequence that it had, and its index too unless it's this pattern's.
+pub spec fn Declarations.keep_homes(self, pattern: Pattern, before: Declarations) -> Bool {
+  every name: Text {
+    if before.home(name)?.pattern == pattern {
+      @home(name)?.pattern == pattern
+    } else {
+      @home(name) == before.home(name)
+    }
+  }
+}
+
 // Moves a shot's first and last, if it's declared.
 pub fn Declarations.renumber(edit self, pattern: Pattern, offset: Int) {
+  proved require @stay_in_range(pattern, offset)
+  claim @are_moved(pattern, offset, old self)
+  claim @numbering(pattern) == (old self).numbering(pattern).moved_by(offset)
+  claim @keep_homes(pattern, old self)
+
   shot = @shots.get(pattern) else return
+  proof phase_moves(shot, offset)
   @set(pattern, Declaration { ..shot, first: shot.first + offset, last: shot.last + offset })
 }
 

@@ -7,6 +7,7 @@ import ./chains { Chain, chain_stays, part_of }
 import ./declarations { Declaration, Declarations, Home }
 import ./layout { Layout, SlotSize, Trim }
 import ./names { Pattern }
+import ./numbering { Shift }
 import ./sequence { Sequence, sequence_stays }
 import ./spans { Span, SpanSet, holds }
 import ./store { NoSpace, Store }
@@ -512,7 +513,9 @@ pub fn Directory.unreserve(edit self, edit store: Store, pattern: Pattern) {
 
 // Whether the pattern could spell a shot's frames, and any declared first and last, with an offset.
 pub fn Directory.stays_in_range(self, pattern: Pattern, offset: Int) -> Bool {
-  var numbers = @declared.numbering(pattern).frames_at(@sequence_of(pattern).frames)
+  claim result == @has_numbers_for(pattern, offset)
+
+  var numbers = @numbers_of(pattern)
   if @declared.shots.get(pattern) is some(shot) {
     numbers.add(Span { start: shot.first, end: shot.last + 1 })
   }
@@ -524,9 +527,19 @@ pub fn Directory.stays_in_range(self, pattern: Pattern, offset: Int) -> Bool {
 // Whether no subdirectory or other shot has a name that a shot's frames would get, with an offset
 // that stays in range.
 pub fn Directory.owns_new_names(self, pattern: Pattern, offset: Int) -> Bool {
-  sequence = @sequences.get(pattern) else return true
-  for run in @frames_of(pattern, sequence).runs {
+  proved require @has_numbers_for(pattern, offset)
+  claim result == @has_names_for(pattern, offset)
+
+  runs = @numbers_of(pattern).runs
+  for done, run in runs {
+    invariant every n: Int {
+      if holds(runs[..done], n) { @can_name(pattern, n + offset) }
+    }
+
     for frame in run.start..run.end {
+      invariant every n in run.start..frame { @can_name(pattern, n + offset) }
+
+      prove holds(runs, frame)
       name = pattern.name_of(frame + offset)
       if @subdirectories.has(name) or @declared.home_of(name)?.pattern != pattern { return false }
     }
@@ -535,13 +548,41 @@ pub fn Directory.owns_new_names(self, pattern: Pattern, offset: Int) -> Bool {
   true
 }
 
+fn Directory.numbers_of(self, pattern: Pattern) -> SpanSet {
+  claim every frame: Int { holds(result.runs, frame) == @has_frame(pattern, frame) }
+
+  sequence = @sequences.get(pattern) else return SpanSet()
+  @declared.numbering(pattern).frames_at(sequence.frames)
+}
+
 // Adds an offset to the frames of a shot that isn't reserved, and to any declaration of it.
 pub fn Directory.renumber(edit self, edit store: Store, pattern: Pattern, offset: Int) {
   proved require @is_in(store)
+    and @has_numbers_for(pattern, offset)
+    and @has_names_for(pattern, offset)
+  claim @spares_the_rest(store, old self, old store)
+    and @declared.are_moved(pattern, offset, old @declared)
+  claim every name: Text {
+    @contents(store.disk.image, name)
+      == (old self).renumbered(old store.disk.image, pattern, offset, name)
+  }
 
+  proof files_are_held(self, store)
   shift = @declared.numbering(pattern).shift_by(offset, pattern.frame_limit())
+  proof shift_suits(self, pattern, offset, shift)
   if edit @sequences.get(pattern) is some(sequence) { sequence.renumber(edit store, shift) }
   @declared.renumber(pattern, offset)
+  proof names_stay_sound(old self, pattern, offset, shift, @declared, @sequences)
+  proof one_changes(:sequence(pattern), old self, old store, self, store)
+  proof contents_move(
+    pattern,
+    offset,
+    shift,
+    old self,
+    old store.disk.image,
+    self,
+    store.disk.image,
+  )
 }
 
 // Declares a shot, or withdraws it if it's given none. The files that this displaces are all taken

@@ -225,10 +225,15 @@ internal fn SimulatedDisk.patch(edit self, at: Int, bytes: [u8]) {
   if @extents.get(@extents.find(at)) is some(extent)
       and extent.start <= at
       and end <= extent.end() {
+    block = extent.part(at, end).block
+    prove every cell: Cell {
+      if block.has(cell) { @extents.cell_at(at + cell.offset - block.offset) == cell }
+    }
+
     @travel(at, bytes.size)
     @activity.bytes_written += bytes.size
     @ahead.forget()
-    @arena.overwrite(extent.part(at, end).block, bytes)
+    @arena.overwrite(block, bytes)
     @image = proof_only(overwritten(@image, at, bytes))
   } else {
     @write(at, bytes)

@@ -238,7 +238,36 @@ pub fn Layout.unreserve(edit self) { @reserved = none }
 
 // Gives the slots other frames' numbers. No slot moves on the disk.
 pub fn Layout.renumber(edit self, shift: Shift) {
+  proved require every band in @bands {
+    every frame in band.frames.start..band.frames.end { shift.keeps(frame) }
+  }
+
+  claim every n: Int { @uses(n) == (old self).uses(n) }
+  claim every frame: Int { @slot_of(frame) == (old self).slot_of(shift.source(frame)) }
+
   @bands = @bands.map(band => Band { ..band, frames: shift.moved(band.frames) })
+  prove every at, band in @bands {
+    (every n: Int { band.uses(n) == (old @bands)[at].uses(n) })
+      and every frame in band.frames.start..band.frames.end {
+        band.slot_of(frame) == (old @bands)[at].slot_of(shift.source(frame))
+      }
+  } by {
+    same_slots((old @bands)[at], band)
+  }
+}
+
+// Writes another number in the header of a frame that's present.
+pub fn Layout.relabel(self, edit store: Store, frame: Int, label: Int) {
+  proved require @is_in(store)
+  claim @has_new_label(frame, label, store, old store)
+
+  slots.relabel(
+    edit store.disk,
+    @slot(frame) else panic("a frame that's present has a slot"),
+    label,
+  )
+  proof slots_are_apart(self, frame)
+  proof other_slots_stay(self, frame, old store.disk.image, store.disk.image)
 }
 
 pub fn Layout.space(self) -> List<Span> { @bands.map(band => band.space_of(band.frames)) }
@@ -279,10 +308,12 @@ pub fn Layout.trim(edit self, edit store: Store, present: SpanSet, trim: Trim) {
   proved require @is_in(store)
   claim @spares_the_rest(store, old self, old store)
   claim @keeps_frames(store.disk.image, old self, old store.disk.image, present)
+  claim if trim is :everywhere and @reserved is none { @only_has_slots_for(present) }
 
   all = @bands.take()
   @bytes = 0
   for done, band in all {
+    invariant if trim is :everywhere and @reserved is none { @only_has_slots_for(present) }
     invariant every n: Int {
       if @uses(n) { any_uses(all[..done], n) }
     }
@@ -327,6 +358,7 @@ fn Layout.keep_part(edit self, edit store: Store, band: Band, kept: SpanSet) {
   }
 
   claim every other in @bands { other.frames.end <= band.frames.end }
+  claim every other in @bands { (old @bands).has(other) or kept.runs.has(other.frames) }
   claim every n: Int {
     is_kept = band.uses(n) and holds(kept.runs, band.frame_at(n))
     @uses(n) == ((old self).uses(n) or is_kept)
@@ -350,6 +382,7 @@ fn Layout.keep_part(edit self, edit store: Store, band: Band, kept: SpanSet) {
   }
 
   for done, frames in kept.runs {
+    invariant every other in @bands { (old @bands).has(other) or kept.runs.has(other.frames) }
     invariant every other in @bands {
       other.frames.end <= if done == 0 { band.frames.start } else { kept.runs[done - 1].end }
     }

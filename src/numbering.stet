@@ -118,31 +118,124 @@ pub fn Numbering.frames_at(self, indexes: SpanSet) -> SpanSet {
 
 // How indexes change when an offset is added to every frame's number. Those on the step move by
 // `steps`, and the others by `offset`. The spans leave out the frames that would have no number.
-pub data Shift { on_step: Span, steps: Int, off_step: Span, offset: Int }
+pub data Shift { low: Span, steps: Int, high: Span, offset: Int }
+  where low.end < high.start
+    and 0 <= low.start + steps
+    and low.end + steps < high.start + offset
+    and high.end + offset <= 3 * frame_bound
+
+pub spec fn Shift.keeps(self, index: Int) -> Bool {
+  opaque
+  @low.start <= index < @low.end or @high.start <= index < @high.end
+}
+
+// Where an index goes.
+pub spec fn Shift.target(self, index: Int) -> Int {
+  opaque
+
+  claim if @keeps(index) { 0 <= result < 3 * frame_bound and @source(result) == index }
+
+  index + if index < @high.start { @steps } else { @offset }
+}
+
+// The index that goes to this one, or -1 if none does.
+pub spec fn Shift.source(self, index: Int) -> Int {
+  opaque
+
+  if @low.start <= index - @steps < @low.end { return index - @steps }
+  if @high.start <= index - @offset < @high.end { index - @offset } else { -1 }
+}
+
+pub proof fn source_goes_back(shift: Shift, index: Int) {
+  about shift.source(index)
+  claim shift.source(index) == -1
+    or (shift.keeps(shift.source(index)) and shift.target(shift.source(index)) == index)
+}
+
+// How a shot is numbered once an offset has been added to its frames.
+pub spec fn Numbering.moved_by(self, offset: Int) -> Numbering {
+  opaque
+
+  claim result.step == @step
+
+  Numbering { ..self, phase: (@phase + offset).floor_mod(@step) }
+}
+
+// It takes each frame's index to that of its new number, if both numbers are below the limit.
+pub spec fn Shift.adds(self, offset: Int, before: Numbering, frame_limit: Int) -> Bool {
+  every frame in 0..frame_limit {
+    if 0 <= frame + offset < frame_limit {
+      @keeps(before.index_for(frame))
+        and @target(before.index_for(frame)) == before.moved_by(offset).index_for(frame + offset)
+    }
+  }
+}
 
 pub fn Numbering.shift_by(self, offset: Int, frame_limit: Int) -> Shift {
   require offset.abs() < frame_limit <= frame_bound
+  claim result.adds(offset, self, frame_limit)
 
   frames = Span { start: max(0, -offset), end: frame_limit - max(0, offset) }
   Shift {
-    on_step: @indexes_in(frames),
+    low: @indexes_in(frames),
     steps: (@phase + offset).floor_div(@step),
-    off_step: frames.moved_by(off_step),
+    high: frames.moved_by(off_step),
     offset,
   }
 }
 
 // The indexes that have somewhere to go.
 pub fn Shift.kept(self) -> SpanSet {
+  claim every index: Int { holds(result.runs, index) == @keeps(index) }
+
   var kept = SpanSet()
-  kept.add(@on_step)
-  kept.add(@off_step)
+  kept.add(@low)
+  kept.add(@high)
   kept
 }
 
 pub fn Shift.distance(self, index: Int) -> Int {
-  if index < @off_step.start { @steps } else { @offset }
+  claim index + result == @target(index)
+
+  if index < @high.start { @steps } else { @offset }
 }
 
 // Where some neighboring indexes go, all of which are kept.
-pub fn Shift.moved(self, indexes: Span) -> Span { indexes.moved_by(@distance(indexes.start)) }
+pub fn Shift.moved(self, indexes: Span) -> Span {
+  proved require not indexes.is_empty()
+    and every index in indexes.start..indexes.end { @keeps(index) }
+  claim result.start == @target(indexes.start) and result.end == @target(indexes.end - 1) + 1
+  claim result.size() == indexes.size()
+  claim every index: Int {
+    result.has(index) == (indexes.start <= @source(index) < indexes.end)
+  }
+
+  claim every index in result.start..result.end {
+    @source(index) - indexes.start == index - result.start
+  }
+
+  prove not @keeps(@low.end) and @keeps(indexes.start) and @keeps(indexes.end - 1)
+  prove not indexes.has(@low.end)
+  indexes.moved_by(@distance(indexes.start))
+}
+
+pub fn Shift.all_moved(self, indexes: SpanSet) -> SpanSet {
+  proved require every index: Int {
+    if holds(indexes.runs, index) { @keeps(index) }
+  }
+
+  claim every index: Int {
+    holds(result.runs, index) == holds(indexes.runs, @source(index))
+  }
+
+  var moved = SpanSet()
+  for done, run in indexes.runs {
+    invariant every index: Int {
+      holds(moved.runs, index) == holds(indexes.runs[..done], @source(index))
+    }
+
+    moved.add(@moved(run))
+  }
+
+  moved
+}

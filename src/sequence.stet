@@ -394,21 +394,49 @@ pub fn Sequence.trim(edit self, edit store: Store, trim: Trim) {
 // are given up.
 pub fn Sequence.renumber(edit self, edit store: Store, shift: Shift) {
   require @layout.reserved is none
-  proved require @is_in(store)
-
-  @layout.trim(edit store, shift.kept(), :everywhere)
-  var frames = SpanSet()
-  for run in @frames.runs {
-    for frame in run.start..run.end {
-      slots.relabel(edit store.disk, @slot(frame), frame + shift.distance(frame))
-    }
-
-    frames.add(shift.moved(run))
+  proved require @is_in(store) and every frame: Int {
+    if @has(frame) { shift.keeps(frame) }
   }
 
-  @frames = frames
+  claim @spares_the_rest(store, old self, old store)
+  claim every frame: Int { @has(frame) == (old self).has(shift.source(frame)) }
+  claim every frame: Int {
+    @frame_bytes(store.disk.image, frame)
+      == (old self).frame_bytes(old store.disk.image, shift.source(frame))
+  }
+
+  @layout.trim(edit store, shift.kept(), :everywhere)
+  proof layout_changes(old self, old store, self, store)
+  spec trimmed = self
+  spec earlier = store
+  @relabel(edit store, shift)
+  @frames = shift.all_moved(@frames)
   @layout.renumber(shift)
+  proof indexes_change(shift, trimmed, earlier, self, store)
   @count_spare(edit store)
+}
+
+// Writes each frame's new index in its header.
+fn Sequence.relabel(self, edit store: Store, shift: Shift) {
+  proved require @layout.is_in(store)
+  claim @has_relabeled(Int.max_value(), shift, store, old store)
+
+  for done, run in @frames.runs {
+    invariant @has_relabeled(
+      if done == 0 { 0 } else { @frames.runs[done - 1].end },
+      shift,
+      store,
+      old store,
+    )
+
+    for frame in run.start..run.end {
+      invariant @has_relabeled(frame, shift, store, old store)
+
+      spec before = store
+      @layout.relabel(edit store, frame, frame + shift.distance(frame))
+      proof one_more_is_relabeled(self, frame, shift, old store, before, store)
+    }
+  }
 }
 
 // Takes the very bands that were planned on a trial store, for frames that have no slots yet.

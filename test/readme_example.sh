@@ -37,6 +37,7 @@ frame 2 has 18 bytes
 frame 3 has 18 bytes
 frame 6 has 18 bytes
 2 seeks
+beauty.####.exr 1001-1003,1006
 END
 
 # The example shows what a line prints in a comment, which may go on after a colon.

@@ -55,6 +55,54 @@ pub spec fn Directory.expects(self, pattern: Pattern, frame: Int) -> Bool {
   }
 }
 
+spec fn Directory.has_frame(self, pattern: Pattern, frame: Int) -> Bool {
+  @sequences.get(pattern) is some(sequence)
+    and sequence.has(@declared.numbering(pattern).index_for(frame))
+}
+
+// What a frame of a shot holds on a disk, or none if it isn't there.
+pub spec fn Directory.frame_bytes(self, image: [u8], pattern: Pattern, frame: Int) -> List<u8>? {
+  @sequences.get(pattern)?.frame_bytes(image, @declared.numbering(pattern).index_for(frame))
+}
+
+// With an offset, no frame of a shot is negative or has too many digits, and nor is a declared end.
+pub spec fn Directory.has_numbers_for(self, pattern: Pattern, offset: Int) -> Bool {
+  @declared.stay_in_range(pattern, offset) and every frame: Int {
+    if @has_frame(pattern, frame) { 0 <= frame + offset < 10.power(pattern.digits) }
+  }
+}
+
+// With an offset, each frame of a shot has a name that's the shot's own, and isn't a
+// subdirectory's.
+pub spec fn Directory.has_names_for(self, pattern: Pattern, offset: Int) -> Bool {
+  every frame: Int {
+    if @has_frame(pattern, frame) { @can_name(pattern, frame + offset) }
+  }
+}
+
+spec fn Directory.can_name(self, pattern: Pattern, frame: Int) -> Bool {
+  every name: Text {
+    if pattern.frame_of(name) == frame {
+      @declared.home(name)?.pattern == pattern and not @subdirectories.has(name)
+    }
+  }
+}
+
+// What a name should hold after a renumbering.
+pub spec fn Directory.renumbered(
+  self,
+  image: [u8],
+  pattern: Pattern,
+  offset: Int,
+  name: Str,
+) -> List<u8>? {
+  if @declared.home(name)?.pattern == pattern and pattern.frame_of(name) is some(frame) {
+    @frame_bytes(image, pattern, frame - offset)
+  } else {
+    @contents(image, name)
+  }
+}
+
 // Something that has space on the disk.
 type Owner = file(Text) | sequence(Pattern)
 
@@ -150,10 +198,9 @@ spec fn Directory.has_lost(
 }
 
 spec fn Directory.has_others_of(self, before: Directory, owner: Owner) -> Bool {
-  identical(@declared, before.declared)
-    and (every name: Text {
-      owner == :file(name) or @files.get(name) == before.files.get(name)
-    })
+  (every name: Text {
+    owner == :file(name) or @files.get(name) == before.files.get(name)
+  })
     and every pattern: Pattern {
       owner == :sequence(pattern)
         or identical(@sequences.get(pattern), before.sequences.get(pattern))
@@ -267,6 +314,10 @@ proof fn one_changes(
 ) {
   require earlier.disk.size == store.disk.size, before.is_in(earlier)
   require after.has_others_of(before, owner), after.is_sound(store, owner)
+  require every name: Text {
+    before.has_in(owner, name) or after.declared.home(name) == before.declared.home(name)
+  }
+
   require every n: Int {
     if before.uses(earlier.disk.image, n) and not before.gives(earlier.disk.image, owner, n) {
       not after.gives(store.disk.image, owner, n) and store.byte_at(n) == earlier.byte_at(n)
@@ -312,6 +363,7 @@ proof fn sequence_changes(
   store: Store,
 ) {
   require earlier.disk.size == store.disk.size, before.is_in(earlier)
+  require identical(after.declared, before.declared)
   require after.has_others_of(before, :sequence(pattern)), after.is_sound(store, :sequence(pattern))
   require every n: Int {
     (if after.gives(store.disk.image, :sequence(pattern), n) { none } else { store.byte_at(n) })
@@ -336,4 +388,128 @@ proof fn sequence_changes(
 
   files_are_held(before, earlier)
   one_changes(:sequence(pattern), before, earlier, after, store)
+}
+
+// A shift keeps all of a shot's frames, and takes each to the index of its new number.
+proof fn shift_suits(directory: Directory, pattern: Pattern, offset: Int, shift: Shift) {
+  spec before = directory.declared.numbering(pattern)
+  spec after = before.moved_by(offset)
+
+  require directory.has_numbers_for(pattern, offset), directory.has_names_for(pattern, offset)
+  require shift.adds(offset, before, 10.power(pattern.digits))
+
+  claim if directory.sequences.get(pattern) is some(sequence) {
+    every index: Int {
+      if sequence.has(index) {
+        frame = before.frame_for(index) + offset
+        shift.keeps(index)
+          and shift.target(index) == after.index_for(frame)
+          and after.frame_for(shift.target(index)) == frame
+          and 0 <= frame < 10.power(pattern.digits)
+          and directory.can_name(pattern, frame)
+      }
+    }
+  }
+}
+
+// After a renumbering every frame still has a name, which is no subdirectory's.
+proof fn names_stay_sound(
+  before: Directory,
+  pattern: Pattern,
+  offset: Int,
+  shift: Shift,
+  declared: Declarations,
+  sequences: Map<Pattern, Sequence>,
+) {
+  require before.has_numbers_for(pattern, offset), before.has_names_for(pattern, offset)
+  require shift.adds(offset, before.declared.numbering(pattern), 10.power(pattern.digits))
+  require declared.are_moved(pattern, offset, before.declared)
+  require declared.numbering(pattern) == before.declared.numbering(pattern).moved_by(offset)
+  require declared.keep_homes(pattern, before.declared)
+  require every other: Pattern {
+    other == pattern or identical(sequences.get(other), before.sequences.get(other))
+  }
+
+  require if sequences.get(pattern) is some(sequence) {
+    before.sequences.get(pattern) is some(was)
+      and every index: Int { sequence.has(index) == was.has(shift.source(index)) }
+  }
+
+  claim are_well_named(declared, before.files, sequences)
+  claim every name in before.subdirectories {
+    not is_among(declared, before.files, sequences, name)
+  }
+
+  shift_suits(before, pattern, offset, shift)
+  prove every other, sequence in sequences {
+    other == pattern or is_well_numbered(declared, other, sequence)
+  }
+
+  prove every index: Int {
+    if sequences.get(pattern) is some(sequence) and sequence.has(index) {
+      before.can_name(pattern, declared.numbering(pattern).frame_for(index))
+        and declared.has_name_for(pattern, index)
+    }
+  } by {
+    prove shift.target(shift.source(index)) == index
+    prove before.can_name(pattern, declared.numbering(pattern).frame_for(index))
+  }
+}
+
+// A sequence and its declaration that move by one offset give each name what it should hold.
+proof fn contents_move(
+  pattern: Pattern,
+  offset: Int,
+  shift: Shift,
+  before: Directory,
+  earlier: [u8],
+  after: Directory,
+  image: [u8],
+) {
+  require before.has_numbers_for(pattern, offset), before.has_names_for(pattern, offset)
+  require shift.adds(offset, before.declared.numbering(pattern), 10.power(pattern.digits))
+  require after.declared.numbering(pattern) == before.declared.numbering(pattern).moved_by(offset)
+  require after.declared.keep_homes(pattern, before.declared)
+  require every index: Int {
+    after.sequences.get(pattern)?.frame_bytes(image, index)
+      == before.sequences.get(pattern)?.frame_bytes(earlier, shift.source(index))
+  }
+
+  claim every name: Text {
+    if before.has_in(:sequence(pattern), name) {
+      after.contents(image, name) == before.renumbered(earlier, pattern, offset, name)
+    }
+  }
+
+  shift_suits(before, pattern, offset, shift)
+  prove every frame in 0..10.power(pattern.digits) {
+    after.frame_bytes(image, pattern, frame) == before.frame_bytes(earlier, pattern, frame - offset)
+  } by {
+    cases before.has_frame(pattern, frame - offset)
+  }
+}
+
+// One of a shot's frames has the first name, and the second has its number plus an offset.
+pub spec fn Directory.is_moved_to(
+  self,
+  pattern: Pattern,
+  offset: Int,
+  name: Str,
+  new_name: Str,
+) -> Bool {
+  @declared.home(name)?.pattern == pattern
+    and @has_file(name)
+    and pattern.frame_of(name) is some(frame)
+    and pattern.frame_of(new_name) == frame + offset
+}
+
+pub proof fn no_frame_is_lost(directory: Directory, image: [u8], pattern: Pattern, offset: Int) {
+  require directory.has_names_for(pattern, offset)
+  claim every name: Text {
+    every new_name: Text {
+      if directory.is_moved_to(pattern, offset, name, new_name) {
+        directory.renumbered(image, pattern, offset, new_name) == directory.contents(image, name)
+      }
+    }
+  }
 }

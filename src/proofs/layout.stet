@@ -89,6 +89,12 @@ pub spec fn Layout.filling(self, image: [u8], frame: Int) -> Filling? {
   filling_of(image, try @slot_of(frame), frame)
 }
 
+// What's in a frame's slot, if its header has this label for a number.
+pub spec fn Layout.filling_as(self, image: [u8], frame: Int, label: Int) -> Filling? {
+  opaque
+  filling_of(image, try @slot_of(frame), label)
+}
+
 // All of its bands' space is taken.
 pub spec fn Layout.is_in(self, store: Store) -> Bool {
   every n: Int {
@@ -105,6 +111,32 @@ pub spec fn Layout.rest(self, store: Store, n: Int) -> u8? {
 // changed.
 pub spec fn Layout.spares_the_rest(self, store: Store, before: Layout, earlier: Store) -> Bool {
   @is_in(store) and every n: Int { @rest(store, n) == before.rest(earlier, n) }
+}
+
+// One frame's header has another number, and nothing else has changed.
+pub spec fn Layout.has_new_label(
+  self,
+  frame: Int,
+  label: Int,
+  store: Store,
+  earlier: Store,
+) -> Bool {
+  filling = @filling_as(earlier.disk.image, frame, frame)
+  @spares_the_rest(store, self, earlier)
+    and (filling is none or @filling_as(store.disk.image, frame, label) == filling)
+    and every other: Int {
+      every its: Int {
+        other == frame
+          or @filling_as(store.disk.image, other, its)
+            == @filling_as(earlier.disk.image, other, its)
+      }
+    }
+}
+
+pub spec fn Layout.only_has_slots_for(self, frames: SpanSet) -> Bool {
+  every band in @bands {
+    every frame in band.frames.start..band.frames.end { holds(frames.runs, frame) }
+  }
 }
 
 // No slot has moved or gone.
@@ -196,10 +228,39 @@ pub proof fn filling_is_kept(before: Store, after: Store, slot: Span, frame: Int
   filling_stays(before.disk.image, after.disk.image, slot, frame)
 }
 
+// A write to one slot changes no other.
+proof fn other_slots_stay(layout: Layout, frame: Int, before: [u8], after: [u8]) {
+  require before.size == after.size
+  require layout.slot_of(frame) is some(slot)
+    and every n in 0..before.size { slot.start <= n < slot.end or before[n] == after[n] }
+  claim every other: Int {
+    every label: Int {
+      other == frame
+        or layout.filling_as(after, other, label) == layout.filling_as(before, other, label)
+    }
+  } by {
+    if layout.slot_of(other) is some(its) { filling_stays(before, after, its, label) }
+  }
+
+  slots_are_apart(layout, frame)
+}
+
 proof fn same_origin(a: Band, b: Band) {
   require a.slot_size == b.slot_size
   require b.start == a.start + (b.frames.start - a.frames.start) * a.slot_size
   claim a.origin() == b.origin()
+}
+
+// A band has the same slots, whatever their numbers are.
+proof fn same_slots(a: Band, b: Band) {
+  require a.slot_size == b.slot_size, a.start == b.start, a.frames.size() == b.frames.size()
+  claim every n: Int { a.uses(n) == b.uses(n) }
+  claim every frame: Int {
+    b.slot_of(frame) == a.slot_of(frame - b.frames.start + a.frames.start)
+  }
+
+  space_has(a, a.frames)
+  space_has(b, b.frames)
 }
 
 proof fn space_has(band: Band, frames: Span) {

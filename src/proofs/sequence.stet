@@ -110,6 +110,16 @@ spec fn Sequence.has_released(self, frames: [Span], store: Store, earlier: Store
   }
 }
 
+// The headers of its frames below `end` have their new indexes, and nothing else has changed.
+spec fn Sequence.has_relabeled(self, end: Int, shift: Shift, store: Store, earlier: Store) -> Bool {
+  @layout.spares_the_rest(store, @layout, earlier) and every frame: Int {
+    if @has(frame) and @layout.filling_as(earlier.disk.image, frame, frame) is some(filling) {
+      label = if frame < end { shift.target(frame) } else { frame }
+      @layout.filling_as(store.disk.image, frame, label) == filling
+    }
+  }
+}
+
 // It has just these frames, and they hold what another sequence's did.
 spec fn Sequence.is_copy_of(
   self,
@@ -212,5 +222,62 @@ proof fn layout_changes(before: Sequence, earlier: Store, after: Sequence, store
     if before.layout.filling(earlier.disk.image, frame) is some(filling) {
       held_stays(filling, earlier, store)
     }
+  }
+}
+
+proof fn one_more_is_relabeled(
+  sequence: Sequence,
+  frame: Int,
+  shift: Shift,
+  first: Store,
+  before: Store,
+  after: Store,
+) {
+  require sequence.has_relabeled(frame, shift, before, first)
+  require sequence.layout.has_new_label(frame, shift.target(frame), after, before)
+  claim sequence.has_relabeled(frame + 1, shift, after, first)
+}
+
+// A frame holds what it did, if its slot and its header get the same new index.
+proof fn indexes_change(
+  shift: Shift,
+  before: Sequence,
+  earlier: Store,
+  after: Sequence,
+  store: Store,
+) {
+  require earlier.disk.size == store.disk.size, before.is_in(earlier)
+  require before.has_relabeled(Int.max_value(), shift, store, earlier)
+  require every frame: Int {
+    if before.has(frame) { shift.keeps(frame) }
+  }
+
+  require every n: Int { after.layout.uses(n) == before.layout.uses(n) }
+  require every frame: Int { after.has(frame) == before.has(shift.source(frame)) }
+  require every frame: Int {
+    after.layout.slot_of(frame) == before.layout.slot_of(shift.source(frame))
+  }
+
+  claim after.spares_the_rest(store, before, earlier)
+  claim every frame: Int {
+    after.held(store.disk.image, frame) == before.held(earlier.disk.image, shift.source(frame))
+  }
+
+  prove every frame: Int {
+    after.held(store.disk.image, frame) == before.held(earlier.disk.image, shift.source(frame))
+  } by {
+    if before.layout.filling(earlier.disk.image, shift.source(frame)) is some(filling) {
+      held_stays(filling, earlier, store)
+    }
+  }
+
+  prove every frame: Int {
+    if before.has(frame) {
+      after.held(store.disk.image, shift.target(frame)) == before.held(earlier.disk.image, frame)
+    }
+  }
+
+  prove every n: Int {
+    after.uses(store.disk.image, n) == before.uses(earlier.disk.image, n)
   }
 }

@@ -41,8 +41,7 @@ spec fn Volume.shot_at(self, path: Str) -> (Directory, Pattern)? {
 // What a frame of the shot at a path holds, or none if it isn't there.
 spec fn Volume.frame_bytes(self, path: Str, frame: Int) -> List<u8>? {
   (parent, pattern) = try @shot_at(path)
-  index = parent.declared.numbering(pattern).index_for(frame)
-  parent.sequences.get(pattern)?.frame_bytes(@store.disk.image, index)
+  parent.frame_bytes(@store.disk.image, pattern, frame)
 }
 
 spec fn is_at(path: Str, key: Str, name: Str) -> Bool {
@@ -114,6 +113,39 @@ spec fn Volume.has_moved(self, from: Str, to: Str, before: Volume) -> Bool {
     and every key, _ in @directories {
       any old_key, _ in before.directories { key.bytes == moved_key(old_key, from, to) }
     }
+}
+
+// The frames of the shot at a path have moved by an offset, as has any declaration of it, and every
+// other file is as it was.
+spec fn Volume.has_renumbered(self, path: Str, offset: Int, before: Volume) -> Bool {
+  at = path_rules.locate(path) else return false
+  (parent, pattern) = before.shot_at(path) else return false
+  @has_directories_of(before)
+    and @directories.get(at.directory) is some(found)
+    and found.declared.are_moved(pattern, offset, parent.declared)
+    and every key: Text {
+      every name: Text {
+        @contents_at(key, name)
+          == if key == at.directory {
+            parent.renumbered(before.store.disk.image, pattern, offset, name)
+          } else {
+            before.contents_at(key, name)
+          }
+      }
+    }
+}
+
+// What each frame of the shot at a path held is in the file that has its new name.
+spec fn Volume.has_every_frame_of(self, path: Str, offset: Int, before: Volume) -> Bool {
+  at = path_rules.locate(path) else return false
+  (parent, pattern) = before.shot_at(path) else return false
+  every name: Text {
+    every new_name: Text {
+      if parent.is_moved_to(pattern, offset, name, new_name) {
+        @contents_at(at.directory, new_name) == before.contents_at(at.directory, name)
+      }
+    }
+  }
 }
 
 // The files that are listed are those that have contents.
