@@ -26,12 +26,6 @@ pub fn Declaration.numbering(self) -> Numbering { Numbering { step: @step, phase
 proof fn phase_moves(shot: Declaration, offset: Int) {
   require shot.first + offset >= 0
   claim shot.numbering().moved_by(offset).phase == (shot.first + offset) % shot.step
-
-  phase = shot.first % shot.step + offset
-  prove shot.first + offset
-    == (shot.first / shot.step + phase.floor_div(shot.step)) * shot.step
-      + phase.floor_mod(shot.step)
-  prove (shot.first + offset) / shot.step == shot.first / shot.step + phase.floor_div(shot.step)
 }
 
 // The indexes of the declared frames in a span.

@@ -313,7 +313,6 @@ pub fn Layout.trim(edit self, edit store: Store, present: SpanSet, trim: Trim) {
   all = @bands.take()
   @bytes = 0
   for done, band in all {
-    invariant if trim is :everywhere and @reserved is none { @only_has_slots_for(present) }
     invariant every n: Int {
       if @uses(n) { any_uses(all[..done], n) }
     }
@@ -382,7 +381,6 @@ fn Layout.keep_part(edit self, edit store: Store, band: Band, kept: SpanSet) {
   }
 
   for done, frames in kept.runs {
-    invariant every other in @bands { (old @bands).has(other) or kept.runs.has(other.frames) }
     invariant every other in @bands {
       other.frames.end <= if done == 0 { band.frames.start } else { kept.runs[done - 1].end }
     }

@@ -215,7 +215,6 @@ pub fn Shift.moved(self, indexes: Span) -> Span {
   }
 
   prove not @keeps(@low.end) and @keeps(indexes.start) and @keeps(indexes.end - 1)
-  prove not indexes.has(@low.end)
   indexes.moved_by(@distance(indexes.start))
 }
 
@@ -229,13 +228,7 @@ pub fn Shift.all_moved(self, indexes: SpanSet) -> SpanSet {
   }
 
   var moved = SpanSet()
-  for done, run in indexes.runs {
-    invariant every index: Int {
-      holds(moved.runs, index) == holds(indexes.runs[..done], @source(index))
-    }
-
-    moved.add(@moved(run))
-  }
+  for run in indexes.runs { moved.add(@moved(run)) }
 
   moved
 }

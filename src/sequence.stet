@@ -430,6 +430,7 @@ fn Sequence.relabel(self, edit store: Store, shift: Shift) {
     )
 
     for frame in run.start..run.end {
+      // The slots keep their old indexes until every header has its new one.
       invariant @has_relabeled(frame, shift, store, old store)
 
       spec before = store

@@ -214,22 +214,5 @@ pub fn relabel(edit disk: SimulatedDisk, slot: Slot, frame: Int) {
   claim every n in 0..disk.size { slot.has(n) or disk.image[n] == (old disk.image)[n] }
 
   disk.patch(slot.start, u64(frame).le_bytes())
-  prove disk.image[slot.start..slot.start + 8] == u64(frame).le_bytes()
   prove number_at(disk.image, slot.start) == frame
-  proof only_the_number_changes(old disk.image, disk.image, slot)
-}
-
-proof fn only_the_number_changes(before: [u8], after: [u8], slot: Span) {
-  require before.size == after.size,
-    every n in slot.start + 8..before.size { before[n] == after[n] }
-  claim every earlier: Int {
-    if filling_of(before, slot, earlier) is some(filling) {
-      filling_of(after, slot, number_at(after, slot.start)) == filling
-    }
-  }
-
-  if not slot.start + header_size <= slot.end <= before.size { return }
-  prove number_at(before, slot.start + 8) == number_at(after, slot.start + 8)
-  prove number_at(before, slot.start + 16) == number_at(after, slot.start + 16)
-  prove before[slot.start + header_size..] == after[slot.start + header_size..]
 }

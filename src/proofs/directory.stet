@@ -450,9 +450,6 @@ proof fn names_stay_sound(
       before.can_name(pattern, declared.numbering(pattern).frame_for(index))
         and declared.has_name_for(pattern, index)
     }
-  } by {
-    prove shift.target(shift.source(index)) == index
-    prove before.can_name(pattern, declared.numbering(pattern).frame_for(index))
   }
 }
 

@@ -258,9 +258,6 @@ proof fn same_slots(a: Band, b: Band) {
   claim every frame: Int {
     b.slot_of(frame) == a.slot_of(frame - b.frames.start + a.frames.start)
   }
-
-  space_has(a, a.frames)
-  space_has(b, b.frames)
 }
 
 proof fn space_has(band: Band, frames: Span) {
