@@ -38,6 +38,7 @@ demo/main.stet renders a whole shot. Build it with `stet build demo/main.stet -o
 | A file with a position | `open` or `create`, then the file's `read`, `write`, `seek` and `resize`, and then **`save`**, without which the changes are dropped |
 | Directories | `make_directories`, `list`, `remove_directory`, `directory_size` |
 | Sequences | `sequences`, `sequence`, `missing` and `missing_between`, none of which touches the disk, and `play` |
+| Numbering | `renumber` adds an offset to the number of every frame in a shot |
 | Declared shots | `declare` gives a shot's pattern, range and step, until `withdraw` |
 | Layout | `reserve` sets slots aside for a shot whose length you know, until `unreserve`. `repack` lays a shot out afresh |
 | The disk | `free_bytes`, `spare_bytes`, `activity`, `reset_activity`, `unmount` and `Volume.mount` |
@@ -62,6 +63,18 @@ frameseq.stet describes each one. A call that's refused fails with an `Error`, w
 | `no_space` | Files have to move, and there's no room |
 
 Files move if they change their sequence, or if the step changes or falls on other frames. They're held in memory meanwhile, so the slots of a sequence that they all leave count as room.
+
+## Renumbering a shot
+`volume.renumber("sh010/beauty.0000.exr", 1000)` adds 1000 to every frame's number at once, so `beauty.0001.exr` becomes `beauty.1001.exr`. The offset may be negative, and each name keeps its number of digits. An offset of 0 changes nothing.
+
+- A declared shot's first and last move too, even if it has no frames. Its step stays, and its extras move with the rest.
+- Each frame stays where it is, and just the 8 bytes of its number are written. So a full disk is no obstacle, and the shot plays with no more seeks than before.
+
+| The first refusal that applies | When |
+|-|-|
+| `bad_path`, `not_found` or `not_a_frame` | `missing` refuses the path with that |
+| `bad_range` | A frame's number, or the declared first or last, would be negative or have too many digits |
+| `already_exists` | The sequence is reserved, or a frame's new name is a subdirectory's or fits another declared pattern |
 
 ## How it works
 **The counter** is a run of ASCII digits outside the extension, so the 2 in `.jp2` isn't one. If a name has several, the likeliest wins, and the last among equals:
@@ -108,6 +121,8 @@ Adding a frame also takes time in proportion to the sequence's gaps. That only s
 
 Declaring or withdrawing a shot of 100,000 small frames that are already there takes about a quarter of a second. One of 5,000 frames of 1 MB takes 4 s, and twice its memory. Each declaration also looks once at every other sequence, declaration and ordinary file in its directory.
 
+Renumbering takes 2 ms for 5,000 frames of 1 MB, 20 ms for 100,000 small ones and 0.9 s for five million. The shot is read and played as quickly afterward.
+
 A shot of 100,000 small frames in 500 stretches takes under half a second to write. A second take whose frames are many times as large as the first's is an uneven shot until it's half done, and so is copied about five times.
 
 On a disk that's a fifth too small for 200,000 shuffled frames, writing or refusing them all takes 3 s. A `reserve` or a `repack` that doesn't fit looks at every spare slot first, which takes 30 ms halfway through such a night.
@@ -116,9 +131,10 @@ On a disk that's a fifth too small for 200,000 shuffled frames, writing or refus
 These hold for a new volume, for any disk that mounts, and after any calls on either. The claims are at the top of each call in frameseq.stet, and the words that they use are in src/proofs/.
 
 - **A file reads back.** `read`, `read_at`, `size_of` and `open` give just what `write`, `save` or `rename` last put at that path, and fail only if no file is there. Two paths are the same file only if they're the same apart from a leading /.
-- **No call harms another file.** `write`, `save` and `remove` change only their own file, whatever its size, and `rename` moves just the file or the directories that it's asked to. A call that fails changes no file, and nor does any other call, even when it moves a band or a zone, resizes slots or gives them up.
+- **No call harms another file.** `write`, `save` and `remove` change only their own file, whatever its size, `rename` moves just the file or the directories that it's asked to, and `renumber` just its shot's frames. A call that fails changes no file, and nor does any other call, even when it moves a band or a zone, resizes slots or gives them up.
 - **A listing** has each of its directory's files exactly once, with its leading zeros, in the order of the bytes. Its only other names are the subdirectories on that directory's record.
 - **Declaring or withdrawing** changes no listing and no file's bytes, and loses no space. If it succeeds, the pattern has just the declaration that was asked for, or none. If it's refused, no declaration has changed.
+- **Renumbering** leaves every frame's bytes under its new name, leaves the shot no other frames, moves any declared first and last by the offset, keeps the step, and loses no space. It's refused for a path that `missing` refuses, and otherwise just when the table above says, with that reason. So a full disk never refuses it. If it's refused or the offset is 0, nothing at all has changed.
 - **Missing frames** are exactly those that aren't there, in order and in as few ranges as can be. Of a declared shot they're just the declared frames, in ranges of its step, and no other sequence misses a name that fits its pattern. `missing` and `missing_between` can't edit the volume, so they can't read its disk.
 - **`play`** shows each frame that's present once, extras too, in order, with its own bytes, until the viewer fails.
 - **No space is shared or lost.** Each byte that's taken belongs to just one band or chain, no two frames' slots overlap, and only what was taken is ever freed. `free_bytes` is exact.
@@ -130,13 +146,14 @@ These hold for a new volume, for any disk that mounts, and after any calls on ei
 - They're about calls that return. That no call panics or loops forever is only tested.
 - A `write` to a valid place is proved to fail only for lack of space, but not that space really was short. Nor is it proved that `rename`, `reserve`, `repack`, `declare`, `withdraw`, `play` or `mount` accept what they should.
 - Reading a pattern from its # marks is only tested, and so is that a refused `declare` or `withdraw` leaves every slot as it was.
+- How much a renumbering writes, the seeks afterward, and that a bad path has the same reason as for `missing` are only tested.
 - They're about what files hold, and not how well they're laid out, so the bounds for an uneven shot, a declared one and placeholders are only tested. A call that "changes no file" may still move frames or give up empty slots.
 - They don't reach across `unmount` and `mount`. Whatever mounts is proved to be sound, but not to have the files or the declarations that were saved.
 - `play` is proved for the viewers in this package. An importer's `stet prove` may prove the claims again for its own, which takes about half a minute the first time.
 - They take Stet's own libraries as correct, including that work on several cores has a plain loop's result.
 
 ### Checked on every call
-The proofs rely on a few checks that would panic: that a frame fits the slot it's put in, that an access lies on the disk, that each piece of a new chain is free, that zones are in order and give no frame a second slot, that a frame which gives up its slot for a smaller one gets it, that the files which a declaration moves get the room that was found for them and leave no sequence behind, and that a directory which is renamed or mounted lands on no other.
+The proofs rely on a few checks that would panic: that a frame fits the slot it's put in, that an access lies on the disk, that each piece of a new chain is free, that zones are in order and give no frame a second slot, that a frame which gives up its slot for a smaller one gets it, that the files which a declaration moves get the room that was found for them and leave no sequence behind, that a renumbering keeps the slots in order, and that a directory which is renamed or mounted lands on no other.
 
 ## What's only tested
 Two plain models are compared with a volume over random calls, on roomy and full disks. One is a map of a few long sequences, whose bands meet, merge and fill the disk, and whose stretches come and go. The other is a whole tree, with thirteen patterns, open files, partial reads and files of up to 400 KB, which also predicts the reason for every refusal but a full disk. Between them they cover:
@@ -145,9 +162,10 @@ Two plain models are compared with a volume over random calls, on roomy and full
 - reading and writing an open file, what `sequence` and `sequences` report, and that a reservation is the one that was asked for
 - that only a frame that's too large for its slot is stored elsewhere, and that `spare_bytes` is right, where a shot has one size of slot
 - that a mount finds the same `spare_bytes`, and that a refused `reserve` or `repack` gives up no slot
+- that a renumbering writes at most 512 bytes for each frame, adds no seek, and lasts through a mount
 - that a roomy disk refuses nothing for space, and that even a full one accepts a reserved frame that fits its slot, or an ordinary file that fits in the unused sectors
 
-A third model is one directory in which crossing patterns are declared, withdrawn and reserved, on roomy and full disks. It predicts each summary, and the reason for every refusal but a full disk.
+A third model is one directory in which crossing patterns are declared, withdrawn, renumbered and reserved, on roomy and full disks. It predicts each summary, and the reason for every refusal but a full disk.
 
 Other tests cover the size of directories, how long a full disk takes to refuse a call, mounting a damaged disk, that the disk's memory is used again, its activity counts, and seeks: one for a whole shot in each of seven orders of arrival, and at most one in fifty frames on a disk that's 95% full. So it's only tested that a shot ends up in one band.
 

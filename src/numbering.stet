@@ -116,8 +116,9 @@ pub fn Numbering.frames_at(self, indexes: SpanSet) -> SpanSet {
   frames
 }
 
-// How indexes change when an offset is added to every frame's number. Those on the step move by
-// `steps`, and the others by `offset`. The spans leave out the frames that would have no number.
+// How indexes change when an offset is added to every frame's number. The `low` ones, whose frames
+// are on the step, move by `steps`, and the `high` ones by `offset`. Both spans leave out the
+// frames that would have no number.
 pub data Shift { low: Span, steps: Int, high: Span, offset: Int }
   where low.end < high.start
     and 0 <= low.start + steps
