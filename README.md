@@ -132,28 +132,29 @@ These hold for a new volume, for any disk that mounts, and after any calls on ei
 
 - **A file reads back.** `read`, `read_at`, `size_of` and `open` give just what `write`, `save` or `rename` last put at that path, and fail only if no file is there. Two paths are the same file only if they're the same apart from a leading /.
 - **No call harms another file.** `write`, `save` and `remove` change only their own file, whatever its size, `rename` moves just the file or the directories that it's asked to, and `renumber` just its shot's frames. A call that fails changes no file, and nor does any other call, even when it moves a band or a zone, resizes slots or gives them up.
-- **A listing** has each of its directory's files exactly once, with its leading zeros, in the order of the bytes. Its only other names are the subdirectories on that directory's record.
+- **A listing** has each of its directory's files exactly once, with its leading zeros, and no other file. It's sorted by the names' bytes. That it has the right subdirectories is only tested.
 - **Declaring or withdrawing** changes no listing and no file's bytes, and loses no space. If it succeeds, the pattern has just the declaration that was asked for, or none. If it's refused, no declaration has changed.
 - **Renumbering** leaves every frame's bytes under its new name, leaves the shot no other frames, moves any declared first and last by the offset, keeps the step, and loses no space. It's refused for a path that `missing` refuses, and otherwise just when the table above says, with that reason. So a full disk never refuses it. If it's refused or the offset is 0, nothing at all has changed.
-- **Missing frames** are exactly those that aren't there, in order and in as few ranges as can be. Of a declared shot they're just the declared frames, in ranges of its step, and no other sequence misses a name that fits its pattern. `missing` and `missing_between` can't edit the volume, so they can't read its disk.
-- **`play`** shows each frame that's present once, extras too, in order, with its own bytes, until the viewer fails.
-- **No space is shared or lost.** Each byte that's taken belongs to just one band or chain, no two frames' slots overlap, and only what was taken is ever freed. `free_bytes` is exact.
+- **Missing frames** are exact, in order and in as few ranges as can be, and listing them never moves the disk's head. A declared shot misses just its declared frames that aren't there, and no other sequence misses a name that fits its pattern. For any other sequence, `missing` gives just the gaps from its first to its last frame, present or reserved. So to notice a lost first or last frame, declare the shot or ask `missing_between`.
+- **`play`** shows frames in order, once each, with their own bytes. If it succeeds, it has shown every frame that's present, extras too.
+- **No space is shared or lost.** Each byte that's taken belongs to just one file or slot, and only what was taken is ever freed. `free_bytes` is exact. An empty slot counts as taken, and it's only tested that a shot's slots are freed once its frames are all removed.
 - **A frame never spills** into a neighbor, whatever the sizes of their slots, since filling a slot changes nothing outside it. The slots of one band are in playing order, with no room between neighbors. For a shot that's declared with a step, that order is only tested.
 - **Names.** A name that fits a declared pattern belongs to that shot, and no name fits two. Any other name's counter is the one that the rule above picks. So a name has one sequence at most, and names whose counters differ in width never share one.
 - **The disk** reads back what was written, moved or discarded. No two blocks share memory, and what's read ahead is never stale.
 
 ### Where the proofs stop
 - They're about calls that return. That no call panics or loops forever is only tested.
-- A `write` to a valid place is proved to fail only for lack of space, but not that space really was short. Nor is it proved that `rename`, `reserve`, `repack`, `declare`, `withdraw`, `play` or `mount` accept what they should.
-- Reading a pattern from its # marks is only tested, and so is that a refused `declare` or `withdraw` leaves every slot as it was.
-- How much a renumbering writes, the seeks afterward, and that a bad path has the same reason as for `missing` are only tested.
-- They're about what files hold, and not how well they're laid out, so the bounds for an uneven shot, a declared one and placeholders are only tested. A call that "changes no file" may still move frames or give up empty slots.
+- A `write` to a valid place is proved to fail only for lack of space, but not that space really was short. Slots that are far too large for their frames can fill a disk. Nor is it proved that `save`, `rename`, `reserve`, `repack`, `declare`, `withdraw`, `play`, `unmount` or `mount` accept what they should.
+- The rules for missing frames, names and renumbering go by the declarations and reservations that the volume has at the time. It's only tested that a reservation is the one that was asked for, and that either lasts through calls such as `write`, `remove` and `rename`.
+- For `declare` and `withdraw`, two things are only tested: reading the pattern from its # marks, and that a refusal leaves every slot as it was.
+- For `renumber`, three are: how much it writes, the seeks afterward, and which reason it gives for a path that `missing` refuses.
+- The proofs are about what files hold, and not how well they're laid out, so the bounds for an uneven shot, a declared one and placeholders are only tested. A call that "changes no file" may still move frames or give up empty slots.
 - They don't reach across `unmount` and `mount`. Whatever mounts is proved to be sound, but not to have the files or the declarations that were saved.
 - `play` is proved for the viewers in this package. An importer's `stet prove` may prove the claims again for its own, which takes about half a minute the first time.
 - They take Stet's own libraries as correct, including that work on several cores has a plain loop's result.
 
 ### Checked on every call
-The proofs rely on a few checks that would panic: that a frame fits the slot it's put in, that an access lies on the disk, that each piece of a new chain is free, that zones are in order and give no frame a second slot, that a frame which gives up its slot for a smaller one gets it, that the files which a declaration moves get the room that was found for them and leave no sequence behind, that a renumbering keeps the slots in order, and that a directory which is renamed or mounted lands on no other.
+The proofs rely on a few checks that would panic: that a frame fits the slot it's put in, that an access lies on the disk, that the space found for a file outside the slots is free, that zones are in order and give no frame a second slot, that a frame which gives up its slot for a smaller one gets it, that the files which a declaration moves get the room that was found for them and leave no sequence behind, that a renumbering keeps the slots in order, and that a directory which is renamed or mounted lands on no other.
 
 ## What's only tested
 Two plain models are compared with a volume over random calls, on roomy and full disks. One is a map of a few long sequences, whose bands meet, merge and fill the disk, and whose stretches come and go. The other is a whole tree, with thirteen patterns, open files, partial reads and files of up to 400 KB, which also predicts the reason for every refusal but a full disk. Between them they cover:
