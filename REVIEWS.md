@@ -44,3 +44,34 @@ Each of these follows from README.md or NOTES.md, so I don't count it as a bug.
 - **Placeholders ruin playing on a disk with a third to spare.** On 64,000,000 bytes, 2,000 frames of 20,000 bytes play with 1 seek. Written in order over placeholders they take 3,001, and `repack` is refused.
 - **In-betweens that aren't declared cost a seek each, as do their neighbors.** A shot that's declared from 1001 to 3000 by 2 and gets all 2,000 frames plays with 2,000 seeks, also after `repack`, and its directory takes 2,054 bytes. Declaring it by 1 gives 1 seek.
 - **A damaged size in a header cuts a frame short silently.** With one byte of an unmounted disk changed, it mounts, and a frame of 2,000 bytes reads back as 976.
+
+## 2027-01-08, of 164e13d
+A second review of the same code, where the first didn't look. I found two more bugs, both in layout. I saw no panic or lost space.
+
+### What I tried
+I read the code, and called it from built programs that aren't committed. I compared bytes only on the copied disks, since reading back is proved and the first review modeled it.
+- Up to 12 passes rendered at once, on disks from 0.7 to 3 times their size, and clearing up after a disk had filled. That led to bug 1.
+- 8,000 shots made of stretches that arrived by renaming a `.tmp` file, in growing parts, behind empty lock files, over stubs, between remounts, beside other shots or after unfinished takes, and 25,000 more retakes. Those led to bug 2.
+- 10,000 runs that wrote, renamed and removed hundreds of frames at a time on full disks, among reservations, declarations and repacks. Each ended, once emptied, with a new volume's free bytes.
+- A saved disk that was copied whole, lengthened, cut short or had a sector zeroed, and renames onto and into directories.
+- Times for 100,000 frames in seven shapes and four orders, for renaming them, for 60,000 directories, and for appending to an open file. Only contrived cases were slow. The worst was 52 s to read a file that lay in 50,000 pieces 4 KB at a time, against 21 ms to read it whole.
+
+### Bugs, worst first
+**1. A shot that a full disk scattered can't be repacked, even when it's alone on a disk of ten times its size.**
+- Input: `Volume(400_000_000)`, and ten passes, `a.####.exr` to `j.####.exr`, of frames 1001 to 3000 with 20,000 bytes each. A hundred machines take turns with 20 frames each: 1001, 1021 and so on to 2981, then 1002, 1022 and so on. Each frame is written for a to j in turn. The disk fills, and 4,057 writes are refused, as is to be expected. Remove every frame of b to j, write all 2,000 frames of a again in order, and `repack` it.
+- Right answer: it succeeds, and the shot plays with few seeks. NOTES.md says that giving up slots "can scatter an unfinished shot, which `repack` mends". `repack` says that it's for this case and "needs room for a second copy". That's 50,176,000 bytes, and 349,823,488 are free. Merely renaming each frame to `z.####.exr` gives 36 seeks.
+- What it did: `repack` is refused with `no_space`, also after mounting again. This even shot keeps 778 seeks and a directory of 3,894 bytes. Shuffled frames do the same, and so do passes of 240 frames from ten machines on 48,000,000 bytes, with 78 seeks.
+
+**2. After a smaller second take, the head passes over four or five times the bytes that it reads.** `repack` mends the first case.
+- Input: `Volume(1 << 40)`. Write `fx.1001.exr` to `fx.1240.exr` in order, with 80,000 bytes each. Ten machines then take turns with a tenth each: 1001, 1025 and so on. Each removes its frame, and at once writes it with 20,000 bytes.
+- Right answer: at most twice the bytes read, which README.md promises for a finished stretch "however its frames arrived". Without the removals it passes over 1,215,360. NOTES.md lets a shot keep its slots after a removal only "until its next writes", and here a write follows each.
+- What it did: playing reads 4,805,760 bytes and passes over 19,278,720. The slots are still of 100,352 bytes.
+- It needs no removal if the first take stopped early. Write 1001 to 1070 in order with 20,000 bytes, and then 1001 to 1100 with 4,000 from ten machines: 1001, 1011 and so on. Playing reads 402,400 bytes and passes over 2,106,400.
+
+### More known gaps that could hurt, for the owner to decide
+- **Frames lost where the counter gains a digit aren't missing.** With `a.9990.exr` to `a.9996.exr` and `a.10003.exr` to `a.10009.exr`, neither sequence misses anything, and one declaration can't cover both.
+- **Subframes hide a gap.** `sim.1001.25.bgeo` and `sim.1003.25.bgeo` are two sequences, each of frame 25, and nothing is missing.
+- **A zeroed first sector empties one frame silently.** Declare `a.####.exr` from 1 to 99 by 2, write it in order, unmount, and zero bytes 512 to 1023. It mounts, frame 1 has no bytes, and nothing is missing. The same damage to frame 3 is found.
+- **A reservation doesn't help a renderer that writes a temporary file first.** On a full disk, `a.1002.exr.tmp` is refused although frame 1002 is reserved.
+- **A reservation that's slightly too small costs two seeks a frame.** 240 frames of 20,500 bytes, reserved at 20,000, play with 480 seeks, also after a `repack` that succeeds. `unreserve` gives 1.
+- **Ending a reservation can add seeks.** 240 frames of 20,000 bytes, with 200,000 in every eighth, play with 1 seek while they're reserved at 200,000, and with 60 after `unreserve`.
