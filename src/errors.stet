@@ -9,6 +9,7 @@ pub table Reason | message: Str {
   not_a_frame    | "has no frame number"
   bad_range      | "can't have that range of frames"
   no_space       | "doesn't fit on the disk"
+  renumbered     | "was opened before its shot was renumbered"
 }
 
 pub data Error { reason: Reason, path: Text }
