@@ -19,6 +19,18 @@ pub fn a_neighbor_is_unharmed(
   (volume.read(paths.0) catch _ { return false }) == first
 }
 
+// Whatever a renumbering has brought to an open file's name is still there after a save.
+pub fn a_renumbered_frame_is_unharmed(edit volume: Volume, path: Str, offset: Int) -> Bool {
+  require offset != 0
+  claim result
+
+  file = volume.open(path) catch _ { volume.create(path) catch _ { return true } }
+  volume.renumber(path, offset) catch _ { return true }
+  moved = volume.read(path) catch _ { return true }
+  volume.save(file) catch _ {}
+  (volume.read(path) catch _ { return false }) == moved
+}
+
 pub data Stopped {}
 
 // This has the claims of `play` proved for a viewer that can fail.

@@ -1,5 +1,7 @@
 // Saving a file that was open while a shot was renumbered.
 
+import random
+
 import frameseq { Error, OpenFile, Volume }
 
 import ./shots { picture, render }
@@ -56,4 +58,82 @@ test "an offset of 0, a refused renumbering and other shots don't count" {
   for shot in ["bg", "other/fx"] { volume.renumber("{shot}.0002.exr", 1) }
   volume.save(file)
   expect volume.read("fx.0002.exr") == file.contents
+}
+
+// Which of these are in one shot depends on the patterns that are declared at the time.
+const names: List<Text> = ["a_1_c1.exr", "a_1_c2.exr", "a_2_c1.exr", "a_2_c2.exr", "a_3_c3.exr"]
+const patterns: List<Text> = ["a_#_c1.exr", "a_#_c2.exr", "a_1_c#.exr"]
+const directories: List<Text> = ["one", "two"]
+
+// Each file holds the time at which it was written, so it can be followed from name to name.
+type Desk {
+  rng: random.Rng,
+  volume: Volume = Volume(terabyte),
+  now: Int = 0,
+  open_files: List<(OpenFile, Int)> = [],
+
+  // When a renumbering last moved the file that holds these bytes.
+  moved_at: Map<List<u8>, Int> = Map(),
+}
+
+fn Desk.pick(edit self, choices: [Text]) -> Text { choices[@rng.below(choices.size)] }
+
+fn Desk.files_in(edit self, directory: Str) -> Map<Text, List<u8>> {
+  var files = Map<Text, List<u8>>()
+  for name in @volume.list(directory) { files[name] = @volume.read("{directory}/{name}") }
+  files
+}
+
+fn Desk.renumber(edit self, directory: Str, path: Str) {
+  before = @files_in(directory)
+  @volume.renumber(path, @rng.between(-1, 1))
+  for name, bytes in @files_in(directory) {
+    if before.get(name) != bytes { @moved_at[bytes] = @now }
+  }
+}
+
+fn Desk.save_one(edit self) {
+  if @open_files.is_empty() { return }
+  at = @rng.below(@open_files.size)
+  (path, opened_at) = (copy @open_files[at].0.path, @open_files[at].1)
+  replaced = @volume.read(path) catch _ { [] }
+  @open_files[at].0.resize(0)
+  @open_files[at].0.seek(0)
+  @open_files[at].0.write("{@now}")
+  @volume.save(@open_files[at].0)
+  expect not (@moved_at.get(replaced) is some(time) and time > opened_at)
+}
+
+fn Desk.take_step(edit self) {
+  @now += 1
+  directory = @pick(directories)
+  (path, pattern) = ("{directory}/{@pick(names)}", "{directory}/{@pick(patterns)}")
+  match @rng.below(20) {
+    0..=3 => @volume.write(path, "{@now}")
+    4..=5 => @open_files.push((@volume.open(path), @now))
+    6 => @open_files.push((@volume.create(path), @now))
+    7..=9 => @renumber(directory, path)
+    10 => @volume.declare(pattern, 1, 3)
+    11 => @volume.withdraw(pattern)
+    12 => {
+      for (from, to) in [("one", "aside"), ("two", "one"), ("aside", "two")] {
+        @volume.rename(from, to)
+      }
+    }
+    13 => {
+      disk = replace(edit @volume, Volume(512)).unmount() catch error { panic("{error}") }
+      @volume = Volume.mount(disk) catch error { panic("{error}") }
+    }
+    else => @save_one()
+  }
+
+  if @open_files.size > 3 { _ = @open_files.remove(0) }
+}
+
+test "no save replaces a frame that a renumbering has moved since the file was opened" (seed: u32) {
+  var desk = Desk { rng: random.new(seed) }
+  for directory in directories { desk.volume.make_directories(directory) }
+  for _ in 0..300 {
+    desk.take_step() catch _ {}
+  }
 }
