@@ -16,6 +16,7 @@
 10. A declared shot without extras keeps rules 4, 6 and 8 as if its declared frames were consecutive, whether it was declared before or after they arrived. One that has had extras does so once they're gone and it's repacked.
 11. After a renumbering, every frame has the same bytes under its new number, and a declared first and last have moved with them. One that's refused, or is by 0, changes nothing.
 12. A renumbering copies no frame, writes at most 512 bytes for each, needs no free space, and adds no seek to playing.
+13. Saving a file never replaces a frame that a renumbering has since moved to its name.
 
 ## Other rules
 - A name may be any text but "", "." and "..", without a / or a NUL. Case matters, and no length is limited.
@@ -47,5 +48,6 @@
 - Replacing a file that isn't in a slot needs room for both versions. So does renaming to or from a frame's name.
 - What a disk's unused bytes hold isn't promised. A frame or file that's removed, replaced or moved reads as zeros at its old place.
 - An open file is a private copy, and all of it is in memory, including the zeros of a hole. The last one saved wins, and it's saved under the path that it was opened with.
+- `renumbered` comes before a save's other refusals, and lasts even if the shot is renumbered back or removed.
 - A disk with no room for its directories can't be unmounted. The failure returns the volume, so that a file can be removed.
 - A disk with a frame header that's found damaged doesn't mount. A header with a wrong size that still fits goes unnoticed.

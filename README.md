@@ -76,6 +76,11 @@ Files move if they change their sequence, or if the step changes or falls on oth
 | `bad_range` | A frame's number, or the declared first or last, would be negative or have too many digits |
 | `already_exists` | The sequence is reserved, or a frame's new name is a subdirectory's or fits another declared pattern |
 
+**A file that's open meanwhile can't be saved,** since its name may now be another frame's. `save` is refused with `renumbered` if the file's path belonged to a shot that was renumbered after the file was opened or created. The file stays open with its contents, which can be copied to one that's opened afresh. An offset of 0 or a refused renumbering doesn't count.
+- *Across a renamed directory,* a renumbering counts under the path that its directory had then, and under each one that it has had since.
+- *Across an unmount,* the disk keeps how many renumberings there have been, but not of which shots. So a file that was open during any renumbering before the unmount is refused, whatever its shot, unless its name has no digit. Other files are saved as usual.
+- It doesn't reach a file that's saved to another volume than the one it was opened on. That save may be accepted or refused.
+
 ## How it works
 **The counter** is a run of ASCII digits outside the extension, so the 2 in `.jp2` isn't one. If a name has several, the likeliest wins, and the last among equals:
 1. one that follows no letter and ends at a dot or the name's end, as in `plate.0042.cam2.exr`

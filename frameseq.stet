@@ -24,6 +24,7 @@ import ./src/names
 import ./src/open_file
 import ./src/path_rules
 import ./src/records
+import ./src/renumberings { Renumberings }
 import ./src/sequence { Sequence, show_frame }
 import ./src/slots
 import ./src/spans { Span }
@@ -46,7 +47,7 @@ pub type SimulatedDisk = disk.SimulatedDisk
 pub type DiskSize = Size where sector_size <= it
 
 // Reading moves the disk's head, so a call that reads a file takes `edit self` too.
-pub unique type Volume { store: Store, directories: Directories }
+pub unique type Volume { store: Store, directories: Directories, renumberings: Renumberings }
   // Every byte that's taken belongs to just one band or chain, and every file can be read.
   claim account_for(@directories, @store)
 
@@ -55,6 +56,9 @@ pub unique type Volume { store: Store, directories: Directories }
     if fails { @has_files_of(old self) }
   }
   claim every pub method except [write, save, remove, rename, renumber] { @has_files_of(old self) }
+
+  // No call makes it forget that a shot was renumbered.
+  claim every pub method { @renumberings.include(old @renumberings) }
 
 // What `unmount` fails with. Remove a file from the volume to make room, and try again.
 pub unique type StillMounted { pub volume: Volume }
@@ -70,14 +74,15 @@ pub fn Volume.new(disk_size: DiskSize) -> Volume {
   Volume {
     store: Store(SimulatedDisk.new(disk_size)),
     directories: Map.of_pairs([("", Directory())]),
+    renumberings: Renumberings(),
   }
 }
 
 // Opens the volume on a disk that `unmount` returned. It checks that the directories are sound and
 // that no two files share any space, for which it reads the header of every frame.
 pub fn Volume.mount(take saved: SimulatedDisk) -> Volume fails MountError {
-  (store, directories) = catalog.load(saved)
-  Volume { store, directories }
+  (store, directories, count) = catalog.load(saved)
+  Volume { store, directories, renumberings: Renumberings(count) }
 }
 
 // Writes the directories to the disk, and returns it.
@@ -90,7 +95,7 @@ pub fn Volume.unmount(take self) -> SimulatedDisk fails StillMounted {
     invariant @is_like(old self)
 
     spec earlier = @store
-    catalog.save(edit @store, @directories) catch _ {
+    catalog.save(edit @store, @directories, @renumberings.count) catch _ {
       proof directories_stay(@directories, earlier, @store)
       @make_room("", size, edit trims_done) catch _ { fail StillMounted { volume: self } }
       continue
@@ -183,22 +188,38 @@ pub fn Volume.open(edit self, path: Str) -> OpenFile fails Error {
 
   claim @is_like(old self)
 
-  open_file.holding(path, @read(path), @store.disk.size)
+  open_file.holding(path, @read(path), @renumberings.count, @store.disk.size)
 }
 
 // Opens an empty file, which only appears in its directory when it's given to `save`.
 pub fn Volume.create(self, path: Str) -> OpenFile fails Error {
   _ = @locate_file(path)
-  open_file.holding(path, [], @store.disk.size)
+  open_file.holding(path, [], @renumberings.count, @store.disk.size)
 }
 
 // Writes an open file to its path. It stays open, so a save that fails can be tried again.
+//
+// It's refused with `renumbered` if the path belonged to a shot that has been renumbered since the
+// file was opened or created, as the name may now be another frame's.
 pub fn Volume.save(edit self, file: OpenFile) fails Error {
   claim @differs_only_at(file.path, old self)
   claim @contents(file.path)
     == if succeeds { some(file.contents) } else { (old self).contents(file.path) }
+  claim if (old self).is_stale(file) {
+    fails Error { reason: :renumbered, .. }
+  } else if (old self).can_be_file(file.path) {
+    succeeds or fails Error { reason: :no_space, .. }
+  } else {
+    fails
+  }
 
+  if @is_stale(file) { fail Error { reason: :renumbered, path: file.path } }
   @write(file.path, file.contents)
+}
+
+fn Volume.is_stale(self, file: OpenFile) -> Bool {
+  path_rules.locate(file.path) is some(at)
+    and @renumberings.since(file.opened_at, at.directory, at.name)
 }
 
 // Removes a file.
@@ -312,6 +333,7 @@ fn Volume.rename_directory(edit self, from: Str, to: Str) fails Error {
   @remove_subdirectory(source.directory, source.name)
   @add_subdirectory(@directories.key_at(target.directory), target.name)
   @move_tree(from, key)
+  @renumberings.follow(from, key)
 }
 
 // Gives new keys to a directory and those below it.
@@ -617,6 +639,7 @@ pub fn Volume.renumber(edit self, path: Str, offset: Int) fails Error {
   claim if fails or offset == 0 { identical(self, old self) }
   claim if succeeds { @has_renumbered(path, offset, old self) }
   claim if succeeds { @has_every_frame_of(path, offset, old self) }
+  claim if succeeds and offset != 0 { @refuses_open_files_of(path, old self) }
   claim if (old self).shot_at(path) is some((parent, pattern)) and parent.has_shot(pattern) {
     if not parent.has_numbers_for(pattern, offset) {
       fails Error { reason: :bad_range, .. }
@@ -636,6 +659,7 @@ pub fn Volume.renumber(edit self, path: Str, offset: Int) fails Error {
   }
 
   if offset == 0 { return }
+  @renumberings.add(@directories.key_at(at.directory), pattern, @parent(at).declared)
   @directories.value_at(at.directory).renumber(edit @store, pattern, offset)
   proof no_frame_is_lost((old self).parent(at), old @store.disk.image, pattern, offset)
   proof volume_changes(at.directory, old self, @directories, @store)

@@ -24,7 +24,10 @@ pub fn a_renumbered_frame_is_unharmed(edit volume: Volume, path: Str, offset: In
   require offset != 0
   claim result
 
-  file = volume.open(path) catch _ { volume.create(path) catch _ { return true } }
+  file = volume.open(path) catch _ {
+    volume.create(path) catch _ { return true }
+  }
+
   volume.renumber(path, offset) catch _ { return true }
   moved = volume.read(path) catch _ { return true }
   volume.save(file) catch _ {}

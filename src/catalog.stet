@@ -8,6 +8,7 @@
 //   8 bytes  the address of the catalog's chain
 //   8 bytes  the catalog's size
 //   4 bytes  its CRC-32C
+//   8 bytes  how many renumberings there have been, which is left blank until the first
 
 part proofs/catalog
 
@@ -29,7 +30,7 @@ const magic = "FRAMESQ1"
 pub type Directories = Map<Text, Directory>
 
 // If it fails, nothing has changed.
-pub fn save(edit store: Store, directories: Directories) fails NoSpace {
+pub fn save(edit store: Store, directories: Directories, renumberings: Int) fails NoSpace {
   claim if fails { store.is_like(old store) }
 
   var catalog = List<u8>()
@@ -45,10 +46,12 @@ pub fn save(edit store: Store, directories: Directories) fails NoSpace {
   label.put_le_i64(chain.start)
   label.put_le_i64(chain.size)
   label.put_le32(crc.crc32c(0, catalog))
+  if renumberings > 0 { label.put_le_i64(renumberings) }
   store.disk.write(0, label)
 }
 
-pub fn load(take saved: SimulatedDisk) -> (Store, Directories) fails MountError {
+// Also returns how many renumberings there have been.
+pub fn load(take saved: SimulatedDisk) -> (Store, Directories, Size) fails MountError {
   claim if succeeds { account_for(result.1, result.0) }
 
   if saved.size < sector_size { fail :not_a_volume }
@@ -56,7 +59,8 @@ pub fn load(take saved: SimulatedDisk) -> (Store, Directories) fails MountError 
   opened.disk.read(0, sector_size, edit label)
   if not label.starts_with(magic) { fail :not_a_volume }
   directories = read_directories(edit opened, label) else fail :damaged
-  (opened, directories)
+  renumberings = Size.of(Int.wrap(label.load_le64(28))) else fail :damaged
+  (opened, directories, renumberings)
 }
 
 fn read_directories(edit store: Store, label: [u8]) -> Directories? {

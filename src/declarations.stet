@@ -123,6 +123,15 @@ pub fn Declarations.clash_with(self, pattern: Pattern) -> Bool {
   @shots.any((other, _) => other != pattern and pattern.frame_shared_with(other) is not none)
 }
 
+// The other declared patterns that have some of this one's names.
+pub fn Declarations.rivals_of(self, pattern: Pattern) -> List<Pattern> {
+  proved require pattern.stands_alone()
+  claim every rival in result { rival != pattern and @shots.has(rival) }
+
+  if @shots.has(pattern) { return [] }
+  @shots.keys().filter(other => pattern.frame_shared_with(other) is not none)
+}
+
 pub spec fn Declarations.can_have(self, pattern: Pattern, declaration: Declaration?) -> Bool {
   pattern.stands_alone()
     and (every other, _ in @shots { other == pattern or not pattern.meets(other) })

@@ -10,13 +10,16 @@ pub unique type OpenFile {
   pub readonly contents: List<u8>,
   pub readonly position: Size = 0,
 
+  // How many renumberings its volume had had when it was opened.
+  pub readonly opened_at: Int,
+
   // No file can be larger than its disk.
   disk_size: Size,
 }
 
 // It's not a method, since only a volume should open files.
-pub fn holding(path: Str, take contents: List<u8>, disk_size: Size) -> OpenFile {
-  OpenFile { path, contents, disk_size }
+pub fn holding(path: Str, take contents: List<u8>, opened_at: Int, disk_size: Size) -> OpenFile {
+  OpenFile { path, contents, opened_at, disk_size }
 }
 
 // The position may be past the end. A write there fills the hole with zeros.

@@ -60,6 +60,53 @@ test "an offset of 0, a refused renumbering and other shots don't count" {
   expect volume.read("fx.0002.exr") == file.contents
 }
 
+test "a path goes by the shot that it belonged to at the renumbering" {
+  var volume = Volume(terabyte)
+  volume.declare("shot_####_cam2.exr", 1, 9)
+  for camera in [2, 5] { volume.write("shot_0001_cam{camera}.exr", "pixels") }
+  file = changed(edit volume, "shot_0001_cam2.exr")
+  volume.renumber("shot_0001_cam5.exr", 1)
+  volume.withdraw("shot_####_cam2.exr")
+  volume.save(file)
+
+  volume.declare("shot_####_cam2.exr", 1, 9)
+  for offset in [1, -1] { volume.renumber(file.path, offset) }
+  volume.withdraw("shot_####_cam2.exr")
+  volume.remove(file.path)
+  expect_refusal(edit volume, file)
+}
+
+test "a renumbering counts under each path that its directory has had since" {
+  var volume = Volume(terabyte)
+  volume.make_directories("film/sh010")
+  volume.write("film/sh010/fx.0001.exr", "pixels")
+  (file, other) = (volume.create("film/sh010/fx.0002.exr"), volume.create("film/sh010/bg.0002.exr"))
+  volume.rename("film", "aside")
+  volume.renumber("aside/sh010/fx.0001.exr", 1)
+  volume.rename("aside", "film")
+  expect_refusal(edit volume, file)
+  volume.save(other)
+
+  volume.rename("film", "done")
+  volume.make_directories("film/sh010")
+  expect_refusal(edit volume, file)
+}
+
+test "after a mount, a file that was open at any renumbering is refused if its name has a digit" {
+  var volume = three_frames()
+  (other, notes) = (volume.create("bg.0002.exr"), volume.create("notes.txt"))
+  early = changed(edit volume, "fx.0002.exr")
+  volume.renumber("fx.0000.exr", 1)
+  late = changed(edit volume, "fx.0002.exr")
+  for _ in 0..2 {
+    volume = Volume.mount(volume.unmount())
+    expect_refusal(edit volume, early)
+    expect_refusal(edit volume, other)
+    volume.save(late)
+    volume.save(notes)
+  }
+}
+
 // Which of these are in one shot depends on the patterns that are declared at the time.
 const names: List<Text> = ["a_1_c1.exr", "a_1_c2.exr", "a_2_c1.exr", "a_2_c2.exr", "a_3_c3.exr"]
 const patterns: List<Text> = ["a_#_c1.exr", "a_#_c2.exr", "a_1_c#.exr"]

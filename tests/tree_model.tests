@@ -73,6 +73,20 @@ type Tree {
   directories: Set<Text> = Set.of([""]),
   files: Map<Text, List<u8>> = Map(),
   reserved: Map<Shot, Reservation> = Map(),
+
+  // Each renumbering in turn, with every place that its shot has had since.
+  renumbered: List<Set<Shot>> = [],
+
+  // How many of those came before the last mount.
+  forgotten: Int = 0,
+}
+
+// Whether a file can't be saved, if it was opened after this many renumberings.
+fn Tree.is_stale(self, path: Str, opened_at: Int) -> Bool {
+  if opened_at < @forgotten and not ordinary_names.has(parts_of(path).1) { return true }
+  @renumbered[opened_at..].any(shots => shots.any(shot => {
+    List.filled_by(frame_count, n => shot.path(n)).has(path)
+  }))
 }
 
 fn Tree.check_directory(self, path: Str) {
@@ -168,6 +182,7 @@ fn Tree.renumber(edit self, shot: Shot, offset: Int) {
   renamed = frames.map(n => (shot.path(n + offset), copy @files[shot.path(n)]))
   for n in frames { @files.swap_remove(shot.path(n)) }
   for (path, bytes) in renamed { @files[path] = bytes }
+  if offset != 0 { @renumbered.push(Set.of([shot])) }
 }
 
 fn Tree.move_directory(edit self, from: Str, to: Str) {
@@ -180,6 +195,10 @@ fn Tree.move_directory(edit self, from: Str, to: Str) {
   @reserved = Map.of_pairs(@reserved.map((shot, reservation) => {
     (Shot { ..shot, directory: moved(shot.directory, from, to) }, reservation)
   }))
+
+  for edit shots in @renumbered {
+    shots.extend(shots.map(shot => Shot { ..shot, directory: moved(shot.directory, from, to) }))
+  }
 }
 
 fn make_call(edit volume: Volume, call: Call) {
@@ -198,7 +217,7 @@ fn make_call(edit volume: Volume, call: Call) {
 }
 
 // A file that's open, and what it should hold.
-type Draft { file: OpenFile, path: Text, bytes: List<u8>, position: Int = 0 }
+type Draft { file: OpenFile, path: Text, bytes: List<u8>, opened_at: Int, position: Int = 0 }
 
 const roomy_disk = 1 << 34
 const largest_file = 400_000
@@ -337,6 +356,7 @@ fn Studio.remount(edit self) {
   // A mount refuses files that share space, and works out the free space afresh.
   @volume = Volume.mount(disk) catch error { panic("{error}") }
   expect @unused_bytes() == unused
+  @tree.forgotten = @tree.renumbered.size
 }
 
 fn Studio.open(edit self, path: Str) {
@@ -359,7 +379,7 @@ fn Studio.open(edit self, path: Str) {
 
   file = if is_new { @volume.create(path) } else { @volume.open(path) }
   if @drafts.size == 3 { _ = @drafts.remove(0) }
-  @drafts.push(Draft { file, path, bytes })
+  @drafts.push(Draft { file, path, bytes, opened_at: @tree.renumbered.size })
 }
 
 // Its file may have been replaced, moved or removed since it was opened.
@@ -387,6 +407,9 @@ fn Studio.use_a_draft(edit self) {
       draft.file.resize(size)
       draft.bytes = List.filled_by(size, i => draft.bytes.get(i) else 0)
     }
+    _ if @tree.is_stale(draft.path, draft.opened_at) => expect @volume.save(
+      draft.file
+    ) fails Error { reason: :renumbered, path: draft.path }
     else => @both(:write(draft.path, draft.bytes), (edit volume) => volume.save(draft.file))
   }
 

@@ -148,6 +148,19 @@ spec fn Volume.has_every_frame_of(self, path: Str, offset: Int, before: Volume) 
   }
 }
 
+// Any file of the shot at a path is stale, if it was open before.
+spec fn Volume.refuses_open_files_of(self, path: Str, before: Volume) -> Bool {
+  at = path_rules.locate(path) else return false
+  (parent, pattern) = before.shot_at(path) else return false
+  every name: Text {
+    every time: Int {
+      if time <= before.renumberings.count and parent.declared.home(name)?.pattern == pattern {
+        @renumberings.since(time, at.directory, name)
+      }
+    }
+  }
+}
+
 // The files that are listed are those that have contents.
 pub proof fn listed_files_have_contents(volume: Volume, key: Str) {
   claim every name: Text {
