@@ -1,7 +1,7 @@
 # Notes
 
 ## Open questions
-- What if renumbering would give a frame a subdirectory's name, or one that fits another declared pattern, as `shot_0001_cam2.exr` fits `shot_####_cam2.exr`? The ticket has no such refusal, but rules 1, 2 and 5 outrank it. It's refused with `already_exists`, even if that shot lacks the frame, since the frame would leave the shot that's being renumbered.
+None.
 
 ## Rules that must always hold
 1. A listing has exactly the names that were created and not removed, with their leading zeros.
@@ -35,6 +35,7 @@
 - A frame that a withdrawal gives to another sequence may have that sequence repacked.
 - A declaration can take a frame from a reserved sequence of another pattern, which keeps its reservation and that frame's slot.
 - A renumbering keeps the empty slots, apart from those whose numbers would be negative or have too many digits.
+- A renumbering that would give a frame a subdirectory's name, or one that fits another declared pattern, is refused with `already_exists`. That's so even if the other shot lacks the frame, since the frame would leave its own.
 - A reserved range doesn't count toward a renumbering's `bad_range`. So a sequence that's only reserved is refused with `already_exists` for any offset.
 - A gap in the frames costs a seek and two bytes of directory, also in a shot that's rendered on twos and isn't declared so.
 - A removed frame's slot is kept for its next render. A sequence's record goes with its last frame, unless it's reserved or declared.
