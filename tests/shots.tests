@@ -33,6 +33,27 @@ pub fn arrivals(order: Arrival, count: Int, seed: Int = 1) -> List<Int> {
   offsets.map(i => 1001 + i)
 }
 
+// The frames from 1001 on, from machines that take turns and have an equal run of them each.
+pub fn in_turns(machines: Int, count: Int) -> List<Int> {
+  arrivals(:forward, count).sorted_by(frame => (frame - 1001) % count.ceil_div(machines))
+}
+
+// A test that calls this runs with each of five orders.
+pub fn in_each_order(count: Int) -> List<Int> {
+  match each(0..5) {
+    0 => arrivals(:forward, count)
+    1 => arrivals(:backward, count)
+    2 => arrivals(:shuffled, count)
+    3 => in_turns(4, count)
+    else => in_turns(10, count)
+  }
+}
+
+// An effects pass whose frames vary by 30%, and are fifty times as large from `first` to `last`.
+pub fn noisy_pass(frame: Int, first: Int, last: Int) -> Int {
+  (if first <= frame <= last { 100_000 } else { 2000 }) * (10 + frame % 4) / 10
+}
+
 pub fn render(edit volume: Volume, shot: Str, frames: [Int], size_of: fn(Int) -> Int) {
   for frame in frames {
     volume.write(frame_path(shot, frame), picture(frame, size_of(frame)))
