@@ -1,8 +1,13 @@
 // A shot isn't refused because its own slots have filled the disk with empty space.
 
+import random
+
 import frameseq { Volume }
 
-import ./shots { arrivals, in_each_order, noisy_pass, render, seeks_to_play, seeks_to_read }
+import ./shots {
+  Arrival, arrivals, frame_path, in_each_order, in_turns, noisy_pass, picture, render,
+  seeks_to_play, seeks_to_read,
+}
 
 fn after_a_slate(frame: Int) -> Int {
   if frame == 1001 { 400_000 } else { 20_000 }
@@ -40,4 +45,81 @@ test "a noisy pass that fits on one disk fits on a larger one" {
   var volume = Volume(each(130_000_000, 240_000_000))
   render(edit volume, "fx", arrivals(:forward, 2000), frame => noisy_pass(frame, 2000, 2399))
   _ = seeks_to_read(edit volume, "fx", frame => noisy_pass(frame, 2000, 2399))
+}
+
+// Some frames of at least 2,000 bytes, which are up to 200 times as large as each other.
+fn draw_row(edit rng: random.Rng) -> List<Int> {
+  count = [1, rng.between(2, 10), rng.between(10, 60), rng.between(60, 300)][rng.below(4)]
+  least = [2000, rng.between(2000, 5000), rng.between(5000, 40_000)][rng.below(3)]
+  most = min(400_000, least * [10, 13, 20, 50, 400, 2000][rng.below(6)] / 10)
+  (texture, period) = (rng.below(6), rng.between(2, 12))
+  List.filled_by(count, i => match texture {
+    0 => least
+    1 => if count <= 60 { most } else { least }
+    2 => rng.between(least, most)
+    3 => least + (most - least) * i / count
+    4 => max(least, most >> rng.below(8))
+    else => if i % period == 0 { most } else { least }
+  })
+}
+
+// The sizes of 100 or more frames from 1001 on.
+fn draw_sizes(edit rng: random.Rng) -> List<Int> {
+  var sizes = draw_row(edit rng)
+  while sizes.size < 100 or rng.chance(0.3) { sizes.append(draw_row(edit rng)) }
+  sizes
+}
+
+fn draw_arrivals(edit rng: random.Rng, sizes: [Int]) -> List<Int> {
+  var frames = if rng.chance(0.5) {
+    in_turns(rng.between(2, 30), sizes.size)
+  } else {
+    arrivals(Arrival.all[rng.below(Arrival.all.size)], sizes.size, rng.below(999))
+  }
+
+  if rng.chance(0.5) { frames.reverse() }
+  sign = [0, 0, 1, -1][rng.below(4)]
+  frames.sorted_by(frame => sign * sizes[frame - 1001])
+}
+
+test "any shot fits on a disk of five times its bytes, however it arrives" (seed: u32) {
+  var rng = random.new(seed)
+  sizes = draw_sizes(edit rng)
+  var volume = Volume(5 * sizes.sum())
+  for batch in draw_arrivals(edit rng, sizes).chunks(rng.between(20, 500)) {
+    render(edit volume, "fx", batch, frame => sizes[frame - 1001])
+    volume = Volume.mount(volume.unmount())
+  }
+
+  _ = seeks_to_read(edit volume, "fx", frame => sizes[frame - 1001])
+  for name in volume.list("") { volume.remove(name) }
+  expect volume.free_bytes() == Volume(5 * sizes.sum()).free_bytes()
+}
+
+test "beside a file, and in a second take, a frame is only refused once slots are half full" (
+  seed: u32,
+) {
+  var rng = random.new(seed)
+  first_take = draw_sizes(edit rng)
+  second_take = draw_sizes(edit rng)
+  var volume = Volume(first_take.sum() * rng.between(10, 50) / 10)
+  volume.write("review.mov", picture(0, volume.free_bytes() * rng.below(60) / 100))
+  room = volume.free_bytes()
+  var stored = Map<Int, Int>()
+  for sizes in [first_take, second_take] {
+    for frame in draw_arrivals(edit rng, sizes) {
+      size = sizes[frame - 1001]
+      volume.write(frame_path("fx", frame), picture(frame, size)) catch _ {
+        taken = room - volume.free_bytes() - volume.spare_bytes()
+        expect taken <= 2 * (stored.values().sum() + size) + 512 * stored.size
+        continue
+      }
+
+      stored[frame] = size
+    }
+  }
+
+  for frame, size in stored {
+    expect volume.read(frame_path("fx", frame)) == picture(frame, size)
+  }
 }
