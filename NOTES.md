@@ -17,6 +17,7 @@ None.
 11. After a renumbering, every frame has the same bytes under its new number, and a declared first and last have moved with them. One that's refused, or is by 0, changes nothing.
 12. A renumbering copies no frame, writes at most 512 bytes for each, needs no free space, and adds no seek to playing.
 13. Saving a file never replaces a frame that a renumbering has since moved to its name.
+14. A shot isn't refused because its own slots have filled the disk with empty space. README.md has the bound. A reserved shot keeps its slots all the same.
 
 ## Other rules
 - A name may be any text but "", "." and "..", without a / or a NUL. Case matters, and no length is limited.
@@ -44,7 +45,8 @@ None.
 - Slots are reviewed after a write and when a reservation ends, but not after a removal or a mount. So a shot whose large frames were removed keeps their size of slot until its next writes or a `repack`. The zones of an earlier take may stay in the record until then too.
 - A disk of five times a shot's bytes isn't always roomy. It may leave no room to enlarge the slots or to `repack`, and the shot then seeks more.
 - When a zone moves, the empty slots on each side of it are given up.
-- A frame needs a whole slot in one piece, even if it's stored elsewhere, and the unused part of a slot isn't lent out. So a frame can be refused on a disk where an ordinary file of its size would fit.
+- A frame needs a whole slot in one piece, even if it's stored elsewhere. So where a shot's space is at least half full, and so is the disk, a frame can be refused although an ordinary file of its size would fit.
+- The unused part of a slot isn't lent to another shot or file.
 - A first frame whose slot would take over an eighth of the largest gap is stored elsewhere, and doesn't set the slot size.
 - Replacing a file that isn't in a slot needs room for both versions. So does renaming to or from a frame's name.
 - What a disk's unused bytes hold isn't promised. A frame or file that's removed, replaced or moved reads as zeros at its old place.

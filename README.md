@@ -95,8 +95,9 @@ Only A to Z and a to z count as letters. If the winner has more than 18 digits, 
 
 **An uneven shot,** such as an effects pass that's nearly empty until its element comes on screen, is divided into zones with a slot size each, if no one size would do. Eight frames of like size in a row are enough for a zone. Its summary's `slot_size` is the largest. A *stretch* is 100 or more consecutive frames of at least 2,000 bytes, whose largest is at most a quarter larger than its smallest. For a finished, unreserved shot that's made of stretches, however its frames arrived:
 - On a roomy disk, playing it or reading it by name in order takes at most one seek in 20 frames, and after `repack` at most two for each stretch. The head passes over at most twice as many bytes as it reads.
-- An otherwise empty disk of five times its bytes accepts every frame.
 - It's still one record, which grows by about 8 bytes for each zone.
+
+**A shot that's short of room** is laid out again before one of its frames is refused, if it isn't reserved and either its space is over half empty or most of the disk is free. Its frames are held in memory meanwhile, so its own slots count as room. It gets the usual slots if those fit, and otherwise smaller ones, with more frames stored elsewhere. So an otherwise empty disk of five times its bytes accepts every frame, in any order. That's for 100 or more consecutive frames of at least 2,000 bytes, however their sizes vary.
 
 **Placeholders** are empty frames at a shot's end that are being written over. They're given slots like those of the latest frames ahead of time, so an even shot that's written over them in order writes about 1.4 bytes to the disk for each one given, and at most 2.
 

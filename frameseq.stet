@@ -18,7 +18,7 @@ import ./src/directory {
 }
 import ./src/disk
 import ./src/errors
-import ./src/layout { Trim, Zone }
+import ./src/layout { Layout, Trim, Zone }
 import ./src/moves
 import ./src/names
 import ./src/open_file
@@ -30,6 +30,7 @@ import ./src/slots
 import ./src/spans { Span }
 import ./src/store { NoSpace, Store, sector_size }
 import ./src/summary { are_missing, are_missing_between }
+import ./src/zones { SizedFrame }
 
 pub type Digits = names.Digits
 
@@ -134,7 +135,7 @@ pub fn Volume.write(edit self, path: Str, bytes: [u8]) fails Error {
     spec before = self
     @directories.value_at(at.directory).write(edit @store, at.name, bytes) catch _ {
       proof volume_changes(at.directory, before, @directories, @store)
-      @make_room(path, bytes.size, edit trims_done)
+      @make_room_to_write(path, at, bytes.size, edit trims_done)
       continue
     }
 
@@ -805,6 +806,30 @@ fn Volume.make_room(edit self, path: Str, size: Int, edit trims_done: Int) fails
   }
 
   trims_done += 1
+}
+
+// Like `make_room`, but once no empty slot is left to give up, a frame's shot is laid out again if
+// that lets it fit.
+fn Volume.make_room_to_write(edit self, path: Str, at: Place, size: Size, edit trims_done: Int)
+    fails Error {
+  proved require @is_place(at)
+  claim @is_like(old self)
+  claim succeeds or fails Error { reason: :no_space, .. }
+
+  @make_room(path, size, edit trims_done) catch error {
+    id = @parent(at).find_frame(at.name) else fail error
+    sequence = @directories.value_at(at.directory).sequences.value_at(id.sequence)
+    incoming = SizedFrame { number: id.index, size }
+    bands = moves.plan_room_for(incoming, sequence, edit @store) else fail error
+    @replace_bands(at, @parent(at).sequences.key_at(id.sequence), bands)
+  }
+}
+
+fn Volume.replace_bands(edit self, at: Place, pattern: Pattern, take bands: Layout) {
+  claim @is_like(old self)
+
+  @directories.value_at(at.directory).replace_bands(edit @store, pattern, bands)
+  proof volume_changes(at.directory, old self, @directories, @store)
 }
 
 fn frames_between(path: Str, pattern: Pattern, first: Int, last: Int) -> Span fails Error {

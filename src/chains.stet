@@ -158,6 +158,18 @@ pub fn Chain.release(self, edit store: Store) {
   }
 }
 
+// Where its pieces are.
+pub fn Chain.space(self, edit store: Store) -> List<Span> {
+  var pieces = List<Span>(), at = @start
+  while at != 0 {
+    link = read_link(edit store, at)
+    pieces.push(Span { start: at, end: at + link.size })
+    at = link.next
+  }
+
+  pieces
+}
+
 // Takes the space of a chain that was found on a disk. Returns false if the chain is unsound, or
 // any of its space is taken already, which it is if the chain loops.
 pub fn Chain.adopt(self, edit store: Store) -> Bool {

@@ -617,6 +617,19 @@ pub fn Directory.redeclare(
   }
 }
 
+// Takes all of a sequence's frames out, and writes them in the bands that were planned for them.
+pub fn Directory.replace_bands(edit self, edit store: Store, pattern: Pattern, take bands: Layout) {
+  proved require @is_in(store)
+  claim @is_like(store, old self, old store) and @has_names_of(old self)
+
+  var file_names = List<Text>()
+  add_names(edit file_names, pattern, @frames_of(pattern, @sequences[pattern]))
+  contents = @take_out(edit store, file_names)
+  @put_back(edit store, file_names, contents, Map.of_pairs([(pattern, bands)]))
+  proof files_are_held(old self, old store)
+  proof files_are_held(self, store)
+}
+
 // Removes some files, and returns what they held.
 fn Directory.take_out(edit self, edit store: Store, file_names: [Text]) -> Map<Text, List<u8>> {
   proved require @is_in(store)

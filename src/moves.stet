@@ -1,4 +1,5 @@
-// Finds room for the files that a declaration or a withdrawal gives other homes, before any moves.
+// Finds room for files that are to be taken out and put back, before any moves. They're those that
+// a declaration or a withdrawal gives other homes, or the frames of a shot that's short of room.
 //
 // It only takes space on a trial store, so a call that's refused has changed nothing. Sequences
 // that will be left empty count as free there, so a shot needn't have room for a second copy.
@@ -8,9 +9,10 @@ import ./declarations { Declaration }
 import ./directory { Directory }
 import ./layout { Layout, Zone }
 import ./names { Pattern }
-import ./slots
+import ./sequence { Sequence }
+import ./sizing
 import ./spans { Span, SpanSet, single }
-import ./store { Store }
+import ./store { Store, sector_size }
 import ./zones { SizedFrame }
 
 // The bands that each sequence is to gain.
@@ -80,8 +82,7 @@ fn vacated(directory: Directory, pattern: Pattern, displaced: [Text]) -> List<Sp
 
 // Gives the frames slots in as few bands as will fit, halving those until they do.
 fn lay_out(edit trial: Store, frames: [SizedFrame], chosen: [Zone]) -> Layout? {
-  var present = SpanSet()
-  for frame in frames { present.add(single(frame.number)) }
+  present = numbers_of(frames)
   var length = frames.size
   while length > 0 {
     pieces = chosen.flat_map(zone => pieces_of(zone, frames, length))
@@ -92,11 +93,22 @@ fn lay_out(edit trial: Store, frames: [SizedFrame], chosen: [Zone]) -> Layout? {
   none
 }
 
+fn numbers_of(frames: [SizedFrame]) -> SpanSet {
+  var numbers = SpanSet()
+  for frame in frames { numbers.add(single(frame.number)) }
+  numbers
+}
+
+fn frames_in(zone: Zone, frames: [SizedFrame]) -> [SizedFrame] {
+  from frames
+
+  start = frames.partition_point(frame => frame.number < zone.frames.start)
+  frames[start..frames.partition_point(frame => frame.number < zone.frames.end)]
+}
+
 // Cuts a zone into pieces that have up to `length` of these frames.
 fn pieces_of(zone: Zone, frames: [SizedFrame], length: Int) -> List<Zone> {
-  from = frames.partition_point(frame => frame.number < zone.frames.start)
-  to = frames.partition_point(frame => frame.number < zone.frames.end)
-  frames[from..to].chunks(length).map(piece => Zone {
+  frames_in(zone, frames).chunks(length).map(piece => Zone {
     ..zone,
     frames: Span { start: piece[0].number, end: piece[piece.size - 1].number + 1 },
   })
@@ -106,6 +118,76 @@ fn pieces_of(zone: Zone, frames: [SizedFrame], length: Int) -> List<Zone> {
 fn overflow(frames: [SizedFrame], bands: Layout) -> Int {
   frames.sum(frame => {
     slot = bands.slot(frame.number) else panic("each frame has been given a slot")
-    if slots.size_for(frame.size) > slot.size() { chains.most_space(frame.size) } else { 0 }
+    sizing.overflow(frame.size, slot.size())
   })
+}
+
+// New bands for a sequence, after which a frame that was refused will fit. Returns none if there
+// are none, or if its layout isn't to blame.
+pub fn plan_room_for(incoming: SizedFrame, sequence: Sequence, edit store: Store) -> Layout? {
+  if not is_in_its_own_way(sequence, store, incoming.size) { return none }
+
+  frames = sequence.frame_sizes(edit store)
+  others = frames.filter(frame => frame.number != incoming.number)
+  wanted = (others + [incoming]).sorted_by(frame => frame.number)
+  freed = sequence.layout.space() + sequence.space_elsewhere(edit store)
+  for zoning in zonings(wanted) {
+    var trial = store.trial(freed)
+    bands = fill_gaps(edit trial, zoning, numbers_of(wanted)) else continue
+
+    // A frame that's replaced stays until the new one has been stored.
+    if overflow(frames, bands) + overflow([incoming], bands) <= trial.free_bytes { return bands }
+  }
+
+  none
+}
+
+// Whether a sequence's space is mostly empty, or most of the disk is free and only lacks a long
+// gap.
+//
+// One or the other is true if it's alone on a disk of five times its bytes, and its frames have at
+// least 2,000 each. The last of the `zonings` then fits, since it takes under twice their bytes.
+fn is_in_its_own_way(sequence: Sequence, store: Store, frame_size: Size) -> Bool {
+  totals = sequence.totals
+  space = sequence.layout.bytes + totals.chain_bytes
+  sequence.layout.reserved is none
+    and totals.bytes + frame_size <= space + store.free_bytes
+    and (sizing.is_mostly_empty(space, totals.frames, totals.bytes)
+      or store.free_bytes > store.disk.size / 2)
+}
+
+// Ways to give the frames slots, from the one that plays best to the one that fits in any gaps.
+fn zonings(frames: [SizedFrame]) -> List<List<Zone>> {
+  chosen = zones.choose(frames).map(choice => choice.zone)
+  snug = chosen.map(zone => {
+    sizes = frames_in(zone, frames).map(frame => frame.size)
+    Zone { ..zone, slot_size: sizing.snug_slot(sizes, zone.slot_size) }
+  })
+
+  [chosen, snug, [Zone.everywhere(sector_size)]]
+}
+
+// Gives each zone one band if it can. Otherwise it leaves no slot empty, and fills the largest gaps
+// first, which makes the fewest bands.
+fn fill_gaps(edit trial: Store, zoning: [Zone], present: SpanSet) -> Layout? {
+  Layout.plan(edit trial, zoning, present, none) catch _ {
+    runs =
+      zoning.flat_map(zone => present.runs_in(zone.frames).map(frames => Zone { ..zone, frames }))
+    var planned = Layout()
+    for run in runs.sorted_by(run => (-run.slot_size, -run.frames.size())) {
+      invariant planned.is_in(trial)
+
+      var at = run.frames.start
+      while at < run.frames.end {
+        invariant planned.is_in(trial)
+
+        end = at + min(run.frames.end - at, max(1, trial.largest_gap() / run.slot_size))
+        piece = Zone { ..run, frames: Span { start: at, end } }
+        planned.absorb(Layout.plan(edit trial, [piece], present, none) catch _ { return none })
+        at = end
+      }
+    }
+
+    planned
+  }
 }

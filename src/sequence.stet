@@ -503,7 +503,21 @@ pub fn Sequence.unreserve(edit self, edit store: Store) {
   if @can_move_in_parts() and @calls_for_review() { @review_slots(edit store, false) }
 }
 
-fn Sequence.frame_sizes(self, edit store: Store) -> List<SizedFrame> {
+// Where the frames that are stored elsewhere are.
+pub fn Sequence.space_elsewhere(self, edit store: Store) -> List<Span> {
+  var pieces = List<Span>()
+  for run in @frames.runs {
+    for frame in run.start..run.end {
+      if @contents(edit store, frame) is :elsewhere(chain) {
+        pieces.append(chain.space(edit store))
+      }
+    }
+  }
+
+  pieces
+}
+
+pub fn Sequence.frame_sizes(self, edit store: Store) -> List<SizedFrame> {
   var sizes = List<SizedFrame>()
   for run in @frames.runs {
     for frame in run.start..run.end {

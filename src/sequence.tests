@@ -12,7 +12,8 @@ fn Sequence.bytes_of(self, edit store: Store, frame: Int) -> List<u8> {
 test "a frame goes out of its slot and back as its size changes" {
   var store = store_of(20), sequence = Sequence(100)
   sequence.write(edit store, 7, frame_of(1000))
-  expect sequence.totals == Totals { frames: 1, bytes: 1000, elsewhere: 1, slot_bytes: sector_size }
+  expect sequence.totals
+    == Totals { frames: 1, bytes: 1000, elsewhere: 1, slot_bytes: sector_size, chain_bytes: 1536 }
   expect sequence.bytes_of(edit store, 7) == frame_of(1000)
 
   sequence.write(edit store, 7, frame_of(10))

@@ -4,6 +4,7 @@
 // space, and the head has to pass over it. The first frame is the only guide at the start, and it
 // may be a black one, so the choice is reviewed as more arrive.
 
+import ./chains
 import ./layout { SlotSize }
 import ./slots { Contents, Slot }
 import ./store { sector_size }
@@ -17,14 +18,25 @@ const smallest_in_stretch = 2000
 pub fn are_alike(smaller: Int, larger: Int) -> Bool { larger <= smaller + smaller / 4 }
 
 // What would otherwise have to be added up from the header of every slot.
-pub data Totals { frames: Int = 0, bytes: Int = 0, elsewhere: Int = 0, slot_bytes: Int = 0 }
+pub data Totals {
+  frames: Int = 0,
+  bytes: Int = 0,
+  elsewhere: Int = 0,
+  slot_bytes: Int = 0,
+
+  // The most that the frames which are stored elsewhere can take there.
+  chain_bytes: Int = 0,
+}
 
 // `sign` is 1 for a frame that comes, and -1 for one that goes.
 pub fn Totals.count(edit self, slot: Slot, contents: Contents, sign: Int) {
   @frames += sign
   @bytes += sign * contents.size()
   @slot_bytes += sign * slot.size()
-  if contents is :elsewhere(_) { @elsewhere += sign }
+  if contents is :elsewhere(chain) {
+    @elsewhere += sign
+    @chain_bytes += sign * chains.most_space(chain.size)
+  }
 }
 
 pub fn Totals.add(edit self, other: Totals) {
@@ -32,6 +44,17 @@ pub fn Totals.add(edit self, other: Totals) {
   @bytes += other.bytes
   @elsewhere += other.elsewhere
   @slot_bytes += other.slot_bytes
+  @chain_bytes += other.chain_bytes
+}
+
+// Whether some frames leave over half of their space empty, apart from a sector for each.
+pub fn is_mostly_empty(space: Int, frames: Int, bytes: Int) -> Bool {
+  space > 2 * bytes + frames * sector_size
+}
+
+// What a frame takes outside a slot of this size, at worst.
+pub fn overflow(frame_size: Size, slot_size: Int) -> Int {
+  if slots.size_for(frame_size) > slot_size { chains.most_space(frame_size) } else { 0 }
 }
 
 // Compressed frames vary in size, so a slot has room for one that's a quarter larger.
@@ -96,6 +119,19 @@ pub fn best_slot(take sizes: List<Size>) -> SlotSize {
   mean = sizes.sum() / sizes.size
   usual = min(sizes.size - sizes.size / 64, sizes.partition_point(size => size <= 4 * mean))
   roomy_slot(sizes[usual - 1])
+}
+
+// A slot of up to `most` bytes, for a disk that's short of room. It has none to spare for a larger
+// frame, and leaves out as many of the large ones as it takes for the space to be half full.
+pub fn snug_slot(sizes: [Size], most: Int) -> SlotSize {
+  needed = sizes.map(size => slots.size_for(size))
+  var limit = most
+  loop {
+    slot_size = needed.filter(size => size <= limit).max() else return sector_size
+    space = sizes.sum(size => slot_size + overflow(size, slot_size))
+    if not is_mostly_empty(space, sizes.size, sizes.sum()) { return slot_size }
+    limit = slot_size / 2
+  }
 }
 
 // The largest slot for these frames in which the head would pass over well under twice as many

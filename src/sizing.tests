@@ -45,3 +45,10 @@ test urgency_of {
   0, 4000, 409_600    => 101
   404_000, 4000, 5120 => 299
 }
+
+test "a snug slot has no room to spare, and leaves out giants that would keep it mostly empty" {
+  expect snug_slot(sizes(100, 0), roomy_slot(4000)) == 4096
+  expect snug_slot(sizes(40, 60), roomy_slot(100_000)) == 100_352
+  expect snug_slot(sizes(70, 30), roomy_slot(100_000)) == 4096
+  expect snug_slot(sizes(0, 5), 4096) == sector_size
+}

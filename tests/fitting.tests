@@ -2,7 +2,7 @@
 
 import random
 
-import frameseq { Volume }
+import frameseq { Error, Volume }
 
 import ./shots {
   Arrival, arrivals, frame_path, in_each_order, in_turns, noisy_pass, picture, render,
@@ -45,6 +45,29 @@ test "a noisy pass that fits on one disk fits on a larger one" {
   var volume = Volume(each(130_000_000, 240_000_000))
   render(edit volume, "fx", arrivals(:forward, 2000), frame => noisy_pass(frame, 2000, 2399))
   _ = seeks_to_read(edit volume, "fx", frame => noisy_pass(frame, 2000, 2399))
+}
+
+test "a disk that's mostly free accepts a frame, though no gap would hold one of its slots" {
+  var volume = Volume(1000 * 512)
+  render(edit volume, "fx", arrivals(:forward, 3), _ => 20_000)
+  pairs = volume.free_bytes() / (5 * 512)
+  for n in 0..pairs {
+    volume.write("removed.x{n}", picture(n, 2000))
+    volume.write("kept.x{n}", "x")
+  }
+
+  for n in 0..pairs { volume.remove("removed.x{n}") }
+  render(edit volume, "fx", arrivals(:forward, 12)[3..], _ => 20_000)
+  expect volume.sequence("fx.0000.exr").frame_count == 12
+  _ = seeks_to_read(edit volume, "fx", _ => 20_000)
+}
+
+test "a reserved shot keeps its slots, however empty they are" {
+  var volume = Volume(1000 * 512)
+  volume.reserve("fx.0000.exr", 1001, 1009, 50_000)
+  render(edit volume, "fx", arrivals(:forward, 10), _ => 2000)
+  expect volume.write("fx.1011.exr", picture(1011, 2000)) fails Error { reason: :no_space, .. }
+  expect volume.sequence("fx.0000.exr").slot_size == 50_176
 }
 
 // Some frames of at least 2,000 bytes, which are up to 200 times as large as each other.

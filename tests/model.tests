@@ -335,8 +335,8 @@ fn fingerprint(sectors: Int, seed: Int) -> u32 {
 
 // A change that's only meant to save time or memory should leave these as they are.
 test fingerprint {
-  60, 1      => 1040997493
-  400, 2     => 3498394952
+  60, 1      => 2523215715
+  400, 2     => 1463262407
   3000, 3    => 3168963362
   1 << 21, 4 => 1189886985
 }
