@@ -2,7 +2,10 @@
 
 import frameseq { FrameRange, Volume }
 
-import ./shots { Arrival, arrivals, frame_path, picture, render, seeks_to_play, seeks_to_read }
+import ./shots {
+  Arrival, arrivals, frame_path, in_each_order, noisy_pass, picture, render, seeks_to_play,
+  seeks_to_read,
+}
 
 const terabyte = 1 << 40
 const any_frame = "fx.0000.exr"
@@ -29,6 +32,31 @@ test "a shot with a burst of large frames seeks rarely, and is one small record"
     expect volume.directory_size("") < 200
     volume.repack(any_frame)
   }
+}
+
+fn expect_smooth_playing(size_of: fn(Int) -> Int) {
+  var volume = Volume(terabyte)
+  render(edit volume, "fx", in_each_order(2000), size_of)
+  for most_seeks in [100, 6] {
+    expect seeks_to_play(edit volume, "fx", size_of) <= most_seeks
+    expect volume.activity().bytes_passed <= 2 * volume.activity().bytes_read
+    expect volume.directory_size("") < 200
+    volume.repack(any_frame)
+  }
+}
+
+test "a burst whose frames vary by 30% seeks rarely" {
+  expect_smooth_playing(frame => noisy_pass(frame, 2000, 2399))
+}
+
+test "a burst whose odd frames are twice as large as its even ones seeks rarely" {
+  expect_smooth_playing(frame => one_burst(frame) * (1 + frame % 2))
+}
+
+test "an even shot plays with one seek in each order" {
+  var volume = Volume(terabyte)
+  render(edit volume, "fx", in_each_order(2000), _ => 20_000)
+  expect seeks_to_play(edit volume, "fx", _ => 20_000) == 1
 }
 
 fn large_start(frame: Int) -> Int {
