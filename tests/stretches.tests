@@ -1,7 +1,7 @@
 // Draws shots that are made of stretches, and holds each to what README.md promises of those.
 //
-// A stretch is 100 or more consecutive frames of at least 2,000 bytes, whose largest is at most a
-// quarter larger than its smallest.
+// A stretch is 100 or more consecutive frames of at least 2,000 bytes, whose largest is at most
+// twice its smallest.
 
 import random
 
@@ -16,7 +16,8 @@ data Shot { stretches: Int, sizes: List<Int> }
 
 fn Shot.size_of(self, frame: Int) -> Int { @sizes[frame - 1001] }
 
-fn draw_stretch(edit rng: random.Rng) -> List<Int> {
+// Its largest frame is a quarter larger than its smallest.
+fn draw_calm_stretch(edit rng: random.Rng) -> List<Int> {
   count = [100, 100, rng.between(100, 200), rng.between(200, 900)][rng.below(4)]
   least = [2000, rng.between(2000, 4000), rng.between(4000, 12_000), 60_000][rng.below(4)]
   most = least + least / 4
@@ -29,9 +30,35 @@ fn draw_stretch(edit rng: random.Rng) -> List<Int> {
   })
 }
 
-fn draw_shot(edit rng: random.Rng) -> Shot {
+// Sizes that double from one stretch to the next are favored, since those hide where it begins.
+fn draw_stretch(edit rng: random.Rng) -> List<Int> {
+  if rng.chance(0.3) { return draw_calm_stretch(edit rng) }
+
+  count = [100, 100, rng.between(100, 200), rng.between(200, 900)][rng.below(4)]
+  least = [2000, 2000 << rng.below(5), rng.between(2000, 4000), 30_000][rng.below(4)]
+  most = if rng.chance(0.7) { 2 * least } else { rng.between(least, 2 * least) }
+  (texture, few) = (rng.below(8), rng.between(1, 12))
+  sizes = List.filled_by(count, i => match texture {
+    0 => rng.between(least, most)
+    1 => least + (most - least) * i / count
+    2 => if i < few or i >= count - few { most } else { least }
+    3 => if i < few { most } else { least }
+    4 => if i < few { least } else { most }
+    5 => if i % (few + 1) == 0 { most } else { least }
+    6 => if i / (3 * few) % 2 == 0 { most } else { least }
+    else => if rng.below(10 * few) == 0 { most } else { least }
+  })
+
+  if rng.chance(0.5) { sizes } else { sizes.reversed() }
+}
+
+fn draw_shot(edit rng: random.Rng, is_calm: Bool = false) -> Shot {
   stretches = rng.between(1, 6)
-  Shot { stretches, sizes: List.filled_by(stretches, _ => draw_stretch(edit rng)).join([]) }
+  rows = List.filled_by(stretches, _ => {
+    if is_calm { draw_calm_stretch(edit rng) } else { draw_stretch(edit rng) }
+  })
+
+  Shot { stretches, sizes: rows.join([]) }
 }
 
 // Any of the usual orders, or one of those with all the large or all the small frames first.
@@ -104,9 +131,9 @@ test "a shot of stretches plays as smoothly, and fits, if it replaces placeholde
   }
 }
 
-fn expect_to_fit(seed: Int) {
+fn expect_to_fit(seed: Int, is_calm: Bool = false) {
   var rng = random.new(seed)
-  shot = draw_shot(edit rng)
+  shot = draw_shot(edit rng, is_calm)
   var volume = rendered(edit rng, shot, 5 * shot.sizes.sum())
   _ = seeks_to_play(edit volume, "fx", frame => shot.size_of(frame))
   expect_one_small_record(volume, shot)
@@ -117,7 +144,7 @@ test "a shot of stretches fits on a disk of five times its size, however it arri
 }
 
 test "shots that leave no room to copy a zone at once still fit" {
-  expect_to_fit(each(8, 500, 3997))
+  expect_to_fit(each(8, 500, 3997), is_calm: true)
 }
 
 // The same promises, for a shot on twos or threes that's declared before or after it's written.
