@@ -44,6 +44,7 @@ None.
 - A `repack` with no room for a second copy moves the stretches whose slots don't suit them, as far as they fit, and succeeds if any frame moved. That's only for an unreserved shot of 100 frames or more.
 - Slots are reviewed after a write and when a reservation ends, but not after a removal or a mount. So a shot whose large frames were removed keeps their size of slot until its next writes or a `repack`. The zones of an earlier take may stay in the record until then too.
 - A disk of five times a shot's bytes isn't always roomy. It may leave no room to enlarge the slots or to `repack`, and the shot then seeks more.
+- A frame of up to twice the size of its neighbors counts as part of their stretch, so a review or a `repack` may enlarge all of their slots for it.
 - When a zone moves, the empty slots on each side of it are given up.
 - A frame needs a whole slot in one piece, even if it's stored elsewhere. So where a shot's space is at least half full, and so is the disk, a frame can be refused although an ordinary file of its size would fit.
 - The unused part of a slot isn't lent to another shot or file.

@@ -93,7 +93,7 @@ Only A to Z and a to z count as letters. If the winner has more than 18 digits, 
 
 **The slot size** starts a quarter larger than the first frame. A frame that's too large is stored elsewhere, and its slot points there, which costs two seeks. If that would take more than about one seek in 20 frames, or the slots are mostly empty, the size is reviewed, and the frames are copied into better slots if there are any. Slots aren't enlarged for scattered frames of over four times the shot's mean size, which can be up to a quarter of them. A reserved shot keeps its slots, and isn't copied while its frames stay in the reserved range.
 
-**An uneven shot,** such as an effects pass that's nearly empty until its element comes on screen, is divided into zones with a slot size each, if no one size would do. Eight frames of like size in a row are enough for a zone. Its summary's `slot_size` is the largest. A *stretch* is 100 or more consecutive frames of at least 2,000 bytes, whose largest is at most a quarter larger than its smallest. For a finished, unreserved shot that's made of stretches, however its frames arrived:
+**An uneven shot,** such as an effects pass that's nearly empty until its element comes on screen, is divided into zones with a slot size each, if no one size would do. Eight frames in a row, none over twice the size of another, are enough for a zone. Its summary's `slot_size` is the largest. A *stretch* is 100 or more consecutive frames of at least 2,000 bytes, whose largest is at most twice its smallest. That is the limit: no bound on seeks is promised for frames that vary more. For a finished, unreserved shot that's made of stretches, however its frames arrived:
 - On a roomy disk, playing it or reading it by name in order takes at most one seek in 20 frames, and after `repack` at most two for each stretch. The head passes over at most twice as many bytes as it reads.
 - It's still one record, which grows by about 8 bytes for each zone.
 

@@ -445,6 +445,8 @@ pub fn Layout.absorb(edit self, other: Layout) {
     (from, to) = @bands_in(band.frames)
     if from != to { panic("a frame has only one slot") }
     @insert_band(band)
+    @join_with_next(from)
+    if from > 0 { @join_with_next(from - 1) }
   }
 }
 

@@ -128,7 +128,7 @@ fn Sequence.calls_for_review(self) -> Bool {
   if is_even { return sizing.fits_badly(@totals, 1) }
 
   // Its zones may have been chosen from a few early frames, so they're looked at again in any case.
-  sizing.fits_badly(@totals, @layout.bands.size) or -@writes_until_review > @totals.frames / 2
+  sizing.fits_badly(@totals, @layout.bands.size) or -@writes_until_review > @totals.frames / 4
 }
 
 fn Sequence.put(edit self, edit store: Store, frame: Int, bytes: [u8]) fails NoSpace {
@@ -543,11 +543,15 @@ fn Sequence.review_slots(edit self, edit store: Store, has_placeholders: Bool) {
   // If most of the frames have to move, all of them do, so that the zones lie end to end.
   is_rebuilt = stale.sum(choice => choice.frame_count) > @totals.frames / 2
     and @rebuild_if_room(edit store, choices)
-  if not is_rebuilt and @can_move_in_parts() { _ = @move_zones(edit store, stale) }
+  if not is_rebuilt {
+    _ = @move_zones(edit store, stale.filter(choice => @can_move_in_parts() or @is_loose(choice)))
+  }
+
   @writes_until_review = @totals.frames / 8
 }
 
-// A shot that's reserved, or too short to have a stretch, only moves as a whole.
+// A shot that's reserved, or too short to have a stretch, only moves as a whole. But a review may
+// shrink a short one's slots, which would otherwise fill the disk and scatter the frames to come.
 fn Sequence.can_move_in_parts(self) -> Bool {
   @layout.reserved is none and @totals.frames >= sizing.shortest_stretch
 }

@@ -15,7 +15,7 @@ pub const shortest_stretch = 100
 const smallest_in_stretch = 2000
 
 // Whether the two could be in one stretch.
-pub fn are_alike(smaller: Int, larger: Int) -> Bool { larger <= smaller + smaller / 4 }
+pub fn are_alike(smaller: Int, larger: Int) -> Bool { larger <= 2 * smaller }
 
 // What would otherwise have to be added up from the header of every slot.
 pub data Totals {
@@ -94,8 +94,8 @@ pub fn urgency(before: Totals, after: Totals, frame_size: Size, slot_size: SlotS
   if after.frames < shortest_stretch { return 1 }
 
   replaced_size = before.bytes + frame_size - after.bytes
-  is_unlike = after.frames == before.frames
-    and not are_alike(min(frame_size, replaced_size), max(frame_size, replaced_size))
+  (smaller, larger) = (min(frame_size, replaced_size), max(frame_size, replaced_size))
+  is_unlike = after.frames == before.frames and larger > smaller + smaller / 4
   is_misfit = is_unlike or slots.size_for(frame_size) > slot_size
 
   // Each byte that's read allows the slots to take three.

@@ -82,8 +82,9 @@ fn best_parts(sizes: [Size]) -> List<Part> {
     largest: parts.map(part => part.largest).max() else 0,
   }
 
+  is_ragged = parts.size <= 1 and sizes.any(size => size > whole.largest)
   serves = slots.size_for(whole.largest) <= whole.slot_size
-    and (parts.size <= 1 or whole.slot_size <= sizing.loosest_slot(sizes))
+    and (is_ragged or whole.slot_size <= sizing.loosest_slot(sizes))
   if serves { [whole] } else { parts }
 }
 
@@ -91,10 +92,14 @@ fn best_parts(sizes: [Size]) -> List<Part> {
 // alike. It returns none at all for a short shot that has no run.
 fn divide(sizes: [Size]) -> List<Part> {
   var parts = List<Part>(), done = 0
-  for run in long_runs(sizes) + [Span { start: sizes.size, end: sizes.size }] {
+  runs = long_runs(sizes) + [Span { start: sizes.size, end: sizes.size }]
+  for at, run in runs {
     between = Span { start: done, end: run.start }
     if between.size() >= shortest_stretch { add(edit parts, ragged_part(sizes, between)) }
-    if not run.is_empty() { add(edit parts, steady_part(sizes, run)) }
+    if not run.is_empty() {
+      add(edit parts, steady_part(sizes, run, Span { start: done, end: runs[at + 1].start }))
+    }
+
     done = run.end
   }
 
@@ -103,33 +108,54 @@ fn divide(sizes: [Size]) -> List<Part> {
   parts
 }
 
-// The rows of frames whose largest is at most a quarter larger than their smallest. Each is as long
-// as it can be, so there are no more runs than stretches.
+// The rows of frames whose largest is at most twice their smallest. Each is as long as it can be,
+// so there are no more runs than stretches, and every frame of a stretch is in one.
 fn long_runs(sizes: [Size]) -> List<Span> {
   var runs = List<Span>(), start = 0
   while start < sizes.size {
-    var end = start + 1, least = sizes[start], most = sizes[start]
-    while sizes.get(end) is some(size) and are_alike(min(least, size), max(most, size)) {
-      least = min(least, size)
-      most = max(most, size)
-      end += 1
+    var run = run_from(sizes, start)
+
+    // A run may have taken in all of a stretch but for its last few frames, and gives some back.
+    if run.size() < shortest_run and edit runs.last() is some(last) and last.end == start {
+      longer = run_from(sizes, start - (shortest_run - 1))
+      if longer.end > start and longer.start - last.start >= shortest_run {
+        last.end = longer.start
+        run = longer
+      }
     }
 
-    if end - start >= shortest_run { runs.push(Span { start, end }) }
-    start = end
+    if run.size() >= shortest_run { runs.push(run) }
+    start = run.end
   }
 
   runs
 }
 
-fn steady_part(sizes: [Size], run: Span) -> Part {
-  most = largest_of(sizes[run.start..run.end])
-  slot_size = roomy_slot(most)
+fn run_from(sizes: [Size], start: Int) -> Span {
+  var end = start + 1, least = sizes[start], most = sizes[start]
+  while sizes.get(end) is some(size) and are_alike(min(least, size), max(most, size)) {
+    least = min(least, size)
+    most = max(most, size)
+    end += 1
+  }
 
-  // A run may take in all of a stretch but for a few frames at one end.
-  around = sizes[max(0, run.start - shortest_run)..min(sizes.size, run.end + shortest_run)]
-  largest = largest_of(around.filter(size => are_alike(most, size)))
-  Part { at: run, slot_size, largest }
+  Span { start, end }
+}
+
+// `around` is the run, and the frames on each side of it that are in no other.
+fn steady_part(sizes: [Size], run: Span, around: Span) -> Part {
+  own = sizes[run.start..run.end]
+  least = own.min() else panic("a run has frames")
+
+  // In a take that's half done, a few frames may be cut off from their stretch by the last take's.
+  from = max(around.start, run.start - 2 * shortest_run)
+  near = sizes[from..min(around.end, run.end + 2 * shortest_run)]
+  limit = own.sum() / own.size * 9 / 4
+  largest = largest_of(near.filter(size => size <= limit))
+
+  // There's no room to spare for a frame that couldn't be in the same stretch.
+  roomy = min(roomy_slot(largest_of(own)), slots.size_for(2 * least))
+  Part { at: run, slot_size: max(roomy, slots.size_for(largest)), largest }
 }
 
 fn largest_of(sizes: [Size]) -> Size { sizes.max() else panic("a run has frames") }
@@ -140,7 +166,7 @@ fn ragged_part(sizes: [Size], at: Span) -> Part {
 
 fn Part.bytes(self) -> Int { @at.size() * @slot_size }
 
-// Adds a part, or merges it with the one before if that wastes at most a quarter of their slots.
+// Adds a part, or merges it with the one before if that wastes at most a sixth of their slots.
 fn add(edit parts: List<Part>, take part: Part) {
   if edit parts.last() is some(last) {
     // Any frames between the two get the larger slots.
@@ -157,7 +183,7 @@ fn add(edit parts: List<Part>, take part: Part) {
     }
 
     both.waste = last.waste + both.bytes() - last.bytes() - part.bytes()
-    if both.waste <= both.bytes() / 4 {
+    if both.waste <= both.bytes() / 6 {
       last = both
       return
     }

@@ -31,11 +31,39 @@ test "a giant or a black frame doesn't divide a zone" {
 test "the frames of a ramp get the larger slots" {
   ramp = [(1, 10_000), (1, 30_000), (1, 60_000)]
   expect zones_for([(500, 2000)] + ramp + [(100, 100_000)] + ramp.reversed() + [(500, 2000)])
-    == [(0, small), (500, large), (606, small)]
+    == [(0, small), (500, slots.size_for(2 * 60_000)), (606, small)]
 }
 
 test "the end of a stretch has room, though a run leaves it out" {
-  expect zones_for([(10_000, 20_000), (99, 25_000), (1, 31_250)]) == [(0, roomy_slot(25_000))]
+  expect zones_for([(10_000, 20_000), (99, 25_000), (1, 31_250)]) == [(0, roomy_slot(31_250))]
+  expect zones_for([(10_000, 20_000), (99, 40_000), (1, 80_000)])
+    == [(0, slots.size_for(40_000)), (10_092, slots.size_for(80_000))]
+}
+
+test "frames that an earlier take cuts off from their stretch have room" {
+  rows = [(1, 4000), (291, 8000), (5, 1000), (3, 16_000)]
+  expect zones_for(rows) == [(0, slots.size_for(16_000))]
+}
+
+type Stretches = List<(u8, u8, u8)> where 1 <= it.size <= 6
+
+test "stretches have a zone each at most, which holds their frames and isn't loose" (
+  stretches: Stretches,
+) {
+  frames = frames_of(stretches.flat_map(((scale, ahead, behind)) => {
+    least = 2037 << (scale % 6)
+    [(ahead % 10, 2 * least), (100 + Int(scale), least), (behind % 10, 2 * least)].map(
+      ((count, size)) => (Int(count), size)
+    )
+  }))
+
+  chosen = choose(frames).map(choice => choice.zone)
+  expect chosen.size <= stretches.size
+  for zone in chosen {
+    sizes = frames[zone.frames.start..zone.frames.end].map(frame => frame.size)
+    expect sizes.all(size => slots.size_for(size) <= zone.slot_size)
+    expect zone.slot_size <= sizing.loosest_slot(sizes)
+  }
 }
 
 type Rows = List<(u8, u16)> where it.size <= 12

@@ -337,6 +337,6 @@ fn fingerprint(sectors: Int, seed: Int) -> u32 {
 test fingerprint {
   60, 1      => 2523215715
   400, 2     => 1463262407
-  3000, 3    => 3168963362
+  3000, 3    => 2026085301
   1 << 21, 4 => 1189886985
 }

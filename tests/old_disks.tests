@@ -85,7 +85,7 @@ test "repacking brings together a burst that lies between the slots that it shri
 
 test "a giant that has no room for a copy doesn't keep the other frames in large slots" {
   var volume = mounted(full)
-  giant = List.filled(200_000, u8(7))
+  giant = List.filled(230_000, u8(7))
   for frame in 1954..=1956 { volume.remove("fx.{frame}.exr") }
   unused = volume.free_bytes() + volume.spare_bytes()
   volume.write("filler", List.filled(unused - giant.size - 20_000, u8(1)))

@@ -3,8 +3,8 @@
 import frameseq { FrameRange, Volume }
 
 import ./shots {
-  Arrival, arrivals, frame_path, in_each_order, noisy_pass, picture, render, seeks_to_play,
-  seeks_to_read,
+  Arrival, arrivals, frame_path, in_each_order, in_turns, noisy_pass, picture, render,
+  seeks_to_play, seeks_to_read,
 }
 
 const terabyte = 1 << 40
@@ -71,6 +71,18 @@ test "a shot that starts large fits on a disk of five times its size" {
 
   volume.repack(any_frame)
   expect seeks_to_play(edit volume, "fx", large_start) <= 4
+}
+
+table early_burst(frame: Int) -> Int {
+  1001        => 120_000
+  1002..=1100 => 60_000
+  else        => 4000
+}
+
+test "a shot whose first slots would fill a small disk is still one small record" {
+  var volume = Volume(5 * arrivals(:forward, 400).sum(early_burst))
+  render(edit volume, "fx", in_turns(each(10, 20, 30), 400), early_burst)
+  expect seeks_to_play(edit volume, "fx", early_burst) <= 20 and volume.directory_size("") <= 70
 }
 
 fn long_burst(frame: Int) -> Int {
