@@ -1,8 +1,10 @@
 // Repacking a shot that a full disk has scattered, when what's free is in many gaps.
 
+import random
+
 import frameseq { Volume }
 
-import ./shots { arrivals, frame_path, in_turns, picture, seeks_to_play }
+import ./shots { arrivals, frame_path, in_turns, picture, render, seeks_to_play }
 
 const frame_size = 20_000
 const passes: List<Text> = ["a", "b", "c", "d", "e", "f", "g", "h", "i", "j"]
@@ -48,4 +50,79 @@ test "a scattered shot is repacked in the gaps between four others" {
   for (pass, frame) in stored {
     expect volume.read(frame_path(passes[pass], frame)) == picture_of(pass, frame)
   }
+}
+
+// It plays twice, so that the answer doesn't depend on where the head was.
+fn seeks_to_replay(edit volume: Volume, size: Int) -> Int {
+  _ = seeks_to_play(edit volume, "a", _ => size)
+  seeks_to_play(edit volume, "a", _ => size)
+}
+
+// Takes a whole number of sectors at the top of what's free, and one more below those.
+fn fence_off(edit volume: Volume, name: Str, space: Int) {
+  volume.write(name, picture(0, space - 16))
+  volume.write("fence_{name}", "x")
+}
+
+// The fewest of these gaps that would hold a shot, given the frames that each has room for.
+fn fewest_gaps(gaps: [Int], count: Int) -> Int? {
+  var held = 0
+  for at, gap in gaps.sorted().reversed() {
+    held += gap
+    if held >= count { return at + 1 }
+  }
+
+  none
+}
+
+test "a repack saves seeks if a copy in the gaps would" (seed: u32) {
+  var rng = random.new(seed)
+  (count, size) = (rng.between(5, 200), rng.between(100, 9000))
+  slot = (24 + size).round_up(512)
+  (narrow, wide) = (rng.between(1, 12), rng.between(1, 60))
+
+  // The shot is written in the holes, and the gaps are only freed afterward.
+  holes = List.filled_by(3 * count / narrow + 9, _ => rng.between(narrow, narrow + 2))
+  gaps = List.filled_by(rng.between(1, 3 * count / wide + 1), _ => rng.between(1, wide))
+  var plots = List.filled_by(holes.size, n => ("hole.x{n}", holes[n]))
+    + List.filled_by(gaps.size, n => ("gap.x{n}", gaps[n]))
+  rng.shuffle(edit plots)
+  var volume = Volume(512 + plots.sum(((_, frames)) => frames * slot + 512))
+  for (name, frames) in plots { fence_off(edit volume, name, frames * slot) }
+  for n in 0..holes.size { volume.remove("hole.x{n}") }
+  for frame in in_turns(rng.between(1, 10), count) {
+    volume.write(frame_path("a", frame), picture(frame, size)) catch _ { return }
+  }
+
+  for n in 0..gaps.size { volume.remove("gap.x{n}") }
+  before = seeks_to_replay(edit volume, size)
+  if fewest_gaps(gaps, count) is some(seeks) and seeks < before {
+    volume.repack("a.0000.exr")
+    expect seeks_to_replay(edit volume, size) < before
+  }
+}
+
+test "an even shot that's alone on a disk of ten times its bytes is repacked in one piece" (
+  seed: u32,
+) {
+  var rng = random.new(seed)
+  (count, size) = (rng.between(20, 300), rng.between(500, 6000))
+  var volume = Volume(10 * count * size)
+  frames = in_turns(rng.between(1, 30), count)
+
+  // Over placeholders, the frames that are stored elsewhere may be what's scattered.
+  if rng.chance(0.3) { render(edit volume, "a", frames, _ => 0) }
+  for frame in frames {
+    for name in passes {
+      volume.write(frame_path(name, frame), picture(frame, size)) catch _ {}
+    }
+  }
+
+  for name in volume.list("") {
+    if not name.starts_with("a.") { volume.remove(name) }
+  }
+
+  render(edit volume, "a", arrivals(:forward, count), _ => size)
+  volume.repack("a.0000.exr")
+  expect seeks_to_replay(edit volume, size) == 1
 }
