@@ -99,6 +99,8 @@ Only A to Z and a to z count as letters. If the winner has more than 18 digits, 
 
 **A shot that's short of room** is laid out again before one of its frames is refused, if it isn't reserved and either its space is over half empty or most of the disk is free. Its frames are held in memory meanwhile, so its own slots count as room. It gets the usual slots if those fit, and otherwise smaller ones, with more frames stored elsewhere. So an otherwise empty disk of five times its bytes accepts every frame, in any order. That's for 100 or more consecutive frames of at least 2,000 bytes, however their sizes vary.
 
+**Repacking** needs room for a second copy, but not one long gap. Without such a gap, a shot that isn't reserved is held in memory, and laid out in its own space and the longest gaps that there are, so long as it then seeks less. So an even shot that's alone on a disk of ten times its bytes plays with 1 seek after `repack`.
+
 **Placeholders** are empty frames at a shot's end that are being written over. They're given slots like those of the latest frames ahead of time, so an even shot that's written over them in order writes about 1.4 bytes to the disk for each one given, and at most 2.
 
 A disk that an earlier version saved mounts as it is, and `repack` mends its uneven shots, even if they have filled it. An earlier version can't mount a disk on which a shot has several sizes of slot, or is declared.

@@ -715,8 +715,9 @@ pub fn Volume.unreserve(edit self, path: Str) fails Error {
 // It's for a shot that was rendered on a crowded disk, and needs room for a second copy. Empty
 // slots are only given up for it if it then fits.
 //
-// Without that room, the stretches whose slots don't suit them are moved one at a time, as far as
-// they fit. It's only refused if no frame can move.
+// If that room is in short gaps, a shot that isn't reserved is laid out in those and in its own
+// space, so long as it then seeks less. Failing that, the stretches whose slots don't suit them are
+// moved one at a time, as far as they fit. It's only refused if no frame can move.
 pub fn Volume.repack(edit self, path: Str) fails Error {
   claim @is_like(old self)
 
@@ -730,7 +731,7 @@ pub fn Volume.repack(edit self, path: Str) fails Error {
     @directories.value_at(at.directory).repack(edit @store, pattern) catch _ {
       proof volume_changes(at.directory, before, @directories, @store)
       if trims_done == 0 and not @could_repack(at, pattern) {
-        if @repack_in_parts(at, pattern) { return }
+        if @repack_in_gaps(path, at, pattern) or @repack_in_parts(at, pattern) { return }
         fail Error { reason: :no_space, path }
       }
 
@@ -741,6 +742,35 @@ pub fn Volume.repack(edit self, path: Str) fails Error {
     proof volume_changes(at.directory, before, @directories, @store)
     return
   }
+}
+
+// Returns false if the shot would seek no less, and then nothing has changed.
+fn Volume.repack_in_gaps(edit self, path: Str, at: Place, pattern: Pattern) -> Bool fails Error {
+  claim @is_like(old self)
+
+  var trims_done = 0
+  loop {
+    invariant @is_like(old self)
+
+    if @plan_fewer_seeks(at, pattern, []) is some(bands) {
+      @replace_bands(at, pattern, bands)
+      return true
+    }
+
+    if trims_done == 0
+        and (@spare_bytes() == 0 or @plan_fewer_seeks(at, pattern, @spare_space()) is none) {
+      return false
+    }
+
+    @make_room(path, 0, edit trims_done)
+  }
+}
+
+fn Volume.plan_fewer_seeks(edit self, at: Place, pattern: Pattern, spare: [Span]) -> Layout? {
+  claim @is_like(old self)
+
+  current = @directories.value_at(at.directory).sequences[pattern]
+  moves.plan_fewer_seeks(current, edit @store, spare)
 }
 
 fn Volume.repack_in_parts(edit self, at: Place, pattern: Pattern) -> Bool {

@@ -1,5 +1,5 @@
 // Finds room for files that are to be taken out and put back, before any moves. They're those that
-// a declaration or a withdrawal gives other homes, or the frames of a shot that's short of room.
+// a declaration or a withdrawal gives other homes, or the frames of a shot on a crowded disk.
 //
 // It only takes space on a trial store, so a call that's refused has changed nothing. Sequences
 // that will be left empty count as free there, so a shot needn't have room for a second copy.
@@ -11,6 +11,7 @@ import ./layout { Layout, Zone }
 import ./names { Pattern }
 import ./sequence { Sequence }
 import ./sizing
+import ./slots { Slot }
 import ./spans { Span, SpanSet, single }
 import ./store { Store, sector_size }
 import ./zones { SizedFrame }
@@ -116,10 +117,15 @@ fn pieces_of(zone: Zone, frames: [SizedFrame], length: Int) -> List<Zone> {
 
 // The most that the frames which are too large for their slots can take elsewhere.
 fn overflow(frames: [SizedFrame], bands: Layout) -> Int {
-  frames.sum(frame => {
-    slot = bands.slot(frame.number) else panic("each frame has been given a slot")
-    sizing.overflow(frame.size, slot.size())
-  })
+  frames.sum(frame => sizing.overflow(frame.size, slot_in(bands, frame).size()))
+}
+
+fn slot_in(bands: Layout, frame: SizedFrame) -> Slot {
+  bands.slot(frame.number) else panic("each frame has been given a slot")
+}
+
+fn is_outside(bands: Layout, frame: SizedFrame) -> Bool {
+  slots.size_for(frame.size) > slot_in(bands, frame).size()
 }
 
 // New bands for a sequence, after which a frame that was refused will fit. Returns none if there
@@ -154,6 +160,54 @@ fn is_in_its_own_way(sequence: Sequence, store: Store, frame_size: Size) -> Bool
     and totals.bytes + frame_size <= space + store.free_bytes
     and (sizing.is_mostly_empty(space, totals.frames, totals.bytes)
       or store.free_bytes > store.disk.size / 2)
+}
+
+// New bands in which a sequence would play with fewer seeks, for a disk that has room for a second
+// copy but no long gap. Its own space counts as free, and so do any `spare` slots.
+pub fn plan_fewer_seeks(sequence: Sequence, edit store: Store, spare: [Span]) -> Layout? {
+  is_whole = sequence.layout.bands.size == 1 and sequence.totals.elsewhere == 0
+  has_room = sequence.totals.bytes <= store.free_bytes + store.spare_bytes
+  if is_whole or not has_room or sequence.layout.reserved is not none { return none }
+
+  frames = sequence.frame_sizes(edit store)
+  elsewhere = sequence.space_elsewhere(edit store)
+  seeks = seeks_to_slots(frames, sequence.layout) + elsewhere.size
+  freed = sequence.layout.space() + elsewhere + spare
+  for zoning in zonings(frames) {
+    var trial = store.trial(freed)
+    bands = fill_gaps(edit trial, zoning, sequence.frames) else continue
+    if overflow(frames, bands) <= trial.free_bytes
+        and seeks_to_slots(frames, bands) + pieces_elsewhere(edit trial, frames, bands) < seeks {
+      return bands
+    }
+  }
+
+  none
+}
+
+// How often playing would seek to a frame's slot. A gap in the frames always counts as a seek.
+fn seeks_to_slots(frames: [SizedFrame], bands: Layout) -> Int {
+  var seeks = 0, next: (Int, Int)? = none
+  for frame in frames {
+    slot = slot_in(bands, frame)
+    if next != (frame.number, slot.start) { seeks += 1 }
+    next = if is_outside(bands, frame) { none } else { (frame.number + 1, slot.end) }
+  }
+
+  seeks
+}
+
+// Takes the space for the frames that are too large for their slots, and counts its pieces.
+fn pieces_elsewhere(edit trial: Store, frames: [SizedFrame], bands: Layout) -> Int {
+  var count = 0
+  for frame in frames {
+    if is_outside(bands, frame) {
+      pieces = chains.take_pieces(edit trial, frame.size) catch _ { panic("the overflow fits") }
+      count += pieces.size
+    }
+  }
+
+  count
 }
 
 // Ways to give the frames slots, from the one that plays best to the one that fits in any gaps.

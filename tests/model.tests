@@ -336,7 +336,7 @@ fn fingerprint(sectors: Int, seed: Int) -> u32 {
 // A change that's only meant to save time or memory should leave these as they are.
 test fingerprint {
   60, 1      => 2523215715
-  400, 2     => 1463262407
+  400, 2     => 2518981998
   3000, 3    => 2026085301
   1 << 21, 4 => 1189886985
 }

@@ -91,7 +91,7 @@ test "a repack saves seeks if a copy in the gaps would" (seed: u32) {
   for (name, frames) in plots { fence_off(edit volume, name, frames * slot) }
   for n in 0..holes.size { volume.remove("hole.x{n}") }
   for frame in in_turns(rng.between(1, 10), count) {
-    volume.write(frame_path("a", frame), picture(frame, size)) catch _ { return }
+    volume.write(frame_path("a", frame), picture(frame, size))
   }
 
   for n in 0..gaps.size { volume.remove("gap.x{n}") }
