@@ -180,4 +180,4 @@ Other tests cover the size of directories, how long a full disk takes to refuse 
 
 The bounds for an uneven shot are tested on drawn shots of up to six stretches, in many orders, as second takes, over placeholders and declared on twos and threes, and on one of 500 stretches. Three disks that the last version saved are mounted and repacked.
 
-slow/readme_example.sh proves and runs the example above in a new program that imports the package. It takes over a minute, so `stet test --scripts` doesn't run it. Run it by hand after a change to a proof or to the example. It also fails if a proof there starts to need a long search, since the next small edit could break it.
+test/readme_example.sh builds and runs the example above in a new program that imports the package. slow/readme_example.sh proves it there. That takes about a minute, so `stet test --scripts` doesn't run it. Run it by hand after a change to a proof or to the example. It also fails if a proof there starts to need a long search, since the next small edit could break it.
