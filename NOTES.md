@@ -43,7 +43,7 @@ None.
 - Empty slots that aren't reserved are given up before a write or an unmount is refused, unless even all of them would be too little. That can scatter an unfinished shot, which `repack` mends. So a refused write may give up empty slots. A `reserve`, `repack`, `declare` or `withdraw` that's refused gives up none.
 - A `repack` never splits a reserved shot's row, so that still needs one long gap.
 - A `repack` with no room for a second copy, or none that would seek less, moves the stretches whose slots don't suit them, as far as they fit, and succeeds if any frame moved. That's only for an unreserved shot of 100 frames or more.
-- Slots are reviewed after a write and when a reservation ends, but not after a removal or a mount. So a shot whose large frames were removed keeps their size of slot until its next writes or a `repack`. The zones of an earlier take may stay in the record until then too.
+- Slots are reviewed after a write and when a reservation ends, but not after a removal or a mount. So a shot whose large frames were removed keeps their size of slot until a `repack`, or until later writes call for a review, which they may not. The zones of an earlier take may stay in the record until then too.
 - A disk of five times a shot's bytes isn't always roomy. It may leave no room to enlarge the slots or to `repack`, and the shot then seeks more.
 - A frame of up to twice the size of its neighbors counts as part of their stretch, so a review or a `repack` may enlarge all of their slots for it.
 - When a zone moves, the empty slots on each side of it are given up.

@@ -94,14 +94,15 @@ Only A to Z and a to z count as letters. If the winner has more than 18 digits, 
 **The slot size** starts a quarter larger than the first frame. A frame that's too large is stored elsewhere, and its slot points there, which costs two seeks. If that would take more than about one seek in 20 frames, or the slots are mostly empty, the size is reviewed, and the frames are copied into better slots if there are any. Slots aren't enlarged for scattered frames of over four times the shot's mean size, which can be up to a quarter of them. A reserved shot keeps its slots, and isn't copied while its frames stay in the reserved range.
 
 **An uneven shot,** such as an effects pass that's nearly empty until its element comes on screen, is divided into zones with a slot size each, if no one size would do. Eight frames in a row, none over twice the size of another, are enough for a zone. Its summary's `slot_size` is the largest. A *stretch* is 100 or more consecutive frames of at least 2,000 bytes, whose largest is at most twice its smallest. That is the limit: no bound on seeks is promised for frames that vary more. For a finished, unreserved shot that's made of stretches, however its frames arrived:
-- On a roomy disk, playing it or reading it by name in order takes at most one seek in 20 frames, and after `repack` at most two for each stretch. The head passes over at most twice as many bytes as it reads.
+- On a roomy disk, playing it or reading it by name in order takes at most one seek in 20 frames, and after `repack` at most two for each stretch.
+- The head then passes over at most twice as many bytes as it reads, if the shot is a first take, is written straight over a finished one, or has been repacked. A smaller second take may keep the first one's slots if that stopped early, or if its frames were removed first. The head passes over what's empty of those until `repack`, which is over five times what it reads if the frames are a fifth of the size.
 - It's still one record, which grows by about 8 bytes for each zone.
 
 **A shot that's short of room** is laid out again before one of its frames is refused, if it isn't reserved and either its space is over half empty or most of the disk is free. Its frames are held in memory meanwhile, so its own slots count as room. It gets the usual slots if those fit, and otherwise smaller ones, with more frames stored elsewhere. So an otherwise empty disk of five times its bytes accepts every frame, in any order. That's for 100 or more consecutive frames of at least 2,000 bytes, however their sizes vary.
 
 **Repacking** needs room for a second copy, but not one long gap. Without such a gap, a shot that isn't reserved is held in memory, and laid out in its own space and the longest gaps that there are, so long as it then seeks less. So an even shot that's alone on a disk of ten times its bytes plays with 1 seek after `repack`.
 
-**Placeholders** are empty frames at a shot's end that are being written over. They're given slots like those of the latest frames ahead of time, so an even shot that's written over them in order writes about 1.4 bytes to the disk for each one given, and at most 2.
+**Placeholders** are empty frames at a shot's end that are being written over. They're given slots like those of the latest frames ahead of time, so an even shot that's written over them in order writes about 1.4 bytes to the disk for each one given. It's at most 2 for 10 or more frames of at least 2,000 bytes, on an otherwise empty disk of at least five times their bytes. A shorter shot can be just over 2, and one on a disk with little to spare can be over 3.
 
 A disk that an earlier version saved mounts as it is, and `repack` mends its uneven shots, even if they have filled it. An earlier version can't mount a disk on which a shot has several sizes of slot, or is declared.
 

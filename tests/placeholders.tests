@@ -11,7 +11,7 @@ fn with_placeholders(count: Int, disk_size: Int = 1 << 40) -> Volume {
 }
 
 test "frames over placeholders write at most twice their bytes, and play with one seek" {
-  (count, size) = (each(20, 100, 333, 2000), each(2000, 20_000))
+  (count, size) = (each(10, 20, 100, 333, 2000), each(2000, 20_000))
   var volume = with_placeholders(count, each(1 << 40, 5 * count * size))
   render(edit volume, "fx", arrivals(:forward, count), _ => size)
   expect volume.activity().bytes_written <= 2 * count * size

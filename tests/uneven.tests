@@ -150,6 +150,22 @@ test "an even shot whose second take is far larger or smaller still plays with o
   expect seeks_to_play(edit volume, "fx", _ => second) == 1
 }
 
+test "a repack shrinks the slots that a smaller second take may have kept" {
+  var volume = rendered(:forward, each(70, 100), _ => 20_000)
+  is_removed = each(false, true)
+  for frame in in_turns(10, 100) {
+    if is_removed and volume.exists(frame_path("fx", frame)) {
+      volume.remove(frame_path("fx", frame))
+    }
+
+    render(edit volume, "fx", [frame], _ => 4000)
+  }
+
+  volume.repack(any_frame)
+  expect seeks_to_play(edit volume, "fx", _ => 4000) == 1
+  expect volume.activity().bytes_passed <= 2 * volume.activity().bytes_read
+}
+
 test "a reserved shot keeps its slots whatever its stretches, until it's unreserved" {
   var volume = Volume(terabyte)
   volume.reserve(any_frame, 1001, 3000, 2000)
