@@ -124,11 +124,14 @@ pub fn Sequence.write(
 }
 
 fn Sequence.calls_for_review(self) -> Bool {
-  is_even = @totals.slot_bytes == @totals.frames * @layout.bands[0].slot_size
-  if is_even { return sizing.fits_badly(@totals, 1) }
+  if @has_even_slots() { return sizing.fits_badly(@totals, 1) }
 
   // Its zones may have been chosen from a few early frames, so they're looked at again in any case.
   sizing.fits_badly(@totals, @layout.bands.size) or -@writes_until_review > @totals.frames / 4
+}
+
+fn Sequence.has_even_slots(self) -> Bool {
+  @totals.slot_bytes == @totals.frames * @layout.bands[0].slot_size
 }
 
 fn Sequence.put(edit self, edit store: Store, frame: Int, bytes: [u8]) fails NoSpace {
@@ -543,8 +546,12 @@ fn Sequence.review_slots(edit self, edit store: Store, has_placeholders: Bool) {
   // If most of the frames have to move, all of them do, so that the zones lie end to end.
   is_rebuilt = stale.sum(choice => choice.frame_count) > @totals.frames / 2
     and @rebuild_if_room(edit store, choices)
-  if not is_rebuilt {
-    _ = @move_zones(edit store, stale.filter(choice => @can_move_in_parts() or @is_loose(choice)))
+  has_moved = not is_rebuilt
+    and @move_zones(edit store, stale.filter(choice => @can_move_in_parts() or @is_loose(choice)))
+
+  // Zones may end up with one size of slot, and no later review would join those.
+  if has_moved and @has_even_slots() and layout.could_join(@layout.bands) {
+    @rebuild(edit store, [Zone.everywhere(@layout.bands[0].slot_size)], none) catch _ {}
   }
 
   @writes_until_review = @totals.frames / 8

@@ -1,5 +1,7 @@
 // Shots that a farm first writes as empty files, and then renders over those in order.
 
+import random
+
 import frameseq { Volume }
 
 import ./shots { arrivals, render, seeks_to_play }
@@ -42,4 +44,14 @@ test "a render that stops early seeks rarely, and takes at most six times its by
   expect free - volume.free_bytes() <= 6 * done * 20_000
   expect seeks_to_play(edit volume, "fx", frame => if frame <= 1000 + done { 20_000 } else { 0 })
     <= 100
+}
+
+// The largest frames come first, so the placeholders are filled in a few scattered rounds.
+test "an even shot whose zones end up with one size of slot plays with one seek" {
+  var rng = random.new(53)
+  sizes = List.filled_by(1000, _ => 14_000 + 140 * rng.below(10))
+  var volume = with_placeholders(sizes.size)
+  frames = arrivals(:forward, sizes.size).sorted_by(frame => -sizes[frame - 1001])
+  render(edit volume, "fx", frames, frame => sizes[frame - 1001])
+  expect seeks_to_play(edit volume, "fx", frame => sizes[frame - 1001]) == 1
 }
