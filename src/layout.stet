@@ -163,6 +163,9 @@ pub fn Layout.largest_slot(self) -> SlotSize {
   @bands.max_by(band => band.slot_size)?.slot_size else panic("a sequence has a slot")
 }
 
+// Whether all of its slots are of one size.
+pub fn Layout.is_even(self) -> Bool { @bands.all(band => band.slot_size == @bands[0].slot_size) }
+
 fn Band.size(self) -> Int { @frames.size() * @slot_size }
 
 // The bytes that some of a band's slots take up.

@@ -82,3 +82,11 @@ test "bands whose slots differ in size grow up to each other, and never join" {
   expect reel.layout.bands.map(band => band.slot_size / sector_size) == [1, 3, 1]
   expect reel.is_intact()
 }
+
+test "slots that only average out to one size aren't even" {
+  var reel = Reel(100)
+  for frame, sectors in [2, 1, 3] {
+    reel.add(frame, sectors * sector_size)
+    expect reel.layout.is_even() == (frame == 0)
+  }
+}

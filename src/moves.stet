@@ -148,8 +148,7 @@ pub fn plan_room_for(incoming: SizedFrame, sequence: Sequence, edit store: Store
   none
 }
 
-// Whether a sequence's space is mostly empty, or most of the disk is free and only lacks a long
-// gap.
+// Whether a sequence's space is mostly empty, or the disk is mostly free and lacks only a long gap.
 //
 // One or the other is true if it's alone on a disk of five times its bytes, and its frames have at
 // least 2,000 each. The last of the `zonings` then fits, since it takes under twice their bytes.

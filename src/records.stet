@@ -58,7 +58,7 @@ fn put_pattern(edit out: List<u8>, pattern: Pattern, declaration: Declaration?) 
 
 fn put_sequence(edit out: List<u8>, source: Sequence, reserved: Span?) {
   slot_size = source.slot_size()
-  is_even = source.layout.bands.all(band => band.slot_size == slot_size)
+  is_even = source.layout.is_even()
   put_number(edit out, if is_even { slot_size / sector_size } else { 0 })
   put_spans(edit out, source.frames.runs)
   put_spans(edit out, if reserved is some(frames) { [frames] } else { [] })

@@ -124,14 +124,11 @@ pub fn Sequence.write(
 }
 
 fn Sequence.calls_for_review(self) -> Bool {
-  if @has_even_slots() { return sizing.fits_badly(@totals, 1) }
+  is_even = @totals.slot_bytes == @totals.frames * @layout.bands[0].slot_size
+  if is_even { return sizing.fits_badly(@totals, 1) }
 
   // Its zones may have been chosen from a few early frames, so they're looked at again in any case.
   sizing.fits_badly(@totals, @layout.bands.size) or -@writes_until_review > @totals.frames / 4
-}
-
-fn Sequence.has_even_slots(self) -> Bool {
-  @totals.slot_bytes == @totals.frames * @layout.bands[0].slot_size
 }
 
 fn Sequence.put(edit self, edit store: Store, frame: Int, bytes: [u8]) fails NoSpace {
@@ -550,8 +547,8 @@ fn Sequence.review_slots(edit self, edit store: Store, has_placeholders: Bool) {
     and @move_zones(edit store, stale.filter(choice => @can_move_in_parts() or @is_loose(choice)))
 
   // Zones may end up with one size of slot, and no later review would join those.
-  if has_moved and @has_even_slots() and layout.could_join(@layout.bands) {
-    @rebuild(edit store, [Zone.everywhere(@layout.bands[0].slot_size)], none) catch _ {}
+  if has_moved and @layout.is_even() and layout.could_join(@layout.bands) {
+    @rebuild(edit store, [Zone.everywhere(@layout.largest_slot())], none) catch _ {}
   }
 
   @writes_until_review = @totals.frames / 8
