@@ -134,7 +134,7 @@ Renumbering takes 2 ms for 5,000 frames of 1 MB, 20 ms for 100,000 small ones an
 
 A shot of 100,000 small frames in 500 stretches takes under half a second to write. A second take whose frames are many times as large as the first's is an uneven shot until it's half done, and so is copied about five times.
 
-On a disk that's a fifth too small for 200,000 shuffled frames, writing or refusing them all takes 3 s. A `reserve` or a `repack` that doesn't fit looks at every spare slot first, which takes 30 ms halfway through such a night.
+On a disk that's a fifth too small for 200,000 shuffled frames, writing or refusing them all takes 3 s. A `reserve` or a `repack` that doesn't fit looks at every spare slot first, which takes 30 ms halfway through such a night. Laying out 100,000 frames again, for a write or a `repack` on a crowded disk, takes about a second if they come to a gigabyte.
 
 ## What's proved
 These hold for a new volume, for any disk that mounts, and after any calls on either. The claims are at the top of each call in frameseq.stet, and the words that they use are in src/proofs/.
@@ -144,6 +144,7 @@ These hold for a new volume, for any disk that mounts, and after any calls on ei
 - **A listing** has each of its directory's files exactly once, with its leading zeros, and no other file. It's sorted by the names' bytes. That it has the right subdirectories is only tested.
 - **Declaring or withdrawing** changes no listing and no file's bytes, and loses no space. If it succeeds, the pattern has just the declaration that was asked for, or none. If it's refused, no declaration has changed.
 - **Renumbering** leaves every frame's bytes under its new name, leaves the shot no other frames, moves any declared first and last by the offset, keeps the step, and loses no space. It's refused for a path that `missing` refuses, and otherwise just when the table above says, with that reason. So a full disk never refuses it. If it's refused or the offset is 0, nothing at all has changed.
+- **A save never replaces a renumbered frame.** After a renumbering, any file of that shot which was already open is refused with `renumbered`, whatever calls come between. That other files aren't refused so, and how far it reaches across a renamed directory or a mount, are only tested.
 - **Missing frames** are exact, in order and in as few ranges as can be, and listing them never moves the disk's head. A declared shot misses just its declared frames that aren't there, and no other sequence misses a name that fits its pattern. For any other sequence, `missing` gives just the gaps from its first to its last frame, present or reserved. So to notice a lost first or last frame, declare the shot or ask `missing_between`.
 - **`play`** shows frames in order, once each, with their own bytes. If it succeeds, it has shown every frame that's present, extras too.
 - **No space is shared or lost.** Each byte that's taken belongs to just one file or slot, and only what was taken is ever freed. `free_bytes` is exact. An empty slot counts as taken, and it's only tested that a shot's slots are freed once its frames are all removed.
@@ -153,7 +154,7 @@ These hold for a new volume, for any disk that mounts, and after any calls on ei
 
 ### Where the proofs stop
 - They're about calls that return. That no call panics or loops forever is only tested.
-- A `write` to a valid place is proved to fail only for lack of space, but not that space really was short. Slots that are far too large for their frames can fill a disk. Nor is it proved that `save`, `rename`, `reserve`, `repack`, `declare`, `withdraw`, `play`, `unmount` or `mount` accept what they should.
+- A `write` to a valid place is proved to fail only for lack of space, but not that space really was short. The same goes for a `save` that isn't refused with `renumbered`. So it's only tested that a shot fits on a disk of five times its bytes. Nor is it proved that `rename`, `reserve`, `repack`, `declare`, `withdraw`, `play`, `unmount` or `mount` accept what they should.
 - The rules for missing frames, names and renumbering go by the declarations and reservations that the volume has at the time. It's only tested that a reservation is the one that was asked for, and that either lasts through calls such as `write`, `remove` and `rename`.
 - For `declare` and `withdraw`, two things are only tested: reading the pattern from its # marks, and that a refusal leaves every slot as it was.
 - For `renumber`, three are: how much it writes, the seeks afterward, and which reason it gives for a path that `missing` refuses.
@@ -163,7 +164,7 @@ These hold for a new volume, for any disk that mounts, and after any calls on ei
 - They take Stet's own libraries as correct, including that work on several cores has a plain loop's result.
 
 ### Checked on every call
-The proofs rely on a few checks that would panic: that a frame fits the slot it's put in, that an access lies on the disk, that the space found for a file outside the slots is free, that zones are in order and give no frame a second slot, that a frame which gives up its slot for a smaller one gets it, that the files which a declaration moves get the room that was found for them and leave no sequence behind, that a renumbering keeps the slots in order, and that a directory which is renamed or mounted lands on no other.
+The proofs rely on a few checks that would panic: that a frame fits the slot it's put in, that an access lies on the disk, that the space found for a file outside the slots is free, that zones are in order and give no frame a second slot, that a frame which gives up its slot for a smaller one gets it, that the files which a declaration moves get the room that was found for them and leave no sequence behind, that a shot which is laid out again gets the room that was found for it, that a renumbering keeps the slots in order, and that a directory which is renamed or mounted lands on no other.
 
 ## What's only tested
 Two plain models are compared with a volume over random calls, on roomy and full disks. One is a map of a few long sequences, whose bands meet, merge and fill the disk, and whose stretches come and go. The other is a whole tree, with thirteen patterns, open files, partial reads and files of up to 400 KB, which also predicts the reason for every refusal but a full disk. Between them they cover:
@@ -179,6 +180,8 @@ A third model is one directory in which crossing patterns are declared, withdraw
 
 Other tests cover the size of directories, how long a full disk takes to refuse a call, mounting a damaged disk, that the disk's memory is used again, its activity counts, and seeks: one for a whole shot in each of seven orders of arrival, and at most one in fifty frames on a disk that's 95% full. So it's only tested that a shot ends up in one band.
 
-The bounds for an uneven shot are tested on drawn shots of up to six stretches, in many orders, as second takes, over placeholders and declared on twos and threes, and on one of 500 stretches. Three disks that the last version saved are mounted and repacked.
+The bounds for an uneven shot are tested on drawn shots of up to six stretches, in many orders, as second takes, over placeholders and declared on twos and threes, and on one of 500 stretches. Three disks that an earlier version saved are mounted and repacked.
+
+Drawn shots of any sizes are written on disks of five times their bytes, and on smaller ones, where a frame may only be refused if its shot's space is about half full. `repack` is tried on drawn disks whose gaps are known. A drawn test follows each file's bytes through saves, renumberings, declarations, renamed directories and mounts.
 
 test/readme_example.sh builds and runs the example above in a new program that imports the package. slow/readme_example.sh proves it there. That takes about a minute, so `stet test --scripts` doesn't run it. Run it by hand after a change to a proof or to the example. It also fails if a proof there starts to need a long search, since the next small edit could break it.

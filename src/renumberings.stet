@@ -44,6 +44,19 @@ pub spec fn Renumberings.include(self, other: Renumberings) -> Bool {
   }
 }
 
+// So a file that can't be saved stays that way.
+pub proof fn nothing_is_forgotten(
+  after: Renumberings,
+  before: Renumberings,
+  directory: Str,
+  name: Str,
+) {
+  require after.include(before)
+  claim every time: Int {
+    if before.since(time, directory, name) { after.since(time, directory, name) }
+  }
+}
+
 pub fn Renumberings.add(edit self, directory: Str, pattern: Pattern, declared: Declarations) {
   proved require pattern.stands_alone()
   claim @include(old self)
