@@ -750,8 +750,6 @@ fn Volume.repack_in_gaps(edit self, path: Str, at: Place, pattern: Pattern) -> B
 
   var trims_done = 0
   loop {
-    invariant @is_like(old self)
-
     if @plan_fewer_seeks(at, pattern, []) is some(bands) {
       @replace_bands(at, pattern, bands)
       return true

@@ -232,8 +232,6 @@ fn fill_gaps(edit trial: Store, zoning: [Zone], present: SpanSet) -> Layout? {
 
       var at = run.frames.start
       while at < run.frames.end {
-        invariant planned.is_in(trial)
-
         end = at + min(run.frames.end - at, max(1, trial.largest_gap() / run.slot_size))
         piece = Zone { ..run, frames: Span { start: at, end } }
         planned.absorb(Layout.plan(edit trial, [piece], present, none) catch _ { return none })

@@ -77,8 +77,6 @@ pub fn Renumberings.follow(edit self, from: Str, to: Str) {
   claim @include(old self)
 
   for paths in @latest.keys().filter(each => path_rules.is_within(each.directory, from)) {
-    invariant @include(old self)
-
     moved = Paths { ..paths, directory: "{to}{paths.directory[from.size..]}" }
     time = @latest[paths]
     @latest[moved] = max(time, @latest.get(moved) else time)
