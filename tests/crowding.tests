@@ -69,3 +69,19 @@ test "a repack or a reservation that's refused costs no shot its slots" {
   render(edit volume, "a", arrivals(:forward, 999).filter(frame => frame % 2 == 0), small)
   expect seeks_to_play(edit volume, "a", small) == 1
 }
+
+test "empty slots make way for the directories at an unmount" {
+  var volume = Volume(5632)
+  for frame in [1, 10] {
+    volume.write("a.{frame.zero_pad(2)}.exr", picture(frame, 100))
+  }
+
+  expect volume.free_bytes() == 0 and volume.spare_bytes() == 4096
+
+  volume = Volume.mount(volume.unmount())
+  for frame in [1, 10] {
+    expect volume.read("a.{frame.zero_pad(2)}.exr") == picture(frame, 100)
+  }
+
+  expect volume.free_bytes() == 4096 and volume.spare_bytes() == 0
+}

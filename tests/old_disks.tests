@@ -1,9 +1,11 @@
-// Disks that the package saved when a sequence had only one size of slot. Each has a file of notes,
-// and a shot whose frames hold their number and then zeros.
+// Disks that earlier versions of the package saved. Each frame holds the number that it was written
+// under, and then zeros.
 
 import cursor
 
-import frameseq { SimulatedDisk, Volume }
+import frameseq { Error, FrameRange, SimulatedDisk, Volume }
+
+// The first three are from when a sequence had only one size of slot. Each has a file of notes too.
 
 // Frames 1001 to 1500, of which 1200 to 1299 are large and stored elsewhere.
 const seeking: [u8] = embed "old_seeking.sectors"
@@ -13,6 +15,9 @@ const full: [u8] = embed "old_full.sectors"
 
 // 1,753 shuffled frames, large from 2000 to 2399, whose large slots filled 220,000,000 bytes.
 const scattered: [u8] = embed "old_scattered.sectors"
+
+// Two shots on twos. One is uneven, has an extra and was renumbered by 1000, and one is reserved.
+const declared: [u8] = embed "old_declared.sectors"
 
 const any_frame = "fx.0000.exr"
 
@@ -29,10 +34,14 @@ fn mounted(sectors: [u8], disk_size: Size = 120_000_000) -> Volume {
   Volume.mount(disk)
 }
 
-fn labeled(frame: Int, first_large: Int, last_large: Int) -> List<u8> {
+fn numbered(frame: Int, size: Int) -> List<u8> {
   var bytes = copy "{frame}".bytes
-  bytes.grow_to(if first_large <= frame <= last_large { 100_000 } else { 2000 }, 0)
+  bytes.grow_to(size, 0)
   bytes
+}
+
+fn labeled(frame: Int, first_large: Int, last_large: Int) -> List<u8> {
+  numbered(frame, if first_large <= frame <= last_large { 100_000 } else { 2000 })
 }
 
 fn seeks_to_play(edit volume: Volume, last: Int, contents: fn(Int) -> List<u8>) -> Int {
@@ -95,4 +104,29 @@ test "a giant that has no room for a copy doesn't keep the other frames in large
   expect seeks_to_play(edit volume, 1953, frame => {
     if frame == 1201 { giant } else { labeled(frame, 1001, 1200) }
   }) == 3
+}
+
+test "an old disk keeps its declarations, its extra, its renumbering and its reservation" {
+  var volume = mounted(declared, 10_000_000)
+  expect volume.sequences("").map(shot => "{shot}")
+    == ["bg.####.exr 3", "fx.####.exr 1001-1599x2 +1002"]
+  for frame in List.filled_by(300, n => 1 + 2 * n) + [2] {
+    size = if 201 <= frame <= 399 { 20_000 } else { 2000 }
+    expect volume.read("fx.{frame + 1000}.exr") == numbered(frame, size)
+  }
+
+  reserved = "bg.0003.exr"
+  expect volume.read(reserved) == numbered(3, 2000)
+  expect volume.sequence(reserved).reserved == FrameRange { first: 2, last: 8 }
+  expect volume.missing(reserved).map(gap => "{gap}") == ["1", "5-9x2"]
+
+  volume.reset_activity()
+  volume.play(any_frame, (_, _) => {})
+  expect volume.activity().seeks == 4 and volume.directory_size("") == 85
+  expect volume.free_bytes() == 4_694_528 and volume.spare_bytes() == 0
+
+  expect volume.withdraw("bg.####.exr") fails Error { reason: :already_exists, .. }
+  expect volume.renumber(reserved, 1) fails Error { reason: :already_exists, .. }
+  volume.unreserve(reserved)
+  expect volume.spare_bytes() == 4096
 }

@@ -2,7 +2,7 @@
 
 import random
 
-import frameseq { Volume }
+import frameseq { Error, Volume }
 
 import ./shots { arrivals, frame_path, in_turns, picture, render, seeks_to_play }
 
@@ -125,4 +125,19 @@ test "an even shot that's alone on a disk of ten times its bytes is repacked in 
   render(edit volume, "a", arrivals(:forward, count), _ => size)
   volume.repack("a.0000.exr")
   expect seeks_to_replay(edit volume, size) == 1
+}
+
+test "a reserved shot isn't repacked in short gaps, however many there are" {
+  var volume = Volume(133_632)
+  volume.reserve("fx.0000.exr", 1, 20, 100)
+  render(edit volume, "fx", List.filled_by(20, n => 1 + n), _ => 100)
+  for n in 0..40 {
+    volume.write("gap.x{n}", picture(n, 2544))
+    volume.write("fence.x{n}", "x")
+  }
+
+  for n in 0..40 { volume.remove("gap.x{n}") }
+  expect volume.free_bytes() == 102_400
+  expect volume.repack("fx.0000.exr") fails Error { reason: :no_space, .. }
+  expect volume.free_bytes() == 102_400 and seeks_to_play(edit volume, "fx", _ => 100) == 1
 }
