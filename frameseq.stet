@@ -5,7 +5,7 @@
 
 pub module
 
-part src/proofs/volume
+part src/volume/room, src/proofs/volume
 
 import ./src/catalog {
   Directories, account_for, any_uses, contents_in, directories_stay, directory_changes, gives,
@@ -18,7 +18,7 @@ import ./src/directory {
 }
 import ./src/disk
 import ./src/errors
-import ./src/layout { Layout, Trim, Zone }
+import ./src/layout { Layout, SlotSize, Trim, Zone }
 import ./src/moves
 import ./src/names
 import ./src/open_file
@@ -90,20 +90,14 @@ pub fn Volume.mount(take saved: SimulatedDisk) -> Volume fails MountError {
 pub fn Volume.unmount(take self) -> SimulatedDisk fails StillMounted {
   claim if fails StillMounted { volume } { volume.is_like(self) }
 
-  size = @directories.keys().sum(key => @record_size(key))
-  var trims_done = 0
-  loop {
-    invariant @is_like(old self)
-
-    spec earlier = @store
-    catalog.save(edit @store, @directories, @renumberings.count) catch _ {
-      proof directories_stay(@directories, earlier, @store)
-      @make_room("", size, edit trims_done) catch _ { fail StillMounted { volume: self } }
-      continue
-    }
-
-    return take @store.disk
+  @make_change(:fit_catalog) catch _ { fail StillMounted { volume: self } }
+  spec earlier = @store
+  catalog.save(edit @store, @directories, @renumberings.count) catch _ {
+    proof directories_stay(@directories, earlier, @store)
+    fail StillMounted { volume: self }
   }
+
+  take @store.disk
 }
 
 // The bytes that no file or slot takes up.
@@ -127,21 +121,7 @@ pub fn Volume.write(edit self, path: Str, bytes: [u8]) fails Error {
     fails
   }
 
-  at = @locate_file(path)
-  var trims_done = 0
-  loop {
-    invariant @is_like(old self)
-
-    spec before = self
-    @directories.value_at(at.directory).write(edit @store, at.name, bytes) catch _ {
-      proof volume_changes(at.directory, before, @directories, @store)
-      @make_room_to_write(path, at, bytes.size, edit trims_done)
-      continue
-    }
-
-    proof volume_changes(at.directory, before, @directories, @store)
-    return
-  }
+  @store_file(@locate_file(path), bytes) catch NoSpace(_) { fail Error { reason: :no_space, path } }
 }
 
 pub fn Volume.read(edit self, path: Str) -> List<u8> fails Error {
@@ -539,34 +519,7 @@ fn Volume.redeclare(edit self, path: Str, at: Place, pattern: Pattern, shot: Dec
     fail Error { reason: :already_exists, path }
   }
 
-  var trims_done = 0
-  loop {
-    invariant @is_like(old self) and @has_declarations_of(old self)
-
-    if moves.plan(@directories.value_at(at.directory), edit @store, pattern, shot, none)
-        is some(planned) {
-      spec before = self
-      @directories.value_at(at.directory).redeclare(edit @store, pattern, shot, planned)
-      proof volume_changes(at.directory, before, @directories, @store)
-      return
-    }
-
-    if trims_done == 0 and not @could_redeclare(at, pattern, shot) {
-      fail Error { reason: :no_space, path }
-    }
-
-    @make_room(path, 0, edit trims_done)
-  }
-}
-
-// Whether the files that have to move would fit, if every spare slot were given up.
-fn Volume.could_redeclare(edit self, at: Place, pattern: Pattern, shot: Declaration?) -> Bool {
-  proved require @is_place(at) and @parent(at).declared.can_have(pattern, shot)
-  claim @is_like(old self) and @has_declarations_of(old self)
-
-  if @spare_bytes() == 0 { return false }
-  spare = @spare_space()
-  moves.plan(@directories.value_at(at.directory), edit @store, pattern, shot, spare) is not none
+  @make_change(:redeclare(at, pattern, shot)) catch _ { fail Error { reason: :no_space, path } }
 }
 
 // The calls below name a sequence by the path of any one of its frames, which needn't be present.
@@ -678,26 +631,8 @@ pub fn Volume.reserve(edit self, path: Str, first: Int, last: Int, frame_size: S
   (at, pattern) = @locate_sequence(path)
   frames = frames_between(path, pattern, first, last)
   slot_size = slots.size_for(frame_size)
-  indexes = @parent(at).declared.indexes_in(pattern, frames)
-  size = indexes.size().checked_mul(slot_size) else fail Error { reason: :no_space, path }
-  var trims_done = 0
-  loop {
-    invariant @is_like(old self)
-
-    spec before = self
-    @directories.value_at(at.directory).reserve(edit @store, pattern, frames, slot_size) catch _ {
-      proof volume_changes(at.directory, before, @directories, @store)
-      if trims_done == 0
-          and not @could_rebuild(at, pattern, [Zone.everywhere(slot_size)], indexes) {
-        fail Error { reason: :no_space, path }
-      }
-
-      @make_room(path, size, edit trims_done)
-      continue
-    }
-
-    proof volume_changes(at.directory, before, @directories, @store)
-    return
+  @make_change(:reserve(at, pattern, frames, slot_size)) catch _ {
+    fail Error { reason: :no_space, path }
   }
 }
 
@@ -722,142 +657,8 @@ pub fn Volume.repack(edit self, path: Str) fails Error {
   claim @is_like(old self)
 
   (at, pattern) = @find_sequence(path)
-  size = @parent(at).sequences.get(pattern)?.totals.bytes else return
-  var trims_done = 0
-  loop {
-    invariant @is_like(old self)
-
-    spec before = self
-    @directories.value_at(at.directory).repack(edit @store, pattern) catch _ {
-      proof volume_changes(at.directory, before, @directories, @store)
-      if trims_done == 0 and not @could_repack(at, pattern) {
-        if @repack_in_gaps(path, at, pattern) or @repack_in_parts(at, pattern) { return }
-        fail Error { reason: :no_space, path }
-      }
-
-      @make_room(path, size, edit trims_done)
-      continue
-    }
-
-    proof volume_changes(at.directory, before, @directories, @store)
-    return
-  }
-}
-
-// Returns false if the shot would seek no less, and then nothing has changed.
-fn Volume.repack_in_gaps(edit self, path: Str, at: Place, pattern: Pattern) -> Bool fails Error {
-  claim @is_like(old self)
-
-  var trims_done = 0
-  loop {
-    if @plan_fewer_seeks(at, pattern, []) is some(bands) {
-      @replace_bands(at, pattern, bands)
-      return true
-    }
-
-    if trims_done == 0
-        and (@spare_bytes() == 0 or @plan_fewer_seeks(at, pattern, @spare_space()) is none) {
-      return false
-    }
-
-    @make_room(path, 0, edit trims_done)
-  }
-}
-
-fn Volume.plan_fewer_seeks(edit self, at: Place, pattern: Pattern, spare: [Span]) -> Layout? {
-  claim @is_like(old self)
-
-  current = @directories.value_at(at.directory).sequences[pattern]
-  moves.plan_fewer_seeks(current, edit @store, spare)
-}
-
-fn Volume.repack_in_parts(edit self, at: Place, pattern: Pattern) -> Bool {
-  claim @is_like(old self)
-
-  has_moved = @directories.value_at(at.directory).repack_in_parts(edit @store, pattern)
-  proof volume_changes(at.directory, old self, @directories, @store)
-  has_moved
-}
-
-// Whether a sequence could be laid out afresh, if every spare slot were given up. It takes a trial
-// to tell, since the slots need long gaps, and the spare ones mostly lie between other frames.
-fn Volume.could_rebuild(
-  edit self,
-  at: Place,
-  pattern: Pattern,
-  plan: [Zone],
-  reserved: Span?,
-) -> Bool {
-  claim @is_like(old self)
-
-  if @spare_bytes() == 0 { return false }
-
-  var trial = @store.trial(@spare_space())
-  current =
-    @parent(at).sequences.get(pattern) else Sequence(@parent(at).declared.index_limit(pattern))
-  current.try_rebuild(edit @store, edit trial, plan, reserved) catch _ { return false }
-  true
-}
-
-fn Volume.spare_space(self) -> List<Span> {
-  var spare = List<Span>()
-  for _, each in @directories { spare.append(each.spare_space()) }
-  spare
-}
-
-fn Volume.could_repack(edit self, at: Place, pattern: Pattern) -> Bool {
-  claim @is_like(old self)
-
-  current = @directories.value_at(at.directory).sequences[pattern]
-  plan = current.repacked_zones(edit @store)
-  @could_rebuild(at, pattern, plan, current.layout.reserved)
-}
-
-// Gives up more empty slots, so that a change that needs at least `size` bytes can be tried again.
-// It fails once that can't help.
-fn Volume.make_room(edit self, path: Str, size: Int, edit trims_done: Int) fails Error {
-  claim @is_like(old self) and @has_declarations_of(old self)
-  claim succeeds or fails Error { reason: :no_space, .. }
-
-  // A change that can't fit in any case mustn't cost the unfinished shots their slots.
-  if @spare_bytes() == 0 or size > @free_bytes() + @spare_bytes() {
-    fail Error { reason: :no_space, path }
-  }
-
-  for at in 0..@directories.size {
-    invariant @is_like(old self) and account_for(@directories, @store)
-    invariant @has_declarations_of(old self)
-
-    spec before = self
-    @directories.value_at(at).trim(edit @store, Trim.all[trims_done])
-    proof volume_changes(at, before, @directories, @store)
-  }
-
-  trims_done += 1
-}
-
-// Like `make_room`, but once no empty slot is left to give up, a frame's shot is laid out again if
-// that lets it fit.
-fn Volume.make_room_to_write(edit self, path: Str, at: Place, size: Size, edit trims_done: Int)
-    fails Error {
-  proved require @is_place(at)
-  claim @is_like(old self)
-  claim succeeds or fails Error { reason: :no_space, .. }
-
-  @make_room(path, size, edit trims_done) catch error {
-    id = @parent(at).find_frame(at.name) else fail error
-    sequence = @directories.value_at(at.directory).sequences.value_at(id.sequence)
-    incoming = SizedFrame { number: id.index, size }
-    bands = moves.plan_room_for(incoming, sequence, edit @store) else fail error
-    @replace_bands(at, @parent(at).sequences.key_at(id.sequence), bands)
-  }
-}
-
-fn Volume.replace_bands(edit self, at: Place, pattern: Pattern, take bands: Layout) {
-  claim @is_like(old self)
-
-  @directories.value_at(at.directory).replace_bands(edit @store, pattern, bands)
-  proof volume_changes(at.directory, old self, @directories, @store)
+  if not @parent(at).sequences.has(pattern) { return }
+  @repack_somehow(at, pattern) catch _ { fail Error { reason: :no_space, path } }
 }
 
 fn frames_between(path: Str, pattern: Pattern, first: Int, last: Int) -> Span fails Error {

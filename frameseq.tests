@@ -15,10 +15,6 @@ fn crowded_volume(seed: Int) -> Volume {
   volume
 }
 
-fn Volume.give_up_spare_slots(edit self) {
-  for at in 0..@directories.size { @directories.value_at(at).trim(edit @store, :everywhere) }
-}
-
 // Repacks the shot, or reserves this many frames of it.
 fn Volume.accepts(edit self, shot: Str, reserved: Int) -> Bool {
   path = "{shot}.000.exr"
@@ -35,7 +31,7 @@ test "a repack or a reservation is accepted if it would fit once the spare slots
   for shot in shots[..] + ["new"] {
     for reserved in [0, 3, 12, 40] {
       var volume = crowded_volume(seed), trimmed = crowded_volume(seed)
-      trimmed.give_up_spare_slots()
+      trimmed.trim(:everywhere)
       if trimmed.accepts(shot, reserved) { expect volume.accepts(shot, reserved) }
     }
   }

@@ -224,6 +224,11 @@ fn piece_size(contents: Int) -> Int { (link_size + contents).round_up(sector_siz
 // What a chain with this much in it takes at worst, when each sector is a piece of its own.
 pub fn most_space(size: Size) -> Int { size.ceil_div(sector_size - link_size) * sector_size }
 
+// Whether a chain with this much in it would fit, with a piece in every gap if need be.
+pub fn has_room(store: Store, size: Int) -> Bool {
+  size <= store.free_bytes - link_size * store.free.runs.size
+}
+
 // Takes the space for a chain with this much in it, and writes nothing.
 pub fn take_pieces(edit store: Store, size: Int) -> List<Span> fails NoSpace {
   proved require size > 0

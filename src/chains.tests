@@ -37,6 +37,7 @@ test "any part of a chain reads back, and all its space returns" (
 
 test "a file can fill every gap, and one that's a byte larger takes nothing" {
   var store = fragmented_store()
+  expect has_room(store, capacity) and not has_room(store, capacity + 1)
   expect write(edit store, sample(capacity + 1)) fails NoSpace {}
   expect store.free_bytes == 5 * sector_size
 

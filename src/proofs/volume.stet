@@ -92,6 +92,45 @@ spec fn Volume.is_like(self, before: Volume) -> Bool {
   @has_directories_of(before) and @has_files_of(before)
 }
 
+// Its frames may have moved, and its empty slots may be gone.
+spec fn Volume.is_unchanged(self, before: Volume) -> Bool {
+  @is_like(before) and @has_declarations_of(before)
+}
+
+// Only a lack of space could stop a change.
+spec fn Volume.can_try(self, change: Change) -> Bool {
+  match change {
+    :write(at, _) => @is_place(at) and not @parent(at).subdirectories.has(at.name)
+    :redeclare(at, pattern, shot) => @is_place(at) and @parent(at).declared.can_have(pattern, shot)
+    :reserve(at, pattern, _, _) => @is_place(at) and @parent(at).declared.allows(pattern)
+    :repack(at, _) | :repack_in_gaps(at, _) => @is_place(at)
+    :fit_catalog => true
+  }
+}
+
+spec fn Volume.has_made(self, change: Change, before: Volume) -> Bool {
+  match change {
+    :write(at, bytes) => @has_written(at, bytes, before)
+    :redeclare(at, pattern, shot) =>
+      @is_like(before) and @is_place(at) and @parent(at).declared.shots.get(pattern) == shot
+    :reserve(..) | :repack(..) | :repack_in_gaps(..) | :fit_catalog => @is_like(before)
+  }
+}
+
+// The file at a place holds these bytes, and every other holds what it did.
+spec fn Volume.has_written(self, at: Place, bytes: [u8], before: Volume) -> Bool {
+  @has_directories_of(before) and @is_place(at) and every key: Text {
+    every name: Text {
+      @contents_at(key, name)
+        == if key == @directories.key_at(at.directory) and name == at.name {
+          some(bytes)
+        } else {
+          before.contents_at(key, name)
+        }
+    }
+  }
+}
+
 // It has a directory with the files that another one had before.
 spec fn Volume.has_directory(self, key: Str, before: Volume, old_key: Str) -> Bool {
   @directories.has(key)
