@@ -134,6 +134,12 @@ fn Volume.spare_space(self) -> List<Span>? {
 
 fn Volume.catalog_size(self) -> Int { @directories.keys().sum(key => @record_size(key)) }
 
+fn Volume.record_size(self, key: Str) -> Size {
+  var record = List<u8>()
+  records.put_directory(edit record, @directories[key])
+  record.size
+}
+
 fn Volume.trim(edit self, trim: Trim) {
   claim @is_unchanged(old self)
 
