@@ -35,10 +35,10 @@ spec fn are_well_named(
   sequences: Map<Pattern, Sequence>,
 ) -> Bool {
   (every name, _ in files { declared.home(name) is none })
-    and every pattern, sequence in sequences { is_well_numbered(declared, pattern, sequence) }
+    and every pattern, sequence in sequences { is_well_indexed(declared, pattern, sequence) }
 }
 
-spec fn is_well_numbered(declared: Declarations, pattern: Pattern, sequence: Sequence) -> Bool {
+spec fn is_well_indexed(declared: Declarations, pattern: Pattern, sequence: Sequence) -> Bool {
   declared.allows(pattern) and every index: Int {
     if sequence.has(index) { declared.has_name_for(pattern, index) }
   }
@@ -120,7 +120,7 @@ pub fn Directory.adopt_sequence(
   take sequence: Sequence,
 ) -> Bool {
   proved require @is_in(_store) and sequence.is_in(_store) and @subdirectories.is_empty()
-  proved require is_well_numbered(@declared, pattern, sequence)
+  proved require is_well_indexed(@declared, pattern, sequence)
   proved require every n: Int {
     not (@uses(_store.disk.image, n) and sequence.uses(_store.disk.image, n))
   }
@@ -363,8 +363,13 @@ pub fn Directory.write(
 
     proof sequence_changes(pattern, old self, old store, self, store)
   } else if @declared.home_of(name) is some(home) {
-    limit = @declared.index_limit(home.pattern)
-    @sequences[home.pattern] = start_sequence(edit store, limit, home.index, bytes) catch error {
+    index_limit = @declared.index_limit(home.pattern)
+    @sequences[home.pattern] = start_sequence(
+      edit store,
+      index_limit,
+      home.index,
+      bytes,
+    ) catch error {
       proof directory_stays(self, old store, store)
       fail error
     }
@@ -570,7 +575,7 @@ pub fn Directory.renumber(edit self, edit store: Store, pattern: Pattern, offset
   proof files_are_held(self, store)
   shift = @declared.numbering(pattern).shift_by(offset, pattern.frame_limit())
   proof shift_suits(self, pattern, offset, shift)
-  if edit @sequences.get(pattern) is some(sequence) { sequence.renumber(edit store, shift) }
+  if edit @sequences.get(pattern) is some(sequence) { sequence.reindex(edit store, shift) }
   @declared.renumber(pattern, offset)
   proof names_stay_sound(old self, pattern, offset, shift, @declared, @sequences)
   proof one_changes(:sequence(pattern), old self, old store, self, store)
@@ -811,7 +816,7 @@ pub fn Directory.trim(edit self, edit store: Store, trim: Trim) {
   }
 }
 
-fn start_sequence(edit store: Store, limit: Int, first: Int, bytes: [u8]) -> Sequence
+fn start_sequence(edit store: Store, index_limit: Int, first: Int, bytes: [u8]) -> Sequence
     fails NoSpace {
   claim if succeeds {
     result.is_added_to(store, old store)
@@ -821,7 +826,7 @@ fn start_sequence(edit store: Store, limit: Int, first: Int, bytes: [u8]) -> Seq
     store.is_like(old store)
   }
 
-  var started = Sequence(limit)
+  var started = Sequence(index_limit)
   started.write(edit store, first, bytes)
   started
 }

@@ -1,9 +1,10 @@
 // Decides where on the disk each frame of a sequence has its slot.
 //
-// A band is a row of equal slots for consecutive frame numbers, so a slot's address follows from
-// its number. A sequence normally has one band, which grows as frames arrive: in place if the space
-// beside it is free, and otherwise by moving. It only has several if its numbers lie far apart, if
-// its slots differ in size, or if no gap on the disk is large enough.
+// A frame goes by its index here, which numbering.stet explains. A band is a row of equal slots for
+// consecutive indexes, so a slot's address follows from its frame's index. A sequence normally has
+// one band, which grows as frames arrive: in place if the space beside it is free, and otherwise by
+// moving. It only has several if its indexes lie far apart, if its slots differ in size, or if no
+// gap on the disk is large enough.
 
 part proofs/layout
 
@@ -13,7 +14,7 @@ import ./spans { Span, SpanSet, holds, single }
 import ./store { NoSpace, Store, sector_size }
 
 // A frame joins a band if that leaves at most this many empty slots between them. So a slate at
-// frame 0 doesn't set aside a slot for each number up to a shot that starts at 86400.
+// frame 0 doesn't set aside a slot for each index up to a shot that starts at 86400.
 pub const reach = 256
 
 pub type SlotSize = Int where sector_size <= it
@@ -198,14 +199,14 @@ pub proof fn slots_are_in_playing_order(band: Band, a: Int, b: Int) {
 }
 
 // Returns a frame's slot, and makes one of this size if it has none. That may move the frames that
-// are `present`. No slot is made for a number from `limit` up. If it fails, nothing has changed.
+// are `present`. No slot is made from `index_limit` up. If it fails, nothing has changed.
 pub fn Layout.make_slot(
   edit self,
   edit store: Store,
   frame: Int,
   slot_size: SlotSize,
   present: SpanSet,
-  limit: Int,
+  index_limit: Int,
 ) -> Slot fails NoSpace {
   proved require @is_in(store)
   claim @spares_the_rest(store, old self, old store)
@@ -218,10 +219,10 @@ pub fn Layout.make_slot(
   is_made = match to - from {
     0 => @add_band(edit store, single(frame), slot_size)
     1 => @stretch(edit store, from, frame)
-      or @gather(edit store, frame, slot_size, present, limit)
-      or @squeeze_in(edit store, frame, slot_size, limit)
-    else => @gather(edit store, frame, slot_size, present, limit)
-      or @squeeze_in(edit store, frame, slot_size, limit)
+      or @gather(edit store, frame, slot_size, present, index_limit)
+      or @squeeze_in(edit store, frame, slot_size, index_limit)
+    else => @gather(edit store, frame, slot_size, present, index_limit)
+      or @squeeze_in(edit store, frame, slot_size, index_limit)
   }
 
   if not is_made { fail NoSpace {} }
@@ -239,8 +240,8 @@ pub fn Layout.release(edit self, edit store: Store) {
 
 pub fn Layout.unreserve(edit self) { @reserved = none }
 
-// Gives the slots other frames' numbers. No slot moves on the disk.
-pub fn Layout.renumber(edit self, shift: Shift) {
+// Gives the slots other indexes. No slot moves on the disk.
+pub fn Layout.reindex(edit self, shift: Shift) {
   proved require every band in @bands {
     every frame in band.frames.start..band.frames.end { shift.keeps(frame) }
   }
@@ -259,7 +260,7 @@ pub fn Layout.renumber(edit self, shift: Shift) {
   }
 }
 
-// Writes another number in the header of a frame that's present.
+// Writes another index in the header of a frame that's present.
 pub fn Layout.relabel(self, edit store: Store, frame: Int, label: Int) {
   proved require @is_in(store)
   claim @has_new_label(frame, label, store, old store)
@@ -484,7 +485,7 @@ fn Layout.bands_in(self, frames: Span) -> (Int, Int) {
   (from, to)
 }
 
-// The numbers that are within reach of some frames. On each side of `frame`, which is one of those
+// The indexes that are within reach of some frames. On each side of `frame`, which is one of those
 // and has no slot, they stop short of the first band whose slots are of another size.
 fn Layout.reach_of(self, frames: Span, frame: Int, slot_size: SlotSize) -> Span {
   require frames.has(frame)
@@ -548,17 +549,17 @@ fn Layout.add_band(
 }
 
 // Lengthens a band in place as far as a frame, if the space is free. No band may lie between them.
-fn Layout.stretch(edit self, edit store: Store, index: Int, frame: Int) -> Bool {
+fn Layout.stretch(edit self, edit store: Store, position: Int, frame: Int) -> Bool {
   proved require @is_in(store) and every at, band in @bands {
     not band.frames.has(frame)
-      and (at >= index or band.frames.end <= frame)
-      and (at <= index or frame < band.frames.start)
+      and (at >= position or band.frames.end <= frame)
+      and (at <= position or frame < band.frames.start)
   }
 
   claim @spares_the_rest(store, old self, old store) and @keeps_slots(old self)
   claim result or identical(self, old self)
 
-  band = @bands[index]
+  band = @bands[position]
   frames = band.frames.hull(single(frame))
   added = (frames.size() - band.frames.size()).checked_mul(band.slot_size) else return false
   if added > store.free_bytes { return false }
@@ -573,28 +574,28 @@ fn Layout.stretch(edit self, edit store: Store, index: Int, frame: Int) -> Bool 
     longer.uses(n) == (band.uses(n) or start <= n < start + added)
   }
 
-  @bands[index] = longer
+  @bands[position] = longer
   @bytes += added
-  @join_with_next(index)
-  if index > 0 { @join_with_next(index - 1) }
+  @join_with_next(position)
+  if position > 0 { @join_with_next(position - 1) }
   true
 }
 
 // Makes two bands one, if the second carries on just where the first ends.
-fn Layout.join_with_next(edit self, index: Int) {
+fn Layout.join_with_next(edit self, position: Int) {
   claim every n: Int {
     @uses(n) == (old self).uses(n) and @slot_of(n) == (old self).slot_of(n)
   }
 
-  band = @bands[index]
-  next = @bands.get(index + 1) else return
+  band = @bands[position]
+  next = @bands.get(position + 1) else return
   if band.frames.end == next.frames.start
       and band.slot_size == next.slot_size
       and band.space_of(band.frames).end == next.start {
     proof same_origin(band, next)
     proof same_origin(band, Band { ..band, frames: band.frames.hull(next.frames) })
-    @bands[index].frames = band.frames.hull(next.frames)
-    @bands.remove(index + 1)
+    @bands[position].frames = band.frames.hull(next.frames)
+    @bands.remove(position + 1)
   }
 }
 
@@ -608,7 +609,7 @@ fn Layout.gather(
   frame: Int,
   slot_size: SlotSize,
   present: SpanSet,
-  limit: Int,
+  index_limit: Int,
 ) -> Bool {
   proved require @is_in(store) and every band in @bands { not band.frames.has(frame) }
   claim @spares_the_rest(store, old self, old store)
@@ -623,7 +624,7 @@ fn Layout.gather(
     behind = ahead / 4
     roomy = Span {
       start: max(0, needed.start - if is_rising { behind } else { ahead }),
-      end: min(limit, needed.end + if is_rising { ahead } else { behind }),
+      end: min(index_limit, needed.end + if is_rising { ahead } else { behind }),
     }
 
     near = @reach_of(roomy, frame, slot_size)
@@ -796,7 +797,7 @@ fn Layout.squeeze_in(
   edit store: Store,
   frame: Int,
   slot_size: SlotSize,
-  limit: Int,
+  index_limit: Int,
 ) -> Bool {
   proved require @is_in(store) and every band in @bands { not band.frames.has(frame) }
   claim @spares_the_rest(store, old self, old store) and @keeps_slots(old self)
@@ -808,7 +809,7 @@ fn Layout.squeeze_in(
   if next < to and @stretch(edit store, next, frame) { return true }
 
   low = @bands.get(next - 1)?.frames.end else 0
-  high = @bands.get(next)?.frames.start else limit
+  high = @bands.get(next)?.frames.start else index_limit
   var count = reach
   while count > 0 {
     invariant identical(self, old self) and @spares_the_rest(store, old self, old store)

@@ -2,7 +2,7 @@ import random
 
 import ./disk { SimulatedDisk }
 
-// A layout whose frames each hold their own number.
+// A layout whose frames each hold their own index.
 type Reel { store: Store, layout: Layout = Layout(), present: SpanSet = SpanSet() }
 
 fn Reel.new(sectors: Int) -> Reel {

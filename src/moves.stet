@@ -39,7 +39,7 @@ pub fn plan(
   for name in displaced {
     size = directory.size_of(edit store, directory.find_file(name) else panic("it was just listed"))
     if declared.home_of(name) is some(home) {
-      arriving.get_or_insert(home.pattern, []).push(SizedFrame { number: home.index, size })
+      arriving.get_or_insert(home.pattern, []).push(SizedFrame { index: home.index, size })
     } else {
       chained += chains.most_space(size)
     }
@@ -48,13 +48,13 @@ pub fn plan(
   var planned = Plan()
   var trial = store.trial(vacated(directory, pattern, displaced) + (spare else []))
   for target, unsorted in arriving {
-    frames = unsorted.sorted_by(frame => frame.number)
+    frames = unsorted.sorted_by(frame => frame.index)
     var chosen = zones.choose(frames).map(choice => choice.zone)
 
     // A sequence of another pattern is only joined by one frame, whose slot it may still have.
     if target != pattern and directory.sequences.get(target) is some(joined) {
-      is_kept = spare is none or joined.layout.reserved?.has(frames[0].number) == true
-      if is_kept and joined.layout.slot(frames[0].number) is not none {
+      is_kept = spare is none or joined.layout.reserved?.has(frames[0].index) == true
+      if is_kept and joined.layout.slot(frames[0].index) is not none {
         chained += overflow(frames, joined.layout)
         continue
       }
@@ -83,7 +83,7 @@ fn vacated(directory: Directory, pattern: Pattern, displaced: [Text]) -> List<Sp
 
 // Gives the frames slots in as few bands as will fit, halving those until they do.
 fn lay_out(edit trial: Store, frames: [SizedFrame], chosen: [Zone]) -> Layout? {
-  present = numbers_of(frames)
+  present = indexes_of(frames)
   var length = frames.size
   while length > 0 {
     pieces = chosen.flat_map(zone => pieces_of(zone, frames, length))
@@ -94,24 +94,24 @@ fn lay_out(edit trial: Store, frames: [SizedFrame], chosen: [Zone]) -> Layout? {
   none
 }
 
-fn numbers_of(frames: [SizedFrame]) -> SpanSet {
-  var numbers = SpanSet()
-  for frame in frames { numbers.add(single(frame.number)) }
-  numbers
+fn indexes_of(frames: [SizedFrame]) -> SpanSet {
+  var indexes = SpanSet()
+  for frame in frames { indexes.add(single(frame.index)) }
+  indexes
 }
 
 fn frames_in(zone: Zone, frames: [SizedFrame]) -> [SizedFrame] {
   from frames
 
-  start = frames.partition_point(frame => frame.number < zone.frames.start)
-  frames[start..frames.partition_point(frame => frame.number < zone.frames.end)]
+  start = frames.partition_point(frame => frame.index < zone.frames.start)
+  frames[start..frames.partition_point(frame => frame.index < zone.frames.end)]
 }
 
 // Cuts a zone into pieces that have up to `length` of these frames.
 fn pieces_of(zone: Zone, frames: [SizedFrame], length: Int) -> List<Zone> {
   frames_in(zone, frames).chunks(length).map(piece => Zone {
     ..zone,
-    frames: Span { start: piece[0].number, end: piece[piece.size - 1].number + 1 },
+    frames: Span { start: piece[0].index, end: piece[piece.size - 1].index + 1 },
   })
 }
 
@@ -121,7 +121,7 @@ fn overflow(frames: [SizedFrame], bands: Layout) -> Int {
 }
 
 fn slot_in(bands: Layout, frame: SizedFrame) -> Slot {
-  bands.slot(frame.number) else panic("each frame has been given a slot")
+  bands.slot(frame.index) else panic("each frame has been given a slot")
 }
 
 fn is_outside(bands: Layout, frame: SizedFrame) -> Bool {
@@ -134,12 +134,12 @@ pub fn plan_room_for(incoming: SizedFrame, sequence: Sequence, edit store: Store
   if not is_in_its_own_way(sequence, store, incoming.size) { return none }
 
   frames = sequence.frame_sizes(edit store)
-  others = frames.filter(frame => frame.number != incoming.number)
-  wanted = (others + [incoming]).sorted_by(frame => frame.number)
+  others = frames.filter(frame => frame.index != incoming.index)
+  wanted = (others + [incoming]).sorted_by(frame => frame.index)
   freed = sequence.layout.space() + sequence.space_elsewhere(edit store)
   for zoning in zonings(wanted) {
     var trial = store.trial(freed)
-    bands = fill_gaps(edit trial, zoning, numbers_of(wanted)) else continue
+    bands = fill_gaps(edit trial, zoning, indexes_of(wanted)) else continue
 
     // A frame that's replaced stays until the new one has been stored.
     if overflow(frames, bands) + overflow([incoming], bands) <= trial.free_bytes { return bands }
@@ -189,8 +189,8 @@ fn seeks_to_slots(frames: [SizedFrame], bands: Layout) -> Int {
   var seeks = 0, next: (Int, Int)? = none
   for frame in frames {
     slot = slot_in(bands, frame)
-    if next != (frame.number, slot.start) { seeks += 1 }
-    next = if is_outside(bands, frame) { none } else { (frame.number + 1, slot.end) }
+    if next != (frame.index, slot.start) { seeks += 1 }
+    next = if is_outside(bands, frame) { none } else { (frame.index + 1, slot.end) }
   }
 
   seeks

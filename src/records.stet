@@ -186,17 +186,17 @@ fn get_sequence(
     }
   }
 
-  limit = declared.index_limit(pattern)
+  index_limit = declared.index_limit(pattern)
   common_size = SlotSize.of(try get_sectors(edit input, store))
   var frames = SpanSet()
-  for run in try get_spans(edit input, limit) { frames.add(run) }
+  for run in try get_spans(edit input, index_limit) { frames.add(run) }
   asked = try get_spans(edit input, pattern.frame_limit())
   reserved =
     asked.map(span => declared.indexes_in(pattern, span)).filter(span => not span.is_empty())
   if asked.size > 1 or (reserved.size == 1 and common_size is none) { return none }
 
   var bands = List<Band>()
-  listed = try get_spans(edit input, limit)
+  listed = try get_spans(edit input, index_limit)
   for done, span in listed {
     invariant bands.size == done and every at, band in bands { band.frames == listed[at] }
 
@@ -206,7 +206,7 @@ fn get_sequence(
   }
 
   adopted = try Layout.adopt(edit store, bands, reserved.first(), frames)
-  (try Sequence.adopt(edit store, limit, frames, adopted), asked.first())
+  (try Sequence.adopt(edit store, index_limit, frames, adopted), asked.first())
 }
 
 spec fn are_listed_in_order(list: [Span], limit: Int) -> Bool {

@@ -16,8 +16,8 @@ import ./store { NoSpace, Store }
 import ./zones { Choice, SizedFrame }
 
 pub type Sequence {
-  // Frame numbers are less than this.
-  limit: Int,
+  // No frame that the pattern can spell has an index as high as this.
+  index_limit: Int,
   pub readonly frames: SpanSet = SpanSet(),
   pub readonly layout: Layout = Layout(),
   pub readonly totals: Totals = Totals {},
@@ -48,13 +48,13 @@ pub spec fn Sequence.lacks(self, frame: Int) -> Bool {
     and any later: Int { later >= frame and @expects(later) }
 }
 
-pub fn Sequence.new(limit: Int) -> Sequence { Sequence { limit } }
+pub fn Sequence.new(index_limit: Int) -> Sequence { Sequence { index_limit } }
 
 // Takes up a sequence that was found on a disk. It reads each frame's header, to check it and to
 // take the space of frames that are stored elsewhere. Returns none if any is unsound.
 pub fn Sequence.adopt(
   edit store: Store,
-  limit: Int,
+  index_limit: Int,
   take frames: SpanSet,
   take layout: Layout,
 ) -> Sequence? {
@@ -65,7 +65,7 @@ pub fn Sequence.adopt(
       and every n: Int { adopted.rest(store, n) == layout.rest(old store, n) }
   }
 
-  var adopted = Sequence { limit, frames, layout }
+  var adopted = Sequence { index_limit, frames, layout }
   for done, run in adopted.frames.runs {
     invariant adopted.has_adopted(adopted.frames.runs[..done], store, old store)
 
@@ -184,7 +184,7 @@ fn Sequence.make_slot(edit self, edit store: Store, frame: Int, slot_size: SlotS
   claim @is_like(store, old self, old store)
   claim if succeeds { @layout.slot_of(frame) == result } else { identical(self, old self) }
 
-  @layout.make_slot(edit store, frame, slot_size, @frames, @limit) catch error {
+  @layout.make_slot(edit store, frame, slot_size, @frames, @index_limit) catch error {
     proof layout_changes(old self, old store, self, store)
     fail error
   }
@@ -392,7 +392,7 @@ pub fn Sequence.trim(edit self, edit store: Store, trim: Trim) {
 
 // Gives every frame a new index, in the slot that it has. The empty slots that would have no index
 // are given up.
-pub fn Sequence.renumber(edit self, edit store: Store, shift: Shift) {
+pub fn Sequence.reindex(edit self, edit store: Store, shift: Shift) {
   require @layout.reserved is none
   proved require @is_in(store) and every frame: Int {
     if @has(frame) { shift.keeps(frame) }
@@ -411,7 +411,7 @@ pub fn Sequence.renumber(edit self, edit store: Store, shift: Shift) {
   spec earlier = store
   @relabel(edit store, shift)
   @frames = shift.all_moved(@frames)
-  @layout.renumber(shift)
+  @layout.reindex(shift)
   proof indexes_change(shift, trimmed, earlier, self, store)
   @count_spare(edit store)
 }
@@ -521,7 +521,7 @@ pub fn Sequence.frame_sizes(self, edit store: Store) -> List<SizedFrame> {
   var sizes = List<SizedFrame>()
   for run in @frames.runs {
     for frame in run.start..run.end {
-      sizes.push(SizedFrame { number: frame, size: @contents(edit store, frame).size() })
+      sizes.push(SizedFrame { index: frame, size: @contents(edit store, frame).size() })
     }
   }
 
@@ -669,7 +669,7 @@ pub fn Sequence.try_rebuild(
 ) fails NoSpace {
   planned = Layout.plan(edit trial, plan, @frames, reserved)
   for frame in @frame_sizes(edit store) {
-    slot = planned.slot(frame.number) else panic("the zones have every frame")
+    slot = planned.slot(frame.index) else panic("the zones have every frame")
     if slots.size_for(frame.size) > slot.size() { _ = chains.take_pieces(edit trial, frame.size) }
   }
 }
@@ -727,7 +727,11 @@ fn Sequence.copy_of(
     store.is_like(old store)
   }
 
-  var copied = Sequence { limit: @limit, layout: Layout.plan(edit store, plan, @frames, reserved) }
+  var copied = Sequence {
+    index_limit: @index_limit,
+    layout: Layout.plan(edit store, plan, @frames, reserved),
+  }
+
   proof sequence_stays(self, old store, store)
   @copy_to(edit store, runs, edit copied) catch error {
     copied.release(edit store)

@@ -46,14 +46,14 @@ test "releasing a sequence frees its slots and what's stored elsewhere" {
   expect store.free.runs == store_of(20).free.runs
 }
 
-test "renumbered frames stay in their slots, and only the slots without a number go" {
+test "renumbered frames stay in their slots, and only the slots without an index go" {
   var store = store_of(20), sequence = Sequence(10)
   for frame in 1..=7 { sequence.write(edit store, frame, frame_of(100 * frame)) }
   for frame in [1, 2, 4, 6, 7] { sequence.remove(edit store, frame) }
   before = (sequence.slot(3), sequence.slot(5), sequence.totals)
 
   (offset, empty_slots) = each((-3, 3), (-2, 4), (1, 5), (4, 3))
-  sequence.renumber(edit store, Numbering {}.shift_by(offset, 10))
+  sequence.reindex(edit store, Numbering {}.shift_by(offset, 10))
   expect sequence.frames.runs == [single(3 + offset), single(5 + offset)]
   expect (sequence.slot(3 + offset), sequence.slot(5 + offset), sequence.totals) == before
   for frame in [3, 5] {

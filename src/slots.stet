@@ -1,9 +1,9 @@
-// Reads and writes the slot of one frame.
+// Reads and writes the slot of one frame, which goes by its index here.
 //
 // A frame's size is kept in its slot, and not in the directory, which would otherwise grow with
 // every frame. The numbers are little-endian:
 //
-//   8 bytes   the frame's number
+//   8 bytes   the frame's index
 //   8 bytes   its size
 //   8 bytes   0 if the frame follows, or else the address of the chain that holds it
 //   the rest  the frame, and then unused bytes
@@ -202,7 +202,7 @@ pub fn move(edit disk: SimulatedDisk, from: Slot, to: Slot, frame: Int) {
   proof same_header(old disk.image, from.start, disk.image, to.start)
 }
 
-// Gives the frame in a slot another number.
+// Gives the frame in a slot another index.
 pub fn relabel(edit disk: SimulatedDisk, slot: Slot, frame: Int) {
   claim every earlier: Int {
     if filling_of(old disk.image, slot, earlier) is some(filling) {

@@ -12,7 +12,7 @@ import ./spans { Span }
 // may be lone giants.
 const shortest_run = 8
 
-pub data SizedFrame { number: Int, size: Size }
+pub data SizedFrame { index: Int, size: Size }
 
 // Some frames that share a size of slot. `at` is their positions among those that are present.
 data Part {
@@ -39,9 +39,9 @@ pub data Choice {
 pub fn choose(frames: [SizedFrame]) -> List<Choice> {
   sizes = frames.map(frame => frame.size)
   best_parts(sizes).map(part => {
-    numbers = Span { start: frames[part.at.start].number, end: frames[part.at.end - 1].number + 1 }
+    indexes = Span { start: frames[part.at.start].index, end: frames[part.at.end - 1].index + 1 }
     Choice {
-      zone: Zone { frames: numbers, slot_size: part.slot_size },
+      zone: Zone { frames: indexes, slot_size: part.slot_size },
       frame_count: part.at.size(),
       tolerated: tolerated_slots(part, sizes[part.at.start..part.at.end]),
     }

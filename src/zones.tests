@@ -1,7 +1,7 @@
-// Each pair is a number of frames and their size. The frames are numbered from 0.
+// Each pair is a number of frames and their size. Their indexes start at 0.
 fn frames_of(rows: [(Int, Int)]) -> List<SizedFrame> {
   sizes = rows.flat_map(((count, size)) => List.filled(count, size))
-  List.filled_by(sizes.size, number => SizedFrame { number, size: sizes[number] })
+  List.filled_by(sizes.size, index => SizedFrame { index, size: sizes[index] })
 }
 
 // The first frame of each zone, and the size of its slots.

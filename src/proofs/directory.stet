@@ -442,7 +442,7 @@ proof fn names_stay_sound(
 
   shift_suits(before, pattern, offset, shift)
   prove every other, sequence in sequences {
-    other == pattern or is_well_numbered(declared, other, sequence)
+    other == pattern or is_well_indexed(declared, other, sequence)
   }
 
   prove every index: Int {

@@ -2,7 +2,7 @@
 
 part of layout
 
-// Where frame 0 would be, if the band reached that far. It's the same for any part of the band.
+// Where index 0 would be, if the band reached that far. It's the same for any part of the band.
 spec fn Band.origin(self) -> Int {
   opaque
   @start - @frames.start * @slot_size
@@ -89,7 +89,7 @@ pub spec fn Layout.filling(self, image: [u8], frame: Int) -> Filling? {
   filling_of(image, try @slot_of(frame), frame)
 }
 
-// What's in a frame's slot, if its header has this label for a number.
+// What's in a frame's slot, if its header has this label for an index.
 pub spec fn Layout.filling_as(self, image: [u8], frame: Int, label: Int) -> Filling? {
   opaque
   filling_of(image, try @slot_of(frame), label)
@@ -113,7 +113,7 @@ pub spec fn Layout.spares_the_rest(self, store: Store, before: Layout, earlier: 
   @is_in(store) and every n: Int { @rest(store, n) == before.rest(earlier, n) }
 }
 
-// One frame's header has another number, and nothing else has changed.
+// One frame's header has another index, and nothing else has changed.
 pub spec fn Layout.has_new_label(
   self,
   frame: Int,
@@ -251,7 +251,7 @@ proof fn same_origin(a: Band, b: Band) {
   claim a.origin() == b.origin()
 }
 
-// A band has the same slots, whatever their numbers are.
+// A band has the same slots, whatever their indexes are.
 proof fn same_slots(a: Band, b: Band) {
   require a.slot_size == b.slot_size, a.start == b.start, a.frames.size() == b.frames.size()
   claim every n: Int { a.uses(n) == b.uses(n) }

@@ -41,7 +41,7 @@ fn Volume.store_file(edit self, at: Place, bytes: [u8]) fails NoSpace {
   @make_change(:write(at, bytes)) catch error {
     id = @parent(at).find_frame(at.name) else fail error
     sequence = @directories.value_at(at.directory).sequences.value_at(id.sequence)
-    incoming = SizedFrame { number: id.index, size: bytes.size }
+    incoming = SizedFrame { index: id.index, size: bytes.size }
     bands = moves.plan_room_for(incoming, sequence, edit @store) else fail error
     @replace_bands(at, @parent(at).sequences.key_at(id.sequence), bands)
     @make_change(:write(at, bytes))
