@@ -125,7 +125,7 @@ fn slot_in(bands: Layout, frame: SizedFrame) -> Slot {
 }
 
 fn is_outside(bands: Layout, frame: SizedFrame) -> Bool {
-  slots.size_for(frame.size) > slot_in(bands, frame).size()
+  not slots.fits(frame.size, slot_in(bands, frame).size())
 }
 
 // New bands for a sequence, after which a frame that was refused will fit. Returns none if there

@@ -642,9 +642,8 @@ fn Sequence.shrink_in_place(edit self, edit store: Store, frame: Int, slot_size:
   proved require @is_in(store)
   claim @is_like(store, old self, old store) and @has_frames_of(old self)
 
-  if not slots.size_for(@contents(edit store, frame).size()) <= slot_size < @slot(frame).size() {
-    return false
-  }
+  size = @contents(edit store, frame).size()
+  if not slots.fits(size, slot_size) or slot_size >= @slot(frame).size() { return false }
 
   bytes = @read(edit store, frame, spans.everything)
   @clear(edit store, single(frame))
@@ -670,7 +669,7 @@ pub fn Sequence.try_rebuild(
   planned = Layout.plan(edit trial, plan, @frames, reserved)
   for frame in @frame_sizes(edit store) {
     slot = planned.slot(frame.index) else panic("the zones have every frame")
-    if slots.size_for(frame.size) > slot.size() { _ = chains.take_pieces(edit trial, frame.size) }
+    if not slots.fits(frame.size, slot.size()) { _ = chains.take_pieces(edit trial, frame.size) }
   }
 }
 

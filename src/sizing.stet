@@ -54,7 +54,7 @@ pub fn is_mostly_empty(space: Int, frames: Int, bytes: Int) -> Bool {
 
 // What a frame takes outside a slot of this size, at worst.
 pub fn overflow(frame_size: Size, slot_size: Int) -> Int {
-  if slots.size_for(frame_size) > slot_size { chains.most_space(frame_size) } else { 0 }
+  if slots.fits(frame_size, slot_size) { 0 } else { chains.most_space(frame_size) }
 }
 
 // Compressed frames vary in size, so a slot has room for one that's a quarter larger.
@@ -70,8 +70,8 @@ fn first_slot(frame_size: Int, largest_gap: Int) -> SlotSize {
 
 // The size of a frame's new slot, given those of the bands beside it. It's the smaller one, unless
 // only the larger holds the frame.
-pub fn new_slot(beside: [SlotSize], frame_size: Int, largest_gap: Int) -> SlotSize {
-  beside.min_by(size => (size < slots.size_for(frame_size), size))
+pub fn new_slot(beside: [SlotSize], frame_size: Size, largest_gap: Int) -> SlotSize {
+  beside.min_by(size => (not slots.fits(frame_size, size), size))
     else first_slot(frame_size, largest_gap)
 }
 
@@ -96,7 +96,7 @@ pub fn urgency(before: Totals, after: Totals, frame_size: Size, slot_size: SlotS
   replaced_size = before.bytes + frame_size - after.bytes
   (smaller, larger) = (min(frame_size, replaced_size), max(frame_size, replaced_size))
   is_unlike = after.frames == before.frames and larger > smaller + smaller / 4
-  is_misfit = is_unlike or slots.size_for(frame_size) > slot_size
+  is_misfit = is_unlike or not slots.fits(frame_size, slot_size)
 
   // Each byte that's read allows the slots to take three.
   waste = slot_size

@@ -87,6 +87,8 @@ pub fn Contents.release(self, edit store: Store) {
   if self is :elsewhere(chain) { chain.release(edit store) }
 }
 
+pub fn fits(frame_size: Size, slot_size: Int) -> Bool { header_size + frame_size <= slot_size }
+
 // The smallest slot that holds a frame of this size.
 pub fn size_for(frame_size: Int) -> Int { (header_size + frame_size).round_up(sector_size) }
 
@@ -107,7 +109,7 @@ pub fn prepare(edit store: Store, slot_size: Int, bytes: [u8]) -> Contents fails
     store.is_like(old store)
   }
 
-  if header_size + bytes.size <= slot_size {
+  if fits(bytes.size, slot_size) {
     :inside(bytes.size)
   } else {
     :elsewhere(chains.write(edit store, bytes))
@@ -159,7 +161,7 @@ fn parse_header(header: [u8], slot: Slot, frame: Int) -> Contents? {
   size = try Size.of(try header.le_i64(8))
   start = try header.le_i64(16)
   if start != 0 { return :elsewhere(Chain { start, size }) }
-  if header_size + size <= slot.size() { :inside(size) } else { none }
+  if fits(size, slot.size()) { :inside(size) } else { none }
 }
 
 // Scans the part of the frame that lies in `wanted`, and appends where it is to `found`.
@@ -196,7 +198,7 @@ pub fn move(edit disk: SimulatedDisk, from: Slot, to: Slot, frame: Int) {
   claim before SimulatedDisk.move(_, moved, at) { at == to.start and moved.size() <= to.size() }
 
   size = if contents_of(edit disk, from, frame) is :inside(inside) { inside } else { 0 }
-  if header_size + size > to.size() { panic("a frame fits in another slot of the same size") }
+  if not fits(size, to.size()) { panic("a frame fits in another slot of the same size") }
   _ = disk.scan(from.start + header_size, size)
   disk.move(Span { start: from.start, end: from.start + header_size + size }, to.start)
   proof same_header(old disk.image, from.start, disk.image, to.start)

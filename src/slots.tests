@@ -50,3 +50,7 @@ test "reading short frames from neighboring slots takes one seek" {
   for frame in 1..=3 { _ = get(edit store, frame, frame) }
   expect store.disk.activity.seeks == 1
 }
+
+test "a frame fits the slot that's made for its size, and no smaller one" (size: u32) {
+  expect fits(size, size_for(size)) and not fits(size, size_for(size) - sector_size)
+}

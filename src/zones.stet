@@ -21,7 +21,7 @@ data Part {
 
   // The largest frame that may belong to a stretch, and so mustn't be stored elsewhere. It's 0 if
   // the part has no run.
-  largest: Int,
+  largest: Size,
 
   // How much more its slots take than they would if nothing had been merged into it.
   waste: Int = 0,
@@ -83,7 +83,7 @@ fn best_parts(sizes: [Size]) -> List<Part> {
   }
 
   is_ragged = parts.size <= 1 and sizes.any(size => size > whole.largest)
-  serves = slots.size_for(whole.largest) <= whole.slot_size
+  serves = slots.fits(whole.largest, whole.slot_size)
     and (is_ragged or whole.slot_size <= sizing.loosest_slot(sizes))
   if serves { [whole] } else { parts }
 }
