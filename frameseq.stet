@@ -12,6 +12,7 @@ import ./src/catalog {
   one_directory_changes, used_space_is_taken,
 }
 import ./src/chains { Chain }
+import ./src/crowding
 import ./src/declarations { Declaration }
 import ./src/directory {
   Directory, File, Shot, files_are_held, no_frame_is_lost, subdirectories_change,
@@ -30,6 +31,7 @@ import ./src/slots
 import ./src/spans { Span }
 import ./src/store { NoSpace, Store, sector_size }
 import ./src/summary { are_missing, are_missing_between }
+import ./src/trials { SpareSlots }
 import ./src/zones { SizedFrame }
 
 pub type Digits = names.Digits

@@ -590,6 +590,9 @@ pub fn Directory.renumber(edit self, edit store: Store, pattern: Pattern, offset
   )
 }
 
+// The bands that each sequence is to gain, when files are taken out and put back.
+pub type Plan = Map<Pattern, Layout>
+
 // Declares a shot, or withdraws it if it's given none. The files that this displaces are all taken
 // out, and then written in the bands that `moves.plan` found for them.
 pub fn Directory.redeclare(
@@ -597,7 +600,7 @@ pub fn Directory.redeclare(
   edit store: Store,
   pattern: Pattern,
   declaration: Declaration?,
-  take planned: Map<Pattern, Layout>,
+  take planned: Plan,
 ) {
   proved require @is_in(store) and @declared.can_have(pattern, declaration)
   claim @is_like(store, old self, old store) and @has_names_of(old self)
@@ -622,7 +625,7 @@ pub fn Directory.redeclare(
   }
 }
 
-// Takes all of a sequence's frames out, and writes them in the bands that were planned for them.
+// Takes all of a sequence's frames out, and writes them in the bands that were found for them.
 pub fn Directory.replace_bands(edit self, edit store: Store, pattern: Pattern, take bands: Layout) {
   proved require @is_in(store)
   claim @is_like(store, old self, old store) and @has_names_of(old self)
@@ -662,7 +665,7 @@ fn Directory.put_back(
   edit store: Store,
   file_names: [Text],
   contents: Map<Text, List<u8>>,
-  take planned: Map<Pattern, Layout>,
+  take planned: Plan,
 ) {
   proved require @is_in(store) and every name in file_names { not @subdirectories.has(name) }
   claim @spares_the_rest(store, old self, old store)
@@ -723,13 +726,13 @@ fn Directory.set_declaration(
   @declared.set(pattern, declaration)
 }
 
-fn Directory.take_bands(edit self, edit store: Store, pattern: Pattern, planned: Layout) {
+fn Directory.take_bands(edit self, edit store: Store, pattern: Pattern, bands: Layout) {
   proved require @is_in(store) and @declared.allows(pattern)
   claim @is_like(store, old self, old store) and @has_names_of(old self)
 
   proof files_are_held(self, store)
   edit gaining = @sequences.get_or_insert(pattern, Sequence(@declared.index_limit(pattern)))
-  gaining.take_bands(edit store, planned)
+  gaining.take_bands(edit store, bands)
   proof sequence_changes(pattern, old self, old store, self, store)
 }
 

@@ -45,16 +45,20 @@ pub fn Layout.new() -> Layout { Layout {} }
 
 // Lays out slots for the present and reserved frames of some zones, which are in order. There's a
 // band for each group of a zone's frames that's within reach. If it fails, it has taken no space.
-pub fn Layout.plan(edit store: Store, zones: [Zone], present: SpanSet, reserved: Span?) -> Layout
-    fails NoSpace {
+pub fn Layout.for_zones(
+  edit store: Store,
+  zones: [Zone],
+  present: SpanSet,
+  reserved: Span?,
+) -> Layout fails NoSpace {
   claim if succeeds {
     result.spares_the_rest(store, Layout(), old store)
   } else {
     store.is_like(old store)
   }
 
-  var planned = Layout { reserved }
-  groups = zones.flat_map(zone => planned.groups_in(zone, present))
+  var laid_out = Layout { reserved }
+  groups = zones.flat_map(zone => laid_out.groups_in(zone, present))
 
   // Zones that lie end to end in one gap play without a seek between them.
   floor = if zones.size == 1 {
@@ -64,19 +68,19 @@ pub fn Layout.plan(edit store: Store, zones: [Zone], present: SpanSet, reserved:
   }
 
   for group in groups {
-    invariant planned.spares_the_rest(store, Layout(), old store)
+    invariant laid_out.spares_the_rest(store, Layout(), old store)
 
-    if planned.bands.last() is some(last) and last.frames.end > group.frames.start {
+    if laid_out.bands.last() is some(last) and last.frames.end > group.frames.start {
       panic("the zones are in order")
     }
 
-    if not planned.add_band(edit store, group.frames, group.slot_size, floor) {
-      planned.release(edit store)
+    if not laid_out.add_band(edit store, group.frames, group.slot_size, floor) {
+      laid_out.release(edit store)
       fail NoSpace {}
     }
   }
 
-  planned
+  laid_out
 }
 
 fn Layout.groups_in(self, zone: Zone, present: SpanSet) -> List<Zone> {

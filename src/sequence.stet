@@ -440,12 +440,12 @@ fn Sequence.relabel(self, edit store: Store, shift: Shift) {
   }
 }
 
-// Takes the very bands that were planned on a trial store, for frames that have no slots yet.
-pub fn Sequence.take_bands(edit self, edit store: Store, planned: Layout) {
+// Takes the very bands that were found on a trial store, for frames that have no slots yet.
+pub fn Sequence.take_bands(edit self, edit store: Store, found: Layout) {
   proved require @is_in(store)
   claim @is_like(store, old self, old store) and @has_frames_of(old self)
 
-  taken = Layout.adopt(edit store, planned.bands, none, SpanSet())
+  taken = Layout.adopt(edit store, found.bands, none, SpanSet())
     else panic("what was free on the trial store is free")
   @layout.absorb(taken)
   @count_spare(edit store)
@@ -457,8 +457,8 @@ pub fn Sequence.repack(edit self, edit store: Store) fails NoSpace {
   proved require @is_in(store)
   claim @is_like(store, old self, old store) and @has_frames_of(old self)
 
-  plan = @repacked_zones(edit store)
-  @rebuild(edit store, plan, @layout.reserved)
+  zoning = @repacked_zones(edit store)
+  @rebuild(edit store, zoning, @layout.reserved)
 }
 
 // Does what it can of a repack that has no room for a second copy. Returns false if that's nothing,
@@ -658,27 +658,12 @@ fn Sequence.shrink_in_place(edit self, edit store: Store, frame: Int, slot_size:
   true
 }
 
-// Takes from a trial store just the space that `rebuild` would, and copies no frame.
-pub fn Sequence.try_rebuild(
-  self,
-  edit store: Store,
-  edit trial: Store,
-  plan: [Zone],
-  reserved: Span?,
-) fails NoSpace {
-  planned = Layout.plan(edit trial, plan, @frames, reserved)
-  for frame in @frame_sizes(edit store) {
-    slot = planned.slot(frame.index) else panic("the zones have every frame")
-    if not slots.fits(frame.size, slot.size()) { _ = chains.take_pieces(edit trial, frame.size) }
-  }
-}
-
 // The old slots are only freed once every frame has been copied, so a failure loses nothing.
-fn Sequence.rebuild(edit self, edit store: Store, plan: [Zone], reserved: Span?) fails NoSpace {
+fn Sequence.rebuild(edit self, edit store: Store, zoning: [Zone], reserved: Span?) fails NoSpace {
   proved require @is_in(store)
   claim @is_like(store, old self, old store) and @has_frames_of(old self)
 
-  rebuilt = @copy_of(edit store, @frames.runs, plan, reserved) catch error {
+  rebuilt = @copy_of(edit store, @frames.runs, zoning, reserved) catch error {
     proof sequence_stays(self, old store, store)
     fail error
   }
@@ -715,7 +700,7 @@ fn Sequence.copy_of(
   self,
   edit store: Store,
   runs: [Span],
-  plan: [Zone],
+  zoning: [Zone],
   reserved: Span?,
 ) -> Sequence fails NoSpace {
   proved require @is_in(store)
@@ -728,7 +713,7 @@ fn Sequence.copy_of(
 
   var copied = Sequence {
     index_limit: @index_limit,
-    layout: Layout.plan(edit store, plan, @frames, reserved),
+    layout: Layout.for_zones(edit store, zoning, @frames, reserved),
   }
 
   proof sequence_stays(self, old store, store)

@@ -42,7 +42,7 @@ fn Volume.store_file(edit self, at: Place, bytes: [u8]) fails NoSpace {
     id = @parent(at).find_frame(at.name) else fail error
     sequence = @directories.value_at(at.directory).sequences.value_at(id.sequence)
     incoming = SizedFrame { index: id.index, size: bytes.size }
-    bands = moves.plan_room_for(incoming, sequence, edit @store) else fail error
+    bands = crowding.bands_with_room_for(incoming, sequence, edit @store) else fail error
     @replace_bands(at, @parent(at).sequences.key_at(id.sequence), bands)
     @make_change(:write(at, bytes))
   }
@@ -86,7 +86,7 @@ fn Volume.would_fit_after_trims(edit self, change: Change) -> Bool {
     :write(_, bytes) => bytes.size <= unused
     :fit_catalog => @catalog_size() <= unused
     :redeclare(at, pattern, shot) => {
-      spare = @spare_space() else return false
+      spare = @spare_slots() else return false
       moves.plan(@directories.value_at(at.directory), edit @store, pattern, shot, spare) is not none
     }
     :reserve(at, pattern, frames, slot_size) => {
@@ -100,9 +100,9 @@ fn Volume.would_fit_after_trims(edit self, change: Change) -> Bool {
       @could_rebuild(at, pattern, zoning, sequence.layout.reserved)
     }
     :repack_in_gaps(at, pattern) => {
-      spare = @spare_space() else return false
+      spare = @spare_slots() else return false
       sequence = @directories.value_at(at.directory).sequences[pattern]
-      moves.plan_fewer_seeks(sequence, edit @store, spare) is not none
+      crowding.bands_with_fewer_seeks(sequence, edit @store, spare) is not none
     }
   }
 }
@@ -117,19 +117,20 @@ fn Volume.could_rebuild(
 ) -> Bool {
   claim @is_unchanged(old self)
 
-  var trial = @store.trial(@spare_space() else return false)
+  spare = @spare_slots() else return false
+  var trial = @store.trial(spare.freed())
   sequence = @directories.value_at(at.directory).sequence_of(pattern)
-  sequence.try_rebuild(edit @store, edit trial, zoning, reserved) catch _ { return false }
-  true
+  trials.fit_copy(sequence, edit @store, edit trial, zoning, reserved)
 }
 
-// Returns none at once if no slot is spare, so that a full disk is quick to refuse a call.
-fn Volume.spare_space(self) -> List<Span>? {
+// The empty slots, for a trial that gives them up. It returns none at once if there are none, so
+// that a full disk is quick to refuse a call.
+fn Volume.spare_slots(self) -> SpareSlots? {
   if @spare_bytes() == 0 { return none }
 
-  var spare = List<Span>()
-  for _, each in @directories { spare.append(each.spare_space()) }
-  spare
+  var space = List<Span>()
+  for _, each in @directories { space.append(each.spare_space()) }
+  :given_up(space)
 }
 
 fn Volume.catalog_size(self) -> Int { @directories.keys().sum(key => @record_size(key)) }
@@ -175,7 +176,7 @@ fn Volume.try_redeclare(edit self, at: Place, pattern: Pattern, shot: Declaratio
     @has_declarations_of(old self)
   }
 
-  planned = moves.plan(@directories.value_at(at.directory), edit @store, pattern, shot, none)
+  planned = moves.plan(@directories.value_at(at.directory), edit @store, pattern, shot, :kept)
     else return false
   spec before = self
   @directories.value_at(at.directory).redeclare(edit @store, pattern, shot, planned)
@@ -219,7 +220,7 @@ fn Volume.try_repack_in_gaps(edit self, at: Place, pattern: Pattern) -> Bool {
   claim @is_unchanged(old self)
 
   sequence = @directories.value_at(at.directory).sequences[pattern]
-  bands = moves.plan_fewer_seeks(sequence, edit @store, []) else return false
+  bands = crowding.bands_with_fewer_seeks(sequence, edit @store, :kept) else return false
   @replace_bands(at, pattern, bands)
   true
 }
