@@ -25,6 +25,7 @@ import ./src/names
 import ./src/open_file
 import ./src/path_rules
 import ./src/records
+import ./src/relayout
 import ./src/renumberings { Renumberings }
 import ./src/sequence { Sequence, show_frame }
 import ./src/slots

@@ -8,6 +8,7 @@ import ./declarations { Declaration, Declarations, Home }
 import ./layout { Layout, SlotSize, Trim }
 import ./names { Pattern }
 import ./numbering { Shift }
+import ./relayout
 import ./sequence { Sequence, sequence_stays }
 import ./spans { Span, SpanSet, holds }
 import ./store { NoSpace, Store }
@@ -340,13 +341,7 @@ pub fn Directory.size_of(self, edit store: Store, file: File) -> Size {
 }
 
 // Adds or replaces a file. If it fails, nothing has changed.
-pub fn Directory.write(
-  edit self,
-  edit store: Store,
-  name: Str,
-  bytes: [u8],
-  is_planned: Bool = false,
-) fails NoSpace {
+pub fn Directory.write(edit self, edit store: Store, name: Str, bytes: [u8]) fails NoSpace {
   proved require @is_in(store) and not @subdirectories.has(name)
   claim @differs_only_in(name, old self) and @spares_the_rest(store, old self, old store)
   claim @keeps_all_but(name, store, old self, old store)
@@ -356,7 +351,8 @@ pub fn Directory.write(
   proof files_are_held(self, store)
   if @find_frame(name) is some(id) {
     spec pattern = @sequences.key_at(id.sequence)
-    @sequences.value_at(id.sequence).write(edit store, id.index, bytes, is_planned) catch error {
+    edit sequence = @sequences.value_at(id.sequence)
+    relayout.write_and_review(edit sequence, edit store, id.index, bytes) catch error {
       proof sequence_changes(pattern, old self, old store, self, store)
       fail error
     }
@@ -457,7 +453,7 @@ pub fn Directory.repack(edit self, edit store: Store, pattern: Pattern) fails No
   proved require @is_in(store)
   claim @is_like(store, old self, old store) and @has_names_of(old self)
 
-  @sequences[pattern].repack(edit store) catch error {
+  relayout.repack(edit @sequences[pattern], edit store) catch error {
     proof sequence_changes(pattern, old self, old store, self, store)
     fail error
   }
@@ -470,7 +466,7 @@ pub fn Directory.repack_in_parts(edit self, edit store: Store, pattern: Pattern)
   proved require @is_in(store)
   claim @is_like(store, old self, old store) and @has_names_of(old self)
 
-  has_moved = @sequences[pattern].repack_in_parts(edit store)
+  has_moved = relayout.repack_in_parts(edit @sequences[pattern], edit store)
   proof sequence_changes(pattern, old self, old store, self, store)
   has_moved
 }
@@ -511,7 +507,7 @@ pub fn Directory.unreserve(edit self, edit store: Store, pattern: Pattern) {
 
   @asked.swap_remove(pattern)
   if not @sequences.has(pattern) { return }
-  @sequences[pattern].unreserve(edit store)
+  relayout.unreserve_and_review(edit @sequences[pattern], edit store)
   proof sequence_changes(pattern, old self, old store, self, store)
   @drop_if_unused(edit store, pattern)
 }
@@ -697,10 +693,26 @@ fn Directory.put_back(
         }
     }
 
-    @write(edit store, name, contents[name], is_planned: true) catch _ {
+    @write_as_planned(edit store, name, contents[name]) catch _ {
       panic("the plan has room for every file")
     }
   }
+}
+
+// Like `write`, but no review follows, since other frames are about to come to their slots.
+fn Directory.write_as_planned(edit self, edit store: Store, name: Str, bytes: [u8]) fails NoSpace {
+  proved require @is_in(store) and not @subdirectories.has(name)
+  claim if succeeds {
+    @differs_only_in(name, old self)
+      and @spares_the_rest(store, old self, old store)
+      and @keeps_all_but(name, store, old self, old store)
+      and @contents(store.disk.image, name) == bytes
+  }
+
+  id = @find_frame(name) else return @write(edit store, name, bytes)
+  proof files_are_held(self, store)
+  @sequences.value_at(id.sequence).write(edit store, id.index, bytes)
+  proof sequence_changes(@sequences.key_at(id.sequence), old self, old store, self, store)
 }
 
 fn Directory.set_declaration(
@@ -830,6 +842,6 @@ fn start_sequence(edit store: Store, index_limit: Int, first: Int, bytes: [u8]) 
   }
 
   var started = Sequence(index_limit)
-  started.write(edit store, first, bytes)
+  relayout.write_and_review(edit started, edit store, first, bytes)
   started
 }

@@ -1,7 +1,8 @@
 // The frames that share a pattern: which of them are present, and where they are.
 //
 // Here and in its layout a frame goes by its index, which is its number unless the shot is declared
-// with a step. Only `play` needs both.
+// with a step. Only `play` needs both. It can copy frames to other slots, but relayout.stet decides
+// which, and when.
 
 part proofs/sequence
 
@@ -9,11 +10,12 @@ import ./chains { Held, chain_stays, part_of }
 import ./disk { are_within, bytes_in }
 import ./layout { Layout, SlotSize, Trim, Zone, filling_is_kept, slots_are_apart }
 import ./numbering { Numbering, Shift }
+import ./reviews { ReviewTimer }
 import ./sizing { Totals }
 import ./slots { Contents, Filling, Slot, filling_for, filling_of }
 import ./spans { Span, SpanSet, are_fewest, holds, single }
 import ./store { NoSpace, Store }
-import ./zones { Choice, SizedFrame }
+import ./zones { SizedFrame }
 
 pub type Sequence {
   // No frame that the pattern can spell has an index as high as this.
@@ -25,9 +27,8 @@ pub type Sequence {
   // The bytes that trimming all of the empty slots would free, as `count_spare` last found.
   spare_bytes: Int = 0,
 
-  // Reviewing the slot size reads every frame's header, so reviews are spaced out. This goes below
-  // 0 if there's no call for one.
-  writes_until_review: Int = 0,
+  // It starts afresh whenever the sequence is rebuilt.
+  pub review_timer: ReviewTimer = ReviewTimer(),
 }
 
 pub spec fn Sequence.has(self, frame: Int) -> Bool { holds(@frames.runs, frame) }
@@ -87,15 +88,8 @@ pub fn Sequence.adopt(
   adopted
 }
 
-// Adds or replaces a frame. If it fails, nothing has changed. The slots aren't reviewed after a
-// write that `is_planned`, since other frames are about to come to them.
-pub fn Sequence.write(
-  edit self,
-  edit store: Store,
-  frame: Int,
-  bytes: [u8],
-  is_planned: Bool = false,
-) fails NoSpace {
+// Adds or replaces a frame. If it fails, nothing has changed.
+pub fn Sequence.write(edit self, edit store: Store, frame: Int, bytes: [u8]) fails NoSpace {
   proved require @is_in(store)
   claim @spares_the_rest(store, old self, old store)
   claim if fails { identical(self, old self) }
@@ -109,26 +103,8 @@ pub fn Sequence.write(
       }
   }
 
-  before = @totals
   @put(edit store, frame, bytes)
   @count_spare(edit store)
-  if is_planned { return }
-  if @writes_until_review > 0 {
-    urgency = sizing.urgency(before, @totals, bytes.size, @slot(frame).size())
-    @writes_until_review = max(0, @writes_until_review - urgency)
-  } else if @layout.reserved is none and @calls_for_review() {
-    @review_slots(edit store, sizing.fills_placeholder(before, @totals, bytes.size))
-  } else {
-    @writes_until_review -= 1
-  }
-}
-
-fn Sequence.calls_for_review(self) -> Bool {
-  is_even = @totals.slot_bytes == @totals.frames * @layout.bands[0].slot_size
-  if is_even { return sizing.fits_badly(@totals, 1) }
-
-  // Its zones may have been chosen from a few early frames, so they're looked at again in any case.
-  sizing.fits_badly(@totals, @layout.bands.size) or -@writes_until_review > @totals.frames / 4
 }
 
 fn Sequence.put(edit self, edit store: Store, frame: Int, bytes: [u8]) fails NoSpace {
@@ -452,36 +428,6 @@ pub fn Sequence.take_bands(edit self, edit store: Store, found: Layout) {
   proof layout_changes(old self, old store, self, store)
 }
 
-// Lays the frames out afresh, in slots that suit them. If it fails, nothing has changed.
-pub fn Sequence.repack(edit self, edit store: Store) fails NoSpace {
-  proved require @is_in(store)
-  claim @is_like(store, old self, old store) and @has_frames_of(old self)
-
-  zoning = @repacked_zones(edit store)
-  @rebuild(edit store, zoning, @layout.reserved)
-}
-
-// Does what it can of a repack that has no room for a second copy. Returns false if that's nothing,
-// and then nothing has changed.
-pub fn Sequence.repack_in_parts(edit self, edit store: Store) -> Bool {
-  proved require @is_in(store)
-  claim @is_like(store, old self, old store) and @has_frames_of(old self)
-
-  if not @can_move_in_parts() { return false }
-  choices = zones.choose(@frame_sizes(edit store))
-  if not @move_zones(edit store, @stale_among(choices)) { return false }
-
-  // The room that was made may lie between the pieces of another zone.
-  for choice in @stale_among(choices) { _ = @move_in_steps(edit store, choice.zone) }
-  _ = @rebuild_if_room(edit store, choices)
-  true
-}
-
-pub fn Sequence.repacked_zones(self, edit store: Store) -> List<Zone> {
-  if @layout.reserved is not none { return [Zone.everywhere(@layout.largest_slot())] }
-  zones.choose(@frame_sizes(edit store)).map(choice => choice.zone)
-}
-
 // Lays the frames out afresh, with these slots set aside. If it fails, nothing has changed.
 pub fn Sequence.reserve(edit self, edit store: Store, frames: Span, slot_size: SlotSize)
     fails NoSpace {
@@ -495,12 +441,8 @@ pub fn Sequence.unreserve(edit self, edit store: Store) {
   proved require @is_in(store)
   claim @is_like(store, old self, old store) and @has_frames_of(old self)
 
-  if @layout.reserved is none { return }
   @layout.unreserve()
   @count_spare(edit store)
-
-  // The shot may be finished, and then no write would come to call for a review.
-  if @can_move_in_parts() and @calls_for_review() { @review_slots(edit store, false) }
 }
 
 // Where the frames that are stored elsewhere are.
@@ -528,122 +470,10 @@ pub fn Sequence.frame_sizes(self, edit store: Store) -> List<SizedFrame> {
   sizes
 }
 
-fn Sequence.review_slots(edit self, edit store: Store, has_placeholders: Bool) {
+// Gives one frame a slot that's smaller than its own and holds it. That needs no free space.
+pub fn Sequence.shrink_slot(edit self, edit store: Store, frame: Int, slot_size: SlotSize) {
   proved require @is_in(store)
   claim @is_like(store, old self, old store) and @has_frames_of(old self)
-
-  var sizes = @frame_sizes(edit store)
-  if has_placeholders {
-    zones.anticipate(edit sizes, store.largest_gap() + @layout.bytes)
-  }
-
-  choices = zones.choose(sizes)
-  stale = @stale_among(choices)
-
-  // If most of the frames have to move, all of them do, so that the zones lie end to end.
-  is_rebuilt = stale.sum(choice => choice.frame_count) > @totals.frames / 2
-    and @rebuild_if_room(edit store, choices)
-  has_moved = not is_rebuilt
-    and @move_zones(edit store, stale.filter(choice => @can_move_in_parts() or @is_loose(choice)))
-
-  // Zones may end up with one size of slot, and no later review would join those.
-  if has_moved and @layout.is_even() and layout.could_join(@layout.bands) {
-    @rebuild(edit store, [Zone.everywhere(@layout.largest_slot())], none) catch _ {}
-  }
-
-  @writes_until_review = @totals.frames / 8
-}
-
-// A shot that's reserved, or too short to have a stretch, only moves as a whole. But a review may
-// shrink a short one's slots, which would otherwise fill the disk and scatter the frames to come.
-fn Sequence.can_move_in_parts(self) -> Bool {
-  @layout.reserved is none and @totals.frames >= sizing.shortest_stretch
-}
-
-// The zones whose frames ought to move. A shot that's all one zone is only in pieces if its disk
-// was crowded, and that's left to `repack`.
-fn Sequence.stale_among(self, choices: [Choice]) -> List<Choice> {
-  choices.filter(choice => {
-    bands = @layout.bands_of(choice.zone.frames)
-    not choice.tolerated.has(bands[0].slot_size)
-      or bands.any(band => band.slot_size != bands[0].slot_size)
-      or (choices.size > 1 and layout.could_join(bands))
-  })
-}
-
-// Whether some of a zone's slots are too large.
-fn Sequence.is_loose(self, choice: Choice) -> Bool {
-  @layout.bands_of(choice.zone.frames).any(band => band.slot_size >= choice.tolerated.end)
-}
-
-fn Sequence.rebuild_if_room(edit self, edit store: Store, choices: [Choice]) -> Bool {
-  proved require @is_in(store)
-  claim @is_like(store, old self, old store) and @has_frames_of(old self)
-
-  @rebuild(edit store, choices.map(choice => choice.zone), none) catch _ { return false }
-  true
-}
-
-// Moves as many of these zones as there's room for, starting with those that will make room.
-// Returns false if no frame has moved.
-fn Sequence.move_zones(edit self, edit store: Store, stale: [Choice]) -> Bool {
-  proved require @is_in(store)
-  claim @is_like(store, old self, old store) and @has_frames_of(old self)
-
-  var has_moved = false
-  for choice in stale.sorted_by(choice => not @is_loose(choice)) {
-    @move_zone(edit store, choice.zone) catch _ {
-      if not (@is_loose(choice) and @move_in_steps(edit store, choice.zone)) { continue }
-
-      // There may be room now to join the pieces.
-      @move_zone(edit store, choice.zone) catch _ {}
-    }
-
-    has_moved = true
-  }
-
-  has_moved
-}
-
-// Moves a zone's frames, as many at a time as will fit. Each step frees their old slots for the
-// next.
-fn Sequence.move_in_steps(edit self, edit store: Store, zone: Zone) -> Bool {
-  proved require @is_in(store)
-  claim @is_like(store, old self, old store) and @has_frames_of(old self)
-
-  var at = zone.frames.start, longest = zone.frames.size(), has_moved = false
-  while at < zone.frames.end {
-    count = min(store.largest_gap() / zone.slot_size, min(longest, zone.frames.end - at))
-    if not @frames.has(at) {
-      at = @frames.gap_around(at).end
-    } else if count == 0 {
-      if @shrink_in_place(edit store, at, zone.slot_size) { has_moved = true }
-      at += 1
-      longest = zone.frames.size()
-    } else {
-      step = Zone { ..zone, frames: Span { start: at, end: at + count } }
-      @move_zone(edit store, step) catch _ {
-        // A frame that's stored elsewhere has no room for a copy, so the steps close in on it.
-        longest = count / 2
-        continue
-      }
-
-      has_moved = true
-      at += count
-    }
-  }
-
-  has_moved
-}
-
-// Gives one frame a smaller slot, on a disk that has no other room than its old one. Returns false
-// unless the slot would be smaller, and would hold the frame.
-fn Sequence.shrink_in_place(edit self, edit store: Store, frame: Int, slot_size: SlotSize) -> Bool {
-  proved require @is_in(store)
-  claim @is_like(store, old self, old store) and @has_frames_of(old self)
-
-  size = @contents(edit store, frame).size()
-  if not slots.fits(size, slot_size) or slot_size >= @slot(frame).size() { return false }
 
   bytes = @read(edit store, frame, spans.everything)
   @clear(edit store, single(frame))
@@ -655,11 +485,12 @@ fn Sequence.shrink_in_place(edit self, edit store: Store, frame: Int, slot_size:
   }
 
   @count_spare(edit store)
-  true
 }
 
-// The old slots are only freed once every frame has been copied, so a failure loses nothing.
-fn Sequence.rebuild(edit self, edit store: Store, zoning: [Zone], reserved: Span?) fails NoSpace {
+// Copies every frame to new slots in these zones. The old ones are only freed once that's done, so
+// a failure loses nothing.
+pub fn Sequence.rebuild(edit self, edit store: Store, zoning: [Zone], reserved: Span?)
+    fails NoSpace {
   proved require @is_in(store)
   claim @is_like(store, old self, old store) and @has_frames_of(old self)
 
@@ -678,7 +509,7 @@ fn Sequence.rebuild(edit self, edit store: Store, zoning: [Zone], reserved: Span
 
 // Like `rebuild`, for the frames of one zone. The empty slots on each side of it are given up,
 // since a frame that comes there may belong with either neighbor.
-fn Sequence.move_zone(edit self, edit store: Store, zone: Zone) fails NoSpace {
+pub fn Sequence.move_zone(edit self, edit store: Store, zone: Zone) fails NoSpace {
   proved require @is_in(store)
   claim @is_like(store, old self, old store) and @has_frames_of(old self)
 

@@ -96,7 +96,7 @@ fn Volume.would_fit_after_trims(edit self, change: Change) -> Bool {
     }
     :repack(at, pattern) => {
       sequence = @directories.value_at(at.directory).sequences[pattern]
-      zoning = sequence.repacked_zones(edit @store)
+      zoning = relayout.repacked_zones(sequence, edit @store)
       @could_rebuild(at, pattern, zoning, sequence.layout.reserved)
     }
     :repack_in_gaps(at, pattern) => {
