@@ -34,7 +34,7 @@ pub fn bands_with_room_for(incoming: SizedFrame, sequence: Sequence, edit store:
 fn is_in_its_own_way(sequence: Sequence, store: Store, frame_size: Size) -> Bool {
   totals = sequence.totals
   space = sequence.layout.bytes + totals.chain_bytes
-  sequence.layout.reserved is none
+  sequence.layout.pinned is none
     and totals.bytes + frame_size <= space + store.free_bytes
     and (sizing.is_mostly_empty(space, totals.frames, totals.bytes)
       or store.free_bytes > store.disk.size / 2)
@@ -45,7 +45,7 @@ fn is_in_its_own_way(sequence: Sequence, store: Store, frame_size: Size) -> Bool
 pub fn bands_with_fewer_seeks(sequence: Sequence, edit store: Store, spare: SpareSlots) -> Layout? {
   is_whole = sequence.layout.bands.size == 1 and sequence.totals.elsewhere == 0
   has_room = sequence.totals.bytes <= store.free_bytes + store.spare_bytes
-  if is_whole or not has_room or sequence.layout.reserved is not none { return none }
+  if is_whole or not has_room or sequence.layout.pinned is not none { return none }
 
   frames = sequence.frame_sizes(edit store)
   elsewhere = sequence.space_elsewhere(edit store)

@@ -5,13 +5,15 @@ part proofs/directory
 
 import ./chains { Chain, chain_stays, part_of }
 import ./declarations { Declaration, Declarations, Home }
-import ./layout { Layout, SlotSize, Trim }
+import ./layout { Layout, SlotSize, Trim, Zone }
 import ./names { Pattern }
 import ./numbering { Shift }
 import ./relayout
 import ./sequence { Sequence, sequence_stays }
 import ./spans { Span, SpanSet, holds }
 import ./store { NoSpace, Store }
+
+pub type Reservation = Span where it.start < it.end
 
 pub type Directory {
   // A subdirectory is never folded into a sequence, even if its name is "sh010".
@@ -22,9 +24,9 @@ pub type Directory {
   // A declared shot only has a sequence while it has frames or slots.
   pub readonly declared: Declarations = Declarations(),
 
-  // The ranges that were reserved of declared shots. Their sequences only know the indexes of the
-  // declared frames in those, and there may be none.
-  asked: Map<Pattern, Span> = Map(),
+  // The frame numbers that are reserved of each shot, just as they were asked for. Its sequence
+  // pins the slots of those that aren't extras, if there are any.
+  pub readonly reservations: Map<Pattern, Reservation> = Map(),
 }
   claim are_well_named(@declared, @files, @sequences)
   claim every name in @subdirectories { not is_among(@declared, @files, @sequences, name) }
@@ -111,6 +113,19 @@ pub fn Directory.adopt_declaration(
   if @declared.clash_with(pattern) or not @displaced_by(pattern, shot).is_empty() { return false }
   @set_declaration(store, pattern, shot)
   true
+}
+
+// Adds a reservation that was found on a disk. Its slots come with its sequence.
+pub fn Directory.adopt_reservation(
+  edit self,
+  _store: Store,
+  pattern: Pattern,
+  frames: Reservation,
+) {
+  proved require @is_in(_store)
+  claim @is_like(_store, old self, _store) and @has_names_of(old self)
+
+  @reservations[pattern] = frames
 }
 
 // Adds a sequence whose space has just been taken. Returns false if its pattern is a repeat.
@@ -476,7 +491,7 @@ pub fn Directory.reserve(
   edit self,
   edit store: Store,
   pattern: Pattern,
-  frames: Span,
+  frames: Reservation,
   slot_size: SlotSize,
 ) fails NoSpace {
   proved require @declared.allows(pattern)
@@ -489,7 +504,7 @@ pub fn Directory.reserve(
     @unreserve(edit store, pattern)
   } else {
     edit reserving = @sequences.get_or_insert(pattern, Sequence(@declared.index_limit(pattern)))
-    reserving.reserve(edit store, indexes, slot_size) catch error {
+    reserving.rebuild(edit store, [Zone.everywhere(slot_size)], indexes) catch error {
       proof sequence_changes(pattern, old self, old store, self, store)
       @drop_if_unused(edit store, pattern)
       fail error
@@ -498,16 +513,16 @@ pub fn Directory.reserve(
     proof sequence_changes(pattern, old self, old store, self, store)
   }
 
-  @note_reservation(store, pattern, frames)
+  @reservations[pattern] = frames
 }
 
 pub fn Directory.unreserve(edit self, edit store: Store, pattern: Pattern) {
   proved require @is_in(store)
   claim @is_like(store, old self, old store) and @has_names_of(old self)
 
-  @asked.swap_remove(pattern)
+  @reservations.swap_remove(pattern)
   if not @sequences.has(pattern) { return }
-  relayout.unreserve_and_review(edit @sequences[pattern], edit store)
+  relayout.unpin_and_review(edit @sequences[pattern], edit store)
   proof sequence_changes(pattern, old self, old store, self, store)
   @drop_if_unused(edit store, pattern)
 }
@@ -784,22 +799,7 @@ pub fn Directory.displaced_by(self, pattern: Pattern, declaration: Declaration?)
   found
 }
 
-// The range of frames that was asked for, if the shot is reserved.
-pub fn Directory.reservation(self, shot: Shot) -> Span? {
-  @asked.get(shot.pattern) else shot.sequence.layout.reserved
-}
-
-pub fn Directory.is_reserved(self, pattern: Pattern) -> Bool {
-  @reservation(Shot { pattern, sequence: @sequence_of(pattern) }) is not none
-}
-
-// Notes the range that has been reserved of a shot, if it's declared.
-pub fn Directory.note_reservation(edit self, _store: Store, pattern: Pattern, frames: Span) {
-  proved require @is_in(_store)
-  claim @is_like(_store, old self, _store) and @has_names_of(old self)
-
-  if @declared.shots.has(pattern) { @asked[pattern] = frames }
-}
+pub fn Directory.is_reserved(self, pattern: Pattern) -> Bool { @reservations.has(pattern) }
 
 fn Directory.drop_if_unused(edit self, edit store: Store, pattern: Pattern) {
   proved require @is_in(store)

@@ -19,7 +19,7 @@ pub const reach = 256
 
 pub type SlotSize = Int where sector_size <= it
 
-type Reservation = Span where it.start < it.end
+type Pinned = Span where it.start < it.end
 
 pub data Band { frames: Span, start: Int, slot_size: SlotSize }
 
@@ -35,29 +35,26 @@ pub type Layout {
   // band for each frame.
   pub readonly bytes: Int = 0,
 
-  // These frames keep their slots, whether or not they're present.
-  pub readonly reserved: Reservation? = none,
+  // These indexes keep their slots, whether or not their frames are present, and every slot keeps
+  // its size. It's what a reservation does to a layout. The reservation itself is the directory's.
+  pub readonly pinned: Pinned? = none,
 }
   claim are_in_order(@bands) and share_no_space(@bands)
   claim @bytes == bytes_of(@bands)
 
 pub fn Layout.new() -> Layout { Layout {} }
 
-// Lays out slots for the present and reserved frames of some zones, which are in order. There's a
+// Lays out slots for the present and pinned frames of some zones, which are in order. There's a
 // band for each group of a zone's frames that's within reach. If it fails, it has taken no space.
-pub fn Layout.for_zones(
-  edit store: Store,
-  zones: [Zone],
-  present: SpanSet,
-  reserved: Span?,
-) -> Layout fails NoSpace {
+pub fn Layout.for_zones(edit store: Store, zones: [Zone], present: SpanSet, pinned: Span?) -> Layout
+    fails NoSpace {
   claim if succeeds {
     result.spares_the_rest(store, Layout(), old store)
   } else {
     store.is_like(old store)
   }
 
-  var laid_out = Layout { reserved }
+  var laid_out = Layout { pinned }
   groups = zones.flat_map(zone => laid_out.groups_in(zone, present))
 
   // Zones that lie end to end in one gap play without a seek between them.
@@ -97,11 +94,11 @@ fn Layout.groups_in(self, zone: Zone, present: SpanSet) -> List<Zone> {
 }
 
 // Takes the space of bands that were found on a disk, whose frames are in order. Returns none if
-// it isn't free, or if a present or reserved frame has no slot.
+// it isn't free, or if a present or pinned frame has no slot.
 pub fn Layout.adopt(
   edit store: Store,
   take bands: List<Band>,
-  reserved: Span?,
+  pinned: Span?,
   present: SpanSet,
 ) -> Layout? {
   proved require are_in_order(bands)
@@ -126,7 +123,7 @@ pub fn Layout.adopt(
     covered.add(band.frames)
   }
 
-  adopted = Layout { bands, bytes: bands.sum(band => band.size()), reserved }
+  adopted = Layout { bands, bytes: bands.sum(band => band.size()), pinned }
   needed = adopted.needed_in(spans.everything, present)
   if needed.runs.all(run => covered.has_all(run)) { adopted } else { none }
 }
@@ -242,7 +239,7 @@ pub fn Layout.release(edit self, edit store: Store) {
   @bytes = 0
 }
 
-pub fn Layout.unreserve(edit self) { @reserved = none }
+pub fn Layout.unpin(edit self) { @pinned = none }
 
 // Gives the slots other indexes. No slot moves on the disk.
 pub fn Layout.reindex(edit self, shift: Shift) {
@@ -280,7 +277,7 @@ pub fn Layout.relabel(self, edit store: Store, frame: Int, label: Int) {
 
 pub fn Layout.space(self) -> List<Span> { @bands.map(band => band.space_of(band.frames)) }
 
-// The space of the slots that are neither filled nor reserved.
+// The space of the slots that are neither filled nor pinned.
 pub fn Layout.spare_space(self, present: SpanSet) -> List<Span> {
   @bands.flat_map(band => {
     spare = @needed_in(band.frames, present).gaps_in(band.frames)
@@ -292,8 +289,7 @@ pub fn Layout.spare_space(self, present: SpanSet) -> List<Span> {
 fn Layout.needed_in(self, frames: Span, present: SpanSet) -> SpanSet {
   claim every n: Int {
     holds(result.runs, n)
-      == (frames.has(n)
-        and (holds(present.runs, n) or (@reserved is some(reserved) and reserved.has(n))))
+      == (frames.has(n) and (holds(present.runs, n) or (@pinned is some(pinned) and pinned.has(n))))
   }
 
   var needed = SpanSet()
@@ -304,7 +300,7 @@ fn Layout.needed_in(self, frames: Span, present: SpanSet) -> SpanSet {
     needed.add(run)
   }
 
-  if @reserved is some(reserved) and reserved.overlap(frames) is some(part) { needed.add(part) }
+  if @pinned is some(pinned) and pinned.overlap(frames) is some(part) { needed.add(part) }
   needed
 }
 
@@ -316,7 +312,7 @@ pub fn Layout.trim(edit self, edit store: Store, present: SpanSet, trim: Trim) {
   proved require @is_in(store)
   claim @spares_the_rest(store, old self, old store)
   claim @keeps_frames(store.disk.image, old self, old store.disk.image, present)
-  claim if trim is :everywhere and @reserved is none { @only_has_slots_for(present) }
+  claim if trim is :everywhere and @pinned is none { @only_has_slots_for(present) }
 
   all = @bands.take()
   @bytes = 0

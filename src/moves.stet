@@ -45,13 +45,13 @@ pub fn plan(
 
     // A sequence of another pattern is only joined by one frame, whose slot it may still have.
     if target != pattern and directory.sequences.get(target) is some(joined) {
-      is_kept = spare is :kept or joined.layout.reserved?.has(frames[0].index) == true
+      is_kept = spare is :kept or joined.layout.pinned?.has(frames[0].index) == true
       if is_kept and joined.layout.slot(frames[0].index) is not none {
         chained += overflow(frames, joined.layout)
         continue
       }
 
-      if joined.layout.reserved is not none { zoning[0].slot_size = joined.layout.largest_slot() }
+      if joined.layout.pinned is not none { zoning[0].slot_size = joined.layout.largest_slot() }
     }
 
     bands = try trials.fit_by_halving(edit trial, zoning, frames)
@@ -62,13 +62,13 @@ pub fn plan(
   if chained <= trial.free_bytes { planned } else { none }
 }
 
-// The bands of the sequences that will lose all of their frames, and aren't reserved.
+// The bands of the sequences that will lose all of their frames, and have no pinned slots.
 fn vacated(directory: Directory, pattern: Pattern, displaced: [Text]) -> List<Span> {
   sources = Set.of(displaced.filter_map(name => directory.declared.home_of(name)?.pattern))
   sources.keys().flat_map(source => {
     sequence = directory.sequences[source]
     is_left =
-      source != pattern and (sequence.totals.frames > 1 or sequence.layout.reserved is not none)
+      source != pattern and (sequence.totals.frames > 1 or sequence.layout.pinned is not none)
     if is_left { [] } else { sequence.layout.space() }
   })
 }

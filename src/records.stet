@@ -43,7 +43,7 @@ pub fn put_directory(edit out: List<u8>, source: Directory) {
   put_number(edit out, shots.size)
   for shot in shots {
     put_pattern(edit out, shot.pattern, source.declared.shots.get(shot.pattern))
-    put_sequence(edit out, shot.sequence, source.reservation(shot))
+    put_sequence(edit out, shot.sequence, source.reservations.get(shot.pattern))
   }
 }
 
@@ -135,7 +135,7 @@ fn get_shot(edit input: Cursor, edit store: Store, edit found: Directory) -> Boo
     get_sequence(edit input, edit store, found.declared, pattern) else return false
   proof files_are_held(found, earlier)
   proof directory_stays(found, earlier, store)
-  if reserved is some(frames) { found.note_reservation(store, pattern, frames) }
+  if reserved is some(frames) { found.adopt_reservation(store, pattern, frames) }
   if sequence.is_unused() {
     return declaration is not none and sequence.layout.bands.is_empty()
   }
@@ -190,10 +190,10 @@ fn get_sequence(
   common_size = SlotSize.of(try get_sectors(edit input, store))
   var frames = SpanSet()
   for run in try get_spans(edit input, index_limit) { frames.add(run) }
-  asked = try get_spans(edit input, pattern.frame_limit())
-  reserved =
-    asked.map(span => declared.indexes_in(pattern, span)).filter(span => not span.is_empty())
-  if asked.size > 1 or (reserved.size == 1 and common_size is none) { return none }
+  reserved = try get_spans(edit input, pattern.frame_limit())
+  pinned =
+    reserved.map(span => declared.indexes_in(pattern, span)).filter(span => not span.is_empty())
+  if reserved.size > 1 or (pinned.size == 1 and common_size is none) { return none }
 
   var bands = List<Band>()
   listed = try get_spans(edit input, index_limit)
@@ -205,8 +205,8 @@ fn get_sequence(
     bands.push(Band { frames: span, start, slot_size })
   }
 
-  adopted = try Layout.adopt(edit store, bands, reserved.first(), frames)
-  (try Sequence.adopt(edit store, index_limit, frames, adopted), asked.first())
+  adopted = try Layout.adopt(edit store, bands, pinned.first(), frames)
+  (try Sequence.adopt(edit store, index_limit, frames, adopted), reserved.first())
 }
 
 spec fn are_listed_in_order(list: [Span], limit: Int) -> Bool {

@@ -49,14 +49,13 @@ pub fn write_and_review(edit sequence: Sequence, edit store: Store, frame: Int, 
   }
 }
 
-// Ends any reservation. The shot may be finished, and then no write would come to call for a
-// review.
-pub fn unreserve_and_review(edit sequence: Sequence, edit store: Store) {
+// A shot whose reservation ends may be finished, and then no write would come to call for a review.
+pub fn unpin_and_review(edit sequence: Sequence, edit store: Store) {
   proved require sequence.is_in(store)
   claim sequence.is_like(store, old sequence, old store) and sequence.has_frames_of(old sequence)
 
-  if sequence.layout.reserved is none { return }
-  sequence.unreserve(edit store)
+  if sequence.layout.pinned is none { return }
+  sequence.unpin(edit store)
   if can_move_in_parts(sequence) and calls_for_review(sequence) {
     frames = sequence.frame_sizes(edit store)
     review(edit sequence, edit store, frames)
@@ -101,13 +100,11 @@ pub fn repack(edit sequence: Sequence, edit store: Store) fails NoSpace {
   claim sequence.is_like(store, old sequence, old store) and sequence.has_frames_of(old sequence)
 
   zoning = repacked_zones(sequence, edit store)
-  sequence.rebuild(edit store, zoning, sequence.layout.reserved)
+  sequence.rebuild(edit store, zoning, sequence.layout.pinned)
 }
 
 pub fn repacked_zones(sequence: Sequence, edit store: Store) -> List<Zone> {
-  if sequence.layout.reserved is not none {
-    return [Zone.everywhere(sequence.layout.largest_slot())]
-  }
+  if sequence.layout.pinned is not none { return [Zone.everywhere(sequence.layout.largest_slot())] }
 
   zones.choose(sequence.frame_sizes(edit store)).map(choice => choice.zone)
 }
@@ -131,9 +128,9 @@ pub fn repack_in_parts(edit sequence: Sequence, edit store: Store) -> Bool {
   true
 }
 
-// A shot that's reserved, or too short to have a stretch, only moves as a whole.
+// A shot that has pinned slots, or is too short to have a stretch, only moves as a whole.
 fn can_move_in_parts(sequence: Sequence) -> Bool {
-  sequence.layout.reserved is none and sequence.totals.frames >= sizing.shortest_stretch
+  sequence.layout.pinned is none and sequence.totals.frames >= sizing.shortest_stretch
 }
 
 // A review may shrink even a short shot's slots, which would otherwise fill the disk and scatter

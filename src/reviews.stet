@@ -30,7 +30,7 @@ pub fn ReviewTimer.count_quiet_write(edit self) { @quiet_writes += 1 }
 
 // Whether there's a reason for a review, whatever is left of the wait.
 pub fn ReviewTimer.calls_for_review(self, totals: Totals, layout: Layout) -> Bool {
-  if layout.reserved is not none { return false }
+  if layout.pinned is not none { return false }
 
   // One zone is only in several bands for its gaps or a crowded disk, and no review joins those.
   if seems_to_be_one_zone(totals, layout) { return sizing.fits_badly(totals, 1) }

@@ -38,15 +38,15 @@ pub spec fn Sequence.has_frames_of(self, other: Sequence) -> Bool {
 }
 
 // The frame is present or reserved.
-spec fn Sequence.expects(self, frame: Int) -> Bool {
-  @has(frame) or (@layout.reserved is some(reserved) and reserved.has(frame))
+spec fn Sequence.expects(self, frame: Int, reserved: Span?) -> Bool {
+  @has(frame) or (reserved is some(frames) and frames.has(frame))
 }
 
 // The frame isn't present, and it lies among those that are expected.
-pub spec fn Sequence.lacks(self, frame: Int) -> Bool {
+pub spec fn Sequence.lacks(self, frame: Int, reserved: Span?) -> Bool {
   not @has(frame)
-    and (any earlier: Int { earlier <= frame and @expects(earlier) })
-    and any later: Int { later >= frame and @expects(later) }
+    and (any earlier: Int { earlier <= frame and @expects(earlier, reserved) })
+    and any later: Int { later >= frame and @expects(later, reserved) }
 }
 
 pub fn Sequence.new(index_limit: Int) -> Sequence { Sequence { index_limit } }
@@ -330,24 +330,24 @@ pub fn Sequence.slot_size(self) -> Int {
 }
 
 // Whether it has no frames and awaits none, so that its record can go.
-pub fn Sequence.is_unused(self) -> Bool { @frames.is_empty() and @layout.reserved is none }
+pub fn Sequence.is_unused(self) -> Bool { @frames.is_empty() and @layout.pinned is none }
 
 // The gaps between the first frame and the last, where a reserved frame counts as either.
-pub fn Sequence.missing(self) -> List<Span> {
-  claim are_fewest(result) and every frame: Int { holds(result, frame) == @lacks(frame) }
+pub fn Sequence.missing(self, reserved: Span?) -> List<Span> {
+  proved require if reserved is some(frames) { frames.start < frames.end }
+  claim are_fewest(result) and every frame: Int { holds(result, frame) == @lacks(frame, reserved) }
 
-  var extent = @frames.hull() else @layout.reserved else return []
-  if @layout.reserved is some(reserved) { extent = extent.hull(reserved) }
-  prove @expects(extent.start) and @expects(extent.end - 1)
+  var extent = @frames.hull() else reserved else return []
+  if reserved is some(frames) { extent = extent.hull(frames) }
+  prove @expects(extent.start, reserved) and @expects(extent.end - 1, reserved)
   @frames.gaps_in(extent)
 }
 
-// This has to be called whenever the frames, the slots or the reservation change.
+// This has to be called whenever the frames, the slots or the pinned indexes change.
 fn Sequence.count_spare(edit self, edit store: Store) {
-  needed = match @layout.reserved {
-    // A reserved sequence's slots are all of one size.
-    some(reserved) =>
-      (reserved.size() + @frames.count_outside(reserved)) * @layout.bands[0].slot_size
+  needed = match @layout.pinned {
+    // If any slot is pinned, they're all of one size.
+    some(pinned) => (pinned.size() + @frames.count_outside(pinned)) * @layout.bands[0].slot_size
     none => @totals.slot_bytes
   }
 
@@ -369,7 +369,7 @@ pub fn Sequence.trim(edit self, edit store: Store, trim: Trim) {
 // Gives every frame a new index, in the slot that it has. The empty slots that would have no index
 // are given up.
 pub fn Sequence.reindex(edit self, edit store: Store, shift: Shift) {
-  require @layout.reserved is none
+  require @layout.pinned is none
   proved require @is_in(store) and every frame: Int {
     if @has(frame) { shift.keeps(frame) }
   }
@@ -428,20 +428,11 @@ pub fn Sequence.take_bands(edit self, edit store: Store, found: Layout) {
   proof layout_changes(old self, old store, self, store)
 }
 
-// Lays the frames out afresh, with these slots set aside. If it fails, nothing has changed.
-pub fn Sequence.reserve(edit self, edit store: Store, frames: Span, slot_size: SlotSize)
-    fails NoSpace {
+pub fn Sequence.unpin(edit self, edit store: Store) {
   proved require @is_in(store)
   claim @is_like(store, old self, old store) and @has_frames_of(old self)
 
-  @rebuild(edit store, [Zone.everywhere(slot_size)], frames)
-}
-
-pub fn Sequence.unreserve(edit self, edit store: Store) {
-  proved require @is_in(store)
-  claim @is_like(store, old self, old store) and @has_frames_of(old self)
-
-  @layout.unreserve()
+  @layout.unpin()
   @count_spare(edit store)
 }
 
@@ -489,12 +480,11 @@ pub fn Sequence.shrink_slot(edit self, edit store: Store, frame: Int, slot_size:
 
 // Copies every frame to new slots in these zones. The old ones are only freed once that's done, so
 // a failure loses nothing.
-pub fn Sequence.rebuild(edit self, edit store: Store, zoning: [Zone], reserved: Span?)
-    fails NoSpace {
+pub fn Sequence.rebuild(edit self, edit store: Store, zoning: [Zone], pinned: Span?) fails NoSpace {
   proved require @is_in(store)
   claim @is_like(store, old self, old store) and @has_frames_of(old self)
 
-  rebuilt = @copy_of(edit store, @frames.runs, zoning, reserved) catch error {
+  rebuilt = @copy_of(edit store, @frames.runs, zoning, pinned) catch error {
     proof sequence_stays(self, old store, store)
     fail error
   }
@@ -532,7 +522,7 @@ fn Sequence.copy_of(
   edit store: Store,
   runs: [Span],
   zoning: [Zone],
-  reserved: Span?,
+  pinned: Span?,
 ) -> Sequence fails NoSpace {
   proved require @is_in(store)
   claim if succeeds {
@@ -544,7 +534,7 @@ fn Sequence.copy_of(
 
   var copied = Sequence {
     index_limit: @index_limit,
-    layout: Layout.for_zones(edit store, zoning, @frames, reserved),
+    layout: Layout.for_zones(edit store, zoning, @frames, pinned),
   }
 
   proof sequence_stays(self, old store, store)

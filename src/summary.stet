@@ -160,7 +160,8 @@ pub fn missing(directory: Directory, shot: Shot) -> List<FrameRange> {
     return missing_in(directory, shot.pattern, spans.everything)
   }
 
-  ranges_of(directory.declared.leave_out(shot.pattern, shot.sequence.missing()))
+  gaps = shot.sequence.missing(directory.reservations.get(shot.pattern))
+  ranges_of(directory.declared.leave_out(shot.pattern, gaps))
 }
 
 // The frames of a pattern that should be in a span, and aren't.
@@ -187,7 +188,7 @@ pub fn summarize(directory: Directory, found: Shot) -> SequenceSummary {
     pattern,
     present: [],
     frame_count: sequence.totals.frames,
-    reserved: directory.reservation(found).map(range_of),
+    reserved: directory.reservations.get(pattern).map(range_of),
     slot_size: sequence.slot_size(),
     frames_elsewhere: sequence.totals.elsewhere,
     bands: sequence.layout.bands.size,

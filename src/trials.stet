@@ -66,10 +66,10 @@ pub fn fit_copy(
   edit store: Store,
   edit trial: Store,
   zoning: [Zone],
-  reserved: Span?,
+  pinned: Span?,
 ) -> Bool {
   {
-    bands = Layout.for_zones(edit trial, zoning, sequence.frames, reserved)
+    bands = Layout.for_zones(edit trial, zoning, sequence.frames, pinned)
     _ = take_overflow(edit trial, sequence.frame_sizes(edit store), bands)
     true
   } catch _ {

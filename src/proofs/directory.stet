@@ -51,7 +51,7 @@ pub spec fn Directory.expects(self, pattern: Pattern, frame: Int) -> Bool {
   if @declared.shots.get(pattern) is some(shot) {
     shot.has(frame)
   } else {
-    @sequences.get(pattern) is some(sequence) and sequence.lacks(frame)
+    @sequences.get(pattern) is some(sequence) and sequence.lacks(frame, @reservations.get(pattern))
   }
 }
 

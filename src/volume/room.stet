@@ -97,7 +97,7 @@ fn Volume.would_fit_after_trims(edit self, change: Change) -> Bool {
     :repack(at, pattern) => {
       sequence = @directories.value_at(at.directory).sequences[pattern]
       zoning = relayout.repacked_zones(sequence, edit @store)
-      @could_rebuild(at, pattern, zoning, sequence.layout.reserved)
+      @could_rebuild(at, pattern, zoning, sequence.layout.pinned)
     }
     :repack_in_gaps(at, pattern) => {
       spare = @spare_slots() else return false
@@ -113,14 +113,14 @@ fn Volume.could_rebuild(
   at: Place,
   pattern: Pattern,
   zoning: [Zone],
-  reserved: Span?,
+  pinned: Span?,
 ) -> Bool {
   claim @is_unchanged(old self)
 
   spare = @spare_slots() else return false
   var trial = @store.trial(spare.freed())
   sequence = @directories.value_at(at.directory).sequence_of(pattern)
-  trials.fit_copy(sequence, edit @store, edit trial, zoning, reserved)
+  trials.fit_copy(sequence, edit @store, edit trial, zoning, pinned)
 }
 
 // The empty slots, for a trial that gives them up. It returns none at once if there are none, so
