@@ -3,10 +3,10 @@
 // A review comes by itself, when reviews.stet says so, and only moves what has to move. A repack is
 // asked for, and moves everything if there's room.
 
+import ./bounds { shortest_stretch }
 import ./layout { SlotSize, Zone }
 import ./reviews { ReviewTimer }
 import ./sequence { Sequence }
-import ./sizing
 import ./slots
 import ./spans { Span }
 import ./store { NoSpace, Store }
@@ -35,11 +35,11 @@ pub fn write_and_review(edit sequence: Sequence, edit store: Store, frame: Int, 
   before = sequence.totals
   sequence.write(edit store, frame, bytes)
   if sequence.review_timer.is_waiting() {
-    urgency = sizing.urgency(before, sequence.totals, bytes.size, sequence.slot(frame).size())
+    urgency = reviews.urgency(before, sequence.totals, bytes.size, sequence.slot(frame).size())
     sequence.review_timer.shorten_wait(urgency)
   } else if calls_for_review(sequence) {
     var expected = sequence.frame_sizes(edit store)
-    if sizing.fills_placeholder(before, sequence.totals, bytes.size) {
+    if reviews.fills_placeholder(before, sequence.totals, bytes.size) {
       zones.anticipate(edit expected, store.largest_gap() + sequence.layout.bytes)
     }
 
@@ -130,7 +130,7 @@ pub fn repack_in_parts(edit sequence: Sequence, edit store: Store) -> Bool {
 
 // A shot that has pinned slots, or is too short to have a stretch, only moves as a whole.
 fn can_move_in_parts(sequence: Sequence) -> Bool {
-  sequence.layout.pinned is none and sequence.totals.frames >= sizing.shortest_stretch
+  sequence.layout.pinned is none and sequence.totals.frames >= shortest_stretch
 }
 
 // A review may shrink even a short shot's slots, which would otherwise fill the disk and scatter

@@ -44,3 +44,23 @@ test "frames that are stored elsewhere call for a review, unless the shot is res
   (totals, layout) = shot_with([2048], if is_reserved { Span { start: 0, end: 100 } } else { none })
   expect ReviewTimer().calls_for_review(Totals { ..totals, elsewhere: 3 }, layout) != is_reserved
 }
+
+// The urgency of a write to a shot of 1,000 frames of 4,000 bytes. A new frame replaces 0 bytes.
+fn urgency_of(replaced_size: Int, frame_size: Size, slot_size: SlotSize) -> Int {
+  before = Totals {
+    frames: if replaced_size == 0 { 999 } else { 1000 },
+    bytes: 4_000_000 + replaced_size,
+  }
+
+  urgency(before, Totals { frames: 1000, bytes: 4_000_000 + frame_size }, frame_size, slot_size)
+}
+
+test urgency_of {
+  0, 4000, 5120       => 1
+  4500, 4000, 5120    => 1
+  0, 6000, 5120       => 16
+  2000, 4000, 5120    => 16
+  9000, 4000, 12_288  => 16
+  0, 4000, 409_600    => 101
+  404_000, 4000, 5120 => 299
+}

@@ -4,18 +4,26 @@
 // space, and the head has to pass over it. The first frame is the only guide at the start, and it
 // may be a black one, so the choice is reviewed as more arrive.
 
+import ./bounds { smallest_in_stretch }
 import ./chains
 import ./layout { SlotSize }
 import ./slots { Contents, Slot }
 import ./store { sector_size }
 
-// README.md's promises are for shots that are made of stretches, which have at least this many
-// frames, of at least this size.
-pub const shortest_stretch = 100
-const smallest_in_stretch = 2000
+// A first frame sets the slot size if the largest gap has room for this many such slots. It's free,
+// but NOTES.md gives it.
+const fewest_first_slots = 8
 
-// Whether the two could be in one stretch.
-pub fn are_alike(smaller: Int, larger: Int) -> Bool { larger <= 2 * smaller }
+// A frame is a giant if it's over this many times the mean. It's free, but README.md gives it.
+const giant_ratio = 4
+
+// One frame in this many may be left too large for the best slot. Each costs two seeks, so the seek
+// bound needs this to be over 40.
+const frames_per_outlier = 64
+
+// The loosest slot is this many quarters of the mean frame. The passing bound needs it to be under
+// 12, and what's left of that is for the frames that are written between reviews.
+const loosest_quarters = 11
 
 // What would otherwise have to be added up from the header of every slot.
 pub data Totals {
@@ -47,7 +55,8 @@ pub fn Totals.add(edit self, other: Totals) {
   @chain_bytes += other.chain_bytes
 }
 
-// Whether some frames leave over half of their space empty, apart from a sector for each.
+// Whether some frames leave over half of their space empty, apart from a sector for each. README.md
+// gives the half, and its promise of a disk of five times a shot's bytes needs it.
 pub fn is_mostly_empty(space: Int, frames: Int, bytes: Int) -> Bool {
   space > 2 * bytes + frames * sector_size
 }
@@ -57,15 +66,18 @@ pub fn overflow(frame_size: Size, slot_size: Int) -> Int {
   if slots.fits(frame_size, slot_size) { 0 } else { chains.most_space(frame_size) }
 }
 
-// Compressed frames vary in size, so a slot has room for one that's a quarter larger.
-pub fn roomy_slot(frame_size: Int) -> SlotSize { slots.size_for(frame_size + frame_size / 4) }
+// Compressed frames vary in size, so a slot has room for one that's a quarter larger. The quarter
+// is free, but README.md gives it.
+pub fn with_headroom(frame_size: Int) -> Int { frame_size + frame_size / 4 }
+
+pub fn roomy_slot(frame_size: Int) -> SlotSize { slots.size_for(with_headroom(frame_size)) }
 
 // The first frame sets the size of the slots, unless the disk has room for only a few like it. It
 // may then be a lone giant such as "backup1.tar", and slots of its size would fill the disk before
 // a review could shrink them. So it's stored elsewhere, as an ordinary file would be.
 fn first_slot(frame_size: Int, largest_gap: Int) -> SlotSize {
   roomy = roomy_slot(frame_size)
-  if roomy <= largest_gap / 8 { roomy } else { sector_size }
+  if roomy <= largest_gap / fewest_first_slots { roomy } else { sector_size }
 }
 
 // The size of a frame's new slot, given those of the bands beside it. It's the smaller one, unless
@@ -75,49 +87,15 @@ pub fn new_slot(beside: [SlotSize], frame_size: Size, largest_gap: Int) -> SlotS
     else first_slot(frame_size, largest_gap)
 }
 
-// Whether it's worth reading every frame's size to look for better slots. `rows` is how many bands
-// a review might join.
-pub fn fits_badly(totals: Totals, rows: Int) -> Bool {
-  require totals.frames > 0
-
-  is_too_small = totals.elsewhere >= 4 and totals.elsewhere > totals.frames / 32
-  is_too_large = totals.slot_bytes / totals.frames > 2 * roomy_slot(totals.bytes / totals.frames)
-  seeks_often =
-    totals.frames >= shortest_stretch and rows + 2 * totals.elsewhere > totals.frames / 20
-  is_too_small or is_too_large or seeks_often
-}
-
-// How many writes this one counts as, in the wait for the next review. A shot may end at any frame,
-// so the wait has to be too short for it to be spoiled by frames that don't suit their slots, or
-// that aren't like the ones they replace.
-pub fn urgency(before: Totals, after: Totals, frame_size: Size, slot_size: SlotSize) -> Int {
-  if after.frames < shortest_stretch { return 1 }
-
-  replaced_size = before.bytes + frame_size - after.bytes
-  (smaller, larger) = (min(frame_size, replaced_size), max(frame_size, replaced_size))
-  is_unlike = after.frames == before.frames and larger > smaller + smaller / 4
-  is_misfit = is_unlike or not slots.fits(frame_size, slot_size)
-
-  // Each byte that's read allows the slots to take three.
-  waste = slot_size
-    - frame_size
-    + if is_unlike { 3 * max(0, replaced_size - frame_size) } else { 0 }
-  max(if is_misfit { 16 } else { 1 }, waste / max(after.bytes / after.frames, smallest_in_stretch))
-}
-
-// Whether a write has put a frame in place of an empty one.
-pub fn fills_placeholder(before: Totals, after: Totals, frame_size: Size) -> Bool {
-  frame_size > 0 and after.frames == before.frames and after.bytes == before.bytes + frame_size
-}
-
-// A slot for the usual frames. It leaves out the largest one in 64, and any that are over four
-// times the mean, so that a few giants don't swell every slot.
+// A slot for the usual frames. It leaves out the outliers and the giants, so that a few of those
+// don't swell every slot.
 pub fn best_slot(take sizes: List<Size>) -> SlotSize {
   require not sizes.is_empty()
 
   sizes.sort_by_int(size => size)
   mean = sizes.sum() / sizes.size
-  usual = min(sizes.size - sizes.size / 64, sizes.partition_point(size => size <= 4 * mean))
+  first_outlier = sizes.size - sizes.size / frames_per_outlier
+  usual = min(first_outlier, sizes.partition_point(size => size <= giant_ratio * mean))
   roomy_slot(sizes[usual - 1])
 }
 
@@ -134,8 +112,7 @@ pub fn snug_slot(sizes: [Size], most: Int) -> SlotSize {
   }
 }
 
-// The largest slot for these frames in which the head would pass over well under twice as many
-// bytes as it reads.
+// The largest slot for these frames that keeps well within the passing bound.
 pub fn loosest_slot(sizes: [Size]) -> Int {
-  max(sizes.sum() / sizes.size, smallest_in_stretch) * 11 / 4
+  max(sizes.sum() / sizes.size, smallest_in_stretch) * loosest_quarters / 4
 }

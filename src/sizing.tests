@@ -26,26 +26,6 @@ test new_slot {
   [], 3000, 30_000           => 512
 }
 
-// The urgency of a write to a shot of 1,000 frames of 4,000 bytes. A new frame replaces 0 bytes.
-fn urgency_of(replaced_size: Int, frame_size: Size, slot_size: SlotSize) -> Int {
-  before = Totals {
-    frames: if replaced_size == 0 { 999 } else { 1000 },
-    bytes: 4_000_000 + replaced_size,
-  }
-
-  urgency(before, Totals { frames: 1000, bytes: 4_000_000 + frame_size }, frame_size, slot_size)
-}
-
-test urgency_of {
-  0, 4000, 5120       => 1
-  4500, 4000, 5120    => 1
-  0, 6000, 5120       => 16
-  2000, 4000, 5120    => 16
-  9000, 4000, 12_288  => 16
-  0, 4000, 409_600    => 101
-  404_000, 4000, 5120 => 299
-}
-
 test "a snug slot has no room to spare, and leaves out giants that would keep it mostly empty" {
   expect snug_slot(sizes(100, 0), roomy_slot(4000)) == 4096
   expect snug_slot(sizes(40, 60), roomy_slot(100_000)) == 100_352

@@ -3,14 +3,33 @@
 // One size suits most shots. But an effects pass has stretches of small frames and of large ones,
 // and one size would either send the large ones elsewhere or leave the other slots nearly empty.
 
+import ./bounds { shortest_stretch, stretch_spread }
 import ./layout { SlotSize, Zone }
-import ./sizing { are_alike, best_slot, roomy_slot, shortest_stretch }
+import ./sizing { best_slot, roomy_slot }
 import ./slots
 import ./spans { Span }
 
 // This many frames of like size are taken for a stretch, or for what has arrived of one. Any fewer
-// may be lone giants.
+// may be lone giants. README.md gives it, and the seek bound needs it to be far below a stretch.
 const shortest_run = 8
+
+// This many frames on each side of a run may still be of its stretch. No sum ties this to a bound,
+// so try any change on tests/stretches.tests.
+const run_fringe = 2 * shortest_run
+
+// One of those gets room if it's at most this many quarters of the run's mean. The seek bound needs
+// at least 8, since a stretch's frames may differ by that much. The passing bound needs a slot for
+// it, which is rounded up to a sector, to be no looser than `sizing.loosest_slot`, so at most 9.
+const fringe_quarters = 9
+
+// Parts merge if that wastes at most one byte in this many. A run's slots can be 2.27 times its
+// frames once they're rounded up, so the passing bound needs at least 6 to keep them from being
+// looser than `sizing.loosest_slot`.
+const bytes_per_wasted_byte = 6
+
+// The zone over placeholders grows this many times as long at each step. README.md's bound on the
+// bytes that are written over placeholders needs it, and NOTES.md gives the room that it takes.
+const placeholder_growth = 4
 
 pub data SizedFrame { index: Int, size: Size }
 
@@ -58,14 +77,15 @@ pub fn anticipate(edit frames: List<SizedFrame>, room: Int) {
   sizes = frames[..written].map(frame => frame.size)
   latest = divide(sizes).last() else ragged_part(sizes, Span { start: 0, end: written })
   var length = frames.size - latest.at.start
-  while length / 4 > latest.at.size() { length /= 4 }
+  while length / placeholder_growth > latest.at.size() { length /= placeholder_growth }
   if length > room / latest.slot_size { return }
   for at in written..latest.at.start + length {
     frames[at].size = frames[at - latest.at.size()].size
   }
 }
 
-// From an eighth too small to a half too large, so long as that keeps README.md's promises.
+// From an eighth too small to a half too large. Those two are free, since the seek bound is kept by
+// holding the largest frame, and the passing bound by stopping at the loosest slot.
 fn tolerated_slots(part: Part, sizes: [Size]) -> Span {
   least = max((part.slot_size * 8).ceil_div(9), slots.size_for(part.largest))
   var most = part.slot_size + part.slot_size / 2
@@ -133,7 +153,7 @@ fn long_runs(sizes: [Size]) -> List<Span> {
 
 fn run_from(sizes: [Size], start: Int) -> Span {
   var end = start + 1, least = sizes[start], most = sizes[start]
-  while sizes.get(end) is some(size) and are_alike(min(least, size), max(most, size)) {
+  while sizes.get(end) is some(size) and could_share_a_stretch(min(least, size), max(most, size)) {
     least = min(least, size)
     most = max(most, size)
     end += 1
@@ -142,19 +162,21 @@ fn run_from(sizes: [Size], start: Int) -> Span {
   Span { start, end }
 }
 
+fn could_share_a_stretch(smaller: Int, larger: Int) -> Bool { larger <= stretch_spread * smaller }
+
 // `around` is the run, and the frames on each side of it that are in no other.
 fn steady_part(sizes: [Size], run: Span, around: Span) -> Part {
   own = sizes[run.start..run.end]
   least = own.min() else panic("a run has frames")
 
   // In a take that's half done, a few frames may be cut off from their stretch by the last take's.
-  from = max(around.start, run.start - 2 * shortest_run)
-  near = sizes[from..min(around.end, run.end + 2 * shortest_run)]
-  limit = own.sum() / own.size * 9 / 4
+  from = max(around.start, run.start - run_fringe)
+  near = sizes[from..min(around.end, run.end + run_fringe)]
+  limit = own.sum() / own.size * fringe_quarters / 4
   largest = largest_of(near.filter(size => size <= limit))
 
   // There's no room to spare for a frame that couldn't be in the same stretch.
-  roomy = min(roomy_slot(largest_of(own)), slots.size_for(2 * least))
+  roomy = min(roomy_slot(largest_of(own)), slots.size_for(stretch_spread * least))
   Part { at: run, slot_size: max(roomy, slots.size_for(largest)), largest }
 }
 
@@ -166,7 +188,7 @@ fn ragged_part(sizes: [Size], at: Span) -> Part {
 
 fn Part.bytes(self) -> Int { @at.size() * @slot_size }
 
-// Adds a part, or merges it with the one before if that wastes at most a sixth of their slots.
+// Adds a part, or merges it with the one before if that wastes little of their slots.
 fn add(edit parts: List<Part>, take part: Part) {
   if edit parts.last() is some(last) {
     // Any frames between the two get the larger slots.
@@ -183,7 +205,7 @@ fn add(edit parts: List<Part>, take part: Part) {
     }
 
     both.waste = last.waste + both.bytes() - last.bytes() - part.bytes()
-    if both.waste <= both.bytes() / 6 {
+    if both.waste <= both.bytes() / bytes_per_wasted_byte {
       last = both
       return
     }
