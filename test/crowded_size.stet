@@ -4,32 +4,15 @@ import random
 
 import frameseq { Volume }
 
+import ./checks { check, seeks_to_play }
+
 const frame_count = 100_000
 
 fn path_of(shot: Int, frame: Int) -> Text { "sh{shot}.{frame.zero_pad(5)}.exr" }
 
-fn check(is_true: Bool, what: Str) {
-  if not is_true { panic("expected that {what}") }
-}
-
 // A hundred machines take turns.
 fn arrivals() -> List<Int> {
   List.filled_by(frame_count, frame => frame).sorted_by(frame => frame % (frame_count / 100))
-}
-
-fn seeks_to_play(edit volume: Volume, pixels: [u8], size_of: fn(Int) -> Int) -> Int {
-  volume.reset_activity()
-  var played = 0
-  volume.play(path_of(0, 0), (frame, bytes) => {
-    check(
-      frame == played and bytes == pixels[frame..][..size_of(frame)],
-      "each frame plays in turn",
-    )
-    played += 1
-  })
-
-  check(played == frame_count, "every frame plays")
-  volume.activity().seeks
 }
 
 // Slots for the large frames would take almost four times the shot's bytes.
@@ -45,7 +28,9 @@ fn fit_a_flickering_shot(pixels: [u8]) {
   }
 
   check(volume.activity().bytes_written <= 8 * size, "frames are only copied a few times")
-  _ = seeks_to_play(edit volume, pixels, flicker)
+  _ = seeks_to_play(edit volume, path_of(0, 0), frame_count, (frame, bytes) => {
+    bytes == pixels[frame..][..flicker(frame)]
+  })
 }
 
 fn repack_a_scattered_shot(pixels: [u8]) {
@@ -62,9 +47,14 @@ fn repack_a_scattered_shot(pixels: [u8]) {
   }
 
   for frame in 0..frame_count { volume.write(path_of(0, frame), pixels[frame..][..size]) }
-  check(seeks_to_play(edit volume, pixels, _ => size) > 100, "the shot is scattered")
-  volume.repack(path_of(0, 0))
-  check(seeks_to_play(edit volume, pixels, _ => size) == 1, "a repack brings it together")
+  for is_repacked in [false, true] {
+    if is_repacked { volume.repack(path_of(0, 0)) }
+    seeks = seeks_to_play(edit volume, path_of(0, 0), frame_count, (frame, bytes) => {
+      bytes == pixels[frame..][..size]
+    })
+
+    check(if is_repacked { seeks == 1 } else { seeks > 100 }, "it's scattered until it's repacked")
+  }
 }
 
 fn main() {

@@ -4,26 +4,14 @@ import random
 
 import frameseq { Volume }
 
+import ./checks { check, seeks_to_play }
+
 const frame_count = 100_000
 const shot_count = 3000
 
-fn check(is_true: Bool, what: Str) {
-  if not is_true { panic("expected that {what}") }
-}
-
 fn path_of(frame: Int) -> Text { "shot_{frame.zero_pad(6)}_cam2.exr" }
 
-fn seeks_to_play(edit volume: Volume, count: Int) -> Int {
-  volume.reset_activity()
-  var played = 0
-  volume.play(path_of(0), (frame, bytes) => {
-    check(bytes == path_of(frame).bytes, "each frame has its own bytes")
-    played += 1
-  })
-
-  check(played == count, "every frame plays")
-  volume.activity().seeks
-}
+fn holds_its_path(frame: Int, bytes: [u8]) -> Bool { bytes == path_of(frame).bytes }
 
 fn one_long_shot(disk_size: Int) {
   var volume = Volume(disk_size), rng = random.new(1)
@@ -34,13 +22,14 @@ fn one_long_shot(disk_size: Int) {
 
   volume.declare("shot_######_cam2.exr", 0, 2 * frame_count - 1, 2)
   check(volume.directory_size("") < 80 and volume.missing(path_of(0)).is_empty(), "it's whole")
-  check(seeks_to_play(edit volume, frame_count) == 1, "it plays with one seek")
+  seeks = seeks_to_play(edit volume, path_of(0), frame_count, holds_its_path)
+  check(seeks == 1, "it plays with one seek")
 
   // Two frames in three become extras, and then half of the shot is missing.
   volume.declare("shot_######_cam2.exr", 0, 2 * frame_count - 1, 3)
   volume = Volume.mount(volume.unmount())
   check(volume.sequence(path_of(0)).extras.size == frame_count * 2 / 3, "the extras are apart")
-  _ = seeks_to_play(edit volume, frame_count)
+  _ = seeks_to_play(edit volume, path_of(0), frame_count, holds_its_path)
   volume.declare("shot_######_cam2.exr", 0, 2 * frame_count - 1, 1)
   check(volume.missing(path_of(0)).size == frame_count, "the in-betweens are missing")
 

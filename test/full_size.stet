@@ -5,6 +5,8 @@ import random
 
 import frameseq { Volume }
 
+import ./checks { check, seeks_to_play }
+
 const shot_count = 8
 const frame_count = 5000
 
@@ -14,10 +16,6 @@ fn path_of(shot: Int, frame: Int) -> Text { "sh{shot}/beauty.{frame.zero_pad(5)}
 fn picture(pixels: [u8], shot: Int, frame: Int) -> [u8] {
   size = if frame % 1000 == 500 { 300_000 } else { 8000 + frame * 7919 % 1500 }
   pixels[shot * frame_count + frame..][..size]
-}
-
-fn check(is_true: Bool, what: Str) {
-  if not is_true { panic("expected that {what}") }
 }
 
 fn main() {
@@ -38,14 +36,10 @@ fn main() {
     check(volume.missing(path_of(shot, 0)).is_empty(), "none is missing")
     check(volume.directory_size("sh{shot}") < 40, "the directory is tiny")
 
-    volume.reset_activity()
-    var played = 0
-    volume.play(path_of(shot, 0), (frame, bytes) => {
-      check(frame == played and bytes == picture(pixels, shot, frame), "each frame plays in turn")
-      played += 1
+    seeks = seeks_to_play(edit volume, path_of(shot, 0), frame_count, (frame, bytes) => {
+      frame < frame_count and bytes == picture(pixels, shot, frame)
     })
 
-    check(played == frame_count, "every frame plays")
-    check(volume.activity().seeks == 1 + 2 * 5, "only the five large frames cost a seek")
+    check(seeks == 1 + 2 * 5, "only the five large frames cost a seek")
   }
 }

@@ -5,6 +5,8 @@ import random
 
 import frameseq { Volume }
 
+import ./checks { check, seeks_to_play }
+
 const frame_count = 100_000
 const stretch_count = 500
 
@@ -14,20 +16,13 @@ fn picture(pixels: [u8], frame: Int) -> [u8] {
   pixels[frame..][..if frame % 400 < 100 { 12_000 + frame % 3000 } else { 2000 + frame % 500 }]
 }
 
-fn check(is_true: Bool, what: Str) {
-  if not is_true { panic("expected that {what}") }
-}
-
-fn seeks_to_play(edit volume: Volume, pixels: [u8]) -> Int {
-  volume.reset_activity()
-  var played = 0
-  volume.play(path_of(0), (frame, bytes) => {
-    check(frame == played and bytes == picture(pixels, frame), "each frame plays in turn")
-    played += 1
-  })
-
-  check(played == frame_count, "every frame plays")
-  volume.activity().seeks
+fn seeks_of_pass(edit volume: Volume, pixels: [u8]) -> Int {
+  seeks_to_play(
+    edit volume,
+    path_of(0),
+    frame_count,
+    (frame, bytes) => bytes == picture(pixels, frame),
+  )
 }
 
 fn main() {
@@ -47,13 +42,13 @@ fn main() {
 
       volume = Volume.mount(volume.unmount())
       check(volume.directory_size("") <= 20 * stretch_count, "the record is small")
-      seeks = seeks_to_play(edit volume, pixels)
+      seeks = seeks_of_pass(edit volume, pixels)
       if not is_roomy { continue }
 
       check(seeks <= frame_count / 20, "it seeks rarely")
       check(volume.activity().bytes_passed <= 2 * volume.activity().bytes_read, "slots are snug")
       volume.repack(path_of(0))
-      check(seeks_to_play(edit volume, pixels) <= 2 * stretch_count, "a repack saves seeks")
+      check(seeks_of_pass(edit volume, pixels) <= 2 * stretch_count, "a repack saves seeks")
     }
   }
 }

@@ -4,26 +4,18 @@ import random
 
 import frameseq { Volume }
 
+import ./checks { check, seeks_to_play }
+
 const frame_count = 100_000
 const last_frame = 2 * frame_count - 1
-
-fn check(is_true: Bool, what: Str) {
-  if not is_true { panic("expected that {what}") }
-}
 
 fn path_of(frame: Int) -> Text { "scan.{frame.zero_pad(6)}.dpx" }
 
 // Each frame holds the path that it had before it was moved by `offset`.
-fn seeks_to_play(edit volume: Volume, offset: Int) -> Int {
-  volume.reset_activity()
-  var played = 0
-  volume.play(path_of(0), (frame, bytes) => {
-    check(bytes == path_of(frame - offset).bytes, "each frame has its own bytes")
-    played += 1
+fn seeks_when_moved(edit volume: Volume, offset: Int) -> Int {
+  seeks_to_play(edit volume, path_of(0), frame_count, (frame, bytes) => {
+    bytes == path_of(frame - offset).bytes
   })
-
-  check(played == frame_count, "every frame plays")
-  volume.activity().seeks
 }
 
 // The empty slots are given up for these files, which leaves a band for each run of frames.
@@ -45,19 +37,19 @@ fn renumber_long_shot(step: Int) {
   }
 
   fill_up(edit volume)
-  seeks = seeks_to_play(edit volume, 0)
+  seeks = seeks_when_moved(edit volume, 0)
   var moved = 0
   for offset in [1, 999_998 - last_frame, -1000] {
     volume.reset_activity()
     volume.renumber(path_of(0), offset)
     moved += offset
     check(volume.activity().bytes_written == 8 * frame_count, "just the numbers are written")
-    check(seeks_to_play(edit volume, moved) == seeks, "it seeks no more than it did")
+    check(seeks_when_moved(edit volume, moved) == seeks, "it seeks no more than it did")
   }
 
   volume.remove("filler.r0")
   volume = Volume.mount(volume.unmount())
-  check(seeks_to_play(edit volume, moved) == seeks, "it's the same after a mount")
+  check(seeks_when_moved(edit volume, moved) == seeks, "it's the same after a mount")
 }
 
 fn main() {
