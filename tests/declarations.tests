@@ -2,11 +2,7 @@
 
 import frameseq { Activity, Error, FrameRange, Reason, Volume }
 
-import ./shots { frame_path, render }
-
-const terabyte = 1 << 40
-
-fn shown(ranges: [FrameRange]) -> Text { ranges.map(range => "{range}").join(",") }
+import ./shots { frame_path, render, shown, terabyte }
 
 fn sequences_in(volume: Volume, path: Str) -> List<Text> {
   volume.sequences(path).map(shot => "{shot}")

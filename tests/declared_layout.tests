@@ -2,15 +2,12 @@
 
 import frameseq { Error, FrameRange, Volume }
 
-import ./shots { Arrival, arrivals, picture, render, seeks_to_play, seeks_to_read }
+import ./shots {
+  arrivals, in_each_order, picture, render, seeks_to_play, seeks_to_read, shown, terabyte,
+}
 
-const terabyte = 1 << 40
 const frame_size = 20_000
 const any_frame = "beauty.0000.exr"
-
-fn any_order() -> Arrival { each(:forward, :backward, :shuffled, :tenths) }
-
-fn shown(ranges: [FrameRange]) -> Text { ranges.map(range => "{range}").join(",") }
 
 fn named(pattern: Str, frame: Int) -> Text { pattern.replace("####", "{frame}") }
 
@@ -29,7 +26,7 @@ test "a shot whose counter the usual rule would miss is one record" {
   var volume = Volume(terabyte)
   volume.make_directories("sh010")
   if is_early { volume.declare("sh010/{pattern}", 1001, 1500, 1) }
-  for frame in arrivals(any_order(), 500) {
+  for frame in in_each_order(500) {
     if frame is not 1250 | 1500 {
       volume.write(named("sh010/{pattern}", frame), picture(frame, frame_size))
     }
@@ -48,7 +45,7 @@ fn on_twos(size_of: fn(Int) -> Int) -> Volume {
   is_early = each(true, false)
   var volume = Volume(terabyte)
   if is_early { volume.declare("beauty.####.exr", 1001, 6000, 2) }
-  render(edit volume, "beauty", arrivals(any_order(), 2500).map(n => 2 * n - 1001), size_of)
+  render(edit volume, "beauty", in_each_order(2500).map(n => 2 * n - 1001), size_of)
   if not is_early { volume.declare("beauty.####.exr", 1001, 6000, 2) }
   volume
 }

@@ -5,8 +5,8 @@ import random
 import frameseq { Error, Volume }
 
 import ./shots {
-  Arrival, arrivals, frame_path, in_each_order, in_turns, noisy_pass, picture, render,
-  seeks_to_play, seeks_to_read,
+  arrivals, draw_arrivals, draw_variation, frame_path, in_each_order, in_turns, noisy_pass, picture,
+  render, seeks_to_play, seeks_to_read,
 }
 
 fn after_a_slate(frame: Int) -> Int {
@@ -93,23 +93,18 @@ fn draw_sizes(edit rng: random.Rng) -> List<Int> {
   sizes
 }
 
-fn draw_arrivals(edit rng: random.Rng, sizes: [Int]) -> List<Int> {
-  var frames = if rng.chance(0.5) {
-    in_turns(rng.between(2, 30), sizes.size)
-  } else {
-    arrivals(Arrival.all[rng.below(Arrival.all.size)], sizes.size, rng.below(999))
-  }
-
-  if rng.chance(0.5) { frames.reverse() }
-  sign = [0, 0, 1, -1][rng.below(4)]
-  frames.sorted_by(frame => sign * sizes[frame - 1001])
+// Half of the time, up to 30 machines take turns.
+fn draw_turns_or_arrivals(edit rng: random.Rng, sizes: [Int]) -> List<Int> {
+  if not rng.chance(0.5) { return draw_arrivals(edit rng, sizes) }
+  frames = in_turns(rng.between(2, 30), sizes.size)
+  draw_variation(edit rng, frames, sizes)
 }
 
 test "any shot fits on a disk of five times its bytes, however it arrives" (seed: u32) {
   var rng = random.new(seed)
   sizes = draw_sizes(edit rng)
   var volume = Volume(5 * sizes.sum())
-  for batch in draw_arrivals(edit rng, sizes).chunks(rng.between(20, 500)) {
+  for batch in draw_turns_or_arrivals(edit rng, sizes).chunks(rng.between(20, 500)) {
     render(edit volume, "fx", batch, frame => sizes[frame - 1001])
     volume = Volume.mount(volume.unmount())
   }
@@ -130,7 +125,7 @@ test "beside a file, and in a second take, a frame is only refused once slots ar
   room = volume.free_bytes()
   var stored = Map<Int, Int>()
   for sizes in [first_take, second_take] {
-    for frame in draw_arrivals(edit rng, sizes) {
+    for frame in draw_turns_or_arrivals(edit rng, sizes) {
       size = sizes[frame - 1001]
       volume.write(frame_path("fx", frame), picture(frame, size)) catch _ {
         taken = room - volume.free_bytes() - volume.spare_bytes()

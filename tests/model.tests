@@ -5,6 +5,8 @@ import random
 
 import frameseq { FrameRange, SequenceSummary, StillMounted, Volume }
 
+import ./shots { seeks_to_replay }
+
 // The model is told each name's parts, so it needs nothing of the package's to split one.
 table Family | prefix: Str | digits: Int | suffix: Str {
   wide       | "a."        | 4           | ".exr"
@@ -277,25 +279,18 @@ fn World.renumber(edit self, edit rng: random.Rng, family: Family) {
   if frames.is_empty() { return }
   (least, most) = (-frames[0], 999 - frames[frames.size - 1])
   offset = [least, most, rng.between(least, most)][rng.below(3)]
-  before = (@seeks_to_replay(family), @volume.free_bytes() + @volume.spare_bytes())
+  seeks = seeks_to_replay(edit @volume, family.path(), frame => @files[:frame(family, frame)])
+  unused = @volume.free_bytes() + @volume.spare_bytes()
 
   @volume.reset_activity()
   @volume.renumber(family.path(), offset)
   expect @volume.activity().bytes_written <= 512 * frames.size
-  expect (@seeks_to_replay(family), @volume.free_bytes() + @volume.spare_bytes()) == before
+  expect @volume.free_bytes() + @volume.spare_bytes() == unused
 
   contents = frames.filter_map(frame => @files.swap_remove(:frame(family, frame)))
   for at, frame in frames { @files[:frame(family, frame + offset)] = contents[at] }
-}
-
-// It plays twice, so that the answer doesn't depend on where the head was.
-fn World.seeks_to_replay(edit self, family: Family) -> Int {
-  for _ in 0..2 {
-    @volume.reset_activity()
-    @volume.play(family.path(), (_, _) => {})
-  }
-
-  @volume.activity().seeks
+  expect seeks_to_replay(edit @volume, family.path(), frame => @files[:frame(family, frame)])
+    == seeks
 }
 
 test "a volume agrees with a plain map while its shots are renumbered" (seed: u32) {

@@ -5,6 +5,8 @@ import cursor
 
 import frameseq { Error, FrameRange, SimulatedDisk, Volume }
 
+import ./shots { seeks_to_show }
+
 // The first three are from when a sequence had only one size of slot. Each has a file of notes too.
 
 // Frames 1001 to 1500, of which 1200 to 1299 are large and stored elsewhere.
@@ -44,20 +46,19 @@ fn labeled(frame: Int, first_large: Int, last_large: Int) -> List<u8> {
   numbered(frame, if first_large <= frame <= last_large { 100_000 } else { 2000 })
 }
 
-fn seeks_to_play(edit volume: Volume, last: Int, contents: fn(Int) -> List<u8>) -> Int {
+// Checks that the disk has its notes and the frames up to `last`, and plays those.
+fn seeks_up_to(edit volume: Volume, last: Int, contents: fn(Int) -> List<u8>) -> Int {
   expect "{volume.sequence(any_frame)}" == "fx.####.exr 1001-{last}"
   expect volume.read("notes") == "approved".bytes
-  volume.reset_activity()
-  volume.play(any_frame, (frame, bytes) => { expect bytes == contents(frame) })
-  volume.activity().seeks
+  seeks_to_show(edit volume, any_frame, contents)
 }
 
 test "an old disk mounts, and repacking stops its shot from seeking at every large frame" {
   var volume = mounted(seeking)
-  expect seeks_to_play(edit volume, 1500, frame => labeled(frame, 1200, 1299)) == 201
+  expect seeks_up_to(edit volume, 1500, frame => labeled(frame, 1200, 1299)) == 201
 
   volume.repack(any_frame)
-  expect seeks_to_play(edit volume, 1500, frame => labeled(frame, 1200, 1299)) == 1
+  expect seeks_up_to(edit volume, 1500, frame => labeled(frame, 1200, 1299)) == 1
   expect volume.sequence(any_frame).slot_size == 125_440
 }
 
@@ -66,7 +67,7 @@ test "a shot on an old disk can be declared" {
   volume.declare("fx.####.exr", 1001, 1600, 2)
   expect volume.missing(any_frame).map(gap => "{gap}") == ["1501-1599x2"]
   volume.withdraw("fx.####.exr")
-  expect seeks_to_play(edit volume, 1500, frame => labeled(frame, 1200, 1299)) == 1
+  expect seeks_up_to(edit volume, 1500, frame => labeled(frame, 1200, 1299)) == 1
 }
 
 test "repacking mends a shot that filled an old disk, even with no sector free" {
@@ -77,11 +78,11 @@ test "repacking mends a shot that filled an old disk, even with no sector free" 
   }
 
   volume.repack(any_frame)
-  expect seeks_to_play(edit volume, 1956, frame => labeled(frame, 1001, 1200)) == 1
+  expect seeks_up_to(edit volume, 1956, frame => labeled(frame, 1001, 1200)) == 1
 
   for frame in 1957..=3000 { volume.write("fx.{frame}.exr", labeled(frame, 1001, 1200)) }
   volume = Volume.mount(volume.unmount())
-  expect seeks_to_play(edit volume, 3000, frame => labeled(frame, 1001, 1200)) == 1
+  expect seeks_up_to(edit volume, 3000, frame => labeled(frame, 1001, 1200)) == 1
 }
 
 test "repacking brings together a burst that lies between the slots that it shrinks" {
@@ -101,7 +102,7 @@ test "a giant that has no room for a copy doesn't keep the other frames in large
 
   volume.write("fx.1201.exr", giant)
   expect volume.free_bytes() > 90_000_000
-  expect seeks_to_play(edit volume, 1953, frame => {
+  expect seeks_up_to(edit volume, 1953, frame => {
     if frame == 1201 { giant } else { labeled(frame, 1001, 1200) }
   }) == 3
 }

@@ -4,9 +4,9 @@ import random
 
 import frameseq { Volume }
 
-import ./shots { arrivals, render, seeks_to_play }
+import ./shots { arrivals, render, seeks_to_play, terabyte }
 
-fn with_placeholders(count: Int, disk_size: Int = 1 << 40) -> Volume {
+fn with_placeholders(count: Int, disk_size: Int = terabyte) -> Volume {
   var volume = Volume(disk_size)
   render(edit volume, "fx", arrivals(:forward, count), _ => 0)
   volume
@@ -14,7 +14,7 @@ fn with_placeholders(count: Int, disk_size: Int = 1 << 40) -> Volume {
 
 test "frames over placeholders write at most twice their bytes, and play with one seek" {
   (count, size) = (each(10, 20, 100, 333, 2000), each(2000, 20_000))
-  var volume = with_placeholders(count, each(1 << 40, 5 * count * size))
+  var volume = with_placeholders(count, each(terabyte, 5 * count * size))
   render(edit volume, "fx", arrivals(:forward, count), _ => size)
   expect volume.activity().bytes_written <= 2 * count * size
   expect seeks_to_play(edit volume, "fx", _ => size) == 1

@@ -2,16 +2,13 @@
 
 import frameseq { Activity, Error, FrameRange, Reason, Volume }
 
-import ./shots { arrivals, frame_path, picture, render, seeks_to_play }
+import ./shots { arrivals, frame_path, picture, render, seeks_to_play, shown, terabyte }
 
-const terabyte = 1 << 40
 const frame_size = 20_000
 
 fn summary_of(volume: Volume, path: Str) -> Text { "{volume.sequence(path)}" }
 
-fn missing_from(volume: Volume, path: Str) -> Text {
-  volume.missing(path).map(range => "{range}").join(",")
-}
+fn missing_from(volume: Volume, path: Str) -> Text { shown(volume.missing(path)) }
 
 // Returns why a renumbering in the root was refused, and checks that it changed nothing.
 fn refusal(edit volume: Volume, path: Str, offset: Int) -> Reason? {

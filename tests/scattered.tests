@@ -4,7 +4,7 @@ import random
 
 import frameseq { Error, Volume }
 
-import ./shots { arrivals, frame_path, in_turns, picture, render, seeks_to_play }
+import ./shots { arrivals, frame_path, in_turns, picture, render, seeks_to_play, seeks_to_replay }
 
 const frame_size = 20_000
 const passes: List<Text> = ["a", "b", "c", "d", "e", "f", "g", "h", "i", "j"]
@@ -52,12 +52,6 @@ test "a scattered shot is repacked in the gaps between four others" {
   }
 }
 
-// It plays twice, so that the answer doesn't depend on where the head was.
-fn seeks_to_replay(edit volume: Volume, size: Int) -> Int {
-  _ = seeks_to_play(edit volume, "a", _ => size)
-  seeks_to_play(edit volume, "a", _ => size)
-}
-
 // Takes a whole number of sectors at the top of what's free, and one more below those.
 fn fence_off(edit volume: Volume, name: Str, space: Int) {
   volume.write(name, picture(0, space - 16))
@@ -95,10 +89,10 @@ test "a repack saves seeks if a copy in the gaps would" (seed: u32) {
   }
 
   for n in 0..gaps.size { volume.remove("gap.x{n}") }
-  before = seeks_to_replay(edit volume, size)
+  before = seeks_to_replay(edit volume, "a.0000.exr", frame => picture(frame, size))
   if fewest_gaps(gaps, count) is some(seeks) and seeks < before {
     volume.repack("a.0000.exr")
-    expect seeks_to_replay(edit volume, size) < before
+    expect seeks_to_replay(edit volume, "a.0000.exr", frame => picture(frame, size)) < before
   }
 }
 
@@ -124,7 +118,7 @@ test "an even shot that's alone on a disk of ten times its bytes is repacked in 
 
   render(edit volume, "a", arrivals(:forward, count), _ => size)
   volume.repack("a.0000.exr")
-  expect seeks_to_replay(edit volume, size) == 1
+  expect seeks_to_replay(edit volume, "a.0000.exr", frame => picture(frame, size)) == 1
 }
 
 test "a reserved shot isn't repacked in short gaps, however many there are" {

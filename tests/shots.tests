@@ -2,7 +2,11 @@
 
 import random
 
-import frameseq { Volume }
+import frameseq { FrameRange, Volume }
+
+pub const terabyte = 1 << 40
+
+pub fn shown(ranges: [FrameRange]) -> Text { ranges.map(range => "{range}").join(",") }
 
 pub fn frame_path(shot: Str, frame: Int) -> Text { "{shot}.{frame.zero_pad(4)}.exr" }
 
@@ -24,8 +28,7 @@ pub fn arrivals(order: Arrival, count: Int, seed: Int = 1) -> List<Int> {
     :shuffled => rng.shuffle(edit offsets)
     // Each of several machines renders 400 frames in a row.
     :farm => offsets.sort_by(i => i % 400)
-    // Ten machines take turns, with a tenth of the shot each.
-    :tenths => offsets.sort_by(i => i % count.ceil_div(10))
+    :tenths => return in_turns(10, count)
     :tens_first => offsets.sort_by(i => (i % 500 != 0, i % 10 != 0))
     :outward => offsets.sort_by(i => (i - count / 2).abs())
   }
@@ -35,7 +38,7 @@ pub fn arrivals(order: Arrival, count: Int, seed: Int = 1) -> List<Int> {
 
 // The frames from 1001 on, from machines that take turns and have an equal run of them each.
 pub fn in_turns(machines: Int, count: Int) -> List<Int> {
-  arrivals(:forward, count).sorted_by(frame => (frame - 1001) % count.ceil_div(machines))
+  List.filled_by(count, i => 1001 + i).sorted_by(frame => (frame - 1001) % count.ceil_div(machines))
 }
 
 // A test that calls this runs with each of five orders.
@@ -49,6 +52,19 @@ pub fn in_each_order(count: Int) -> List<Int> {
   }
 }
 
+// Any of the usual orders for frames of these sizes, as `draw_variation` leaves it.
+pub fn draw_arrivals(edit rng: random.Rng, sizes: [Int]) -> List<Int> {
+  frames = arrivals(Arrival.all[rng.below(Arrival.all.size)], sizes.size, rng.below(999))
+  draw_variation(edit rng, frames, sizes)
+}
+
+// It may reverse an order, and may put all the large or all the small frames first.
+pub fn draw_variation(edit rng: random.Rng, take frames: List<Int>, sizes: [Int]) -> List<Int> {
+  if rng.chance(0.5) { frames.reverse() }
+  sign = [0, 0, 1, -1][rng.below(4)]
+  frames.sorted_by(frame => sign * sizes[frame - 1001])
+}
+
 // An effects pass whose frames vary by 30%, and are fifty times as large from `first` to `last`.
 pub fn noisy_pass(frame: Int, first: Int, last: Int) -> Int {
   (if first <= frame <= last { 100_000 } else { 2000 }) * (10 + frame % 4) / 10
@@ -60,17 +76,29 @@ pub fn render(edit volume: Volume, shot: Str, frames: [Int], size_of: fn(Int) ->
   }
 }
 
-// Plays a shot, checks each frame, and returns how often the head had to seek.
-pub fn seeks_to_play(edit volume: Volume, shot: Str, size_of: fn(Int) -> Int) -> Int {
+// Plays the shot at a path, checks that each frame has its `contents`, and returns how often the
+// head had to seek.
+pub fn seeks_to_show(edit volume: Volume, path: Str, contents: fn(Int) -> List<u8>) -> Int {
   volume.reset_activity()
   var played = List<Int>()
-  volume.play(frame_path(shot, 0), (frame, bytes) => {
-    expect bytes == picture(frame, size_of(frame))
+  volume.play(path, (frame, bytes) => {
+    expect bytes == contents(frame)
     played.push(frame)
   })
 
-  expect played.is_sorted() and played.size == volume.sequence(frame_path(shot, 0)).frame_count
+  expect played.is_sorted() and played.size == volume.sequence(path).frame_count
   volume.activity().seeks
+}
+
+// It plays twice, so that the answer doesn't depend on where the head was.
+pub fn seeks_to_replay(edit volume: Volume, path: Str, contents: fn(Int) -> List<u8>) -> Int {
+  _ = seeks_to_show(edit volume, path, contents)
+  seeks_to_show(edit volume, path, contents)
+}
+
+// Plays a shot that `render` wrote.
+pub fn seeks_to_play(edit volume: Volume, shot: Str, size_of: fn(Int) -> Int) -> Int {
+  seeks_to_show(edit volume, frame_path(shot, 0), frame => picture(frame, size_of(frame)))
 }
 
 // Reads a shot's files in the order of their names, checks each, and returns the head's seeks.

@@ -4,9 +4,7 @@ import random
 
 import frameseq { Error, OpenFile, Volume }
 
-import ./shots { picture, render }
-
-const terabyte = 1 << 40
+import ./shots { picture, render, terabyte }
 
 fn three_frames() -> Volume {
   var volume = Volume(terabyte)

@@ -7,7 +7,7 @@ import random
 
 import frameseq { Volume }
 
-import ./shots { Arrival, arrivals, frame_path, picture, seeks_to_play, seeks_to_read }
+import ./shots { draw_arrivals, frame_path, picture, seeks_to_play, seeks_to_read, terabyte }
 
 const any_frame = "fx.0000.exr"
 
@@ -61,17 +61,9 @@ fn draw_shot(edit rng: random.Rng, is_calm: Bool = false) -> Shot {
   Shot { stretches, sizes: rows.join([]) }
 }
 
-// Any of the usual orders, or one of those with all the large or all the small frames first.
-fn draw_arrivals(edit rng: random.Rng, shot: Shot) -> List<Int> {
-  var frames = arrivals(Arrival.all[rng.below(Arrival.all.size)], shot.sizes.size, rng.below(999))
-  if rng.chance(0.5) { frames.reverse() }
-  sign = [0, 0, 1, -1][rng.below(4)]
-  frames.sorted_by(frame => sign * shot.size_of(frame))
-}
-
 // Now and then the volume is mounted again, which makes it forget all that isn't on its disk.
 fn render(edit volume: Volume, edit rng: random.Rng, shot: Shot) {
-  for frame in draw_arrivals(edit rng, shot) {
+  for frame in draw_arrivals(edit rng, shot.sizes) {
     volume.write(frame_path("fx", frame), picture(frame, shot.size_of(frame)))
     if rng.below(500) == 0 {
       volume = Volume.mount(replace(edit volume, Volume(512)).unmount())
@@ -100,7 +92,7 @@ fn expect_one_small_record(volume: Volume, shot: Shot) {
 test "on a roomy disk a shot of stretches plays smoothly, however it arrived" (seed: u32) {
   var rng = random.new(seed)
   shot = draw_shot(edit rng)
-  var volume = rendered(edit rng, shot, 1 << 40)
+  var volume = rendered(edit rng, shot, terabyte)
   expect_smooth_playing(edit volume, shot, shot.sizes.size / 20)
   expect_one_small_record(volume, shot)
 
@@ -113,7 +105,7 @@ test "a shot of stretches plays as smoothly if it replaces a take of other sizes
   var rng = random.new(seed)
   (shot, other) = (draw_shot(edit rng), draw_shot(edit rng))
   first_take = Shot { ..other, sizes: other.sizes.repeat(60)[..shot.sizes.size] }
-  var volume = rendered(edit rng, first_take, 1 << 40)
+  var volume = rendered(edit rng, first_take, terabyte)
   render(edit volume, edit rng, shot)
   expect_smooth_playing(edit volume, shot, shot.sizes.size / 20)
 }
@@ -124,7 +116,7 @@ test "a shot of stretches plays as smoothly, and fits, if it replaces placeholde
   is_roomy = rng.chance(0.5)
   placeholders = Shot { ..shot, sizes: shot.sizes.map(_ => 0) }
   var volume =
-    rendered(edit rng, placeholders, if is_roomy { 1 << 40 } else { 5 * shot.sizes.sum() })
+    rendered(edit rng, placeholders, if is_roomy { terabyte } else { 5 * shot.sizes.sum() })
   render(edit volume, edit rng, shot)
   if is_roomy {
     expect_smooth_playing(edit volume, shot, shot.sizes.size / 20)
@@ -153,10 +145,10 @@ fn expect_to_keep_its_promises_on_a_step(seed: Int) {
   (step, is_early, is_roomy) = (rng.between(2, 3), rng.chance(0.5), rng.chance(0.5))
   while 1001 + step * shot.sizes.size > 9999 { shot = draw_shot(edit rng) }
 
-  var volume = Volume(if is_roomy { 1 << 40 } else { 5 * shot.sizes.sum() })
+  var volume = Volume(if is_roomy { terabyte } else { 5 * shot.sizes.sum() })
   last = 1001 + step * (shot.sizes.size - 1)
   if is_early { volume.declare("fx.####.exr", 1001, last, step) }
-  for n in draw_arrivals(edit rng, shot) {
+  for n in draw_arrivals(edit rng, shot.sizes) {
     frame = 1001 + step * (n - 1001)
 
     // Nothing is promised of a shot with gaps, so a small disk may need the declaration sooner.

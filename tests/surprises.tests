@@ -2,9 +2,8 @@
 
 import frameseq { Error, Volume }
 
-import ./shots { arrivals, render, seeks_to_play }
+import ./shots { arrivals, render, seeks_to_play, terabyte }
 
-const terabyte = 1 << 40
 const any_frame = "fx.0000.exr"
 
 test "renumbering takes the wrong number of some names, unless their shot is declared" {

@@ -3,18 +3,15 @@
 import frameseq { FrameRange, Volume }
 
 import ./shots {
-  Arrival, arrivals, frame_path, in_each_order, in_turns, noisy_pass, picture, render,
-  seeks_to_play, seeks_to_read,
+  arrivals, frame_path, in_each_order, in_turns, noisy_pass, render, seeks_to_play, seeks_to_read,
+  terabyte,
 }
 
-const terabyte = 1 << 40
 const any_frame = "fx.0000.exr"
 
-fn any_order() -> Arrival { each(:forward, :backward, :shuffled, :tenths) }
-
-fn rendered(order: Arrival, count: Int, size_of: fn(Int) -> Int) -> Volume {
+fn rendered(frames: [Int], size_of: fn(Int) -> Int) -> Volume {
   var volume = Volume(terabyte)
-  render(edit volume, "fx", arrivals(order, count), size_of)
+  render(edit volume, "fx", frames, size_of)
   volume
 }
 
@@ -23,7 +20,7 @@ fn one_burst(frame: Int) -> Int {
 }
 
 test "a shot with a burst of large frames seeks rarely, and is one small record" {
-  var volume = rendered(any_order(), 2000, one_burst)
+  var volume = rendered(in_each_order(2000), one_burst)
   expect volume.activity().bytes_written <= 8 * (400 * 100_000 + 1600 * 2000)
   for most_seeks in [100, 6] {
     expect seeks_to_play(edit volume, "fx", one_burst) <= most_seeks
@@ -35,8 +32,7 @@ test "a shot with a burst of large frames seeks rarely, and is one small record"
 }
 
 fn expect_smooth_playing(size_of: fn(Int) -> Int) {
-  var volume = Volume(terabyte)
-  render(edit volume, "fx", in_each_order(2000), size_of)
+  var volume = rendered(in_each_order(2000), size_of)
   for most_seeks in [100, 6] {
     expect seeks_to_play(edit volume, "fx", size_of) <= most_seeks
     expect volume.activity().bytes_passed <= 2 * volume.activity().bytes_read
@@ -54,8 +50,7 @@ test "a burst whose odd frames are twice as large as its even ones seeks rarely"
 }
 
 test "an even shot plays with one seek in each order" {
-  var volume = Volume(terabyte)
-  render(edit volume, "fx", in_each_order(2000), _ => 20_000)
+  var volume = rendered(in_each_order(2000), _ => 20_000)
   expect seeks_to_play(edit volume, "fx", _ => 20_000) == 1
 }
 
@@ -65,7 +60,7 @@ fn large_start(frame: Int) -> Int {
 
 test "a shot that starts large fits on a disk of five times its size" {
   var volume = Volume(120_000_000)
-  render(edit volume, "fx", arrivals(any_order(), 2000), large_start)
+  render(edit volume, "fx", in_each_order(2000), large_start)
   expect volume.missing_between(any_frame, 1001, 3000).is_empty()
   _ = seeks_to_read(edit volume, "fx", large_start)
 
@@ -90,7 +85,7 @@ fn long_burst(frame: Int) -> Int {
 }
 
 test "a long shot whose burst is ten times as large seeks rarely" {
-  var volume = rendered(any_order(), 5000, long_burst)
+  var volume = rendered(in_each_order(5000), long_burst)
   expect seeks_to_play(edit volume, "fx", long_burst) <= 250
   volume.repack(any_frame)
   expect seeks_to_play(edit volume, "fx", long_burst) <= 6
@@ -101,7 +96,7 @@ fn three_bursts(frame: Int) -> Int {
 }
 
 test "a shot with three short bursts seeks rarely, and no more once it's mounted again" {
-  var volume = rendered(any_order(), 2000, three_bursts)
+  var volume = rendered(in_each_order(2000), three_bursts)
   for most_seeks in [100, 14] {
     seeks = seeks_to_play(edit volume, "fx", three_bursts)
     volume = Volume.mount(volume.unmount())
@@ -118,7 +113,7 @@ table second_take(frame: Int) -> Int {
 }
 
 test "frames at the edges of a burst can be replaced and removed, and all the space returns" {
-  var volume = rendered(any_order(), 2000, one_burst)
+  var volume = rendered(in_each_order(2000), one_burst)
   volume.repack(any_frame)
   render(edit volume, "fx", [1999, 2000, 2399], second_take)
   volume.remove("fx.2400.exr")
@@ -137,21 +132,21 @@ fn many_bursts(frame: Int) -> Int {
 }
 
 test "a new stretch doesn't have the earlier ones copied again" {
-  volume = rendered(any_order(), 8800, many_bursts)
+  volume = rendered(in_each_order(8800), many_bursts)
   expect volume.activity().bytes_written <= 4 * arrivals(:forward, 8800).sum(many_bursts)
 }
 
 test "an even shot whose second take is far larger or smaller still plays with one seek" {
-  (order, (first, second)) = (any_order(), each((0, 20_000), (2000, 6000), (20_000, 2000)))
-  var volume = rendered(order, 2000, _ => first)
+  (frames, (first, second)) = (in_each_order(2000), each((0, 20_000), (2000, 6000), (20_000, 2000)))
+  var volume = rendered(frames, _ => first)
   volume.reset_activity()
-  render(edit volume, "fx", arrivals(order, 2000), _ => second)
+  render(edit volume, "fx", frames, _ => second)
   expect volume.activity().bytes_written <= 8 * 2000 * max(first, second)
   expect seeks_to_play(edit volume, "fx", _ => second) == 1
 }
 
 test "a repack shrinks the slots that a smaller second take may have kept" {
-  var volume = rendered(:forward, each(70, 100), _ => 20_000)
+  var volume = rendered(arrivals(:forward, each(70, 100)), _ => 20_000)
   is_removed = each(false, true)
   for frame in in_turns(10, 100) {
     if is_removed and volume.exists(frame_path("fx", frame)) {
@@ -169,7 +164,7 @@ test "a repack shrinks the slots that a smaller second take may have kept" {
 test "a reserved shot keeps its slots whatever its stretches, until it's unreserved" {
   var volume = Volume(terabyte)
   volume.reserve(any_frame, 1001, 3000, 2000)
-  render(edit volume, "fx", arrivals(any_order(), 2000), one_burst)
+  render(edit volume, "fx", in_each_order(2000), one_burst)
   volume.repack(any_frame)
   shot = volume.sequence(any_frame)
   expect shot.slot_size == 2048 and shot.frames_elsewhere == 400
@@ -183,8 +178,8 @@ fn one_giant(frame: Int) -> Int {
 }
 
 test "an even shot plays with one seek, and a lone giant is stored elsewhere" {
-  order = any_order()
-  var even = rendered(order, 2000, _ => 20_000), spoiled = rendered(order, 2000, one_giant)
+  frames = in_each_order(2000)
+  var even = rendered(frames, _ => 20_000), spoiled = rendered(frames, one_giant)
   expect seeks_to_play(edit even, "fx", _ => 20_000) == 1
   expect seeks_to_play(edit spoiled, "fx", one_giant) <= 3
   expect spoiled.sequence(any_frame).frames_elsewhere == 1
@@ -195,6 +190,6 @@ fn flicker(frame: Int) -> Int {
 }
 
 test "a shot whose large and small frames alternate keeps one size of slot" {
-  var volume = rendered(any_order(), 2000, flicker)
+  var volume = rendered(in_each_order(2000), flicker)
   expect seeks_to_play(edit volume, "fx", flicker) == 1 and volume.directory_size("") < 40
 }
