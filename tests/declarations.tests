@@ -95,7 +95,7 @@ test "a declaration takes its frames from any sequence, and a withdrawal gives t
   expect volume.list("") == listed
 }
 
-test "a frame that's given back lies with the sequence that it joins" {
+test "a frame that a withdrawal gives back lies with the sequence that it joins" {
   var volume = Volume(terabyte)
   volume.declare("shot_####_cam2.exr", 1, 2, 1)
   for name in ["shot_0001_cam1.exr", "shot_0001_cam2.exr"] { volume.write(name, name) }

@@ -66,7 +66,7 @@ test "a write that doesn't fit leaves the old contents" {
   expect "{error}" == "\"{name}\" doesn't fit on the disk"
 }
 
-test "a directory's path is checked too" {
+test "a directory's path with an empty or a special name is refused" {
   path = each("//", "a//", "a/./b", "..")
   var volume = Volume(1 << 20)
   volume.make_directories("shot")

@@ -22,7 +22,7 @@ test "frames over placeholders write at most twice their bytes, and play with on
 
 fn noisy(frame: Int) -> Int { 10_000 + frame * 7919 % 20_000 }
 
-test "so do the frames of two passes that take turns, though their sizes vary" {
+test "two noisy passes that take turns over placeholders write at most twice their bytes" {
   frames = arrivals(:forward, 1000)
   var volume = with_placeholders(frames.size)
   render(edit volume, "smoke", frames, _ => 0)
@@ -36,7 +36,7 @@ test "so do the frames of two passes that take turns, though their sizes vary" {
   for shot in ["fx", "smoke"] { expect seeks_to_play(edit volume, shot, noisy) <= 1 }
 }
 
-test "a render that stops early seeks rarely, and takes at most six times its bytes" {
+test "a render that stops partway over placeholders seeks rarely, in six times its bytes" {
   done = each(100, 140, 400, 600)
   var volume = with_placeholders(2000)
   free = volume.free_bytes()

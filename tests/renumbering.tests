@@ -47,7 +47,7 @@ test "a scan is renumbered to the studio's frames and back, without a copy" {
   expect seeks_to_play(edit volume, "beauty", _ => frame_size) == 2
 }
 
-test "frames can go to either end of their digits, and no further" {
+test "frames can be renumbered to either end of their digits, and no further" {
   var volume = Volume(terabyte)
   render(edit volume, "a", [998, 999, 1000], _ => frame_size)
   volume.write("b.0999.exr", picture(1, frame_size))
@@ -62,7 +62,7 @@ test "frames can go to either end of their digits, and no further" {
   expect summary_of(volume, "a.0999.exr") == "a.####.exr 9997-9999"
 }
 
-test "a declared shot keeps its step, and its extras move with the rest" {
+test "a renumbered shot keeps its declared step, and its extras move with the rest" {
   var volume = Volume(terabyte)
   volume.declare("a.####.exr", 1, 9, 2)
   render(edit volume, "a", [1, 2, 3, 7, 10, 11, 12], _ => frame_size)
@@ -84,7 +84,7 @@ test "a declared shot keeps its step, and its extras move with the rest" {
   expect summary_of(volume, shot) == "a.####.exr 102-108x2 +103,111-113"
 }
 
-test "a declaration moves without frames, and has to stay in range too" {
+test "a declaration is renumbered even without frames, and has to stay in range" {
   var volume = Volume(terabyte)
   volume.declare("shot_####_cam2.exr", 1001, 1100, 1)
   shot = "shot_0000_cam2.exr"
@@ -97,7 +97,7 @@ test "a declaration moves without frames, and has to stay in range too" {
   expect volume.list("") == ["shot_0049_cam2.exr"] and missing_from(volume, shot) == "0-48,50-99"
 }
 
-test "a full disk is no obstacle, even with a frame that's stored elsewhere" {
+test "a shot is renumbered on a full disk, even with a frame that's stored elsewhere" {
   var volume = Volume(8_000_000)
   render(edit volume, "fx", arrivals(:forward, 200), frame => if frame == 1100 {
     300_000
@@ -121,7 +121,7 @@ test "a full disk is no obstacle, even with a frame that's stored elsewhere" {
   expect volume.free_bytes() == Volume(8_000_000).free_bytes()
 }
 
-test "the path is refused first, then the range, and then a reservation" {
+test "a renumbering is refused for its path first, then its range, and then a reservation" {
   var volume = Volume(terabyte)
   volume.write("notes.txt", "approved")
   render(edit volume, "a", [1], _ => frame_size)
@@ -145,7 +145,7 @@ test "the path is refused first, then the range, and then a reservation" {
   expect volume.list("") == ["a.0006.exr", "notes.txt"]
 }
 
-test "a reservation refuses it even without frames or slots" {
+test "a reserved shot can't be renumbered, even if it has no frames or slots" {
   var volume = Volume(terabyte)
   volume.reserve("a.0000.exr", 1, 10, frame_size)
   expect refusal(edit volume, "a.0000.exr", each(-2, Int.max_value(), Int.min_value()))
@@ -158,7 +158,7 @@ test "a reservation refuses it even without frames or slots" {
   expect volume.withdraw("b.####.exr") fails Error { reason: :already_exists, .. }
 }
 
-test "a shot can cross all of eighteen digits, whatever its step" {
+test "a shot can be renumbered across all of eighteen digits, whatever its step" {
   var volume = Volume(terabyte)
   step = each(1, 2, 7, Int.max_value())
   volume.declare("#".repeat(18), 1, 8, step)
@@ -178,7 +178,7 @@ test "a shot can cross all of eighteen digits, whatever its step" {
   }
 }
 
-test "a frame can't take a subdirectory's name, but a gap or a missing frame can" {
+test "a renumbering can give a subdirectory's name to a gap, but not to a frame" {
   var volume = Volume(terabyte)
   if each(false, true) { volume.declare("sh##", 1, 3) }
   volume.make_directories("sh12")
@@ -192,7 +192,7 @@ test "a frame can't take a subdirectory's name, but a gap or a missing frame can
   expect volume.list("") == ["sh11", "sh12", "sh13"] and volume.list("sh12").is_empty()
 }
 
-test "a frame can't take a name that fits another declared pattern, but it can pass over one" {
+test "a renumbered frame can pass over another declared pattern's name, but can't take it" {
   var volume = Volume(terabyte)
   volume.declare("shot_####_cam2.exr", 1, 2)
   if each(false, true) { volume.write("shot_0001_cam2.exr", "another shot") }

@@ -46,7 +46,7 @@ test "a file can't be saved once its shot has been renumbered, and keeps its con
   expect volume.read(afresh.path) == afresh.contents
 }
 
-test "an offset of 0, a refused renumbering and other shots don't count" {
+test "a save isn't refused for an offset of 0, a refused renumbering or another shot's" {
   var volume = three_frames()
   volume.make_directories("other")
   for shot in ["bg", "other/fx"] { volume.write("{shot}.0002.exr", shot) }
@@ -58,7 +58,7 @@ test "an offset of 0, a refused renumbering and other shots don't count" {
   expect volume.read("fx.0002.exr") == file.contents
 }
 
-test "a path goes by the shot that it belonged to at the renumbering" {
+test "a save goes by the shot that its path belonged to at the renumbering" {
   var volume = Volume(terabyte)
   volume.declare("shot_####_cam2.exr", 1, 9)
   for camera in [2, 5] { volume.write("shot_0001_cam{camera}.exr", "pixels") }
@@ -74,7 +74,7 @@ test "a path goes by the shot that it belonged to at the renumbering" {
   expect_refusal(edit volume, file)
 }
 
-test "a renumbering counts under each path that its directory has had since" {
+test "a renumbering refuses saves under each path that its directory has had since" {
   var volume = Volume(terabyte)
   volume.make_directories("film/sh010")
   volume.write("film/sh010/fx.0001.exr", "pixels")

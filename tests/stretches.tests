@@ -101,7 +101,7 @@ test "on a roomy disk a shot of stretches plays smoothly, however it arrived" (s
   expect_one_small_record(volume, shot)
 }
 
-test "a shot of stretches plays as smoothly if it replaces a take of other sizes" (seed: u32) {
+test "a shot of stretches plays smoothly if it replaces a take of other sizes" (seed: u32) {
   var rng = random.new(seed)
   (shot, other) = (draw_shot(edit rng), draw_shot(edit rng))
   first_take = Shot { ..other, sizes: other.sizes.repeat(60)[..shot.sizes.size] }
@@ -110,7 +110,7 @@ test "a shot of stretches plays as smoothly if it replaces a take of other sizes
   expect_smooth_playing(edit volume, shot, shot.sizes.size / 20)
 }
 
-test "a shot of stretches plays as smoothly, and fits, if it replaces placeholders" (seed: u32) {
+test "a shot of stretches plays smoothly, and fits, if it replaces placeholders" (seed: u32) {
   var rng = random.new(seed)
   shot = draw_shot(edit rng)
   is_roomy = rng.chance(0.5)
@@ -135,7 +135,7 @@ test "a shot of stretches fits on a disk of five times its size, however it arri
   expect_to_fit(seed)
 }
 
-test "shots that leave no room to copy a zone at once still fit" {
+test "a shot of stretches fits even if it leaves no room to copy a zone at once" {
   expect_to_fit(each(8, 500, 3997), is_calm: true)
 }
 

@@ -135,3 +135,15 @@ test "a reserved shot isn't repacked in short gaps, however many there are" {
   expect volume.repack("fx.0000.exr") fails Error { reason: :no_space, .. }
   expect volume.free_bytes() == 102_400 and seeks_to_play(edit volume, "fx", _ => 100) == 1
 }
+
+test "repacking brings a scattered shot together" {
+  var volume = Volume(1000 * 512)
+  volume.write("filler", picture(0, 690 * 512))
+  render(edit volume, "a", arrivals(:shuffled, 300), _ => 100)
+  expect volume.sequence("a.0000.exr").bands > 1
+
+  volume.remove("filler")
+  volume.repack("a.0000.exr")
+  expect seeks_to_play(edit volume, "a", _ => 100) == 1
+  expect volume.free_bytes() == 699 * 512
+}

@@ -1,3 +1,5 @@
+// When a full disk gives up the empty slots of unfinished shots, and what that costs them.
+
 import frameseq { Error, Volume }
 
 import ./shots { Arrival, arrivals, frame_path, picture, render, seeks_to_play }

@@ -1,4 +1,5 @@
-// A shot isn't refused because its own slots have filled the disk with empty space.
+// Which frames a full disk has to accept. A shot isn't refused because its own slots have filled
+// the disk with empty space.
 
 import random
 
@@ -23,7 +24,7 @@ fn after_three_slates(frame: Int) -> Int {
   if frame <= 1003 { 400_000 } else { 2000 }
 }
 
-test "nor do three slates, on a disk of just five times the shot's bytes" {
+test "three slates get no frame refused, on a disk of just five times the shot's bytes" {
   var volume = Volume(8_370_000)
   render(edit volume, "fx", in_each_order(240), after_three_slates)
   _ = seeks_to_read(edit volume, "fx", after_three_slates)
@@ -140,4 +141,24 @@ test "beside a file, and in a second take, a frame is only refused once slots ar
   for frame, size in stored {
     expect volume.read(frame_path("fx", frame)) == picture(frame, size)
   }
+}
+
+fn black_first(frame: Int) -> Int {
+  if frame == 1001 { 0 } else { 4000 }
+}
+
+test "with no room to enlarge the slots, frames are still stored" {
+  var volume = Volume(24 * 1024)
+  render(edit volume, "a", arrivals(:forward, 5), black_first)
+  expect volume.sequence("a.0000.exr").frames_elsewhere == 4
+  expect volume.repack("a.0000.exr") fails Error { reason: :no_space, .. }
+  _ = seeks_to_play(edit volume, "a", black_first)
+}
+
+test "small files aren't refused because a giant with the same pattern came first" {
+  var volume = Volume(1 << 20)
+  giant = picture(0, (1 << 20) * each(5, 9, 11, 30, 60) / 100)
+  volume.write("backup00.tar", giant)
+  for n in 1..100 { volume.write("backup{n.zero_pad(2)}.tar", "small") }
+  expect volume.read("backup00.tar") == giant
 }
