@@ -38,6 +38,13 @@ test "frames that are lost where the counter gains a digit are only listed by mi
   expect "{volume.missing_between("a.10003.exr", 10_000, 10_009)}" == "[10000-10002]"
 }
 
+test "an empty placeholder counts as present, and a gap among subframes isn't missing" {
+  var volume = Volume(terabyte)
+  render(edit volume, "fx", arrivals(:forward, 100), frame => if frame <= 1040 { 2000 } else { 0 })
+  for frame in [1001, 1003] { volume.write("sim.{frame}.25.bgeo", "points") }
+  expect volume.missing(any_frame).is_empty() and volume.missing("sim.1001.25.bgeo").is_empty()
+}
+
 test "extras between the declared frames cost seeks, until the shot is declared by 1" {
   var volume = Volume(terabyte)
   volume.declare("fx.####.exr", 1001, 3000, 2)
@@ -52,6 +59,22 @@ test "extras between the declared frames cost seeks, until the shot is declared 
   expect seeks_to_play(edit volume, "fx", _ => 2000) == 1 and volume.directory_size("") == 31
 }
 
+test "a shot that's written over placeholders with a third of the disk to spare seeks at every frame" {
+  var volume = Volume(64_000_000)
+  for size in [0, 20_000] {
+    render(edit volume, "fx", arrivals(:forward, 2000), _ => size)
+  }
+
+  expect seeks_to_play(edit volume, "fx", _ => 20_000) == 3001
+}
+
+test "a reservation doesn't cover a frame's temporary file" {
+  var volume = Volume(11 * 512)
+  volume.reserve(any_frame, 1001, 1010, 100)
+  expect volume.write("fx.1002.exr.tmp", "pixels") fails Error { reason: :no_space, .. }
+  volume.write("fx.1002.exr", "pixels")
+}
+
 test "a reservation that's too small costs two seeks a frame, until it ends" {
   var volume = Volume(terabyte)
   volume.reserve(any_frame, 1001, 1240, 20_000)
@@ -63,6 +86,32 @@ test "a reservation that's too small costs two seeks a frame, until it ends" {
 
   volume.unreserve(any_frame)
   expect seeks_to_play(edit volume, "fx", _ => 20_500) == 1
+}
+
+fn large_eighths(frame: Int) -> Int {
+  if frame % 8 == 0 { 200_000 } else { 20_000 }
+}
+
+test "ending a reservation can add seeks" {
+  var volume = Volume(terabyte)
+  volume.reserve(any_frame, 1001, 1240, 200_000)
+  render(edit volume, "fx", arrivals(:forward, 240), large_eighths)
+  expect seeks_to_play(edit volume, "fx", large_eighths) == 1
+
+  volume.unreserve(any_frame)
+  expect seeks_to_play(edit volume, "fx", large_eighths) == 60
+}
+
+test "a damaged size in a header shortens or empties a frame unnoticed" {
+  size = each(976, 0)
+  var volume = Volume(terabyte)
+  render(edit volume, "fx", [1], _ => 2000)
+  var disk = volume.unmount()
+
+  // The first slot is in the second sector, and has the size after the index.
+  disk.write(512 + 8, u64(size).le_bytes())
+  volume = Volume.mount(disk)
+  expect volume.size_of("fx.0001.exr") == size
 }
 
 test "a renumbering follows another directory that's renamed from one of its paths" {
