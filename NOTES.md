@@ -21,8 +21,6 @@ None.
 ### Names
 - A name may be any text but "", "." and "..", without a / or a NUL. Case matters, and no length is limited.
 - Padding is the number of digits, so `a.0999.exr` and `a.1000.exr` are one sequence. `missing_between("a.10.exr", 1, 99)` says that 1 to 9 are missing, even if `a.1.exr` to `a.9.exr` are there.
-- Unless a declared pattern fits a name, its counter is chosen from the name alone. So the wrong number is taken in `shot_0001_cam2.exr`, `sh010_0001_1920x1080.exr` and `plate.0042.कैमरा2.exr`. Such files are stored and listed correctly, but each is a sequence of its own, in which `missing` finds no gaps.
-- A frame whose size is 0 is present.
 - A minus sign is part of the prefix, so `a.-001.exr` isn't in the sequence of `a.0001.exr`.
 - Only files are folded. A directory named `sh010` is never a frame, and one with a declared frame's name leaves that frame missing.
 
@@ -56,4 +54,4 @@ None.
 - `renumbered` comes before a save's other refusals, and lasts even if the shot is renumbered back or removed.
 - What a disk's unused bytes hold isn't promised. A frame or file that's removed, replaced or moved reads as zeros at its old place.
 - A disk with no room for its directories can't be unmounted. The failure returns the volume, so that a file can be removed.
-- A disk with a frame header that's found damaged doesn't mount. A header with a wrong size that still fits goes unnoticed.
+- A disk with a frame header that's found damaged doesn't mount.
