@@ -66,22 +66,28 @@ fn calls_for_review(sequence: Sequence) -> Bool {
   sequence.review_timer.calls_for_review(sequence.totals, sequence.layout)
 }
 
-// Moves the frames whose slots wouldn't suit these sizes, as far as there's room.
+// Suits the slots to frames of these sizes, and starts the wait for the next review.
 fn review(edit sequence: Sequence, edit store: Store, expected: [SizedFrame]) {
   proved require sequence.is_in(store)
   claim sequence.is_like(store, old sequence, old store) and sequence.has_frames_of(old sequence)
 
-  choices = zones.choose(expected)
+  move_stale(edit sequence, edit store, zones.choose(expected))
+  sequence.review_timer = ReviewTimer.after_review(sequence.totals.frames)
+}
+
+// Moves the frames whose slots don't suit their zones, as far as there's room.
+fn move_stale(edit sequence: Sequence, edit store: Store, choices: [Choice]) {
+  proved require sequence.is_in(store)
+  claim sequence.is_like(store, old sequence, old store) and sequence.has_frames_of(old sequence)
+
   stale = stale_among(sequence, choices)
 
   // If most of the frames have to move, all of them do, so that the zones lie end to end.
   is_mostly_stale = stale.sum(choice => choice.frame_count) > sequence.totals.frames / 2
-  if not (is_mostly_stale and rebuild_if_room(edit sequence, edit store, choices)) {
-    movable = stale.filter(choice => can_move_alone(sequence, choice))
-    if move_zones(edit sequence, edit store, movable) { join_if_even(edit sequence, edit store) }
-  }
+  if is_mostly_stale and rebuild_if_room(edit sequence, edit store, choices) { return }
 
-  sequence.review_timer = ReviewTimer.after_review(sequence.totals.frames)
+  movable = stale.filter(choice => can_move_alone(sequence, choice))
+  if move_zones(edit sequence, edit store, movable) { join_if_even(edit sequence, edit store) }
 }
 
 // Zones may end up with one size of slot, and no later review would join those.
