@@ -498,22 +498,37 @@ pub fn Directory.reserve(
   proved require @is_in(store)
   claim @is_like(store, old self, old store) and @has_names_of(old self)
 
-  proof files_are_held(self, store)
   indexes = @declared.indexes_in(pattern, frames)
   if indexes.is_empty() {
     @unreserve(edit store, pattern)
   } else {
-    edit reserving = @sequences.get_or_insert(pattern, Sequence(@declared.index_limit(pattern)))
-    reserving.rebuild(edit store, [Zone.everywhere(slot_size)], indexes) catch error {
-      proof sequence_changes(pattern, old self, old store, self, store)
+    @start_if_absent(store, pattern)
+    @pin_slots(edit store, pattern, indexes, slot_size) catch error {
       @drop_if_unused(edit store, pattern)
       fail error
     }
-
-    proof sequence_changes(pattern, old self, old store, self, store)
   }
 
   @reservations[pattern] = frames
+}
+
+// The sequence has to exist.
+fn Directory.pin_slots(
+  edit self,
+  edit store: Store,
+  pattern: Pattern,
+  indexes: Span,
+  slot_size: SlotSize,
+) fails NoSpace {
+  proved require @is_in(store)
+  claim @is_like(store, old self, old store) and @has_names_of(old self)
+
+  @sequences[pattern].rebuild(edit store, [Zone.everywhere(slot_size)], indexes) catch error {
+    proof sequence_changes(pattern, old self, old store, self, store)
+    fail error
+  }
+
+  proof sequence_changes(pattern, old self, old store, self, store)
 }
 
 pub fn Directory.unreserve(edit self, edit store: Store, pattern: Pattern) {
@@ -751,6 +766,10 @@ fn Directory.set_declaration(
   }
 
   @declared.set(pattern, declaration)
+
+  // Without these steps, the proof is a long search, which can fail in an importer's program.
+  prove every name: Text { @has_file(name) == (old self).has_file(name) }
+  proof declarations_change(old self, self, _store)
 }
 
 fn Directory.take_bands(edit self, edit store: Store, pattern: Pattern, bands: Layout) {
@@ -800,6 +819,15 @@ pub fn Directory.displaced_by(self, pattern: Pattern, declaration: Declaration?)
 }
 
 pub fn Directory.is_reserved(self, pattern: Pattern) -> Bool { @reservations.has(pattern) }
+
+fn Directory.start_if_absent(edit self, _store: Store, pattern: Pattern) {
+  proved require @is_in(_store) and @declared.allows(pattern)
+  claim @is_like(_store, old self, _store) and @has_names_of(old self)
+
+  if @sequences.has(pattern) { return }
+  @sequences[pattern] = Sequence(@declared.index_limit(pattern))
+  proof sequence_changes(pattern, old self, _store, self, _store)
+}
 
 fn Directory.drop_if_unused(edit self, edit store: Store, pattern: Pattern) {
   proved require @is_in(store)

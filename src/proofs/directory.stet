@@ -304,6 +304,19 @@ pub proof fn subdirectories_change(before: Directory, after: Directory, store: S
   claim after.is_like(store, before, store)
 }
 
+// A declaration changes no file, if it gives none another home.
+proof fn declarations_change(before: Directory, after: Directory, store: Store) {
+  require before.is_in(store),
+    identical(after.files, before.files),
+    identical(after.sequences, before.sequences)
+  require every name: Text {
+    after.declared.home(name) == before.declared.home(name)
+      or not (before.has_file(name) or after.has_file(name))
+  }
+
+  claim after.is_like(store, before, store)
+}
+
 // A change to one owner harms no other, if it leaves their bytes alone.
 proof fn one_changes(
   owner: Owner,
