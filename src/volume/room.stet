@@ -23,6 +23,7 @@ fn Volume.make_change(edit self, change: Change) fails NoSpace {
   // A change that can't fit in any case mustn't cost the unfinished shots their slots.
   if not @would_fit_after_trims(change) { fail NoSpace {} }
   for trim in Trim.all {
+    // Each try that failed has left every file and declaration as it was.
     invariant @is_unchanged(old self)
 
     if @spare_bytes() == 0 { break }
