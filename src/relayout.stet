@@ -13,8 +13,8 @@ import ./store { NoSpace, Store }
 import ./zones { Choice, SizedFrame }
 
 // Adds or replaces a frame, and then reviews the slots if that's due. If it fails, nothing has
-// changed.
-pub fn write_and_review(edit sequence: Sequence, edit store: Store, frame: Int, bytes: [u8])
+// changed. It's inline since every frame comes through it.
+pub inline fn write_and_review(edit sequence: Sequence, edit store: Store, frame: Int, bytes: [u8])
     fails NoSpace {
   proved require sequence.is_in(store)
   claim sequence.spares_the_rest(store, old sequence, old store)

@@ -14,7 +14,9 @@ type Change =
   | fit_catalog
 
 // Tries a change, and tries again after each trim of the empty slots.
-fn Volume.make_change(edit self, change: Change) fails NoSpace {
+//
+// Every write comes through this and `try_change`, so both are inline.
+inline fn Volume.make_change(edit self, change: Change) fails NoSpace {
   proved require @can_try(change)
   claim if succeeds { @has_made(change, old self) } else { @is_unchanged(old self) }
 
@@ -62,7 +64,7 @@ fn Volume.repack_somehow(edit self, at: Place, pattern: Pattern) fails NoSpace {
 }
 
 // Returns false if the change doesn't fit in the space that's free.
-fn Volume.try_change(edit self, change: Change) -> Bool {
+inline fn Volume.try_change(edit self, change: Change) -> Bool {
   proved require @can_try(change)
   claim if result { @has_made(change, old self) } else { @is_unchanged(old self) }
 
