@@ -66,8 +66,9 @@ pub fn overflow(frame_size: Size, slot_size: Int) -> Int {
   if slots.fits(frame_size, slot_size) { 0 } else { chains.most_space(frame_size) }
 }
 
-// Compressed frames vary in size, so a slot has room for one that's a quarter larger. The quarter
-// is free, but README.md gives it.
+// Compressed frames vary in size, so a slot has room for one that's a quarter larger. README.md
+// gives the quarter. The passing bound needs it to be under a half, as `most_roomy_slots` in
+// reviews.stet explains.
 pub fn with_headroom(frame_size: Int) -> Int { frame_size + frame_size / 4 }
 
 pub fn roomy_slot(frame_size: Int) -> SlotSize { slots.size_for(with_headroom(frame_size)) }
