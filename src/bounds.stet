@@ -1,7 +1,7 @@
 // The numbers in README.md's promises for an uneven shot. To change one is to change a promise.
 //
 // sizing.stet, zones.stet and reviews.stet have numbers of their own, and each says which of these
-// bounds needs it. One that's called free only trades copying against space or seeks, though the
+// bounds needs it. One that's free to change only trades copying against space or seeks, though the
 // fingerprints in tests/model.tests and some exact counts in other tests would change with it.
 
 // A stretch has at least this many frames, of at least this size.

@@ -21,7 +21,7 @@ const misfit_urgency = 16
 const frames_per_quiet_write = 4
 
 // A shot that's too short for the seek bound is reviewed once this many frames are stored
-// elsewhere. It's free.
+// elsewhere. It's free to change.
 const few_misfits = 4
 
 // Slots call for a review if they're over this many times a roomy one for the mean frame. The
@@ -61,9 +61,9 @@ pub fn ReviewTimer.calls_for_review(self, totals: Totals, layout: Layout) -> Boo
   fits_badly(totals, layout.bands.size) or @quiet_writes > totals.frames / frames_per_quiet_write
 }
 
-// Whether the filled slots are, on average, as large as the first band's. It's asked at most
-// writes, so it doesn't look at every band, as `Layout.is_even` does. Unlike that, it ignores empty
-// bands, and it's fooled by sizes that only average out, which at worst puts a review off.
+// Whether the filled slots are, on average, as large as the first band's. Nearly every write asks
+// this, so it can't afford to look at every band as `Layout.is_even` does. It's fooled by sizes
+// that only average out, which at worst puts a review off.
 fn seems_to_be_one_zone(totals: Totals, layout: Layout) -> Bool {
   totals.slot_bytes == totals.frames * layout.bands[0].slot_size
 }

@@ -10,11 +10,12 @@ import ./layout { SlotSize }
 import ./slots { Contents, Slot }
 import ./store { sector_size }
 
-// A first frame sets the slot size if the largest gap has room for this many such slots. It's free,
-// but NOTES.md gives it.
+// A first frame sets the slot size if the largest gap has room for this many such slots. It's free
+// to change, along with NOTES.md.
 const fewest_first_slots = 8
 
-// A frame is a giant if it's over this many times the mean. It's free, but README.md gives it.
+// A frame is a giant if it's over this many times the mean. It's free to change, along with
+// README.md.
 const giant_ratio = 4
 
 // One frame in this many may be left too large for the best slot. Each costs two seeks, so the seek

@@ -84,8 +84,8 @@ pub fn anticipate(edit frames: List<SizedFrame>, room: Int) {
   }
 }
 
-// From an eighth too small to a half too large. Those two are free, since the seek bound is kept by
-// holding the largest frame, and the passing bound by stopping at the loosest slot.
+// From an eighth too small to a half too large. Those two are free to change, since the seek bound
+// is kept by holding the largest frame, and the passing bound by stopping at the loosest slot.
 fn tolerated_slots(part: Part, sizes: [Size]) -> Span {
   least = max((part.slot_size * 8).ceil_div(9), slots.size_for(part.largest))
   var most = part.slot_size + part.slot_size / 2
